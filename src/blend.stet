@@ -1,0 +1,36 @@
+// The ways to lay a graphic on an opaque background. These formulas define what it means for a
+// layer to reproduce a copy. They're CSS's normal, plus-lighter and multiply, rounded once.
+import ./pixel { Level, Pixel, level, opacity, rgb }
+
+pub type Blend = normal | add | multiply
+
+// The color that results from laying `paint` on `background`.
+pub inline fn Blend.flatten(self, paint: Pixel, background: Pixel) -> Pixel {
+  alpha = opacity(paint)
+  rgb(
+    @mix(level(paint, 0), alpha, level(background, 0)),
+    @mix(level(paint, 1), alpha, level(background, 1)),
+    @mix(level(paint, 2), alpha, level(background, 2)),
+  )
+}
+
+inline fn Blend.mix(self, color: Level, alpha: Level, under: Level) -> Level {
+  // Clear paint changes nothing, light never darkens, and shade never lightens.
+  claim if alpha == 0 { result == under }
+  claim if self is :add { result >= under }
+  claim if self is :multiply { result <= under }
+
+  match self {
+    :normal => divide_by_255(alpha * color + (255 - alpha) * under)
+    :add => min(under + divide_by_255(alpha * color), 255)
+    :multiply => (under * (65_025 - alpha * (255 - color)) + 32_512) / 65_025
+  }
+}
+
+// Rounds to the nearest level, with shifts in place of a division.
+inline fn divide_by_255(product: i32) -> Level {
+  require 0 <= product <= 65_025
+  claim result == (product + 127) / 255
+
+  (product + 128 + ((product + 128) >> 8)) >> 8
+}
