@@ -1,0 +1,56 @@
+// The vector loops work on batches of pixels, which may come from anywhere in the picture.
+import ./blend { Blend }
+import ./pixel { Level, Pixel, distance, squared_distance }
+
+pub const lanes = 64
+
+pub type Lane = Int where 0 <= it < lanes
+pub type Row = [Pixel; lanes]
+
+// The same pixels in one flattened copy and in its background. A batch has one for each copy.
+pub data Sample { flat: Row = [0; lanes], background: Row = [0; lanes] }
+
+// How far each lane's paint is from reproducing the copies, in its worst channel of any copy.
+pub simd fn worst_errors(blend: Blend, paints: Row, samples: [Sample]) -> [Level; lanes] {
+  var worst: [Level; lanes] = [0; lanes]
+  for sample in samples {
+    redone = flatten_row(blend, paints, sample.background)
+    for k in 0..lanes {
+      worst[k] = max(worst[k], distance(redone[k], sample.flat[k]))
+    }
+  }
+
+  worst
+}
+
+// The squared error of the first `count` lanes, summed over every channel of every copy.
+pub simd fn squared_error(blend: Blend, paints: Row, samples: [Sample], count: Size) -> Int {
+  require count <= lanes
+
+  var total = 0
+  for sample in samples {
+    redone = flatten_row(blend, paints, sample.background)
+    var subtotal = i32(0)
+    for k in 0..count {
+      invariant 0 <= subtotal <= 3 * 255 * 255 * k
+
+      subtotal += squared_distance(redone[k], sample.flat[k])
+    }
+
+    total += subtotal
+  }
+
+  total
+}
+
+// The match is outside the loops, so that each loop holds one formula and not all three.
+inline fn flatten_row(blend: Blend, paints: Row, under: Row) -> Row {
+  var flat: Row = [0; lanes]
+  match blend {
+    :normal => for k in 0..lanes { flat[k] = Blend.normal.flatten(paints[k], under[k]) }
+    :add => for k in 0..lanes { flat[k] = Blend.add.flatten(paints[k], under[k]) }
+    :multiply => for k in 0..lanes { flat[k] = Blend.multiply.flatten(paints[k], under[k]) }
+  }
+
+  flat
+}
