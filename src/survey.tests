@@ -1,0 +1,44 @@
+import ./picture { Picture }
+import ./pixel { Pixel, rgb }
+import ./scenes { SmallSide, noise_stack }
+
+type FewLevels = i32 where 0 <= it <= 10
+
+fn plain_finding(stack: Stack, limits: Limits, spot: Int) -> Finding {
+  unders = stack.pairs.map(pair => pair.background.pixels[spot])
+  if unders.all(a => unders.all(b => distance(a, b) < limits.min_contrast)) { return :unknown }
+
+  changes = stack.pairs.map(pair => distance(pair.flat.pixels[spot], pair.background.pixels[spot]))
+  if changes.all(change => change <= limits.tolerance / 2) { return :clear }
+  if changes.all(change => change <= limits.tolerance) { :faint } else { :covered }
+}
+
+test "the survey matches a plain version" (
+  seed: u64,
+  height: SmallSide,
+  tolerance: FewLevels,
+  min_contrast: FewLevels,
+) {
+  stack = noise_stack(seed, 41, height, 10)
+  limits = Limits { tolerance, min_contrast }
+  expect survey(stack, limits)
+    == List.filled_by(41 * height, spot => plain_finding(stack, limits, spot))
+}
+
+// One copy is black on black, and the other is as given.
+fn finding_beside_black(flat: Pixel, under: Pixel) -> Finding {
+  pairs = [(rgb(0, 0, 0), rgb(0, 0, 0)), (flat, under)].map(((a, b)) => Pair {
+    flat: Picture.filled(1, 1, a),
+    background: Picture.filled(1, 1, b),
+  })
+
+  survey(Stack { width: 1, height: 1, pairs }, Limits { tolerance: 2, min_contrast: 32 })[0]
+}
+
+test finding_beside_black {
+  rgb(31, 31, 31), rgb(31, 31, 31) => :unknown
+  rgb(200, 0, 0), rgb(31, 31, 31)  => :unknown
+  rgb(1, 0, 32), rgb(0, 0, 32)     => :clear
+  rgb(2, 0, 32), rgb(0, 0, 32)     => :faint
+  rgb(0, 0, 29), rgb(0, 0, 32)     => :covered
+}
