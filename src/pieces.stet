@@ -1,0 +1,85 @@
+// Separates a graphic into its disconnected pieces.
+//
+// A piece is a region of covered and faint pixels that touch at an edge or a corner, of which at
+// least one is covered. So a glow keeps its fading edge, and a speck of noise makes no layer.
+import graph
+import ./picture { Side, Spot }
+import ./survey { Finding }
+
+// A piece's pixels, in reading order.
+pub type Piece = List<Spot>
+
+// Covered and faint pixels that are side by side in one row: the spots in start..end.
+data Run { start: Size, end: Size, has_covered: Bool }
+
+// The pieces, in the reading order of their first pixels.
+pub fn separate(findings: [Finding], width: Side) -> List<Piece> {
+  require findings.size % width == 0
+
+  runs = find_runs(findings, width)
+  leaders = first_connected_runs(runs, width)
+
+  var is_kept = List.filled(runs.size, false), sizes = List.filled(runs.size, 0)
+  for i, run in runs {
+    if run.has_covered { is_kept[leaders[i]] = true }
+    sizes[leaders[i]] += run.end - run.start
+  }
+
+  var pieces = List<Piece>(), piece_of = List.filled(runs.size, 0)
+  for i, run in runs {
+    leader = leaders[i]
+    if not is_kept[leader] { continue }
+    if i == leader {
+      piece_of[leader] = pieces.size
+      pieces.push([])
+      pieces[piece_of[leader]].reserve_exact(sizes[leader])
+    }
+
+    edit piece = pieces[piece_of[leader]]
+    for spot in run.start..run.end { piece.push(u32(spot)) }
+  }
+
+  pieces
+}
+
+fn find_runs(findings: [Finding], width: Side) -> List<Run> {
+  var runs = List<Run>()
+  for row_start in 0..findings.size by width {
+    row = findings[row_start..row_start + width]
+    var x: Size = 0
+    while x < row.size {
+      while x < row.size and not is_graphic(row[x]) { x += 1 }
+      first = x
+      while x < row.size and is_graphic(row[x]) { x += 1 }
+      if first < x {
+        has_covered = row[first..x].has(:covered)
+        runs.push(Run { start: row_start + first, end: row_start + x, has_covered })
+      }
+    }
+  }
+
+  runs
+}
+
+fn is_graphic(finding: Finding) -> Bool { finding is :faint | :covered }
+
+// For each run, the index of the first run of its region.
+fn first_connected_runs(runs: [Run], width: Side) -> List<Size> {
+  var regions = graph.UnionFind.new(), above: Size = 0
+  for i, run in runs {
+    // The spots that it touches in the row above. They stop at the picture's sides.
+    row_start = run.start - run.start % width
+    reach_start = max(run.start - 1, row_start) - width
+    reach_end = min(run.end + 1 - width, row_start)
+
+    // Neither search can pass this run, which lies beyond its own reach.
+    while runs[above].end <= reach_start { above += 1 }
+    var other = above
+    while runs[other].start < reach_end {
+      _ = regions.union(i, other)
+      other += 1
+    }
+  }
+
+  regions.labels(runs.size)
+}
