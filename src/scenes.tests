@@ -1,5 +1,6 @@
 // Helpers that make pictures and stacks for the tests.
 import random
+import ./blend { Blend }
 import ./picture { Picture, Side }
 import ./pixel { Pixel, rgb }
 import ./stack { Pair, Stack }
@@ -28,4 +29,24 @@ pub fn noise_stack(seed: u64, width: Side, height: Side, levels: Int) -> Stack {
   })
 
   Stack { width, height, pairs }
+}
+
+// Flattens artwork, whose pixels each have a style and a paint, over each of the backgrounds.
+pub fn flattened_over(backgrounds: [Picture], art_at: fn(Int, Int) -> (Blend, Pixel)) -> Stack {
+  (width, height) = (backgrounds[0].width, backgrounds[0].height)
+  pairs = backgrounds.map(background => {
+    flat = drawn(width, height, (x, y) => {
+      (blend, paint) = art_at(x, y)
+      blend.flatten(paint, background.pixels[y * width + x])
+    })
+
+    Pair { flat, background }
+  })
+
+  Stack { width, height, pairs }
+}
+
+// A dark blue background and a sandy one.
+pub fn night_and_sand(width: Side, height: Side) -> List<Picture> {
+  [rgb(20, 30, 70), rgb(220, 190, 140)].map(color => Picture.filled(width, height, color))
 }
