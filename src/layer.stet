@@ -3,8 +3,8 @@ import parallel
 import ./batch { lanes, squared_error, worst_errors }
 import ./blend { Blend }
 import ./fit { fit }
-import ./picture { Spot }
-import ./pixel { Level, Pixel }
+import ./picture { Picture, Side, Spot }
+import ./pixel { Level, Pixel, transparent }
 import ./stack { Stack }
 
 // A style's error on a piece, summed over each channel of each pixel of each copy.
@@ -26,6 +26,33 @@ pub fn solve(stack: Stack, spots: [Spot], blends: [Blend], tolerance: Level) -> 
 }
 
 pub fn Layer.mismatch_count(self) -> Int { @paints.count(found => found is none) }
+
+// A layer's picture, cropped to its piece, and where its top left corner goes.
+pub data Cutout { x: Size, y: Size, picture: Picture }
+
+pub fn Layer.cut_out(self, canvas_width: Side) -> Cutout {
+  require @spots.size > 0
+
+  var left = Int.max_value(), top = Int.max_value(), right = 0, bottom = 0
+  for spot in @spots {
+    (x, y) = position(spot, canvas_width)
+    (left, top, right, bottom) = (min(left, x), min(top, y), max(right, x), max(bottom, y))
+  }
+
+  (width, height) = (right + 1 - left, bottom + 1 - top)
+  var pixels = List.filled(width * height, transparent)
+  for i, spot in @spots {
+    (x, y) = position(spot, canvas_width)
+    if @paints[i] is some(found) { pixels[(y - top) * width + x - left] = found }
+  }
+
+  Cutout { x: left, y: top, picture: Picture { width, height, pixels } }
+}
+
+// Where the left edge goes in a layout that's mirrored from left to right.
+pub fn Cutout.mirrored_x(self, canvas_width: Side) -> Int { canvas_width - @x - @picture.width }
+
+fn position(spot: Spot, width: Side) -> (Int, Int) { (spot % u32(width), spot / u32(width)) }
 
 // The earliest trial wins a tie.
 fn best(trials: [Trial]) -> Trial {
