@@ -1,5 +1,4 @@
 import random
-import ./picture { Picture }
 import ./pixel { Pixel, distance, opacity, rgb, rgba, transparent }
 import ./scenes { SmallSide, drawn, flattened_over, night_and_sand, noise, noise_stack }
 
