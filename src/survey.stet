@@ -1,5 +1,5 @@
 // The first pass over the copies. It finds where the graphic is, and where nothing can be told.
-import ./pixel { Level, distance, level }
+import ./pixel { Channel, Level, Pixel, distance, level }
 import ./stack { Pair, Stack }
 
 pub data Limits {
@@ -33,18 +33,23 @@ simd fn survey_span(pairs: [Pair], limits: Limits, start: Size, edit findings: [
   for pair in pairs {
     flat = pair.flat.pixels[start..start + findings.size]
     under = pair.background.pixels[start..start + findings.size]
-    for k in 0..findings.size {
-      change[k] = max(change[k], distance(flat[k], under[k]))
-      for c in 0..3 {
-        low[c][k] = min(low[c][k], level(under[k], c))
-        high[c][k] = max(high[c][k], level(under[k], c))
-      }
-    }
+    for k in 0..findings.size { change[k] = max(change[k], distance(flat[k], under[k])) }
+    for c in 0..3 { widen(edit low[c], edit high[c], under, c) }
   }
 
   for k in 0..findings.size {
     contrast = max(high[0][k] - low[0][k], max(high[1][k] - low[1][k], high[2][k] - low[2][k]))
     findings[k] = limits.judge(contrast, change[k])
+  }
+}
+
+// Widens each pixel's range of levels to take in one more background.
+inline fn widen(edit low: [Level; span], edit high: [Level; span], under: [Pixel], c: Channel) {
+  require under.size <= span
+
+  for k, color in under {
+    low[k] = min(low[k], level(color, c))
+    high[k] = max(high[k], level(color, c))
   }
 }
 
