@@ -12,6 +12,12 @@ pub data Sample { flat: Row = [0; lanes], background: Row = [0; lanes] }
 
 // How far each lane's paint is from reproducing the copies, in its worst channel of any copy.
 pub simd fn worst_errors(blend: Blend, paints: Row, samples: [Sample]) -> [Level; lanes] {
+  claim every sample in samples {
+    every k in 0..lanes {
+      distance(blend.flatten(paints[k], sample.background[k]), sample.flat[k]) <= result[k]
+    }
+  }
+
   var worst: [Level; lanes] = [0; lanes]
   for sample in samples {
     redone = flatten_row(blend, paints, sample.background)
@@ -45,6 +51,8 @@ pub simd fn squared_error(blend: Blend, paints: Row, samples: [Sample], count: S
 
 // The match is outside the loops, so that each loop holds one formula and not all three.
 inline fn flatten_row(blend: Blend, paints: Row, under: Row) -> Row {
+  claim every k in 0..lanes { result[k] == blend.flatten(paints[k], under[k]) }
+
   var flat: Row = [0; lanes]
   match blend {
     :normal => for k in 0..lanes { flat[k] = Blend.normal.flatten(paints[k], under[k]) }

@@ -17,8 +17,25 @@ pub data Layer {
   paints: List<Pixel?>,  // for each spot, or none where the best fit doesn't reproduce the copies
 } where paints.size == spots.size
 
+// Whether all of the layer's paint reproduces every copy.
+pub spec fn Layer.is_faithful(self, stack: Stack, tolerance: Int) -> Bool {
+  every i, spot in @spots {
+    if @paints[i] is some(found) { stack.is_reproduced(spot, @blend, found, tolerance) }
+  }
+}
+
+// Whether each of these styles had a trial, and none did better than the layer's own.
+pub spec fn Layer.has_best_of(self, blends: [Blend]) -> Bool {
+  @trials.map(trial => trial.blend) == blends and any chosen in @trials {
+    chosen.blend == @blend
+      and every other in @trials { chosen.squared_error <= other.squared_error }
+  }
+}
+
 pub fn solve(stack: Stack, spots: [Spot], blends: [Blend], tolerance: Level) -> Layer {
   require blends.size > 0
+  claim result.spots == spots and result.is_faithful(stack, tolerance)
+  claim result.has_best_of(blends)
 
   trials = blends.map(blend => Trial { blend, squared_error: measure(stack, spots, blend) })
   chosen = best(trials).blend
@@ -73,6 +90,11 @@ fn measure(stack: Stack, spots: [Spot], blend: Blend) -> Int {
 
 // Fits the piece again, which saves keeping every style's paint until one has won.
 fn paint(stack: Stack, spots: [Spot], blend: Blend, tolerance: Level) -> List<Pixel?> {
+  claim result.size == spots.size
+  claim every i, spot in spots {
+    if result[i] is some(found) { stack.is_reproduced(spot, blend, found, tolerance) }
+  }
+
   var paints = List<Pixel?>.filled(spots.size, none)
   paints.parallel_chunks(lanes, (start, edit part) => {
     samples = stack.gather(spots[start..start + part.size])

@@ -1,6 +1,8 @@
 // The evidence: copies of one graphic, each with the background that it was flattened over.
 import ./batch { Sample, lanes }
+import ./blend { Blend }
 import ./picture { Picture, Side, Spot }
+import ./pixel { Pixel, distance }
 
 pub data Pair { flat: Picture, background: Picture }
 
@@ -15,14 +17,40 @@ pub data Stack { width: Side, height: Side, pairs: List<Pair> }
 
 pub fn Stack.pixel_count(self) -> Size { @width * @height }
 
+// Whether this paint, laid on each background, comes within the tolerance of that copy.
+pub spec fn Stack.is_reproduced(
+  self,
+  spot: Int,
+  blend: Blend,
+  paint: Pixel,
+  tolerance: Int,
+) -> Bool {
+  0 <= spot < @width * @height and every pair in @pairs {
+    distance(blend.flatten(paint, pair.background.pixels[spot]), pair.flat.pixels[spot])
+      <= tolerance
+  }
+}
+
 // Packs these pixels into a batch, so that thin and ragged shapes still fill whole vectors.
 pub fn Stack.gather(self, spots: [Spot]) -> List<Sample> {
   require spots.size <= lanes
+  claim result.size == @pairs.size
+  claim every spot in spots { spot < @width * @height }
+  claim every i, pair in @pairs {
+    every k, spot in spots {
+      result[i].flat[k] == pair.flat.pixels[spot]
+        and result[i].background[k] == pair.background.pixels[spot]
+    }
+  }
 
   var samples = List.filled(@pairs.size, Sample {})
   for i, pair in @pairs {
+    invariant i == 0 or every spot in spots { spot < @width * @height }
+
     edit sample = samples[i]
     for k, spot in spots {
+      invariant every j in 0..k { spots[j] < @width * @height }
+
       sample.flat[k] = pair.flat.pixels[spot]
       sample.background[k] = pair.background.pixels[spot]
     }
