@@ -24,6 +24,10 @@ pub spec fn Layer.is_faithful(self, stack: Stack, tolerance: Int) -> Bool {
   }
 }
 
+pub spec fn Layer.has_paint_at(self, spot: Int) -> Bool {
+  any i, own in @spots { own == spot and @paints[i] is not none }
+}
+
 // Whether each of these styles had a trial, and none did better than the layer's own.
 pub spec fn Layer.has_best_of(self, blends: [Blend]) -> Bool {
   @trials.map(trial => trial.blend) == blends and any chosen in @trials {

@@ -17,3 +17,6 @@ pub fn Picture.filled(width: Side, height: Side, color: Pixel) -> Picture {
 
   Picture { width, height, pixels: List.filled(width * height, color) }
 }
+
+// Claims need a value for every spot, though they only speak of those in the picture.
+pub spec fn Picture.at(self, spot: Int) -> Pixel { @pixels.get(spot) else 0 }

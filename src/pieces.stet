@@ -15,6 +15,9 @@ data Run { start: Size, end: Size, has_covered: Bool }
 // The pieces, in the reading order of their first pixels.
 pub fn separate(findings: [Finding], width: Side) -> List<Piece> {
   require findings.size % width == 0
+  claim every piece in result {
+    every spot in piece { has_graphic(findings, spot) }
+  }
 
   runs = find_runs(findings, width)
   leaders = first_connected_runs(runs, width)
@@ -27,6 +30,10 @@ pub fn separate(findings: [Finding], width: Side) -> List<Piece> {
 
   var pieces = List<Piece>(), piece_of = List.filled(runs.size, 0)
   for i, run in runs {
+    invariant every found in pieces {
+      every spot in found { has_graphic(findings, spot) }
+    }
+
     leader = leaders[i]
     if not is_kept[leader] { continue }
     if i == leader {
@@ -36,21 +43,36 @@ pub fn separate(findings: [Finding], width: Side) -> List<Piece> {
     }
 
     edit piece = pieces[piece_of[leader]]
-    for spot in run.start..run.end { piece.push(u32(spot)) }
+    for spot in run.start..run.end {
+      invariant every earlier in piece { has_graphic(findings, earlier) }
+
+      piece.push(u32(spot))
+    }
   }
 
   pieces
 }
 
 fn find_runs(findings: [Finding], width: Side) -> List<Run> {
+  claim are_graphic(findings, result)
+
   var runs = List<Run>()
   for row_start in 0..findings.size by width {
+    invariant are_graphic(findings, runs)
+
     row = findings[row_start..row_start + width]
     var x: Size = 0
     while x < row.size {
+      invariant are_graphic(findings, runs)
+
       while x < row.size and not is_graphic(row[x]) { x += 1 }
       first = x
-      while x < row.size and is_graphic(row[x]) { x += 1 }
+      while x < row.size and is_graphic(row[x]) {
+        invariant every spot in row_start + first..row_start + x { has_graphic(findings, spot) }
+
+        x += 1
+      }
+
       if first < x {
         has_covered = row[first..x].has(:covered)
         runs.push(Run { start: row_start + first, end: row_start + x, has_covered })
@@ -62,6 +84,16 @@ fn find_runs(findings: [Finding], width: Side) -> List<Run> {
 }
 
 fn is_graphic(finding: Finding) -> Bool { finding is :faint | :covered }
+
+spec fn has_graphic(findings: [Finding], spot: Int) -> Bool {
+  0 <= spot < findings.size and is_graphic(findings[spot])
+}
+
+spec fn are_graphic(findings: [Finding], runs: [Run]) -> Bool {
+  every run in runs {
+    every spot in run.start..run.end { has_graphic(findings, spot) }
+  }
+}
 
 // For each run, the index of the first run of its region.
 fn first_connected_runs(runs: [Run], width: Side) -> List<Size> {

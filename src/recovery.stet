@@ -4,7 +4,7 @@ import ./blend { Blend }
 import ./layer { Layer, solve }
 import ./pieces { separate }
 import ./stack { Stack }
-import ./survey { Finding, Limits, survey }
+import ./survey { Finding, Limits, are_alike, is_bare, survey }
 
 pub type Mark =
   | clear       // recovered as transparent
@@ -16,6 +16,27 @@ pub data Recovery { layers: List<Layer>, marks: List<Mark> }
 
 pub fn recover(stack: Stack, limits: Limits, blends: [Blend]) -> Recovery {
   require blends.size > 0
+  claim result.marks.size == stack.width * stack.height
+
+  // The unknown pixels are exactly those whose backgrounds are too alike.
+  claim every spot, mark in result.marks {
+    (mark is :unknown) == are_alike(stack.pairs, spot, limits)
+  }
+
+  // A clear pixel needs no paint, a recovered one has some, and all paint reproduces the copies.
+  claim every spot, mark in result.marks {
+    if mark is :clear { is_bare(stack.pairs, spot, limits) }
+  }
+
+  claim every spot, mark in result.marks {
+    if mark is :recovered {
+      any layer in result.layers { layer.has_paint_at(spot) }
+    }
+  }
+
+  claim every layer in result.layers { layer.is_faithful(stack, limits.tolerance) }
+
+  claim every layer in result.layers { layer.has_best_of(blends) }
 
   findings = survey(stack, limits)
   pieces = separate(findings, stack.width)
@@ -23,12 +44,37 @@ pub fn recover(stack: Stack, limits: Limits, blends: [Blend]) -> Recovery {
 
   var marks = findings.map(mark_without_paint)
   for layer in layers {
-    for i, spot in layer.spots {
-      marks[spot] = if layer.paints[i] is none { :mismatched } else { :recovered }
+    invariant marks.size == findings.size
+    invariant every spot, mark in marks { (mark is :unknown) == (findings[spot] is :unknown) }
+    invariant every spot, mark in marks {
+      if mark is :clear { findings[spot] is :clear | :faint }
     }
+
+    invariant every spot, mark in marks {
+      if mark is :recovered {
+        any other in layers { other.has_paint_at(spot) }
+      }
+    }
+
+    mark_layer(edit marks, layer)
   }
 
   Recovery { layers, marks }
+}
+
+fn mark_layer(edit marks: [Mark], layer: Layer) {
+  claim every spot, mark in marks { mark == (old marks)[spot] or is_mark_of(layer, spot, mark) }
+
+  for i, spot in layer.spots {
+    invariant every at, mark in marks { mark == (old marks)[at] or is_mark_of(layer, at, mark) }
+
+    marks[spot] = if layer.paints[i] is none { :mismatched } else { :recovered }
+  }
+}
+
+spec fn is_mark_of(layer: Layer, spot: Int, mark: Mark) -> Bool {
+  (any own in layer.spots { own == spot })
+    and (mark is :mismatched or (mark is :recovered and layer.has_paint_at(spot)))
 }
 
 table mark_without_paint(finding: Finding) -> Mark {
