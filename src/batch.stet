@@ -38,6 +38,7 @@ pub simd fn squared_error(blend: Blend, paints: Row, samples: [Sample], count: S
     redone = flatten_row(blend, paints, sample.background)
     var subtotal = i32(0)
     for k in 0..count {
+      // So the sum fits in 32-bit lanes, and needs no test for overflow.
       invariant 0 <= subtotal <= 3 * 255 * 255 * k
 
       subtotal += squared_distance(redone[k], sample.flat[k])

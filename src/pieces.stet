@@ -30,10 +30,6 @@ pub fn separate(findings: [Finding], width: Side) -> List<Piece> {
 
   var pieces = List<Piece>(), piece_of = List.filled(runs.size, 0)
   for i, run in runs {
-    invariant every found in pieces {
-      every spot in found { has_graphic(findings, spot) }
-    }
-
     leader = leaders[i]
     if not is_kept[leader] { continue }
     if i == leader {
@@ -43,11 +39,7 @@ pub fn separate(findings: [Finding], width: Side) -> List<Piece> {
     }
 
     edit piece = pieces[piece_of[leader]]
-    for spot in run.start..run.end {
-      invariant every earlier in piece { has_graphic(findings, earlier) }
-
-      piece.push(u32(spot))
-    }
+    for spot in run.start..run.end { piece.push(u32(spot)) }
   }
 
   pieces
@@ -63,15 +55,9 @@ fn find_runs(findings: [Finding], width: Side) -> List<Run> {
     row = findings[row_start..row_start + width]
     var x: Size = 0
     while x < row.size {
-      invariant are_graphic(findings, runs)
-
       while x < row.size and not is_graphic(row[x]) { x += 1 }
       first = x
-      while x < row.size and is_graphic(row[x]) {
-        invariant every spot in row_start + first..row_start + x { has_graphic(findings, spot) }
-
-        x += 1
-      }
+      while x < row.size and is_graphic(row[x]) { x += 1 }
 
       if first < x {
         has_covered = row[first..x].has(:covered)

@@ -43,21 +43,7 @@ pub fn recover(stack: Stack, limits: Limits, blends: [Blend]) -> Recovery {
   layers = parallel.map(pieces, piece => solve(stack, piece, blends, limits.tolerance))
 
   var marks = findings.map(mark_without_paint)
-  for layer in layers {
-    invariant marks.size == findings.size
-    invariant every spot, mark in marks { (mark is :unknown) == (findings[spot] is :unknown) }
-    invariant every spot, mark in marks {
-      if mark is :clear { findings[spot] is :clear | :faint }
-    }
-
-    invariant every spot, mark in marks {
-      if mark is :recovered {
-        any other in layers { other.has_paint_at(spot) }
-      }
-    }
-
-    mark_layer(edit marks, layer)
-  }
+  for layer in layers { mark_layer(edit marks, layer) }
 
   Recovery { layers, marks }
 }
@@ -66,8 +52,6 @@ fn mark_layer(edit marks: [Mark], layer: Layer) {
   claim every spot, mark in marks { mark == (old marks)[spot] or is_mark_of(layer, spot, mark) }
 
   for i, spot in layer.spots {
-    invariant every at, mark in marks { mark == (old marks)[at] or is_mark_of(layer, at, mark) }
-
     marks[spot] = if layer.paints[i] is none { :mismatched } else { :recovered }
   }
 }

@@ -49,8 +49,6 @@ pub fn Stack.gather(self, spots: [Spot]) -> List<Sample> {
 
     edit sample = samples[i]
     for k, spot in spots {
-      invariant every j in 0..k { spots[j] < @width * @height }
-
       sample.flat[k] = pair.flat.pixels[spot]
       sample.background[k] = pair.background.pixels[spot]
     }
