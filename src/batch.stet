@@ -4,7 +4,6 @@ import ./pixel { Level, Pixel, distance, squared_distance }
 
 pub const lanes = 64
 
-pub type Lane = Int where 0 <= it < lanes
 pub type Row = [Pixel; lanes]
 
 // The same pixels in one flattened copy and in its background. A batch has one for each copy.

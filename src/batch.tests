@@ -1,5 +1,7 @@
 import ./pixel { level, rgb }
 
+type Lane = Int where 0 <= it < lanes
+
 test "the errors match a plain count" (
   blend: Blend,
   paints: Row,

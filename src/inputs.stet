@@ -3,7 +3,7 @@ import cli
 import colors
 import io
 import parallel
-import ./picture { Picture }
+import ./picture { Picture, Side }
 import ./pixel { Pixel, opacity, rgba }
 import ./png/decoder
 import ./stack { Pair, Stack }
@@ -11,6 +11,7 @@ import ./stack { Pair, Stack }
 pub data BadInput { message: Text }
 
 type Source = png(List<u8>) | solid(Pixel)
+type Decoded = picture(Picture) | solid(Pixel)
 
 data Input { name: Text, source: Source }
 
@@ -25,29 +26,15 @@ pub fn load(operands: [cli.File]) -> Stack fails BadInput {
   }
 
   :picture(Picture { width, height, .. }) = decoded[0] else panic("each copy is a picture")
-  var pairs = List<Pair>(), waiting: Picture? = none
-  for i, item in take decoded {
-    picture = match take item {
-      :picture(read) => read
-      :solid(color) => Picture.filled(width, height, color)
-    }
+  var pictures = List<Picture>()
+  for i, item in take decoded { pictures.push(inputs[i].canvas(item, width, height)) }
 
-    if picture.width != width or picture.height != height {
-      fail inputs[i].refusal(
-        "is {picture.width}x{picture.height}, but {inputs[0].name} is {width}x{height}"
-      )
-    }
+  pairs = List.filled_by(inputs.size / 2, _ => {
+    flat = pictures.remove(0)
+    Pair { flat, background: pictures.remove(0) }
+  })
 
-    if picture.pixels.any(pixel => opacity(pixel) < 255) {
-      fail inputs[i].refusal("has transparency, but copies and backgrounds have to be opaque")
-    }
-
-    match waiting.take() {
-      none => waiting = picture
-      some(flat) => pairs.push(Pair { flat, background: picture })
-    }
-  }
-
+  // allow(slow-guard): it runs once, and only compares each picture's sides.
   Stack { width, height, pairs }
 }
 
@@ -61,13 +48,29 @@ fn read_source(operand: cli.File) -> Source {
   :solid(rgba(color.red(), color.green(), color.blue(), color.alpha()))
 }
 
-type Decoded = picture(Picture) | solid(Pixel)
-
 fn Input.decode(self) -> Decoded {
   match @source {
     :png(file) => :picture(decoder.decode(file) catch problem { fail @refusal(problem.message) })
     :solid(color) => :solid(color)
   }
+}
+
+// The input as an opaque picture of the first copy's size.
+fn Input.canvas(self, take decoded: Decoded, width: Side, height: Side) -> Picture {
+  picture = match take decoded {
+    :picture(read) => read
+    :solid(color) => Picture.filled(width, height, color)
+  }
+
+  if picture.width != width or picture.height != height {
+    fail @refusal("is {picture.width}x{picture.height}, but the first copy is {width}x{height}")
+  }
+
+  if picture.pixels.any(pixel => opacity(pixel) < 255) {
+    fail @refusal("has transparency, but copies and backgrounds have to be opaque")
+  }
+
+  picture
 }
 
 fn Input.refusal(self, reason: Str) -> BadInput { BadInput { message: "{@name} {reason}" } }

@@ -65,7 +65,7 @@ test "inputs that can't be used are named" with scenarios {
     write_file("glass.png", encode(Picture.filled(5, 2, rgba(0, 0, 0, 254))))
     expect_refusal("{copies} gone.png #000", "gone.png: no such file or folder")
     expect_refusal("{copies} notes #000", "notes isn't a PNG file")
-    expect_refusal("{copies} a.png tall.png", "tall.png is 2x5, but a.png is 5x2")
+    expect_refusal("{copies} a.png tall.png", "tall.png is 2x5, but the first copy is 5x2")
     expect_refusal("{copies} a.png #12", "#12 isn't a color such as #1a2b3c")
     expect_refusal("#000 a.png {copies}", "#000 is a color, where a copy should be")
     expect_refusal(

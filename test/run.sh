@@ -21,5 +21,13 @@ expect_text() {
 expect_exit 2 "$PROGRAM" a.png '#000' b.png '#fff' -o layers
 expect_text err 'no such file or folder'
 
+# A picture that's the same over black and over white is one opaque layer.
+banner=$(dirname "$0")/../samples/on-night.png
+expect_exit 0 "$PROGRAM" "$banner" '#000' "$banner" '#fff' -o layers
+expect_text out 'layer-1-normal.png: 480x160 at 0,0'
+
+expect_exit 3 "$PROGRAM" "$banner" '#000' "$banner" '#fff' -o layers
+expect_text err 'already exists'
+
 expect_exit 0 "$PROGRAM" --help
 expect_text out usage
