@@ -18,3 +18,22 @@
 5. Pieces that don't touch come out as separate layers, and pixels that touch stay together.
 6. Clean copies over backgrounds that differ enough are recovered in full.
 7. None of my files is overwritten, and the output folder appears whole or not at all.
+
+## Other rules
+- A piece is a region of pixels that touch at an edge or a corner, where some copy differs from its
+  background by more than half the tolerance, and somewhere by more than the whole tolerance.
+- Unknown pixels belong to no piece, so a band of them cuts a shape in two.
+- Things that touch share one style. If a badge touches an added glow, whichever of the two loses is
+  mostly mismatched, and a run with its own `--blend` recovers it.
+- A style's error is the sum of squared differences over all of a piece's pixels, channels and copies.
+  A tie goes to normal, and then to add. A black shadow is the same in normal and in multiply, so it
+  may get either name.
+- Light and shade get the least opacity that has their effect.
+- Some things reproduce the copies without being settled by them, and are still marked recovered.
+  Light that clips in every copy comes out as the least that would clip. Shade in a channel that's
+  black in every background is taken from the other channels.
+- Layers are numbered in the reading order of their first pixels. A piece with no recovered pixel
+  still gets its layer, which is empty.
+- Blending works on the levels that the files store, and not in linear light. Color profiles and gamma
+  are neither applied nor copied, and 16-bit samples are rounded to 8 bits.
+- A picture has fewer than 2^32 pixels. A file whose name starts with `#` has to be given as `./#…`.
