@@ -26,7 +26,7 @@ pub simd fn undo(filter: Filter, step: Step, above: [u8], edit row: [u8]) {
 }
 
 // The neighbor that's nearest to left + up - corner. A tie goes to left, and then to up.
-inline fn paeth(left: u8, up: u8, corner: u8) -> u8 {
+pub inline fn paeth(left: u8, up: u8, corner: u8) -> u8 {
   (down, across) = (Int(left) - corner, Int(up) - corner)
   (from_left, from_up, from_corner) = (across.abs(), down.abs(), (down + across).abs())
   other = if from_up <= from_corner { up } else { corner }
