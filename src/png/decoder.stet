@@ -75,6 +75,13 @@ pub fn decode(file: [u8]) -> Picture fails Problem {
   Picture { width: header.width, height: header.height, pixels }
 }
 
+// The width, height and number of channels, if this is the header of 8-bit color in a single pass.
+pub fn usual_shape(first: Chunk) -> (Side, Side, Size)? {
+  header = try read_header([first])
+  if header.depth != 8 or header.is_interlaced or header.color_type.channels < 3 { return none }
+  (header.width, header.height, header.color_type.channels)
+}
+
 fn read_header(all: [Chunk]) -> Header? {
   first = try all.first()
   if first.kind != "IHDR".bytes or first.body.size != 13 { return none }

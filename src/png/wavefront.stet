@@ -10,7 +10,7 @@ const side = group_rows
 const lanes = 4 * side
 
 // 16 pixels, either of one row or of one diagonal: their reds, and then their greens, and so on.
-type Vector = [u8; lanes]
+pub type Vector = [u8; lanes]
 
 // A square of pixels, by rows or by diagonals.
 type Tile = [Vector; side]
