@@ -1,0 +1,49 @@
+import random
+import ./pixel { level }
+
+// Favors the ends of the range, where clipping and pinning happen.
+fn any_pixel(edit rng: random.Rng) -> Pixel {
+  levels = List.filled_by(4, _ => match rng.below(6) {
+    0 => u8(rng.below(3))
+    1 => u8(255 - rng.below(3))
+    else => u8(rng.below(256))
+  })
+
+  levels.load_le32(0)
+}
+
+// Each lane is clean paint in one of the styles, or else noise.
+fn any_copies(edit rng: random.Rng, count: Int) -> List<Staged> {
+  var copies = List<Staged>.filled(count, [[0; 2 * lanes]; 6])
+  for k in 0..lanes {
+    (blend, paint) = (Blend.all.get(rng.below(4)), any_pixel(edit rng))
+    for edit staged in copies {
+      under = any_pixel(edit rng)
+      flat = if blend is some(style) { style.flatten(paint, under) } else { any_pixel(edit rng) }
+      for c in 0..3 {
+        (staged[c][k], staged[3 + c][k]) = (u8(level(flat, c)), u8(level(under, c)))
+      }
+    }
+  }
+
+  copies
+}
+
+fn expect_plain_answers(copies: [Staged], count: LaneCount, tolerance: Level) {
+  var fast = [Attempt {}; 3], plain = [Attempt {}; 3], scratch = Scratch()
+  solve(copies, count, tolerance, edit fast, edit scratch)
+  plain_solve(copies, count, tolerance, edit plain)
+  expect fast == plain
+}
+
+test "the paints and errors are the plain fits'" (seed: u64, count: LaneCount, tolerance: u8) {
+  var rng = random.new(seed)
+  copy_count = rng.between(2, 7)
+  expect_plain_answers(any_copies(edit rng, copy_count), count, tolerance)
+}
+
+test "the largest errors stay exact, however many copies there are" {
+  var staged: Staged = [[0; 2 * lanes]; 6]
+  for c in 0..3 { staged[c].fill(255) }
+  expect_plain_answers(List.filled(each(most_copies, most_copies + 1), staged), lanes, 254)
+}
