@@ -18,18 +18,9 @@ pub fn Adler.value(self) -> u32 { (u32(@high) << 16) | @low }
 pub fn Adler.add(edit self, bytes: [u8]) {
   for stretch in bytes.chunks(block_size * stretch_blocks) {
     (total, weighted) = sums(stretch)
-    @advance(stretch.size, total, weighted)
+    @high = u16((stretch.size * @low + @high + weighted) % modulus)
+    @low = u16((total + @low) % modulus)
   }
-}
-
-pub fn Adler.add_repeats(edit self, byte: u8, count: Size) {
-  rest = count % modulus
-  @advance(rest, rest * byte, rest * (rest + 1) / 2 * byte)
-}
-
-fn Adler.advance(edit self, count: Int, total: Int, weighted: Int) {
-  @high = u16((count * @low + @high + weighted) % modulus)
-  @low = u16((total + @low) % modulus)
 }
 
 // The sum of the bytes, and the sum of its running totals.

@@ -10,18 +10,12 @@ fn plain_checksum(bytes: [u8]) -> u32 {
   u32(65_536 * high + low)
 }
 
-test "bytes and repeats add up as they do one at a time" (
-  seed: u64,
-  size: u16,
-  byte: u8,
-  count: u16,
-) {
+test "bytes add up as they do one at a time" (seed: u64, size: u16) {
   var rng = random.new(seed), sum = Adler()
   bytes = rng.bytes(size % 4096)
   sum.add(bytes)
-  sum.add_repeats(byte, count)
   sum.add(bytes)
-  expect sum.value() == plain_checksum(concat([bytes, List.filled(count, byte), bytes]))
+  expect sum.value() == plain_checksum(bytes.repeat(2))
 }
 
 test "the largest bytes overflow no lane" {
