@@ -5,10 +5,8 @@ import ./blend { Blend }
 import ./fit { fit }
 import ./picture { Picture, Side, Spot }
 import ./pixel { Level, Pixel, transparent }
+import ./terms { Trial }
 import ./stack { Stack }
-
-// A style's error on a piece, summed over each channel of each pixel of each copy.
-pub data Trial { blend: Blend, squared_error: Int }
 
 pub data Layer {
   blend: Blend,

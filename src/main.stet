@@ -9,7 +9,7 @@ import ./blend { Blend }
 import ./inputs
 import ./recovery { recover }
 import ./report { File, report }
-import ./survey { Limits }
+import ./terms { Limits }
 
 // Recovers a graphic's layers from copies of it that were flattened over different backgrounds.
 // Name each copy, a PNG file, and then its background, a PNG file or a color such as '#ffffff'.

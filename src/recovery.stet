@@ -4,13 +4,8 @@ import ./blend { Blend }
 import ./layer { Layer, solve }
 import ./pieces { separate }
 import ./stack { Stack }
-import ./survey { Finding, Limits, are_alike, is_bare, survey }
-
-pub type Mark =
-  | clear       // recovered as transparent
-  | recovered   // recovered in a layer
-  | unknown     // the backgrounds are too alike
-  | mismatched  // the best fit doesn't reproduce the copies
+import ./terms { Limits, Mark }
+import ./survey { Finding, are_alike, is_bare, survey }
 
 pub data Recovery { layers: List<Layer>, marks: List<Mark> }
 

@@ -5,9 +5,9 @@ import ./blend { Blend }
 import ./layer { Cutout, Layer }
 import ./pixel { Pixel, rgb }
 import ./png/encoder
-import ./recovery { Mark, Recovery }
+import ./recovery { Recovery }
 import ./stack { Stack }
-import ./survey { Limits }
+import ./terms { Limits, Mark }
 
 pub data File { name: Text, bytes: List<u8> }
 pub data Report { files: List<File>, summary: Text }

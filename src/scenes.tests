@@ -1,5 +1,6 @@
 // Helpers that make pictures and stacks for the tests.
 import random
+import ./band { Layout }
 import ./blend { Blend }
 import ./picture { Picture, Side }
 import ./pixel { Pixel, rgb }
@@ -49,4 +50,16 @@ pub fn flattened_over(backgrounds: [Picture], art_at: fn(Int, Int) -> (Blend, Pi
 // A dark blue background and a sandy one.
 pub fn night_and_sand(width: Side, height: Side) -> List<Picture> {
   [rgb(20, 30, 70), rgb(220, 190, 140)].map(color => Picture.filled(width, height, color))
+}
+
+// One band of each copy and each background, in the order of the command line.
+pub fn band_of(stack: Stack, layout: Layout, band: Size) -> List<List<u8>> {
+  stack.pairs.flat_map(pair => [pair.flat, pair.background]).map(picture => {
+    var planes = List.filled(3 * layout.plane_size(), u8(0))
+    for row in 0..layout.rows_in(band) {
+      layout.put_row(edit planes, row, picture.pixels.chunk(band * layout.rows + row, stack.width))
+    }
+
+    planes
+  })
 }

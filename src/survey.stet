@@ -1,11 +1,7 @@
 // The first pass over the copies. It finds where the graphic is, and where nothing can be told.
 import ./pixel { Channel, Level, Pixel, distance, level }
+import ./terms { Limits }
 import ./stack { Pair, Stack }
-
-pub data Limits {
-  tolerance: Level,     // the most levels by which a recovered pixel may miss a copy
-  min_contrast: Level,  // backgrounds are too alike unless they differ by this much in a channel
-}
 
 pub type Finding =
   | unknown  // the backgrounds are too alike
@@ -78,7 +74,7 @@ simd fn survey_span(pairs: [Pair], limits: Limits, start: Size, edit findings: [
 
     proof ranges_decide(pairs, start + k, limits)
     contrast = max(high[0][k] - low[0][k], max(high[1][k] - low[1][k], high[2][k] - low[2][k]))
-    findings[k] = limits.judge(contrast, change[k])
+    findings[k] = judge(limits, contrast, change[k])
   }
 }
 
@@ -120,12 +116,12 @@ inline fn widen(edit low: [Level; span], edit high: [Level; span], under: [Pixel
   }
 }
 
-inline fn Limits.judge(self, contrast: i32, change: Level) -> Finding {
-  if contrast < @min_contrast {
+inline fn judge(limits: Limits, contrast: i32, change: Level) -> Finding {
+  if contrast < limits.min_contrast {
     :unknown
-  } else if change > @tolerance {
+  } else if change > limits.tolerance {
     :covered
-  } else if 2 * change > @tolerance {
+  } else if 2 * change > limits.tolerance {
     :faint
   } else {
     :clear

@@ -1,0 +1,25 @@
+import ./recovery { recover }
+import ./scenes { SmallSide, band_of, noise_stack }
+
+type FewLevels = i32 where 0 <= it <= 12
+
+test "in a single band, the fragments are the plain layers" (
+  seed: u64,
+  width: SmallSide,
+  tolerance: FewLevels,
+  min_contrast: FewLevels,
+) {
+  (stack, layout) = (noise_stack(seed, width, 7, 12), Layout(width, 7))
+  limits = Limits { tolerance, min_contrast }
+  var scratch = Scratch()
+  solved = solve_band(band_of(stack, layout, 0), layout, 0, limits, Blend.all, edit scratch)
+  found = solved.fragments.filter(fragment => fragment.has_covered)
+  layers = recover(stack, limits, Blend.all).layers
+  expect found.size == layers.size
+  for i, layer in layers {
+    expect found[i].runs.sum(run => run.size()) == layer.spots.size
+    expect found[i].paintings.map(own => own.squared_error)
+      == layer.trials.map(own => own.squared_error)
+    expect found[i].paintings[Int(layer.blend)].paints == layer.paints.filter_map(paint => paint)
+  }
+}
