@@ -1,0 +1,36 @@
+import ./band { Layout }
+import ./fragments { Scratch, solve_band }
+import ./pieces { separate }
+import ./scenes { SmallSide, band_of, noise_stack }
+import ./survey { survey }
+import ./terms { Limits }
+
+type FewLevels = i32 where 0 <= it <= 12
+type FewRows = Int where 1 <= it <= 4
+
+fn Piece.spots(self, width: Int) -> List<u32> {
+  all_runs = @fragments.flat_map(fragment => fragment.runs)
+  all_runs
+    .flat_map(run => List.filled_by(run.size(), i => u32(run.y * width + run.start + i)))
+    .sorted()
+}
+
+test "the pieces are those of the whole picture" (
+  seed: u64,
+  width: SmallSide,
+  rows: FewRows,
+  tolerance: FewLevels,
+  min_contrast: FewLevels,
+) {
+  (stack, layout) = (noise_stack(seed, width, 9, 12), Layout { ..Layout(width, 9), rows })
+  limits = Limits { tolerance, min_contrast }
+  var stitcher = Stitcher(), scratch = Scratch(), found = List<Piece>()
+  for band in 0..layout.band_count() {
+    solved = solve_band(band_of(stack, layout, band), layout, band, limits, [:add], edit scratch)
+    bottom = if band + 1 < layout.band_count() { solved.bottom } else { Edge {} }
+    found.append(stitcher.add(solved.fragments, solved.top, bottom))
+  }
+
+  expect found.map(piece => piece.spots(width)).sorted() == separate(survey(stack, limits), width)
+  expect found.all(piece => piece.top == Int(piece.spots(width)[0]) / width)
+}
