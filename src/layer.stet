@@ -68,9 +68,6 @@ pub fn Layer.cut_out(self, canvas_width: Side) -> Cutout {
   Cutout { x: left, y: top, picture: Picture { width, height, pixels } }
 }
 
-// Where the left edge goes in a layout that's mirrored from left to right.
-pub fn Cutout.mirrored_x(self, canvas_width: Side) -> Int { canvas_width - @x - @picture.width }
-
 fn position(spot: Spot, width: Side) -> (Int, Int) { (spot % u32(width), spot / u32(width)) }
 
 // The earliest trial wins a tie.

@@ -8,6 +8,7 @@ import system
 import ./blend { Blend }
 import ./inputs
 import ./recovery { recover }
+import ./rendering { render }
 import ./report { File, report }
 import ./terms { Limits }
 
@@ -59,7 +60,7 @@ fn main() -> u8 {
   limits = Limits { tolerance: options.tolerance, min_contrast: options.min_contrast }
   blends = Blend.all.filter(blend => options.blends.is_empty() or options.blends.has(blend))
 
-  output = report(stack, limits, recover(stack, limits, blends))
+  output = report(render(stack.width, stack.height, recover(stack, limits, blends)), limits)
   save(options.out.path(), output.files) catch e {
     return complain(3, "can't save {options.out.text()}: {e}")
   }

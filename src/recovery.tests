@@ -1,5 +1,6 @@
 import random
 import ./pixel { Pixel, distance, opacity, rgb, rgba, transparent }
+import ./rendering { render }
 import ./scenes { SmallSide, drawn, flattened_over, night_and_sand, noise, noise_stack }
 
 const usual = Limits { tolerance: 2, min_contrast: 32 }
@@ -14,13 +15,14 @@ fn banner(x: Int, y: Int) -> (Blend, Pixel) {
 }
 
 test "a badge, a glow and a shadow come out as three layers" {
-  layers = recover(flattened_over(night_and_sand(12, 6), banner), usual, Blend.all).layers
+  recovery = recover(flattened_over(night_and_sand(12, 6), banner), usual, Blend.all)
+  layers = recovery.layers
   expect layers.map(layer => layer.blend) == [:normal, :add, :multiply]
 
   cutouts = layers.map(layer => layer.cut_out(12))
   expect cutouts.map(cut => (cut.x, cut.y, cut.picture.width, cut.picture.height))
     == [(1, 1, 3, 2), (6, 1, 4, 4), (0, 4, 5, 2)]
-  expect cutouts.map(cut => cut.mirrored_x(12)) == [8, 2, 7]
+  expect render(12, 6, recovery).layers.map(layer => layer.bounds.mirrored_x(12)) == [8, 2, 7]
 }
 
 test "where two gradients cross, the pixels are unknown" {

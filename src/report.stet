@@ -1,13 +1,7 @@
 // What a recovery leaves for its user: the files of the output folder, and a summary to print.
 import json { Json }
-import parallel
 import ./blend { Blend }
-import ./layer { Cutout, Layer }
-import ./pixel { Pixel, rgb }
-import ./png/encoder
-import ./recovery { Recovery }
-import ./stack { Stack }
-import ./terms { Limits, Mark }
+import ./terms { Counts, LayerFile, Limits, Rendering }
 
 pub data File { name: Text, bytes: List<u8> }
 pub data Report { files: List<File>, summary: Text }
@@ -22,8 +16,6 @@ data Manifest is Json {
   layers: List<Entry>,
 }
 
-data Counts { clear: Int, recovered: Int, unknown: Int, mismatched: Int }
-
 data Entry {
   file: Text,
   blend: Blend,
@@ -37,39 +29,25 @@ data Entry {
   squared_errors: Map<Text, Int>,
 }
 
-table map_color(mark: Mark) -> Pixel {
-  :clear      => rgb(0, 0, 0)
-  :recovered  => rgb(255, 255, 255)
-  :unknown    => rgb(0, 128, 255)
-  :mismatched => rgb(255, 0, 0)
-}
-
-pub fn report(stack: Stack, limits: Limits, recovery: Recovery) -> Report {
-  // Each cutout is dropped once it's compressed, since their rectangles may overlap many times.
-  digits = "{recovery.layers.size}".size
-  encoded = parallel.filled_by(recovery.layers.size, i => {
-    layer = recovery.layers[i]
-    name = "layer-{(i + 1).zero_pad(digits)}-{layer.blend.name}.png"
-    cutout = layer.cut_out(stack.width)
-    (describe(name, layer, cutout, stack), File { name, bytes: encoder.encode(cutout.picture) })
-  })
-
+pub fn report(take rendering: Rendering, limits: Limits) -> Report {
+  digits = "{rendering.layers.size}".size
   var entries = List<Entry>(), files = List<File>()
-  for (entry, file) in take encoded {
-    entries.push(entry)
-    files.push(file)
+  for i, layer in take rendering.layers {
+    name = "layer-{(i + 1).zero_pad(digits)}-{layer.blend.name}.png"
+    entries.push(describe(name, layer, rendering.width))
+    files.push(File { name, bytes: take layer.png })
   }
 
   manifest = Manifest {
-    width: stack.width,
-    height: stack.height,
+    width: rendering.width,
+    height: rendering.height,
     tolerance: limits.tolerance,
     min_contrast: limits.min_contrast,
-    pixels: count_marks(recovery.marks),
+    pixels: rendering.counts,
     layers: entries,
   }
 
-  files.push(File { name: "map.png", bytes: draw_map(stack, recovery.marks) })
+  files.push(File { name: "map.png", bytes: take rendering.map })
   files.push(File {
     name: "layers.json",
     bytes: concat([json.pretty(json.encode(manifest)), "\n"]),
@@ -78,34 +56,19 @@ pub fn report(stack: Stack, limits: Limits, recovery: Recovery) -> Report {
   Report { files, summary: manifest.summary() }
 }
 
-fn describe(file: Str, layer: Layer, cutout: Cutout, stack: Stack) -> Entry {
-  mismatched = layer.mismatch_count()
+fn describe(file: Str, layer: LayerFile, canvas_width: Int) -> Entry {
   Entry {
     file,
     blend: layer.blend,
-    x: cutout.x,
-    y: cutout.y,
-    mirrored_x: cutout.mirrored_x(stack.width),
-    width: cutout.picture.width,
-    height: cutout.picture.height,
-    recovered: layer.spots.size - mismatched,
-    mismatched,
+    x: layer.bounds.x,
+    y: layer.bounds.y,
+    mirrored_x: layer.bounds.mirrored_x(canvas_width),
+    width: layer.bounds.width,
+    height: layer.bounds.height,
+    recovered: layer.recovered,
+    mismatched: layer.mismatched,
     squared_errors: Map.of(layer.trials, trial => ("{trial.blend.name}", trial.squared_error)),
   }
-}
-
-fn count_marks(marks: [Mark]) -> Counts {
-  Counts {
-    clear: marks.count(mark => mark is :clear),
-    recovered: marks.count(mark => mark is :recovered),
-    unknown: marks.count(mark => mark is :unknown),
-    mismatched: marks.count(mark => mark is :mismatched),
-  }
-}
-
-fn draw_map(stack: Stack, marks: [Mark]) -> List<u8> {
-  indexes = marks.map(mark => u8(Int(mark)))
-  encoder.encode_indexed(stack.width, stack.height, Mark.all.map(map_color), indexes)
 }
 
 fn Manifest.summary(self) -> Text {

@@ -1,6 +1,7 @@
-import ./pixel { rgba, transparent }
+import ./pixel { rgb, rgba, transparent }
 import ./png/decoder { decode }
 import ./recovery { recover }
+import ./rendering { render }
 import ./scenes { flattened_over, night_and_sand }
 
 // One pixel with each mark: recovered, mismatched, clear and unknown.
@@ -12,7 +13,7 @@ fn small_report() -> Report {
   stack.pairs[0].flat.pixels[1] = rgb(200, 20, 10)
   stack.pairs[1].background.pixels[3] = stack.pairs[0].background.pixels[3]
   limits = Limits { tolerance: 1, min_contrast: 32 }
-  report(stack, limits, recover(stack, limits, [:normal]))
+  report(render(4, 1, recover(stack, limits, [:normal])), limits)
 }
 
 test "the pictures show what was recovered, and what wasn't" {

@@ -1,5 +1,6 @@
 // What a recovery is asked for, and the terms in which it answers.
 import ./blend { Blend }
+import ./picture { Side }
 import ./pixel { Level }
 
 pub data Limits {
@@ -15,3 +16,38 @@ pub type Mark =
 
 // A style's error on a piece, summed over each channel of each pixel of each copy.
 pub data Trial { blend: Blend, squared_error: Int }
+
+// Whether each of these styles had a trial, and none did better than the chosen one.
+pub spec fn is_best(chosen: Blend, trials: [Trial], blends: [Blend]) -> Bool {
+  trials.size == blends.size
+    and (every i, trial in trials { trial.blend == blends[i] })
+    and any own in trials {
+      own.blend == chosen and every other in trials { own.squared_error <= other.squared_error }
+    }
+}
+
+pub data Bounds { x: Size, y: Size, width: Side, height: Side }
+
+// Where the left edge goes in a layout that's mirrored from left to right.
+pub fn Bounds.mirrored_x(self, canvas_width: Int) -> Int { canvas_width - @x - @width }
+
+// A piece's layer, cropped to its bounds, and how many of its pixels have each mark.
+pub data LayerFile {
+  blend: Blend,
+  trials: List<Trial>,
+  bounds: Bounds,
+  recovered: Int,
+  mismatched: Int,
+  png: List<u8>,
+}
+
+pub data Counts { clear: Int, recovered: Int, unknown: Int, mismatched: Int }
+
+// A whole recovery. The layers are in the reading order of their first pixels.
+pub data Rendering {
+  width: Side,
+  height: Side,
+  layers: List<LayerFile>,
+  map: List<u8>,
+  counts: Counts,
+}

@@ -1,0 +1,28 @@
+import ./band { Layout }
+import ./fragments { Scratch, solve_band }
+import ./map { Mapper }
+import ./recovery { recover }
+import ./rendering { render }
+import ./scenes { SmallSide, band_of, noise_stack }
+import ./terms { Limits }
+
+type FewLevels = i32 where 0 <= it <= 12
+
+test "a band's layers and map are the plain ones" (
+  seed: u64,
+  width: SmallSide,
+  tolerance: FewLevels,
+  min_contrast: FewLevels,
+) {
+  (stack, layout) = (noise_stack(seed, width, 5, 12), Layout(width, 5))
+  limits = Limits { tolerance, min_contrast }
+  var scratch = Scratch(), mapper = Mapper(layout)
+  solved = solve_band(band_of(stack, layout, 0), layout, 0, limits, Blend.all, edit scratch)
+  cutouts = solved.fragments.filter(own => own.has_covered).map(own => cut_out([own], Blend.all))
+  mapper.add(solved.unknown.map(run => Stroke { run, mark: :unknown }))
+  for cutout in cutouts { mapper.add(cutout.strokes) }
+
+  plain = render(width, 5, recover(stack, limits, Blend.all))
+  expect cutouts.map(cutout => cutout.layer) == plain.layers
+  expect mapper.finish() == (plain.map, plain.counts)
+}
