@@ -1,0 +1,121 @@
+// The jobs that a recovery is made of. Each takes what it works on, and its outcome gives that
+// back, so any core can run any job without a lock.
+import ./band { Layout }
+import ./blend { Blend }
+import ./cutout { Cutout, cut_out }
+import ./fragments { Edge, SolvedBand, solve_band }
+import ./map { Mapper, Stroke }
+import ./picture { Picture }
+import ./pixel { Pixel, level }
+import ./png/stream { Stream }
+import ./stitcher { Piece, Stitcher }
+import ./terms { Limits }
+import ./zlib/steps { Irregular }
+
+pub data Plan { layout: Layout, limits: Limits, blends: List<Blend> } where blends.size > 0
+
+// Where the bands of a copy or a background come from.
+pub type Source = stream(Stream) | picture(Picture) | solid(Pixel)
+
+pub data Reading { input: Size, band: Size, source: Source, planes: List<u8> }
+
+// Complete pieces, which together are worth a job. `top` is the first row of any of them.
+pub data Bundle { top: Size, pieces: List<Piece> }
+
+pub type Job =
+  | read(Reading)
+  | solve(band: Size, planes: List<List<u8>>)
+  | stitch(band: Size, Stitcher, SolvedBand)
+  | cut(Bundle)
+  | map(Mapper, strokes: List<List<Stroke>>, end_band: Size)
+
+pub type Outcome =
+  | read(Reading)
+  | solved(band: Size, planes: List<List<u8>>, SolvedBand)
+  | stitched(Stitcher, List<Bundle>, unknown: List<Stroke>)
+  | cut(top: Size, List<Cutout>)
+  | mapped(Mapper)
+
+// One core's buffers.
+pub type Worker {
+  reading: stream.Scratch = stream.Scratch(),
+  solving: fragments.Scratch = fragments.Scratch(),
+}
+
+pub fn Worker.new() -> Worker { Worker {} }
+
+// `read` fills a buffer from a place in an input's file, and returns how many bytes there were.
+pub fn Worker.run(
+  edit self,
+  plan: Plan,
+  take job: Job,
+  read: fn(Size, Size, edit [u8]) -> Int fails Irregular,
+) -> Outcome fails Irregular {
+  match take job {
+    :read(reading) => :read(@read_band(plan.layout, reading, read))
+    :solve(band, planes) => {
+      solved = solve_band(planes, plan.layout, band, plan.limits, plan.blends, edit @solving)
+      :solved(band, planes, solved)
+    }
+    :stitch(band, stitcher, solved) =>
+      stitch(stitcher, solved, band + 1 == plan.layout.band_count())
+    :cut(bundle) => cut(bundle, plan.blends)
+    :map(mapper, strokes, end_band) => draw_map(mapper, strokes, end_band)
+  }
+}
+
+fn Worker.read_band(
+  edit self,
+  layout: Layout,
+  take reading: Reading,
+  read: fn(Size, Size, edit [u8]) -> Int fails Irregular,
+) -> Reading {
+  (input, band) = (reading.input, reading.band)
+  edit planes = reading.planes
+  planes.grow_to(3 * layout.plane_size(), 0)
+  match edit reading.source {
+    :stream(file) =>
+      file.read_band((at, edit buffer) => read(input, at, edit buffer), edit @reading, edit planes)
+    :picture(picture) => for row in 0..layout.rows_in(band) {
+      layout.put_row(edit planes, row, picture.pixels.chunk(band * layout.rows + row, layout.width))
+    }
+    :solid(color) => for c in 0..3 {
+      planes.chunk(c, layout.plane_size()).fill(u8(level(color, c)))
+    }
+  }
+
+  reading
+}
+
+// A bundle is closed once it has this many fragments.
+const bundle_size = 16
+
+fn stitch(take stitcher: Stitcher, take solved: SolvedBand, is_last: Bool) -> Outcome {
+  if is_last { solved.bottom = Edge {} }
+  var bundles = List<Bundle>(), size = bundle_size
+  for piece in take stitcher.add(take solved.fragments, solved.top, take solved.bottom) {
+    if size >= bundle_size {
+      bundles.push(Bundle { top: piece.top, pieces: [] })
+      size = 0
+    }
+
+    size += piece.fragments.size
+    edit bundle = bundles[bundles.size - 1]
+    bundle.top = min(bundle.top, piece.top)
+    bundle.pieces.push(piece)
+  }
+
+  :stitched(stitcher, bundles, solved.unknown.map(run => Stroke { run, mark: :unknown }))
+}
+
+fn cut(take bundle: Bundle, blends: [Blend]) -> Outcome {
+  var cutouts = List<Cutout>()
+  for piece in take bundle.pieces { cutouts.push(cut_out(take piece.fragments, blends)) }
+  :cut(bundle.top, cutouts)
+}
+
+fn draw_map(take mapper: Mapper, strokes: [List<Stroke>], end_band: Size) -> Outcome {
+  for own in strokes { mapper.add(own) }
+  mapper.draw_until(end_band)
+  :mapped(mapper)
+}
