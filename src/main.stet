@@ -6,9 +6,8 @@ import file_trees
 import io
 import system
 import ./blend { Blend }
+import ./crew { recover }
 import ./inputs
-import ./recovery { recover }
-import ./rendering { render }
 import ./report { File, report }
 import ./terms { Limits }
 
@@ -56,11 +55,12 @@ fn complain(exit_code: u8, message: Str) -> u8 {
 
 fn main() -> u8 {
   options = cli.read<Options>("unflatten") catch e { return cli.report(e) }
-  stack = inputs.load(options.operands) catch e { return complain(2, e.message) }
+  var opened = inputs.open(options.operands) catch e { return complain(2, e.message) }
   limits = Limits { tolerance: options.tolerance, min_contrast: options.min_contrast }
   blends = Blend.all.filter(blend => options.blends.is_empty() or options.blends.has(blend))
 
-  output = report(render(stack.width, stack.height, recover(stack, limits, blends)), limits)
+  rendering = recover(edit opened, limits, blends) catch e { return complain(2, e.message) }
+  output = report(rendering, limits)
   save(options.out.path(), output.files) catch e {
     return complain(3, "can't save {options.out.text()}: {e}")
   }

@@ -7,6 +7,7 @@ import ./picture { Picture }
 import ./pixel { rgb, rgba, transparent }
 import ./png/decoder { decode }
 import ./png/encoder { encode }
+import ./png/handmade { file_of }
 import ./scenes { flattened_over, night_and_sand }
 
 const copies = "a.png night.png b.png sand.png"
@@ -72,6 +73,34 @@ test "inputs that can't be used are named" with scenarios {
       "{copies} glass.png #000",
       "glass.png has transparency, but copies and backgrounds have to be opaque",
     )
+  })
+}
+
+test "a fault near the end of a streamed file is named, and before any lesser one" with scenarios {
+  with_tool(() => {
+    var picture = Picture.filled(3, 40, rgb(9, 9, 9))
+    whole = encode(picture)
+    write_file("whole.png", whole)
+    write_file("cut.png", whole[..whole.size - 1])
+    picture.pixels[119] = transparent
+    write_file("glass.png", encode(picture))
+
+    expect_refusal("whole.png #000 cut.png #fff", "cut.png is cut short or fails a checksum")
+    expect_refusal("glass.png a.png cut.png #fff", "cut.png is cut short or fails a checksum")
+    expect_refusal(
+      "whole.png #000 glass.png #fff",
+      "glass.png has transparency, but copies and backgrounds have to be opaque",
+    )
+  })
+}
+
+test "a file that only the whole decoder accepts is still read" with scenarios {
+  with_tool(() => {
+    write_file("keyed.png", file_of(1, 16, [8, 2, 0], [u8(0); 64], transparency: [
+      0, 1, 0, 1, 0, 1,
+    ]))
+    expect run_command("keyed.png #000 keyed.png #fff -o out").stdout
+      .starts_with("layer-1-normal.png: 1x16")
   })
 }
 

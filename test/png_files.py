@@ -11,7 +11,7 @@ def predict(kind, row, above, i, step):
     return (0, left, up, (left + up) // 2)[kind]
 
 
-def write(path, pixels, across=1, down=1):
+def write(path, pixels, across=1, down=1, compress=zlib.compress, chunk_size=1 << 30):
     """Saves rows of (r, g, b), tiled so many times. The rows take each filter in turn."""
     width, lines = len(pixels[0]), []
     above = bytes(6 * width)
@@ -22,10 +22,11 @@ def write(path, pixels, across=1, down=1):
         above = row
 
     header = struct.pack(">IIBBBBB", width * across, len(pixels) * down, 8, 2, 0, 0, 0)
-    data = zlib.compress(b"".join(lines) * down)
+    data = compress(b"".join(lines) * down)
+    parts = [b"IDAT" + data[at:at + chunk_size] for at in range(0, len(data), chunk_size)]
     with open(path, "wb") as file:
         file.write(b"\x89PNG\r\n\x1a\n")
-        for chunk in (b"IHDR" + header, b"IDAT" + data, b"IEND"):
+        for chunk in (b"IHDR" + header, *parts, b"IEND"):
             file.write(struct.pack(">I", len(chunk) - 4) + chunk)
             file.write(struct.pack(">I", zlib.crc32(chunk)))
 

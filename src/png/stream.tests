@@ -1,7 +1,6 @@
 import random
 import ./encoder { encode }
 import ./handmade { file_of }
-import /src/picture { Picture }
 import /src/pixel { Pixel, rgb, rgba }
 import /src/scenes { SmallSide, noise }
 

@@ -1,0 +1,54 @@
+// Runs a recovery's jobs on all cores.
+import cores
+import tasks
+import ./agenda { Agenda }
+import ./blend { Blend }
+import ./inputs { BadInput, Input, sources }
+import ./jobs { Job, Outcome, Plan, Worker }
+import ./terms { Limits, Rendering }
+import ./zlib/steps { Irregular }
+
+// A core isn't worth starting for fewer pixels than this.
+const pixels_per_core = 1 << 15
+
+const agenda_changed = tasks.Notify.new()
+
+locked port Jobs = Agenda { next, record, is_done, take_rendering }
+
+pub fn recover(edit inputs: [Input], limits: Limits, blends: [Blend]) -> Rendering fails BadInput {
+  require blends.size > 0
+
+  // A stream may turn out to be irregular at any point. Then the files are decoded whole, which
+  // either reads them after all or names the first one that's at fault.
+  attempt(edit inputs, true, limits, blends) catch _ {
+    attempt(edit inputs, false, limits, blends) catch Irregular(_) { panic("nothing was streamed") }
+  }
+}
+
+fn attempt(edit inputs: [Input], may_stream: Bool, limits: Limits, blends: [Blend]) -> Rendering {
+  (layout, all) = sources(edit inputs, may_stream)
+  plan = Plan { layout, limits, blends }
+  core_count = min(cores.count(), (layout.width * layout.height).ceil_div(pixels_per_core))
+  with Jobs = Agenda(layout, all, 2 + min(core_count / 4, 4)) {
+    cores.each(core_count, _ => work(plan, inputs))
+    Jobs.take_rendering()
+  }
+}
+
+fn work(plan: Plan, inputs: [Input]) fails Irregular {
+  var worker = Worker()
+  while agenda_changed.wait_for_item(next_turn) is :ok(:run(job)) {
+    outcome = worker.run(plan, job, (input, at, edit buffer) => {
+      inputs[input].read_at(at, edit buffer) catch _ { fail Irregular {} }
+    })
+
+    Jobs.record(outcome)
+    agenda_changed.wake_all()
+  }
+}
+
+type Turn = run(Job) | stop
+
+fn next_turn() -> Turn? {
+  if Jobs.next() is some(job) { :run(job) } else if Jobs.is_done() { :stop } else { none }
+}

@@ -1,0 +1,56 @@
+#!/usr/bin/env python3
+"""A grainy banner has to come out the same however it's compressed, and on any number of cores."""
+import os
+import pathlib
+import random
+import subprocess
+import tempfile
+import zlib
+
+import banner
+import png_files
+
+
+def recover(cores=4, piped=False):
+    folder = tempfile.mkdtemp(dir=".")
+    first, *rest = banner.OPERANDS
+    subprocess.run([os.environ["PROGRAM"], "-o", folder, "/dev/stdin" if piped else first, *rest],
+                   input=pathlib.Path(first).read_bytes() if piped else None, check=True,
+                   stdout=subprocess.DEVNULL, env={**os.environ, "STET_CORES": str(cores)})
+    return {path.name: path.read_bytes() for path in pathlib.Path(folder).iterdir()}
+
+
+def compressor(level=6, strategy=zlib.Z_DEFAULT_STRATEGY, flush=zlib.Z_NO_FLUSH):
+    def compress(data):
+        stream = zlib.compressobj(level, strategy=strategy)
+        parts = [stream.compress(data[at:at + 999]) + stream.flush(flush)
+                 for at in range(0, len(data), 999)]
+        return b"".join(parts) + stream.flush()
+    return compress
+
+
+random.seed(1)
+pictures = []
+for smooth in (banner.night, banner.sand):
+    under = banner.drawn(lambda x, y: tuple(c + random.randint(-2, 2) for c in smooth(x, y)))
+    pictures += [banner.drawn(lambda x, y: banner.flatten(*banner.art(x, y), under[y][x])), under]
+
+
+def save(compressors, chunk_size):
+    for name, pixels, compress in zip(banner.OPERANDS, pictures, compressors):
+        png_files.write(name, pixels, 5, 2, compress, chunk_size)
+
+
+save([compressor()] * 4, 8192)
+expected = recover(cores=1)
+assert len(expected) == 5 * 2 * 3 + 2, sorted(expected)
+for cores in (2, 4, 16):
+    assert recover(cores) == expected, cores
+assert recover(piped=True) == expected
+
+save([compressor(0), compressor(1), compressor(9), compressor(flush=zlib.Z_SYNC_FLUSH)], 1 << 30)
+assert recover() == expected
+
+strategies = (zlib.Z_FILTERED, zlib.Z_HUFFMAN_ONLY, zlib.Z_RLE, zlib.Z_FIXED)
+save([compressor(strategy=strategy) for strategy in strategies], 7)
+assert recover() == expected
