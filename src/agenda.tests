@@ -3,10 +3,10 @@ import ./blend { Blend }
 import ./jobs { Plan, Worker }
 import ./png/decoder { decode }
 import ./png/stream { Stream, head_size }
-import ./recovery { recover }
-import ./rendering { render }
+import ./plain/recovery { recover }
+import ./plain/rendering { render }
 import ./scenes { SmallSide, noise_stack }
-import ./stack { Pair, Stack }
+import ./plain/stack { Pair, Stack }
 import ./terms { Limits }
 
 // Keeps up to four jobs under way, and finishes them in a random order.

@@ -1,8 +1,8 @@
 import ./band { Layout }
 import ./fragments { Scratch, solve_band }
 import ./map { Mapper }
-import ./recovery { recover }
-import ./rendering { render }
+import ./plain/recovery { recover }
+import ./plain/rendering { render }
 import ./scenes { SmallSide, band_of, noise_stack }
 import ./terms { Limits }
 

@@ -1,4 +1,4 @@
-import ./recovery { recover }
+import ./plain/recovery { recover }
 import ./scenes { SmallSide, band_of, noise_stack }
 
 type FewLevels = i32 where 0 <= it <= 12

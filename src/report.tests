@@ -1,7 +1,7 @@
 import ./pixel { rgb, rgba, transparent }
 import ./png/decoder { decode }
-import ./recovery { recover }
-import ./rendering { render }
+import ./plain/recovery { recover }
+import ./plain/rendering { render }
 import ./scenes { flattened_over, night_and_sand }
 
 // One pixel with each mark: recovered, mismatched, clear and unknown.

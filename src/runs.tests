@@ -1,5 +1,5 @@
 import ./scenes { band_of, noise_stack }
-import ./survey as plain
+import ./plain/survey as plain
 
 type FewLevels = i32 where 0 <= it <= 12
 type Width = Int where 1 <= it <= 200

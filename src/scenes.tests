@@ -4,7 +4,7 @@ import ./band { Layout }
 import ./blend { Blend }
 import ./picture { Picture, Side }
 import ./pixel { Pixel, rgb }
-import ./stack { Pair, Stack }
+import ./plain/stack { Pair, Stack }
 
 pub type SmallSide = Int where 1 <= it <= 30
 

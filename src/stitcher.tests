@@ -1,8 +1,8 @@
 import ./band { Layout }
 import ./fragments { Scratch, solve_band }
-import ./pieces { separate }
+import ./plain/pieces { separate }
 import ./scenes { SmallSide, band_of, noise_stack }
-import ./survey { survey }
+import ./plain/survey { survey }
 import ./terms { Limits }
 
 type FewLevels = i32 where 0 <= it <= 12

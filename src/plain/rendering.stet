@@ -1,11 +1,11 @@
 // Draws the layers and the map of a recovery that's whole in memory.
 import parallel
 import ./layer { Layer }
-import ./map { map_color }
-import ./picture { Side }
-import ./png/encoder { encode, encode_indexed }
+import /src/map { map_color }
+import /src/picture { Side }
+import /src/png/encoder { encode, encode_indexed }
 import ./recovery { Recovery }
-import ./terms { Bounds, Counts, LayerFile, Mark, Rendering }
+import /src/terms { Bounds, Counts, LayerFile, Mark, Rendering }
 
 pub fn render(width: Side, height: Side, recovery: Recovery) -> Rendering {
   marks = recovery.marks

@@ -1,10 +1,11 @@
-// The whole recovery, from a stack of copies to layers and a map.
+// The plain recovery, from a stack of whole copies to layers and a map. The command no longer runs
+// it. It stays as the model that the tests compare the banded one with (agenda.tests).
 import parallel
-import ./blend { Blend }
+import /src/blend { Blend }
 import ./layer { Layer, solve }
 import ./pieces { separate }
 import ./stack { Stack }
-import ./terms { Limits, Mark }
+import /src/terms { Limits, Mark }
 import ./survey { Finding, are_alike, is_bare, survey }
 
 pub data Recovery { layers: List<Layer>, marks: List<Mark> }

@@ -1,5 +1,5 @@
 import random
-import ./scenes { SmallSide }
+import /src/scenes { SmallSide }
 
 table finding_for(symbol: u8) -> Finding {
   '#'  => :covered

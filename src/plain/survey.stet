@@ -1,6 +1,6 @@
 // The first pass over the copies. It finds where the graphic is, and where nothing can be told.
-import ./pixel { Channel, Level, Pixel, distance, level }
-import ./terms { Limits }
+import /src/pixel { Channel, Level, Pixel, distance, level }
+import /src/terms { Limits }
 import ./stack { Pair, Stack }
 
 pub type Finding =

@@ -1,11 +1,11 @@
 // Turns one piece into a layer: tries each blending style on it, and keeps the best one's paint.
 import parallel
-import ./batch { lanes, squared_error, worst_errors }
-import ./blend { Blend }
-import ./fit { fit }
-import ./picture { Picture, Side, Spot }
-import ./pixel { Level, Pixel, transparent }
-import ./terms { Trial }
+import /src/batch { lanes, squared_error, worst_errors }
+import /src/blend { Blend }
+import /src/fit { fit }
+import /src/picture { Picture, Side, Spot }
+import /src/pixel { Level, Pixel, transparent }
+import /src/terms { Trial }
 import ./stack { Stack }
 
 pub data Layer {

@@ -1,5 +1,5 @@
-import ./pixel { distance, rgb, rgba, squared_distance }
-import ./scenes { SmallSide, flattened_over, night_and_sand, noise_stack }
+import /src/pixel { distance, rgb, rgba, squared_distance }
+import /src/scenes { SmallSide, flattened_over, night_and_sand, noise_stack }
 
 fn solve_whole(stack: Stack, blends: [Blend], tolerance: Level) -> Layer {
   solve(stack, List.filled_by(stack.pixel_count(), spot => u32(spot)), blends, tolerance)

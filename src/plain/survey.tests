@@ -1,6 +1,6 @@
-import ./picture { Picture }
-import ./pixel { Pixel, rgb }
-import ./scenes { SmallSide, noise_stack }
+import /src/picture { Picture }
+import /src/pixel { Pixel, rgb }
+import /src/scenes { SmallSide, noise_stack }
 
 type FewLevels = i32 where 0 <= it <= 10
 

@@ -3,7 +3,7 @@
 // A piece is a region of covered and faint pixels that touch at an edge or a corner, of which at
 // least one is covered. So a glow keeps its fading edge, and a speck of noise makes no layer.
 import graph
-import ./picture { Side, Spot }
+import /src/picture { Side, Spot }
 import ./survey { Finding }
 
 // A piece's pixels, in reading order.

@@ -1,7 +1,7 @@
 import random
-import ./pixel { Pixel, distance, opacity, rgb, rgba, transparent }
+import /src/pixel { Pixel, distance, opacity, rgb, rgba, transparent }
 import ./rendering { render }
-import ./scenes { SmallSide, drawn, flattened_over, night_and_sand, noise, noise_stack }
+import /src/scenes { SmallSide, drawn, flattened_over, night_and_sand, noise, noise_stack }
 
 const usual = Limits { tolerance: 2, min_contrast: 32 }
 

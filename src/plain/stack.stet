@@ -1,8 +1,8 @@
 // The evidence: copies of one graphic, each with the background that it was flattened over.
-import ./batch { Sample, lanes }
-import ./blend { Blend }
-import ./picture { Picture, Side, Spot }
-import ./pixel { Pixel, distance }
+import /src/batch { Sample, lanes }
+import /src/blend { Blend }
+import /src/picture { Picture, Side, Spot }
+import /src/pixel { Pixel, distance }
 
 pub data Pair { flat: Picture, background: Picture }
 
