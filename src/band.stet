@@ -10,7 +10,7 @@ pub const group_rows = 16
 pub const span = 64
 
 // A band of a narrow picture has several groups, so that it's worth a job of its own.
-const least_band_width = 4096
+const least_band_width = 1024
 
 // The shape that all the bands of a picture share. The last may use only some of its rows.
 pub data Layout { width: Side, height: Side, rows: Side, stride: u32 }

@@ -66,14 +66,15 @@ pub fn Stream.read_band(
   planes.grow_to(@channels * @layout.plane_size(), 0)
   scratch.raw.grow_to(read_size, 0)
   scratch.filtered.grow_to(
-    window_size + group_rows * row_size + inflater.overrun + wavefront.overread,
+    window_size + @layout.rows * row_size + inflater.overrun + wavefront.overread,
     0,
   )
 
-  for first_row in 0..min(@layout.rows, @layout.height - @rows_done) by group_rows {
-    rows = min(group_rows, @layout.height - @rows_done)
-    start = @inflate(rows * row_size, read, edit scratch) else fail Irregular {}
-    filtered = scratch.filtered[start..]
+  band_rows = min(@layout.rows, @layout.height - @rows_done)
+  start = @inflate(band_rows * row_size, read, edit scratch) else fail Irregular {}
+  for first_row in 0..band_rows by group_rows {
+    rows = min(group_rows, band_rows - first_row)
+    filtered = scratch.filtered[start + first_row * row_size..]
     var chosen = [Filter.unfiltered; group_rows]
     for y in 0..rows {
       chosen[y] = Filter.all.get(filtered[y * row_size]) else fail Irregular {}
@@ -87,10 +88,9 @@ pub fn Stream.read_band(
         if not is_opaque(planes[@layout.start_of(y, 3)..][..@layout.width]) { fail Irregular {} }
       }
     }
-
-    @rows_done += rows
   }
 
+  @rows_done += band_rows
   if @rows_done == @layout.height {
     has_more = @inflate(1, read, edit scratch) is not none
     if has_more or not @inflater.is_finished() { fail Irregular {} }

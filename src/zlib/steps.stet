@@ -40,7 +40,7 @@ type Table {
   // A size of 0 means that the next symbol has no step. That entry does nothing.
   sizes: [StepBits; entry_count] = [0; entry_count],
   entries: [u8; 8 * entry_count] = [0; 8 * entry_count],
-  tails: [Phrase; 2 * entry_count] = [Phrase {}; 2 * entry_count],  // scratch space for `assign`
+  tails: List<Phrase> = [],  // scratch space for `assign`
 }
 
 pub fn Steps.new() -> Steps { Steps {} }
@@ -65,13 +65,14 @@ simd fn Table.assign(edit self, literal_code: Code, distance_code: Code) {
 
   // The tails are the phrases that have room for another literal in front, grouped by their bits.
   var starts: [Size; index_bits + 2] = [0; index_bits + 2], count: Size = 1
-  @tails[0] = Phrase { entry: field(idle_distance, distance_base_at) }.as_tail()
+  @tails.grow_to(1, Phrase { entry: field(idle_distance, distance_base_at) }.as_tail())
   for bits in 1..=index_bits {
     starts[bits] = count
     half = 1 << (bits - 1)
     @sizes.copy_items(0, half, half)
     @entries.copy_items(0, 8 * half, 8 * half)
     can_grow = not literal_code.up_to_length(index_bits - bits).is_empty()
+    if can_grow { @tails.grow_to(count + (1 << bits), Phrase {}) }
 
     for word in literal_code.up_to_length(bits) {
       rest = bits - word.length
