@@ -157,7 +157,7 @@ inline fn choose(kind: u8, filter: Filter, its_guess: u8, other: u8) -> u8 {
 // Paeth's predictor in 8 bits. If the corner is in the middle third between the other two, it wins.
 // Otherwise the one that's further from it does.
 inline fn paeth(left: u8, up: u8, corner: u8) -> u8 {
-  tested claim result == filters.paeth(left, up, corner)
+  claim result == filters.paeth(left, up, corner)
 
   (low, high) = (min(left, up), max(left, up))
   (from_low, from_high) = (corner.saturating_sub(low), high.saturating_sub(corner))

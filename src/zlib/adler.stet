@@ -6,7 +6,7 @@ const lanes = 32
 
 // A lane's sums fit in 16 bits for this many rows, and in 32 bits for this many of those blocks.
 const block_rows = 16
-const stretch_blocks = 256
+const stretch_blocks = 128
 const block_size = lanes * block_rows
 
 pub type Adler { low: u16 = 1, high: u16 = 0 }
