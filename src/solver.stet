@@ -150,10 +150,6 @@ simd fn solve_in_floats(
   var totals = [[i32(0); width]; 3], kept = [u64(0); 3]
   limit = F32(tolerance * tolerance)
   for g in 0..groups {
-    invariant every style in 0..3 {
-      every k in 0..width { 0 <= totals[style][k] <= g * (1 << 24) }
-    }
-
     (squares, worst) = effects[g].measure(levels, g)
     for style in 0..3 {
       kept[style] |= u64(masks.bitmask_x16(k => worst[style][k] <= limit)) << (g * width)

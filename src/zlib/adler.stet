@@ -30,6 +30,7 @@ simd fn sums(bytes: [u8]) -> (Int, Int) {
   simd512.enable()
   var totals = [u32(0); lanes], running = [u32(0); lanes], at: Size = 0
   while at + block_size <= bytes.size {
+    // With these bounds, the vector sums need no tests for overflow.
     invariant every k in 0..lanes { totals[k] <= 8 * at and running[k] <= 32_767 * at }
 
     var near = [u16(0); lanes], near_running = [u16(0); lanes]

@@ -211,6 +211,7 @@ inline fn BitWriter.put_literals(
   for at in 0..literals.size - 3 by 4 {
     var bits = u64(0), count = 0
     for k in 0..4 {
+      // So the four codes fit in one `put`.
       invariant 0 <= count <= longest_code * k
 
       bits |= codes[literals[at + k]] <<% count
