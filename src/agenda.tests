@@ -67,9 +67,8 @@ test "the sample files, read in bands, give the plain recovery" {
     blends: Blend.all,
   }
 
-  sources = files.map(
-    file => Source.stream(Stream.open(file[..head_size], file.size) else panic("it's a usual file"))
-  )
+  sources =
+    files.map(file => Source.stream(Stream.open(file[..head_size]) else panic("it's a usual file")))
   pairs = files.chunks(2).map(pair => Pair { flat: decode(pair[0]), background: decode(pair[1]) })
   plain = recover(Stack { width: 480, height: 160, pairs }, plan.limits, plan.blends)
   expect run_shuffled(plan, sources, files, 1) == render(480, 160, plain)

@@ -12,7 +12,7 @@ import ./png/stream { Stream, head_size }
 
 pub data BadInput { message: Text }
 
-type Content = open(io.File, head: List<u8>, size: Size) | loaded(List<u8>) | solid(Pixel)
+type Content = open(io.File, head: List<u8>) | loaded(List<u8>) | solid(Pixel)
 
 pub type Input { name: Text, content: Content }
 
@@ -41,9 +41,8 @@ fn parse_color(name: Str) -> Content {
 // A pipe is read whole, since it couldn't be read a second time.
 fn open_file(path: Path, may_stay_open: Bool) -> Content {
   file = io.open(path)
-  stat = file.stat()
-  if may_stay_open and stat.kind is :file and file.read_exact(0, head_size) is some(head) {
-    return :open(file, head, stat.size)
+  if may_stay_open and file.stat().kind is :file and file.read_exact(0, head_size) is some(head) {
+    return :open(file, head)
   }
 
   :loaded(file.read_all())
@@ -54,7 +53,7 @@ fn unreadable(problem: io.Error) -> BadInput { BadInput { message: "{problem.unq
 // Fills as much of the buffer as the file has from `at` on, and returns how much that was.
 pub fn Input.read_at(self, at: Size, edit buffer: [u8]) -> Int fails io.Error {
   match @content {
-    :open(file, _, _) => file.read_at(at, edit buffer)
+    :open(file, _) => file.read_at(at, edit buffer)
     :loaded(bytes) => {
       part = bytes[at..].first_items(buffer.size)
       buffer[..part.size].copy_from(part)
@@ -68,7 +67,7 @@ pub fn Input.read_at(self, at: Size, edit buffer: [u8]) -> Int fails io.Error {
 pub fn sources(edit inputs: [Input], may_stream: Bool) -> (Layout, List<Source>) fails BadInput {
   var streams = inputs.map(input => if may_stream { input.stream() } else { none })
   for i, edit input in inputs {
-    if streams[i] is none and input.content is :open(file, _, _) {
+    if streams[i] is none and input.content is :open(file, _) {
       input.content = :loaded(file.read_all() catch e { fail unreadable(e) })
     }
   }
@@ -101,8 +100,8 @@ pub fn sources(edit inputs: [Input], may_stream: Bool) -> (Layout, List<Source>)
 
 fn Input.stream(self) -> Stream? {
   match @content {
-    :open(_, head, size) => Stream.open(head, size)
-    :loaded(bytes) => Stream.open(bytes, bytes.size)
+    :open(_, head) => Stream.open(head)
+    :loaded(bytes) => Stream.open(bytes)
     :solid(_) => none
   }
 }

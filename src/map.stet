@@ -22,20 +22,21 @@ pub table map_color(mark: Mark) -> Pixel {
 pub type Mapper {
   layout: Layout,
   encoder: Encoder,
-  waiting: List<List<Stroke>>,  // by band
+  waiting: List<List<Stroke>> = [],  // by band
   pub readonly bands_drawn: Size = 0,
   counts: [Int; 4] = [0; 4],  // of the pixels in strokes, by mark
 }
 
 pub fn Mapper.new(layout: Layout) -> Mapper {
   encoder = Encoder(layout.width, layout.height, Mark.all.map(map_color))
-  Mapper { layout, encoder, waiting: List.filled(layout.band_count(), []) }
+  Mapper { layout, encoder }
 }
 
 pub fn Mapper.add(edit self, strokes: [Stroke]) {
   for stroke in strokes {
     band = Int(stroke.run.y) / @layout.rows
     if band < @bands_drawn { panic("a band was drawn before all its marks were known") }
+    @waiting.grow_to(band + 1, [])
     @waiting[band].push(stroke)
     @counts[Int(stroke.mark)] += stroke.run.size()
   }
@@ -44,6 +45,7 @@ pub fn Mapper.add(edit self, strokes: [Stroke]) {
 // Draws the bands before this one, which have to have all their strokes.
 pub fn Mapper.draw_until(edit self, end: Size) {
   var indexes = List<u8>()
+  @waiting.grow_to(end, [])
   for band in @bands_drawn..end {
     indexes.clear()
     indexes.grow_to(@layout.rows_in(band) * @layout.width, u8(Int(Mark.clear)))

@@ -1,5 +1,5 @@
 #!/usr/bin/env python3
-"""Recovers a 7680x4320 sheet of banners, each of which has to come out as one does by itself."""
+"""Recovers an 11520x6560 sheet of banners, each of which has to come out as one does by itself."""
 import json
 import os
 import subprocess
@@ -21,6 +21,6 @@ def recover(folder, across, down):
 
 
 counts, pictures = recover("one", 1, 1)
-sheet_counts, sheet_pictures = recover("sheet", 16, 27)
-assert sheet_counts == {mark: 16 * 27 * count for mark, count in counts.items()}, sheet_counts
-assert sorted(sheet_pictures) == sorted(16 * 27 * pictures)
+sheet_counts, sheet_pictures = recover("sheet", 24, 41)
+assert sheet_counts == {mark: 24 * 41 * count for mark, count in counts.items()}, sheet_counts
+assert sorted(sheet_pictures) == sorted(24 * 41 * pictures)

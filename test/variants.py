@@ -54,3 +54,12 @@ assert recover() == expected
 strategies = (zlib.Z_FILTERED, zlib.Z_HUFFMAN_ONLY, zlib.Z_RLE, zlib.Z_FIXED)
 save([compressor(strategy=strategy) for strategy in strategies], 7)
 assert recover() == expected
+
+# Damage that one core finds halfway has to stop them all.
+damaged = bytearray(pathlib.Path("sand.png").read_bytes())
+damaged[len(damaged) // 2] ^= 1
+pathlib.Path("sand.png").write_bytes(damaged)
+refusal = subprocess.run([os.environ["PROGRAM"], "-o", "never", *banner.OPERANDS],
+                         capture_output=True, env={**os.environ, "STET_CORES": "4"})
+assert refusal.returncode == 2 and not os.path.exists("never"), refusal
+assert refusal.stderr == b"unflatten: sand.png is cut short or fails a checksum\n", refusal

@@ -18,8 +18,9 @@ pub const head_size = 33
 
 const read_size = 1 << 16
 
-// Deflate can't make more bytes than this from one.
-const most_expansion = 1032
+// A band's buffers are sized by the header alone. So a wider picture is left to the whole decoder,
+// which waits until the file has shown that it holds so many pixels.
+const most_columns = 1 << 18
 
 // Buffers that hold nothing between bands, so that each core can keep one set in its own cache.
 pub type Scratch { raw: List<u8> = [], filtered: List<u8> = [] }
@@ -44,14 +45,11 @@ pub type Stream {
 }
 
 // Returns none unless the file's first bytes show that it's of the usual kind.
-pub fn Stream.open(head: [u8], file_size: Size) -> Stream? {
+pub fn Stream.open(head: [u8]) -> Stream? {
   if not head.starts_with(chunks.signature) or head.be32(8) != 13 { return none }
   header_chunk = chunks.Chunk { kind: try head.slice(12, 16), body: try head.slice(16, 29) }
   (width, height, channels) = try decoder.usual_shape(header_chunk)
-  if height < group_rows or width * height > max_pixels { return none }
-
-  // No buffer is sized by a header that the file is too short to live up to.
-  if channels * width * height / most_expansion > file_size { return none }
+  if height < group_rows or width > most_columns or width * height > max_pixels { return none }
   Stream { layout: Layout(width, height), channels, inflater: Inflater() }
 }
 

@@ -6,7 +6,7 @@ import /src/scenes { SmallSide, noise }
 
 // Reads the file no more than `limit` bytes at a time.
 fn streamed(file: [u8], limit: Size = 1000) -> List<Pixel>? {
-  var stream = try Stream.open(file.first_items(head_size), file.size)
+  var stream = try Stream.open(file.first_items(head_size))
   var scratch = Scratch(), planes = List<u8>(), pixels = List<Pixel>()
   layout = stream.layout
   for band in 0..layout.band_count() {
@@ -79,4 +79,5 @@ test "odd files with good checksums are left to the whole decoder" {
   expect streamed(file_of(1, 16, [8, 2, 1], [u8(0); 64])) is none
   expect streamed(file_of(1, 16, [8, 2, 0], [u8(0); 64], transparency: [u8(0); 6])) is none
   expect streamed(file_of(200_000_000, 16, [8, 2, 0], [0])) is none
+  expect streamed(file_of(16, 200_000_000, [8, 2, 0], [0])) is none
 }
