@@ -38,23 +38,35 @@ recovered. It's 2 for a wrong option or input, and 3 if the folder can't be save
 - **layers.json** has the limits that were used, and each layer's style, `x`, `y`, `mirrored_x` and
   the squared error of each style that was tried.
 
-The survey of the copies, the fits and the measuring are SIMD loops, on all cores. Two 7680x4320
-copies with their backgrounds take about a second on four cores, and about a gigabyte of memory.
+## Speed
+The pictures pass through in bands of 16 rows, on all cores. Undoing PNG's filters, the survey of the
+copies, the fits and the measuring are SIMD loops. Three grainy 11520x6480 copies with their
+backgrounds, of 80 MB each and with about 600 pieces, take about a second and 80 MB of memory on four
+cores with AVX-512. Half of that memory is the finished files, which are held until they're saved.
+
+- A piece is held until its last row, so one that fills such a sheet takes 0.5 to 1.5 GB.
+- Only 8-bit RGB and RGBA files that aren't interlaced are read in bands. Others are decoded whole.
+- Layers are compressed for speed. An optimizer can make them smaller, and a clean glow half the size.
 
 ## What's proved
-These hold for the layers and the map in memory, on any input for which the recovery finishes:
+Of the command: each layer has an error recorded for each style that was asked for, and its own
+style's is the lowest. Adding up those errors, and copying them to layers.json, is only tested.
+
+src/plain has a plain recovery, which works on whole pictures. The command doesn't run it, and that
+the two give the same layers and map is **only tested**. These are proved of the plain one's layers
+and map in memory, on any input for which it finishes:
 - A pixel that's marked recovered has paint in a layer, and all of a layer's paint reproduces every
-  copy within the tolerance. The fit isn't proved: this rule is checked on every pixel as the program
-  runs, and the proof is that no paint gets past that check.
+  copy within the tolerance. The fit isn't proved: this rule is checked on every pixel, and the proof
+  is that no paint gets past that check. The command checks every pixel too, in code that's only tested.
 - At a pixel that's marked clear, each copy is within the tolerance of its bare background.
 - A pixel is marked unknown exactly when its backgrounds are too alike.
-- Each layer has an error recorded for each style that was asked for, and its own style's is the
-  lowest. Adding up those errors is only tested.
+- Each layer's style has the lowest of its recorded errors.
 
 ## What's only tested
+- The command's jobs give the plain recovery's files byte for byte, in whatever order they finish.
 - The three blending formulas match the textbook's.
 - The fits find the right style, and recover clean copies in full at the default tolerance.
 - The pieces are those that a flood fill finds, and no two layers paint the same pixel.
-- Reading PNG, cropping the layers and writing the files. test/reflatten.py flattens the saved layers
-  with code of its own, over the given backgrounds and over a new one.
+- Reading PNG, whole or in bands, cropping the layers and writing the files. test/reflatten.py flattens
+  the saved layers with code of its own, over the given backgrounds and over a new one.
 - Nothing is overwritten, and the folder appears whole or not at all, even after a power cut.
