@@ -5,7 +5,7 @@ import ./png/decoder { decode }
 import ./png/stream { Stream, head_size }
 import ./plain/recovery { recover }
 import ./plain/rendering { render }
-import ./scenes { SmallSide, noise_stack }
+import ./scenes { SceneHeight, SceneWidth, SmallSide, any_scene, noise_stack }
 import ./plain/stack { Pair, Stack }
 import ./terms { Limits }
 
@@ -33,6 +33,16 @@ type FewLevels = i32 where 0 <= it <= 12
 type FewRows = Int where 1 <= it <= 4
 type BlendBits = Int where 1 <= it <= 7
 
+fn blends_in(chosen: BlendBits) -> List<Blend> {
+  Blend.all.filter(blend => (chosen >> Int(blend)) & 1 == 1)
+}
+
+fn expect_plain_recovery(stack: Stack, plan: Plan, seed: u64) {
+  sources = stack.pairs.flat_map(pair => [Source.picture(pair.flat), :picture(pair.background)])
+  expect run_shuffled(plan, sources, [], seed)
+    == render(stack.width, stack.height, recover(stack, plan.limits, plan.blends))
+}
+
 test "in any order, the jobs give the plain recovery" (
   seed: u64,
   width: SmallSide,
@@ -41,16 +51,36 @@ test "in any order, the jobs give the plain recovery" (
   min_contrast: FewLevels,
   chosen: BlendBits,
 ) {
-  stack = noise_stack(seed, width, 9, 12)
   plan = Plan {
     layout: Layout { ..Layout(width, 9), rows },
     limits: Limits { tolerance, min_contrast },
-    blends: Blend.all.filter(blend => (chosen >> Int(blend)) & 1 == 1),
+    blends: blends_in(chosen),
   }
 
-  sources = stack.pairs.flat_map(pair => [Source.picture(pair.flat), :picture(pair.background)])
-  expect run_shuffled(plan, sources, [], seed)
-    == render(width, 9, recover(stack, plan.limits, plan.blends))
+  expect_plain_recovery(noise_stack(seed, width, 9, 12), plan, seed)
+}
+
+test "so they do at any levels and limits, in bands of 16 rows or fewer" (
+  seed: u64,
+  width: SceneWidth,
+  height: SceneHeight,
+  few_rows: FewRows?,
+  chosen: BlendBits,
+) {
+  set_time_limit(120s)
+  (stack, limits) = any_scene(seed, width, height)
+  layout = Layout { ..Layout(width, height), rows: few_rows else 16 }
+  expect_plain_recovery(stack, Plan { layout, limits, blends: blends_in(chosen) }, seed)
+}
+
+// These are the sides at which a row takes another vector, or a picture another band.
+test "so they do in the bands that the command would use" {
+  set_time_limit(120s)
+  (width, height) = each((1, 241), (64, 81), (65, 16), (128, 17), (432, 33), (433, 33), (700, 15))
+  seed = u64(width)
+  (stack, limits) = any_scene(seed, width, height)
+  plan = Plan { layout: Layout(width, height), limits, blends: Blend.all }
+  expect_plain_recovery(stack, plan, seed)
 }
 
 const samples = embed "../samples/"

@@ -1,16 +1,11 @@
 import ./plain/recovery { recover }
-import ./scenes { SmallSide, band_of, noise_stack }
+import ./plain/stack { Stack }
+import ./scenes { SceneWidth, SmallSide, any_scene, band_of, noise_stack }
 
 type FewLevels = i32 where 0 <= it <= 12
 
-test "in a single band, the fragments are the plain layers" (
-  seed: u64,
-  width: SmallSide,
-  tolerance: FewLevels,
-  min_contrast: FewLevels,
-) {
-  (stack, layout) = (noise_stack(seed, width, 7, 12), Layout(width, 7))
-  limits = Limits { tolerance, min_contrast }
+fn expect_plain_layers(stack: Stack, limits: Limits) {
+  layout = Layout(stack.width, stack.height)
   var scratch = Scratch()
   solved = solve_band(band_of(stack, layout, 0), layout, 0, limits, Blend.all, edit scratch)
   found = solved.fragments.filter(fragment => fragment.has_covered)
@@ -22,4 +17,18 @@ test "in a single band, the fragments are the plain layers" (
       == layer.trials.map(own => own.squared_error)
     expect found[i].paintings[Int(layer.blend)].paints == layer.paints.filter_map(paint => paint)
   }
+}
+
+test "in a single band, the fragments are the plain layers" (
+  seed: u64,
+  width: SmallSide,
+  tolerance: FewLevels,
+  min_contrast: FewLevels,
+) {
+  expect_plain_layers(noise_stack(seed, width, 7, 12), Limits { tolerance, min_contrast })
+}
+
+test "so they are in a band of 16 rows, at any levels and limits" (seed: u64, width: SceneWidth) {
+  (stack, limits) = any_scene(seed, width, 16)
+  expect_plain_layers(stack, limits)
 }

@@ -3,8 +3,9 @@ import random
 import ./band { Layout }
 import ./blend { Blend }
 import ./picture { Picture, Side }
-import ./pixel { Pixel, rgb }
+import ./pixel { Level, Pixel, level, rgb, rgba, transparent }
 import ./plain/stack { Pair, Stack }
+import ./terms { Limits }
 
 pub type SmallSide = Int where 1 <= it <= 30
 
@@ -50,6 +51,97 @@ pub fn flattened_over(backgrounds: [Picture], art_at: fn(Int, Int) -> (Blend, Pi
 // A dark blue background and a sandy one.
 pub fn night_and_sand(width: Side, height: Side) -> List<Picture> {
   [rgb(20, 30, 70), rgb(220, 190, 140)].map(color => Picture.filled(width, height, color))
+}
+
+// Wide enough for a row to take three vectors, and tall enough for three bands of 16 rows.
+pub type SceneWidth = Int where 1 <= it <= 150
+pub type SceneHeight = Int where 1 <= it <= 40
+
+// Shapes in all three styles, over two to four backgrounds of any brightness. Half the scenes have
+// the default limits. Many pixels are at a limit or a level from it, and a few are spoiled.
+pub fn any_scene(seed: u64, width: Side, height: Side) -> (Stack, Limits) {
+  var rng = random.new(seed)
+  limits = if rng.chance(0.5) {
+    Limits { tolerance: 2, min_contrast: 32 }
+  } else {
+    Limits { tolerance: any_level(edit rng), min_contrast: max(any_level(edit rng), 1) }
+  }
+
+  backgrounds = any_backgrounds(edit rng, width, height, limits.min_contrast)
+  art = any_art(edit rng, width, height)
+  var stack = flattened_over(backgrounds, (x, y) => art[y * width + x])
+  steps = [limits.tolerance / 2, limits.tolerance / 2 + 1, limits.tolerance, limits.tolerance + 1]
+  for _ in 0..rng.below(width * height / 4 + 2) {
+    edit flat = stack.pairs[rng.below(stack.pairs.size)].flat.pixels[rng.below(width * height)]
+    step = if rng.chance(0.1) { any_level(edit rng) } else { steps[rng.below(4)] }
+    flat = moved(edit rng, flat, step)
+  }
+
+  (stack, limits)
+}
+
+// Favors the ends of the range, where clipping and pinning happen.
+fn any_level(edit rng: random.Rng) -> Level {
+  match rng.below(6) {
+    0 => i32(rng.below(3))
+    1 => i32(255 - rng.below(3))
+    else => i32(rng.below(256))
+  }
+}
+
+fn any_color(edit rng: random.Rng, alpha: Level = 255) -> Pixel {
+  rgba(any_level(edit rng), any_level(edit rng), any_level(edit rng), alpha)
+}
+
+// Moves one channel up or down by this many levels, as far as there's room.
+fn moved(edit rng: random.Rng, color: Pixel, step: i32) -> Pixel {
+  var levels = List.filled_by(3, c => level(color, c))
+  edit own = levels[rng.below(3)]
+  own = (own + if rng.chance(0.5) { step } else { -step }).clamp(0, 255)
+  rgb(levels[0], levels[1], levels[2])
+}
+
+fn any_backgrounds(
+  edit rng: random.Rng,
+  width: Side,
+  height: Side,
+  contrast: Level,
+) -> List<Picture> {
+  var all = List.filled(rng.between(2, 4), Picture.filled(width, height, 0))
+  share_alike = [0.0, 0.05, 0.6][rng.below(3)]
+  for spot in 0..width * height {
+    (base, are_near) = (any_color(edit rng), rng.chance(share_alike))
+    for edit picture in all {
+      step = [0, contrast - 1, contrast][rng.below(3)]
+      picture.pixels[spot] = if are_near {
+        moved(edit rng, base, step)
+      } else {
+        any_color(edit rng)
+      }
+    }
+  }
+
+  all
+}
+
+// Boxes that are solid, hollow or speckled, so that pieces nest, fork and join again lower down.
+fn any_art(edit rng: random.Rng, width: Side, height: Side) -> List<(Blend, Pixel)> {
+  var art = List.filled(width * height, (Blend.normal, transparent))
+  for _ in 0..rng.between(1, 5) {
+    (left, top) = (rng.below(width) / 2, rng.below(height) / 2)
+    (right, bottom) = (rng.between(left, width - 1), rng.between(top, height - 1))
+    (blend, density) = (Blend.all[rng.below(3)], [0.0, 0.4, 1.0][rng.below(3)])
+    for y in top..=bottom {
+      for x in left..=right {
+        if x == left or x == right or y == bottom or rng.chance(density) {
+          alpha = any_level(edit rng)
+          art[y * width + x] = (blend, any_color(edit rng, alpha))
+        }
+      }
+    }
+  }
+
+  art
 }
 
 // One band of each copy and each background, in the order of the command line.

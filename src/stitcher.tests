@@ -1,7 +1,8 @@
 import ./band { Layout }
 import ./fragments { Scratch, solve_band }
 import ./plain/pieces { separate }
-import ./scenes { SmallSide, band_of, noise_stack }
+import ./plain/stack { Stack }
+import ./scenes { SceneHeight, SceneWidth, SmallSide, any_scene, band_of, noise_stack }
 import ./plain/survey { survey }
 import ./terms { Limits }
 
@@ -15,15 +16,8 @@ fn Piece.spots(self, width: Int) -> List<u32> {
     .sorted()
 }
 
-test "the pieces are those of the whole picture" (
-  seed: u64,
-  width: SmallSide,
-  rows: FewRows,
-  tolerance: FewLevels,
-  min_contrast: FewLevels,
-) {
-  (stack, layout) = (noise_stack(seed, width, 9, 12), Layout { ..Layout(width, 9), rows })
-  limits = Limits { tolerance, min_contrast }
+fn expect_plain_pieces(stack: Stack, rows: Int, limits: Limits) {
+  (width, layout) = (stack.width, Layout { ..Layout(stack.width, stack.height), rows })
   var stitcher = Stitcher(), scratch = Scratch(), found = List<Piece>()
   for band in 0..layout.band_count() {
     solved = solve_band(band_of(stack, layout, band), layout, band, limits, [:add], edit scratch)
@@ -33,4 +27,19 @@ test "the pieces are those of the whole picture" (
 
   expect found.map(piece => piece.spots(width)).sorted() == separate(survey(stack, limits), width)
   expect found.all(piece => piece.top == Int(piece.spots(width)[0]) / width)
+}
+
+test "the pieces are those of the whole picture" (
+  seed: u64,
+  width: SmallSide,
+  rows: FewRows,
+  tolerance: FewLevels,
+  min_contrast: FewLevels,
+) {
+  expect_plain_pieces(noise_stack(seed, width, 9, 12), rows, Limits { tolerance, min_contrast })
+}
+
+test "so they are across bands of 16 rows" (seed: u64, width: SceneWidth, height: SceneHeight) {
+  (stack, limits) = any_scene(seed, width, height)
+  expect_plain_pieces(stack, 16, limits)
 }
