@@ -14,7 +14,7 @@ pub inline fn Blend.flatten(self, paint: Pixel, background: Pixel) -> Pixel {
   )
 }
 
-inline fn Blend.mix(self, color: Level, alpha: Level, under: Level) -> Level {
+pub inline fn Blend.mix(self, color: Level, alpha: Level, under: Level) -> Level {
   // Clear paint changes nothing, light never darkens, and shade never lightens.
   claim if alpha == 0 { result == under }
   claim if self is :add { result >= under }

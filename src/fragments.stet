@@ -6,11 +6,12 @@ import graph
 import masks
 import cpu/simd512
 import ./band { Layout }
-import ./batch { lanes }
+import ./batch { Row, lanes }
 import ./blend { Blend }
+import ./measure { Lane, LaneCount, Score, Staged, measure }
 import ./pixel { Level, Pixel }
 import ./runs { Run, each_touch, survey }
-import ./solver { Attempt, Attempts, LaneCount, Staged }
+import ./solver { Proposals }
 import ./terms { Limits }
 
 // One style's try at a fragment.
@@ -36,7 +37,7 @@ pub data SolvedBand {
 // Buffers that hold nothing between bands.
 pub type Scratch {
   copies: List<Staged> = [],
-  attempts: Attempts = [Attempt {}; 3],
+  proposals: Proposals = [[0; lanes]; 3],
   paintings: List<Painting> = [],
   solver: solver.Scratch = solver.Scratch(),
 }
@@ -136,8 +137,6 @@ simd fn Scratch.paint(
   if filled > 0 { @solve_batch(filled, tolerance, blends) }
 }
 
-type Lane = Int where 0 <= it < lanes
-
 inline fn stage(planes: [List<u8>], at: Size, layout: Layout, lane: Lane, edit copies: [Staged]) {
   plane_size = layout.plane_size()
   for i, edit staged in copies {
@@ -152,18 +151,21 @@ inline fn stage(planes: [List<u8>], at: Size, layout: Layout, lane: Lane, edit c
 }
 
 inline fn Scratch.solve_batch(edit self, count: LaneCount, tolerance: Level, blends: [Blend]) {
-  solver.solve(@copies, count, tolerance, edit @attempts, edit @solver)
-  for i, blend in blends { @paintings[i].add(@attempts[Int(blend)]) }
+  solver.solve(@copies, edit @proposals, edit @solver)
+  for i, blend in blends {
+    proposed = @proposals[Int(blend)]
+    @paintings[i].add(proposed, measure(blend, proposed, @copies, count, tolerance))
+  }
 }
 
-inline fn Painting.add(edit self, attempt: Attempt) {
-  @squared_error += attempt.squared_error
-  @kept.push(attempt.kept)
-  if attempt.kept == u64.max_value() { return @paints.extend(attempt.paints) }
+inline fn Painting.add(edit self, proposed: Row, score: Score) {
+  @squared_error += score.squared_error
+  @kept.push(score.kept)
+  if score.kept == u64.max_value() { return @paints.extend(proposed) }
 
-  var rest = attempt.kept
+  var rest = score.kept
   while rest != 0 {
-    @paints.push(attempt.paints[masks.first_set_bit(rest)])
+    @paints.push(proposed[masks.first_set_bit(rest)])
     rest = masks.clear_first_set_bit(rest)
   }
 }

@@ -1,68 +1,46 @@
-// Fits all three styles to a batch of pixels, and measures each fit, sharing the work between them.
+// Fits all three styles to a batch of pixels, sharing the work between them. It only proposes
+// paint, which measure.stet then checks.
 //
-// It gives exactly the answers of fit.stet and batch.stet, which explain the method. So wherever a
-// float is rounded there, the same operations have to come in the same order here.
+// It gives exactly the answers of fit.stet, which explains the method. So wherever a float is
+// rounded there, the same operations have to come in the same order here.
 import masks
 import cpu/simd512
-import ./batch { Row, Sample, lanes, squared_error, worst_errors }
+import ./batch { Row, Sample, lanes }
 import ./blend { Blend }
 import ./fit { fit }
+import ./measure { Staged }
 import ./pixel { Level, Pixel, rgb, rgba }
 
-// One copy's part of a batch: its red, green and blue, and then its background's. The second half
-// of each is spare, so that a whole vector can be stored at any lane.
-pub type Staged = [[u8; 2 * lanes]; 6]
+// Each style's paint for each lane.
+pub type Proposals = [Row; 3]
 
-// How one style did. Bit k of `kept` says whether lane k's paint reproduces every copy.
-pub data Attempt { paints: Row = [0; lanes], kept: u64 = 0, squared_error: Int = 0 }
+// With more copies, a sum of products could be too large for a float to hold exactly.
+const most_copies = 258
 
-// There's one for each style.
-pub type Attempts = [Attempt; 3]
-
-pub type LaneCount = Int where 1 <= it <= lanes
-
-// With more copies, a lane's squared error could be too large for a float to hold exactly.
-const most_copies = 86
-
-// Solves the first `count` lanes.
-pub fn solve(
-  copies: [Staged],
-  count: LaneCount,
-  tolerance: Level,
-  edit attempts: Attempts,
-  edit scratch: Scratch,
-) {
+pub fn solve(copies: [Staged], edit proposals: Proposals, edit scratch: Scratch) {
   require copies.size > 0
   tested claim same as plain_solve except [scratch]
 
-  if copies.size > most_copies { return plain_solve(copies, count, tolerance, edit attempts) }
+  if copies.size > most_copies { return plain_solve(copies, edit proposals) }
   scratch.levels.grow_to(copies.size, Levels {})
-  solve_in_floats(copies, count, tolerance, edit attempts, edit scratch.levels[..copies.size])
+  solve_in_floats(copies, edit proposals, edit scratch.levels[..copies.size])
 }
 
-fn plain_solve(copies: [Staged], count: LaneCount, tolerance: Level, edit attempts: Attempts) {
+fn plain_solve(copies: [Staged], edit proposals: Proposals) {
   require copies.size > 0
 
-  samples = copies.map(staged => {
-    var sample = Sample {}
-    for k in 0..lanes {
-      sample.flat[k] = rgb(staged[0][k], staged[1][k], staged[2][k])
-      sample.background[k] = rgb(staged[3][k], staged[4][k], staged[5][k])
-    }
+  samples = copies.map(unstage)
+  for i, blend in Blend.all { proposals[i] = fit(blend, samples) }
+}
 
-    sample
-  })
-
-  for i, blend in Blend.all {
-    paints = fit(blend, samples)
-    worst = worst_errors(blend, paints, samples)
-    kept = masks.bitmask_x64(k => k < count and worst[k] <= tolerance)
-    attempts[i] = Attempt {
-      paints,
-      kept,
-      squared_error: squared_error(blend, paints, samples, count),
-    }
+fn unstage(staged: Staged) -> Sample {
+  var sample = Sample {}
+  for k in 0..lanes {
+    sample.flat[k] = rgb(staged[0][k], staged[1][k], staged[2][k])
+    sample.background[k] = rgb(staged[3][k], staged[4][k], staged[5][k])
   }
+
+  sample
 }
 
 // A batch is solved in groups, each as wide as the widest vector.
@@ -97,31 +75,17 @@ data Sums {
   run: Colors = black,
 }
 
-// What each style's paint does to a background.
-data Effects {
-  ink: Colors = black,
-  through: Floats = zero,
-  light: Colors = black,
-  shade: Colors = black,
-}
-
 pub type Scratch { levels: List<Levels> = [] }
 
 pub fn Scratch.new() -> Scratch { Scratch {} }
 
 // Each stage is done for all the groups before the next, so that one group's divisions can finish
 // while the others are worked on.
-simd fn solve_in_floats(
-  copies: [Staged],
-  count: LaneCount,
-  tolerance: Level,
-  edit attempts: Attempts,
-  edit levels: [Levels],
-) {
+simd fn solve_in_floats(copies: [Staged], edit proposals: Proposals, edit levels: [Levels]) {
   require levels.size == copies.size, copies.size > 0
 
   simd512.enable()
-  var sums = [Sums {}; groups], effects = [Effects {}; groups]
+  var sums = [Sums {}; groups]
   share = 1.0 / F32(copies.size)
   for g in 0..groups { sums[g].add_levels(copies, g, share, edit levels) }
   for g in 0..groups { sums[g].add_offsets(levels, g, share) }
@@ -135,36 +99,12 @@ simd fn solve_in_floats(
   }
 
   for g in 0..groups {
-    fit_add(sums[g], edit effects[g], edit attempts[Int(Blend.add)].paints.chunk(g, width))
-    fit_multiply(
-      sums[g],
-      edit effects[g],
-      edit attempts[Int(Blend.multiply)].paints.chunk(g, width),
-    )
+    fit_add(sums[g], edit proposals[Int(Blend.add)].chunk(g, width))
+    fit_multiply(sums[g], edit proposals[Int(Blend.multiply)].chunk(g, width))
   }
 
   for g in 0..groups {
-    fit_normal(sums[g], edit effects[g], edit attempts[Int(Blend.normal)].paints.chunk(g, width))
-  }
-
-  var totals = [[i32(0); width]; 3], kept = [u64(0); 3]
-  limit = F32(tolerance * tolerance)
-  for g in 0..groups {
-    (squares, worst) = effects[g].measure(levels, g)
-    for style in 0..3 {
-      kept[style] |= u64(masks.bitmask_x16(k => worst[style][k] <= limit)) << (g * width)
-      for k in 0..width {
-        error = i32(squares[style][k].to_int_clamped(0, 1 << 24))
-        totals[style][k] += if i32(g * width + k) < i32(count) { error } else { 0 }
-      }
-    }
-  }
-
-  for style in 0..3 {
-    var total = 0
-    for k in 0..width { total += totals[style][k] }
-    attempts[style].squared_error = total
-    attempts[style].kept = kept[style] & (u64.max_value() >> (lanes - count))
+    fit_normal(sums[g], edit proposals[Int(Blend.normal)].chunk(g, width))
   }
 }
 
@@ -235,7 +175,7 @@ inline fn pin(edit rise: F32, edit run: F32, through: F32, flat: F32, under: F32
   run = if is_pinned { run + under * under } else { run }
 }
 
-inline fn fit_normal(sums: Sums, edit effects: Effects, edit paints: [Pixel]) {
+inline fn fit_normal(sums: Sums, edit paints: [Pixel]) {
   for k in 0..width {
     alpha = nearest_level(255.0 - 255.0 * sums.through[k])
     opacity = F32(alpha) / 255.0
@@ -244,26 +184,18 @@ inline fn fit_normal(sums: Sums, edit effects: Effects, edit paints: [Pixel]) {
     green = nearest_level(gain * (sums.flat[1][k] - (1.0 - opacity) * sums.under[1][k]))
     blue = nearest_level(gain * (sums.flat[2][k] - (1.0 - opacity) * sums.under[2][k]))
     paints[k] = rgba(red, green, blue, alpha)
-    effects.through[k] = 1.0 - opacity
-    effects.ink[0][k] = opacity * F32(red)
-    effects.ink[1][k] = opacity * F32(green)
-    effects.ink[2][k] = opacity * F32(blue)
   }
 }
 
-inline fn fit_add(sums: Sums, edit effects: Effects, edit paints: [Pixel]) {
+inline fn fit_add(sums: Sums, edit paints: [Pixel]) {
   for k in 0..width {
     (red, green, blue, alpha) =
       with_least_opacity(sums.light[0][k], sums.light[1][k], sums.light[2][k])
     paints[k] = rgba(red, green, blue, alpha)
-    opacity = F32(alpha) * (1.0 / 255.0)
-    effects.light[0][k] = opacity.mul_add(F32(red), rounder)
-    effects.light[1][k] = opacity.mul_add(F32(green), rounder)
-    effects.light[2][k] = opacity.mul_add(F32(blue), rounder)
   }
 }
 
-inline fn fit_multiply(sums: Sums, edit effects: Effects, edit paints: [Pixel]) {
+inline fn fit_multiply(sums: Sums, edit paints: [Pixel]) {
   (rise, run) = (sums.rise, sums.run)
   for k in 0..width {
     gray = (rise[0][k] + rise[1][k] + rise[2][k]) / (run[0][k] + run[1][k] + run[2][k] + 1.0)
@@ -273,43 +205,7 @@ inline fn fit_multiply(sums: Sums, edit effects: Effects, edit paints: [Pixel]) 
       255.0 * (rise[2][k] + gray) / (run[2][k] + 1.0),
     )
     paints[k] = rgba(255 - red, 255 - green, 255 - blue, alpha)
-    effects.shade[0][k] = (65_025.0 - F32(alpha) * F32(red)) / 65_025.0
-    effects.shade[1][k] = (65_025.0 - F32(alpha) * F32(green)) / 65_025.0
-    effects.shade[2][k] = (65_025.0 - F32(alpha) * F32(blue)) / 65_025.0
   }
-}
-
-// A float this large has no fraction, so adding it rounds to a whole number.
-const rounder: F32 = 12_582_912.0
-
-// For each style, the sum of the squared errors and the largest of them.
-//
-// These are the very levels that blend.stet gets with integers, as no float's error can carry one
-// across a half. Multiply comes closest: it's at least 1 / 130,050 from a half, and its error is at
-// most 255 / 2^25, which is a little less.
-inline fn Effects.measure(self, levels: [Levels], g: Int) -> (Colors, Colors) {
-  var squares = black, worst = black
-  for own in levels {
-    for c in 0..3 {
-      under = own.under[g][c]
-      flat = floats(k => own.flat[g][c][k] + rounder)
-      redone = [
-        floats(k => under[k].mul_add(@through[k], @ink[c][k]) + rounder),
-        floats(k => lesser(under[k] + @light[c][k], rounder + 255.0)),
-        floats(k => under[k].mul_add(@shade[c][k], rounder)),
-      ]
-
-      for style in 0..3 {
-        for k in 0..width {
-          error = redone[style][k] - flat[k]
-          squares[style][k] += error * error
-          worst[style][k] = greater(worst[style][k], error * error)
-        }
-      }
-    }
-  }
-
-  (squares, worst)
 }
 
 inline fn with_least_opacity(red: F32, green: F32, blue: F32) -> (Level, Level, Level, Level) {

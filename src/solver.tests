@@ -1,4 +1,6 @@
 import random
+import ./batch { squared_error, worst_errors }
+import ./measure { LaneCount, Score, measure }
 import ./pixel { level }
 
 // Favors the ends of the range, where clipping and pinning happen.
@@ -29,21 +31,46 @@ fn any_copies(edit rng: random.Rng, count: Int) -> List<Staged> {
   copies
 }
 
-fn expect_plain_answers(copies: [Staged], count: LaneCount, tolerance: Level) {
-  var fast = [Attempt {}; 3], plain = [Attempt {}; 3], scratch = Scratch()
-  solve(copies, count, tolerance, edit fast, edit scratch)
-  plain_solve(copies, count, tolerance, edit plain)
+fn expect_plain_answers(copies: [Staged]) {
+  var fast: Proposals = [[0; lanes]; 3], plain: Proposals = [[0; lanes]; 3], scratch = Scratch()
+  solve(copies, edit fast, edit scratch)
+  plain_solve(copies, edit plain)
   expect fast == plain
 }
 
-test "the paints and errors are the plain fits'" (seed: u64, count: LaneCount, tolerance: u8) {
+test "the paints are the plain fits'" (seed: u64) {
   var rng = random.new(seed)
   copy_count = rng.between(2, 7)
-  expect_plain_answers(any_copies(edit rng, copy_count), count, tolerance)
+  expect_plain_answers(any_copies(edit rng, copy_count))
+}
+
+test "the largest sums stay exact, however many copies there are" {
+  var staged: Staged = [[0; 2 * lanes]; 6]
+  first = each(0, 3)
+  for c in first..first + 3 { staged[c].fill(255) }
+  expect_plain_answers(List.filled(each(most_copies, most_copies + 1), staged))
+}
+
+fn expect_plain_scores(copies: [Staged], count: LaneCount, tolerance: Level) {
+  samples = copies.map(unstage)
+  for blend in Blend.all {
+    paints = fit(blend, samples)
+    worst = worst_errors(blend, paints, samples)
+    expect measure(blend, paints, copies, count, tolerance) == Score {
+      kept: masks.bitmask_x64(k => k < count and worst[k] <= tolerance),
+      squared_error: squared_error(blend, paints, samples, count),
+    }
+  }
+}
+
+test "their scores are the plain ones" (seed: u64, count: LaneCount, tolerance: u8) {
+  var rng = random.new(seed)
+  copy_count = rng.between(2, 7)
+  expect_plain_scores(any_copies(edit rng, copy_count), count, tolerance)
 }
 
 test "the largest errors stay exact, however many copies there are" {
   var staged: Staged = [[0; 2 * lanes]; 6]
   for c in 0..3 { staged[c].fill(255) }
-  expect_plain_answers(List.filled(each(most_copies, most_copies + 1), staged), lanes, 254)
+  expect_plain_scores(List.filled(each(86, 87, 400), staged), lanes, 254)
 }

@@ -1,0 +1,19 @@
+// What the spec's rules mean at one pixel. The command's claims are all in these terms, and none of
+// its code calls them.
+import ./blend { Blend }
+import ./pixel { Pixel, distance, squared_distance }
+
+// One pixel of a copy, and the same pixel of its background. A pixel has a look for each copy.
+pub data Look { flat: Pixel, background: Pixel }
+
+// Whether this paint, laid on each background, comes within the tolerance of that copy.
+pub spec fn reproduces(looks: [Look], blend: Blend, paint: Pixel, tolerance: Int) -> Bool {
+  every look in looks {
+    distance(blend.flatten(paint, look.background), look.flat) <= tolerance
+  }
+}
+
+// This paint's squared error, summed over each channel of each copy.
+pub spec fn error_of(looks: [Look], blend: Blend, paint: Pixel) -> Int {
+  looks.sum(look => Int(squared_distance(blend.flatten(paint, look.background), look.flat)))
+}
