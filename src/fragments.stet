@@ -10,8 +10,9 @@ import ./batch { Row, lanes }
 import ./blend { Blend }
 import ./measure { Lane, LaneCount, Score, Staged, measure }
 import ./pixel { Level, Pixel }
-import ./runs { Run, each_touch, survey }
+import ./runs { Run, each_touch }
 import ./solver { Proposals }
+import ./survey { Survey, survey }
 import ./terms { Limits }
 
 // One style's try at a fragment.
@@ -67,7 +68,7 @@ pub fn solve_band(
   solved
 }
 
-fn separate(take found: runs.Survey, first_row: Size, last_row: Size) -> SolvedBand {
+fn separate(take found: Survey, first_row: Size, last_row: Size) -> SolvedBand {
   var regions = graph.UnionFind.new()
   each_touch(found.graphic, found.graphic, (upper, lower) => { _ = regions.union(upper, lower) })
   leaders = regions.labels(found.graphic.size)

@@ -6,6 +6,18 @@ import ./pixel { Pixel, distance, squared_distance }
 // One pixel of a copy, and the same pixel of its background. A pixel has a look for each copy.
 pub data Look { flat: Pixel, background: Pixel }
 
+// Whether no two backgrounds differ by as much as the contrast that's needed.
+pub spec fn are_alike(looks: [Look], min_contrast: Int) -> Bool {
+  every a in looks {
+    every b in looks { distance(a.background, b.background) < min_contrast }
+  }
+}
+
+// Whether each background by itself comes within so many levels of its copy.
+pub spec fn is_bare(looks: [Look], levels: Int) -> Bool {
+  every look in looks { distance(look.flat, look.background) <= levels }
+}
+
 // Whether this paint, laid on each background, comes within the tolerance of that copy.
 pub spec fn reproduces(looks: [Look], blend: Blend, paint: Pixel, tolerance: Int) -> Bool {
   every look in looks {

@@ -1,83 +1,84 @@
-// The first pass over a band. It finds where the graphic is, and where nothing can be told.
+// Runs of pixels, and how to find them in a row of bits.
 import masks
-import cpu/simd512
-import ./band { Layout, span }
-import ./terms { Limits }
+import ./band { Band }
 
 // The pixels of row y from `start` up to `end`.
 pub data Run { y: u32, start: u32, end: u32 }
 
 pub fn Run.size(self) -> Size { Int(@end) - @start }
 
-// The runs are in reading order.
-pub data Survey {
-  unknown: List<Run> = [],       // the backgrounds are too alike
-  graphic: List<Run> = [],       // a copy is more than half the tolerance from its background
-  has_covered: List<Bool> = [],  // for each of those, whether it's anywhere more than all of it
+pub spec fn Run.has(self, x: Int, y: Int) -> Bool { y == @y and @start <= x < @end }
+
+pub spec fn has_pixel(runs: [Run], x: Int, y: Int) -> Bool {
+  any run in runs { run.has(x, y) }
 }
 
-// `planes` has the band of the first copy, that of its background, that of the next copy, and so
-// on.
-pub simd fn survey(planes: [List<u8>], layout: Layout, band: Size, limits: Limits) -> Survey {
-  simd512.enable()
-  (tolerance, min_contrast) = (u8(limits.tolerance), u8(limits.min_contrast))
-  words = layout.width.ceil_div(span)
-  var unknown = List.filled(words, u64(0)), graphic = List.filled(words, u64(0))
-  var covered = List.filled(words, u64(0)), found = Survey {}
-  for row in 0..layout.rows_in(band) {
-    for i in 0..words {
-      (contrast, change) = compare(planes, layout.start_of(row, 0) + span * i, layout.plane_size())
-      unknown[i] = masks.bitmask_x64(k => contrast[k] < min_contrast)
-      graphic[i] = masks.bitmask_x64(k => change[k] > tolerance / 2) & ~unknown[i]
-      covered[i] = masks.bitmask_x64(k => change[k] > tolerance)
-    }
-
-    y = u32(band * layout.rows + row)
-    each_stretch(unknown, 0, layout.width, (start, end, is_set) => {
-      if is_set {
-        found.unknown.push(Run { y, start: u32(start), end: u32(end) })
-      }
-    })
-
-    each_stretch(graphic, 0, layout.width, (start, end, is_set) => {
-      if is_set {
-        found.graphic.push(Run { y, start: u32(start), end: u32(end) })
-        found.has_covered.push(stretch_end(covered, start, end, false) < end)
-      }
-    })
-  }
-
-  found
+// Whether it ends before the other starts, in reading order, and not right beside it.
+pub spec fn Run.is_before(self, other: Run) -> Bool {
+  @y < other.y or (@y == other.y and @end < other.start)
 }
 
-type Levels = [u8; span]
+pub spec fn are_in_order(runs: [Run]) -> Bool {
+  (every run in runs { run.start < run.end }) and every j in 0..runs.size {
+    every i in 0..j { runs[i].is_before(runs[j]) }
+  }
+}
 
-// How far apart the backgrounds are, and how far any copy is from its own, in the worst channel.
-inline fn compare(planes: [List<u8>], at: Size, plane_size: Size) -> (Levels, Levels) {
-  var change: Levels = [0; span], low = [[u8(255); span]; 3], high = [[u8(0); span]; 3]
-  for i in 0..planes.size / 2 {
-    flats = planes[2 * i][at..at + 2 * plane_size + span]
-    unders = planes[2 * i + 1][at..at + 2 * plane_size + span]
-    for c in 0..3 {
-      flats.prefetch(c * plane_size + 4 * span)
-      unders.prefetch(c * plane_size + 4 * span)
-      for k in 0..span {
-        (flat, under) = (flats[c * plane_size + k], unders[c * plane_size + k])
-        change[k] = max(change[k], flat.saturating_sub(under) | under.saturating_sub(flat))
-        low[c][k] = min(low[c][k], under)
-        high[c][k] = max(high[c][k], under)
+pub spec fn Run.has_covered(self, band: Band) -> Bool {
+  any x in @start..@end { band.is_covered(x, @y) }
+}
+
+pub spec fn bit_at(bits: [u64], n: Int) -> Bool {
+  0 <= n < 64 * bits.size and has_bit(bits[n / 64], n % 64)
+}
+
+// Adds a run for each stretch of set bits.
+pub inline fn add_runs(edit runs: List<Run>, bits: [u64], y: u32, width: Size) {
+  claim (old runs).is_prefix_of(runs)
+  claim every i in old runs.size..runs.size { runs[i].y == y }
+  claim every x: Int {
+    every row: Int {
+      has_pixel(runs, x, row)
+        == (has_pixel(old runs, x, row) or (row == y and 0 <= x < width and bit_at(bits, x)))
+    }
+  }
+
+  claim if are_in_order(old runs) and (every run in old runs { run.y < y }) { are_in_order(runs) }
+
+  var start = stretch_end(bits, 0, width, false)
+  while start < width {
+    invariant (old runs).is_prefix_of(runs)
+    invariant start <= width and (start == width or bit_at(bits, start))
+    invariant every i in old runs.size..runs.size {
+      runs[i].y == y and (start == width or runs[i].end < start)
+    }
+
+    invariant every x: Int {
+      every row: Int {
+        has_pixel(runs, x, row)
+          == (has_pixel(old runs, x, row) or (row == y and 0 <= x < start and bit_at(bits, x)))
       }
     }
-  }
 
-  var contrast: Levels = [0; span]
-  for c in 0..3 {
-    for k in 0..span {
-      contrast[k] = max(contrast[k], high[c][k].saturating_sub(low[c][k]))
+    invariant if are_in_order(old runs) and (every run in old runs { run.y < y }) {
+      are_in_order(runs)
+    }
+
+    end = stretch_end(bits, start, width, true)
+    push_run(edit runs, Run { y, start: u32(start), end: u32(end) })
+    start = stretch_end(bits, end, width, false)
+  }
+}
+
+pub inline fn push_run(edit runs: List<Run>, run: Run) {
+  claim runs == old runs + [run]
+  claim every x: Int {
+    every y: Int {
+      has_pixel(runs, x, y) == (has_pixel(old runs, x, y) or run.has(x, y))
     }
   }
 
-  (contrast, change)
+  runs.push(run)
 }
 
 // Cuts the bits from `start` to `end` wherever they change, and says whether each part's are set.
@@ -91,16 +92,40 @@ pub inline fn each_stretch(bits: [u64], start: Size, end: Size, visit: fn(Size, 
   }
 }
 
-inline fn stretch_end(bits: [u64], start: Size, end: Size, is_set: Bool) -> Size {
-  same = if is_set { u64.max_value() } else { 0 }
+// The first bit from `start` on that isn't as `is_set` says, or else `end`.
+pub inline fn stretch_end(bits: [u64], start: Size, end: Size, is_set: Bool) -> Size {
+  claim min(start, end) <= result <= end
+  claim every n in start..result { bit_at(bits, n) == is_set }
+  claim result == end or bit_at(bits, result) != is_set
+
   var at = start
   while at < end {
-    others = (bits[at / 64] ^ same) >> (at % 64)
-    if others != 0 { return min(at + others.trailing_zeros(), end) }
-    at = (at | 63) + 1
+    invariant at >= start and every n in start..at { bit_at(bits, n) == is_set }
+
+    (word, first) = (at / 64, at % 64)
+    next = first_other_bit(bits[word], first, is_set)
+    prove every n in at..64 * word + next { bit_at(bits, n) == is_set } by {
+      prove n / 64 == word and n % 64 == n - 64 * word
+    }
+
+    at = 64 * word + next
+    if next < 64 { return min(at, end) }
   }
 
   end
+}
+
+inline fn first_other_bit(word: u64, first: masks.Lane64, is_set: Bool) -> Int {
+  claim first <= result <= 64
+  claim every k in first..result { has_bit(word, k) == is_set }
+  claim result == 64 or has_bit(word, result) != is_set
+
+  others = (if is_set { ~word } else { word }) & (u64.max_value() <<% first)
+  prove every k in 0..64 {
+    has_bit(others, k) == (k >= first and has_bit(word, k) != is_set)
+  }
+
+  masks.first_set_bit(others)
 }
 
 // Visits the indexes of each two runs that touch at an edge or a corner. Both lists have to be in
