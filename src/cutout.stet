@@ -1,7 +1,8 @@
 // Turns a complete piece into a layer: chooses its style, and draws that style's paint as a PNG.
 import ./blend { Blend }
-import ./fragments { Fragment, Painting }
+import ./fragments { Fragment }
 import ./map { Stroke }
+import ./painting { Painting }
 import ./pixel { Pixel, transparent }
 import ./png/encoder { Encoder }
 import ./runs { Run, each_stretch }

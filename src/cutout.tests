@@ -1,5 +1,6 @@
 import ./band { Layout }
-import ./fragments { Scratch, solve_band }
+import ./fragments { solve_band }
+import ./painter { Painter }
 import ./map { Mapper }
 import ./plain/recovery { recover }
 import ./plain/rendering { render }
@@ -16,8 +17,8 @@ test "a band's layers and map are the plain ones" (
 ) {
   (stack, layout) = (noise_stack(seed, width, 5, 12), Layout(width, 5))
   limits = Limits { tolerance, min_contrast }
-  var scratch = Scratch(), mapper = Mapper(layout)
-  solved = solve_band(band_of(stack, layout, 0), layout, 0, limits, Blend.all, edit scratch)
+  var painter = Painter(), mapper = Mapper(layout)
+  solved = solve_band(band_of(stack, layout, 0), layout, 0, limits, Blend.all, edit painter)
   cutouts = solved.fragments.filter(own => own.has_covered).map(own => cut_out([own], Blend.all))
   mapper.add(solved.unknown.map(run => Stroke { run, mark: :unknown }))
   for cutout in cutouts { mapper.add(cutout.strokes) }

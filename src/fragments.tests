@@ -6,8 +6,8 @@ type FewLevels = i32 where 0 <= it <= 12
 
 fn expect_plain_layers(stack: Stack, limits: Limits) {
   layout = Layout(stack.width, stack.height)
-  var scratch = Scratch()
-  solved = solve_band(band_of(stack, layout, 0), layout, 0, limits, Blend.all, edit scratch)
+  var painter = Painter()
+  solved = solve_band(band_of(stack, layout, 0), layout, 0, limits, Blend.all, edit painter)
   found = solved.fragments.filter(fragment => fragment.has_covered)
   layers = recover(stack, limits, Blend.all).layers
   expect found.size == layers.size

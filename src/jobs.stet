@@ -5,6 +5,7 @@ import ./blend { Blend }
 import ./cutout { Cutout, cut_out }
 import ./fragments { Edge, SolvedBand, solve_band }
 import ./map { Mapper, Stroke }
+import ./painter { Painter }
 import ./picture { Picture }
 import ./pixel { Pixel, level }
 import ./png/stream { Stream }
@@ -37,10 +38,7 @@ pub type Outcome =
   | mapped(Mapper)
 
 // One core's buffers.
-pub type Worker {
-  reading: stream.Scratch = stream.Scratch(),
-  solving: fragments.Scratch = fragments.Scratch(),
-}
+pub type Worker { reading: stream.Scratch = stream.Scratch(), painter: Painter = Painter() }
 
 pub fn Worker.new() -> Worker { Worker {} }
 
@@ -54,7 +52,7 @@ pub fn Worker.run(
   match take job {
     :read(reading) => :read(@read_band(plan.layout, reading, read))
     :solve(band, planes) => {
-      solved = solve_band(planes, plan.layout, band, plan.limits, plan.blends, edit @solving)
+      solved = solve_band(planes, plan.layout, band, plan.limits, plan.blends, edit @painter)
       :solved(band, planes, solved)
     }
     :stitch(band, stitcher, solved) =>

@@ -13,6 +13,17 @@ pub spec fn has_pixel(runs: [Run], x: Int, y: Int) -> Bool {
   any run in runs { run.has(x, y) }
 }
 
+pub spec data Point { x: Int, y: Int }
+
+pub spec fn points_between(y: Int, start: Int, end: Int) -> [Point] {
+  range_list(start, end).map(x => Point { x, y })
+}
+
+// The runs' pixels, one run after another.
+pub spec fn points_of(runs: [Run]) -> [Point] {
+  runs.flat_map(run => points_between(run.y, run.start, run.end))
+}
+
 // Whether it ends before the other starts, in reading order, and not right beside it.
 pub spec fn Run.is_before(self, other: Run) -> Bool {
   @y < other.y or (@y == other.y and @end < other.start)

@@ -1,5 +1,6 @@
 import ./band { Layout }
-import ./fragments { Scratch, solve_band }
+import ./fragments { solve_band }
+import ./painter { Painter }
 import ./plain/pieces { separate }
 import ./plain/stack { Stack }
 import ./scenes { SceneHeight, SceneWidth, SmallSide, any_scene, band_of, noise_stack }
@@ -18,9 +19,9 @@ fn Piece.spots(self, width: Int) -> List<u32> {
 
 fn expect_plain_pieces(stack: Stack, rows: Int, limits: Limits) {
   (width, layout) = (stack.width, Layout { ..Layout(stack.width, stack.height), rows })
-  var stitcher = Stitcher(), scratch = Scratch(), found = List<Piece>()
+  var stitcher = Stitcher(), painter = Painter(), found = List<Piece>()
   for band in 0..layout.band_count() {
-    solved = solve_band(band_of(stack, layout, band), layout, band, limits, [:add], edit scratch)
+    solved = solve_band(band_of(stack, layout, band), layout, band, limits, [:add], edit painter)
     bottom = if band + 1 < layout.band_count() { solved.bottom } else { Edge {} }
     found.append(stitcher.add(solved.fragments, solved.top, bottom))
   }

@@ -1,0 +1,220 @@
+// Tries each style on some runs of a band. It packs their pixels into batches, so that thin and
+// ragged shapes still fill whole vectors.
+part proofs/painter
+
+import cpu/simd512
+import ./band { Band, Layout, byte_at, look_at, looks_at }
+import ./batch { Row, lanes }
+import ./blend { Blend }
+import ./measure { Lane, LaneCount, Staged, look_in, looks_in, measure, paint_in }
+import ./painting { Dab, Painting, dab_at }
+import ./pixel { Level }
+import ./rules { error_of }
+import ./runs { Point, Run, points_between, points_of }
+import ./solver { Proposals }
+
+// Buffers that hold nothing between calls.
+pub type Painter {
+  copies: List<Staged> = [],
+  proposals: Proposals = [[0; lanes]; 3],
+  paintings: List<Painting> = [],
+  solver: solver.Scratch = solver.Scratch(),
+}
+
+pub fn Painter.new() -> Painter { Painter {} }
+
+// Whether there's a painting of these pixels in each of these styles.
+pub spec fn are_paintings(
+  paintings: [Painting],
+  blends: [Blend],
+  band: Band,
+  points: [Point],
+) -> Bool {
+  paintings.size == blends.size
+    and every i, own in paintings { own.blend == blends[i] and own.is_of(band, points) }
+}
+
+pub simd fn Painter.paint(
+  edit self,
+  planes: [List<u8>],
+  layout: Layout,
+  index: Size,
+  tolerance: Level,
+  all_runs: [Run],
+  blends: [Blend],
+  band: ProofOnly<Band>,
+) -> List<Painting> {
+  proved require band.planes == planes and band.layout == layout and band.index == index
+  proved require band.limits.tolerance == tolerance
+  claim are_paintings(result, blends, band, points_of(all_runs))
+
+  simd512.enable()
+  @resize(planes.size / 2, blends)
+  var filled: Lane = 0
+  spec var done = List<Point>()
+  spec var waiting = List<Point>()
+  for i, run in all_runs {
+    invariant @copies.size == planes.size / 2 and waiting.size == filled and done.size % lanes == 0
+    invariant are_paintings(@paintings, blends, band, done) and are_staged(@copies, band, waiting)
+    invariant done + waiting == points_of(all_runs[..i])
+
+    row_start = layout.start_of(run.y - index * layout.rows, 0)
+    var x = Int(run.start)
+    while x < run.end {
+      invariant @copies.size == planes.size / 2
+        and waiting.size == filled
+        and done.size % lanes == 0
+      invariant are_paintings(@paintings, blends, band, done) and are_staged(@copies, band, waiting)
+      invariant run.start <= x and (x <= run.end or x == run.start)
+      invariant done + waiting == points_of(all_runs[..i]) + points_between(run.y, run.start, x)
+
+      count = min(run.end - x, lanes - filled)
+      spec fresh = points_between(run.y, x, x + count)
+      spec before = @copies
+      stage(planes, row_start + x, layout, filled, edit @copies)
+      proof stages_more(before, @copies, band, waiting, run.y, x, count, row_start + x)
+      prove points_between(run.y, run.start, x + count)
+        == points_between(run.y, run.start, x) + fresh
+      spec waiting = waiting + fresh
+      if filled + count == lanes {
+        @solve_batch(lanes, tolerance, blends, band, proof_only(done), proof_only(waiting))
+        spec done = done + waiting
+        spec waiting = []
+      }
+
+      filled = (filled + count) % lanes
+      x += count
+    }
+
+    prove all_runs[..i + 1] == all_runs[..i] + [run]
+    prove points_of(all_runs[..i + 1])
+      == points_of(all_runs[..i]) + points_between(run.y, run.start, run.end)
+  }
+
+  if filled > 0 {
+    @solve_batch(filled, tolerance, blends, band, proof_only(done), proof_only(waiting))
+  }
+
+  @paintings
+}
+
+inline fn Painter.resize(edit self, copy_count: Size, blends: [Blend]) {
+  claim @copies.size == copy_count and @paintings.size == blends.size
+  claim every i, own in @paintings { own.blend == blends[i] and own.dabs.size == 0 }
+
+  if @copies.size != copy_count { @copies = List.filled(copy_count, [[0; 2 * lanes]; 6]) }
+  if @paintings.size != blends.size { @paintings = blends.map(blend => Painting(blend)) }
+  for i, edit own in @paintings { own.restart(blends[i]) }
+}
+
+// Fills the lanes from `lane` on with the pixels from `at` on.
+inline fn stage(planes: [List<u8>], at: Size, layout: Layout, lane: Lane, edit copies: [Staged]) {
+  spec size = layout.exact_plane_size()
+  claim every i, staged in copies {
+    is_restaged((old copies)[i], staged, planes, i, at, size, lane)
+  }
+
+  plane_size = layout.plane_size()
+  for i, edit staged in copies {
+    invariant every j in 0..i {
+      is_restaged((old copies)[j], copies[j], planes, j, at, size, lane)
+    }
+
+    invariant every j in i..copies.size { copies[j] == (old copies)[j] }
+
+    stage_copy(planes, i, at, plane_size, layout.stride, lane, edit staged)
+  }
+}
+
+inline fn stage_copy(
+  planes: [List<u8>],
+  i: Size,
+  at: Size,
+  plane_size: Size,
+  stride: u32,
+  lane: Lane,
+  edit staged: Staged,
+) {
+  claim is_restaged(old staged, staged, planes, i, at, plane_size, lane)
+
+  for side in 0..2 {
+    from = planes[2 * i + side][at..at + 2 * plane_size + lanes]
+    for c in 0..3 {
+      from.prefetch(c * plane_size + stride + lanes / 2)
+      staged[3 * side + c][lane..lane + lanes].copy_from(
+        from[c * plane_size..c * plane_size + lanes]
+      )
+    }
+  }
+}
+
+inline fn Painter.solve_batch(
+  edit self,
+  count: LaneCount,
+  tolerance: Level,
+  blends: [Blend],
+  band: ProofOnly<Band>,
+  done: ProofOnly<List<Point>>,
+  points: ProofOnly<List<Point>>,
+) {
+  proved require band.limits.tolerance == tolerance
+    and points.size == count
+    and done.size % lanes == 0
+  proved require are_paintings(@paintings, blends, band, done) and are_staged(@copies, band, points)
+  claim are_paintings(@paintings, blends, band, done + points) and @copies == old @copies
+
+  solver.solve(@copies, edit @proposals, edit @solver)
+  for i, edit own in @paintings {
+    invariant every j in 0..i {
+      @paintings[j].blend == blends[j] and @paintings[j].is_of(band, done + points)
+    }
+
+    invariant every j in i..@paintings.size {
+      @paintings[j].blend == blends[j] and @paintings[j].is_of(band, done)
+    }
+
+    add_measured(
+      edit own,
+      @proposals[Int(own.blend)],
+      @copies,
+      count,
+      tolerance,
+      band,
+      done,
+      points,
+    )
+  }
+}
+
+inline fn add_measured(
+  edit own: Painting,
+  proposed: Row,
+  copies: [Staged],
+  count: LaneCount,
+  tolerance: Level,
+  band: ProofOnly<Band>,
+  done: ProofOnly<List<Point>>,
+  points: ProofOnly<List<Point>>,
+) {
+  proved require band.limits.tolerance == tolerance
+    and points.size == count
+    and done.size % lanes == 0
+  proved require own.is_of(band, done) and are_staged(copies, band, points)
+  claim own.blend == old own.blend and own.is_of(band, done + points)
+
+  blend = own.blend
+  score = measure(blend, proposed, copies, count, tolerance)
+  spec dabs = dabs_at(band, blend, points, proposed)
+  prove every k, dab in dabs {
+    dab.point == points[k] and dab.paint == proposed[k] and dab.is_true(band, blend)
+  }
+
+  prove every k, dab in dabs {
+    dab.error == error_of(looks_in(copies, k), blend, paint_in(proposed, k))
+  }
+
+  prove every k, dab in dabs { dab.is_kept == has_bit(score.kept, k) }
+  prove dabs.map(dab => dab.error)
+    == range_list(0, count).map(k => error_of(looks_in(copies, k), blend, paint_in(proposed, k)))
+  own.add(proposed, score, proof_only(dabs))
+}

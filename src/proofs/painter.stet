@@ -1,0 +1,67 @@
+// Why a batch's lanes hold the very pixels that its dabs name.
+part of painter
+
+// Whether the first lanes hold these pixels of the band.
+spec fn are_staged(copies: [Staged], band: Band, points: [Point]) -> Bool {
+  every k, point in points { looks_in(copies, k) == band.looks(point.x, point.y) }
+}
+
+spec fn is_restaged(
+  before: Staged,
+  after: Staged,
+  planes: [List<u8>],
+  i: Int,
+  at: Int,
+  plane_size: Int,
+  lane: Lane,
+) -> Bool {
+  opaque
+
+  every k in 0..lanes {
+    look_in(after, k)
+      == if k < lane { look_in(before, k) } else { look_at(planes, i, at + k - lane, plane_size) }
+  }
+}
+
+proof fn stages_more(
+  before: [Staged],
+  after: [Staged],
+  band: Band,
+  waiting: [Point],
+  y: Int,
+  x: Int,
+  count: Int,
+  at: Int,
+) {
+  require before.size == after.size,
+    after.size == band.planes.size / 2,
+    0 < count <= lanes - waiting.size
+  require at == (y - band.top()) * band.layout.stride + x
+  require are_staged(before, band, waiting)
+  require every i, staged in after {
+    is_restaged(before[i], staged, band.planes, i, at, band.layout.exact_plane_size(), waiting.size)
+  }
+
+  claim are_staged(after, band, waiting + points_between(y, x, x + count))
+
+  prove every k in 0..waiting.size { looks_in(after, k) == looks_in(before, k) } by {
+    prove every i, staged in after { look_in(staged, k) == look_in(before[i], k) }
+  }
+
+  prove every k in waiting.size..waiting.size + count {
+    looks_in(after, k) == band.looks(x + k - waiting.size, y)
+  } by {
+    prove every i, staged in after {
+      look_in(staged, k)
+        == look_at(band.planes, i, at + k - waiting.size, band.layout.exact_plane_size())
+    }
+
+    prove looks_in(after, k)
+      == looks_at(band.planes, after.size, at + k - waiting.size, band.layout.exact_plane_size())
+  }
+}
+
+spec fn dabs_at(band: Band, blend: Blend, points: [Point], proposed: Row) -> [Dab] {
+  range_list(0, points.size)
+    .map(k => dab_at(band, blend, points.get(k) else Point { x: 0, y: 0 }, paint_in(proposed, k)))
+}
