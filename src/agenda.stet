@@ -48,7 +48,7 @@ pub fn Agenda.next(edit self) -> Job? {
 
 fn Agenda.next_stitch(edit self) -> Job? {
   solved = try @solved.swap_remove(@bands_stitched)
-  :stitch(@bands_stitched, @stitcher.take() else panic("the last band is stitched"), solved)
+  :stitch(@stitcher.take() else panic("the last band is stitched"), solved)
 }
 
 fn Agenda.next_solve(edit self) -> Job? {
@@ -82,15 +82,15 @@ pub fn Agenda.record(edit self, take outcome: Outcome) {
       slot.planes[input] = planes
       slot.inputs_read += 1
     }
-    :solved(band, planes, solved) => {
+    :solved(band, planes, solved, unknown) => {
       @slots[band % @slots.size] = Slot { band: band + @slots.size, planes }
       @solved[band] = solved
+      @strokes.push(unknown)
     }
-    :stitched(stitcher, bundles, unknown) => {
+    :stitched(stitcher, bundles) => {
       @bands_stitched += 1
       @first_open_row = stitcher.first_open_row() else (@bands_stitched * @layout.rows)
       @stitcher = stitcher
-      @strokes.push(unknown)
       for bundle in take bundles {
         @uncut_tops.push(bundle.top)
         @bundles.push_back(bundle)

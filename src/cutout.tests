@@ -18,9 +18,10 @@ test "a band's layers and map are the plain ones" (
   (stack, layout) = (noise_stack(seed, width, 5, 12), Layout(width, 5))
   limits = Limits { tolerance, min_contrast }
   var painter = Painter(), mapper = Mapper(layout)
-  solved = solve_band(band_of(stack, layout, 0), layout, 0, limits, Blend.all, edit painter)
+  (solved, unknown) =
+    solve_band(band_of(stack, layout, 0), layout, 0, limits, Blend.all, edit painter)
   cutouts = solved.fragments.filter(own => own.has_covered).map(own => cut_out([own], Blend.all))
-  mapper.add(solved.unknown.map(run => Stroke { run, mark: :unknown }))
+  mapper.add(unknown.map(run => Stroke { run, mark: :unknown }))
   for cutout in cutouts { mapper.add(cutout.strokes) }
 
   plain = render(width, 5, recover(stack, limits, Blend.all))

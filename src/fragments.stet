@@ -2,35 +2,70 @@
 //
 // A piece's style can't be chosen until its last band, so a fragment has the paint of every style.
 // That takes less room than the copies would, since a wrong style reproduces few pixels.
-import graph
 import ./band { Band, Layout }
 import ./blend { Blend }
 import ./painter { Painter }
 import ./painting { Painting }
-import ./runs { Run, each_touch, points_of }
-import ./survey { Survey, survey }
+import ./regions { Edge, Separation, separate }
+import ./runs { Run, are_in_order, has_pixel, points_of }
+import ./shapes { are_pieces }
+import ./survey { survey }
 import ./terms { Limits }
 
-// Runs that are connected within a band, in reading order.
-data Region { runs: List<Run>, has_covered: Bool }
-
-// A region, with a painting for each style that was tried.
+// Runs that are connected within a band, with a painting for each style that was tried.
 pub type Fragment {
   pub readonly runs: List<Run>,
   pub readonly has_covered: Bool,
   pub readonly paintings: List<Painting>,
   pub readonly band: ProofOnly<Band>,
 }
+  claim @runs.size > 0 and are_in_order(@runs)
+  claim @has_covered == any run in @runs { run.has_covered(@band) }
+  claim every run in @runs {
+    every x in run.start..run.end { @band.is_graphic(x, run.y) }
+  }
   // Each painting is of these very pixels, and was truly measured against the band's copies.
   claim every own in @paintings { own.is_of(@band, points_of(@runs)) }
 
-// The runs in a band's first or last row, and the index of what each belongs to.
-pub data Edge { runs: List<Run> = [], owners: List<Size> = [] }
+pub spec fn shapes_of(fragments: [Fragment]) -> [List<Run>] {
+  fragments.map(fragment => fragment.runs)
+}
 
-pub data SolvedBand { fragments: List<Fragment>, top: Edge, bottom: Edge, unknown: List<Run> }
+// The edges are in the first row and the last. The last band's last row is taken to be just below
+// the picture, so that nothing reaches it.
+pub type SolvedBand {
+  pub readonly first_row: Size,
+  pub readonly last_row: Size,
+  pub readonly fragments: List<Fragment>,
+  pub readonly top: Edge,
+  pub readonly bottom: Edge,
+  pub readonly band: ProofOnly<Band>,
+  pub readonly graphic: ProofOnly<List<Run>>,
+}
+  // `graphic` is the band's graphic pixels, as runs.
+  claim every x: Int {
+    every y: Int { has_pixel(@graphic, x, y) == @band.is_graphic(x, y) }
+  }
+  claim are_in_order(@graphic) and @first_row <= @last_row
+  claim every run in @graphic { @first_row <= run.y <= @last_row }
+  // The fragments are its separate pieces, and include each one that needs paint or is on an edge.
+  claim are_pieces(shapes_of(@fragments), @graphic)
+  claim every run in @graphic {
+    if run.has_covered(@band) {
+      any fragment in @fragments { fragment.runs.has(run) }
+    }
+  }
+  claim @top.is_of(shapes_of(@fragments), @graphic, @first_row)
+  claim @bottom.is_of(shapes_of(@fragments), @graphic, @last_row)
+  claim every fragment in @fragments { fragment.band == @band }
+
+// Returns its fragments, its top edge and its bottom edge.
+pub fn SolvedBand.into_parts(take self) -> (List<Fragment>, Edge, Edge) {
+  (take @fragments, take @top, take @bottom)
+}
 
 // `planes` has the band of the first copy, that of its background, that of the next copy, and so
-// on.
+// on. This also returns the runs of unknown pixels.
 pub fn solve_band(
   planes: [List<u8>],
   layout: Layout,
@@ -38,58 +73,66 @@ pub fn solve_band(
   limits: Limits,
   blends: [Blend],
   edit painter: Painter,
-) -> SolvedBand {
+) -> (SolvedBand, List<Run>) {
+  require index < layout.band_count()
   spec band = Band { layout, index, planes, limits }
-  claim every fragment in result.fragments { fragment.band == band }
+  claim result.0.band == band
 
   first_row = index * layout.rows
+  last_row = if first_row + layout.rows < layout.height {
+    first_row + layout.rows - 1
+  } else {
+    layout.height
+  }
+
   found = survey(planes, layout, index, limits)
-  Separation { regions, top, bottom } = separate(found, first_row, first_row + layout.rows - 1)
+  spec graphic = found.graphic
+  prove every run in graphic {
+    every x in run.start..run.end { band.is_graphic(x, run.y) }
+  } by {
+    prove run.has(x, run.y) and has_pixel(graphic, x, run.y)
+  }
+
+  prove every run in graphic { first_row <= run.y <= last_row } by {
+    prove band.is_graphic(run.start, run.y)
+  }
+
+  Separation { regions, has_covered, top, bottom } =
+    separate(found.graphic, found.has_covered, first_row, last_row)
+  spec shapes = regions
+  prove every region in shapes {
+    every run in region { graphic.has(run) }
+  }
+
+  prove every i, region in shapes {
+    has_covered[i] == any run in region { run.has_covered(band) }
+  }
+
   var fragments = List<Fragment>()
-  for Region { runs, has_covered } in take regions {
+  for i, runs in take regions {
+    invariant fragments.size == i
+      and every j, own in fragments { own.runs == shapes[j] and own.band == band }
+
     paintings =
       painter.paint(planes, layout, index, limits.tolerance, runs, blends, proof_only(band))
-    fragments.push(Fragment { runs, has_covered, paintings, band: proof_only(band) })
+    fragments.push(Fragment {
+      runs,
+      has_covered: has_covered[i],
+      paintings,
+      band: proof_only(band),
+    })
   }
 
-  SolvedBand { fragments, top, bottom, unknown: take found.unknown }
-}
-
-data Separation { regions: List<Region> = [], top: Edge = Edge {}, bottom: Edge = Edge {} }
-
-fn separate(found: Survey, first_row: Size, last_row: Size) -> Separation {
-  var regions = graph.UnionFind.new()
-  each_touch(found.graphic, found.graphic, (upper, lower) => { _ = regions.union(upper, lower) })
-  leaders = regions.labels(found.graphic.size)
-
-  // A faint region is noise, unless it may go on into another band.
-  var is_kept = List.filled(leaders.size, false)
-  for i, run in found.graphic {
-    if found.has_covered[i] or run.y == first_row or run.y == last_row {
-      is_kept[leaders[i]] = true
-    }
+  prove shapes_of(fragments) == shapes
+  solved = SolvedBand {
+    first_row,
+    last_row,
+    fragments,
+    top,
+    bottom,
+    band: proof_only(band),
+    graphic: proof_only(graphic),
   }
 
-  var separation = Separation {}
-  var owners = List<Size>.filled(leaders.size, 0)
-  for i, run in found.graphic {
-    if not is_kept[leaders[i]] { continue }
-    if i == leaders[i] {
-      owners[i] = separation.regions.size
-      separation.regions.push(Region { runs: [], has_covered: false })
-    }
-
-    owner = owners[leaders[i]]
-    separation.regions[owner].runs.push(run)
-    separation.regions[owner].has_covered |= found.has_covered[i]
-    if run.y == first_row { separation.top.push(run, owner) }
-    if run.y == last_row { separation.bottom.push(run, owner) }
-  }
-
-  separation
-}
-
-fn Edge.push(edit self, run: Run, owner: Size) {
-  @runs.push(run)
-  @owners.push(owner)
+  (solved, take found.unknown)
 }

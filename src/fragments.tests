@@ -7,7 +7,7 @@ type FewLevels = i32 where 0 <= it <= 12
 fn expect_plain_layers(stack: Stack, limits: Limits) {
   layout = Layout(stack.width, stack.height)
   var painter = Painter()
-  solved = solve_band(band_of(stack, layout, 0), layout, 0, limits, Blend.all, edit painter)
+  (solved, _) = solve_band(band_of(stack, layout, 0), layout, 0, limits, Blend.all, edit painter)
   found = solved.fragments.filter(fragment => fragment.has_covered)
   layers = recover(stack, limits, Blend.all).layers
   expect found.size == layers.size

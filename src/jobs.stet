@@ -3,7 +3,7 @@
 import ./band { Layout }
 import ./blend { Blend }
 import ./cutout { Cutout, cut_out }
-import ./fragments { Edge, SolvedBand, solve_band }
+import ./fragments { SolvedBand, solve_band }
 import ./map { Mapper, Stroke }
 import ./painter { Painter }
 import ./picture { Picture }
@@ -26,14 +26,14 @@ pub data Bundle { top: Size, pieces: List<Piece> }
 pub type Job =
   | read(Reading)
   | solve(band: Size, planes: List<List<u8>>)
-  | stitch(band: Size, Stitcher, SolvedBand)
+  | stitch(Stitcher, SolvedBand)
   | cut(Bundle)
   | map(Mapper, strokes: List<List<Stroke>>, end_band: Size)
 
 pub type Outcome =
   | read(Reading)
-  | solved(band: Size, planes: List<List<u8>>, SolvedBand)
-  | stitched(Stitcher, List<Bundle>, unknown: List<Stroke>)
+  | solved(band: Size, planes: List<List<u8>>, SolvedBand, unknown: List<Stroke>)
+  | stitched(Stitcher, List<Bundle>)
   | cut(top: Size, List<Cutout>)
   | mapped(Mapper)
 
@@ -52,11 +52,11 @@ pub fn Worker.run(
   match take job {
     :read(reading) => :read(@read_band(plan.layout, reading, read))
     :solve(band, planes) => {
-      solved = solve_band(planes, plan.layout, band, plan.limits, plan.blends, edit @painter)
-      :solved(band, planes, solved)
+      (solved, unknown) =
+        solve_band(planes, plan.layout, band, plan.limits, plan.blends, edit @painter)
+      :solved(band, planes, solved, unknown.map(run => Stroke { run, mark: :unknown }))
     }
-    :stitch(band, stitcher, solved) =>
-      stitch(stitcher, solved, band + 1 == plan.layout.band_count())
+    :stitch(stitcher, solved) => stitch(stitcher, solved)
     :cut(bundle) => cut(bundle, plan.blends)
     :map(mapper, strokes, end_band) => draw_map(mapper, strokes, end_band)
   }
@@ -88,10 +88,9 @@ fn Worker.read_band(
 // A bundle is closed once it has this many fragments.
 const bundle_size = 16
 
-fn stitch(take stitcher: Stitcher, take solved: SolvedBand, is_last: Bool) -> Outcome {
-  if is_last { solved.bottom = Edge {} }
+fn stitch(take stitcher: Stitcher, take solved: SolvedBand) -> Outcome {
   var bundles = List<Bundle>(), size = bundle_size
-  for piece in take stitcher.add(take solved.fragments, solved.top, take solved.bottom) {
+  for piece in take stitcher.add(solved) {
     if size >= bundle_size {
       bundles.push(Bundle { top: piece.top, pieces: [] })
       size = 0
@@ -103,7 +102,7 @@ fn stitch(take stitcher: Stitcher, take solved: SolvedBand, is_last: Bool) -> Ou
     bundle.pieces.push(piece)
   }
 
-  :stitched(stitcher, bundles, solved.unknown.map(run => Stroke { run, mark: :unknown }))
+  :stitched(stitcher, bundles)
 }
 
 fn cut(take bundle: Bundle, blends: [Blend]) -> Outcome {

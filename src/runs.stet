@@ -138,19 +138,3 @@ inline fn first_other_bit(word: u64, first: masks.Lane64, is_set: Bool) -> Int {
 
   masks.first_set_bit(others)
 }
-
-// Visits the indexes of each two runs that touch at an edge or a corner. Both lists have to be in
-// reading order, and the run from `uppers` is the one in the higher row.
-pub inline fn each_touch(uppers: [Run], lowers: [Run], visit: fn(Size, Size)) {
-  var first: Size = 0
-  for i, run in lowers {
-    while first < uppers.size and (uppers[first].y + 1, uppers[first].end) < (run.y, run.start) {
-      first += 1
-    }
-
-    for other in first..uppers.size {
-      if uppers[other].y + 1 > run.y or uppers[other].start > run.end { break }
-      visit(other, i)
-    }
-  }
-}

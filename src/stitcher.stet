@@ -1,31 +1,30 @@
 // Joins the fragments of one band after another into pieces, and lets each go once it's complete.
 import graph
-import ./fragments { Edge, Fragment }
-import ./runs { each_touch }
+import ./fragments { Fragment, SolvedBand }
+import ./regions { Edge }
+import ./runs { are_in_order }
+import ./shapes { find_touches }
 
 // `top` is its first row. Its fragments are in no order.
 pub data Piece { top: Size, has_covered: Bool, fragments: List<Fragment> }
 
 // The open pieces are those that reach the last row so far, and `edge` has their runs in that row.
 pub type Stitcher { open: List<Piece> = [], edge: Edge = Edge {} }
+  claim are_in_order(@edge.runs)
 
 pub fn Stitcher.new() -> Stitcher { Stitcher {} }
 
 pub fn Stitcher.first_open_row(self) -> Size? { @open.min_by(piece => piece.top)?.top }
 
-// Adds the next band, and returns the pieces that are now complete. The last band's `bottom` has to
-// be empty. A region that's only faint is noise, and is dropped.
-pub fn Stitcher.add(
-  edit self,
-  take fragments: List<Fragment>,
-  top: Edge,
-  take bottom: Edge,
-) -> List<Piece> {
+// Adds the next band, and returns the pieces that are now complete. A region that's only faint is
+// noise, and is dropped.
+pub fn Stitcher.add(edit self, take solved: SolvedBand) -> List<Piece> {
+  (fragments, top, bottom) = solved.into_parts()
   var regions = graph.UnionFind.new(), parts = @open.take()
   first_new = parts.size
-  each_touch(@edge.runs, top.runs, (upper, lower) => {
+  for (upper, lower) in find_touches(@edge.runs, top.runs) {
     _ = regions.union(@edge.owners[upper], first_new + top.owners[lower])
-  })
+  }
 
   for fragment in take fragments {
     parts.push(Piece {
@@ -50,8 +49,8 @@ pub fn Stitcher.add(
     }
   }
 
-  for edit owner in bottom.owners { owner = places[leaders[first_new + owner]] }
-  @edge = bottom
+  owners = bottom.owners.map(owner => places[leaders[first_new + owner]])
+  @edge = Edge { runs: bottom.runs, owners }
   complete.into_filtered(piece => piece.has_covered)
 }
 

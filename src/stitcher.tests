@@ -21,9 +21,9 @@ fn expect_plain_pieces(stack: Stack, rows: Int, limits: Limits) {
   (width, layout) = (stack.width, Layout { ..Layout(stack.width, stack.height), rows })
   var stitcher = Stitcher(), painter = Painter(), found = List<Piece>()
   for band in 0..layout.band_count() {
-    solved = solve_band(band_of(stack, layout, band), layout, band, limits, [:add], edit painter)
-    bottom = if band + 1 < layout.band_count() { solved.bottom } else { Edge {} }
-    found.append(stitcher.add(solved.fragments, solved.top, bottom))
+    (solved, _) =
+      solve_band(band_of(stack, layout, band), layout, band, limits, [:add], edit painter)
+    found.append(stitcher.add(solved))
   }
 
   expect found.map(piece => piece.spots(width)).sorted() == separate(survey(stack, limits), width)
