@@ -55,6 +55,7 @@ pub type SolvedBand {
       any fragment in @fragments { fragment.runs.has(run) }
     }
   }
+  claim @band.end() < @band.layout.height or every run in @graphic { run.y < @last_row }
   claim @top.is_of(shapes_of(@fragments), @graphic, @first_row)
   claim @bottom.is_of(shapes_of(@fragments), @graphic, @last_row)
   claim every fragment in @fragments { fragment.band == @band }

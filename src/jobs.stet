@@ -7,9 +7,10 @@ import ./fragments { SolvedBand, solve_band }
 import ./map { Mapper, Stroke }
 import ./painter { Painter }
 import ./picture { Picture }
+import ./piece { Piece }
 import ./pixel { Pixel, level }
 import ./png/stream { Stream }
-import ./stitcher { Piece, Stitcher }
+import ./stitcher { Stitcher }
 import ./terms { Limits }
 import ./zlib/steps { Irregular }
 
@@ -107,7 +108,7 @@ fn stitch(take stitcher: Stitcher, take solved: SolvedBand) -> Outcome {
 
 fn cut(take bundle: Bundle, blends: [Blend]) -> Outcome {
   var cutouts = List<Cutout>()
-  for piece in take bundle.pieces { cutouts.push(cut_out(take piece.fragments, blends)) }
+  for piece in take bundle.pieces { cutouts.push(cut_out(piece.into_fragments(), blends)) }
   :cut(bundle.top, cutouts)
 }
 

@@ -19,6 +19,22 @@ pub spec fn Edge.is_of(self, shapes: [List<Run>], all: [Run], y: Int) -> Bool {
     }
 }
 
+// Whether each of so many things owns a run of the edge.
+pub fn Edge.mark_owners(self, count: Size) -> List<Bool> {
+  claim result.size == count and every i, is_owner in result { is_owner == @owners.has(i) }
+
+  var marks = List.filled(count, false)
+  for k, owner in @owners {
+    invariant marks.size == count and every i, is_owner in marks {
+      is_owner == any j in 0..k { @owners[j] == i }
+    }
+
+    marks[owner] = true
+  }
+
+  marks
+}
+
 // Each region's runs are in reading order, and so are the regions' first runs.
 pub data Separation { regions: List<List<Run>>, has_covered: List<Bool>, top: Edge, bottom: Edge }
 
