@@ -3,7 +3,7 @@
 // Each input is read a band at a time. A band that all of them have read is solved, the solved
 // bands are stitched in order, each complete piece is cut out, and the map follows behind.
 import ./band { Layout }
-import ./cutout { Cutout }
+import ./cutout { Layer }
 import ./fragments { SolvedBand }
 import ./jobs { Bundle, Job, Outcome, Reading, Source }
 import ./map { Mapper, Stroke }
@@ -26,7 +26,7 @@ pub type Agenda {
   first_open_row: Size = 0,
   bundles: Deque<Bundle> = Deque(),
   uncut_tops: List<Size> = [],  // of those bundles, and of the ones that are being cut
-  cutouts: List<Cutout> = [],
+  layers: List<Layer> = [],
   strokes: List<List<Stroke>> = [],
   mapper: Mapper?,
 }
@@ -96,11 +96,10 @@ pub fn Agenda.record(edit self, take outcome: Outcome) {
         @bundles.push_back(bundle)
       }
     }
-    :cut(top, cutouts) => {
+    :cut(top, layers, strokes) => {
       @uncut_tops.swap_remove(@uncut_tops.find(top) else panic("each bundle's top was noted"))
-      first = @cutouts.size
-      @cutouts.append(cutouts)
-      for edit cutout in @cutouts[first..] { @strokes.push(cutout.strokes.take()) }
+      @layers.append(layers)
+      @strokes.push(strokes)
     }
     :mapped(mapper) => @mapper = mapper
   }
@@ -113,8 +112,8 @@ pub fn Agenda.take_rendering(edit self) -> Rendering {
 
   (map, counts) = (@mapper.take() else panic("the map is done")).finish()
   var layers = List<LayerFile>()
-  for cutout in take @cutouts.take().sorted_by(own => (own.layer.bounds.y, own.first_x)) {
-    layers.push(take cutout.layer)
+  for layer in take @layers.take().sorted_by(own => (own.file.bounds.y, own.first_x)) {
+    layers.push(layer.into_file())
   }
 
   Rendering { width: @layout.width, height: @layout.height, layers, map, counts }

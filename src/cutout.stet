@@ -1,102 +1,93 @@
-// Turns a complete piece into a layer: chooses its style, and draws that style's paint as a PNG.
+// Turns a complete piece into a layer: chooses its style, and has that style's paint drawn.
 import ./blend { Blend }
+import ./drawing { Drawing, Marks, are_bounds_of, are_drawn, bounds_of, dabs_in, dabs_of, draw }
 import ./fragments { Fragment }
-import ./map { Stroke }
-import ./painting { Painting }
-import ./pixel { Pixel, transparent }
-import ./png/encoder { Encoder }
-import ./runs { Run, each_stretch }
-import ./terms { Bounds, LayerFile, Trial, is_best }
+import ./piece { Piece }
+import ./pixel { Pixel }
+import ./terms { LayerFile, Trial, is_best }
 
-// `first_x` is where the piece begins in its top row, and the strokes mark its pixels on the map.
-pub data Cutout { layer: LayerFile, first_x: Size, strokes: List<Stroke> }
+// `first_x` is where the piece begins in its top row, and `style` is the index of the chosen trial.
+pub type Layer {
+  pub readonly file: LayerFile,
+  pub readonly first_x: Size,
+  pub readonly style: Size,
+  pub readonly piece: ProofOnly<Piece>,
+  pub readonly rows: ProofOnly<List<List<Pixel>>>,
+  pub readonly marks: ProofOnly<Marks>,
+}
+  // Each trial's error is the sum over that style's dabs, and the chosen one's is the lowest.
+  claim every i, trial in @file.trials { is_trial_of(trial, @piece.fragments, i) }
+  claim @style < @file.trials.size and @file.trials[@style].blend == @file.blend
+  claim every trial in @file.trials { @file.trials[@style].squared_error <= trial.squared_error }
+  // The picture and the marks are those of the chosen style, cropped to the piece.
+  claim are_bounds_of(@file.bounds, @piece.fragments)
+  claim are_drawn(@rows, @file.bounds, @marks, @piece.fragments, @style)
 
-// Each fragment has a painting for each of `blends`. The earliest style wins a tie.
-pub fn cut_out(take fragments: List<Fragment>, blends: [Blend]) -> Cutout {
+pub spec fn is_trial_of(trial: Trial, fragments: [Fragment], style: Int) -> Bool {
+  trial.squared_error == dabs_of(fragments, style).sum(dab => dab.error)
+    and every fragment in fragments {
+      0 <= style < fragment.paintings.size and fragment.paintings[style].blend == trial.blend
+    }
+}
+
+pub fn Layer.into_file(take self) -> LayerFile { take @file }
+
+// A layer, and its marks, which are only kept until they're on the map.
+pub type Cutout { pub readonly layer: Layer, pub readonly marks: Marks }
+  claim @marks == @layer.marks
+
+pub fn Cutout.into_parts(take self) -> (Layer, Marks) { (take @layer, take @marks) }
+
+// Each fragment has to have a painting for each of `blends`. The earliest style wins a tie.
+pub fn cut_out(take piece: Piece, blends: [Blend]) -> Cutout {
   require blends.size > 0
-  claim is_best(result.layer.blend, result.layer.trials, blends)
+  claim is_best(result.layer.file.blend, result.layer.file.trials, blends)
+  claim result.layer.piece.runs == (old piece).runs
 
-  trials = List.filled_by(blends.size, i => Trial {
-    blend: blends[i],
-    squared_error: fragments.sum(fragment => fragment.paintings[i].squared_error),
-  })
+  piece.sort()
+  fragments = piece.fragments
+  var trials = List<Trial>()
+  for style, blend in blends {
+    invariant trials.size == style
+    invariant every i, trial in trials {
+      trial.blend == blends[i] and is_trial_of(trial, fragments, i)
+    }
 
-  best = trials.find_min_by(trial => trial.squared_error) else panic("there's a trial")
-  fragments.sort_by(fragment => (fragment.runs[0].y, fragment.runs[0].start))
+    trials.push(add_up(fragments, style, blend))
+  }
+
+  style = trials.find_min_by(trial => trial.squared_error) else panic("there's a trial")
+  prove is_trial_of(trials[style], fragments, style)
   bounds = bounds_of(fragments)
-  (png, strokes) = draw(fragments, best, bounds)
-  layer = LayerFile {
-    blend: blends[best],
+  Drawing { png, marks, rows } = draw(fragments, style, bounds)
+  file = LayerFile {
+    blend: blends[style],
     trials,
     bounds,
-    recovered: strokes.sum(stroke => stroke.count_of(:recovered)),
-    mismatched: strokes.sum(stroke => stroke.count_of(:mismatched)),
+    recovered: marks.recovered.sum(run => run.size()),
+    mismatched: marks.mismatched.sum(run => run.size()),
     png,
   }
 
-  Cutout { layer, first_x: fragments[0].runs[0].start, strokes }
+  first_x = fragments[0].runs[0].start
+  layer = Layer { file, first_x, style, piece: proof_only(piece), rows, marks: proof_only(marks) }
+  Cutout { layer, marks }
 }
 
-fn bounds_of(fragments: [Fragment]) -> Bounds {
-  var left = u32.max_value(), top = u32.max_value(), right = u32(0), bottom = u32(0)
-  for fragment in fragments {
-    for run in fragment.runs {
-      (left, right) = (min(left, run.start), max(right, run.end))
-      (top, bottom) = (min(top, run.y), max(bottom, run.y + 1))
-    }
+fn add_up(fragments: [Fragment], style: Size, blend: Blend) -> Trial {
+  claim result.blend == blend and is_trial_of(result, fragments, style)
+
+  var trial = Trial { blend, squared_error: 0 }
+  for i, fragment in fragments {
+    invariant trial.blend == blend and is_trial_of(trial, fragments[..i], style)
+
+    painting = fragment.paintings[style]
+    if painting.blend != blend { panic("a fragment was painted in other styles") }
+    trial.squared_error += painting.squared_error
+    prove fragments[..i + 1] == fragments[..i] + [fragment]
+    prove dabs_of(fragments[..i + 1], style)
+      == dabs_of(fragments[..i], style) + dabs_in(fragment, style)
   }
 
-  Bounds { x: left, y: top, width: right - left, height: bottom - top }
-}
-
-// How many of a fragment's runs, pixels and paints have been drawn.
-data Cursor { fragment: Size, runs: Size = 0, pixels: Size = 0, paints: Size = 0 }
-
-// The fragments are in order of their first rows. Only two rows of the picture exist at a time.
-fn draw(fragments: [Fragment], style: Size, bounds: Bounds) -> (List<u8>, List<Stroke>) {
-  var encoder = Encoder(bounds.width, bounds.height), strokes = List<Stroke>()
-  var row = List.filled(bounds.width, transparent), above = List.filled(bounds.width, transparent)
-  var cursors = List<Cursor>(), begun: Size = 0
-  for y in bounds.y..bounds.y + bounds.height {
-    while begun < fragments.size and fragments[begun].runs[0].y == y {
-      cursors.push(Cursor { fragment: begun })
-      begun += 1
-    }
-
-    row.fill(transparent)
-    for edit cursor in cursors {
-      fragment = fragments[cursor.fragment]
-      while fragment.runs.get(cursor.runs) is some(run) and run.y == y {
-        edit part = row[run.start - bounds.x..run.end - bounds.x]
-        cursor.draw_run(run, fragment.paintings[style], edit part, edit strokes)
-      }
-    }
-
-    cursors.retain(cursor => cursor.runs < fragments[cursor.fragment].runs.size)
-    encoder.add_pixels(row, above)
-    swap(edit row, edit above)
-  }
-
-  (encoder.finish(), strokes)
-}
-
-fn Cursor.draw_run(
-  edit self,
-  run: Run,
-  painting: Painting,
-  edit part: [Pixel],
-  edit strokes: List<Stroke>,
-) {
-  first = @pixels
-  @runs += 1
-  @pixels += part.size
-  each_stretch(painting.kept, first, first + part.size, (from, to, is_kept) => {
-    (start, end) = (from - first, to - first)
-    stretch = Run { y: run.y, start: u32(start + run.start), end: u32(end + run.start) }
-    strokes.push(Stroke { run: stretch, mark: if is_kept { :recovered } else { :mismatched } })
-    if is_kept {
-      part[start..end].copy_from(painting.paints[@paints..@paints + end - start])
-      @paints += end - start
-    }
-  })
+  trial
 }

@@ -2,7 +2,7 @@
 // back, so any core can run any job without a lock.
 import ./band { Layout }
 import ./blend { Blend }
-import ./cutout { Cutout, cut_out }
+import ./cutout { Layer, cut_out }
 import ./fragments { SolvedBand, solve_band }
 import ./map { Mapper, Stroke }
 import ./painter { Painter }
@@ -35,7 +35,7 @@ pub type Outcome =
   | read(Reading)
   | solved(band: Size, planes: List<List<u8>>, SolvedBand, unknown: List<Stroke>)
   | stitched(Stitcher, List<Bundle>)
-  | cut(top: Size, List<Cutout>)
+  | cut(top: Size, List<Layer>, List<Stroke>)
   | mapped(Mapper)
 
 // One core's buffers.
@@ -107,9 +107,15 @@ fn stitch(take stitcher: Stitcher, take solved: SolvedBand) -> Outcome {
 }
 
 fn cut(take bundle: Bundle, blends: [Blend]) -> Outcome {
-  var cutouts = List<Cutout>()
-  for piece in take bundle.pieces { cutouts.push(cut_out(piece.into_fragments(), blends)) }
-  :cut(bundle.top, cutouts)
+  var layers = List<Layer>(), strokes = List<Stroke>()
+  for piece in take bundle.pieces {
+    (layer, marks) = cut_out(piece, blends).into_parts()
+    layers.push(layer)
+    for run in marks.recovered { strokes.push(Stroke { run, mark: :recovered }) }
+    for run in marks.mismatched { strokes.push(Stroke { run, mark: :mismatched }) }
+  }
+
+  :cut(bundle.top, layers, strokes)
 }
 
 fn draw_map(take mapper: Mapper, strokes: [List<Stroke>], end_band: Size) -> Outcome {

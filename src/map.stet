@@ -8,10 +8,6 @@ import ./terms { Counts, Mark }
 // Pixels that have one mark. Those that are in no stroke are clear.
 pub data Stroke { run: Run, mark: Mark }
 
-pub fn Stroke.count_of(self, mark: Mark) -> Int {
-  if @mark == mark { @run.size() } else { 0 }
-}
-
 pub table map_color(mark: Mark) -> Pixel {
   :clear      => rgb(0, 0, 0)
   :recovered  => rgb(255, 255, 255)

@@ -55,4 +55,27 @@ pub fn Piece.join(edit self, take other: Piece) {
   }
 }
 
-pub fn Piece.into_fragments(take self) -> List<Fragment> { take @fragments }
+// Puts its fragments in the reading order of their first pixels.
+pub fn Piece.sort(edit self) {
+  claim @runs == old @runs and are_by_first_rows(@fragments)
+
+  @fragments.sort_by(fragment => (fragment.runs[0].y, fragment.runs[0].start))
+  prove every run: Run {
+    @fragments.flat_map(own => own.runs).count_of(run)
+      == (old @fragments).flat_map(own => own.runs).count_of(run)
+  } by {
+    counts_add_up(@fragments, run)
+    counts_add_up(old @fragments, run)
+  }
+}
+
+proof fn counts_add_up(fragments: [Fragment], run: Run) {
+  claim fragments.flat_map(own => own.runs).count_of(run)
+    == fragments.sum(own => own.runs.count_of(run))
+}
+
+pub spec fn are_by_first_rows(fragments: [Fragment]) -> Bool {
+  every j in 0..fragments.size {
+    every i in 0..j { fragments[i].runs[0].y <= fragments[j].runs[0].y }
+  }
+}

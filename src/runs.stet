@@ -92,17 +92,6 @@ pub inline fn push_run(edit runs: List<Run>, run: Run) {
   runs.push(run)
 }
 
-// Cuts the bits from `start` to `end` wherever they change, and says whether each part's are set.
-pub inline fn each_stretch(bits: [u64], start: Size, end: Size, visit: fn(Size, Size, Bool)) {
-  var at = start
-  while at < end {
-    is_set = (bits[at / 64] >> (at % 64)) & 1 == 1
-    next = stretch_end(bits, at, end, is_set)
-    visit(at, next, is_set)
-    at = next
-  }
-}
-
 // The first bit from `start` on that isn't as `is_set` says, or else `end`.
 pub inline fn stretch_end(bits: [u64], start: Size, end: Size, is_set: Bool) -> Size {
   claim min(start, end) <= result <= end

@@ -16,17 +16,29 @@ pub type Encoder {
   palette: List<Pixel>,
   deflater: Deflater,
   line: List<u8> = [],
+  pub readonly rows: ProofOnly<List<List<Pixel>>> = proof_only([]),  // that it has been given
 }
 
 pub fn Encoder.new(width: Side, height: Side, palette: [Pixel] = []) -> Encoder {
   require palette.size <= 256
+  claim result.rows.size == 0
 
   Encoder { width, height, palette, deflater: Deflater(if palette.is_empty() { 4 } else { 1 }) }
 }
 
-// For the first row, the one above has to be transparent.
+// The row above the first is taken to be transparent.
+pub spec fn Encoder.is_last_row(self, row: [Pixel]) -> Bool {
+  if @rows.last() is some(last) {
+    row == last
+  } else {
+    every pixel in row { pixel == transparent }
+  }
+}
+
 pub simd fn Encoder.add_pixels(edit self, row: [Pixel], above: [Pixel]) {
   require @palette.is_empty(), row.size == @width, above.size == @width
+  proved require @is_last_row(above)
+  claim @rows == old @rows + [row]
 
   @line.grow_to(1 + 4 * row.size, u8(Int(Filter.up)))
   edit differences = @line[1..1 + 4 * row.size]
@@ -35,6 +47,7 @@ pub simd fn Encoder.add_pixels(edit self, row: [Pixel], above: [Pixel]) {
   }
 
   @deflater.add(@line)
+  @rows = proof_only(@rows + [row])
 }
 
 // Setting each byte's top bit first keeps it from borrowing from the next.
@@ -76,6 +89,9 @@ pub fn encode(picture: Picture) -> List<u8> {
   var encoder = Encoder(picture.width, picture.height)
   blank = List.filled(picture.width, transparent)
   for y in 0..picture.height {
+    invariant encoder.rows.size == y
+      and (y == 0 or encoder.rows[y - 1] == picture.pixels.chunk(y - 1, picture.width))
+
     above = if y == 0 { blank[..] } else { picture.pixels.chunk(y - 1, picture.width) }
     encoder.add_pixels(picture.pixels.chunk(y, picture.width), above)
   }

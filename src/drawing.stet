@@ -1,0 +1,194 @@
+// Draws one style's paint for a piece, cropped to its bounds, as a PNG.
+part sweep, proofs/drawing
+
+import ./fragments { Fragment }
+import ./painting { Dab, Painting, kept_paints, kept_paints_join, kept_paints_of_stretch }
+import ./piece { are_by_first_rows }
+import ./pixel { Pixel, transparent }
+import ./png/encoder { Encoder }
+import ./runs { Run, bit_at, has_pixel, points_between, points_of, push_run, stretch_end }
+import ./terms { Bounds }
+
+// What a piece's pixels get on the map.
+pub data Marks { recovered: List<Run> = [], mismatched: List<Run> = [] }
+
+pub spec fn Marks.has(self, x: Int, y: Int) -> Bool {
+  has_pixel(@recovered, x, y) or has_pixel(@mismatched, x, y)
+}
+
+// `rows` is what the PNG encoder was given.
+pub data Drawing { png: List<u8>, marks: Marks, rows: ProofOnly<List<List<Pixel>>> }
+
+pub spec fn is_in_piece(fragments: [Fragment], x: Int, y: Int) -> Bool {
+  any fragment in fragments { has_pixel(fragment.runs, x, y) }
+}
+
+pub spec fn dabs_in(fragment: Fragment, style: Int) -> [Dab] {
+  if 0 <= style < fragment.paintings.size { fragment.paintings[style].dabs } else { [] }
+}
+
+pub spec fn dabs_of(fragments: [Fragment], style: Int) -> [Dab] {
+  fragments.flat_map(fragment => dabs_in(fragment, style))
+}
+
+pub spec fn is_kept_at(dabs: [Dab], x: Int, y: Int, paint: Pixel) -> Bool {
+  any dab in dabs {
+    dab.point.x == x and dab.point.y == y and dab.is_kept and dab.paint == paint
+  }
+}
+
+pub spec fn is_missed_at(dabs: [Dab], x: Int, y: Int) -> Bool {
+  any dab in dabs { dab.point.x == x and dab.point.y == y and not dab.is_kept }
+}
+
+// Whether row y, which starts at `left`, has kept paint where it's marked recovered, and no other.
+pub spec fn is_drawn(row: [Pixel], left: Int, y: Int, recovered: [Run], dabs: [Dab]) -> Bool {
+  every k, pixel in row {
+    if has_pixel(recovered, left + k, y) {
+      is_kept_at(dabs, left + k, y, pixel)
+    } else {
+      pixel == transparent
+    }
+  }
+}
+
+pub spec fn are_missed(mismatched: [Run], dabs: [Dab]) -> Bool {
+  every x: Int {
+    every y: Int {
+      if has_pixel(mismatched, x, y) { is_missed_at(dabs, x, y) }
+    }
+  }
+}
+
+// Whether these rows, placed at these bounds, and these marks show all of the piece in this style.
+pub spec fn are_drawn(
+  rows: [List<Pixel>],
+  bounds: Bounds,
+  marks: Marks,
+  fragments: [Fragment],
+  style: Int,
+) -> Bool {
+  rows.size == bounds.height
+    and (every k, row in rows {
+      row.size == bounds.width
+        and is_drawn(row, bounds.x, bounds.y + k, marks.recovered, dabs_of(fragments, style))
+    })
+    and are_missed(marks.mismatched, dabs_of(fragments, style))
+    and every x: Int {
+      every y: Int { marks.has(x, y) == is_in_piece(fragments, x, y) }
+    }
+}
+
+pub spec fn has_run(fragments: [Fragment], is_it: fn(Run) -> Bool) -> Bool {
+  any fragment in fragments {
+    any run in fragment.runs { is_it(run) }
+  }
+}
+
+pub spec fn is_inside(run: Run, bounds: Bounds) -> Bool {
+  bounds.x <= run.start
+    and run.end <= bounds.x + bounds.width
+    and bounds.y <= run.y < bounds.y + bounds.height
+}
+
+// Whether the piece is inside the bounds, and reaches all four of their sides.
+pub spec fn are_bounds_of(bounds: Bounds, fragments: [Fragment]) -> Bool {
+  (every fragment in fragments {
+    every run in fragment.runs { is_inside(run, bounds) }
+  })
+    and has_run(fragments, run => run.start == bounds.x)
+    and has_run(fragments, run => run.end == bounds.x + bounds.width)
+    and has_run(fragments, run => run.y == bounds.y)
+    and has_run(fragments, run => run.y + 1 == bounds.y + bounds.height)
+}
+
+pub fn bounds_of(fragments: [Fragment]) -> Bounds {
+  require fragments.size > 0
+  claim are_bounds_of(result, fragments)
+
+  first = fragments[0].runs[0]
+  var left = first.start, top = first.y, right = first.end, bottom = first.y
+  for i, fragment in fragments {
+    invariant every done in fragments[..i] {
+      every run in done.runs {
+        left <= run.start and run.end <= right and top <= run.y <= bottom
+      }
+    }
+
+    invariant has_run(fragments, own => own.start == left)
+      and has_run(fragments, own => own.end == right)
+    invariant has_run(fragments, own => own.y == top) and has_run(fragments, own => own.y == bottom)
+
+    for j, run in fragment.runs {
+      invariant every done in fragments[..i] {
+        every own in done.runs {
+          left <= own.start and own.end <= right and top <= own.y <= bottom
+        }
+      }
+
+      invariant every own in fragment.runs[..j] {
+        left <= own.start and own.end <= right and top <= own.y <= bottom
+      }
+
+      invariant has_run(fragments, own => own.start == left)
+        and has_run(fragments, own => own.end == right)
+      invariant has_run(fragments, own => own.y == top)
+        and has_run(fragments, own => own.y == bottom)
+
+      (left, right) = (min(left, run.start), max(right, run.end))
+      (top, bottom) = (min(top, run.y), max(bottom, run.y))
+    }
+  }
+
+  Bounds { x: left, y: top, width: right - left, height: Int(bottom) + 1 - top }
+}
+
+// Only two rows of the picture exist at a time.
+pub fn draw(fragments: [Fragment], style: Size, bounds: Bounds) -> Drawing {
+  proved require are_by_first_rows(fragments) and are_bounds_of(bounds, fragments)
+  proved require every fragment in fragments { style < fragment.paintings.size }
+  claim are_drawn(result.rows, bounds, result.marks, fragments, style)
+
+  spec dabs = dabs_of(fragments, style)
+  var encoder = Encoder(bounds.width, bounds.height), marks = Marks {}
+  var row = List.filled(bounds.width, transparent), above = List.filled(bounds.width, transparent)
+  var sweep = Sweep {}
+  prove every x: Int {
+    every y: Int {
+      if is_in_piece(fragments, x, y) { bounds.y <= y < bounds.y + bounds.height }
+    }
+  }
+
+  for y in bounds.y..bounds.y + bounds.height {
+    invariant row.size == bounds.width and above.size == bounds.width and encoder.is_last_row(above)
+    invariant encoder.rows.size == y - bounds.y and sweep.is_at(fragments, style, y)
+    invariant every k, own in encoder.rows {
+      own.size == bounds.width and is_drawn(own, bounds.x, bounds.y + k, marks.recovered, dabs)
+    }
+
+    invariant are_missed(marks.mismatched, dabs)
+    invariant every x: Int {
+      every v: Int { marks.has(x, v) == (v < y and is_in_piece(fragments, x, v)) }
+    }
+
+    row.fill(transparent)
+    prove every k in 0..row.size { not marks.has(bounds.x + k, y) }
+    spec before = marks
+    sweep.draw_row(fragments, style, y, bounds.x, edit row, edit marks)
+    prove every k, own in encoder.rows {
+      is_drawn(own, bounds.x, bounds.y + k, marks.recovered, dabs)
+    } by {
+      prove is_drawn(own, bounds.x, bounds.y + k, before.recovered, dabs)
+      prove every j in 0..own.size {
+        has_pixel(marks.recovered, bounds.x + j, bounds.y + k)
+          == has_pixel(before.recovered, bounds.x + j, bounds.y + k)
+      }
+    }
+
+    encoder.add_pixels(row, above)
+    swap(edit row, edit above)
+  }
+
+  spec rows = encoder.rows
+  Drawing { png: encoder.finish(), marks, rows: proof_only(rows) }
+}
