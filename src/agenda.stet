@@ -3,12 +3,13 @@
 // Each input is read a band at a time. A band that all of them have read is solved, the solved
 // bands are stitched in order, each complete piece is cut out, and the map follows behind.
 import ./band { Layout }
-import ./cutout { Layer }
+import ./cutout { Cutout }
 import ./fragments { SolvedBand }
 import ./jobs { Bundle, Job, Outcome, Reading, Source }
-import ./map { Mapper, Stroke }
+import ./map { Mapper }
+import ./outline { Outline }
+import ./recovery { Recovery }
 import ./stitcher { Stitcher }
-import ./terms { LayerFile, Rendering }
 
 // Room for one band of every input. When that's been solved, the slot goes on to a later band.
 data Slot { band: Size, planes: List<List<u8>>, inputs_read: Size = 0 }
@@ -25,9 +26,9 @@ pub type Agenda {
   bands_stitched: Size = 0,
   first_open_row: Size = 0,
   bundles: Deque<Bundle> = Deque(),
-  uncut_tops: List<Size> = [],  // of those bundles, and of the ones that are being cut
-  layers: List<Layer> = [],
-  strokes: List<List<Stroke>> = [],
+  uncut_tops: List<Size> = [],   // of those bundles, and of the ones that are being cut
+  outlines: List<Outline> = [],  // these and the cutouts are waiting for the mapper
+  cutouts: List<Cutout> = [],
   mapper: Mapper?,
 }
 
@@ -59,8 +60,8 @@ fn Agenda.next_solve(edit self) -> Job? {
 
 fn Agenda.next_map(edit self) -> Job? {
   end_band = min(@first_open_row, @uncut_tops.min() else @first_open_row) / @layout.rows
-  if (try @mapper?.bands_drawn) >= end_band { return none }
-  :map(try @mapper.take(), @strokes.take(), end_band)
+  if (try @mapper?.bands_drawn()) >= end_band { return none }
+  :map(try @mapper.take(), @outlines.take(), @cutouts.take(), end_band)
 }
 
 fn Agenda.next_cut(edit self) -> Job? { :cut(try @bundles.pop_front()) }
@@ -82,10 +83,10 @@ pub fn Agenda.record(edit self, take outcome: Outcome) {
       slot.planes[input] = planes
       slot.inputs_read += 1
     }
-    :solved(band, planes, solved, unknown) => {
+    :solved(band, planes, solved, outline) => {
       @slots[band % @slots.size] = Slot { band: band + @slots.size, planes }
       @solved[band] = solved
-      @strokes.push(unknown)
+      @outlines.push(outline)
     }
     :stitched(stitcher, bundles) => {
       @bands_stitched += 1
@@ -96,25 +97,18 @@ pub fn Agenda.record(edit self, take outcome: Outcome) {
         @bundles.push_back(bundle)
       }
     }
-    :cut(top, layers, strokes) => {
+    :cut(top, cutouts) => {
       @uncut_tops.swap_remove(@uncut_tops.find(top) else panic("each bundle's top was noted"))
-      @layers.append(layers)
-      @strokes.push(strokes)
+      @cutouts.append(cutouts)
     }
     :mapped(mapper) => @mapper = mapper
   }
 }
 
-pub fn Agenda.is_done(self) -> Bool { @mapper?.bands_drawn == @layout.band_count() }
+pub fn Agenda.is_done(self) -> Bool { @mapper?.bands_drawn() == @layout.band_count() }
 
-pub fn Agenda.take_rendering(edit self) -> Rendering {
+pub fn Agenda.take_recovery(edit self) -> Recovery {
   require @is_done()
 
-  (map, counts) = (@mapper.take() else panic("the map is done")).finish()
-  var layers = List<LayerFile>()
-  for layer in take @layers.take().sorted_by(own => (own.file.bounds.y, own.first_x)) {
-    layers.push(layer.into_file())
-  }
-
-  Rendering { width: @layout.width, height: @layout.height, layers, map, counts }
+  (@mapper.take() else panic("the map is done")).finish()
 }

@@ -3,11 +3,11 @@ import ./blend { Blend }
 import ./jobs { Plan, Worker }
 import ./png/decoder { decode }
 import ./png/stream { Stream, head_size }
-import ./plain/recovery { recover }
+import ./plain/recovery as plain_recovery { recover }
 import ./plain/rendering { render }
 import ./scenes { SceneHeight, SceneWidth, SmallSide, any_scene, noise_stack }
 import ./plain/stack { Pair, Stack }
-import ./terms { Limits }
+import ./terms { Limits, Rendering }
 
 // Keeps up to four jobs under way, and finishes them in a random order.
 fn run_shuffled(plan: Plan, take sources: List<Source>, files: [[u8]], seed: u64) -> Rendering {
@@ -26,7 +26,7 @@ fn run_shuffled(plan: Plan, take sources: List<Source>, files: [[u8]], seed: u64
   }
 
   expect under_way.is_empty() and agenda.next() is none
-  agenda.take_rendering()
+  agenda.take_recovery().into_rendering()
 }
 
 type FewLevels = i32 where 0 <= it <= 12

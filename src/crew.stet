@@ -5,7 +5,8 @@ import ./agenda { Agenda }
 import ./blend { Blend }
 import ./inputs { BadInput, Input, sources }
 import ./jobs { Job, Outcome, Plan, Worker }
-import ./terms { Limits, Rendering }
+import ./recovery { Recovery }
+import ./terms { Limits }
 import ./zlib/steps { Irregular }
 
 // A core isn't worth starting for fewer pixels than this.
@@ -13,9 +14,9 @@ const pixels_per_core = 1 << 15
 
 const agenda_changed = tasks.Notify.new()
 
-locked port Jobs = Agenda { next, record, is_done, take_rendering }
+locked port Jobs = Agenda { next, record, is_done, take_recovery }
 
-pub fn recover(edit inputs: [Input], limits: Limits, blends: [Blend]) -> Rendering fails BadInput {
+pub fn recover(edit inputs: [Input], limits: Limits, blends: [Blend]) -> Recovery fails BadInput {
   require blends.size > 0
 
   // A stream may turn out to be irregular at any point. Then the files are decoded whole, which
@@ -25,13 +26,13 @@ pub fn recover(edit inputs: [Input], limits: Limits, blends: [Blend]) -> Renderi
   }
 }
 
-fn attempt(edit inputs: [Input], may_stream: Bool, limits: Limits, blends: [Blend]) -> Rendering {
+fn attempt(edit inputs: [Input], may_stream: Bool, limits: Limits, blends: [Blend]) -> Recovery {
   (layout, all) = sources(edit inputs, may_stream)
   plan = Plan { layout, limits, blends }
   core_count = min(cores.count(), (layout.width * layout.height).ceil_div(pixels_per_core))
   with Jobs = Agenda(layout, all, 2 + min(core_count / 4, 4)) {
     cores.each(core_count, _ => work(plan, inputs))
-    Jobs.take_rendering()
+    Jobs.take_recovery()
   }
 }
 

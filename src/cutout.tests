@@ -1,7 +1,7 @@
 import ./band { Layout }
 import ./fragments { solve_band }
 import ./painter { Painter }
-import ./map { Mapper, Stroke }
+import ./map { Mapper }
 import ./plain/recovery { recover }
 import ./plain/rendering { render }
 import ./scenes { SmallSide, band_of, noise_stack }
@@ -18,17 +18,14 @@ test "a band's layers and map are the plain ones" (
   (stack, layout) = (noise_stack(seed, width, 5, 12), Layout(width, 5))
   limits = Limits { tolerance, min_contrast }
   var painter = Painter(), mapper = Mapper(layout)
-  (solved, unknown) =
+  (solved, outline) =
     solve_band(band_of(stack, layout, 0), layout, 0, limits, Blend.all, edit painter)
   cutouts =
     solved.fragments.filter(own => own.has_covered).map(own => cut_out(Piece.of(own), Blend.all))
-  mapper.add(unknown.map(run => Stroke { run, mark: :unknown }))
-  for cutout in cutouts {
-    mapper.add(cutout.marks.recovered.map(run => Stroke { run, mark: :recovered }))
-    mapper.add(cutout.marks.mismatched.map(run => Stroke { run, mark: :mismatched }))
-  }
+  mapper.add_outline(outline)
+  for cutout in cutouts { mapper.add_cutout(cutout) }
 
   plain = render(width, 5, recover(stack, limits, Blend.all))
   expect cutouts.map(cutout => cutout.layer.file) == plain.layers
-  expect mapper.finish() == (plain.map, plain.counts)
+  expect mapper.finish().rendering == plain
 }

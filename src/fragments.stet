@@ -4,6 +4,7 @@
 // That takes less room than the copies would, since a wrong style reproduces few pixels.
 import ./band { Band, Layout }
 import ./blend { Blend }
+import ./outline { Outline }
 import ./painter { Painter }
 import ./painting { Painting }
 import ./regions { Edge, Separation, separate }
@@ -66,7 +67,7 @@ pub fn SolvedBand.into_parts(take self) -> (List<Fragment>, Edge, Edge) {
 }
 
 // `planes` has the band of the first copy, that of its background, that of the next copy, and so
-// on. This also returns the runs of unknown pixels.
+// on.
 pub fn solve_band(
   planes: [List<u8>],
   layout: Layout,
@@ -74,10 +75,10 @@ pub fn solve_band(
   limits: Limits,
   blends: [Blend],
   edit painter: Painter,
-) -> (SolvedBand, List<Run>) {
+) -> (SolvedBand, Outline) {
   require index < layout.band_count()
   spec band = Band { layout, index, planes, limits }
-  claim result.0.band == band
+  claim result.0.band == band and result.1.band == band
 
   first_row = index * layout.rows
   last_row = if first_row + layout.rows < layout.height {
@@ -135,5 +136,5 @@ pub fn solve_band(
     graphic: proof_only(graphic),
   }
 
-  (solved, take found.unknown)
+  (solved, Outline(found, layout, index, proof_only(band)))
 }

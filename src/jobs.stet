@@ -2,9 +2,10 @@
 // back, so any core can run any job without a lock.
 import ./band { Layout }
 import ./blend { Blend }
-import ./cutout { Layer, cut_out }
+import ./cutout { Cutout, cut_out }
 import ./fragments { SolvedBand, solve_band }
-import ./map { Mapper, Stroke }
+import ./map { Mapper }
+import ./outline { Outline }
 import ./painter { Painter }
 import ./picture { Picture }
 import ./piece { Piece }
@@ -29,13 +30,13 @@ pub type Job =
   | solve(band: Size, planes: List<List<u8>>)
   | stitch(Stitcher, SolvedBand)
   | cut(Bundle)
-  | map(Mapper, strokes: List<List<Stroke>>, end_band: Size)
+  | map(Mapper, List<Outline>, List<Cutout>, end_band: Size)
 
 pub type Outcome =
   | read(Reading)
-  | solved(band: Size, planes: List<List<u8>>, SolvedBand, unknown: List<Stroke>)
+  | solved(band: Size, planes: List<List<u8>>, SolvedBand, Outline)
   | stitched(Stitcher, List<Bundle>)
-  | cut(top: Size, List<Layer>, List<Stroke>)
+  | cut(top: Size, List<Cutout>)
   | mapped(Mapper)
 
 // One core's buffers.
@@ -53,13 +54,13 @@ pub fn Worker.run(
   match take job {
     :read(reading) => :read(@read_band(plan.layout, reading, read))
     :solve(band, planes) => {
-      (solved, unknown) =
+      (solved, outline) =
         solve_band(planes, plan.layout, band, plan.limits, plan.blends, edit @painter)
-      :solved(band, planes, solved, unknown.map(run => Stroke { run, mark: :unknown }))
+      :solved(band, planes, solved, outline)
     }
     :stitch(stitcher, solved) => stitch(stitcher, solved)
     :cut(bundle) => cut(bundle, plan.blends)
-    :map(mapper, strokes, end_band) => draw_map(mapper, strokes, end_band)
+    :map(mapper, outlines, cutouts, end_band) => draw_map(mapper, outlines, cutouts, end_band)
   }
 }
 
@@ -107,19 +108,19 @@ fn stitch(take stitcher: Stitcher, take solved: SolvedBand) -> Outcome {
 }
 
 fn cut(take bundle: Bundle, blends: [Blend]) -> Outcome {
-  var layers = List<Layer>(), strokes = List<Stroke>()
-  for piece in take bundle.pieces {
-    (layer, marks) = cut_out(piece, blends).into_parts()
-    layers.push(layer)
-    for run in marks.recovered { strokes.push(Stroke { run, mark: :recovered }) }
-    for run in marks.mismatched { strokes.push(Stroke { run, mark: :mismatched }) }
-  }
-
-  :cut(bundle.top, layers, strokes)
+  var cutouts = List<Cutout>()
+  for piece in take bundle.pieces { cutouts.push(cut_out(piece, blends)) }
+  :cut(bundle.top, cutouts)
 }
 
-fn draw_map(take mapper: Mapper, strokes: [List<Stroke>], end_band: Size) -> Outcome {
-  for own in strokes { mapper.add(own) }
+fn draw_map(
+  take mapper: Mapper,
+  take outlines: List<Outline>,
+  take cutouts: List<Cutout>,
+  end_band: Size,
+) -> Outcome {
+  for outline in take outlines { mapper.add_outline(outline) }
+  for cutout in take cutouts { mapper.add_cutout(cutout) }
   mapper.draw_until(end_band)
   :mapped(mapper)
 }

@@ -59,8 +59,8 @@ fn main() -> u8 {
   limits = Limits { tolerance: options.tolerance, min_contrast: options.min_contrast }
   blends = Blend.all.filter(blend => options.blends.is_empty() or options.blends.has(blend))
 
-  rendering = recover(edit opened, limits, blends) catch e { return complain(2, e.message) }
-  output = report(rendering, limits)
+  recovery = recover(edit opened, limits, blends) catch e { return complain(2, e.message) }
+  output = report(recovery.into_rendering(), limits)
   save(options.out.path(), output.files) catch e {
     return complain(3, "can't save {options.out.text()}: {e}")
   }

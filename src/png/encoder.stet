@@ -9,19 +9,21 @@ const indexed_type = 3
 const color_alpha_type = 6
 const chunk_size = 1 << 20
 
-// If there's a palette, the rows are indexes into it. Otherwise they're pixels.
+// If there's a palette, the rows are indexes into it. Otherwise they're pixels. For claims, it
+// keeps the rows that it has been given, of either kind.
 pub type Encoder {
   width: Side,
   height: Side,
   palette: List<Pixel>,
   deflater: Deflater,
   line: List<u8> = [],
-  pub readonly rows: ProofOnly<List<List<Pixel>>> = proof_only([]),  // that it has been given
+  pub readonly rows: ProofOnly<List<List<Pixel>>> = proof_only([]),
+  pub readonly indexes: ProofOnly<List<List<u8>>> = proof_only([]),
 }
 
 pub fn Encoder.new(width: Side, height: Side, palette: [Pixel] = []) -> Encoder {
   require palette.size <= 256
-  claim result.rows.size == 0
+  claim result.rows.size == 0 and result.indexes.size == 0
 
   Encoder { width, height, palette, deflater: Deflater(if palette.is_empty() { 4 } else { 1 }) }
 }
@@ -58,9 +60,11 @@ inline fn subtract_bytes(a: u32, b: u32) -> u32 {
 
 pub fn Encoder.add_indexes(edit self, row: [u8]) {
   require not @palette.is_empty(), row.size == @width
+  claim @indexes == old @indexes + [row]
 
   @deflater.add([u8(Int(Filter.unfiltered))])
   @deflater.add(row)
+  @indexes = proof_only(@indexes + [row])
 }
 
 // Returns the file, once it has all its rows.
