@@ -1,6 +1,6 @@
 // The jobs that a recovery is made of. Each takes what it works on, and its outcome gives that
 // back, so any core can run any job without a lock.
-import ./band { Layout }
+import ./band { Band, Layout }
 import ./blend { Blend }
 import ./cutout { Cutout, cut_out }
 import ./fragments { SolvedBand, solve_band }
@@ -12,7 +12,7 @@ import ./piece { Piece }
 import ./pixel { Pixel, level }
 import ./png/stream { Stream }
 import ./stitcher { Stitcher }
-import ./terms { Limits }
+import ./terms { Limits, is_best }
 import ./zlib/steps { Irregular }
 
 pub data Plan { layout: Layout, limits: Limits, blends: List<Blend> } where blends.size > 0
@@ -51,6 +51,14 @@ pub fn Worker.run(
   take job: Job,
   read: fn(Size, Size, edit [u8]) -> Int fails Irregular,
 ) -> Outcome fails Irregular {
+  // Bands are solved with the plan's limits, and pieces are tried in all of its styles.
+  claim if succeeds and result is :solved(index, planes, solved, outline) {
+    solved.band == Band { layout: plan.layout, index, planes, limits: plan.limits }
+      and outline.band == solved.band
+  }
+
+  claim if succeeds and result is :cut(_, cutouts) { are_best(cutouts, plan.blends) }
+
   match take job {
     :read(reading) => :read(@read_band(plan.layout, reading, read))
     :solve(band, planes) => {
@@ -107,7 +115,13 @@ fn stitch(take stitcher: Stitcher, take solved: SolvedBand) -> Outcome {
   :stitched(stitcher, bundles)
 }
 
+spec fn are_best(cutouts: [Cutout], blends: [Blend]) -> Bool {
+  every own in cutouts { is_best(own.layer.file.blend, own.layer.file.trials, blends) }
+}
+
 fn cut(take bundle: Bundle, blends: [Blend]) -> Outcome {
+  claim result is :cut(_, cutouts) and are_best(cutouts, blends)
+
   var cutouts = List<Cutout>()
   for piece in take bundle.pieces { cutouts.push(cut_out(piece, blends)) }
   :cut(bundle.top, cutouts)

@@ -37,7 +37,9 @@ pub type Recovery {
   claim @rendering.layers == @layers.map(layer => layer.file)
   claim @map.size == @rendering.height and @bands.size == @map.size
   claim every y, band in @bands {
-    band.layout.width == @rendering.width and is_map_row(@map[y], y, band, @layers)
+    band.layout.width == @rendering.width
+      and band.layout.height == @rendering.height
+      and is_map_row(@map[y], y, band, @layers)
   }
 
 pub fn Recovery.new(

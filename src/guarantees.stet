@@ -1,0 +1,169 @@
+// The spec's rules, proved of any Recovery, which is what main saves. They're about the pixels that
+// were handed to `solve_band`, and the rows that were handed to the PNG encoder.
+part proofs/guarantees
+
+import ./band { Band }
+import ./blend { Blend }
+import ./cutout { Layer, is_trial_of }
+import ./drawing { dabs_in, dabs_of, is_drawn, is_in_piece, is_kept_at, is_missed_at }
+import ./fragments { Fragment }
+import ./painting { Dab }
+import ./pixel { Pixel, transparent }
+import ./plain/stack { Stack }
+import ./recovery { Recovery, is_recovered, mark_for }
+import ./rules { Look, are_alike, error_of, is_bare, reproduces }
+import ./runs { Run, has_pixel, points_of }
+import ./terms { Limits, Mark }
+
+// What the copies and their backgrounds have at one pixel.
+pub spec fn looks(stack: Stack, x: Int, y: Int) -> [Look] {
+  spot = y * stack.width + x
+  stack.pairs.map(pair => Look { flat: pair.flat.at(spot), background: pair.background.at(spot) })
+}
+
+// Whether the band has rows of these pictures, and was solved with these limits.
+pub spec fn is_band_of(band: Band, stack: Stack, limits: Limits) -> Bool {
+  band.limits == limits
+    and band.layout.width == stack.width
+    and band.layout.height == stack.height
+    and every x: Int {
+      every y: Int {
+        if band.has(x, y) { band.looks(x, y) == looks(stack, x, y) }
+      }
+    }
+}
+
+// Whether each band that went into it has. That's up to reading the files, which is only tested.
+pub spec fn is_made_from(recovery: Recovery, stack: Stack, limits: Limits) -> Bool {
+  (every band in recovery.bands { is_band_of(band, stack, limits) })
+    and every layer in recovery.layers { are_made_from(layer.piece.fragments, stack, limits) }
+}
+
+pub spec fn are_made_from(fragments: [Fragment], stack: Stack, limits: Limits) -> Bool {
+  every fragment in fragments { is_band_of(fragment.band, stack, limits) }
+}
+
+pub spec fn is_on_map(recovery: Recovery, x: Int, y: Int) -> Bool {
+  0 <= x < recovery.rendering.width and 0 <= y < recovery.rendering.height
+}
+
+pub spec fn is_marked(recovery: Recovery, x: Int, y: Int, mark: Mark) -> Bool {
+  is_on_map(recovery, x, y) and recovery.map[y][x] == Int(mark)
+}
+
+// The layer's pixel at this place on the canvas, when it's put where its bounds say.
+pub spec fn paint_at(layer: Layer, x: Int, y: Int) -> Pixel {
+  (column, row) = (x - layer.file.bounds.x, y - layer.file.bounds.y)
+  if 0 <= row < layer.rows.size and 0 <= column < layer.rows[row].size {
+    layer.rows[row][column]
+  } else {
+    transparent
+  }
+}
+
+// A pixel is marked unknown exactly when its backgrounds are too alike.
+pub proof fn unknown_means_alike(recovery: Recovery, stack: Stack, limits: Limits, x: Int, y: Int) {
+  require is_made_from(recovery, stack, limits), is_on_map(recovery, x, y)
+  claim is_marked(recovery, x, y, :unknown) == are_alike(looks(stack, x, y), limits.min_contrast)
+
+  mark_is_from_band(recovery, stack, limits, x, y)
+}
+
+// At a pixel that's marked clear, each copy is within the tolerance of its bare background.
+pub proof fn clear_means_bare(recovery: Recovery, stack: Stack, limits: Limits, x: Int, y: Int) {
+  require is_made_from(recovery, stack, limits), is_marked(recovery, x, y, :clear)
+  claim is_bare(looks(stack, x, y), limits.tolerance)
+
+  mark_is_from_band(recovery, stack, limits, x, y)
+}
+
+// A pixel that's marked recovered is in a layer, whose paint there reproduces every copy.
+pub proof fn recovered_means_reproduced(
+  recovery: Recovery,
+  stack: Stack,
+  limits: Limits,
+  x: Int,
+  y: Int,
+) {
+  require is_made_from(recovery, stack, limits), is_marked(recovery, x, y, :recovered)
+  claim any layer in recovery.layers {
+    is_in_piece(layer.piece.fragments, x, y)
+      and reproduces(looks(stack, x, y), layer.file.blend, paint_at(layer, x, y), limits.tolerance)
+  }
+
+  mark_is_from_band(recovery, stack, limits, x, y)
+  if recovery.layers.first_where(layer => has_pixel(layer.marks.recovered, x, y)) is some(layer) {
+    recovered_paint_reproduces(layer, stack, limits, x, y)
+  }
+}
+
+// No layer has any other paint. So nothing is guessed where the map says unknown or mismatched.
+pub proof fn paint_means_recovered(
+  recovery: Recovery,
+  stack: Stack,
+  limits: Limits,
+  i: Int,
+  x: Int,
+  y: Int,
+) {
+  require is_made_from(recovery, stack, limits), 0 <= i < recovery.layers.size
+
+  spec layer = recovery.layers[i]
+
+  require paint_at(layer, x, y) != transparent
+
+  claim is_marked(recovery, x, y, :recovered)
+  claim reproduces(looks(stack, x, y), layer.file.blend, paint_at(layer, x, y), limits.tolerance)
+
+  pixel_is_drawn(layer, x, y)
+  recovered_paint_reproduces(layer, stack, limits, x, y)
+  prove is_band_of(recovery.bands[0], stack, limits)
+  mark_is_from_band(recovery, stack, limits, x, y)
+  prove is_recovered(recovery.layers, x, y)
+}
+
+// A pixel is only marked mismatched if the paint that its layer's style was given there misses a
+// copy.
+pub proof fn mismatched_means_missed(
+  recovery: Recovery,
+  stack: Stack,
+  limits: Limits,
+  x: Int,
+  y: Int,
+) {
+  require is_made_from(recovery, stack, limits), is_marked(recovery, x, y, :mismatched)
+  claim any layer in recovery.layers { misses(layer, stack, limits, x, y) }
+
+  mark_is_from_band(recovery, stack, limits, x, y)
+  if recovery.layers.first_where(layer => has_pixel(layer.marks.mismatched, x, y)) is some(layer) {
+    dabs_are_true(layer.piece.fragments, layer.style, layer.file.blend, stack, limits)
+    prove is_missed_at(dabs_of(layer.piece.fragments, layer.style), x, y)
+    prove misses(layer, stack, limits, x, y)
+  }
+}
+
+pub spec fn misses(layer: Layer, stack: Stack, limits: Limits, x: Int, y: Int) -> Bool {
+  any dab in dabs_of(layer.piece.fragments, layer.style) {
+    dab.point.x == x
+      and dab.point.y == y
+      and not reproduces(looks(stack, x, y), layer.file.blend, dab.paint, limits.tolerance)
+  }
+}
+
+// Each trial has one paint for each pixel of the piece, and its recorded error is the true sum of
+// theirs. A Layer's own claims say that the chosen trial has the lowest, and is the one that's
+// drawn.
+pub proof fn errors_are_true_sums(layer: Layer, stack: Stack, limits: Limits, style: Int) {
+  require are_made_from(layer.piece.fragments, stack, limits), 0 <= style < layer.file.trials.size
+
+  spec trial = layer.file.trials[style]
+  spec dabs = dabs_of(layer.piece.fragments, style)
+  claim dabs.map(dab => dab.point)
+    == points_of(layer.piece.fragments.flat_map(fragment => fragment.runs))
+  claim trial.squared_error
+    == dabs.sum(dab => error_of(looks(stack, dab.point.x, dab.point.y), trial.blend, dab.paint))
+
+  prove is_trial_of(trial, layer.piece.fragments, style)
+  dabs_are_true(layer.piece.fragments, style, trial.blend, stack, limits)
+  dabs_follow_runs(layer.piece.fragments, style)
+}

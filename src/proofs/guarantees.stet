@@ -1,0 +1,105 @@
+// From what each band and each fragment knows of itself, to the whole pictures.
+part of guarantees
+
+proof fn mark_is_from_band(recovery: Recovery, stack: Stack, limits: Limits, x: Int, y: Int) {
+  require is_made_from(recovery, stack, limits), is_on_map(recovery, x, y)
+
+  spec band = recovery.bands[y]
+  claim recovery.map[y][x] == Int(mark_for(band, recovery.layers, x, y))
+  claim band.is_unknown(x, y) == are_alike(looks(stack, x, y), limits.min_contrast)
+  claim if is_marked(recovery, x, y, :clear) { is_bare(looks(stack, x, y), limits.tolerance) }
+
+  prove is_band_of(band, stack, limits) and band.has(x, y)
+  prove band.looks(x, y) == looks(stack, x, y)
+}
+
+proof fn pixel_is_drawn(layer: Layer, x: Int, y: Int) {
+  claim if has_pixel(layer.marks.recovered, x, y) {
+    is_in_piece(layer.piece.fragments, x, y)
+      and is_kept_at(dabs_of(layer.piece.fragments, layer.style), x, y, paint_at(layer, x, y))
+  } else {
+    paint_at(layer, x, y) == transparent
+  }
+
+  bounds = layer.file.bounds
+  prove if layer.marks.has(x, y) { is_in_piece(layer.piece.fragments, x, y) }
+  if bounds.x <= x < bounds.x + bounds.width and bounds.y <= y < bounds.y + bounds.height {
+    row = layer.rows[y - bounds.y]
+    prove is_drawn(
+      row,
+      bounds.x,
+      y,
+      layer.marks.recovered,
+      dabs_of(layer.piece.fragments, layer.style),
+    )
+    prove row[x - bounds.x] == paint_at(layer, x, y)
+  }
+}
+
+proof fn recovered_paint_reproduces(layer: Layer, stack: Stack, limits: Limits, x: Int, y: Int) {
+  require are_made_from(layer.piece.fragments, stack, limits),
+    has_pixel(layer.marks.recovered, x, y)
+  claim is_in_piece(layer.piece.fragments, x, y) and 0 <= x < stack.width and 0 <= y < stack.height
+  claim not are_alike(looks(stack, x, y), limits.min_contrast)
+  claim reproduces(looks(stack, x, y), layer.file.blend, paint_at(layer, x, y), limits.tolerance)
+
+  pixel_is_drawn(layer, x, y)
+  prove is_trial_of(layer.file.trials[layer.style], layer.piece.fragments, layer.style)
+  dabs_are_true(layer.piece.fragments, layer.style, layer.file.blend, stack, limits)
+  if layer.piece.fragments.first_where(own => has_pixel(own.runs, x, y)) is some(fragment) {
+    prove fragment.band.is_graphic(x, y)
+      and fragment.band.has(x, y)
+      and not fragment.band.is_unknown(x, y)
+    prove fragment.band.looks(x, y) == looks(stack, x, y)
+  }
+}
+
+spec fn is_true_of(dab: Dab, blend: Blend, stack: Stack, limits: Limits) -> Bool {
+  own = looks(stack, dab.point.x, dab.point.y)
+  dab.is_kept == reproduces(own, blend, dab.paint, limits.tolerance)
+    and dab.error == error_of(own, blend, dab.paint)
+}
+
+proof fn dabs_are_true(
+  fragments: [Fragment],
+  style: Int,
+  blend: Blend,
+  stack: Stack,
+  limits: Limits,
+) {
+  require are_made_from(fragments, stack, limits)
+  require every own in fragments {
+    0 <= style < own.paintings.size and own.paintings[style].blend == blend
+  }
+
+  claim every dab in dabs_of(fragments, style) { is_true_of(dab, blend, stack, limits) }
+
+  prove every own in fragments {
+    every n, dab in dabs_in(own, style) { is_true_of(dab, blend, stack, limits) }
+  } by {
+    points_are_in_runs(own.runs)
+    prove dab.point == points_of(own.runs)[n] and dab.is_true(own.band, blend)
+    prove has_pixel(own.runs, dab.point.x, dab.point.y)
+    prove own.band.is_graphic(dab.point.x, dab.point.y) and own.band.has(dab.point.x, dab.point.y)
+    prove own.band.looks(dab.point.x, dab.point.y) == looks(stack, dab.point.x, dab.point.y)
+  }
+}
+
+proof fn points_are_in_runs(runs: [Run]) {
+  claim every point in points_of(runs) { has_pixel(runs, point.x, point.y) }
+}
+
+proof fn dabs_follow_runs(fragments: [Fragment], style: Int) {
+  require every own in fragments { 0 <= style < own.paintings.size }
+  claim dabs_of(fragments, style).map(dab => dab.point)
+    == points_of(fragments.flat_map(own => own.runs))
+
+  if fragments.last() is some(last) {
+    rest = fragments[..fragments.size - 1]
+    dabs_follow_runs(rest, style)
+    prove fragments == rest + [last]
+    prove dabs_in(last, style).map(dab => dab.point) == points_of(last.runs)
+    prove dabs_of(fragments, style) == dabs_of(rest, style) + dabs_in(last, style)
+    prove fragments.flat_map(own => own.runs) == rest.flat_map(own => own.runs) + last.runs
+  }
+}
