@@ -6,6 +6,10 @@ pub type Blend = normal | add | multiply
 
 // The color that results from laying `paint` on `background`.
 pub inline fn Blend.flatten(self, paint: Pixel, background: Pixel) -> Pixel {
+  claim every c in 0..3 {
+    level(result, c) == @mix(level(paint, c), opacity(paint), level(background, c))
+  }
+
   alpha = opacity(paint)
   rgb(
     @mix(level(paint, 0), alpha, level(background, 0)),
@@ -20,10 +24,23 @@ pub inline fn Blend.mix(self, color: Level, alpha: Level, under: Level) -> Level
   claim if self is :add { result >= under }
   claim if self is :multiply { result <= under }
 
+  // It's the level that's nearest to the textbook's answer.
+  claim 2 * (65_025 * Int(result) - @textbook(color, alpha, under)).abs() < 65_025
+
   match self {
     :normal => divide_by_255(alpha * color + (255 - alpha) * under)
     :add => min(under + divide_by_255(alpha * color), 255)
     :multiply => (under * (65_025 - alpha * (255 - color)) + 32_512) / 65_025
+  }
+}
+
+// The exact result, in 65,025ths of a level. The paint's color is blended with what's under it, and
+// then weighted by its opacity, except that light is simply added, up to white.
+spec fn Blend.textbook(self, color: Int, alpha: Int, under: Int) -> Int {
+  match self {
+    :normal => 255 * (alpha * color + (255 - alpha) * under)
+    :add => 255 * min(alpha * color + 255 * under, 255 * 255)
+    :multiply => alpha * color * under + 255 * (255 - alpha) * under
   }
 }
 

@@ -34,8 +34,15 @@ pub inline fn distance(a: Pixel, b: Pixel) -> Level {
 
 // The sum of the squares of the differences in red, green and blue.
 pub inline fn squared_distance(a: Pixel, b: Pixel) -> i32 {
+  claim result == squared_gap(a, b, 0) + squared_gap(a, b, 1) + squared_gap(a, b, 2)
+
   (red, green, blue) = (gap(a, b, 0), gap(a, b, 1), gap(a, b, 2))
   red * red + green * green + blue * blue
+}
+
+spec fn squared_gap(a: Pixel, b: Pixel, channel: Channel) -> Int {
+  difference = Int(level(a, channel)) - level(b, channel)
+  difference * difference
 }
 
 inline fn gap(a: Pixel, b: Pixel, channel: Channel) -> Level {

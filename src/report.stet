@@ -57,6 +57,11 @@ pub fn report(take rendering: Rendering, limits: Limits) -> Report {
 }
 
 fn describe(file: Str, layer: LayerFile, canvas_width: Int) -> Entry {
+  claim result.file == file and result.blend == layer.blend
+  claim result.x == layer.bounds.x and result.y == layer.bounds.y
+  claim result.width == layer.bounds.width and result.height == layer.bounds.height
+  claim layer.bounds.is_mirrored_at(result.mirrored_x, canvas_width)
+
   Entry {
     file,
     blend: layer.blend,
