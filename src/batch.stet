@@ -17,8 +17,17 @@ pub simd fn worst_errors(blend: Blend, paints: Row, samples: [Sample]) -> [Level
     }
   }
 
+  claim every k in 0..lanes { is_some_error(result[k], blend, paints, samples, k) }
+
   var worst: [Level; lanes] = [0; lanes]
-  for sample in samples {
+  for done, sample in samples {
+    invariant every k in 0..lanes { is_some_error(worst[k], blend, paints, samples, k) }
+    invariant every own in samples[..done] {
+      every k in 0..lanes {
+        distance(blend.flatten(paints[k], own.background[k]), own.flat[k]) <= worst[k]
+      }
+    }
+
     redone = flatten_row(blend, paints, sample.background)
     for k in 0..lanes {
       worst[k] = max(worst[k], distance(redone[k], sample.flat[k]))
@@ -26,6 +35,13 @@ pub simd fn worst_errors(blend: Blend, paints: Row, samples: [Sample]) -> [Level
   }
 
   worst
+}
+
+spec fn is_some_error(error: Level, blend: Blend, paints: Row, samples: [Sample], k: Int) -> Bool {
+  0 <= k < lanes
+    and (error == 0 or any sample in samples {
+      distance(blend.flatten(paints[k], sample.background[k]), sample.flat[k]) == error
+    })
 }
 
 // The squared error of the first `count` lanes, summed over every channel of every copy.

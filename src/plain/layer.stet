@@ -1,6 +1,6 @@
 // Turns one piece into a layer: tries each blending style on it, and keeps the best one's paint.
 import parallel
-import /src/batch { lanes, squared_error, worst_errors }
+import /src/batch { Row, lanes, squared_error, worst_errors }
 import /src/blend { Blend }
 import /src/fit { fit }
 import /src/picture { Picture, Side, Spot }
@@ -12,14 +12,30 @@ pub data Layer {
   blend: Blend,
   trials: List<Trial>,
   spots: List<Spot>,
-  paints: List<Pixel?>,  // for each spot, or none where the best fit doesn't reproduce the copies
-} where paints.size == spots.size
+  proposed: List<Pixel>,  // the fit's paint for each spot
+  paints: List<Pixel?>,   // the same, or none where that doesn't reproduce the copies
+} where paints.size == spots.size, proposed.size == spots.size
 
 // Whether all of the layer's paint reproduces every copy.
 pub spec fn Layer.is_faithful(self, stack: Stack, tolerance: Int) -> Bool {
   every i, spot in @spots {
     if @paints[i] is some(found) { stack.is_reproduced(spot, @blend, found, tolerance) }
   }
+}
+
+// Whether the layer has all of the fit's paint that reproduces the copies.
+pub spec fn Layer.is_complete(self, stack: Stack, tolerance: Int) -> Bool {
+  every i, spot in @spots {
+    if stack.is_reproduced(spot, @blend, @proposed[i], tolerance) { @paints[i] == @proposed[i] }
+  }
+}
+
+pub spec fn Layer.has(self, spot: Int) -> Bool {
+  any own in @spots { own == spot }
+}
+
+pub spec fn Layer.has_gap_at(self, spot: Int) -> Bool {
+  any i, own in @spots { own == spot and @paints[i] is none }
 }
 
 pub spec fn Layer.has_paint_at(self, spot: Int) -> Bool {
@@ -38,10 +54,14 @@ pub fn solve(stack: Stack, spots: [Spot], blends: [Blend], tolerance: Level) -> 
   require blends.size > 0
   claim result.spots == spots and result.is_faithful(stack, tolerance)
   claim result.has_best_of(blends)
+  claim result.proposed == propose(stack, spots, result.blend)
+    and result.is_complete(stack, tolerance)
 
   trials = blends.map(blend => Trial { blend, squared_error: measure(stack, spots, blend) })
   chosen = best(trials).blend
-  Layer { blend: chosen, trials, spots, paints: paint(stack, spots, chosen, tolerance) }
+  proposed = propose(stack, spots, chosen)
+  paints = keep(stack, spots, chosen, proposed, tolerance)
+  Layer { blend: chosen, trials, spots, proposed, paints }
 }
 
 pub fn Layer.mismatch_count(self) -> Int { @paints.count(found => found is none) }
@@ -88,19 +108,48 @@ fn measure(stack: Stack, spots: [Spot], blend: Blend) -> Int {
 }
 
 // Fits the piece again, which saves keeping every style's paint until one has won.
-fn paint(stack: Stack, spots: [Spot], blend: Blend, tolerance: Level) -> List<Pixel?> {
+pub fn propose(stack: Stack, spots: [Spot], blend: Blend) -> List<Pixel> {
+  claim result.size == spots.size
+
+  var proposed = List.filled(spots.size, transparent)
+  for start in 0..spots.size by lanes {
+    end = min(start + lanes, spots.size)
+    proposed[start..end].copy_from(fit(blend, stack.gather(spots[start..end]))[..end - start])
+  }
+
+  proposed
+}
+
+fn keep(
+  stack: Stack,
+  spots: [Spot],
+  blend: Blend,
+  proposed: [Pixel],
+  tolerance: Level,
+) -> List<Pixel?> {
+  require proposed.size == spots.size
   claim result.size == spots.size
   claim every i, spot in spots {
-    if result[i] is some(found) { stack.is_reproduced(spot, blend, found, tolerance) }
+    if stack.is_reproduced(spot, blend, proposed[i], tolerance) {
+      result[i] == proposed[i]
+    } else {
+      result[i] is none
+    }
   }
 
   var paints = List<Pixel?>.filled(spots.size, none)
   paints.parallel_chunks(lanes, (start, edit part) => {
     samples = stack.gather(spots[start..start + part.size])
-    proposed = fit(blend, samples)
-    worst = worst_errors(blend, proposed, samples)
+    var row: Row = [0; lanes]
+    for k in 0..part.size { row[k] = proposed[start + k] }
+    worst = worst_errors(blend, row, samples)
+    prove every k in 0..part.size {
+      (worst[k] <= tolerance)
+        == stack.is_reproduced(spots[start + k], blend, proposed[start + k], tolerance)
+    }
+
     for k in 0..part.size {
-      if worst[k] <= tolerance { part[k] = proposed[k] }
+      part[k] = if worst[k] <= tolerance { row[k] } else { none }
     }
   })
 

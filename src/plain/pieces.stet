@@ -19,17 +19,35 @@ pub fn separate(findings: [Finding], width: Side) -> List<Piece> {
     every spot in piece { has_graphic(findings, spot) }
   }
 
+  claim every spot, finding in findings {
+    if finding is :covered { is_in_piece(result, spot) }
+  }
+
   runs = find_runs(findings, width)
   leaders = first_connected_runs(runs, width)
 
   var is_kept = List.filled(runs.size, false), sizes = List.filled(runs.size, 0)
   for i, run in runs {
+    invariant every j in 0..i {
+      if runs[j].has_covered { is_kept[leaders[j]] }
+    }
+
     if run.has_covered { is_kept[leaders[i]] = true }
     sizes[leaders[i]] += run.end - run.start
   }
 
   var pieces = List<Piece>(), piece_of = List.filled(runs.size, 0)
   for i, run in runs {
+    invariant every piece in pieces {
+      every spot in piece { has_graphic(findings, spot) }
+    }
+
+    invariant every j in 0..i {
+      if runs[j].has_covered {
+        every spot in runs[j].start..runs[j].end { is_in_piece(pieces, spot) }
+      }
+    }
+
     leader = leaders[i]
     if not is_kept[leader] { continue }
     if i == leader {
@@ -38,23 +56,51 @@ pub fn separate(findings: [Finding], width: Side) -> List<Piece> {
       pieces[piece_of[leader]].reserve_exact(sizes[leader])
     }
 
-    edit piece = pieces[piece_of[leader]]
-    for spot in run.start..run.end { piece.push(u32(spot)) }
+    add_spots(edit pieces, piece_of[leader], run)
   }
 
   pieces
 }
 
+fn add_spots(edit pieces: [Piece], index: Int, run: Run) {
+  claim every spot: Int {
+    is_in_piece(pieces, spot) == (is_in_piece(old pieces, spot) or run.start <= spot < run.end)
+  }
+
+  fresh = List.filled_by(run.end - run.start, i => u32(run.start + i))
+  prove every spot in run.start..run.end {
+    fresh[spot - run.start] == spot and fresh.has(fresh[spot - run.start])
+  }
+
+  pieces[index].append(fresh)
+}
+
+pub spec fn is_in_piece(pieces: [Piece], spot: Int) -> Bool {
+  any piece in pieces {
+    any own in piece { own == spot }
+  }
+}
+
+spec fn have_covered(findings: [Finding], runs: [Run], end: Int) -> Bool {
+  every spot, finding in findings {
+    if spot < end and finding is :covered {
+      any run in runs { run.has_covered and run.start <= spot < run.end }
+    }
+  }
+}
+
 fn find_runs(findings: [Finding], width: Side) -> List<Run> {
-  claim are_graphic(findings, result)
+  claim are_graphic(findings, result) and have_covered(findings, result, findings.size)
 
   var runs = List<Run>()
   for row_start in 0..findings.size by width {
-    invariant are_graphic(findings, runs)
+    invariant are_graphic(findings, runs) and have_covered(findings, runs, row_start)
 
     row = findings[row_start..row_start + width]
     var x: Size = 0
     while x < row.size {
+      invariant are_graphic(findings, runs) and have_covered(findings, runs, row_start + x)
+
       while x < row.size and not is_graphic(row[x]) { x += 1 }
       first = x
       while x < row.size and is_graphic(row[x]) { x += 1 }

@@ -2,7 +2,7 @@
 // it. It stays as the model that the tests compare the banded one with (agenda.tests).
 import parallel
 import /src/blend { Blend }
-import ./layer { Layer, solve }
+import ./layer { Layer, propose, solve }
 import ./pieces { separate }
 import ./stack { Stack }
 import /src/terms { Limits, Mark }
@@ -32,6 +32,18 @@ pub fn recover(stack: Stack, limits: Limits, blends: [Blend]) -> Recovery {
 
   claim every layer in result.layers { layer.is_faithful(stack, limits.tolerance) }
 
+  // A pixel is only mismatched where a layer has a gap, which is only where its fit misses a copy.
+  claim every spot, mark in result.marks {
+    if mark is :mismatched {
+      any layer in result.layers { layer.has_gap_at(spot) }
+    }
+  }
+
+  claim every layer in result.layers {
+    layer.proposed == propose(stack, layer.spots, layer.blend)
+      and layer.is_complete(stack, limits.tolerance)
+  }
+
   claim every layer in result.layers { layer.has_best_of(blends) }
 
   findings = survey(stack, limits)
@@ -39,13 +51,30 @@ pub fn recover(stack: Stack, limits: Limits, blends: [Blend]) -> Recovery {
   layers = parallel.map(pieces, piece => solve(stack, piece, blends, limits.tolerance))
 
   var marks = findings.map(mark_without_paint)
-  for layer in layers { mark_layer(edit marks, layer) }
+  for done, layer in layers {
+    invariant marks.size == findings.size
+    invariant every spot, mark in marks {
+      (mark == mark_without_paint(findings[spot])
+          and not any own in layers[..done] { own.has(spot) })
+        or any own in layers { is_mark_of(own, spot, mark) }
+    }
+
+    mark_layer(edit marks, layer)
+  }
+
+  prove every spot, finding in findings {
+    if finding is :covered {
+      any layer in layers { layer.has(spot) }
+    }
+  }
 
   Recovery { layers, marks }
 }
 
 fn mark_layer(edit marks: [Mark], layer: Layer) {
-  claim every spot, mark in marks { mark == (old marks)[spot] or is_mark_of(layer, spot, mark) }
+  claim every spot, mark in marks {
+    if layer.has(spot) { is_mark_of(layer, spot, mark) } else { mark == (old marks)[spot] }
+  }
 
   for i, spot in layer.spots {
     marks[spot] = if layer.paints[i] is none { :mismatched } else { :recovered }
@@ -53,8 +82,8 @@ fn mark_layer(edit marks: [Mark], layer: Layer) {
 }
 
 spec fn is_mark_of(layer: Layer, spot: Int, mark: Mark) -> Bool {
-  (any own in layer.spots { own == spot })
-    and (mark is :mismatched or (mark is :recovered and layer.has_paint_at(spot)))
+  (mark is :mismatched and layer.has_gap_at(spot))
+    or (mark is :recovered and layer.has_paint_at(spot))
 }
 
 table mark_without_paint(finding: Finding) -> Mark {
