@@ -2,6 +2,8 @@
 //
 // A fit only proposes paint. Whether that paint reproduces the copies is measured afterward, in
 // exact integers (measure.stet), so rounding here can't make a pixel count as recovered wrongly.
+part proofs/fit
+
 import ./batch { Row, Sample, lanes }
 import ./blend { Blend }
 import ./pixel { Channel, Level, Pixel, level, rgba }
@@ -24,6 +26,7 @@ pub fn fit(blend: Blend, samples: [Sample]) -> Row {
 
 pub fn fit_pixel(blend: Blend, looks: [Look]) -> Pixel {
   require looks.size > 0
+  claim result == fitted(blend, looks)
 
   totals = [add_up(looks, 0), add_up(looks, 1), add_up(looks, 2)]
   match blend {
@@ -67,8 +70,15 @@ pub fn Totals.plus(self, tone: Tone) -> Totals {
 pub fn Totals.mean(self, share: F32) -> Tone { Tone { flat: @flat * share, under: @under * share } }
 
 fn add_up(looks: [Look], c: Channel) -> Totals {
+  claim identical(result, totals_of(looks, c))
+
   var totals = Totals {}
-  for look in looks { totals = totals.plus(tone_of(look, c)) }
+  for i, look in looks {
+    invariant identical(totals, totals_of(looks[..i], c))
+
+    totals = totals.plus(tone_of(look, c))
+  }
+
   totals
 }
 
@@ -77,6 +87,11 @@ pub data Means { red: Tone, green: Tone, blue: Tone }
 // flat = ink + through * background, where `through` is 1 - opacity and `ink` is opacity * color.
 // That's a least-squares line for each channel, and the three lines share their slope.
 fn fit_normal(looks: [Look], totals: [Totals; 3]) -> Pixel {
+  proved require identical(totals[0], totals_of(looks, 0))
+    and identical(totals[1], totals_of(looks, 1))
+    and identical(totals[2], totals_of(looks, 2))
+  claim result == normal_paint(means_of(looks), slope_of(looks, 3))
+
   share = 1.0 / F32(looks.size)
   means = Means {
     red: totals[0].mean(share),
@@ -85,12 +100,22 @@ fn fit_normal(looks: [Look], totals: [Totals; 3]) -> Pixel {
   }
 
   var line = Line {}
-  for look in looks { line = line.plus(look, means, share) }
+  for i, look in looks {
+    invariant identical(line, line_of(looks[..i], means, share))
+
+    line = line.plus(look, means, share)
+  }
 
   // That slope may need a color below black or above white. Pinning those channels and solving
   // again can only lower the slope, and so free some of them. Three rounds reach the best fit.
   var through = line.slope()
-  for _ in 0..3 { through = line.pinned_slope(means, through) }
+  prove identical(means, means_of(looks)) and identical(line, whole_line_of(looks))
+  for round in 0..3 {
+    invariant identical(through, slope_of(looks, round))
+
+    through = line.pinned_slope(means, through)
+  }
+
   normal_paint(means, through)
 }
 
@@ -147,8 +172,16 @@ pub fn normal_paint(means: Means, through: F32) -> Pixel {
 
 // flat = min(background + light, 255). The light is the mean gain of the copies that didn't clip.
 fn light_in(looks: [Look], c: Channel, totals: Totals) -> F32 {
+  proved require identical(totals, totals_of(looks, c))
+  claim identical(result, light_of(looks, c))
+
   var gains = Gains {}
-  for look in looks { gains = gains.plus(tone_of(look, c), 255.0 + totals.least) }
+  for i, look in looks {
+    invariant identical(gains, gains_of(looks[..i], c, 255.0 + totals.least))
+
+    gains = gains.plus(tone_of(look, c), 255.0 + totals.least)
+  }
+
   gains.total / gains.count
 }
 

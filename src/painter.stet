@@ -18,7 +18,6 @@ pub type Painter {
   copies: List<Staged> = [],
   proposals: Proposals = [[0; lanes]; 3],
   paintings: List<Painting> = [],
-  solver: solver.Scratch = solver.Scratch(),
 }
 
 pub fn Painter.new() -> Painter { Painter {} }
@@ -157,13 +156,14 @@ inline fn Painter.solve_batch(
   done: ProofOnly<List<Point>>,
   points: ProofOnly<List<Point>>,
 ) {
+  require @copies.size > 0
   proved require band.limits.tolerance == tolerance
     and points.size == count
     and done.size % lanes == 0
   proved require are_paintings(@paintings, blends, band, done) and are_staged(@copies, band, points)
   claim are_paintings(@paintings, blends, band, done + points) and @copies == old @copies
 
-  solver.solve(@copies, edit @proposals, edit @solver)
+  solver.solve(@copies, edit @proposals)
   for i, edit own in @paintings {
     invariant every j in 0..i {
       @paintings[j].blend == blends[j] and @paintings[j].is_of(band, done + points)

@@ -3,209 +3,537 @@
 //
 // It gives exactly the answers of fit.stet, which explains the method. So wherever a float is
 // rounded there, the same operations have to come in the same order here.
+part proofs/solver
+
 import masks
 import cpu/simd512
-import ./batch { Row, Sample, lanes }
+import ./batch { Row, lanes }
 import ./blend { Blend }
-import ./fit { fit }
-import ./measure { Staged }
-import ./pixel { Level, Pixel, rgb, rgba }
+import ./fit {
+  Gains, Line, Means, Tone, Totals, add_paint, fit_pixel, fitted, gains_of, light_of, line_of,
+  means_of, multiply_paint, normal_paint, repinned, share_of, slope_of, tone_of, totals_of,
+  whole_line_of,
+}
+import ./measure { Staged, look_in, looks_in }
+import ./pixel { Channel, Level, Pixel, rgb, rgba }
+import ./rules { Look }
 
 // Each style's paint for each lane.
 pub type Proposals = [Row; 3]
 
-// With more copies, a sum of products could be too large for a float to hold exactly.
-const most_copies = 258
+pub spec fn are_fitted(paints: Row, blend: Blend, copies: [Staged]) -> Bool {
+  every k, paint in paints { paint == fitted(blend, looks_in(copies, k)) }
+}
 
-pub fn solve(copies: [Staged], edit proposals: Proposals, edit scratch: Scratch) {
-  require copies.size > 0
-  tested claim same as plain_solve except [scratch]
-
-  if copies.size > most_copies { return plain_solve(copies, edit proposals) }
-  scratch.levels.grow_to(copies.size, Levels {})
-  solve_in_floats(copies, edit proposals, edit scratch.levels[..copies.size])
+pub spec fn are_all_fitted(proposals: Proposals, copies: [Staged]) -> Bool {
+  are_fitted(proposals[Int(Blend.normal)], :normal, copies)
+    and are_fitted(proposals[Int(Blend.add)], :add, copies)
+    and are_fitted(proposals[Int(Blend.multiply)], :multiply, copies)
 }
 
 fn plain_solve(copies: [Staged], edit proposals: Proposals) {
   require copies.size > 0
+  claim are_all_fitted(proposals, copies)
 
-  samples = copies.map(unstage)
-  for i, blend in Blend.all { proposals[i] = fit(blend, samples) }
+  proposals = [plain_row(:normal, copies), plain_row(:add, copies), plain_row(:multiply, copies)]
 }
 
-fn unstage(staged: Staged) -> Sample {
-  var sample = Sample {}
+fn plain_row(blend: Blend, copies: [Staged]) -> Row {
+  require copies.size > 0
+  claim are_fitted(result, blend, copies)
+
+  var paints: Row = [0; lanes]
   for k in 0..lanes {
-    sample.flat[k] = rgb(staged[0][k], staged[1][k], staged[2][k])
-    sample.background[k] = rgb(staged[3][k], staged[4][k], staged[5][k])
+    looks = copies.map(own => Look {
+      flat: rgb(own[0][k], own[1][k], own[2][k]),
+      background: rgb(own[3][k], own[4][k], own[5][k]),
+    })
+
+    prove looks == looks_in(copies, k)
+    paints[k] = fit_pixel(blend, looks)
   }
 
-  sample
+  paints
 }
 
 // A batch is solved in groups, each as wide as the widest vector.
 const width = 16
 const groups = lanes / width
 
+type Group = Int where 0 <= it < groups
 type Floats = [F32; width]
-type Colors = [Floats; 3]
 
 const zero: Floats = [0.0; width]
-const black: Colors = [zero; 3]
-
-inline fn floats(at: fn(Int) -> F32) -> Floats {
-  var values = zero
-  for k in 0..width { values[k] = at(k) }
-  values
-}
-
-// A staged copy, as floats.
-data Levels { flat: [Colors; groups] = [black; groups], under: [Colors; groups] = [black; groups] }
-
-// What the fits need to know about one group's copies.
-data Sums {
-  flat: Colors = black,  // the means
-  under: Colors = black,
-  variance: Floats = zero,
-  covariance: Floats = zero,
-  through: Floats = zero,
-  roomy: Colors = black,  // the brightest background that has room for the largest gain
-  light: Colors = black,
-  rise: Colors = black,
-  run: Colors = black,
-}
-
-pub type Scratch { levels: List<Levels> = [] }
-
-pub fn Scratch.new() -> Scratch { Scratch {} }
 
 // Each stage is done for all the groups before the next, so that one group's divisions can finish
 // while the others are worked on.
-simd fn solve_in_floats(copies: [Staged], edit proposals: Proposals, edit levels: [Levels]) {
-  require levels.size == copies.size, copies.size > 0
+pub simd fn solve(copies: [Staged], edit proposals: Proposals) {
+  require copies.size > 0
+  claim are_all_fitted(proposals, copies)
+  claim same as plain_solve
 
   simd512.enable()
-  var sums = [Sums {}; groups]
   share = 1.0 / F32(copies.size)
-  for g in 0..groups { sums[g].add_levels(copies, g, share, edit levels) }
-  for g in 0..groups { sums[g].add_offsets(levels, g, share) }
+  var sums = [Sums {}; groups], lines = [Lines {}; groups], slopes = [zero; groups]
+  for g in 0..groups {
+    invariant every done in 0..g { sums[done].are_of(copies, done) }
 
-  // Once a round changes nothing, neither would the rest.
-  var rounds = 0, has_changed = true
-  while has_changed and rounds < 3 {
-    has_changed = false
-    for g in 0..groups { has_changed |= sums[g].pin_channels() }
-    rounds += 1
+    sums[g] = add_levels(copies, g, share)
   }
 
   for g in 0..groups {
-    fit_add(sums[g], edit proposals[Int(Blend.add)].chunk(g, width))
-    fit_multiply(sums[g], edit proposals[Int(Blend.multiply)].chunk(g, width))
+    invariant every done in 0..g {
+      lines[done].are_of(copies, done) and are_slopes(slopes[done], copies, done, 0)
+    }
+
+    lines[g] = add_offsets(sums[g], copies, g, share)
+    slopes[g] = first_slopes(lines[g], proof_only(copies), g)
   }
 
+  pin_rounds(edit slopes, lines, sums, proof_only(copies))
   for g in 0..groups {
-    fit_normal(sums[g], edit proposals[Int(Blend.normal)].chunk(g, width))
+    invariant every done in 0..g { are_painted(proposals, copies, done) }
+
+    paint_group(edit proposals, sums[g], lines[g], slopes[g], proof_only(copies), g)
   }
+
+  proof groups_make_rows(proposals, copies)
 }
 
-inline fn Sums.add_levels(edit self, copies: [Staged], g: Int, share: F32, edit levels: [Levels]) {
-  var flats = black, unders = black, least = black, rise = black, run = black
+// One channel of a group: its means, and the totals that the fits need. See fit.Totals.
+data ChannelSums {
+  flat: Floats = zero,
+  under: Floats = zero,
+  least: Floats = zero,
+  rise: Floats = zero,
+  run: Floats = zero,
+}
+
+data Sums {
+  red: ChannelSums = ChannelSums {},
+  green: ChannelSums = ChannelSums {},
+  blue: ChannelSums = ChannelSums {},
+}
+
+inline fn add_levels(copies: [Staged], g: Group, share: F32) -> Sums {
+  proved require identical(share, 1.0 / F32(copies.size))
+  claim result.are_of(copies, g)
+
+  var red = ChannelSums {}, green = ChannelSums {}, blue = ChannelSums {}
   for i, staged in copies {
-    for c in 0..3 {
-      flat = floats(k => F32(i32(staged[c][g * width + k])))
-      under = floats(k => F32(i32(staged[3 + c][g * width + k])))
-      levels[i].flat[g][c] = flat
-      levels[i].under[g][c] = under
-      for k in 0..width {
-        flats[c][k] += flat[k]
-        unders[c][k] += under[k]
-        least[c][k] = lesser(least[c][k], under[k] - flat[k])
-        rise[c][k] = under[k].mul_add(under[k] - flat[k], rise[c][k])
-        run[c][k] = under[k].mul_add(under[k], run[c][k])
-      }
-    }
+    invariant red.are_totals(copies[..i], g, 0)
+      and green.are_totals(copies[..i], g, 1)
+      and blue.are_totals(copies[..i], g, 2)
+
+    red.add(staged, g, 0, proof_only(copies[..i]))
+    green.add(staged, g, 1, proof_only(copies[..i]))
+    blue.add(staged, g, 2, proof_only(copies[..i]))
+    prove copies[..i + 1] == copies[..i] + [staged]
   }
 
-  (@rise, @run) = (rise, run)
-  for c in 0..3 {
-    @flat[c] = floats(k => flats[c][k] * share)
-    @under[c] = floats(k => unders[c][k] * share)
-    @roomy[c] = floats(k => 255.0 + least[c][k])
+  prove copies[..copies.size] == copies
+  Sums {
+    red: red.averaged(share, proof_only(copies), g, 0),
+    green: green.averaged(share, proof_only(copies), g, 1),
+    blue: blue.averaged(share, proof_only(copies), g, 2),
   }
 }
 
-inline fn Sums.add_offsets(edit self, levels: [Levels], g: Int, share: F32) {
-  var variance = [F32(1e-6); width], covariance = zero, gains = black, counts = black
-  for own in levels {
-    for c in 0..3 {
-      for k in 0..width {
-        (flat, under) = (own.flat[g][c][k], own.under[g][c][k])
-        offset = under - @under[c][k]
-        variance[k] += share * offset * offset
-        covariance[k] += share * offset * (flat - @flat[c][k])
-        has_room = under <= @roomy[c][k]
-        gains[c][k] = if has_room { gains[c][k] + (flat - under) } else { gains[c][k] }
-        counts[c][k] = if has_room { counts[c][k] + 1.0 } else { counts[c][k] }
-      }
+inline fn ChannelSums.add(
+  edit self,
+  staged: Staged,
+  g: Group,
+  c: Channel,
+  done: ProofOnly<List<Staged>>,
+) {
+  proved require @are_totals(done, g, c)
+  claim @are_totals(done + [staged], g, c)
+
+  for k in 0..width {
+    invariant every j in 0..k {
+      identical(@totals_at(j), (old self).totals_at(j).plus(tone_in(staged, g, c, j)))
     }
+
+    invariant every j in k..width { identical(@totals_at(j), (old self).totals_at(j)) }
+
+    (flat, under) = (F32(i32(staged[c][g * width + k])), F32(i32(staged[3 + c][g * width + k])))
+    @flat[k] += flat
+    @under[k] += under
+    @least[k] = lesser(@least[k], under - flat)
+    @rise[k] = under.mul_add(under - flat, @rise[k])
+    @run[k] = under.mul_add(under, @run[k])
   }
 
-  (@variance, @covariance) = (variance, covariance)
-  @through = floats(k => (covariance[k] / variance[k]).clamp(0.0, 1.0))
-  for c in 0..3 { @light[c] = floats(k => gains[c][k] / counts[c][k]) }
+  prove every k in 0..width {
+    identical(@totals_at(k), totals_of(looks_at(done + [staged], g, k), c))
+  } by {
+    one_more_look(done, staged, g, k, c)
+  }
+}
+
+inline fn ChannelSums.averaged(
+  self,
+  share: F32,
+  copies: ProofOnly<List<Staged>>,
+  g: Group,
+  c: Channel,
+) -> ChannelSums {
+  proved require @are_totals(copies, g, c)
+    and identical(share, 1.0 / F32(Size.of(copies.size) else 0))
+  claim result.are_of(copies, g, c)
+
+  var means = copy self
+  for k in 0..width {
+    (means.flat[k], means.under[k]) = (@flat[k] * share, @under[k] * share)
+  }
+
+  prove every k in 0..width {
+    identical(share, share_of(looks_at(copies, g, k)))
+      and identical(@totals_at(k), totals_of(looks_at(copies, g, k), c))
+  }
+
+  means
+}
+
+// The line of a normal fit, before any pinning, and the light of an added one.
+data Lines {
+  rise: Floats = zero,
+  run: Floats = [1e-6; width],
+  red: Floats = zero,
+  green: Floats = zero,
+  blue: Floats = zero,
+}
+
+data ChannelGains { total: Floats = zero, count: Floats = zero }
+
+inline fn add_offsets(sums: Sums, copies: [Staged], g: Group, share: F32) -> Lines {
+  proved require sums.are_of(copies, g) and identical(share, 1.0 / F32(copies.size))
+  claim result.are_of(copies, g)
+
+  var lines = Lines {}, red = ChannelGains {}, green = ChannelGains {}, blue = ChannelGains {}
+  for i, staged in copies {
+    invariant every k in 0..width {
+      identical(lines.line_at(k), line_of(looks_at(copies[..i], g, k), sums.means_at(k), share))
+    }
+
+    invariant red.are_of(sums.red, copies[..i], g, 0)
+      and green.are_of(sums.green, copies[..i], g, 1)
+      and blue.are_of(sums.blue, copies[..i], g, 2)
+
+    spec before = lines
+    lines.add(sums.red, staged, g, 0, share)
+    lines.add(sums.green, staged, g, 1, share)
+    lines.add(sums.blue, staged, g, 2, share)
+    prove copies[..i + 1] == copies[..i] + [staged]
+    prove every k in 0..width {
+      identical(lines.line_at(k), line_of(looks_at(copies[..i + 1], g, k), sums.means_at(k), share))
+    } by {
+      one_more_look(copies[..i], staged, g, k, 0)
+      one_more_look(copies[..i], staged, g, k, 1)
+      one_more_look(copies[..i], staged, g, k, 2)
+      prove identical(
+        lines.line_at(k),
+        before.line_at(k).plus(look_in(staged, g * width + k), sums.means_at(k), share),
+      )
+    }
+
+    red.add(sums.red, staged, g, 0, proof_only(copies[..i]))
+    green.add(sums.green, staged, g, 1, proof_only(copies[..i]))
+    blue.add(sums.blue, staged, g, 2, proof_only(copies[..i]))
+  }
+
+  prove copies[..copies.size] == copies
+  prove every k in 0..width {
+    identical(sums.means_at(k), means_of(looks_at(copies, g, k)))
+      and identical(share, share_of(looks_at(copies, g, k)))
+  }
+
+  prove every k in 0..width {
+    identical(lines.line_at(k), whole_line_of(looks_at(copies, g, k)))
+  }
+
+  Lines {
+    rise: lines.rise,
+    run: lines.run,
+    red: red.light(sums.red, proof_only(copies), g, 0),
+    green: green.light(sums.green, proof_only(copies), g, 1),
+    blue: blue.light(sums.blue, proof_only(copies), g, 2),
+  }
+}
+
+inline fn Lines.add(
+  edit self,
+  sums: ChannelSums,
+  staged: Staged,
+  g: Group,
+  c: Channel,
+  share: F32,
+) {
+  claim every k in 0..width {
+    identical(
+      @line_at(k),
+      (old self).line_at(k).plus_channel(tone_in(staged, g, c, k), sums.mean_at(k), share),
+    )
+  }
+
+  for k in 0..width {
+    invariant every j in 0..k {
+      identical(
+        @line_at(j),
+        (old self).line_at(j).plus_channel(tone_in(staged, g, c, j), sums.mean_at(j), share),
+      )
+    }
+
+    invariant every j in k..width { identical(@line_at(j), (old self).line_at(j)) }
+
+    (flat, under) = (F32(i32(staged[c][g * width + k])), F32(i32(staged[3 + c][g * width + k])))
+    offset = under - sums.under[k]
+    @run[k] += share * offset * offset
+    @rise[k] += share * offset * (flat - sums.flat[k])
+  }
+}
+
+inline fn ChannelGains.add(
+  edit self,
+  sums: ChannelSums,
+  staged: Staged,
+  g: Group,
+  c: Channel,
+  done: ProofOnly<List<Staged>>,
+) {
+  proved require @are_of(sums, done, g, c)
+  claim @are_of(sums, done + [staged], g, c)
+
+  for k in 0..width {
+    invariant every j in 0..k {
+      identical(
+        @gains_at(j),
+        (old self).gains_at(j).plus(tone_in(staged, g, c, j), 255.0 + sums.least[j]),
+      )
+    }
+
+    invariant every j in k..width { identical(@gains_at(j), (old self).gains_at(j)) }
+
+    (flat, under) = (F32(i32(staged[c][g * width + k])), F32(i32(staged[3 + c][g * width + k])))
+    has_room = under <= 255.0 + sums.least[k]
+    @total[k] = if has_room { @total[k] + (flat - under) } else { @total[k] }
+    @count[k] = if has_room { @count[k] + 1.0 } else { @count[k] }
+  }
+
+  prove every k in 0..width {
+    identical(@gains_at(k), gains_of(looks_at(done + [staged], g, k), c, 255.0 + sums.least[k]))
+  } by {
+    one_more_look(done, staged, g, k, c)
+  }
+}
+
+inline fn ChannelGains.light(
+  self,
+  sums: ChannelSums,
+  copies: ProofOnly<List<Staged>>,
+  g: Group,
+  c: Channel,
+) -> Floats {
+  proved require @are_of(sums, copies, g, c) and sums.are_of(copies, g, c)
+  claim every k in 0..width { identical(result[k], light_of(looks_at(copies, g, k), c)) }
+
+  var light = zero
+  for k in 0..width { light[k] = @total[k] / @count[k] }
+  light
+}
+
+inline fn first_slopes(lines: Lines, copies: ProofOnly<List<Staged>>, g: Group) -> Floats {
+  proved require lines.are_of(copies, g)
+  claim are_slopes(result, copies, g, 0)
+
+  var slopes = zero
+  for k in 0..width { slopes[k] = (lines.rise[k] / lines.run[k]).clamp(0.0, 1.0) }
+  slopes
+}
+
+inline fn pin_rounds(
+  edit slopes: [Floats; groups],
+  lines: [Lines; groups],
+  sums: [Sums; groups],
+  copies: ProofOnly<List<Staged>>,
+) {
+  proved require every g in 0..groups {
+    sums[g].are_of(copies, g) and lines[g].are_of(copies, g) and are_slopes(slopes[g], copies, g, 0)
+  }
+
+  claim every g in 0..groups { are_slopes(slopes[g], copies, g, 3) }
+
+  for round in 0..3 {
+    invariant every g in 0..groups { are_slopes(slopes[g], copies, g, round) }
+
+    var has_changed = false
+    for g in 0..groups {
+      invariant every done in 0..g {
+        are_slopes(slopes[done], copies, done, round + 1)
+          and (has_changed or are_slopes(slopes[done], copies, done, 3))
+      }
+
+      invariant every later in g..groups { are_slopes(slopes[later], copies, later, round) }
+
+      has_changed |= pin_channels(edit slopes[g], lines[g], sums[g], copies, g, round)
+    }
+
+    // Once a round changes nothing, neither would the rest.
+    if not has_changed { return }
+  }
 }
 
 // Returns whether that changed any lane's slope.
-inline fn Sums.pin_channels(edit self) -> Bool {
-  var rise = copy @covariance, run = copy @variance
-  for c in 0..3 {
-    for k in 0..width {
-      pin(edit rise[k], edit run[k], @through[k], @flat[c][k], @under[c][k])
-      pin(edit rise[k], edit run[k], @through[k], 255.0 - @flat[c][k], 255.0 - @under[c][k])
-    }
+inline fn pin_channels(
+  edit slopes: Floats,
+  lines: Lines,
+  sums: Sums,
+  copies: ProofOnly<List<Staged>>,
+  g: Group,
+  round: Int,
+) -> Bool {
+  proved require 0 <= round < 3
+    and sums.are_of(copies, g)
+    and lines.are_of(copies, g)
+    and are_slopes(slopes, copies, g, round)
+  claim are_slopes(slopes, copies, g, round + 1) and (result or are_slopes(slopes, copies, g, 3))
+
+  before = replace(edit slopes, pinned_slopes(lines, sums, copy slopes))
+  prove every k in 0..width {
+    identical(sums.means_at(k), means_of(looks_at(copies, g, k)))
   }
 
-  before = replace(edit @through, floats(k => (rise[k] / run[k]).clamp(0.0, 1.0)))
-  masks.bitmask_x16(k => @through[k] != before[k]) != 0
+  prove are_slopes(slopes, copies, g, round + 1)
+  changed = masks.bitmask_x16(k => slopes[k] != before[k])
+  prove every k in 0..width {
+    if changed == 0 { identical(slopes[k], slope_of(looks_at(copies, g, k), 3)) }
+  } by {
+    prove not has_bit(changed, k) and slopes[k] == before[k]
+    settled_slope_stays(looks_at(copies, g, k), round)
+  }
+
+  changed != 0
+}
+
+inline fn pinned_slopes(lines: Lines, sums: Sums, slopes: Floats) -> Floats {
+  claim every k in 0..width {
+    identical(result[k], repinned(lines.line_at(k), sums.means_at(k), slopes[k]))
+  }
+
+  var pinned = zero
+  for k in 0..width {
+    invariant every j in 0..k {
+      identical(pinned[j], repinned(lines.line_at(j), sums.means_at(j), slopes[j]))
+    }
+
+    var rise = lines.rise[k], run = lines.run[k]
+    pin(edit rise, edit run, slopes[k], sums.red.flat[k], sums.red.under[k])
+    pin(edit rise, edit run, slopes[k], sums.green.flat[k], sums.green.under[k])
+    pin(edit rise, edit run, slopes[k], sums.blue.flat[k], sums.blue.under[k])
+    pinned[k] = (rise / run).clamp(0.0, 1.0)
+  }
+
+  pinned
 }
 
 inline fn pin(edit rise: F32, edit run: F32, through: F32, flat: F32, under: F32) {
+  claim identical(
+    Line { rise, run },
+    Line { rise: old rise, run: old run }.pinned(Tone { flat, under }, through),
+  )
+
+  pin_at_end(edit rise, edit run, through, flat, under)
+  pin_at_end(edit rise, edit run, through, 255.0 - flat, 255.0 - under)
+}
+
+inline fn pin_at_end(edit rise: F32, edit run: F32, through: F32, flat: F32, under: F32) {
   is_pinned = through * under > flat
   rise = if is_pinned { rise + under * flat } else { rise }
   run = if is_pinned { run + under * under } else { run }
 }
 
-inline fn fit_normal(sums: Sums, edit paints: [Pixel]) {
+inline fn paint_group(
+  edit proposals: Proposals,
+  sums: Sums,
+  lines: Lines,
+  slopes: Floats,
+  copies: ProofOnly<List<Staged>>,
+  g: Group,
+) {
+  proved require sums.are_of(copies, g)
+    and lines.are_of(copies, g)
+    and are_slopes(slopes, copies, g, 3)
+  proved require every done in 0..g { are_painted(proposals, copies, done) }
+  claim every done in 0..g + 1 { are_painted(proposals, copies, done) }
+
+  var normal: [Pixel; width] = [0; width]
+  var added: [Pixel; width] = [0; width]
+  var multiplied: [Pixel; width] = [0; width]
   for k in 0..width {
-    alpha = nearest_level(255.0 - 255.0 * sums.through[k])
-    opacity = F32(alpha) / 255.0
-    gain = color_per_ink(alpha)
-    red = nearest_level(gain * (sums.flat[0][k] - (1.0 - opacity) * sums.under[0][k]))
-    green = nearest_level(gain * (sums.flat[1][k] - (1.0 - opacity) * sums.under[1][k]))
-    blue = nearest_level(gain * (sums.flat[2][k] - (1.0 - opacity) * sums.under[2][k]))
-    paints[k] = rgba(red, green, blue, alpha)
+    invariant every j in 0..k { added[j] == fitted(:add, looks_at(copies, g, j)) }
+
+    added[k] = fit_add(lines.red[k], lines.green[k], lines.blue[k])
   }
+
+  for k in 0..width {
+    invariant every j in 0..k { multiplied[j] == fitted(:multiply, looks_at(copies, g, j)) }
+
+    multiplied[k] = fit_multiply(sums, k)
+    proof multiply_is_fitted(sums, copies, g, k)
+  }
+
+  for k in 0..width {
+    invariant every j in 0..k { normal[j] == fitted(:normal, looks_at(copies, g, j)) }
+
+    normal[k] = fit_normal(sums, slopes[k], k)
+    prove identical(sums.means_at(k), means_of(looks_at(copies, g, k)))
+  }
+
+  put_group(edit proposals[Int(Blend.normal)], g, normal)
+  put_group(edit proposals[Int(Blend.add)], g, added)
+  put_group(edit proposals[Int(Blend.multiply)], g, multiplied)
 }
 
-inline fn fit_add(sums: Sums, edit paints: [Pixel]) {
-  for k in 0..width {
-    (red, green, blue, alpha) =
-      with_least_opacity(sums.light[0][k], sums.light[1][k], sums.light[2][k])
-    paints[k] = rgba(red, green, blue, alpha)
-  }
+inline fn put_group(edit row: Row, g: Group, paints: [Pixel; width]) {
+  claim every k in 0..g * width { row[k] == (old row)[k] }
+  claim every k in 0..width { row[g * width + k] == paints[k] }
+
+  for k in 0..width { row[g * width + k] = paints[k] }
 }
 
-inline fn fit_multiply(sums: Sums, edit paints: [Pixel]) {
-  (rise, run) = (sums.rise, sums.run)
-  for k in 0..width {
-    gray = (rise[0][k] + rise[1][k] + rise[2][k]) / (run[0][k] + run[1][k] + run[2][k] + 1.0)
-    (red, green, blue, alpha) = with_least_opacity(
-      255.0 * (rise[0][k] + gray) / (run[0][k] + 1.0),
-      255.0 * (rise[1][k] + gray) / (run[1][k] + 1.0),
-      255.0 * (rise[2][k] + gray) / (run[2][k] + 1.0),
-    )
-    paints[k] = rgba(255 - red, 255 - green, 255 - blue, alpha)
-  }
+type Slot = Int where 0 <= it < width
+
+inline fn fit_normal(sums: Sums, through: F32, k: Slot) -> Pixel {
+  claim result == normal_paint(sums.means_at(k), through)
+
+  alpha = nearest_level(255.0 - 255.0 * through)
+  opacity = F32(alpha) / 255.0
+  gain = color_per_ink(alpha)
+  red = nearest_level(gain * (sums.red.flat[k] - (1.0 - opacity) * sums.red.under[k]))
+  green = nearest_level(gain * (sums.green.flat[k] - (1.0 - opacity) * sums.green.under[k]))
+  blue = nearest_level(gain * (sums.blue.flat[k] - (1.0 - opacity) * sums.blue.under[k]))
+  rgba(red, green, blue, alpha)
+}
+
+inline fn fit_add(red_light: F32, green_light: F32, blue_light: F32) -> Pixel {
+  claim result == add_paint(red_light, green_light, blue_light)
+
+  (red, green, blue, alpha) = with_least_opacity(red_light, green_light, blue_light)
+  rgba(red, green, blue, alpha)
+}
+
+inline fn fit_multiply(sums: Sums, k: Slot) -> Pixel {
+  claim result
+    == multiply_paint(sums.red.totals_at(k), sums.green.totals_at(k), sums.blue.totals_at(k))
+
+  gray = (sums.red.rise[k] + sums.green.rise[k] + sums.blue.rise[k])
+    / (sums.red.run[k] + sums.green.run[k] + sums.blue.run[k] + 1.0)
+  (red, green, blue, alpha) = with_least_opacity(
+    255.0 * (sums.red.rise[k] + gray) / (sums.red.run[k] + 1.0),
+    255.0 * (sums.green.rise[k] + gray) / (sums.green.run[k] + 1.0),
+    255.0 * (sums.blue.rise[k] + gray) / (sums.blue.run[k] + 1.0),
+  )
+  rgba(255 - red, 255 - green, 255 - blue, alpha)
 }
 
 inline fn with_least_opacity(red: F32, green: F32, blue: F32) -> (Level, Level, Level, Level) {

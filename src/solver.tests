@@ -1,5 +1,6 @@
 import random
-import ./batch { squared_error, worst_errors }
+import ./batch { Sample, squared_error, worst_errors }
+import ./fit { fit }
 import ./measure { LaneCount, Score, measure }
 import ./pixel { level }
 
@@ -32,8 +33,8 @@ fn any_copies(edit rng: random.Rng, count: Int) -> List<Staged> {
 }
 
 fn expect_plain_answers(copies: [Staged]) {
-  var fast: Proposals = [[0; lanes]; 3], plain: Proposals = [[0; lanes]; 3], scratch = Scratch()
-  solve(copies, edit fast, edit scratch)
+  var fast: Proposals = [[0; lanes]; 3], plain: Proposals = [[0; lanes]; 3]
+  solve(copies, edit fast)
   plain_solve(copies, edit plain)
   expect fast == plain
 }
@@ -48,7 +49,17 @@ test "the largest sums stay exact, however many copies there are" {
   var staged: Staged = [[0; 2 * lanes]; 6]
   first = each(0, 3)
   for c in first..first + 3 { staged[c].fill(255) }
-  expect_plain_answers(List.filled(each(most_copies, most_copies + 1), staged))
+  expect_plain_answers(List.filled(each(258, 259), staged))
+}
+
+fn unstage(staged: Staged) -> Sample {
+  var sample = Sample {}
+  for k in 0..lanes {
+    sample.flat[k] = rgb(staged[0][k], staged[1][k], staged[2][k])
+    sample.background[k] = rgb(staged[3][k], staged[4][k], staged[5][k])
+  }
+
+  sample
 }
 
 fn expect_plain_scores(copies: [Staged], count: LaneCount, tolerance: Level) {
