@@ -6,6 +6,7 @@ import ./band { Band }
 import ./blend { Blend }
 import ./cutout { Layer, is_trial_of }
 import ./drawing { dabs_in, dabs_of, is_drawn, is_in_piece, is_kept_at, is_missed_at }
+import ./fit { fitted }
 import ./fragments { Fragment }
 import ./painting { Dab }
 import ./pixel { Pixel, transparent }
@@ -114,6 +115,7 @@ pub proof fn paint_means_recovered(
 
   claim is_marked(recovery, x, y, :recovered)
   claim reproduces(looks(stack, x, y), layer.file.blend, paint_at(layer, x, y), limits.tolerance)
+  claim paint_at(layer, x, y) == fitted(layer.file.blend, looks(stack, x, y))
 
   pixel_is_drawn(layer, x, y)
   recovered_paint_reproduces(layer, stack, limits, x, y)
@@ -122,8 +124,8 @@ pub proof fn paint_means_recovered(
   prove is_recovered(recovery.layers, x, y)
 }
 
-// A pixel is only marked mismatched if the paint that its layer's style was given there misses a
-// copy.
+// A pixel is only marked mismatched if it's in a piece, and the plain fit of that piece's style
+// misses a copy there.
 pub proof fn mismatched_means_missed(
   recovery: Recovery,
   stack: Stack,
@@ -132,38 +134,46 @@ pub proof fn mismatched_means_missed(
   y: Int,
 ) {
   require is_made_from(recovery, stack, limits), is_marked(recovery, x, y, :mismatched)
-  claim any layer in recovery.layers { misses(layer, stack, limits, x, y) }
+  claim any layer in recovery.layers {
+    is_in_piece(layer.piece.fragments, x, y)
+      and not is_fit_within(looks(stack, x, y), layer.file.blend, limits.tolerance)
+  }
 
   mark_is_from_band(recovery, stack, limits, x, y)
   if recovery.layers.first_where(layer => has_pixel(layer.marks.mismatched, x, y)) is some(layer) {
     dabs_are_true(layer.piece.fragments, layer.style, layer.file.blend, stack, limits)
-    prove is_missed_at(dabs_of(layer.piece.fragments, layer.style), x, y)
-    prove misses(layer, stack, limits, x, y)
+    prove is_missed_at(dabs_of(layer.piece.fragments, layer.style), x, y) and layer.marks.has(x, y)
+    prove not is_fit_within(looks(stack, x, y), layer.file.blend, limits.tolerance)
   }
 }
 
-pub spec fn misses(layer: Layer, stack: Stack, limits: Limits, x: Int, y: Int) -> Bool {
-  any dab in dabs_of(layer.piece.fragments, layer.style) {
-    dab.point.x == x
-      and dab.point.y == y
-      and not reproduces(looks(stack, x, y), layer.file.blend, dab.paint, limits.tolerance)
+pub spec fn is_fit_within(own: [Look], blend: Blend, tolerance: Int) -> Bool {
+  reproduces(own, blend, fitted(blend, own), tolerance)
+}
+
+// Each recorded error is the true one, and no style that was tried fits the piece better than its
+// own.
+pub proof fn chosen_style_is_best(layer: Layer, stack: Stack, limits: Limits) {
+  require are_made_from(layer.piece.fragments, stack, limits)
+  claim every trial in layer.file.trials {
+    trial.squared_error == piece_error(layer, stack, trial.blend)
+  }
+
+  claim every trial in layer.file.trials {
+    piece_error(layer, stack, layer.file.blend) <= piece_error(layer, stack, trial.blend)
+  }
+
+  prove every style, trial in layer.file.trials {
+    trial.squared_error == piece_error(layer, stack, trial.blend)
+  } by {
+    error_is_true_sum(layer, stack, limits, style)
   }
 }
 
-// Each trial has one paint for each pixel of the piece, and its recorded error is the true sum of
-// theirs. A Layer's own claims say that the chosen trial has the lowest, and is the one that's
-// drawn.
-pub proof fn errors_are_true_sums(layer: Layer, stack: Stack, limits: Limits, style: Int) {
-  require are_made_from(layer.piece.fragments, stack, limits), 0 <= style < layer.file.trials.size
-
-  spec trial = layer.file.trials[style]
-  spec dabs = dabs_of(layer.piece.fragments, style)
-  claim dabs.map(dab => dab.point)
-    == points_of(layer.piece.fragments.flat_map(fragment => fragment.runs))
-  claim trial.squared_error
-    == dabs.sum(dab => error_of(looks(stack, dab.point.x, dab.point.y), trial.blend, dab.paint))
-
-  prove is_trial_of(trial, layer.piece.fragments, style)
-  dabs_are_true(layer.piece.fragments, style, trial.blend, stack, limits)
-  dabs_follow_runs(layer.piece.fragments, style)
+// The squared error of a style's plain fit, summed over each pixel of the layer's piece.
+pub spec fn piece_error(layer: Layer, stack: Stack, blend: Blend) -> Int {
+  points_of(layer.piece.fragments.flat_map(fragment => fragment.runs))
+    .sum(point => fit_error(looks(stack, point.x, point.y), blend))
 }
+
+pub spec fn fit_error(own: [Look], blend: Blend) -> Int { error_of(own, blend, fitted(blend, own)) }

@@ -11,7 +11,7 @@ import ./painting { Dab, Painting, dab_at }
 import ./pixel { Level }
 import ./rules { error_of }
 import ./runs { Point, Run, points_between, points_of }
-import ./solver { Proposals }
+import ./solver { Proposals, are_fitted }
 
 // Buffers that hold nothing between calls.
 pub type Painter {
@@ -199,12 +199,13 @@ inline fn add_measured(
   proved require band.limits.tolerance == tolerance
     and points.size == count
     and done.size % lanes == 0
+  proved require are_fitted(proposed, own.blend, copies)
   proved require own.is_of(band, done) and are_staged(copies, band, points)
   claim own.blend == old own.blend and own.is_of(band, done + points)
 
   blend = own.blend
   score = measure(blend, proposed, copies, count, tolerance)
-  spec dabs = dabs_at(band, blend, points, proposed)
+  spec dabs = points.map(point => dab_at(band, blend, point))
   prove every k, dab in dabs {
     dab.point == points[k] and dab.paint == proposed[k] and dab.is_true(band, blend)
   }

@@ -40,6 +40,7 @@ proof fn recovered_paint_reproduces(layer: Layer, stack: Stack, limits: Limits, 
   require are_made_from(layer.piece.fragments, stack, limits),
     has_pixel(layer.marks.recovered, x, y)
   claim is_in_piece(layer.piece.fragments, x, y) and 0 <= x < stack.width and 0 <= y < stack.height
+  claim paint_at(layer, x, y) == fitted(layer.file.blend, looks(stack, x, y))
   claim not are_alike(looks(stack, x, y), limits.min_contrast)
   claim reproduces(looks(stack, x, y), layer.file.blend, paint_at(layer, x, y), limits.tolerance)
 
@@ -56,8 +57,9 @@ proof fn recovered_paint_reproduces(layer: Layer, stack: Stack, limits: Limits, 
 
 spec fn is_true_of(dab: Dab, blend: Blend, stack: Stack, limits: Limits) -> Bool {
   own = looks(stack, dab.point.x, dab.point.y)
-  dab.is_kept == reproduces(own, blend, dab.paint, limits.tolerance)
-    and dab.error == error_of(own, blend, dab.paint)
+  dab.paint == fitted(blend, own)
+    and dab.is_kept == is_fit_within(own, blend, limits.tolerance)
+    and dab.error == fit_error(own, blend)
 }
 
 proof fn dabs_are_true(
@@ -102,4 +104,19 @@ proof fn dabs_follow_runs(fragments: [Fragment], style: Int) {
     prove dabs_of(fragments, style) == dabs_of(rest, style) + dabs_in(last, style)
     prove fragments.flat_map(own => own.runs) == rest.flat_map(own => own.runs) + last.runs
   }
+}
+
+proof fn error_is_true_sum(layer: Layer, stack: Stack, limits: Limits, style: Int) {
+  require are_made_from(layer.piece.fragments, stack, limits), 0 <= style < layer.file.trials.size
+
+  spec trial = layer.file.trials[style]
+  claim trial.squared_error == piece_error(layer, stack, trial.blend)
+
+  dabs = dabs_of(layer.piece.fragments, style)
+  prove is_trial_of(trial, layer.piece.fragments, style)
+  dabs_are_true(layer.piece.fragments, style, trial.blend, stack, limits)
+  dabs_follow_runs(layer.piece.fragments, style)
+  prove dabs.sum(dab => dab.error) == dabs
+    .map(dab => dab.point)
+    .sum(point => fit_error(looks(stack, point.x, point.y), trial.blend))
 }

@@ -60,8 +60,3 @@ proof fn stages_more(
       == looks_at(band.planes, after.size, at + k - waiting.size, band.layout.exact_plane_size())
   }
 }
-
-spec fn dabs_at(band: Band, blend: Blend, points: [Point], proposed: Row) -> [Dab] {
-  range_list(0, points.size)
-    .map(k => dab_at(band, blend, points.get(k) else Point { x: 0, y: 0 }, paint_in(proposed, k)))
-}
