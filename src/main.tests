@@ -3,12 +3,13 @@ import server/scenarios {
   CommandResult, check_all_or_nothing, check_concurrent, read_file, read_file_bytes, run_command,
   write_file,
 }
+import ./audit { audit }
 import ./picture { Picture }
 import ./pixel { rgb, rgba, transparent }
 import ./png/decoder { decode }
 import ./png/encoder { encode }
 import ./png/handmade { file_of }
-import ./scenes { flattened_over, night_and_sand }
+import ./scenes { SceneHeight, SceneWidth, any_scene, flattened_over, night_and_sand }
 
 const copies = "a.png night.png b.png sand.png"
 
@@ -41,6 +42,29 @@ test "a glow is recovered, whether its backgrounds are files or colors" with sce
     file = read_file_bytes("out/layer-1-add.png") else panic("the layer is missing")
     expect decode(file) == Picture.filled(2, 1, rgba(255, 102, 0, 100))
   })
+}
+
+fn expect_rules_kept(seed: u64, width: Int, height: Int) {
+  (stack, limits) = any_scene(seed, width, height)
+  pictures = stack.pairs.flat_map(pair => [pair.flat, pair.background])
+  operands = List.filled_by(pictures.size, i => "{i}.png")
+  options = "-t {limits.tolerance} --min-contrast {limits.min_contrast}"
+  scenarios.run(main, autostart: false, () => {
+    for i, picture in pictures { write_file(operands[i], encode(picture)) }
+    expect run_command("{operands.join(" ")} {options} -o out").exit_code == 0
+    audit(stack, limits, name => read_file_bytes("out/{name}") else panic("a file is missing"))
+  })
+}
+
+test "the saved files keep the rules" (seed: u64, width: SceneWidth, height: SceneHeight)
+    with scenarios {
+  set_time_limit(120s)
+  expect_rules_kept(seed, width, height)
+}
+
+test "so they do when the files are read in several bands of 16 rows" with scenarios {
+  set_time_limit(120s)
+  expect_rules_kept(u64(each(0..4)), 450, 50)
 }
 
 test "each option takes effect" with scenarios {

@@ -1,0 +1,149 @@
+// Checks the saved files against the rules in NOTES.md. It uses no recovery and no formula of the
+// program's, so it also covers what the proofs leave out: the files, and the handing on of jobs.
+import json { Json }
+import ./picture { Picture }
+import ./plain/stack { Stack }
+import ./png/decoder { decode }
+import ./terms { Limits }
+
+data Manifest is Json {
+  width: Int,
+  height: Int,
+  tolerance: Int,
+  min_contrast: Int,
+  pixels: Map<Text, Int>,
+  layers: List<Entry>,
+}
+
+data Entry {
+  file: Text,
+  blend: Text,
+  x: Int,
+  y: Int,
+  mirrored_x: Int,
+  width: Int,
+  height: Int,
+  recovered: Int,
+  mismatched: Int,
+  squared_errors: Map<Text, Int>,
+}
+
+table name_of(color: u32) -> Str {
+  0xff00_0000 => "clear"
+  0xffff_ffff => "recovered"
+  0xffff_8000 => "unknown"
+  0xff00_00ff => "mismatched"
+  else        => "no mark"
+}
+
+fn byte(pixel: u32, index: Int) -> Int { Int(pixel.le_bytes()[index]) }
+
+fn gap(a: u32, b: u32) -> Int {
+  List.filled_by(3, c => (byte(a, c) - byte(b, c)).abs()).max() else 0
+}
+
+// By how many levels this paint misses each channel of each copy, with CSS's formulas.
+fn misses(stack: Stack, spot: Int, blend: Str, paint: u32) -> List<Int> {
+  stack.pairs.flat_map(pair => List.filled_by(3, c => {
+    (color, alpha) = (F64(byte(paint, c)) / 255.0, F64(byte(paint, 3)) / 255.0)
+    under = F64(byte(pair.background.pixels[spot], c)) / 255.0
+    exact = match blend {
+      "normal" => alpha * color + (1.0 - alpha) * under
+      "add" => min(under + alpha * color, 1.0)
+      "multiply" => alpha * color * under + (1.0 - alpha) * under
+      else => panic("there's no such style")
+    }
+
+    ((255.0 * exact).round().to_int_clamped(0, 255) - byte(pair.flat.pixels[spot], c)).abs()
+  }))
+}
+
+fn change_at(stack: Stack, spot: Int) -> Int { misses(stack, spot, "normal", 0).max() else 0 }
+
+fn is_unknown(stack: Stack, limits: Limits, spot: Int) -> Bool {
+  unders = stack.pairs.map(pair => pair.background.pixels[spot])
+  unders.all(a => unders.all(b => gap(a, b) < limits.min_contrast))
+}
+
+// Grows each piece from its first pixel, a neighbor at a time.
+fn pieces_of(stack: Stack, limits: Limits) -> List<List<Int>> {
+  var is_free = List.filled_by(stack.pixel_count(), spot => {
+    not is_unknown(stack, limits, spot) and 2 * change_at(stack, spot) > limits.tolerance
+  })
+
+  var pieces = List<List<Int>>()
+  for first in 0..stack.pixel_count() {
+    var piece = List<Int>()
+    var waiting: List<(Int, Int)> = [(first % stack.width, first / stack.width)]
+    while waiting.pop() is some((x, y)) {
+      if not (0 <= x < stack.width) or is_free.get(y * stack.width + x) != true { continue }
+      is_free[y * stack.width + x] = false
+      piece.push(y * stack.width + x)
+      for step in 0..9 { waiting.push((x + step % 3 - 1, y + step / 3 - 1)) }
+    }
+
+    if piece.any(spot => change_at(stack, spot) > limits.tolerance) { pieces.push(piece) }
+  }
+
+  pieces
+}
+
+// `read` gives one file of the output folder.
+pub fn audit(stack: Stack, limits: Limits, read: fn(Str) -> List<u8>) {
+  manifest = json.decode<Manifest>(read("layers.json").utf8_lossy())
+  expect (manifest.width, manifest.height) == (stack.width, stack.height)
+  expect manifest.tolerance == limits.tolerance and manifest.min_contrast == limits.min_contrast
+
+  marks = decode(read("map.png")).pixels.map(color => name_of(color))
+  expect marks.size == stack.pixel_count() and manifest.pixels.values().sum() == marks.size
+  for name, count in manifest.pixels { expect marks.count(mark => mark == name) == count }
+
+  pieces = pieces_of(stack, limits)
+  expect manifest.layers.size == pieces.size
+  var is_in_piece = List.filled(marks.size, false)
+  for i, entry in manifest.layers {
+    for spot in pieces[i] { is_in_piece[spot] = true }
+    audit_layer(stack, limits, entry, decode(read(entry.file)), pieces[i], marks)
+  }
+
+  for spot, mark in marks {
+    expect (mark == "unknown") == is_unknown(stack, limits, spot)
+    expect (mark == "recovered" or mark == "mismatched") == is_in_piece[spot]
+    if mark == "clear" { expect change_at(stack, spot) <= limits.tolerance }
+  }
+}
+
+fn audit_layer(
+  stack: Stack,
+  limits: Limits,
+  entry: Entry,
+  picture: Picture,
+  piece: [Int],
+  marks: [Str],
+) {
+  (xs, ys) = (piece.map(spot => spot % stack.width), piece.map(spot => spot / stack.width))
+  expect (picture.width, picture.height) == (entry.width, entry.height)
+  expect xs.min() == entry.x and xs.max() == entry.x + entry.width - 1
+  expect ys.min() == entry.y and ys.max() == entry.y + entry.height - 1
+  expect xs.map(x => stack.width - 1 - x).min() == entry.mirrored_x
+  expect entry.recovered == piece.count(spot => marks[spot] == "recovered")
+  expect entry.mismatched == piece.size - entry.recovered
+
+  // Each recovered pixel's paint is taken out as it's checked, and there mustn't be any other.
+  var rest = copy picture.pixels, error = 0
+  for i, spot in piece {
+    if marks[spot] != "recovered" { continue }
+    paint = replace(edit rest[(ys[i] - entry.y) * entry.width + xs[i] - entry.x], 0)
+    own = misses(stack, spot, entry.blend, paint)
+    expect own.all(miss => miss <= limits.tolerance)
+    error += own.sum(miss => miss * miss)
+  }
+
+  expect rest.all(paint => paint == 0)
+
+  // A mismatched pixel has no paint to measure, but it missed by more than the tolerance.
+  recorded = entry.squared_errors[entry.blend]
+  expect entry.squared_errors.values().min() == recorded
+  expect recorded >= error + entry.mismatched * Int(limits.tolerance + 1).pow(2)
+  if entry.mismatched == 0 { expect recorded == error }
+}

@@ -1,0 +1,48 @@
+import sim
+import tasks
+import ./blend { Blend }
+import ./cutout { cut_out }
+import ./fragments { solve_band }
+import ./painter { Painter }
+import ./piece { Piece }
+import ./pixel { transparent }
+import ./scenes { band_of, flattened_over, night_and_sand }
+import ./terms { Limits }
+
+type Step = outline | cutout | draw
+
+// Takes these steps on a picture of one red pixel, and returns whether the map could be finished.
+fn can_finish(steps: [Step]) -> Bool {
+  stack = flattened_over(
+    night_and_sand(2, 1),
+    (x, _) => (:normal, if x == 0 { rgb(255, 0, 0) } else { transparent }),
+  )
+  (layout, limits) = (Layout(2, 1), Limits { tolerance: 2, min_contrast: 32 })
+  var painter = Painter()
+  (solved, outline) =
+    solve_band(band_of(stack, layout, 0), layout, 0, limits, Blend.all, edit painter)
+  cutout = cut_out(Piece.of(solved.fragments[0]), Blend.all)
+  tasks.isolated(() => {
+    var mapper = Mapper(layout)
+    for step in steps {
+      match step {
+        :outline => mapper.add_outline(outline)
+        :cutout => mapper.add_cutout(cutout)
+        :draw => mapper.draw_until(1)
+      }
+    }
+
+    _ = mapper.finish()
+    true
+  }) catch _ {
+    false
+  }
+}
+
+test "a slip in the agenda stops the run, and doesn't give a wrong map" {
+  expect can_finish([:outline, :cutout]) and can_finish([:cutout, :outline, :draw])
+  sim.allow_panics(3)
+  expect not can_finish([:outline])
+  expect not can_finish([:cutout])
+  expect not can_finish([:outline, :cutout, :draw, :cutout])
+}
