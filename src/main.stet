@@ -11,6 +11,13 @@ import ./inputs
 import ./report { File, report }
 import ./terms { Limits }
 
+// The only thing that's written is the output folder.
+claim never uses files except [
+  files.read,
+  file_trees.save_tree_with,
+  file_trees.TreeWriter.add_file,
+]
+
 // Recovers a graphic's layers from copies of it that were flattened over different backgrounds.
 // Name each copy, a PNG file, and then its background, a PNG file or a color such as '#ffffff'.
 data Options {
