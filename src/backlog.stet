@@ -33,14 +33,7 @@ pub fn Backlog.add(edit self, runs: [Run]) {
   claim @rows == old @rows and @bands_taken == old @bands_taken and @all == old @all + runs
   claim every run in runs { run.y >= @top() }
 
-  for i, run in runs {
-    invariant @rows == old @rows
-      and @bands_taken == old @bands_taken
-      and @all == old @all + runs[..i]
-    invariant every own in runs[..i] { own.y >= @top() }
-
-    @push(run)
-  }
+  for run in runs { @push(run) }
 }
 
 inline fn Backlog.push(edit self, run: Run) {
@@ -48,7 +41,6 @@ inline fn Backlog.push(edit self, run: Run) {
   claim run.y >= @top()
 
   band = Int(run.y) / @rows
-  prove band == band_of(run, @rows)
   if band < @bands_taken { panic("a band was drawn before all its marks were known") }
   @by_band.grow_to(band + 1, [])
   @by_band[band].push(run)
@@ -63,13 +55,7 @@ pub fn Backlog.take_band(edit self) -> List<Run> {
 
   @by_band.grow_to(@bands_taken + 1, [])
   runs = @by_band[@bands_taken].take()
-  prove every run in @all {
-    if @top() <= run.y < @top() + @rows { runs.has(run) }
-  } by {
-    prove band_of(run, @rows) == @bands_taken
-  }
 
-  prove every run in runs { @all.has(run) }
   @bands_taken += 1
   runs
 }

@@ -20,14 +20,7 @@ pub simd fn worst_errors(blend: Blend, paints: Row, samples: [Sample]) -> [Level
   claim every k in 0..lanes { is_some_error(result[k], blend, paints, samples, k) }
 
   var worst: [Level; lanes] = [0; lanes]
-  for done, sample in samples {
-    invariant every k in 0..lanes { is_some_error(worst[k], blend, paints, samples, k) }
-    invariant every own in samples[..done] {
-      every k in 0..lanes {
-        distance(blend.flatten(paints[k], own.background[k]), own.flat[k]) <= worst[k]
-      }
-    }
-
+  for sample in samples {
     redone = flatten_row(blend, paints, sample.background)
     for k in 0..lanes {
       worst[k] = max(worst[k], distance(redone[k], sample.flat[k]))

@@ -57,7 +57,6 @@ pub fn cut_out(take piece: Piece, blends: [Blend]) -> Cutout {
   }
 
   style = trials.find_min_by(trial => trial.squared_error) else panic("there's a trial")
-  prove is_trial_of(trials[style], fragments, style)
   bounds = bounds_of(fragments)
   Drawing { png, marks, rows } = draw(fragments, style, bounds)
   file = LayerFile {
@@ -78,15 +77,10 @@ fn add_up(fragments: [Fragment], style: Size, blend: Blend) -> Trial {
   claim result.blend == blend and is_trial_of(result, fragments, style)
 
   var trial = Trial { blend, squared_error: 0 }
-  for i, fragment in fragments {
-    invariant trial.blend == blend and is_trial_of(trial, fragments[..i], style)
-
+  for fragment in fragments {
     painting = fragment.paintings[style]
     if painting.blend != blend { panic("a fragment was painted in other styles") }
     trial.squared_error += painting.squared_error
-    prove fragments[..i + 1] == fragments[..i] + [fragment]
-    prove dabs_of(fragments[..i + 1], style)
-      == dabs_of(fragments[..i], style) + dabs_in(fragment, style)
   }
 
   trial

@@ -119,17 +119,7 @@ pub fn bounds_of(fragments: [Fragment]) -> Bounds {
       and has_run(fragments, own => own.end == right)
     invariant has_run(fragments, own => own.y == top) and has_run(fragments, own => own.y == bottom)
 
-    for j, run in fragment.runs {
-      invariant every done in fragments[..i] {
-        every own in done.runs {
-          left <= own.start and own.end <= right and top <= own.y <= bottom
-        }
-      }
-
-      invariant every own in fragment.runs[..j] {
-        left <= own.start and own.end <= right and top <= own.y <= bottom
-      }
-
+    for run in fragment.runs {
       invariant has_run(fragments, own => own.start == left)
         and has_run(fragments, own => own.end == right)
       invariant has_run(fragments, own => own.y == top)
@@ -149,7 +139,6 @@ pub fn draw(fragments: [Fragment], style: Size, bounds: Bounds) -> Drawing {
   proved require every fragment in fragments { style < fragment.paintings.size }
   claim are_drawn(result.rows, bounds, result.marks, fragments, style)
 
-  spec dabs = dabs_of(fragments, style)
   var encoder = Encoder(bounds.width, bounds.height), marks = Marks {}
   var row = List.filled(bounds.width, transparent), above = List.filled(bounds.width, transparent)
   var sweep = Sweep {}
@@ -160,30 +149,14 @@ pub fn draw(fragments: [Fragment], style: Size, bounds: Bounds) -> Drawing {
   }
 
   for y in bounds.y..bounds.y + bounds.height {
-    invariant row.size == bounds.width and above.size == bounds.width and encoder.is_last_row(above)
     invariant encoder.rows.size == y - bounds.y and sweep.is_at(fragments, style, y)
-    invariant every k, own in encoder.rows {
-      own.size == bounds.width and is_drawn(own, bounds.x, bounds.y + k, marks.recovered, dabs)
-    }
 
-    invariant are_missed(marks.mismatched, dabs)
     invariant every x: Int {
       every v: Int { marks.has(x, v) == (v < y and is_in_piece(fragments, x, v)) }
     }
 
     row.fill(transparent)
-    prove every k in 0..row.size { not marks.has(bounds.x + k, y) }
-    spec before = marks
     sweep.draw_row(fragments, style, y, bounds.x, edit row, edit marks)
-    prove every k, own in encoder.rows {
-      is_drawn(own, bounds.x, bounds.y + k, marks.recovered, dabs)
-    } by {
-      prove is_drawn(own, bounds.x, bounds.y + k, before.recovered, dabs)
-      prove every j in 0..own.size {
-        has_pixel(marks.recovered, bounds.x + j, bounds.y + k)
-          == has_pixel(before.recovered, bounds.x + j, bounds.y + k)
-      }
-    }
 
     encoder.add_pixels(row, above)
     swap(edit row, edit above)

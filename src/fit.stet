@@ -73,11 +73,7 @@ fn add_up(looks: [Look], c: Channel) -> Totals {
   claim identical(result, totals_of(looks, c))
 
   var totals = Totals {}
-  for i, look in looks {
-    invariant identical(totals, totals_of(looks[..i], c))
-
-    totals = totals.plus(tone_of(look, c))
-  }
+  for look in looks { totals = totals.plus(tone_of(look, c)) }
 
   totals
 }

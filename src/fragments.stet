@@ -89,11 +89,6 @@ pub fn solve_band(
 
   found = survey(planes, layout, index, limits)
   spec graphic = found.graphic
-  prove every run in graphic {
-    every x in run.start..run.end { band.is_graphic(x, run.y) }
-  } by {
-    prove run.has(x, run.y) and has_pixel(graphic, x, run.y)
-  }
 
   prove every run in graphic { first_row <= run.y <= last_row } by {
     prove band.is_graphic(run.start, run.y)
@@ -104,10 +99,6 @@ pub fn solve_band(
   spec shapes = regions
   prove every region in shapes {
     every run in region { graphic.has(run) }
-  }
-
-  prove every i, region in shapes {
-    has_covered[i] == any run in region { run.has_covered(band) }
   }
 
   var fragments = List<Fragment>()

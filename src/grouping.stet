@@ -76,8 +76,6 @@ pub fn group(is_wanted: [Bool], links: [Link]) -> Grouping {
       0 <= head < i and places[head] == own and leaders[head] == head
     }
 
-    invariant every j in i..places.size { places[j] is none }
-
     if leader < i {
       places[i] = places[leader]
     } else if is_kept[i] {
@@ -85,12 +83,6 @@ pub fn group(is_wanted: [Bool], links: [Link]) -> Grouping {
       count += 1
       spec heads = heads + [i]
     }
-  }
-
-  prove every own in 0..count {
-    any i, place in places { place == own and is_wanted[i] }
-  } by {
-    prove is_kept[heads[own]]
   }
 
   Grouping { count, places }
@@ -110,11 +102,6 @@ fn find_leaders(size: Size, links: [Link]) -> List<Size> {
 
   var sets = graph.UnionFind.new()
   for done, (a, b) in links {
-    invariant every k in 0..size {
-      0 <= sets.smallest_in_set(k) <= k
-        and sets.smallest_in_set(sets.smallest_in_set(k)) == sets.smallest_in_set(k)
-    }
-
     invariant every link in links[..done] {
       sets.smallest_in_set(link.0) == sets.smallest_in_set(link.1)
     }

@@ -66,16 +66,12 @@ pub spec fn paint_at(layer: Layer, x: Int, y: Int) -> Pixel {
 pub proof fn unknown_means_alike(recovery: Recovery, stack: Stack, limits: Limits, x: Int, y: Int) {
   require is_made_from(recovery, stack, limits), is_on_map(recovery, x, y)
   claim is_marked(recovery, x, y, :unknown) == are_alike(looks(stack, x, y), limits.min_contrast)
-
-  mark_is_from_band(recovery, stack, limits, x, y)
 }
 
 // At a pixel that's marked clear, each copy is within the tolerance of its bare background.
 pub proof fn clear_means_bare(recovery: Recovery, stack: Stack, limits: Limits, x: Int, y: Int) {
   require is_made_from(recovery, stack, limits), is_marked(recovery, x, y, :clear)
   claim is_bare(looks(stack, x, y), limits.tolerance)
-
-  mark_is_from_band(recovery, stack, limits, x, y)
 }
 
 // A pixel that's marked recovered is in a layer, whose paint there reproduces every copy.
@@ -92,7 +88,6 @@ pub proof fn recovered_means_reproduced(
       and reproduces(looks(stack, x, y), layer.file.blend, paint_at(layer, x, y), limits.tolerance)
   }
 
-  mark_is_from_band(recovery, stack, limits, x, y)
   if recovery.layers.first_where(layer => has_pixel(layer.marks.recovered, x, y)) is some(layer) {
     recovered_paint_reproduces(layer, stack, limits, x, y)
   }
@@ -117,11 +112,9 @@ pub proof fn paint_means_recovered(
   claim reproduces(looks(stack, x, y), layer.file.blend, paint_at(layer, x, y), limits.tolerance)
   claim paint_at(layer, x, y) == fitted(layer.file.blend, looks(stack, x, y))
 
-  pixel_is_drawn(layer, x, y)
   recovered_paint_reproduces(layer, stack, limits, x, y)
   prove is_band_of(recovery.bands[0], stack, limits)
   mark_is_from_band(recovery, stack, limits, x, y)
-  prove is_recovered(recovery.layers, x, y)
 }
 
 // A pixel is only marked mismatched if it's in a piece, and the plain fit of that piece's style
@@ -139,11 +132,9 @@ pub proof fn mismatched_means_missed(
       and not is_fit_within(looks(stack, x, y), layer.file.blend, limits.tolerance)
   }
 
-  mark_is_from_band(recovery, stack, limits, x, y)
   if recovery.layers.first_where(layer => has_pixel(layer.marks.mismatched, x, y)) is some(layer) {
     dabs_are_true(layer.piece.fragments, layer.style, layer.file.blend, stack, limits)
     prove is_missed_at(dabs_of(layer.piece.fragments, layer.style), x, y) and layer.marks.has(x, y)
-    prove not is_fit_within(looks(stack, x, y), layer.file.blend, limits.tolerance)
   }
 }
 

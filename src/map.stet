@@ -83,12 +83,7 @@ pub fn Mapper.add_cutout(edit self, take cutout: Cutout) {
     }
   }
 
-  prove every y, band in @bands { is_map_row(@encoder.indexes[y], y, band, @layers) } by {
-    prove is_map_row(@encoder.indexes[y], y, band, before)
-    prove every x in 0..band.layout.width {
-      not has_pixel(marks.recovered, x, y) and not has_pixel(marks.mismatched, x, y)
-    }
-  }
+  prove every y, band in @bands { is_map_row(@encoder.indexes[y], y, band, @layers) }
 }
 
 // Draws the bands before this one, which have to have their outlines and all their layers.
@@ -96,11 +91,7 @@ pub fn Mapper.draw_until(edit self, end: Size) {
   claim @layout == old @layout and @bands_drawn() >= end
 
   var rows = List<List<u8>>()
-  while @bands_drawn() < end {
-    invariant @layout == old @layout
-
-    @draw_band(edit rows)
-  }
+  while @bands_drawn() < end { @draw_band(edit rows) }
 }
 
 fn Mapper.draw_band(edit self, edit rows: List<List<u8>>) {
@@ -155,19 +146,7 @@ fn blank(edit rows: List<List<u8>>, count: Size, width: Size) {
 fn fill(edit rows: [List<u8>], top: Size, runs: [Run], mark: Mark) {
   claim is_filled(old rows, rows, top, runs, mark)
 
-  for i, run in runs {
-    invariant is_filled(old rows, rows, top, runs[..i], mark)
-
-    spec before = rows
-    rows[run.y - top][run.start..run.end].fill(u8(Int(mark)))
-    prove every k, row in rows {
-      every x, index in row {
-        index == if run.has(x, top + k) { Int(mark) } else { Int(before[k][x]) }
-      }
-    }
-
-    prove runs[..i + 1] == runs[..i] + [run]
-  }
+  for run in runs { rows[run.y - top][run.start..run.end].fill(u8(Int(mark))) }
 }
 
 spec fn is_filled(
@@ -192,15 +171,7 @@ simd fn check_marked(rows: [List<u8>], top: Size, runs: [Run]) {
     }
   }
 
-  for i, run in runs {
-    invariant every own in runs[..i] {
-      every k, row in rows {
-        every x, index in row {
-          if own.has(x, top + k) { index != Int(Mark.clear) }
-        }
-      }
-    }
-
+  for run in runs {
     if rows[run.y - top][run.start..run.end].has(u8(Int(Mark.clear))) {
       panic("a pixel that needs paint is in no layer")
     }

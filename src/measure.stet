@@ -175,7 +175,6 @@ inline fn sum_of_squares(red: Shorts, green: Shorts, blue: Shorts) -> i32 {
   for k in 0..lanes {
     // So the sum fits in 32-bit lanes, and needs no test for overflow.
     invariant 0 <= total <= 3 * 255 * 255 * k
-    invariant total == range_list(0, k).sum(j => squares_at(red, green, blue, j))
 
     total += i32(square(red[k])) + i32(square(green[k])) + i32(square(blue[k]))
   }

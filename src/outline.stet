@@ -45,9 +45,6 @@ pub fn Outline.new(
     }
   } by {
     prove band.is_graphic(x, y) and has_pixel(found.graphic, x, y)
-    prove every run in found.graphic {
-      if run.has(x, y) { run.has_covered(band) and covered.has(run) }
-    }
   }
 
   Outline { layout, index, unknown: take found.unknown, covered, band }

@@ -53,7 +53,7 @@ pub simd fn Painter.paint(
   spec var done = List<Point>()
   spec var waiting = List<Point>()
   for i, run in all_runs {
-    invariant @copies.size == planes.size / 2 and waiting.size == filled and done.size % lanes == 0
+    // The pixels so far are either in the paintings, or waiting in the first lanes.
     invariant are_paintings(@paintings, blends, band, done) and are_staged(@copies, band, waiting)
     invariant done + waiting == points_of(all_runs[..i])
 
@@ -63,7 +63,6 @@ pub simd fn Painter.paint(
       invariant @copies.size == planes.size / 2
         and waiting.size == filled
         and done.size % lanes == 0
-      invariant are_paintings(@paintings, blends, band, done) and are_staged(@copies, band, waiting)
       invariant run.start <= x and (x <= run.end or x == run.start)
       invariant done + waiting == points_of(all_runs[..i]) + points_between(run.y, run.start, x)
 
@@ -84,10 +83,6 @@ pub simd fn Painter.paint(
       filled = (filled + count) % lanes
       x += count
     }
-
-    prove all_runs[..i + 1] == all_runs[..i] + [run]
-    prove points_of(all_runs[..i + 1])
-      == points_of(all_runs[..i]) + points_between(run.y, run.start, run.end)
   }
 
   if filled > 0 {
@@ -115,12 +110,6 @@ inline fn stage(planes: [List<u8>], at: Size, layout: Layout, lane: Lane, edit c
 
   plane_size = layout.plane_size()
   for i, edit staged in copies {
-    invariant every j in 0..i {
-      is_restaged((old copies)[j], copies[j], planes, j, at, size, lane)
-    }
-
-    invariant every j in i..copies.size { copies[j] == (old copies)[j] }
-
     stage_copy(planes, i, at, plane_size, layout.stride, lane, edit staged)
   }
 }
@@ -164,15 +153,7 @@ inline fn Painter.solve_batch(
   claim are_paintings(@paintings, blends, band, done + points) and @copies == old @copies
 
   solver.solve(@copies, edit @proposals)
-  for i, edit own in @paintings {
-    invariant every j in 0..i {
-      @paintings[j].blend == blends[j] and @paintings[j].is_of(band, done + points)
-    }
-
-    invariant every j in i..@paintings.size {
-      @paintings[j].blend == blends[j] and @paintings[j].is_of(band, done)
-    }
-
+  for edit own in @paintings {
     add_measured(
       edit own,
       @proposals[Int(own.blend)],
@@ -206,16 +187,10 @@ inline fn add_measured(
   blend = own.blend
   score = measure(blend, proposed, copies, count, tolerance)
   spec dabs = points.map(point => dab_at(band, blend, point))
-  prove every k, dab in dabs {
-    dab.point == points[k] and dab.paint == proposed[k] and dab.is_true(band, blend)
-  }
 
   prove every k, dab in dabs {
     dab.error == error_of(looks_in(copies, k), blend, paint_in(proposed, k))
   }
 
-  prove every k, dab in dabs { dab.is_kept == has_bit(score.kept, k) }
-  prove dabs.map(dab => dab.error)
-    == range_list(0, count).map(k => error_of(looks_in(copies, k), blend, paint_in(proposed, k)))
   own.add(proposed, score, proof_only(dabs))
 }

@@ -79,12 +79,7 @@ pub inline fn Painting.add(edit self, proposed: Row, score: Score, dabs: ProofOn
   @squared_error += score.squared_error
   @kept.push(score.kept)
   push_kept(edit @paints, proposed, score.kept, dabs)
-  prove every n in 0..@dabs.size { bit_at(@kept, n) == bit_at(old @kept, n) }
-  prove every n in @dabs.size..@dabs.size + dabs.size {
-    bit_at(@kept, n) == has_bit(score.kept, n - @dabs.size)
-  }
 
-  proof kept_paints_join(@dabs, dabs)
   @dabs = proof_only(@dabs + dabs)
 }
 
@@ -99,9 +94,7 @@ inline fn push_kept(
   claim paints == old paints + kept_paints(dabs)
 
   if kept == u64.max_value() {
-    prove every k in 0..lanes { has_bit(kept, k) }
     prove has_bit(kept, 63)
-    proof kept_paints_of_stretch(dabs, 0, lanes, true)
     return paints.extend(proposed)
   }
 
@@ -114,13 +107,11 @@ inline fn push_kept(
     k = masks.first_set_bit(rest)
     prove every j in from..k { not has_bit(rest, j) and not dabs[j].is_kept }
     proof kept_paints_of_stretch(dabs, from, k, false)
-    proof kept_paints_of_stretch(dabs, k, k + 1, true)
     paints.push(proposed[k])
     rest = masks.clear_first_set_bit(rest)
     spec from = k + 1
   }
 
-  prove every j in from..dabs.size { not has_bit(rest, j) and not dabs[j].is_kept }
   proof kept_paints_of_stretch(dabs, from, dabs.size, false)
 }
 
@@ -134,9 +125,4 @@ pub proof fn kept_paints_of_stretch(dabs: [Dab], from: Int, to: Int, is_kept: Bo
   require every n in from..to { dabs[n].is_kept == is_kept }
   claim kept_paints(dabs[..to])
     == kept_paints(dabs[..from]) + if is_kept { dabs[from..to].map(dab => dab.paint) } else { [] }
-
-  prove dabs[..to] == dabs[..from] + dabs[from..to]
-
-  kept_paints_join(dabs[..from], dabs[from..to])
-  prove dabs[from..to].filter(dab => dab.is_kept) == if is_kept { dabs[from..to] } else { [] }
 }

@@ -65,7 +65,6 @@ pub fn Piece.sort(edit self) {
       == (old @fragments).flat_map(own => own.runs).count_of(run)
   } by {
     counts_add_up(@fragments, run)
-    counts_add_up(old @fragments, run)
   }
 }
 

@@ -24,13 +24,7 @@ pub fn Edge.mark_owners(self, count: Size) -> List<Bool> {
   claim result.size == count and every i, is_owner in result { is_owner == @owners.has(i) }
 
   var marks = List.filled(count, false)
-  for k, owner in @owners {
-    invariant marks.size == count and every i, is_owner in marks {
-      is_owner == any j in 0..k { @owners[j] == i }
-    }
-
-    marks[owner] = true
-  }
+  for owner in @owners { marks[owner] = true }
 
   marks
 }
@@ -72,11 +66,6 @@ pub fn separate(all: [Run], has_covered: [Bool], first_row: Size, last_row: Size
     if has_covered[i] and place is some(own) { is_covered[own] = true }
   }
 
-  prove every own, region in regions {
-    every i, run in all { region.has(run) == (grouping.places[i] == own) }
-  }
-
-  prove every region in regions { region.size > 0 }
   top = edge_at(first_row, all, grouping.places, proof_only(regions))
   bottom = edge_at(last_row, all, grouping.places, proof_only(regions))
   Separation { regions, has_covered: is_covered, top, bottom }
@@ -107,13 +96,7 @@ fn gather(all: [Run], grouping: Grouping) -> List<List<Run>> {
 
   var regions = List<List<Run>>.filled(grouping.count, [])
   for i, run in all {
-    invariant regions.size == grouping.count and are_gathered(regions, all, grouping.places, i)
-    invariant every region in regions { are_in_order(region) }
-
-    if grouping.places[i] is some(own) {
-      prove every earlier in regions[own] { earlier.is_before(run) }
-      regions[own].push(run)
-    }
+    if grouping.places[i] is some(own) { regions[own].push(run) }
   }
 
   regions
@@ -125,11 +108,9 @@ fn edge_at(y: Size, all: [Run], places: [Size?], regions: ProofOnly<List<List<Ru
 
   var edge = Edge {}
   for i, run in all {
-    invariant edge.is_of(regions, all[..i], y)
     invariant every earlier in edge.runs { all[..i].has(earlier) }
 
     if run.y == y {
-      prove every earlier in edge.runs { earlier.is_before(run) }
       edge.runs.push(run)
       edge.owners.push(places[i] else panic("a run on an edge is kept"))
     }
@@ -147,20 +128,7 @@ proof fn regions_are_pieces(regions: [List<Run>], all: [Run], links: [Link], gro
   claim are_pieces(regions, all)
 
   parts = all.map(run => alone(run))
-  prove every i, run in all {
-    parts[i] == [run] and parts[i].has(run) and is_connected(parts[i])
-  }
 
-  prove are_disjoint(parts)
-  prove are_true_links(links, parts)
-  prove every i, a in all {
-    every b in all {
-      if touch(a, b) { is_linked_to(links, parts, i, b) }
-    }
-  }
-
-  prove are_all_links(links, parts, all)
-  prove are_unions(regions, parts, grouping.places)
   unions_are_pieces(regions, parts, links, grouping, all)
 }
 

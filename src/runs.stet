@@ -58,7 +58,6 @@ pub inline fn add_runs(edit runs: List<Run>, bits: [u64], y: u32, width: Size) {
 
   var start = stretch_end(bits, 0, width, false)
   while start < width {
-    invariant (old runs).is_prefix_of(runs)
     invariant start <= width and (start == width or bit_at(bits, start))
     invariant every i in old runs.size..runs.size {
       runs[i].y == y and (start == width or runs[i].end < start)
@@ -69,10 +68,6 @@ pub inline fn add_runs(edit runs: List<Run>, bits: [u64], y: u32, width: Size) {
         has_pixel(runs, x, row)
           == (has_pixel(old runs, x, row) or (row == y and 0 <= x < start and bit_at(bits, x)))
       }
-    }
-
-    invariant if are_in_order(old runs) and (every run in old runs { run.y < y }) {
-      are_in_order(runs)
     }
 
     end = stretch_end(bits, start, width, true)
@@ -100,13 +95,8 @@ pub inline fn stretch_end(bits: [u64], start: Size, end: Size, is_set: Bool) -> 
 
   var at = start
   while at < end {
-    invariant at >= start and every n in start..at { bit_at(bits, n) == is_set }
-
     (word, first) = (at / 64, at % 64)
     next = first_other_bit(bits[word], first, is_set)
-    prove every n in at..64 * word + next { bit_at(bits, n) == is_set } by {
-      prove n / 64 == word and n % 64 == n - 64 * word
-    }
 
     at = 64 * word + next
     if next < 64 { return min(at, end) }
@@ -121,9 +111,6 @@ inline fn first_other_bit(word: u64, first: masks.Lane64, is_set: Bool) -> Int {
   claim result == 64 or has_bit(word, result) != is_set
 
   others = (if is_set { ~word } else { word }) & (u64.max_value() <<% first)
-  prove every k in 0..64 {
-    has_bit(others, k) == (k >= first and has_bit(word, k) != is_set)
-  }
 
   masks.first_set_bit(others)
 }

@@ -87,7 +87,6 @@ pub fn find_touches(uppers: [Run], lowers: [Run]) -> List<Link> {
 
   var links = List<Link>(), first: Size = 0
   for j, run in lowers {
-    invariant first <= uppers.size and are_touches(links, uppers, lowers, j)
     invariant j == lowers.size or every i in 0..first { is_behind(uppers[i], lowers[j]) }
 
     while first < uppers.size and is_behind(uppers[first], run) {
@@ -109,9 +108,6 @@ pub fn find_touches(uppers: [Run], lowers: [Run]) -> List<Link> {
       links.push((other, j))
       other += 1
     }
-
-    prove every i in other..uppers.size { not is_on(uppers[i], run) }
-    prove every link in before { links.has(link) }
   }
 
   links
@@ -196,7 +192,6 @@ pub proof fn unions_are_pieces(
   require are_true_links(links, parts), are_all_links(links, parts, all)
   claim are_pieces(shapes, all)
 
-  unions_are_disjoint(shapes, parts, grouping.places)
   prove every own, shape in shapes { is_closed(shape, all) } by {
     prove every a in shape {
       all.has(a) and every b in all {

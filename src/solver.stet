@@ -92,8 +92,6 @@ pub simd fn solve(copies: [Staged], edit proposals: Proposals) {
 
   pin_rounds(edit slopes, lines, sums, proof_only(copies))
   for g in 0..groups {
-    invariant every done in 0..g { are_painted(proposals, copies, done) }
-
     paint_group(edit proposals, sums[g], lines[g], slopes[g], proof_only(copies), g)
   }
 
@@ -121,17 +119,11 @@ inline fn add_levels(copies: [Staged], g: Group, share: F32) -> Sums {
 
   var red = ChannelSums {}, green = ChannelSums {}, blue = ChannelSums {}
   for i, staged in copies {
-    invariant red.are_totals(copies[..i], g, 0)
-      and green.are_totals(copies[..i], g, 1)
-      and blue.are_totals(copies[..i], g, 2)
-
     red.add(staged, g, 0, proof_only(copies[..i]))
     green.add(staged, g, 1, proof_only(copies[..i]))
     blue.add(staged, g, 2, proof_only(copies[..i]))
-    prove copies[..i + 1] == copies[..i] + [staged]
   }
 
-  prove copies[..copies.size] == copies
   Sums {
     red: red.averaged(share, proof_only(copies), g, 0),
     green: green.averaged(share, proof_only(copies), g, 1),
@@ -150,12 +142,6 @@ inline fn ChannelSums.add(
   claim @are_totals(done + [staged], g, c)
 
   for k in 0..width {
-    invariant every j in 0..k {
-      identical(@totals_at(j), (old self).totals_at(j).plus(tone_in(staged, g, c, j)))
-    }
-
-    invariant every j in k..width { identical(@totals_at(j), (old self).totals_at(j)) }
-
     (flat, under) = (F32(i32(staged[c][g * width + k])), F32(i32(staged[3 + c][g * width + k])))
     @flat[k] += flat
     @under[k] += under
@@ -187,11 +173,6 @@ inline fn ChannelSums.averaged(
     (means.flat[k], means.under[k]) = (@flat[k] * share, @under[k] * share)
   }
 
-  prove every k in 0..width {
-    identical(share, share_of(looks_at(copies, g, k)))
-      and identical(@totals_at(k), totals_of(looks_at(copies, g, k), c))
-  }
-
   means
 }
 
@@ -212,19 +193,10 @@ inline fn add_offsets(sums: Sums, copies: [Staged], g: Group, share: F32) -> Lin
 
   var lines = Lines {}, red = ChannelGains {}, green = ChannelGains {}, blue = ChannelGains {}
   for i, staged in copies {
-    invariant every k in 0..width {
-      identical(lines.line_at(k), line_of(looks_at(copies[..i], g, k), sums.means_at(k), share))
-    }
-
-    invariant red.are_of(sums.red, copies[..i], g, 0)
-      and green.are_of(sums.green, copies[..i], g, 1)
-      and blue.are_of(sums.blue, copies[..i], g, 2)
-
     spec before = lines
     lines.add(sums.red, staged, g, 0, share)
     lines.add(sums.green, staged, g, 1, share)
     lines.add(sums.blue, staged, g, 2, share)
-    prove copies[..i + 1] == copies[..i] + [staged]
     prove every k in 0..width {
       identical(lines.line_at(k), line_of(looks_at(copies[..i + 1], g, k), sums.means_at(k), share))
     } by {
@@ -242,14 +214,9 @@ inline fn add_offsets(sums: Sums, copies: [Staged], g: Group, share: F32) -> Lin
     blue.add(sums.blue, staged, g, 2, proof_only(copies[..i]))
   }
 
-  prove copies[..copies.size] == copies
   prove every k in 0..width {
     identical(sums.means_at(k), means_of(looks_at(copies, g, k)))
       and identical(share, share_of(looks_at(copies, g, k)))
-  }
-
-  prove every k in 0..width {
-    identical(lines.line_at(k), whole_line_of(looks_at(copies, g, k)))
   }
 
   Lines {
@@ -277,15 +244,6 @@ inline fn Lines.add(
   }
 
   for k in 0..width {
-    invariant every j in 0..k {
-      identical(
-        @line_at(j),
-        (old self).line_at(j).plus_channel(tone_in(staged, g, c, j), sums.mean_at(j), share),
-      )
-    }
-
-    invariant every j in k..width { identical(@line_at(j), (old self).line_at(j)) }
-
     (flat, under) = (F32(i32(staged[c][g * width + k])), F32(i32(staged[3 + c][g * width + k])))
     offset = under - sums.under[k]
     @run[k] += share * offset * offset
@@ -305,15 +263,6 @@ inline fn ChannelGains.add(
   claim @are_of(sums, done + [staged], g, c)
 
   for k in 0..width {
-    invariant every j in 0..k {
-      identical(
-        @gains_at(j),
-        (old self).gains_at(j).plus(tone_in(staged, g, c, j), 255.0 + sums.least[j]),
-      )
-    }
-
-    invariant every j in k..width { identical(@gains_at(j), (old self).gains_at(j)) }
-
     (flat, under) = (F32(i32(staged[c][g * width + k])), F32(i32(staged[3 + c][g * width + k])))
     has_room = under <= 255.0 + sums.least[k]
     @total[k] = if has_room { @total[k] + (flat - under) } else { @total[k] }
@@ -373,8 +322,6 @@ inline fn pin_rounds(
           and (has_changed or are_slopes(slopes[done], copies, done, 3))
       }
 
-      invariant every later in g..groups { are_slopes(slopes[later], copies, later, round) }
-
       has_changed |= pin_channels(edit slopes[g], lines[g], sums[g], copies, g, round)
     }
 
@@ -399,16 +346,11 @@ inline fn pin_channels(
   claim are_slopes(slopes, copies, g, round + 1) and (result or are_slopes(slopes, copies, g, 3))
 
   before = replace(edit slopes, pinned_slopes(lines, sums, copy slopes))
-  prove every k in 0..width {
-    identical(sums.means_at(k), means_of(looks_at(copies, g, k)))
-  }
 
-  prove are_slopes(slopes, copies, g, round + 1)
   changed = masks.bitmask_x16(k => slopes[k] != before[k])
   prove every k in 0..width {
     if changed == 0 { identical(slopes[k], slope_of(looks_at(copies, g, k), 3)) }
   } by {
-    prove not has_bit(changed, k) and slopes[k] == before[k]
     settled_slope_stays(looks_at(copies, g, k), round)
   }
 
@@ -470,8 +412,6 @@ inline fn paint_group(
   var added: [Pixel; width] = [0; width]
   var multiplied: [Pixel; width] = [0; width]
   for k in 0..width {
-    invariant every j in 0..k { added[j] == fitted(:add, looks_at(copies, g, j)) }
-
     added[k] = fit_add(lines.red[k], lines.green[k], lines.blue[k])
   }
 
@@ -483,8 +423,6 @@ inline fn paint_group(
   }
 
   for k in 0..width {
-    invariant every j in 0..k { normal[j] == fitted(:normal, looks_at(copies, g, j)) }
-
     normal[k] = fit_normal(sums, slopes[k], k)
     prove identical(sums.means_at(k), means_of(looks_at(copies, g, k)))
   }

@@ -91,8 +91,6 @@ pub fn Stitcher.add(edit self, take solved: SolvedBand) -> List<Piece> {
   }
 
   prove every run: Run { graphic.has(run) == (@graphic.has(run) or fresh.has(run)) }
-  prove every piece in @open { piece.has_covered == has_any(piece.runs, covered) }
-  prove every own in new_fragments { own.has_covered == has_any(own.runs, covered) }
 
   links = link_edges(@edge, top, first_new)
   proof edges_give_links(links, @edge, top, above, below, @graphic, fresh, first_row)
@@ -151,9 +149,6 @@ fn link_edges(upper: Edge, lower: Edge, first_new: Size) -> List<Link> {
 
   touches = find_touches(upper.runs, lower.runs)
   links: List<Link> = touches.map(((i, j)) => (upper.owners[i], Size(first_new + lower.owners[j])))
-  prove every k, own in touches {
-    links[k].0 == upper.owners[own.0] and links[k].1 == first_new + lower.owners[own.1]
-  }
 
   links
 }
@@ -174,8 +169,6 @@ fn with_fragments(
 
   for i, fragment in take more {
     invariant parts.size == old parts.size + i and know_their_cover(parts, covered)
-    invariant every j in 0..old parts.size { parts[j].runs == (old parts)[j].runs }
-    invariant every j in 0..i { parts[old parts.size + j].runs == (old more)[j].runs }
 
     parts.push(Piece.of(fragment))
   }
@@ -225,18 +218,7 @@ fn join_linked(
     }
   }
 
-  prove every i, shape in shapes {
-    every run in shape {
-      if covered.has(run) { is_in_any(shapes_of(pieces), run) }
-    }
-  } by {
-    prove is_wanted[i]
-  }
-
   owners = edge.owners.map(owner => grouping.places[owner] else panic("what's on the edge is kept"))
-  prove every k, run in edge.runs { is_in(shapes_of(pieces), owners[k], run) } by {
-    prove grouping.places[edge.owners[k]] == owners[k] and shapes[edge.owners[k]].has(run)
-  }
 
   (pieces, Edge { runs: edge.runs, owners })
 }
@@ -298,40 +280,24 @@ fn sort_out(
   claim result.2.is_of(shapes_of(result.0), graphic, y)
 
   is_open = edge.mark_owners(pieces.size)
-  prove every i, shape in shapes { is_open[i] == reaches(shape, y) } by {
-    prove every run in shape {
-      if run.y == y { edge.runs.has(run) }
-    }
-
-    prove every k, run in edge.runs {
-      if shape.has(run) { edge.owners[k] == i }
-    }
-  }
+  prove every i, shape in shapes { is_open[i] == reaches(shape, y) }
 
   var open = List<Piece>(), complete = List<Piece>(), places = List<Size>()
   for i, piece in take pieces {
     invariant places.size == i and know_their_cover(open, covered)
-    invariant are_picked(open, shapes, places, is_open, true)
-    invariant are_picked(complete, shapes, places, is_open, false)
 
-    prove piece.runs == shapes[i]
     if is_open[i] {
       places.push(open.size)
       open.push(piece)
-      prove places[i] == open.size - 1
     } else {
       places.push(complete.size)
       complete.push(piece)
-      prove places[i] == complete.size - 1
     }
   }
 
   proof picked_are_pieces(open, shapes, places, is_open, true, graphic)
   proof picked_are_pieces(complete, shapes, places, is_open, false, graphic)
   owners = edge.owners.map(owner => places[owner])
-  prove every k, run in edge.runs { is_in(shapes_of(open), owners[k], run) } by {
-    prove is_open[edge.owners[k]] and shapes[edge.owners[k]].has(run)
-  }
 
   (open, complete, Edge { runs: edge.runs, owners })
 }

@@ -51,6 +51,7 @@ pub simd fn survey(planes: [List<u8>], layout: Layout, index: Size, limits: Limi
 
   var found = Survey {}
   for row in 0..layout.rows_in(index) {
+    // The rows above this one are done.
     invariant found.is_of(band, band.top() + row)
 
     bits.classify(planes, layout, row, limits, proof_only(band))
@@ -86,8 +87,6 @@ inline fn RowBits.classify(
 
   (start, plane_size) = (layout.start_of(row, 0), layout.plane_size())
   for i in 0..layout.width.ceil_div(span) {
-    invariant every x in 0..min(span * i, layout.width) { @is_right_at(band, x, band.top() + row) }
-
     (unknown, graphic, covered) = classify_span(planes, start + span * i, plane_size, limits)
     spec before = self
     (@unknown[i], @graphic[i], @covered[i]) = (unknown, graphic, covered)
@@ -148,13 +147,6 @@ inline fn classify_span(
     change_decides(planes, planes.size / 2, at + k, plane_size, limits.tolerance)
   }
 
-  prove every k in 0..span {
-    (change[k] <= tolerance / 2)
-      == is_bare(looks_at(planes, planes.size / 2, at + k, plane_size), limits.tolerance / 2)
-  } by {
-    change_decides(planes, planes.size / 2, at + k, plane_size, limits.tolerance / 2)
-  }
-
   unknown = masks.bitmask_x64(k => contrast[k] < min_contrast)
   graphic = masks.bitmask_x64(k => change[k] > tolerance / 2)
   (unknown, graphic & ~unknown, masks.bitmask_x64(k => change[k] > tolerance))
@@ -176,9 +168,6 @@ inline fn compare(planes: [List<u8>], at: Size, plane_size: Size) -> (Levels, Le
   var change: Levels = [0; span], red = Range {}, green = Range {}, blue = Range {}
   for i in 0..planes.size / 2 {
     invariant every k in 0..span { change[k] == change_at(planes, i, at + k, plane_size) }
-    invariant red.is_of(planes, i, at)
-    invariant green.is_of(planes, i, at + plane_size)
-    invariant blue.is_of(planes, i, at + 2 * plane_size)
 
     take_in(planes, i, at, edit red, edit change)
     take_in(planes, i, at + plane_size, edit green, edit change)
@@ -243,9 +232,7 @@ inline fn Survey.add_row(edit self, bits: RowBits, y: u32, width: Size, band: Pr
 
     run = @graphic[i]
     prove every x in run.start..run.end { bit_at(bits.covered, x) == band.is_covered(x, y) } by {
-      prove run.has(x, y)
       prove band.is_graphic(x, y)
-      prove bits.is_right_at(band, x, y)
     }
 
     @has_covered.push(stretch_end(bits.covered, run.start, run.end, false) < run.end)

@@ -66,12 +66,6 @@ inline fn Sweep.draw_row(
   @begin(fragments, style, y)
   spec ready = @cursors
   for i, edit cursor in @cursors {
-    invariant marks.follow(old marks, row, left, y, dabs)
-    invariant every j in 0..i {
-      @cursors[j].fragment == ready[j].fragment and @cursors[j].is_at(fragments, style, y + 1)
-    }
-
-    invariant every j in i..ready.size { @cursors[j] == ready[j] }
     invariant every x: Int {
       every v: Int {
         marks.has(x, v)
@@ -81,28 +75,6 @@ inline fn Sweep.draw_row(
     }
 
     cursor.draw_row(fragments, style, y, left, edit row, edit marks)
-  }
-
-  prove every x: Int {
-    is_in_piece(fragments, x, y)
-      == any j in 0..ready.size { has_pixel(fragments[ready[j].fragment].runs, x, y) }
-  } by {
-    prove every i in @begun..fragments.size {
-      every run in fragments[i].runs { run.y > y }
-    }
-  }
-
-  spec drawn = @cursors
-  prove every i in 0..@begun {
-    ends_above(fragments[i], y + 1) or any cursor in drawn {
-      cursor.fragment == i and cursor.runs < fragments[i].runs.size
-    }
-  } by {
-    prove every j, cursor in ready {
-      if cursor.fragment == i {
-        drawn[j].fragment == i and drawn[j].is_at(fragments, style, y + 1)
-      }
-    }
   }
 
   @cursors.retain(cursor => cursor.runs < fragments[cursor.fragment].runs.size)
@@ -115,12 +87,8 @@ inline fn Sweep.begin(edit self, fragments: [Fragment], style: Size, y: Size) {
     and every i in @begun..fragments.size { fragments[i].runs[0].y > y }
 
   while @begun < fragments.size and fragments[@begun].runs[0].y == y {
-    invariant @is_at(fragments, style, y)
-
     cursor = Cursor { fragment: @begun }
-    prove cursor.is_at(fragments, style, y)
     @cursors.push(cursor)
-    prove @cursors[@cursors.size - 1].fragment == @begun
     @begun += 1
   }
 }
@@ -152,7 +120,6 @@ inline fn Cursor.draw_row(
   prove every dab in painting.dabs { dabs.has(dab) } by { prove dabs_in(fragment, style).has(dab) }
   while @runs < fragment.runs.size and fragment.runs[@runs].y == y {
     invariant @fragment == old @fragment and old @runs <= @runs and @is_in(fragment, style)
-    invariant every j in old @runs..@runs { fragment.runs[j].y == y }
     invariant marks.follow(old marks, row, left, y, dabs)
     invariant every x: Int {
       every v: Int {
@@ -166,8 +133,6 @@ inline fn Cursor.draw_row(
     @draw_run(run, painting, left, edit row, edit marks, proof_only(dabs))
     @runs += 1
   }
-
-  prove every j, run in fragment.runs { (old @runs <= j < @runs) == (run.y == y) }
 }
 
 inline fn Cursor.draw_run(
@@ -193,7 +158,6 @@ inline fn Cursor.draw_run(
 
   (first, end) = (@pixels, @pixels + run.size())
   while @pixels < end {
-    invariant @fragment == old @fragment and @runs == old @runs and first <= @pixels <= end
     invariant @paints == kept_paints(painting.dabs[..@pixels]).size
       and marks.follow(old marks, row, left, run.y, dabs)
     invariant every x: Int {
@@ -204,7 +168,6 @@ inline fn Cursor.draw_run(
     }
 
     is_kept = (painting.kept[@pixels / 64] >> (@pixels % 64)) & 1 == 1
-    prove is_kept == bit_at(painting.kept, @pixels)
     next = stretch_end(painting.kept, @pixels, end, is_kept)
     stretch = Run {
       y: run.y,
@@ -212,8 +175,6 @@ inline fn Cursor.draw_run(
       end: u32(run.start + (next - first)),
     }
 
-    prove every n in @pixels..next { painting.dabs[n].is_kept == is_kept }
-    prove is_next(stretch, painting, @pixels, dabs)
     proof kept_paints_of_stretch(painting.dabs, @pixels, next, is_kept)
     if is_kept {
       paints = painting.paints[@paints..@paints + stretch.size()]
@@ -249,7 +210,4 @@ inline fn Marks.recover(
 
   row[run.start - left..run.end - left].copy_from(paints)
   push_run(edit @recovered, run)
-  prove every k, pixel in row {
-    pixel == if run.has(left + k, run.y) { paints[left + k - run.start] } else { (old row)[k] }
-  }
 }

@@ -93,9 +93,6 @@ pub fn encode(picture: Picture) -> List<u8> {
   var encoder = Encoder(picture.width, picture.height)
   blank = List.filled(picture.width, transparent)
   for y in 0..picture.height {
-    invariant encoder.rows.size == y
-      and (y == 0 or encoder.rows[y - 1] == picture.pixels.chunk(y - 1, picture.width))
-
     above = if y == 0 { blank[..] } else { picture.pixels.chunk(y - 1, picture.width) }
     encoder.add_pixels(picture.pixels.chunk(y, picture.width), above)
   }

@@ -11,11 +11,7 @@ proof fn run_has_next_points(runs: [Run], n: Int) {
     points_of(runs)[at].x == runs[n].start + at - first and points_of(runs)[at].y == runs[n].y
   }
 
-  prove runs[..n + 1] == runs[..n] + [runs[n]]
-  prove points_of(runs[..n + 1])
-    == points_of(runs[..n]) + points_between(runs[n].y, runs[n].start, runs[n].end)
   prove runs == runs[..n + 1] + runs[n + 1..]
-  prove points_of(runs) == points_of(runs[..n + 1]) + points_of(runs[n + 1..])
 }
 
 // Whether the painting's dabs from `first` on are those of this run, and are all among `dabs`.
@@ -43,10 +39,5 @@ proof fn stretch_is_kept(stretch: Run, painting: Painting, first: Int, dabs: [Da
   }
 
   kept_paints_of_stretch(painting.dabs, first, end, true)
-  prove painting.dabs == painting.dabs[..end] + painting.dabs[end..]
   kept_paints_join(painting.dabs[..end], painting.dabs[end..])
-  prove every k in 0..end - first {
-    painting.paints[before + k] == painting.dabs[first + k].paint
-      and dabs.has(painting.dabs[first + k])
-  }
 }

@@ -8,9 +8,6 @@ proof fn mark_is_from_band(recovery: Recovery, stack: Stack, limits: Limits, x: 
   claim recovery.map[y][x] == Int(mark_for(band, recovery.layers, x, y))
   claim band.is_unknown(x, y) == are_alike(looks(stack, x, y), limits.min_contrast)
   claim if is_marked(recovery, x, y, :clear) { is_bare(looks(stack, x, y), limits.tolerance) }
-
-  prove is_band_of(band, stack, limits) and band.has(x, y)
-  prove band.looks(x, y) == looks(stack, x, y)
 }
 
 proof fn pixel_is_drawn(layer: Layer, x: Int, y: Int) {
@@ -19,20 +16,6 @@ proof fn pixel_is_drawn(layer: Layer, x: Int, y: Int) {
       and is_kept_at(dabs_of(layer.piece.fragments, layer.style), x, y, paint_at(layer, x, y))
   } else {
     paint_at(layer, x, y) == transparent
-  }
-
-  bounds = layer.file.bounds
-  prove if layer.marks.has(x, y) { is_in_piece(layer.piece.fragments, x, y) }
-  if bounds.x <= x < bounds.x + bounds.width and bounds.y <= y < bounds.y + bounds.height {
-    row = layer.rows[y - bounds.y]
-    prove is_drawn(
-      row,
-      bounds.x,
-      y,
-      layer.marks.recovered,
-      dabs_of(layer.piece.fragments, layer.style),
-    )
-    prove row[x - bounds.x] == paint_at(layer, x, y)
   }
 }
 
@@ -45,13 +28,11 @@ proof fn recovered_paint_reproduces(layer: Layer, stack: Stack, limits: Limits, 
   claim reproduces(looks(stack, x, y), layer.file.blend, paint_at(layer, x, y), limits.tolerance)
 
   pixel_is_drawn(layer, x, y)
-  prove is_trial_of(layer.file.trials[layer.style], layer.piece.fragments, layer.style)
   dabs_are_true(layer.piece.fragments, layer.style, layer.file.blend, stack, limits)
   if layer.piece.fragments.first_where(own => has_pixel(own.runs, x, y)) is some(fragment) {
     prove fragment.band.is_graphic(x, y)
       and fragment.band.has(x, y)
       and not fragment.band.is_unknown(x, y)
-    prove fragment.band.looks(x, y) == looks(stack, x, y)
   }
 }
 
@@ -83,7 +64,6 @@ proof fn dabs_are_true(
     prove dab.point == points_of(own.runs)[n] and dab.is_true(own.band, blend)
     prove has_pixel(own.runs, dab.point.x, dab.point.y)
     prove own.band.is_graphic(dab.point.x, dab.point.y) and own.band.has(dab.point.x, dab.point.y)
-    prove own.band.looks(dab.point.x, dab.point.y) == looks(stack, dab.point.x, dab.point.y)
   }
 }
 
@@ -99,10 +79,7 @@ proof fn dabs_follow_runs(fragments: [Fragment], style: Int) {
   if fragments.last() is some(last) {
     rest = fragments[..fragments.size - 1]
     dabs_follow_runs(rest, style)
-    prove fragments == rest + [last]
     prove dabs_in(last, style).map(dab => dab.point) == points_of(last.runs)
-    prove dabs_of(fragments, style) == dabs_of(rest, style) + dabs_in(last, style)
-    prove fragments.flat_map(own => own.runs) == rest.flat_map(own => own.runs) + last.runs
   }
 }
 
@@ -112,11 +89,6 @@ proof fn error_is_true_sum(layer: Layer, stack: Stack, limits: Limits, style: In
   spec trial = layer.file.trials[style]
   claim trial.squared_error == piece_error(layer, stack, trial.blend)
 
-  dabs = dabs_of(layer.piece.fragments, style)
-  prove is_trial_of(trial, layer.piece.fragments, style)
   dabs_are_true(layer.piece.fragments, style, trial.blend, stack, limits)
   dabs_follow_runs(layer.piece.fragments, style)
-  prove dabs.sum(dab => dab.error) == dabs
-    .map(dab => dab.point)
-    .sum(point => fit_error(looks(stack, point.x, point.y), trial.blend))
 }

@@ -70,11 +70,7 @@ proof fn one_more_copy(
   prove every k in 0..count {
     error_of(looks_in(done + [staged], k), blend, paint_in(paints, k))
       == error_of(looks_in(done, k), blend, paint_in(paints, k)) + squares_at(red, green, blue, k)
-  } by {
-    prove looks_in(done + [staged], k) == looks_in(done, k) + [look_in(staged, k)]
   }
 
   prove range_list(count, lanes).sum(k => squares_at(red, green, blue, k)) == 0
-  prove range_list(0, lanes).sum(k => squares_at(red, green, blue, k))
-    == range_list(0, count).sum(k => squares_at(red, green, blue, k))
 }

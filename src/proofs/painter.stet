@@ -43,20 +43,4 @@ proof fn stages_more(
   }
 
   claim are_staged(after, band, waiting + points_between(y, x, x + count))
-
-  prove every k in 0..waiting.size { looks_in(after, k) == looks_in(before, k) } by {
-    prove every i, staged in after { look_in(staged, k) == look_in(before[i], k) }
-  }
-
-  prove every k in waiting.size..waiting.size + count {
-    looks_in(after, k) == band.looks(x + k - waiting.size, y)
-  } by {
-    prove every i, staged in after {
-      look_in(staged, k)
-        == look_at(band.planes, i, at + k - waiting.size, band.layout.exact_plane_size())
-    }
-
-    prove looks_in(after, k)
-      == looks_at(band.planes, after.size, at + k - waiting.size, band.layout.exact_plane_size())
-  }
 }

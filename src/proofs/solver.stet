@@ -85,9 +85,7 @@ proof fn one_more_look(done: [Staged], staged: Staged, g: Group, k: Slot, c: Cha
   spec looks = looks_at(done + [staged], g, k)
   claim looks.last() == look_in(staged, g * width + k)
     and looks[..looks.size - 1] == looks_at(done, g, k)
-  claim identical(tone_of(look_in(staged, g * width + k), c), tone_in(staged, g, c, k)) by {
-    cases c
-  }
+  claim identical(tone_of(look_in(staged, g * width + k), c), tone_in(staged, g, c, k))
 }
 
 // Two slopes that are equal pin the same channels, even if one is 0 and the other -0.
@@ -101,8 +99,6 @@ proof fn settled_slope_stays(looks: [Look], round: Int) {
     slope_of(looks, round + 1),
     slope_of(looks, round),
   )
-  prove identical(slope_of(looks, round + 2), slope_of(looks, round + 1))
-  prove identical(slope_of(looks, round + 3), slope_of(looks, round + 1))
 }
 
 proof fn equal_slopes_pin_alike(line: Line, means: Means, a: F32, b: F32) {
@@ -128,8 +124,5 @@ proof fn groups_make_rows(proposals: Proposals, copies: [Staged]) {
     proposals[Int(Blend.normal)][k] == fitted(:normal, looks_in(copies, k))
       and proposals[Int(Blend.add)][k] == fitted(:add, looks_in(copies, k))
       and proposals[Int(Blend.multiply)][k] == fitted(:multiply, looks_in(copies, k))
-  } by {
-    prove are_painted(proposals, copies, k / width)
-    prove looks_at(copies, k / width, k % width) == looks_in(copies, k)
   }
 }

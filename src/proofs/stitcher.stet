@@ -39,56 +39,6 @@ proof fn edges_give_links(
     every run in earlier { run.y < y }
   require are_pieces(below, fresh), lower.is_of(below, fresh, y), every run in fresh { run.y >= y }
   claim are_parts(above + below, links, earlier + fresh)
-
-  parts = above + below
-  prove every i, shape in above {
-    parts[i] == shape and every run in shape { run.y < y }
-  }
-
-  prove every j, shape in below {
-    parts[above.size + j] == shape and every run in shape { run.y >= y }
-  }
-
-  prove are_disjoint(parts)
-  prove every k, run in upper.runs { is_in(parts, upper.owners[k], run) }
-  prove every k, run in lower.runs { is_in(parts, above.size + lower.owners[k], run) }
-  prove are_true_links(links, parts)
-  prove every i, shape in above {
-    every a in shape {
-      every b in fresh {
-        if touch(a, b) { is_linked_to(links, parts, i, b) }
-      }
-    }
-  } by {
-    prove upper.runs.has(a) and lower.runs.has(b) and is_on(a, b)
-    prove every k, run in upper.runs {
-      if run == a { upper.owners[k] == i }
-    }
-  }
-
-  prove every j, shape in below {
-    every b in shape {
-      every a in earlier {
-        if touch(b, a) { is_linked_to(links, parts, above.size + j, a) }
-      }
-    }
-  } by {
-    prove upper.runs.has(a) and lower.runs.has(b) and is_on(a, b)
-    prove every k, run in lower.runs {
-      if run == b { lower.owners[k] == j }
-    }
-  }
-
-  prove every i, part in parts {
-    every a in part {
-      (earlier + fresh).has(a) and every b in earlier + fresh {
-        if touch(a, b) { part.has(b) or is_linked_to(links, parts, i, b) }
-      }
-    }
-  } by {
-    prove if i < above.size { part == above[i] } else { part == below[i - above.size] }
-    cases i < above.size
-  }
 }
 
 spec fn are_parts(parts: [List<Run>], links: [Link], graphic: [Run]) -> Bool {
@@ -112,30 +62,12 @@ proof fn released_stay_whole(
   require every run in earlier { run.y < y }
   require every run in fresh { run.y >= y }
   claim are_pieces(released, earlier + fresh) and are_apart(released, above + below)
-
-  prove every shape in released {
-    every run in shape { run.y < y - 1 }
-  }
-
-  prove every shape in below {
-    every run in shape { run.y >= y }
-  }
 }
 
 proof fn one_more_part(before: [List<Run>], parts: [List<Run>], places: [Size?], i: Int, own: Int) {
   require 0 <= i < parts.size, parts.size == places.size, places[i] == own, 0 <= own < before.size
   require are_unions(before, parts[..i], places)
   claim are_unions(before.with_item_at(own, before[own] + parts[i]), parts[..i + 1], places)
-
-  after = before.with_item_at(own, before[own] + parts[i])
-  prove every k, shape in after {
-    every run: Run {
-      shape.has(run) == (before[k].has(run) or (k == own and parts[i].has(run)))
-    }
-  }
-
-  prove every j in 0..i { parts[..i + 1][j] == parts[..i][j] }
-  prove parts[..i + 1][i] == parts[i]
 }
 
 // Whether `picked` has, each at its place, just those of the placed shapes that have this flag.
@@ -174,10 +106,6 @@ proof fn picked_are_pieces(
 
   claim every i, shape in shapes {
     if flags[i] == flag { shapes_of(picked).has(shape) }
-  }
-
-  prove every i, shape in shapes {
-    if flags[i] == flag { shapes_of(picked)[places[i]] == shape }
   }
 }
 

@@ -105,8 +105,6 @@ proof fn change_decides(planes: [List<u8>], count: Int, at: Int, plane_size: Int
   if count > 0 {
     change_decides(planes, count - 1, at, plane_size, limit)
     look = look_at(planes, count - 1, at, plane_size)
-    prove looks_at(planes, count, at, plane_size)
-      == looks_at(planes, count - 1, at, plane_size) + [look]
     prove distance(look.flat, look.background) == max(
       gap_at(planes, count - 1, at),
       max(
