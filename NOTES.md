@@ -7,6 +7,10 @@
   is 2 levels of 255 unless it's given, and backgrounds have to differ by 32 in some channel.
 - Should the layers be flipped for the mirrored layout? They aren't, since a badge may have a logo or
   digits on it. Each one comes with its mirrored position instead.
+- What if the style with the lowest error isn't one that recovers every pixel? Rules 3 and 6 can pull
+  apart. Over three light backgrounds, rounding makes multiply fit a large black shadow a little better
+  than normal, so a gray speck in it comes out mismatched though the copies are clean. The spec asks
+  for the lowest error, so that wins, and the map flags the pixel. `--blend normal` recovers it.
 - Which file formats does the studio get? Only PNG is read and written.
 
 ## Rules that must always hold

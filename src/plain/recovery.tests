@@ -1,4 +1,5 @@
 import random
+import /src/picture { Picture }
 import /src/pixel { Pixel, distance, opacity, rgb, rgba, transparent }
 import ./rendering { render }
 import /src/scenes { SmallSide, drawn, flattened_over, night_and_sand, noise, noise_stack }
@@ -43,6 +44,20 @@ test "clean copies are recovered wherever the backgrounds differ" (blend: Blend,
   art = drawn(12, 12, (_, _) => if rng.chance(0.4) { u32.wrap(rng.next()) } else { transparent })
   stack = flattened_over(backgrounds, (x, y) => (blend, art.pixels[12 * y + x]))
   expect not recover(stack, usual, Blend.all).marks.has(:mismatched)
+}
+
+// NOTES.md asks about this. The copies are clean, and one style would reproduce them all.
+test "the lowest error wins, even if it leaves a pixel that another style would recover" {
+  backgrounds = [rgb(215, 215, 215), rgb(247, 247, 247), rgb(230, 220, 200)].map(
+    color => Picture.filled(200, 20, color)
+  )
+  stack = flattened_over(backgrounds, (x, y) => {
+    (:normal, if x == 0 and y == 0 { rgb(40, 40, 40) } else { rgba(0, 0, 0, i32(20 + x)) })
+  })
+
+  expect not recover(stack, usual, [:normal]).marks.has(:mismatched)
+  expect recover(stack, usual, Blend.all).layers.map(layer => (layer.blend, layer.mismatch_count()))
+    == [(:multiply, 1)]
 }
 
 type FewLevels = i32 where 0 <= it <= 12
