@@ -49,24 +49,41 @@ cores with AVX-512. Half of that memory is the finished files, which are held un
 - Layers are compressed for speed. An optimizer can make them smaller, and a clean glow half the size.
 
 ## What's proved
-Of the command: each layer has an error recorded for each style that was asked for, and its own
-style's is the lowest. Adding up those errors, and copying them to layers.json, is only tested.
-
-src/plain has a plain recovery, which works on whole pictures. The command doesn't run it, and that
-the two give the same layers and map is **only tested**. These are proved of the plain one's layers
-and map in memory, on any input for which it finishes:
-- A pixel that's marked recovered has paint in a layer, and all of a layer's paint reproduces every
-  copy within the tolerance. The fit isn't proved: this rule is checked on every pixel, and the proof
-  is that no paint gets past that check. The command checks every pixel too, in code that's only tested.
-- At a pixel that's marked clear, each copy is within the tolerance of its bare background.
+These are proved of the code that the command runs, on any input for which it finishes. They start at
+the bands of pixels that were read, and stop at the rows that go to the PNG encoder. src/rules.stet
+defines their terms, and src/guarantees.stet states the first six, which hold in any order of the jobs.
+- A pixel that's marked recovered is in a layer, whose paint there reproduces every copy within the
+  tolerance. That's measured at every pixel on every run, and the proof is that the measuring is exact
+  and that no paint gets past it.
+- A layer is transparent wherever the map doesn't say recovered.
 - A pixel is marked unknown exactly when its backgrounds are too alike.
-- Each layer's style has the lowest of its recorded errors.
+- At a pixel that's marked clear, each copy is within the tolerance of its bare background. This rests
+  on a check in every run, which stops the command if a pixel that needs paint has reached no layer.
+- A pixel is only marked mismatched if it's in a piece, and the fit of that piece's style misses a copy
+  there. The vector solver gives exactly the paint of the plain fit in src/fit.stet.
+- Each style's error is the true sum over the piece's pixels, and the chosen style's is the lowest.
+  Each piece is tried in every style that the jobs are given.
+- The pieces that leave the stitcher are disjoint and connected, also across bands. Each has all the
+  graphic that touches it, none is only noise, and together they have every pixel that needs paint.
+- A layer is cropped to the smallest box that holds its piece, and each pixel is at its own place in
+  that box. Its mirrored position is where a mirror would take that box.
+- Each of the three blending formulas gives the level that's nearest to the textbook's.
+
+The compiler also checks that files are only written by saving the output folder.
+
+src/plain has a plain recovery of whole pictures, which the tests use as a model. It has its own proofs
+of the rules for recovered, clear, unknown and mismatched pixels, and of the lowest recorded error.
 
 ## What's only tested
+- That the fits are good ones: they find the right style, and recover clean copies in full at the default
+  tolerance. NOTES.md has an exception.
+- Reading the options and the PNG files, whole or in bands, and giving each band to the right job.
+- That each piece is handed from the stitcher to the map just once. Losing one, or drawing a band of the
+  map too soon, is also checked on every run.
+- Encoding the PNG files, the map's colors, the layers' order and names, the pixel counts, the summary
+  and writing layers.json.
 - The command's jobs give the plain recovery's files byte for byte, in whatever order they finish.
-- The three blending formulas match the textbook's.
-- The fits find the right style, and recover clean copies in full at the default tolerance.
-- The pieces are those that a flood fill finds, and no two layers paint the same pixel.
-- Reading PNG, whole or in bands, cropping the layers and writing the files. test/reflatten.py flattens
-  the saved layers with code of its own, over the given backgrounds and over a new one.
+- The saved files keep the rules. src/audit.tests checks that on generated scenes, with formulas and a
+  flood fill of its own. test/reflatten.py flattens the sample's layers again, over the given backgrounds
+  and over a new one.
 - Nothing is overwritten, and the folder appears whole or not at all, even after a power cut.
