@@ -100,6 +100,14 @@ test "inputs that can't be used are named" with scenarios {
   })
 }
 
+// The file has no pixels, so if they were decoded first, they're what would be blamed.
+test "a huge picture of the wrong size is refused without being decoded" with scenarios {
+  with_tool(() => {
+    write_file("huge.png", file_of(24_000, 24_000, [1, 0, 0], []))
+    expect_refusal("{copies} a.png huge.png", "huge.png is 24000x24000, but the first copy is 5x2")
+  })
+}
+
 test "a fault near the end of a streamed file is named, and before any lesser one" with scenarios {
   with_tool(() => {
     var picture = Picture.filled(3, 40, rgb(9, 9, 9))
