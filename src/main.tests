@@ -1,4 +1,5 @@
 // These tests run the real main on a simulated machine.
+import random
 import server/scenarios {
   CommandResult, check_all_or_nothing, check_concurrent, read_file, read_file_bytes, run_command,
   write_file,
@@ -105,6 +106,57 @@ test "a huge picture of the wrong size is refused without being decoded" with sc
   with_tool(() => {
     write_file("huge.png", file_of(24_000, 24_000, [1, 0, 0], []))
     expect_refusal("{copies} a.png huge.png", "huge.png is 24000x24000, but the first copy is 5x2")
+  })
+}
+
+type Misfit = wider | taller | color_for_copy | glassy_color | not_png | bad_header | bad_checksum
+type PairCount = Int where 2 <= it <= 4
+
+// Of these depths, color types and interlacings, only the first two can be read in bands.
+const formats: [[u8; 3]; 5] = [[8, 2, 0], [8, 6, 0], [8, 2, 1], [16, 2, 0], [1, 0, 0]]
+
+// No file has any pixels, so decoding one of them would give another message.
+test "whatever the names and headers show is refused before any file is decoded" (
+  misfit: Misfit,
+  pairs: PairCount,
+  width: SceneWidth,
+  height: SceneHeight,
+  seed: u64,
+) with scenarios {
+  var rng = random.new(seed)
+  var files = List.filled_by(2 * pairs, _ => file_of(width, height, formats[rng.below(5)], []))
+  var operands = List.filled_by(files.size, i => "{i}.png")
+  at = match misfit {
+    :wider | :taller => rng.between(1, files.size - 1)
+    :color_for_copy => 2 * rng.below(pairs)
+    :glassy_color => 2 * rng.below(pairs) + 1
+    else => rng.below(files.size)
+  }
+
+  format = formats[rng.below(5)]
+  var reason = ""
+  match misfit {
+    :wider | :taller => {
+      own = if misfit is :wider { (width + 1, height) } else { (width, height + 1) }
+      files[at] = file_of(own.0, own.1, format, [])
+      reason = "is {own.0}x{own.1}, but the first copy is {width}x{height}"
+    }
+    :color_for_copy => (operands[at], reason) = ("#123", "is a color, where a copy should be")
+    :glassy_color => {
+      operands[at] = "#112233fe"
+      reason = "has transparency, but copies and backgrounds have to be opaque"
+    }
+    :not_png => (files[at], reason) = (files[at][1..], "isn't a PNG file")
+    :bad_header => (files[at], reason) = (file_of(0, height, format, []), "has an invalid header")
+    :bad_checksum => {
+      files[at][rng.between(12, 32)] ^= u8(1) << rng.below(8)
+      reason = "is cut short or fails a checksum"
+    }
+  }
+
+  scenarios.run(main, autostart: false, () => {
+    for i, file in files { write_file("{i}.png", file) }
+    expect_refusal(operands.join(" "), "{operands[at]} {reason}")
   })
 }
 
