@@ -40,4 +40,6 @@
   still gets its layer, which is empty.
 - Blending works on the levels that the files store, and not in linear light. Color profiles and gamma
   are neither applied nor copied, and 16-bit samples are rounded to 8 bits.
+- Only one wrong input is named. What a name or a header shows, such as a wrong size, is refused before
+  any file is decoded, and so ahead of damaged pixels or transparency.
 - A picture has fewer than 2^32 pixels. A file whose name starts with `#` has to be given as `./#…`.

@@ -1,8 +1,8 @@
 import random
 import ./blend { Blend }
 import ./jobs { Plan, Worker }
-import ./png/decoder { decode }
-import ./png/stream { Stream, head_size }
+import ./png/decoder { decode, head_size }
+import ./png/stream { Stream }
 import ./plain/recovery as plain_recovery { recover }
 import ./plain/rendering { render }
 import ./scenes { SceneHeight, SceneWidth, SmallSide, any_scene, noise_stack }

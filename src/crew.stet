@@ -21,7 +21,7 @@ pub fn recover(edit inputs: [Input], limits: Limits, blends: [Blend]) -> Recover
 
   // A stream may turn out to be irregular at any point. Then the files are decoded whole, which
   // either reads them after all or names the first one that's at fault.
-  attempt(edit inputs, true, limits, blends) catch _ {
+  attempt(edit inputs, true, limits, blends) catch Irregular(_) {
     attempt(edit inputs, false, limits, blends) catch Irregular(_) { panic("nothing was streamed") }
   }
 }

@@ -7,8 +7,8 @@ import ./band { Layout }
 import ./jobs { Source }
 import ./picture { Side }
 import ./pixel { Pixel, opacity, rgba }
-import ./png/decoder
-import ./png/stream { Stream, head_size }
+import ./png/decoder { head_size }
+import ./png/stream { Stream }
 
 pub data BadInput { message: Text }
 
@@ -65,13 +65,15 @@ pub fn Input.read_at(self, at: Size, edit buffer: [u8]) -> Int fails io.Error {
 
 // Makes a source of each input. Any file that isn't streamed is decoded here, whole.
 pub fn sources(edit inputs: [Input], may_stream: Bool) -> (Layout, List<Source>) fails BadInput {
-  var streams = inputs.map(input => if may_stream { input.stream() } else { none })
+  var streams = inputs.map(input => if may_stream { Stream.open(try input.head()) } else { none })
   for i, edit input in inputs {
     if streams[i] is none and input.content is :open(file, _) {
       input.content = :loaded(file.read_all() catch e { fail unreadable(e) })
     }
   }
 
+  // A small file can hold a huge picture, so none is decoded until they're known to go together.
+  layout = check_headers(inputs)
   whole = List.filled_by(
     inputs.size,
     i => (inputs[i].name[..], if streams[i] is none { inputs[i].bytes() } else { none }),
@@ -81,27 +83,50 @@ pub fn sources(edit inputs: [Input], may_stream: Bool) -> (Layout, List<Source>)
   }))
 
   all = List<Source>.filled_by(inputs.size, i => {
-    if inputs[i].content is :solid(color) {
-      if i % 2 == 0 {
-        fail refusal(inputs[i].name, "is a color, where a copy should be")
-      }
+    if inputs[i].content is :solid(color) { return :solid(color) }
 
-      return :solid(color)
+    // A stream checks that each band is opaque as it reads it.
+    if streams[i].take() is some(stream) { return :stream(stream) }
+    picture = pictures[i].take() else panic("a file is either streamed or decoded")
+    if picture.pixels.any(pixel => opacity(pixel) < 255) {
+      fail refusal(inputs[i].name, not_opaque)
     }
 
-    if streams[i].take() is some(stream) { return :stream(stream) }
-    :picture(pictures[i].take() else panic("a file is either streamed or decoded"))
+    :picture(picture)
   })
 
-  (width, height) = sides_of(all[0]) else panic("each copy is a picture")
-  for i, source in all { check_canvas(inputs[i].name, source, width, height) }
-  (Layout(width, height), all)
+  (layout, all)
 }
 
-fn Input.stream(self) -> Stream? {
+// Checks that each file declares the first copy's size, and that each color is an opaque
+// background.
+fn check_headers(inputs: [Input]) -> Layout fails BadInput {
+  (width, height) = inputs[0].read_sides()
+  for i, input in inputs {
+    if i % 2 == 1 and input.content is :solid(color) {
+      if opacity(color) < 255 { fail refusal(input.name, not_opaque) }
+      continue
+    }
+
+    own = input.read_sides()
+    if own != (width, height) {
+      fail refusal(input.name, "is {own.0}x{own.1}, but the first copy is {width}x{height}")
+    }
+  }
+
+  Layout(width, height)
+}
+
+fn Input.read_sides(self) -> (Side, Side) fails BadInput {
+  head = @head() else fail refusal(@name, "is a color, where a copy should be")
+  decoder.read_sides(head) catch problem { fail refusal(@name, problem.message) }
+}
+
+// The file's first bytes, or none for a color.
+fn Input.head(self) -> [u8]? {
   match @content {
-    :open(_, head) => Stream.open(head)
-    :loaded(bytes) => Stream.open(bytes)
+    :open(_, head) => head[..]
+    :loaded(bytes) => bytes.first_items(head_size)
     :solid(_) => none
   }
 }
@@ -110,29 +135,6 @@ fn Input.bytes(self) -> [u8]? {
   if @content is :loaded(bytes) { bytes[..] } else { none }
 }
 
-fn sides_of(source: Source) -> (Side, Side)? {
-  match source {
-    :stream(stream) => (stream.layout.width, stream.layout.height)
-    :picture(picture) => (picture.width, picture.height)
-    :solid(_) => none
-  }
-}
-
-// Checks that the source is opaque, and of the first copy's size.
-fn check_canvas(name: Str, source: Source, width: Side, height: Side) {
-  if sides_of(source) is some(own) and own != (width, height) {
-    fail refusal(name, "is {own.0}x{own.1}, but the first copy is {width}x{height}")
-  }
-
-  has_transparency = match source {
-    :stream(_) => false  // It checks each band as it reads it.
-    :picture(picture) => picture.pixels.any(pixel => opacity(pixel) < 255)
-    :solid(color) => opacity(color) < 255
-  }
-
-  if has_transparency {
-    fail refusal(name, "has transparency, but copies and backgrounds have to be opaque")
-  }
-}
+const not_opaque = "has transparency, but copies and backgrounds have to be opaque"
 
 fn refusal(name: Str, reason: Str) -> BadInput { BadInput { message: "{name} {reason}" } }

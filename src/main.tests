@@ -160,7 +160,7 @@ test "whatever the names and headers show is refused before any file is decoded"
   })
 }
 
-test "a fault near the end of a streamed file is named, and before any lesser one" with scenarios {
+test "a fault near the end of a streamed file is named, unless a header has one" with scenarios {
   with_tool(() => {
     var picture = Picture.filled(3, 40, rgb(9, 9, 9))
     whole = encode(picture)
@@ -170,7 +170,8 @@ test "a fault near the end of a streamed file is named, and before any lesser on
     write_file("glass.png", encode(picture))
 
     expect_refusal("whole.png #000 cut.png #fff", "cut.png is cut short or fails a checksum")
-    expect_refusal("glass.png a.png cut.png #fff", "cut.png is cut short or fails a checksum")
+    expect_refusal("glass.png whole.png cut.png #fff", "cut.png is cut short or fails a checksum")
+    expect_refusal("glass.png a.png cut.png #fff", "a.png is 5x2, but the first copy is 3x40")
     expect_refusal(
       "whole.png #000 glass.png #fff",
       "glass.png has transparency, but copies and backgrounds have to be opaque",

@@ -18,14 +18,20 @@ pub fn put(edit file: List<u8>, kind: [u8], body: [u8]) {
 pub fn split(file: [u8]) -> List<Chunk>? {
   var chunks = List<Chunk>(), at: Size = signature.size
   loop {
-    end = at + 8 + (try file.be32(at))
-    kind = try file.slice(at + 4, at + 8)
-    body = try file.slice(at + 8, end)
-    if (try file.be32(end)) != checksum(kind, body) { return none }
-    if kind == "IEND".bytes { return chunks }
-    chunks.push(Chunk { kind, body })
-    at = end + 4
+    chunk = try read(file, at)
+    if chunk.kind == "IEND".bytes { return chunks }
+    chunks.push(chunk)
+    at += 12 + chunk.body.size
   }
+}
+
+// The chunk that begins here, or none if it's cut short or fails its checksum.
+pub fn read(file: [u8], at: Size) -> Chunk? {
+  end = at + 8 + (try file.be32(at))
+  kind = try file.slice(at + 4, at + 8)
+  body = try file.slice(at + 8, end)
+  if (try file.be32(end)) != checksum(kind, body) { return none }
+  Chunk { kind, body }
 }
 
 fn checksum(kind: [u8], body: [u8]) -> u32 { crc.crc32(crc.crc32(0, kind), body) }

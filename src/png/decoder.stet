@@ -21,6 +21,11 @@ table ColorType | code: u8 | channels: Int | least_depth: u8 | most_depth: u8 {
   color_alpha   | 6        | 4             | 8               | 16
 }
 
+const header_size = 13
+
+// The signature and the header's chunk.
+pub const head_size = chunks.signature.size + 12 + header_size
+
 // Bits in each sample.
 type Depth = Int where 1 <= it <= 16
 
@@ -50,10 +55,10 @@ const adam7_passes: List<Pass> = [
 ]
 
 pub fn decode(file: [u8]) -> Picture fails Problem {
-  if not file.starts_with(chunks.signature) { fail :not_png }
+  var header = read_header(file)
   all = chunks.split(file) else fail :bad_chunk
-  header = read_header(all) else fail :bad_header
-  if header.width * header.height > max_pixels { fail :too_large }
+  header.palette = body_or_empty(all, "PLTE")
+  header.transparency = body_or_empty(all, "tRNS")
 
   var compressed = List<u8>()
   for chunk in all {
@@ -75,16 +80,33 @@ pub fn decode(file: [u8]) -> Picture fails Problem {
   Picture { width: header.width, height: header.height, pixels }
 }
 
-// The width, height and number of channels, if this is the header of 8-bit color in a single pass.
-pub fn usual_shape(first: Chunk) -> (Side, Side, Size)? {
-  header = try read_header([first])
+// The width and height that a file's first bytes declare.
+pub fn read_sides(head: [u8]) -> (Side, Side) fails Problem {
+  header = read_header(head)
+  (header.width, header.height)
+}
+
+// The width, height and number of channels, if a file begins as 8-bit color in a single pass.
+pub fn usual_shape(head: [u8]) -> (Side, Side, Size)? {
+  header = read_header(head) catch _ { return none }
   if header.depth != 8 or header.is_interlaced or header.color_type.channels < 3 { return none }
   (header.width, header.height, header.color_type.channels)
 }
 
-fn read_header(all: [Chunk]) -> Header? {
-  first = try all.first()
-  if first.kind != "IHDR".bytes or first.body.size != 13 { return none }
+// Only looks at a file's first `head_size` bytes.
+fn read_header(head: [u8]) -> Header fails Problem {
+  if not head.starts_with(chunks.signature) { fail :not_png }
+  if head.be32(chunks.signature.size) is some(length) and length != header_size { fail :bad_header }
+  first = chunks.read(head, chunks.signature.size) else fail :bad_chunk
+  header = parse_header(first) else fail :bad_header
+  if header.width * header.height > max_pixels { fail :too_large }
+  header
+}
+
+fn parse_header(first: Chunk) -> Header? {
+  require first.body.size == header_size
+
+  if first.kind != "IHDR".bytes { return none }
   [depth, code, 0, 0, interlace] = first.body[8..] else return none
   color_type = try ColorType.all.first_where(known => known.code == code)
   if not (color_type.least_depth <= depth <= color_type.most_depth) { return none }
@@ -96,8 +118,8 @@ fn read_header(all: [Chunk]) -> Header? {
     depth,
     color_type,
     is_interlaced: interlace == 1,
-    palette: body_or_empty(all, "PLTE"),
-    transparency: body_or_empty(all, "tRNS"),
+    palette: [],
+    transparency: [],
   }
 }
 

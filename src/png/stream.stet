@@ -8,13 +8,9 @@ import ./decoder
 import ./filters { Filter }
 import ./wavefront
 import /src/band { Layout, group_rows }
-import /src/picture { max_pixels }
 import /src/zlib/alphabets { window_size }
 import /src/zlib/inflater { Inflater }
 import /src/zlib/steps { Irregular }
-
-// The signature and the header's chunk.
-pub const head_size = 33
 
 const read_size = 1 << 16
 
@@ -46,10 +42,8 @@ pub type Stream {
 
 // Returns none unless the file's first bytes show that it's of the usual kind.
 pub fn Stream.open(head: [u8]) -> Stream? {
-  if not head.starts_with(chunks.signature) or head.be32(8) != 13 { return none }
-  header_chunk = chunks.Chunk { kind: try head.slice(12, 16), body: try head.slice(16, 29) }
-  (width, height, channels) = try decoder.usual_shape(header_chunk)
-  if height < group_rows or width > most_columns or width * height > max_pixels { return none }
+  (width, height, channels) = try decoder.usual_shape(head)
+  if height < group_rows or width > most_columns { return none }
   Stream { layout: Layout(width, height), channels, inflater: Inflater() }
 }
 

@@ -6,7 +6,7 @@ import /src/scenes { SmallSide, noise }
 
 // Reads the file no more than `limit` bytes at a time.
 fn streamed(file: [u8], limit: Size = 1000) -> List<Pixel>? {
-  var stream = try Stream.open(file.first_items(head_size))
+  var stream = try Stream.open(file.first_items(decoder.head_size))
   var scratch = Scratch(), planes = List<u8>(), pixels = List<Pixel>()
   layout = stream.layout
   for band in 0..layout.band_count() {
