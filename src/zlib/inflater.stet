@@ -10,10 +10,10 @@ pub const overrun = steps.overrun
 // Nothing is decoded without this much input at hand, which is more than a block's header takes.
 const lookahead = 640
 
-type Stage = opening | between_blocks | stored(Size) | coded | closing | finished
+type Stage = opening | between_blocks | stored(Size) | fixed | dynamic | closing | finished
 
 pub type Inflater {
-  steps: Box<Steps>,
+  steps: Box<Steps>,  // for the latest dynamic block
   input: List<u8> = [],
   position: Size = 0,  // in bits
   stage: Stage = :opening,
@@ -56,8 +56,9 @@ pub fn Inflater.inflate(edit self, edit out: [u8], start: Size, goal: Size) -> S
         @position += 8 * size
         if size == left { @end_block() } else { @stage = :stored(left - size) }
       }
-      :coded => {
-        reached = @steps.value.decode(@input, edit out, Progress { position: @position, at }, goal)
+      :fixed | :dynamic => {
+        own = if @stage is :fixed { fixed_steps } else { @steps.value }
+        reached = own.decode(@input, edit out, Progress { position: @position, at }, goal)
         (@position, at) = (reached.position, reached.at)
         if reached.has_block_ended { @end_block() }
       }
@@ -105,7 +106,17 @@ table fixed_length(symbol: Int) -> CodeLength {
   else      => 8
 }
 
-const fixed_lengths: List<CodeLength> = List.filled_by(most_symbols, fixed_length)
+// A block with the fixed codes may take only 10 bits, so it can't pay for a table of its own.
+const fixed_steps: Steps = make_fixed_steps()
+
+fn make_fixed_steps() -> Steps {
+  var made = Steps()
+  made.assign(List.filled_by(most_symbols, fixed_length), [5; 32]) catch _ {
+    panic("the fixed codes are complete")
+  }
+
+  made
+}
 
 fn Inflater.read_block_header(edit self) {
   @is_last_block = @read_bits(1) == 1
@@ -116,7 +127,7 @@ fn Inflater.read_block_header(edit self) {
       if size + @read_bits(16) != 0xffff { fail Irregular {} }
       @stage = :stored(size)
     }
-    1 => @use_codes(fixed_lengths, [5; 32])
+    1 => @stage = :fixed
     2 => @read_codes()
     else => fail Irregular {}
   }
@@ -152,10 +163,6 @@ fn Inflater.read_codes(edit self) {
   }
 
   if at > total { fail Irregular {} }
-  @use_codes(all[..literal_count], all[literal_count..total])
-}
-
-fn Inflater.use_codes(edit self, literal_lengths: [CodeLength], distance_lengths: [CodeLength]) {
-  @steps.value.assign(literal_lengths, distance_lengths)
-  @stage = :coded
+  @steps.value.assign(all[..literal_count], all[literal_count..total])
+  @stage = :dynamic
 }
