@@ -103,14 +103,23 @@ pub fn audit(stack: Stack, limits: Limits, read: fn(Str) -> List<u8>) {
   var is_in_piece = List.filled(marks.size, false)
   for i, entry in manifest.layers {
     for spot in pieces[i] { is_in_piece[spot] = true }
+    expect entry.file.ends_with("{i + 1}-{entry.blend}.png")
     audit_layer(stack, limits, entry, decode(read(entry.file)), pieces[i], marks)
   }
+
+  // A listing of the folder shows the layers in their order.
+  expect manifest.layers.map(entry => entry.file).is_sorted()
 
   for spot, mark in marks {
     expect (mark == "unknown") == is_unknown(stack, limits, spot)
     expect (mark == "recovered" or mark == "mismatched") == is_in_piece[spot]
     if mark == "clear" { expect change_at(stack, spot) <= limits.tolerance }
   }
+}
+
+// Each layer's error in each style that was tried, from the contents of layers.json.
+pub fn recorded_errors(file: Str) -> List<Map<Text, Int>> {
+  json.decode<Manifest>(file).layers.map(entry => entry.squared_errors)
 }
 
 fn audit_layer(

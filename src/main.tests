@@ -4,13 +4,14 @@ import server/scenarios {
   CommandResult, check_all_or_nothing, check_concurrent, read_file, read_file_bytes, run_command,
   write_file,
 }
-import ./audit { audit }
+import ./audit { audit, recorded_errors }
 import ./picture { Picture }
 import ./pixel { rgb, rgba, transparent }
+import ./plain/stack { Stack }
 import ./png/decoder { decode }
 import ./png/encoder { encode }
 import ./png/handmade { file_of }
-import ./scenes { SceneHeight, SceneWidth, any_scene, flattened_over, night_and_sand }
+import ./scenes { SceneHeight, SceneWidth, SmallSide, any_scene, flattened_over, night_and_sand }
 
 const copies = "a.png night.png b.png sand.png"
 
@@ -45,14 +46,21 @@ test "a glow is recovered, whether its backgrounds are files or colors" with sce
   })
 }
 
-fn expect_rules_kept(seed: u64, width: Int, height: Int) {
-  (stack, limits) = any_scene(seed, width, height)
+// Writes the stack's files, and gives `scene` a command line that lacks only its output folder.
+fn with_stack(stack: Stack, limits: Limits, scene: fn(Str)) {
   pictures = stack.pairs.flat_map(pair => [pair.flat, pair.background])
   operands = List.filled_by(pictures.size, i => "{i}.png")
   options = "-t {limits.tolerance} --min-contrast {limits.min_contrast}"
   scenarios.run(main, autostart: false, () => {
     for i, picture in pictures { write_file(operands[i], encode(picture)) }
-    expect run_command("{operands.join(" ")} {options} -o out").exit_code == 0
+    scene("{operands.join(" ")} {options}")
+  })
+}
+
+fn expect_rules_kept(seed: u64, width: Int, height: Int) {
+  (stack, limits) = any_scene(seed, width, height)
+  with_stack(stack, limits, command => {
+    expect run_command("{command} -o out").exit_code == 0
     audit(stack, limits, name => read_file_bytes("out/{name}") else panic("a file is missing"))
   })
 }
@@ -66,6 +74,27 @@ test "the saved files keep the rules" (seed: u64, width: SceneWidth, height: Sce
 test "so they do when the files are read in several bands of 16 rows" with scenarios {
   set_time_limit(120s)
   expect_rules_kept(u64(each(0..4)), 450, 50)
+}
+
+fn errors_from(command: Str, folder: Str) -> List<Map<Text, Int>> {
+  expect run_command("{command} -o {folder}").exit_code == 0
+  recorded_errors(read_file("{folder}/layers.json") else panic("the manifest is missing"))
+}
+
+test "every style is tried, and has the error that it gets when it's tried alone" (
+  seed: u64,
+  width: SmallSide,
+  height: SmallSide,
+) with scenarios {
+  set_time_limit(120s)
+  (stack, limits) = any_scene(seed, width, height)
+  with_stack(stack, limits, command => {
+    together = errors_from(command, "out")
+    for style in ["normal", "add", "multiply"] {
+      expect errors_from("{command} --blend {style}", style)
+        == together.map(errors => Map<Text, Int>.of_pairs([(style, errors[style])]))
+    }
+  })
 }
 
 test "each option takes effect" with scenarios {
