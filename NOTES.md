@@ -7,10 +7,22 @@
   is 2 levels of 255 unless it's given, and backgrounds have to differ by 32 in some channel.
 - Should the layers be flipped for the mirrored layout? They aren't, since a badge may have a logo or
   digits on it. Each one comes with its mirrored position instead.
-- What if the style with the lowest error isn't one that recovers every pixel? Rules 3 and 6 can pull
-  apart. Over three light backgrounds, rounding makes multiply fit a large black shadow a little better
-  than normal, so a gray speck in it comes out mismatched though the copies are clean. The spec asks
-  for the lowest error, so that wins, and the map flags the pixel. `--blend normal` recovers it.
+- Should pieces that belong together move together? Each is mirrored by itself, so a loose "50" whose
+  digits don't touch reads "05" at the mirrored positions. The two halves of a shape that unknown pixels
+  cut swap sides too. The alternative is to group pieces within some distance, and mirror the group.
+- What if the copies can't tell two styles apart? Over just black and white, a white glow fits normal and
+  add exactly, and comes out as normal and recovered. Over mid gray, that's up to 64 levels too dark. Only
+  the equal errors in layers.json show it. A third copy over a mid tone settles it, as does `--blend add`.
+  The alternative is to flag such a tie in the summary.
+- Is it worth a slower fit to recover every clean copy? The fit is least squares and is then rounded, so
+  it often misses by a level where some paint is exact. That breaks rule 6 in two ways:
+  - Over three light backgrounds, multiply can fit a large black shadow a little better than normal, and
+    the spec asks for the lowest error. Dark gray text on that shadow then comes out mismatched, or is
+    saved as multiply if it's within the tolerance. `--blend normal` recovers it.
+  - With a tolerance below 2, some clean pixels are mismatched: about 4% of the sample's graphic at 0.
+
+  The alternative is to search the paints near each fit. Clean copies would then have no error in their
+  own style, so rules 3 and 6 would agree.
 - Which file formats does the studio get? Only PNG is read and written.
 
 ## Rules that must always hold
@@ -20,7 +32,8 @@
 3. No blending style that was tried fits a piece better than the one that was chosen.
 4. No part of my graphic goes missing silently: it's in exactly one layer, or it's flagged on the map.
 5. Pieces that don't touch come out as separate layers, and pixels that touch stay together.
-6. Clean copies over backgrounds that differ enough are recovered in full.
+6. Clean copies over backgrounds that differ enough are recovered in full. Today that needs a tolerance
+   of 2 or more, and that the piece has a single style, which wins. See the open questions.
 7. None of my files is overwritten, and the output folder appears whole or not at all.
 
 ## Other rules
@@ -40,6 +53,10 @@
   still gets its layer, which is empty.
 - Blending works on the levels that the files store, and not in linear light. Color profiles and gamma
   are neither applied nor copied, and 16-bit samples are rounded to 8 bits.
+- The folder that holds the output has to exist. An empty output folder is replaced and not filled, so it
+  can't be given as `.` or through a link, and it loses a setgid bit.
+- A run that's interrupted while it saves leaves `.partial-tree-of-NAME` beside the output folder, until
+  the next run with that folder.
 - Only one wrong input is named. What a name or a header shows, such as a wrong size, is refused before
   any file is decoded, and so ahead of damaged pixels or transparency.
 - A picture has fewer than 2^32 pixels. A file whose name starts with `#` has to be given as `./#…`.

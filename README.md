@@ -27,14 +27,17 @@ Inputs are opaque PNG files of one size. A background can also be a color, such 
 
 If the copies are noisy or dithered, set the tolerance to twice the noise, or the noise will join all
 the pieces into one. The exit code is 0 once the folder is saved, even if some pixels weren't
-recovered. It's 2 for a wrong option or input, and 3 if the folder can't be saved.
+recovered. It's 2 for a wrong option or input, and 3 if the folder can't be saved. If the folder is
+saved but the summary can't be printed, it's 101, or 141 for a closed pipe.
+
+Black and white alone can't tell a white glow from white paint, so include a mid-tone background.
 
 ## What comes out
 - **layer-N-STYLE.png** is one piece, cropped, with transparency. Lay it on with CSS's `normal`,
   `plus-lighter` or `multiply`, or your editor's equivalent. Unrecovered pixels are left transparent.
 - **map.png** is white where a layer has the pixel, and black where the pixel was recovered as clear.
   It's blue where the pixel is *unknown*, because the backgrounds are too alike, and red where it's
-  *mismatched*, because the best fit misses a copy by more than the tolerance.
+  *mismatched*, because the paint that was found misses a copy by more than the tolerance.
 - **layers.json** has the limits that were used, and each layer's style, `x`, `y`, `mirrored_x` and
   the squared error of each style that was tried.
 
@@ -46,6 +49,7 @@ cores with AVX-512. Half of that memory is the finished files, which are held un
 
 - A piece is held until its last row, so one that fills such a sheet takes 0.5 to 1.5 GB.
 - Only 8-bit RGB and RGBA files that aren't interlaced are read in bands. Others are decoded whole.
+  If one of the former turns out to be damaged, or to have transparency, all the files are.
 - Layers are compressed for speed. An optimizer can make them smaller, and a clean glow half the size.
 
 ## What's proved
@@ -62,6 +66,7 @@ defines their terms, and src/guarantees.stet states the first six, which hold in
 - A pixel is only marked mismatched if it's in a piece, and the fit of that piece's style misses a copy
   there. The vector solver gives exactly the paint of the plain fit in src/fit.stet.
 - Each style's error is the true sum over the piece's pixels, and the chosen style's is the lowest.
+  That's the error of the paint that was found, which isn't always the least that a style allows.
   Each piece is tried in every style that the jobs are given.
 - The pieces that leave the stitcher are disjoint and connected, also across bands. Each has all the
   graphic that touches it, none is only noise, and together they have every pixel that needs paint.
@@ -76,8 +81,9 @@ of the rules for recovered, clear, unknown and mismatched pixels, and of the low
 
 ## What's only tested
 - That the fits are good ones: they find the right style, and recover clean copies in full at the default
-  tolerance. NOTES.md has an exception.
+  tolerance. NOTES.md has the exceptions. Nothing is proved of a layer over any other background.
 - Reading the options and the PNG files, whole or in bands, and giving each band to the right job.
+  That includes refusing a wrong size before anything is decoded, and reading small blocks quickly.
 - That each piece is handed from the stitcher to the map just once. Losing one, or drawing a band of the
   map too soon, is also checked on every run.
 - Encoding the PNG files, the map's colors, the layers' order and names, the pixel counts, the summary

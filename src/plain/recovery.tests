@@ -60,6 +60,17 @@ test "the lowest error wins, even if it leaves a pixel that another style would 
     == [(:multiply, 1)]
 }
 
+// NOTES.md asks about this too. Nothing on the map shows that the style is in doubt.
+test "a white glow over black and white is taken for normal, until a gray copy settles it" {
+  backgrounds =
+    [0, 255, 128].map(gray => Picture.filled(1, 1, rgb(i32(gray), i32(gray), i32(gray))))
+  for (count, blend) in [(2, Blend.normal), (3, :add)] {
+    stack = flattened_over(backgrounds[..count], (_, _) => (:add, rgba(255, 255, 255, 127)))
+    expect recover(stack, usual, Blend.all).layers.map(layer => (layer.blend, layer.paints))
+      == [(blend, [rgba(255, 255, 255, 127)])]
+  }
+}
+
 type FewLevels = i32 where 0 <= it <= 12
 
 test "the map tells the truth about the cut-out layers" (
