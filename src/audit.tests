@@ -6,7 +6,7 @@ import ./plain/stack { Stack }
 import ./png/decoder { decode }
 import ./terms { Limits }
 
-data Manifest is Json {
+pub data Manifest is Json {
   width: Int,
   height: Int,
   tolerance: Int,
@@ -15,7 +15,7 @@ data Manifest is Json {
   layers: List<Entry>,
 }
 
-data Entry {
+pub data Entry {
   file: Text,
   blend: Text,
   x: Int,
@@ -115,11 +115,6 @@ pub fn audit(stack: Stack, limits: Limits, read: fn(Str) -> List<u8>) {
     expect (mark == "recovered" or mark == "mismatched") == is_in_piece[spot]
     if mark == "clear" { expect change_at(stack, spot) <= limits.tolerance }
   }
-}
-
-// Each layer's error in each style that was tried, from the contents of layers.json.
-pub fn recorded_errors(file: Str) -> List<Map<Text, Int>> {
-  json.decode<Manifest>(file).layers.map(entry => entry.squared_errors)
 }
 
 fn audit_layer(

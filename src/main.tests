@@ -1,10 +1,11 @@
 // These tests run the real main on a simulated machine.
+import json
 import random
 import server/scenarios {
   CommandResult, check_all_or_nothing, check_concurrent, read_file, read_file_bytes, run_command,
   write_file,
 }
-import ./audit { audit, recorded_errors }
+import ./audit { Manifest, audit }
 import ./picture { Picture }
 import ./pixel { rgb, rgba, transparent }
 import ./plain/stack { Stack }
@@ -77,8 +78,7 @@ test "so they do when the files are read in several bands of 16 rows" with scena
 }
 
 fn errors_from(command: Str, folder: Str) -> List<Map<Text, Int>> {
-  expect run_command("{command} -o {folder}").exit_code == 0
-  recorded_errors(read_file("{folder}/layers.json") else panic("the manifest is missing"))
+  answer_to(command, folder).manifest.layers.map(layer => layer.squared_errors)
 }
 
 test "every style is tried, and has the error that it gets when it's tried alone" (
@@ -94,6 +94,71 @@ test "every style is tried, and has the error that it gets when it's tried alone
       expect errors_from("{command} --blend {style}", style)
         == together.map(errors => Map<Text, Int>.of_pairs([(style, errors[style])]))
     }
+  })
+}
+
+// A copy, and the color that it was flattened over.
+data Shot { flat: Picture, background: Text }
+
+// One pixel of this color, written as 0xrrggbb.
+fn dot(color: u32, background: Str) -> Shot {
+  [_, red, green, blue] = color.be_bytes()
+  Shot { flat: Picture.filled(1, 1, rgb(red, green, blue)), background }
+}
+
+// What a run printed, a line at a time, and its layers.json.
+data Answer { lines: List<Text>, manifest: Manifest }
+
+fn answer_to(command: Str, folder: Str = "out") -> Answer {
+  ended = run_command("{command} -o {folder}")
+  expect ended.exit_code == 0
+  Answer {
+    lines: ended.stdout.lines().map(line => "{line}"),
+    manifest: json.decode<Manifest>(read_file("{folder}/layers.json") else panic("it's missing")),
+  }
+}
+
+fn with_shots(shots: [Shot], options: Str, check: fn(Answer)) {
+  operands = List.filled_by(shots.size, i => "{i}.png {shots[i].background}")
+  scenarios.run(main, autostart: false, () => {
+    for i, shot in shots { write_file("{i}.png", encode(shot.flat)) }
+    check(answer_to("{operands.join(" ")} {options}"))
+  })
+}
+
+test "a black shadow with a gray speck, over three light backgrounds, is normal" with scenarios {
+  var shots = [dot(0x666666, "#ffffff"), dot(0x605a4d, "#f0e0c0"), dot(0x4d535a, "#c0d0e0")]
+  for edit shot in shots {
+    shot.flat = Picture.filled(40, 40, shot.flat.pixels[0])
+    shot.flat.pixels[20 * 40 + 20] = rgb(32, 32, 32)
+  }
+
+  with_shots(shots, "", answer => {
+    expect answer.lines[0] == "layer-1-normal.png: 40x40 at 0,0, mirrored at 0,0"
+    layer = answer.manifest.layers[0]
+    expect layer.squared_errors["normal"] == 0 and layer.recovered == 1600
+  })
+}
+
+test "paint that least squares misses by a level is recovered exactly" with scenarios {
+  (on_night, on_sand, style) =
+    each((u32(0x628468), u32(0x8ea977), "normal"), (u32(0x0d0f31), u32(0x93635d), "multiply"))
+  with_shots([dot(on_night, "#141e50"), dot(on_sand, "#dcc896")], "-t 0", answer => {
+    expect answer.lines[0] == "layer-1-{style}.png: 1x1 at 0,0, mirrored at 0,0"
+    expect answer.manifest.layers[0].squared_errors[style] == 0
+  })
+}
+
+const samples = embed "../samples/"
+
+test "with no tolerance, the samples only lose the pixels that have no exact paint" with scenarios {
+  set_time_limit(120s)
+  scenarios.run(main, autostart: false, () => {
+    for (name, bytes) in samples { write_file(name, bytes) }
+    layers = answer_to("on-night.png night.png on-sand.png sand.png -t 0").manifest.layers
+    expect layers.map(layer => (layer.blend, layer.mismatched))
+      == [("add", 0), ("normal", 643), ("multiply", 0)]
+    expect layers[2].squared_errors["multiply"] == 0
   })
 }
 
