@@ -12,9 +12,9 @@ import ./painting { Dab }
 import ./pixel { Pixel, transparent }
 import ./plain/stack { Stack }
 import ./recovery { Recovery, is_recovered, mark_for }
-import ./rules { Look, are_alike, error_of, is_bare, reproduces }
-import ./runs { Run, has_pixel, points_of }
-import ./terms { Limits, Mark }
+import ./rules { Look, are_alike, error_of, is_bare, is_clean, reproduces }
+import ./runs { Point, Run, has_pixel, points_of }
+import ./terms { Limits, Mark, Trial }
 
 // What the copies and their backgrounds have at one pixel.
 pub spec fn looks(stack: Stack, x: Int, y: Int) -> [Look] {
@@ -163,8 +163,24 @@ pub proof fn chosen_style_is_best(layer: Layer, stack: Stack, limits: Limits) {
 
 // The squared error of a style's plain fit, summed over each pixel of the layer's piece.
 pub spec fn piece_error(layer: Layer, stack: Stack, blend: Blend) -> Int {
+  points_in(layer).sum(point => fit_error(looks(stack, point.x, point.y), blend))
+}
+
+pub spec fn points_in(layer: Layer) -> [Point] {
   points_of(layer.piece.fragments.flat_map(fragment => fragment.runs))
-    .sum(point => fit_error(looks(stack, point.x, point.y), blend))
 }
 
 pub spec fn fit_error(own: [Look], blend: Blend) -> Int { error_of(own, blend, fitted(blend, own)) }
+
+// If a piece is clean in a style that was tried, it has no error in that style. And whichever style
+// wins, and whatever the tolerance is, none of its pixels is mismatched.
+pub proof fn clean_piece_is_whole(layer: Layer, stack: Stack, limits: Limits, trial: Trial) {
+  require are_made_from(layer.piece.fragments, stack, limits), layer.file.trials.has(trial)
+  require every point in points_in(layer) { is_clean(looks(stack, point.x, point.y), trial.blend) }
+  claim trial.squared_error == 0
+  claim every x: Int {
+    every y: Int { not has_pixel(layer.marks.mismatched, x, y) }
+  }
+
+  chosen_style_is_best(layer, stack, limits)
+}

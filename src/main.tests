@@ -12,7 +12,9 @@ import ./plain/stack { Stack }
 import ./png/decoder { decode }
 import ./png/encoder { encode }
 import ./png/handmade { file_of }
-import ./scenes { SceneHeight, SceneWidth, SmallSide, any_scene, flattened_over, night_and_sand }
+import ./scenes {
+  SceneHeight, SceneWidth, SmallSide, any_scene, clean_scene, flattened_over, night_and_sand,
+}
 
 const copies = "a.png night.png b.png sand.png"
 
@@ -146,6 +148,21 @@ test "paint that least squares misses by a level is recovered exactly" with scen
   with_shots([dot(on_night, "#141e50"), dot(on_sand, "#dcc896")], "-t 0", answer => {
     expect answer.lines[0] == "layer-1-{style}.png: 1x1 at 0,0, mirrored at 0,0"
     expect answer.manifest.layers[0].squared_errors[style] == 0
+  })
+}
+
+test "clean pieces have no error in their own style, and are recovered in full" (
+  seed: u64,
+  blend: Blend,
+  width: SmallSide,
+  height: SmallSide,
+) with scenarios {
+  set_time_limit(120s)
+  (stack, limits) = clean_scene(seed, blend, width, height)
+  with_stack(stack, limits, command => {
+    for layer in answer_to(command).manifest.layers {
+      expect layer.squared_errors[blend.name] == 0 and layer.mismatched == 0
+    }
   })
 }
 

@@ -25,6 +25,11 @@ pub spec fn reproduces(looks: [Look], blend: Blend, paint: Pixel, tolerance: Int
   }
 }
 
+// Whether the copies are clean in this style: some paint reproduces them all exactly.
+pub spec fn is_clean(looks: [Look], blend: Blend) -> Bool {
+  any paint: Pixel { reproduces(looks, blend, paint, 0) }
+}
+
 // This paint's squared error, summed over each channel of each copy.
 pub spec fn error_of(looks: [Look], blend: Blend, paint: Pixel) -> Int {
   looks.sum(look => Int(squared_distance(blend.flatten(paint, look.background), look.flat)))

@@ -80,6 +80,19 @@ pub fn any_scene(seed: u64, width: Side, height: Side) -> (Stack, Limits) {
   (stack, limits)
 }
 
+// Any paint, all in one style, over backgrounds that may be only a level apart. Nothing is spoiled.
+pub fn clean_scene(seed: u64, blend: Blend, width: Side, height: Side) -> (Stack, Limits) {
+  var rng = random.new(seed)
+  limits = Limits { tolerance: i32(rng.below(4)), min_contrast: max(any_level(edit rng), 1) }
+  backgrounds = any_backgrounds(edit rng, width, height, limits.min_contrast)
+  art = drawn(width, height, (_, _) => {
+    alpha = any_level(edit rng)
+    any_color(edit rng, alpha)
+  })
+
+  (flattened_over(backgrounds, (x, y) => (blend, art.pixels[y * width + x])), limits)
+}
+
 // Favors the ends of the range, where clipping and pinning happen.
 fn any_level(edit rng: random.Rng) -> Level {
   match rng.below(6) {
