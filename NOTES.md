@@ -14,15 +14,6 @@
   add exactly, and comes out as normal and recovered. Over mid gray, that's up to 64 levels too dark. Only
   the equal errors in layers.json show it. A third copy over a mid tone settles it, as does `--blend add`.
   The alternative is to flag such a tie in the summary.
-- Is it worth a slower fit to recover every clean copy? The fit is least squares and is then rounded, so
-  it often misses by a level where some paint is exact. That breaks rule 6 in two ways:
-  - Over three light backgrounds, multiply can fit a large black shadow a little better than normal, and
-    the spec asks for the lowest error. Dark gray text on that shadow then comes out mismatched, or is
-    saved as multiply if it's within the tolerance. `--blend normal` recovers it.
-  - With a tolerance below 2, some clean pixels are mismatched: about 4% of the sample's graphic at 0.
-
-  The alternative is to search the paints near each fit. Clean copies would then have no error in their
-  own style, so rules 3 and 6 would agree.
 - Which file formats does the studio get? Only PNG is read and written.
 
 ## Rules that must always hold
@@ -32,8 +23,8 @@
 3. No blending style that was tried fits a piece better than the one that was chosen.
 4. No part of my graphic goes missing silently: it's in exactly one layer, or it's flagged on the map.
 5. Pieces that don't touch come out as separate layers, and pixels that touch stay together.
-6. Clean copies over backgrounds that differ enough are recovered in full. Today that needs a tolerance
-   of 2 or more, and that the piece has a single style, which wins. See the open questions.
+6. A clean piece of one style, over backgrounds that differ enough, is recovered in full at any tolerance.
+   Where some 8-bit paint of a style reproduces a pixel's copies exactly, that pixel has no error in it.
 7. None of my files is overwritten, and the output folder appears whole or not at all.
 
 ## Other rules
@@ -45,7 +36,10 @@
 - A style's error is the sum of squared differences over all of a piece's pixels, channels and copies.
   A tie goes to normal, and then to add. A black shadow is the same in normal and in multiply, so it
   may get either name.
-- Light and shade get the least opacity that has their effect.
+- A pixel's paint is the rounded least-squares fit, unless that isn't exact and other paint is. Normal
+  paint then gets the exact opacity that's nearest to the fit's, and the exact color nearest to its effect.
+- Light and shade get the least opacity that has their effect. Where that fit isn't exact, shade gets
+  the least opacity at which it can be, which may be far more, with a paler color.
 - Some things reproduce the copies without being settled by them, and are still marked recovered.
   Light that clips in every copy comes out as the least that would clip. Shade in a channel that's
   black in every background is taken from the other channels.

@@ -37,13 +37,13 @@ Black and white alone can't tell a white glow from white paint, so include a mid
   `plus-lighter` or `multiply`, or your editor's equivalent. Unrecovered pixels are left transparent.
 - **map.png** is white where a layer has the pixel, and black where the pixel was recovered as clear.
   It's blue where the pixel is *unknown*, because the backgrounds are too alike, and red where it's
-  *mismatched*, because the paint that was found misses a copy by more than the tolerance.
+  *mismatched*, because no paint is exact, and the fit misses a copy by more than the tolerance.
 - **layers.json** has the limits that were used, and each layer's style, `x`, `y`, `mirrored_x` and
   the squared error of each style that was tried.
 
 ## Speed
 The pictures pass through in bands of 16 rows, on all cores. Undoing PNG's filters, the survey of the
-copies, the fits and the measuring are SIMD loops. Three grainy 11520x6480 copies with their
+copies, the fits, the search for exact paint and the measuring are SIMD loops. Three grainy 11520x6480 copies with their
 backgrounds, of 80 MB each and with about 600 pieces, take about a second and 80 MB of memory on four
 cores with AVX-512. Half of that memory is the finished files, which are held until they're saved.
 
@@ -55,7 +55,7 @@ cores with AVX-512. Half of that memory is the finished files, which are held un
 ## What's proved
 These are proved of the code that the command runs, on any input for which it finishes. They start at
 the bands of pixels that were read, and stop at the rows that go to the PNG encoder. src/rules.stet
-defines their terms, and src/guarantees.stet states the first six, which hold in any order of the jobs.
+defines their terms, and src/guarantees.stet states the first seven, which hold in any order of the jobs.
 - A pixel that's marked recovered is in a layer, whose paint there reproduces every copy within the
   tolerance. That's measured at every pixel on every run, and the proof is that the measuring is exact
   and that no paint gets past it.
@@ -63,10 +63,13 @@ defines their terms, and src/guarantees.stet states the first six, which hold in
 - A pixel is marked unknown exactly when its backgrounds are too alike.
 - At a pixel that's marked clear, each copy is within the tolerance of its bare background. This rests
   on a check in every run, which stops the command if a pixel that needs paint has reached no layer.
-- A pixel is only marked mismatched if it's in a piece, and the fit of that piece's style misses a copy
-  there. The vector solver gives exactly the paint of the plain fit in src/fit.stet.
+- A pixel is only marked mismatched if it's in a piece, no paint of that piece's style is exact there, and
+  the fit misses a copy. The vector solver gives exactly the paint of the plain fit in src/fit.stet, and
+  that's only ever replaced by exact paint.
+- Where any 8-bit paint of a style reproduces a pixel's copies exactly, the pixel adds nothing to that
+  style's error. So a piece that's clean in a style that was tried has no mismatched pixel, at any tolerance.
 - Each style's error is the true sum over the piece's pixels, and the chosen style's is the lowest.
-  That's the error of the paint that was found, which isn't always the least that a style allows.
+  Where no paint is exact, that's the fit's error, which isn't always the least that a style allows.
   Each piece is tried in every style that the jobs are given.
 - The pieces that leave the stitcher are disjoint and connected, also across bands. Each has all the
   graphic that touches it, none is only noise, and together they have every pixel that needs paint.
@@ -80,8 +83,8 @@ src/plain has a plain recovery of whole pictures, which the tests use as a model
 of the rules for recovered, clear, unknown and mismatched pixels, and of the lowest recorded error.
 
 ## What's only tested
-- That the fits are good ones: they find the right style, and recover clean copies in full at the default
-  tolerance. NOTES.md has the exceptions. Nothing is proved of a layer over any other background.
+- That the fits are good ones: they find the right style, and of several exact paints, they take the one
+  that NOTES.md describes. Nothing is proved of a layer over any other background.
 - Reading the options and the PNG files, whole or in bands, and giving each band to the right job.
   That includes refusing a wrong size before anything is decoded, and reading small blocks quickly.
 - That each piece is handed from the stitcher to the map just once. Losing one, or drawing a band of the

@@ -6,10 +6,10 @@ import ./band { Band }
 import ./blend { Blend }
 import ./cutout { Layer, is_trial_of }
 import ./drawing { dabs_in, dabs_of, is_drawn, is_in_piece, is_kept_at, is_missed_at }
-import ./fit { fitted }
+import ./fit { fitted, is_paint_for }
 import ./fragments { Fragment }
 import ./painting { Dab }
-import ./pixel { Pixel, transparent }
+import ./pixel { Level, Pixel, distance, squared_distance, transparent }
 import ./plain/stack { Stack }
 import ./recovery { Recovery, is_recovered, mark_for }
 import ./rules { Look, are_alike, error_of, is_bare, is_clean, reproduces }
@@ -110,15 +110,15 @@ pub proof fn paint_means_recovered(
 
   claim is_marked(recovery, x, y, :recovered)
   claim reproduces(looks(stack, x, y), layer.file.blend, paint_at(layer, x, y), limits.tolerance)
-  claim paint_at(layer, x, y) == fitted(layer.file.blend, looks(stack, x, y))
+  claim is_paint_for(looks(stack, x, y), layer.file.blend, paint_at(layer, x, y))
 
   recovered_paint_reproduces(layer, stack, limits, x, y)
   prove is_band_of(recovery.bands[0], stack, limits)
   mark_is_from_band(recovery, stack, limits, x, y)
 }
 
-// A pixel is only marked mismatched if it's in a piece, and the plain fit of that piece's style
-// misses a copy there.
+// A pixel is only marked mismatched if it's in a piece, no paint of that piece's style is exact
+// there, and the plain fit misses a copy.
 pub proof fn mismatched_means_missed(
   recovery: Recovery,
   stack: Stack,
@@ -139,7 +139,7 @@ pub proof fn mismatched_means_missed(
 }
 
 pub spec fn is_fit_within(own: [Look], blend: Blend, tolerance: Int) -> Bool {
-  reproduces(own, blend, fitted(blend, own), tolerance)
+  is_clean(own, blend) or reproduces(own, blend, fitted(blend, own), tolerance)
 }
 
 // Each recorded error is the true one, and no style that was tried fits the piece better than its
@@ -161,7 +161,8 @@ pub proof fn chosen_style_is_best(layer: Layer, stack: Stack, limits: Limits) {
   }
 }
 
-// The squared error of a style's plain fit, summed over each pixel of the layer's piece.
+// The squared error of a style's plain fit, summed over each pixel of the layer's piece that has no
+// exact paint in that style.
 pub spec fn piece_error(layer: Layer, stack: Stack, blend: Blend) -> Int {
   points_in(layer).sum(point => fit_error(looks(stack, point.x, point.y), blend))
 }
@@ -170,7 +171,9 @@ pub spec fn points_in(layer: Layer) -> [Point] {
   points_of(layer.piece.fragments.flat_map(fragment => fragment.runs))
 }
 
-pub spec fn fit_error(own: [Look], blend: Blend) -> Int { error_of(own, blend, fitted(blend, own)) }
+pub spec fn fit_error(own: [Look], blend: Blend) -> Int {
+  if is_clean(own, blend) { 0 } else { error_of(own, blend, fitted(blend, own)) }
+}
 
 // If a piece is clean in a style that was tried, it has no error in that style. And whichever style
 // wins, and whatever the tolerance is, none of its pixels is mismatched.
@@ -183,4 +186,10 @@ pub proof fn clean_piece_is_whole(layer: Layer, stack: Stack, limits: Limits, tr
   }
 
   chosen_style_is_best(layer, stack, limits)
+  prove every point in points_in(layer) {
+    fit_error(looks(stack, point.x, point.y), trial.blend) == 0
+  }
+
+  prove piece_error(layer, stack, trial.blend) == 0
+  no_error_no_mismatch(layer, stack, limits)
 }

@@ -28,8 +28,9 @@ pub spec fn looks_in(copies: [Staged], k: Int) -> [Look] {
   if 0 <= k < lanes { copies.map(staged => look_in(staged, k)) } else { [] }
 }
 
-// Bit k of `kept` says whether lane k's paint reproduces every copy.
-pub data Score { kept: u64, squared_error: Int }
+// Bit k of `kept` says whether lane k's paint reproduces every copy, and that of `inexact` whether
+// it misses any by as much as a level.
+pub data Score { kept: u64, inexact: u64, squared_error: Int }
 
 pub spec fn Score.is_true_of(
   self,
@@ -41,7 +42,9 @@ pub spec fn Score.is_true_of(
 ) -> Bool {
   @squared_error == total_error(blend, paints, copies, count) and every k in 0..lanes {
     has_bit(@kept, k)
-      == (k < count and reproduces(looks_in(copies, k), blend, paints[k], tolerance))
+        == (k < count and reproduces(looks_in(copies, k), blend, paints[k], tolerance))
+      and has_bit(@inexact, k)
+        == (k < count and not reproduces(looks_in(copies, k), blend, paints[k], 0))
   }
 }
 
@@ -92,6 +95,10 @@ inline fn measure_as(
       (worst[k] <= tolerance) == is_within(blend, paints[k], copies[..i], k, tolerance)
     }
 
+    invariant every k in 0..count {
+      (worst[k] <= 0) == is_within(blend, paints[k], copies[..i], k, 0)
+    }
+
     red = gaps(blend, channels, staged, 0, count)
     green = gaps(blend, channels, staged, 1, count)
     blue = gaps(blend, channels, staged, 2, count)
@@ -110,12 +117,14 @@ inline fn measure_as(
     prove copies[..i + 1] == copies[..i] + [staged]
   }
 
-  prove every k in 0..count {
-    is_within(blend, paints[k], copies, k, tolerance)
-      == reproduces(looks_in(copies, k), blend, paints[k], tolerance)
-  }
+  proof within_means_reproduced(blend, paints, copies, tolerance)
+  proof within_means_reproduced(blend, paints, copies, 0)
 
-  Score { kept: lanes_within(worst, count, tolerance), squared_error: total }
+  Score {
+    kept: lanes_within(worst, count, tolerance),
+    inexact: lanes_within(worst, count, 255) & ~lanes_within(worst, count, 0),
+    squared_error: total,
+  }
 }
 
 // The paints' red, green, blue and opacity.

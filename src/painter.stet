@@ -6,11 +6,13 @@ import cpu/simd512
 import ./band { Band, Layout, byte_at, look_at, looks_at }
 import ./batch { Row, lanes }
 import ./blend { Blend }
+import ./fit { is_paint_for }
 import ./measure { Lane, LaneCount, Staged, look_in, looks_in, measure, paint_in }
 import ./painting { Dab, Painting, dab_at }
 import ./pixel { Level }
 import ./rules { error_of }
 import ./runs { Point, Run, points_between, points_of }
+import ./search { make_exact }
 import ./solver { Proposals, are_fitted }
 
 // Buffers that hold nothing between calls.
@@ -169,7 +171,7 @@ inline fn Painter.solve_batch(
 
 inline fn add_measured(
   edit own: Painting,
-  proposed: Row,
+  fits: Row,
   copies: [Staged],
   count: LaneCount,
   tolerance: Level,
@@ -180,13 +182,20 @@ inline fn add_measured(
   proved require band.limits.tolerance == tolerance
     and points.size == count
     and done.size % lanes == 0
-  proved require are_fitted(proposed, own.blend, copies)
+  proved require are_fitted(fits, own.blend, copies)
   proved require own.is_of(band, done) and are_staged(copies, band, points)
   claim own.blend == old own.blend and own.is_of(band, done + points)
 
   blend = own.blend
-  score = measure(blend, proposed, copies, count, tolerance)
-  spec dabs = points.map(point => dab_at(band, blend, point))
+  var proposed = copy fits
+  var score = measure(blend, proposed, copies, count, tolerance)
+  if make_exact(blend, edit proposed, copies, score.inexact) {
+    score = measure(blend, proposed, copies, count, tolerance)
+  }
+
+  prove every k in 0..count { is_paint_for(looks_in(copies, k), blend, proposed[k]) }
+  spec dabs = range_list(0, count)
+    .map(k => dab_at(band, blend, points.get(k) else Point { x: 0, y: 0 }, paint_in(proposed, k)))
 
   prove every k, dab in dabs {
     dab.error == error_of(looks_in(copies, k), blend, paint_in(proposed, k))

@@ -3,18 +3,17 @@ import masks
 import ./band { Band }
 import ./batch { Row, lanes }
 import ./blend { Blend }
-import ./fit { fitted }
+import ./fit { is_paint_for }
 import ./measure { Score }
 import ./pixel { Pixel }
 import ./rules { error_of, reproduces }
 import ./runs { Point, bit_at }
 
-// The fit's paint for one pixel, and how it did. Only claims have these.
+// The paint that was found for one pixel, and how it did. Only claims have these.
 pub spec data Dab { point: Point, paint: Pixel, is_kept: Bool, error: Int }
 
-pub spec fn dab_at(band: Band, blend: Blend, point: Point) -> Dab {
+pub spec fn dab_at(band: Band, blend: Blend, point: Point, paint: Pixel) -> Dab {
   looks = band.looks(point.x, point.y)
-  paint = fitted(blend, looks)
   Dab {
     point,
     paint,
@@ -26,7 +25,8 @@ pub spec fn dab_at(band: Band, blend: Blend, point: Point) -> Dab {
 pub spec fn Dab.is_true(self, band: Band, blend: Blend) -> Bool {
   opaque
 
-  self == dab_at(band, blend, @point)
+  is_paint_for(band.looks(@point.x, @point.y), blend, @paint)
+    and self == dab_at(band, blend, @point, @paint)
 }
 
 pub spec fn kept_paints(dabs: [Dab]) -> [Pixel] {

@@ -94,7 +94,7 @@ pub fn clean_scene(seed: u64, blend: Blend, width: Side, height: Side) -> (Stack
 }
 
 // Favors the ends of the range, where clipping and pinning happen.
-fn any_level(edit rng: random.Rng) -> Level {
+pub fn any_level(edit rng: random.Rng) -> Level {
   match rng.below(6) {
     0 => i32(rng.below(3))
     1 => i32(255 - rng.below(3))
@@ -102,12 +102,12 @@ fn any_level(edit rng: random.Rng) -> Level {
   }
 }
 
-fn any_color(edit rng: random.Rng, alpha: Level = 255) -> Pixel {
+pub fn any_color(edit rng: random.Rng, alpha: Level = 255) -> Pixel {
   rgba(any_level(edit rng), any_level(edit rng), any_level(edit rng), alpha)
 }
 
 // Moves one channel up or down by this many levels, as far as there's room.
-fn moved(edit rng: random.Rng, color: Pixel, step: i32) -> Pixel {
+pub fn moved(edit rng: random.Rng, color: Pixel, step: i32) -> Pixel {
   var levels = List.filled_by(3, c => level(color, c))
   edit own = levels[rng.below(3)]
   own = (own + if rng.chance(0.5) { step } else { -step }).clamp(0, 255)

@@ -1,5 +1,5 @@
 // Fits all three styles to a batch of pixels, sharing the work between them. It only proposes
-// paint, which measure.stet then checks.
+// paint, which measure.stet then checks, and search.stet makes exact where it can.
 //
 // It gives exactly the answers of fit.stet, which explains the method. So wherever a float is
 // rounded there, the same operations have to come in the same order here.

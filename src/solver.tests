@@ -69,6 +69,7 @@ fn expect_plain_scores(copies: [Staged], count: LaneCount, tolerance: Level) {
     worst = worst_errors(blend, paints, samples)
     expect measure(blend, paints, copies, count, tolerance) == Score {
       kept: masks.bitmask_x64(k => k < count and worst[k] <= tolerance),
+      inexact: masks.bitmask_x64(k => k < count and worst[k] > 0),
       squared_error: squared_error(blend, paints, samples, count),
     }
   }

@@ -2,17 +2,17 @@
 import parallel
 import /src/batch { Row, lanes, squared_error, worst_errors }
 import /src/blend { Blend }
-import /src/fit { fit }
 import /src/picture { Picture, Side, Spot }
 import /src/pixel { Level, Pixel, transparent }
 import /src/terms { Trial }
+import ./search { find_paints }
 import ./stack { Stack }
 
 pub data Layer {
   blend: Blend,
   trials: List<Trial>,
   spots: List<Spot>,
-  proposed: List<Pixel>,  // the fit's paint for each spot
+  proposed: List<Pixel>,  // the paint that was found for each spot
   paints: List<Pixel?>,   // the same, or none where that doesn't reproduce the copies
 } where paints.size == spots.size, proposed.size == spots.size
 
@@ -23,7 +23,7 @@ pub spec fn Layer.is_faithful(self, stack: Stack, tolerance: Int) -> Bool {
   }
 }
 
-// Whether the layer has all of the fit's paint that reproduces the copies.
+// Whether the layer has all of the proposed paint that reproduces the copies.
 pub spec fn Layer.is_complete(self, stack: Stack, tolerance: Int) -> Bool {
   every i, spot in @spots {
     if stack.is_reproduced(spot, @blend, @proposed[i], tolerance) { @paints[i] == @proposed[i] }
@@ -101,7 +101,7 @@ fn measure(stack: Stack, spots: [Spot], blend: Blend) -> Int {
   errors = parallel.filled_by(spots.size.ceil_div(lanes), index => {
     part = spots.chunk_up_to(index, lanes)
     samples = stack.gather(part)
-    squared_error(blend, fit(blend, samples), samples, part.size)
+    squared_error(blend, find_paints(blend, samples), samples, part.size)
   })
 
   errors.sum()
@@ -114,7 +114,9 @@ pub fn propose(stack: Stack, spots: [Spot], blend: Blend) -> List<Pixel> {
   var proposed = List.filled(spots.size, transparent)
   for start in 0..spots.size by lanes {
     end = min(start + lanes, spots.size)
-    proposed[start..end].copy_from(fit(blend, stack.gather(spots[start..end]))[..end - start])
+    proposed[start..end].copy_from(
+      find_paints(blend, stack.gather(spots[start..end]))[..end - start]
+    )
   }
 
   proposed

@@ -46,8 +46,7 @@ test "clean copies are recovered wherever the backgrounds differ" (blend: Blend,
   expect not recover(stack, usual, Blend.all).marks.has(:mismatched)
 }
 
-// NOTES.md asks about this. The copies are clean, and one style would reproduce them all.
-test "the lowest error wins, even if it leaves a pixel that another style would recover" {
+test "a style that only reproduces most of a clean piece doesn't win" {
   backgrounds = [rgb(215, 215, 215), rgb(247, 247, 247), rgb(230, 220, 200)].map(
     color => Picture.filled(200, 20, color)
   )
@@ -57,7 +56,7 @@ test "the lowest error wins, even if it leaves a pixel that another style would 
 
   expect not recover(stack, usual, [:normal]).marks.has(:mismatched)
   expect recover(stack, usual, Blend.all).layers.map(layer => (layer.blend, layer.mismatch_count()))
-    == [(:multiply, 1)]
+    == [(:normal, 0)]
 }
 
 // NOTES.md asks about this too. Nothing on the map shows that the style is in doubt.

@@ -12,6 +12,18 @@ pub spec fn fitted(blend: Blend, looks: [Look]) -> Pixel {
   }
 }
 
+// A pixel's paint is its fit, unless that isn't exact and other paint is. Then it's exact.
+pub spec fn is_paint_for(looks: [Look], blend: Blend, paint: Pixel) -> Bool {
+  opaque
+
+  fit = fitted(blend, looks)
+  if is_clean(looks, blend) and not reproduces(looks, blend, fit, 0) {
+    reproduces(looks, blend, paint, 0)
+  } else {
+    paint == fit
+  }
+}
+
 pub spec fn totals_of(looks: [Look], c: Channel) -> Totals {
   last = looks.last() else return Totals {}
   totals_of(looks[..looks.size - 1], c).plus(tone_of(last, c))

@@ -23,7 +23,7 @@ proof fn recovered_paint_reproduces(layer: Layer, stack: Stack, limits: Limits, 
   require are_made_from(layer.piece.fragments, stack, limits),
     has_pixel(layer.marks.recovered, x, y)
   claim is_in_piece(layer.piece.fragments, x, y) and 0 <= x < stack.width and 0 <= y < stack.height
-  claim paint_at(layer, x, y) == fitted(layer.file.blend, looks(stack, x, y))
+  claim is_paint_for(looks(stack, x, y), layer.file.blend, paint_at(layer, x, y))
   claim not are_alike(looks(stack, x, y), limits.min_contrast)
   claim reproduces(looks(stack, x, y), layer.file.blend, paint_at(layer, x, y), limits.tolerance)
 
@@ -38,9 +38,33 @@ proof fn recovered_paint_reproduces(layer: Layer, stack: Stack, limits: Limits, 
 
 spec fn is_true_of(dab: Dab, blend: Blend, stack: Stack, limits: Limits) -> Bool {
   own = looks(stack, dab.point.x, dab.point.y)
-  dab.paint == fitted(blend, own)
+  is_paint_for(own, blend, dab.paint)
     and dab.is_kept == is_fit_within(own, blend, limits.tolerance)
     and dab.error == fit_error(own, blend)
+}
+
+proof fn exact_paint_has_no_error(own: [Look], blend: Blend, paint: Pixel) {
+  claim error_of(own, blend, paint) >= 0
+  claim (error_of(own, blend, paint) == 0) == reproduces(own, blend, paint, 0)
+
+  prove every look in own {
+    (squared_distance(blend.flatten(paint, look.background), look.flat) == 0)
+      == (distance(blend.flatten(paint, look.background), look.flat) <= 0)
+  } by {
+    zero_distances_agree(blend.flatten(paint, look.background), look.flat)
+  }
+}
+
+proof fn zero_distances_agree(a: Pixel, b: Pixel) {
+  claim squared_distance(a, b) >= 0 and (squared_distance(a, b) == 0) == (distance(a, b) == 0)
+}
+
+proof fn paint_decides(own: [Look], blend: Blend, paint: Pixel, tolerance: Level) {
+  require is_paint_for(own, blend, paint)
+  claim reproduces(own, blend, paint, tolerance) == is_fit_within(own, blend, tolerance)
+  claim error_of(own, blend, paint) == fit_error(own, blend)
+
+  exact_paint_has_no_error(own, blend, paint)
 }
 
 proof fn dabs_are_true(
@@ -64,6 +88,7 @@ proof fn dabs_are_true(
     prove dab.point == points_of(own.runs)[n] and dab.is_true(own.band, blend)
     prove has_pixel(own.runs, dab.point.x, dab.point.y)
     prove own.band.is_graphic(dab.point.x, dab.point.y) and own.band.has(dab.point.x, dab.point.y)
+    paint_decides(looks(stack, dab.point.x, dab.point.y), blend, dab.paint, limits.tolerance)
   }
 }
 
@@ -91,4 +116,22 @@ proof fn error_is_true_sum(layer: Layer, stack: Stack, limits: Limits, style: In
 
   dabs_are_true(layer.piece.fragments, style, trial.blend, stack, limits)
   dabs_follow_runs(layer.piece.fragments, style)
+}
+
+proof fn no_error_no_mismatch(layer: Layer, stack: Stack, limits: Limits) {
+  require are_made_from(layer.piece.fragments, stack, limits)
+  require layer.file.trials[layer.style].squared_error <= 0
+  claim every x: Int {
+    every y: Int { not has_pixel(layer.marks.mismatched, x, y) }
+  }
+
+  spec dabs = dabs_of(layer.piece.fragments, layer.style)
+  dabs_are_true(layer.piece.fragments, layer.style, layer.file.blend, stack, limits)
+  prove every dab in dabs { dab.error >= 0 and (dab.error > 0 or dab.is_kept) } by {
+    own = looks(stack, dab.point.x, dab.point.y)
+    exact_paint_has_no_error(own, layer.file.blend, fitted(layer.file.blend, own))
+  }
+
+  prove dabs.sum(dab => dab.error) <= 0
+  prove every dab in dabs { dab.is_kept }
 }

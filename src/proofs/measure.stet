@@ -17,6 +17,13 @@ spec fn is_within(blend: Blend, paint: Pixel, copies: [Staged], k: Lane, toleran
   every staged in copies { miss(blend, paint, look_in(staged, k)) <= tolerance }
 }
 
+proof fn within_means_reproduced(blend: Blend, paints: Row, copies: [Staged], tolerance: Int) {
+  claim every k in 0..lanes {
+    is_within(blend, paints[k], copies, k, tolerance)
+      == reproduces(looks_in(copies, k), blend, paints[k], tolerance)
+  }
+}
+
 spec fn are_gaps(
   blend: Blend,
   paint: Pixel,
