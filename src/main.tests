@@ -179,6 +179,28 @@ test "with no tolerance, the samples only lose the pixels that have no exact pai
   })
 }
 
+fn white_glow() -> List<Shot> { [dot(0x808080, "#000000"), dot(0xffffff, "#ffffff")] }
+
+test "a white glow over black and white is normal, and ties with add" with scenarios {
+  with_shots(white_glow(), "", answer => {
+    expect answer.lines[0] == "layer-1-normal.png: 1x1 at 0,0, mirrored at 0,0, ties with add"
+  })
+}
+
+test "naming the style settles that, and so does a copy over gray" with scenarios {
+  (shots, options) =
+    each((white_glow(), "--blend add"), (white_glow() + [dot(0xc0c0c0, "#404040")], ""))
+  with_shots(shots, options, answer => {
+    expect answer.lines[0] == "layer-1-add.png: 1x1 at 0,0, mirrored at 0,0"
+  })
+}
+
+test "a black shadow is normal, and ties with multiply" with scenarios {
+  with_shots([dot(0x000000, "#000000"), dot(0x7f7f7f, "#ffffff")], "", answer => {
+    expect answer.lines[0] == "layer-1-normal.png: 1x1 at 0,0, mirrored at 0,0, ties with multiply"
+  })
+}
+
 test "each option takes effect" with scenarios {
   with_tool(() => {
     expect run_command("{copies} -o o1 --blend multiply --blend normal").stdout
