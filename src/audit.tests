@@ -26,6 +26,7 @@ pub data Entry {
   recovered: Int,
   mismatched: Int,
   squared_errors: Map<Text, Int>,
+  ties: List<Text>,
 }
 
 table name_of(color: u32) -> Str {
@@ -148,6 +149,10 @@ fn audit_layer(
   // A mismatched pixel has no paint to measure, but it missed by more than the tolerance.
   recorded = entry.squared_errors[entry.blend]
   expect entry.squared_errors.values().min() == recorded
+  expect entry.ties == ["normal", "add", "multiply"].map(name => "{name}").filter(name => {
+    name != entry.blend and entry.squared_errors.get(name) == recorded
+  })
+
   expect recorded >= error + entry.mismatched * Int(limits.tolerance + 1).pow(2)
   if entry.mismatched == 0 { expect recorded == error }
 }

@@ -1,8 +1,10 @@
+import ./audit
 import ./pixel { rgb, rgba, transparent }
 import ./png/decoder { decode }
 import ./plain/recovery { recover }
 import ./plain/rendering { render }
 import ./scenes { flattened_over, night_and_sand }
+import ./terms { Bounds, Trial }
 
 // One pixel with each mark: recovered, mismatched, clear and unknown.
 fn small_report() -> Report {
@@ -38,4 +40,41 @@ test "the summary says the same" {
     pixels recovered within 1 level: 1 in layers, 1 clear
     pixels not recovered: 1 unknown, 1 mismatched
     """
+}
+
+fn report_of(width: Int, layers: [LayerFile]) -> Report {
+  counts = Counts { clear: 0, recovered: 0, unknown: 0, mismatched: 0 }
+  report(
+    Rendering { width, height: 9, layers, map: [], counts },
+    Limits { tolerance: 2, min_contrast: 32 },
+  )
+}
+
+fn Report.entries(self) -> List<audit.Entry> {
+  json.decode<audit.Manifest>(@files[@files.size - 1].bytes.utf8_lossy()).layers
+}
+
+// Each style has one of three errors, or wasn't tried.
+test "every style that did as well as the chosen one is named, and no other" {
+  errors = [each(0..4), each(0..4), each(0..4)]
+  trials = Blend.all
+    .filter(blend => errors[Int(blend)] < 3)
+    .map(blend => Trial { blend, squared_error: errors[Int(blend)] })
+  winners = trials.filter(trial => trial.squared_error == errors.min()).map(trial => trial.blend)
+  if winners.is_empty() { return }
+
+  (mismatched, count) = each((0, ""), (7, ", 7 mismatched"))
+  bounds = Bounds { x: 0, y: 0, width: 9, height: 1 }
+  output = report_of(9, [
+    LayerFile { blend: winners[0], trials, bounds, recovered: 1, mismatched, png: [] },
+  ])
+  others = winners[1..].map(blend => "{blend.name}")
+  ending = match others {
+    [one] => ", ties with {one}"
+    [_, _] => ", ties with add and multiply"
+    else => ""
+  }
+
+  expect output.summary.lines()[0].ends_with("mirrored at 0,0{count}{ending}")
+  expect output.entries()[0].ties == others
 }
