@@ -10,10 +10,6 @@
 - Should pieces that belong together move together? Each is mirrored by itself, so a loose "50" whose
   digits don't touch reads "05" at the mirrored positions. The two halves of a shape that unknown pixels
   cut swap sides too. The alternative is to group pieces within some distance, and mirror the group.
-- What if the copies can't tell two styles apart? Over just black and white, a white glow fits normal and
-  add exactly, and comes out as normal and recovered. Over mid gray, that's up to 64 levels too dark. Only
-  the equal errors in layers.json show it. A third copy over a mid tone settles it, as does `--blend add`.
-  The alternative is to flag such a tie in the summary.
 - Which file formats does the studio get? Only PNG is read and written.
 
 ## Rules that must always hold
@@ -26,6 +22,7 @@
 6. A clean piece of one style, over backgrounds that differ enough, is recovered in full at any tolerance.
    Where some 8-bit paint of a style reproduces a pixel's copies exactly, that pixel has no error in it.
 7. None of my files is overwritten, and the output folder appears whole or not at all.
+8. A tie between styles is always reported, in the summary and in layers.json.
 
 ## Other rules
 - A piece is a region of pixels that touch at an edge or a corner, where some copy differs from its
@@ -34,8 +31,8 @@
 - Things that touch share one style. If a badge touches an added glow, whichever of the two loses is
   mostly mismatched, and a run with its own `--blend` recovers it.
 - A style's error is the sum of squared differences over all of a piece's pixels, channels and copies.
-  A tie goes to normal, and then to add. A black shadow is the same in normal and in multiply, so it
-  may get either name.
+  A tie goes to normal, and then to add. Only equal errors tie, so with noisy copies, a style that the
+  backgrounds can't settle may win by a little and have no tie.
 - A pixel's paint is the rounded least-squares fit, unless that isn't exact and other paint is. Normal
   paint then gets the exact opacity that's nearest to the fit's, and the exact color nearest to its effect.
 - Light and shade get the least opacity that has their effect. Where that fit isn't exact, shade gets

@@ -30,7 +30,13 @@ the pieces into one. The exit code is 0 once the folder is saved, even if some p
 recovered. It's 2 for a wrong option or input, and 3 if the folder can't be saved. If the folder is
 saved but the summary can't be printed, it's 101, or 141 for a closed pipe.
 
-Black and white alone can't tell a white glow from white paint, so include a mid-tone background.
+## Ties
+If other styles fit a piece exactly as well as the chosen one, its line ends with `, ties with add` or
+`, ties with add and multiply`. The copies can't settle the style then, and it's only a guess. Black and
+white alone can't tell a white glow from white paint, which is up to 64 levels darker over gray. So add a
+copy over a mid-tone background, or if you know the style, run again with `--blend` and take that layer.
+
+A black shadow's tie between normal and multiply is harmless, since black does the same in both.
 
 ## What comes out
 - **layer-N-STYLE.png** is one piece, cropped, with transparency. Lay it on with CSS's `normal`,
@@ -38,8 +44,8 @@ Black and white alone can't tell a white glow from white paint, so include a mid
 - **map.png** is white where a layer has the pixel, and black where the pixel was recovered as clear.
   It's blue where the pixel is *unknown*, because the backgrounds are too alike, and red where it's
   *mismatched*, because no paint is exact, and the fit misses a copy by more than the tolerance.
-- **layers.json** has the limits that were used, and each layer's style, `x`, `y`, `mirrored_x` and
-  the squared error of each style that was tried.
+- **layers.json** has the limits that were used, and each layer's style, `x`, `y`, `mirrored_x`, the
+  squared error of each style that was tried, and `ties`, the other styles that have the chosen one's.
 
 ## Speed
 The pictures pass through in bands of 16 rows, on all cores. Undoing PNG's filters, the survey of the
@@ -75,6 +81,7 @@ defines their terms, and src/guarantees.stet states the first seven, which hold 
   graphic that touches it, none is only noise, and together they have every pixel that needs paint.
 - A layer is cropped to the smallest box that holds its piece, and each pixel is at its own place in
   that box. Its mirrored position is where a mirror would take that box.
+- A layer's ties are just the other styles that were tried and have exactly the chosen one's error.
 - Each of the three blending formulas gives the level that's nearest to the textbook's.
 
 The compiler also checks that files are only written by saving the output folder.

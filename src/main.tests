@@ -184,6 +184,7 @@ fn white_glow() -> List<Shot> { [dot(0x808080, "#000000"), dot(0xffffff, "#fffff
 test "a white glow over black and white is normal, and ties with add" with scenarios {
   with_shots(white_glow(), "", answer => {
     expect answer.lines[0] == "layer-1-normal.png: 1x1 at 0,0, mirrored at 0,0, ties with add"
+    expect answer.manifest.layers[0].ties == ["add"]
   })
 }
 
@@ -192,6 +193,7 @@ test "naming the style settles that, and so does a copy over gray" with scenario
     each((white_glow(), "--blend add"), (white_glow() + [dot(0xc0c0c0, "#404040")], ""))
   with_shots(shots, options, answer => {
     expect answer.lines[0] == "layer-1-add.png: 1x1 at 0,0, mirrored at 0,0"
+    expect answer.manifest.layers[0].ties.is_empty()
   })
 }
 

@@ -27,6 +27,7 @@ data Entry {
   recovered: Int,
   mismatched: Int,
   squared_errors: Map<Text, Int>,
+  ties: List<Blend>,
 }
 
 pub fn report(take rendering: Rendering, limits: Limits) -> Report {
@@ -61,6 +62,7 @@ fn describe(file: Str, layer: LayerFile, canvas_width: Int) -> Entry {
   claim result.x == layer.bounds.x and result.y == layer.bounds.y
   claim result.width == layer.bounds.width and result.height == layer.bounds.height
   claim layer.bounds.is_mirrored_at(result.mirrored_x, canvas_width)
+  claim every other: Blend { result.ties.has(other) == layer.is_tied_with(other) }
 
   Entry {
     file,
@@ -73,6 +75,7 @@ fn describe(file: Str, layer: LayerFile, canvas_width: Int) -> Entry {
     recovered: layer.recovered,
     mismatched: layer.mismatched,
     squared_errors: Map.of(layer.trials, trial => ("{trial.blend.name}", trial.squared_error)),
+    ties: layer.ties(),
   }
 }
 
@@ -82,6 +85,10 @@ fn Manifest.summary(self) -> Text {
     text.add("{entry.file}: {entry.width}x{entry.height} at {entry.x},{entry.y}")
     text.add(", mirrored at {entry.mirrored_x},{entry.y}")
     if entry.mismatched > 0 { text.add(", {entry.mismatched} mismatched") }
+    if not entry.ties.is_empty() {
+      text.add(", ties with {entry.ties.map(other => other.name).join(" and ")}")
+    }
+
     text.add("\n")
   }
 

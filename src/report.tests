@@ -31,7 +31,8 @@ test "the manifest states the limits, the counts and each layer's place" {
     == `{"width":4,"height":1,"tolerance":1,"min_contrast":32,`
       + `"pixels":{"clear":1,"recovered":1,"unknown":1,"mismatched":1},`
       + `"layers":[{"file":"layer-1-normal.png","blend":"normal","x":0,"y":0,"mirrored_x":2,`
-      + `"width":2,"height":1,"recovered":1,"mismatched":1,"squared_errors":{"normal":50}}]}`
+      + `"width":2,"height":1,"recovered":1,"mismatched":1,"squared_errors":{"normal":50},`
+      + `"ties":[]}]}`
 }
 
 test "the summary says the same" {

@@ -56,6 +56,23 @@ pub data LayerFile {
   png: List<u8>,
 }
 
+// Whether another style was tried, and has exactly the chosen one's error.
+pub spec fn LayerFile.is_tied_with(self, other: Blend) -> Bool {
+  other != @blend and any own in @trials {
+    own.blend == @blend and @trials.has(Trial { blend: other, squared_error: own.squared_error })
+  }
+}
+
+// The styles that the copies can't tell from the chosen one, in the usual order.
+pub fn LayerFile.ties(self) -> List<Blend> {
+  claim every other: Blend { result.has(other) == @is_tied_with(other) }
+
+  chosen = @trials.filter(trial => trial.blend == @blend)
+  Blend.all.filter(
+    other => other != @blend and chosen.any(own => @trials.has(Trial { ..own, blend: other }))
+  )
+}
+
 pub data Counts { clear: Int, recovered: Int, unknown: Int, mismatched: Int }
 
 // A whole recovery. The layers are in the reading order of their first pixels.

@@ -59,7 +59,6 @@ test "a style that only reproduces most of a clean piece doesn't win" {
     == [(:normal, 0)]
 }
 
-// NOTES.md asks about this too. Nothing on the map shows that the style is in doubt.
 test "a white glow over black and white is taken for normal, until a gray copy settles it" {
   backgrounds =
     [0, 255, 128].map(gray => Picture.filled(1, 1, rgb(i32(gray), i32(gray), i32(gray))))
