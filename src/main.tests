@@ -13,7 +13,7 @@ import ./png/decoder { decode }
 import ./png/encoder { encode }
 import ./png/handmade { file_of }
 import ./scenes {
-  SceneHeight, SceneWidth, SmallSide, any_scene, clean_scene, flattened_over, night_and_sand,
+  SceneHeight, SceneWidth, SmallSide, any_scene, clean_scene, drawn, flattened_over, night_and_sand,
 }
 
 const copies = "a.png night.png b.png sand.png"
@@ -200,6 +200,60 @@ test "naming the style settles that, and so does a copy over gray" with scenario
 test "a black shadow is normal, and ties with multiply" with scenarios {
   with_shots([dot(0x000000, "#000000"), dot(0x7f7f7f, "#ffffff")], "", answer => {
     expect answer.lines[0] == "layer-1-normal.png: 1x1 at 0,0, mirrored at 0,0, ties with multiply"
+  })
+}
+
+// Three red boxes, with one column between the first two and four before the last.
+fn loose_boxes(has_frame: Bool) -> List<Shot> {
+  [("#000000", rgb(0, 0, 0)), ("#ffffff", rgb(255, 255, 255))].map(((background, bare)) => {
+    flat = drawn(20, 7, (x, y) => match (x, y) {
+      (2..=4 | 6..=7 | 12..=13, 2..=4) => rgb(200, 0, 0)
+      (0 | 19, _) | (_, 0 | 6) if has_frame => rgb(200, 0, 0)
+      else => bare
+    })
+
+    Shot { flat, background }
+  })
+}
+
+test "boxes that are near enough are mirrored together" with scenarios {
+  (options, xs) = each(
+    ("", [15, 12, 6]),
+    ("--together 0", [15, 12, 6]),
+    ("--together 1", [12, 16, 6]),
+    ("--together 3", [12, 16, 6]),
+    ("--together 4", [6, 10, 16]),
+  )
+  with_shots(loose_boxes(false), options, answer => {
+    expect answer.manifest.layers.map(layer => layer.mirrored_x) == xs
+    for i, x in xs { expect answer.lines[i].ends_with(", mirrored at {x},2") }
+  })
+}
+
+test "a frame doesn't capture what's inside it" with scenarios {
+  with_shots(loose_boxes(true), "--together 1", answer => {
+    expect answer.lines[0] == "layer-1-normal.png: 20x7 at 0,0, mirrored at 0,0"
+    expect answer.manifest.layers.map(layer => layer.mirrored_x) == [0, 12, 16, 6]
+  })
+}
+
+test "--together takes a whole number from 0 to 65535" with scenarios {
+  (value, named) = each(
+    ("wide", "--together"),
+    ("65536", "--together"),
+    ("2.5", "--together"),
+    ("-1", "--together"),
+    ("0", "a.png"),
+    ("65535", "a.png"),
+  )
+  scenarios.run(main, autostart: false, () => {
+    if value == "65535" {
+      for name in ["a.png", "b.png"] { write_file(name, "not a picture\n") }
+    }
+
+    ended = run_command("-o out --together {value} a.png #000000 b.png #ffffff")
+    expect ended.exit_code == 2 and ended.stdout == ""
+    expect ended.stderr.lines()[0].contains(named)
   })
 }
 
