@@ -4,7 +4,7 @@ import json { Json }
 import ./picture { Picture }
 import ./plain/stack { Stack }
 import ./png/decoder { decode }
-import ./terms { Limits }
+import ./terms { Bounds, Limits }
 
 pub data Manifest is Json {
   width: Int,
@@ -21,6 +21,7 @@ pub data Entry {
   x: Int,
   y: Int,
   mirrored_x: Int,
+  group: Int,
   width: Int,
   height: Int,
   recovered: Int,
@@ -90,7 +91,7 @@ fn pieces_of(stack: Stack, limits: Limits) -> List<List<Int>> {
 }
 
 // `read` gives one file of the output folder.
-pub fn audit(stack: Stack, limits: Limits, read: fn(Str) -> List<u8>) {
+pub fn audit(stack: Stack, limits: Limits, together: Int?, read: fn(Str) -> List<u8>) {
   manifest = json.decode<Manifest>(read("layers.json").utf8_lossy())
   expect (manifest.width, manifest.height) == (stack.width, stack.height)
   expect manifest.tolerance == limits.tolerance and manifest.min_contrast == limits.min_contrast
@@ -107,6 +108,9 @@ pub fn audit(stack: Stack, limits: Limits, read: fn(Str) -> List<u8>) {
     expect entry.file.ends_with("{i + 1}-{entry.blend}.png")
     audit_layer(stack, limits, entry, decode(read(entry.file)), pieces[i], marks)
   }
+
+  boxes = manifest.layers.map(own => Bounds { x: own.x, y: own.y, width: own.width, height: own.height })
+  audit_places(boxes, together, stack.width, manifest.layers.map(own => (own.group, own.mirrored_x)))
 
   // A listing of the folder shows the layers in their order.
   expect manifest.layers.map(entry => entry.file).is_sorted()
@@ -130,7 +134,6 @@ fn audit_layer(
   expect (picture.width, picture.height) == (entry.width, entry.height)
   expect xs.min() == entry.x and xs.max() == entry.x + entry.width - 1
   expect ys.min() == entry.y and ys.max() == entry.y + entry.height - 1
-  expect xs.map(x => stack.width - 1 - x).min() == entry.mirrored_x
   expect entry.recovered == piece.count(spot => marks[spot] == "recovered")
   expect entry.mismatched == piece.size - entry.recovered
 
@@ -155,4 +158,47 @@ fn audit_layer(
 
   expect recorded >= error + entry.mismatched * Int(limits.tolerance + 1).pow(2)
   if entry.mismatched == 0 { expect recorded == error }
+}
+
+// How many numbers lie between two ranges, each given by its start and size.
+fn between(a: Int, a_size: Int, b: Int, b_size: Int) -> Int { max(0, max(b - (a + a_size), a - (b + b_size))) }
+
+fn is_inside(a: Bounds, b: Bounds) -> Bool {
+  b.x <= a.x and a.x + a.width <= b.x + b.width and b.y <= a.y and a.y + a.height <= b.y + b.height
+}
+
+fn are_near(a: Bounds, b: Bounds, together: Int?) -> Bool {
+  together is some(pixels)
+    and between(a.x, a.width, b.x, b.width) <= pixels
+    and between(a.y, a.height, b.y, b.height) <= pixels
+    and not is_inside(a, b)
+    and not is_inside(b, a)
+}
+
+// `places` has each layer's group and mirrored x. Each group is grown from its first layer, by
+// trying every pair.
+pub fn audit_places(boxes: [Bounds], together: Int?, width: Int, places: [(Int, Int)]) {
+  expect places.size == boxes.size
+  var is_free = List.filled(boxes.size, true)
+  for first in 0..boxes.size {
+    if not replace(edit is_free[first], false) { continue }
+    var members: List<Int> = [first], done = 0
+    while members.get(done) is some(member) {
+      done += 1
+      for i, box in boxes {
+        if is_free[i] and are_near(boxes[member], box, together) {
+          is_free[i] = false
+          members.push(i)
+        }
+      }
+    }
+
+    // The group is moved, and not flipped, onto the columns that a mirror takes it to.
+    columns = members.flat_map(i => [boxes[i].x, boxes[i].x + boxes[i].width - 1]).sorted()
+    shift = width - 1 - columns[columns.size - 1] - columns[0]
+    for i in members {
+      expect places[i] == (first + 1, boxes[i].x + shift)
+      expect 0 <= places[i].1 <= width - boxes[i].width
+    }
+  }
 }

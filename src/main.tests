@@ -5,7 +5,7 @@ import server/scenarios {
   CommandResult, check_all_or_nothing, check_concurrent, read_file, read_file_bytes, run_command,
   write_file,
 }
-import ./audit { Manifest, audit }
+import ./audit { Entry, Manifest, audit }
 import ./picture { Picture }
 import ./pixel { rgb, rgba, transparent }
 import ./plain/stack { Stack }
@@ -60,11 +60,15 @@ fn with_stack(stack: Stack, limits: Limits, scene: fn(Str)) {
   })
 }
 
+fn saved(folder: Str, name: Str) -> List<u8> {
+  read_file_bytes("{folder}/{name}") else panic("a file is missing")
+}
+
 fn expect_rules_kept(seed: u64, width: Int, height: Int) {
   (stack, limits) = any_scene(seed, width, height)
   with_stack(stack, limits, command => {
     expect run_command("{command} -o out").exit_code == 0
-    audit(stack, limits, name => read_file_bytes("out/{name}") else panic("a file is missing"))
+    audit(stack, limits, none, name => saved("out", name))
   })
 }
 
@@ -77,6 +81,29 @@ test "the saved files keep the rules" (seed: u64, width: SceneWidth, height: Sce
 test "so they do when the files are read in several bands of 16 rows" with scenarios {
   set_time_limit(120s)
   expect_rules_kept(u64(each(0..4)), 450, 50)
+}
+
+type FewPixels = Int where 0 <= it <= 8
+
+test "so they do with --together, which changes nothing but groups and mirrored positions" (
+  seed: u64,
+  width: SmallSide,
+  height: SmallSide,
+  together: FewPixels,
+) with scenarios {
+  set_time_limit(120s)
+  (stack, limits) = any_scene(seed, width, height)
+  with_stack(stack, limits, command => {
+    apart = answer_to(command, "apart").manifest.layers
+    grouped = answer_to("{command} --together {together}").manifest.layers
+    audit(stack, limits, together, name => saved("out", name))
+
+    expect saved("out", "map.png") == saved("apart", "map.png")
+    for i, own in apart {
+      expect own == Entry { ..grouped[i], group: own.group, mirrored_x: own.mirrored_x }
+      expect saved("out", own.file) == saved("apart", own.file)
+    }
+  })
 }
 
 fn errors_from(command: Str, folder: Str) -> List<Map<Text, Int>> {
@@ -217,15 +244,16 @@ fn loose_boxes(has_frame: Bool) -> List<Shot> {
 }
 
 test "boxes that are near enough are mirrored together" with scenarios {
-  (options, xs) = each(
-    ("", [15, 12, 6]),
-    ("--together 0", [15, 12, 6]),
-    ("--together 1", [12, 16, 6]),
-    ("--together 3", [12, 16, 6]),
-    ("--together 4", [6, 10, 16]),
+  (options, xs, groups) = each(
+    ("", [15, 12, 6], [1, 2, 3]),
+    ("--together 0", [15, 12, 6], [1, 2, 3]),
+    ("--together 1", [12, 16, 6], [1, 1, 3]),
+    ("--together 3", [12, 16, 6], [1, 1, 3]),
+    ("--together 4", [6, 10, 16], [1, 1, 1]),
   )
   with_shots(loose_boxes(false), options, answer => {
     expect answer.manifest.layers.map(layer => layer.mirrored_x) == xs
+    expect answer.manifest.layers.map(layer => layer.group) == groups
     for i, x in xs { expect answer.lines[i].ends_with(", mirrored at {x},2") }
   })
 }
@@ -234,6 +262,7 @@ test "a frame doesn't capture what's inside it" with scenarios {
   with_shots(loose_boxes(true), "--together 1", answer => {
     expect answer.lines[0] == "layer-1-normal.png: 20x7 at 0,0, mirrored at 0,0"
     expect answer.manifest.layers.map(layer => layer.mirrored_x) == [0, 12, 16, 6]
+    expect answer.manifest.layers.map(layer => layer.group) == [1, 2, 2, 4]
   })
 }
 
