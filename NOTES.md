@@ -7,9 +7,6 @@
   is 2 levels of 255 unless it's given, and backgrounds have to differ by 32 in some channel.
 - Should the layers be flipped for the mirrored layout? They aren't, since a badge may have a logo or
   digits on it. Each one comes with its mirrored position instead.
-- Should pieces that belong together move together? Each is mirrored by itself, so a loose "50" whose
-  digits don't touch reads "05" at the mirrored positions. The two halves of a shape that unknown pixels
-  cut swap sides too. The alternative is to group pieces within some distance, and mirror the group.
 - Which file formats does the studio get? Only PNG is read and written.
 
 ## Rules that must always hold
@@ -23,6 +20,7 @@
    Where some 8-bit paint of a style reproduces a pixel's copies exactly, that pixel has no error in it.
 7. None of my files is overwritten, and the output folder appears whole or not at all.
 8. A tie between styles is always reported, in the summary and in layers.json.
+9. Layers in one group keep their order and spacing when they're mirrored, and stay on the canvas.
 
 ## Other rules
 - A piece is a region of pixels that touch at an edge or a corner, where some copy differs from its
@@ -42,6 +40,8 @@
   black in every background is taken from the other channels.
 - Layers are numbered in the reading order of their first pixels. A piece with no recovered pixel
   still gets its layer, which is empty.
+- A layer with no recovered pixel is grouped by its box like any other. A box and one inside it can still
+  end up in one group, through a chain of other layers.
 - Blending works on the levels that the files store, and not in linear light. Color profiles and gamma
   are neither applied nor copied, and 16-bit samples are rounded to 8 bits.
 - The folder that holds the output has to exist. An empty output folder is replaced and not filled, so it

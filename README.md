@@ -24,6 +24,7 @@ Inputs are opaque PNG files of one size. A background can also be a color, such 
 | `-t`, `--tolerance LEVELS` | 2 | How far a recovered pixel may be from a copy, in any channel, out of 255 |
 | `--min-contrast LEVELS` | 32 | A pixel is unknown unless two of its backgrounds differ by this much in a channel |
 | `--blend NAME` | all | Try only `normal`, `add` or `multiply`. It can be repeated |
+| `--together PIXELS` | | Mirror layers as a group if they're this near, from 0 to 65535 |
 
 If the copies are noisy or dithered, set the tolerance to twice the noise, or the noise will join all
 the pieces into one. The exit code is 0 once the folder is saved, even if some pixels weren't
@@ -38,14 +39,25 @@ copy over a mid-tone background, or if you know the style, run again with `--ble
 
 A black shadow's tie between normal and multiply is harmless, since black does the same in both.
 
+## Groups
+Each layer is mirrored by itself, so a "50" whose digits don't touch would read "05". With `--together`,
+two layers are near if at most PIXELS columns and at most PIXELS rows lie between their boxes. Ranges that
+overlap or abut have none between them. But a box isn't near one that it wholly contains, so a frame
+doesn't capture what's inside it. Near layers form a group, also through a chain. The smallest box around
+a group is mirrored, and each layer keeps its place within that box. The pictures stay the same.
+
+This goes by boxes alone, and doesn't know text from decoration. An ornament that's as near to a word as
+its letters are to each other will stay on the same side of it.
+
 ## What comes out
 - **layer-N-STYLE.png** is one piece, cropped, with transparency. Lay it on with CSS's `normal`,
   `plus-lighter` or `multiply`, or your editor's equivalent. Unrecovered pixels are left transparent.
 - **map.png** is white where a layer has the pixel, and black where the pixel was recovered as clear.
   It's blue where the pixel is *unknown*, because the backgrounds are too alike, and red where it's
   *mismatched*, because no paint is exact, and the fit misses a copy by more than the tolerance.
-- **layers.json** has the limits that were used, and each layer's style, `x`, `y`, `mirrored_x`, the
-  squared error of each style that was tried, and `ties`, the other styles that have the chosen one's.
+- **layers.json** has the limits that were used, and each layer's style, `x`, `y`, `mirrored_x` and
+  the squared error of each style that was tried. `ties` lists the other styles that have the chosen one's
+  error, and `group` is the number of the first layer in its group.
 
 ## Speed
 The pictures pass through in bands of 16 rows, on all cores. Undoing PNG's filters, the survey of the
@@ -80,7 +92,10 @@ defines their terms, and src/guarantees.stet states the first seven, which hold 
 - The pieces that leave the stitcher are disjoint and connected, also across bands. Each has all the
   graphic that touches it, none is only noise, and together they have every pixel that needs paint.
 - A layer is cropped to the smallest box that holds its piece, and each pixel is at its own place in
-  that box. Its mirrored position is where a mirror would take that box.
+  that box.
+- Layers in one group keep their order and spacing when they're mirrored, and if all were on the canvas,
+  they stay on it. The group goes where a mirror would take the smallest box around it. Without
+  `--together`, each layer is its own group.
 - A layer's ties are just the other styles that were tried and have exactly the chosen one's error.
 - Each of the three blending formulas gives the level that's nearest to the textbook's.
 
@@ -92,6 +107,7 @@ of the rules for recovered, clear, unknown and mismatched pixels, and of the low
 ## What's only tested
 - That the fits are good ones: they find the right style, and of several exact paints, they take the one
   that NOTES.md describes. Nothing is proved of a layer over any other background.
+- Which layers are near, and so in one group. That's compared with trying every pair.
 - Reading the options and the PNG files, whole or in bands, and giving each band to the right job.
   That includes refusing a wrong size before anything is decoded, and reading small blocks quickly.
 - That each piece is handed from the stitcher to the map just once. Losing one, or drawing a band of the

@@ -109,8 +109,14 @@ pub fn audit(stack: Stack, limits: Limits, together: Int?, read: fn(Str) -> List
     audit_layer(stack, limits, entry, decode(read(entry.file)), pieces[i], marks)
   }
 
-  boxes = manifest.layers.map(own => Bounds { x: own.x, y: own.y, width: own.width, height: own.height })
-  audit_places(boxes, together, stack.width, manifest.layers.map(own => (own.group, own.mirrored_x)))
+  boxes =
+    manifest.layers.map(own => Bounds { x: own.x, y: own.y, width: own.width, height: own.height })
+  audit_places(
+    boxes,
+    together,
+    stack.width,
+    manifest.layers.map(own => (own.group, own.mirrored_x)),
+  )
 
   // A listing of the folder shows the layers in their order.
   expect manifest.layers.map(entry => entry.file).is_sorted()
@@ -161,7 +167,9 @@ fn audit_layer(
 }
 
 // How many numbers lie between two ranges, each given by its start and size.
-fn between(a: Int, a_size: Int, b: Int, b_size: Int) -> Int { max(0, max(b - (a + a_size), a - (b + b_size))) }
+fn between(a: Int, a_size: Int, b: Int, b_size: Int) -> Int {
+  max(0, max(b - (a + a_size), a - (b + b_size)))
+}
 
 fn is_inside(a: Bounds, b: Bounds) -> Bool {
   b.x <= a.x and a.x + a.width <= b.x + b.width and b.y <= a.y and a.y + a.height <= b.y + b.height

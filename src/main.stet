@@ -26,6 +26,7 @@ data Options {
   tolerance: u8 = 2,            // the most levels by which a recovered pixel may miss a copy
   min_contrast: Contrast = 32,  // a pixel is unknown unless its backgrounds differ by this much
   blends: List<Blend>,          // try only this style, and not all three
+  together: u16?,               // mirror layers as a group if at most this much lies between them
 }
 
 Options is cli.Cli {
@@ -34,6 +35,7 @@ Options is cli.Cli {
   tolerance as "-t --tolerance LEVELS"
   min_contrast as "--min-contrast LEVELS"
   blends as "--blend"
+  together as "--together PIXELS"
 }
 
 type Operands = List<cli.File>
@@ -67,7 +69,7 @@ fn main() -> u8 {
   blends = Blend.all.filter(blend => options.blends.is_empty() or options.blends.has(blend))
 
   recovery = recover(edit opened, limits, blends) catch e { return complain(2, e.message) }
-  output = report(recovery.into_rendering(), limits)
+  output = report(recovery.into_rendering(), limits, options.together)
   save(options.out.path(), output.files) catch e {
     return complain(3, "can't save {options.out.text()}: {e}")
   }

@@ -1,6 +1,7 @@
 // What a recovery leaves for its user: the files of the output folder, and a summary to print.
 import json { Json }
 import ./blend { Blend }
+import ./mirror { Place, mirror }
 import ./terms { Counts, LayerFile, Limits, Rendering }
 
 pub data File { name: Text, bytes: List<u8> }
@@ -22,6 +23,7 @@ data Entry {
   x: Int,
   y: Int,
   mirrored_x: Int,
+  group: Int,
   width: Int,
   height: Int,
   recovered: Int,
@@ -30,12 +32,13 @@ data Entry {
   ties: List<Blend>,
 }
 
-pub fn report(take rendering: Rendering, limits: Limits) -> Report {
+pub fn report(take rendering: Rendering, limits: Limits, together: u16?) -> Report {
+  places = mirror(rendering.layers.map(layer => layer.bounds), together, rendering.width)
   digits = "{rendering.layers.size}".size
   var entries = List<Entry>(), files = List<File>()
   for i, layer in take rendering.layers {
     name = "layer-{(i + 1).zero_pad(digits)}-{layer.blend.name}.png"
-    entries.push(describe(name, layer, rendering.width))
+    entries.push(describe(name, layer, places[i]))
     files.push(File { name, bytes: take layer.png })
   }
 
@@ -57,11 +60,11 @@ pub fn report(take rendering: Rendering, limits: Limits) -> Report {
   Report { files, summary: manifest.summary() }
 }
 
-fn describe(file: Str, layer: LayerFile, canvas_width: Int) -> Entry {
+fn describe(file: Str, layer: LayerFile, place: Place) -> Entry {
   claim result.file == file and result.blend == layer.blend
   claim result.x == layer.bounds.x and result.y == layer.bounds.y
   claim result.width == layer.bounds.width and result.height == layer.bounds.height
-  claim layer.bounds.is_mirrored_at(result.mirrored_x, canvas_width)
+  claim result.mirrored_x == place.x and result.group == place.first + 1
   claim every other: Blend { result.ties.has(other) == layer.is_tied_with(other) }
 
   Entry {
@@ -69,7 +72,8 @@ fn describe(file: Str, layer: LayerFile, canvas_width: Int) -> Entry {
     blend: layer.blend,
     x: layer.bounds.x,
     y: layer.bounds.y,
-    mirrored_x: layer.bounds.mirrored_x(canvas_width),
+    mirrored_x: place.x,
+    group: place.first + 1,
     width: layer.bounds.width,
     height: layer.bounds.height,
     recovered: layer.recovered,

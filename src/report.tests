@@ -15,7 +15,7 @@ fn small_report() -> Report {
   stack.pairs[0].flat.pixels[1] = rgb(200, 20, 10)
   stack.pairs[1].background.pixels[3] = stack.pairs[0].background.pixels[3]
   limits = Limits { tolerance: 1, min_contrast: 32 }
-  report(render(4, 1, recover(stack, limits, [:normal])), limits)
+  report(render(4, 1, recover(stack, limits, [:normal])), limits, none)
 }
 
 test "the pictures show what was recovered, and what wasn't" {
@@ -31,7 +31,7 @@ test "the manifest states the limits, the counts and each layer's place" {
     == `{"width":4,"height":1,"tolerance":1,"min_contrast":32,`
       + `"pixels":{"clear":1,"recovered":1,"unknown":1,"mismatched":1},`
       + `"layers":[{"file":"layer-1-normal.png","blend":"normal","x":0,"y":0,"mirrored_x":2,`
-      + `"width":2,"height":1,"recovered":1,"mismatched":1,"squared_errors":{"normal":50},`
+      + `"group":1,"width":2,"height":1,"recovered":1,"mismatched":1,"squared_errors":{"normal":50},`
       + `"ties":[]}]}`
 }
 
@@ -48,6 +48,7 @@ fn report_of(width: Int, layers: [LayerFile]) -> Report {
   report(
     Rendering { width, height: 9, layers, map: [], counts },
     Limits { tolerance: 2, min_contrast: 32 },
+    none,
   )
 }
 

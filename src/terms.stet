@@ -28,16 +28,6 @@ pub spec fn is_best(chosen: Blend, trials: [Trial], blends: [Blend]) -> Bool {
 
 pub data Bounds { x: Size, y: Size, width: Side, height: Side }
 
-// Where the left edge goes in a layout that's mirrored from left to right.
-pub fn Bounds.mirrored_x(self, canvas_width: Int) -> Int {
-  claim @is_mirrored_at(result, canvas_width)
-
-  // A layer that was on the canvas stays on it.
-  claim if @x + @width <= canvas_width { 0 <= result and result + @width <= canvas_width }
-
-  canvas_width - @x - @width
-}
-
 // Whether the columns from `left` on are just those that a mirror takes the layer's to.
 pub spec fn Bounds.is_mirrored_at(self, left: Int, canvas_width: Int) -> Bool {
   (every x in @x..@x + @width { left <= mirrored(x, canvas_width) < left + @width })

@@ -1,4 +1,5 @@
 import random
+import /src/mirror { mirror }
 import /src/picture { Picture }
 import /src/pixel { Pixel, distance, opacity, rgb, rgba, transparent }
 import ./rendering { render }
@@ -23,7 +24,8 @@ test "a badge, a glow and a shadow come out as three layers" {
   cutouts = layers.map(layer => layer.cut_out(12))
   expect cutouts.map(cut => (cut.x, cut.y, cut.picture.width, cut.picture.height))
     == [(1, 1, 3, 2), (6, 1, 4, 4), (0, 4, 5, 2)]
-  expect render(12, 6, recovery).layers.map(layer => layer.bounds.mirrored_x(12)) == [8, 2, 7]
+  boxes = render(12, 6, recovery).layers.map(layer => layer.bounds)
+  expect mirror(boxes, none, 12).map(place => place.x) == [8, 2, 7]
 }
 
 test "where two gradients cross, the pixels are unknown" {
