@@ -107,7 +107,8 @@ of the rules for recovered, clear, unknown and mismatched pixels, and of the low
 ## What's only tested
 - That the fits are good ones: they find the right style, and of several exact paints, they take the one
   that NOTES.md describes. Nothing is proved of a layer over any other background.
-- Which layers are near, and so in one group. That's compared with trying every pair.
+- Which layers are near, and so in one group. That's compared with trying every pair, and timed on
+  100,000 layers.
 - Reading the options and the PNG files, whole or in bands, and giving each band to the right job.
   That includes refusing a wrong size before anything is decoded, and reading small blocks quickly.
 - That each piece is handed from the stitcher to the map just once. Losing one, or drawing a band of the
