@@ -67,8 +67,12 @@ inline fn make_exact_as(blend: Blend, edit paints: Row, copies: [Staged], missed
   claim result or paints == old paints
 
   open = missed & ~wrong_way(blend, copies)
+  if open == 0 { return false }
+
+  // A few tints take a hundred tries, which would add up over a large area of one of them.
+  is_flat = open == u64.max_value() and are_all_alike(paints, copies)
   var has_changed = false
-  for g in 0..groups {
+  for g in 0..if is_flat { 1 } else { groups } {
     invariant every k in 0..g * width {
       is_searched((old paints)[k], paints[k], blend, copies, k, has_bit(missed, k))
     }
@@ -79,7 +83,29 @@ inline fn make_exact_as(blend: Blend, edit paints: Row, copies: [Staged], missed
     has_changed |= search_group(blend, edit paints, copies, g, open)
   }
 
+  if is_flat and has_changed { paints = [paints[0]; lanes] }
   has_changed
+}
+
+inline fn are_all_alike(paints: Row, copies: [Staged]) -> Bool {
+  claim if result {
+    every k in 0..lanes {
+      paints[k] == paints[0] and looks_in(copies, k) == looks_in(copies, 0)
+    }
+  }
+
+  if masks.bitmask_x64(k => paints[k] != paints[0]) != 0 { return false }
+  for i, staged in copies {
+    invariant every own in copies[..i] {
+      every k in 0..lanes { look_in(own, k) == look_in(own, 0) }
+    }
+
+    for plane in staged {
+      if masks.bitmask_x64(k => plane[k] != plane[0]) != 0 { return false }
+    }
+  }
+
+  true
 }
 
 // The lanes that light would have to darken, or shade to lighten. It's a quick way to skip them.

@@ -68,6 +68,26 @@ test "the paints are the plain search's, in any style and with a little noise" (
   expect searched(tried, samples) == find_paints(tried, samples)
 }
 
+test "so they are when the lanes are all alike, or all but one" (
+  laid: Blend,
+  tried: Blend,
+  copies: Copies,
+  seed: u64,
+  odd: Lane?,
+) {
+  var rng = random.new(seed)
+  var samples = clean_samples(edit rng, laid, copies)
+    .map(own => Sample { flat: [own.flat[0]; lanes], background: [own.background[0]; lanes] })
+
+  if odd is some(k) {
+    edit sample = samples[rng.below(copies)]
+    edit pixel = if rng.chance(0.5) { sample.flat[k] } else { sample.background[k] }
+    pixel = moved(edit rng, pixel, 1)
+  }
+
+  expect searched(tried, samples) == find_paints(tried, samples)
+}
+
 // The fit always finds exact light, so this starts from no paint at all.
 test "light is found without the fit's help" (copies: Copies, seed: u64) {
   var rng = random.new(seed), paints: Row = [0; lanes]
