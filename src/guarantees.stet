@@ -186,9 +186,6 @@ pub proof fn clean_piece_is_whole(layer: Layer, stack: Stack, limits: Limits, tr
   }
 
   chosen_style_is_best(layer, stack, limits)
-  prove every point in points_in(layer) {
-    fit_error(looks(stack, point.x, point.y), trial.blend) == 0
-  }
 
   prove piece_error(layer, stack, trial.blend) == 0
   no_error_no_mismatch(layer, stack, limits)

@@ -157,7 +157,6 @@ inline fn search_group(
   claim result or paints == old paints
 
   wanted = u16.wrap(open >> (g * width))
-  prove every k in 0..width { has_bit(wanted, k) == has_bit(open, g * width + k) }
   if wanted == 0 { return false }
   found = if blend is :normal {
     search_near_fit(paints, copies, g, wanted)
@@ -299,10 +298,6 @@ inline fn search_from_least(blend: Blend, copies: [Staged], g: Group, wanted: u1
       no_colors_need_more(allowed.at(k), blend, alphas[k])
     }
 
-    prove every k in 0..width {
-      if has_bit(hits, k) { allowed.at(k).have_colors_at(alphas[k]) }
-    }
-
     exact |= hits
     open &= ~hits & masks.bitmask_x16(k => alphas[k] < 255)
     chosen = merged(hits, alphas, chosen)
@@ -329,6 +324,7 @@ inline fn allowed_in(blend: Blend, copies: [Staged], g: Group, c: Channel) -> Sp
 
   var allowed = Spans.up_to(max_product)
   for i, staged in copies {
+    // Each span has just the products that all the copies so far allow.
     invariant every k in 0..width {
       every alpha: Level {
         is_allowed(allowed.at(k), blend, copies[..i], g * width + k, c, alpha)
@@ -338,10 +334,6 @@ inline fn allowed_in(blend: Blend, copies: [Staged], g: Group, c: Channel) -> Sp
     spec before = allowed
     var own = Spans.up_to(0)
     for k in 0..width {
-      invariant every j in 0..k {
-        own.at(j).turns(blend, staged[3 + c][g * width + j], staged[c][g * width + j])
-      }
-
       (flat, under) = (staged[c][g * width + k], staged[3 + c][g * width + k])
       span = if blend is :add { light_products(under, flat) } else { shade_products(under, flat) }
       (own.low[k], own.high[k]) = (span.low, span.high)

@@ -131,7 +131,4 @@ proof fn no_error_no_mismatch(layer: Layer, stack: Stack, limits: Limits) {
     own = looks(stack, dab.point.x, dab.point.y)
     exact_paint_has_no_error(own, layer.file.blend, fitted(layer.file.blend, own))
   }
-
-  prove dabs.sum(dab => dab.error) <= 0
-  prove every dab in dabs { dab.is_kept }
 }

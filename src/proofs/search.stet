@@ -27,7 +27,6 @@ proof fn wrong_way_is_unclean(blend: Blend, copies: [Staged], staged: Staged, k:
 
   prove every paint: Pixel { not reproduces(looks_in(copies, k), blend, paint, 0) } by {
     channels_decide(blend, copies, k, paint)
-    prove not matches(blend, copies, k, c, level(paint, c), opacity(paint))
   }
 }
 
@@ -194,8 +193,6 @@ proof fn one_more_ink(
     }
   } by {
     ink_decides(copies[i][3 + c][k], copies[i][c][k], alpha, color, other)
-    prove matches(:normal, copies[..i], k, c, color, other)
-    prove before.bound(product(:normal, color, other), other - alpha)
   }
 
   prove every color: Level {
@@ -203,8 +200,6 @@ proof fn one_more_ink(
       == matches(:normal, copies[..i + 1], k, c, color, alpha)
   } by {
     ink_decides(copies[i][3 + c][k], copies[i][c][k], alpha, color, alpha)
-    prove before.span().has(product(:normal, color, alpha))
-      == matches(:normal, copies[..i], k, c, color, alpha)
   }
 }
 
