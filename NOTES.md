@@ -1,13 +1,7 @@
 # Notes
 
 ## Open questions
-- Does "the graphic" have one blending style, or does each piece? A banner has glows, badges and
-  shadows together, so each disconnected piece gets its own.
-- Who states the "number of levels", and how alike is "too alike"? Both are options. The tolerance
-  is 2 levels of 255 unless it's given, and backgrounds have to differ by 32 in some channel.
-- Should the layers be flipped for the mirrored layout? They aren't, since a badge may have a logo or
-  digits on it. Each one comes with its mirrored position instead.
-- Which file formats does the studio get? Only PNG is read and written.
+None.
 
 ## Rules that must always hold
 1. A pixel that's marked recovered, laid over each background that I gave, matches that copy within
@@ -23,6 +17,12 @@
 9. Layers in one group keep their order and spacing when they're mirrored, and stay on the canvas.
 
 ## Other rules
+The owner has settled the first four.
+- Each disconnected piece gets its own style, since a banner has glows, badges and shadows together.
+- The two limits are options. Unless they're given, the tolerance is 2 levels of 255, and backgrounds have
+  to differ by 32 in some channel.
+- Layers aren't flipped, since a badge may have a logo or digits on it. Each has a mirrored position instead.
+- Only PNG is read and written.
 - A piece is a region of pixels that touch at an edge or a corner, where some copy differs from its
   background by more than half the tolerance, and somewhere by more than the whole tolerance.
 - Unknown pixels belong to no piece, so a band of them cuts a shape in two.
@@ -37,7 +37,8 @@
   the least opacity at which it can be, which may be far more, with a paler color.
 - Some things reproduce the copies without being settled by them, and are still marked recovered.
   Light that clips in every copy comes out as the least that would clip. Shade in a channel that's
-  black in every background is taken from the other channels.
+  black in every background is taken from the other channels. Over backgrounds that are all light, a black
+  shadow's normal paint may be exact and yet a few levels too light over black.
 - Layers are numbered in the reading order of their first pixels. A piece with no recovered pixel
   still gets its layer, which is empty.
 - A layer with no recovered pixel is grouped by its box like any other. A box and one inside it can still

@@ -40,7 +40,7 @@ copy over a mid-tone background, or if you know the style, run again with `--ble
 A black shadow's tie between normal and multiply is harmless, since black does the same in both.
 
 ## Groups
-Each layer is mirrored by itself, so a "50" whose digits don't touch would read "05". With `--together`,
+By default each layer is mirrored by itself, so a "50" whose digits don't touch reads "05". With `--together`,
 two layers are near if at most PIXELS columns and at most PIXELS rows lie between their boxes. Ranges that
 overlap or abut have none between them. But a box isn't near one that it wholly contains, so a frame
 doesn't capture what's inside it. Near layers form a group, also through a chain. The smallest box around
@@ -61,10 +61,12 @@ its letters are to each other will stay on the same side of it.
 
 ## Speed
 The pictures pass through in bands of 16 rows, on all cores. Undoing PNG's filters, the survey of the
-copies, the fits, the search for exact paint and the measuring are SIMD loops. Three grainy 11520x6480 copies with their
-backgrounds, of 80 MB each and with about 600 pieces, take about a second and 80 MB of memory on four
-cores with AVX-512. Half of that memory is the finished files, which are held until they're saved.
+copies, the fits, the search for exact paint and the measuring are SIMD loops. Three grainy 11520x6480
+copies with their backgrounds, of 80 MB each and with about 600 pieces, take a second or so and 80 MB of
+memory on four cores with AVX-512. Half of that is the finished files, which are held until they're saved.
 
+- The search for exact paint takes about a fifth of the time on a sheet of banners, and up to half on one
+  that's all graphic. It takes more with a `--min-contrast` that lets in backgrounds a few levels apart.
 - A piece is held until its last row, so one that fills such a sheet takes 0.5 to 1.5 GB.
 - Only 8-bit RGB and RGBA files that aren't interlaced are read in bands. Others are decoded whole.
   If one of the former turns out to be damaged, or to have transparency, all the files are.
@@ -110,11 +112,12 @@ of the rules for recovered, clear, unknown and mismatched pixels, and of the low
 - Which layers are near, and so in one group. That's compared with trying every pair, and timed on
   100,000 layers.
 - Reading the options and the PNG files, whole or in bands, and giving each band to the right job.
-  That includes refusing a wrong size before anything is decoded, and reading small blocks quickly.
+  That includes refusing a wrong size before anything is decoded, reading small blocks quickly, and
+  decoding no ordinary RGB or RGBA file whole.
 - That each piece is handed from the stitcher to the map just once. Losing one, or drawing a band of the
   map too soon, is also checked on every run.
 - Encoding the PNG files, the map's colors, the layers' order and names, the pixel counts, the summary
-  and writing layers.json.
+  and writing layers.json, including how they give the ties, the groups and the mirrored positions.
 - The command's jobs give the plain recovery's files byte for byte, in whatever order they finish.
 - The saved files keep the rules. src/audit.tests checks that on generated scenes, with formulas and a
   flood fill of its own. test/reflatten.py flattens the sample's layers again, over the given backgrounds
