@@ -1,4 +1,3 @@
-import arrays
 import random
 import ./audit { audit_places }
 
@@ -14,10 +13,8 @@ test "the groups are those that trying every pair gives" (seed: u64, count: BoxC
   var rng = random.new(seed)
   (side, share_long) = ([8, 40, 200][rng.below(3)], [0.0, 0.03, 0.5][rng.below(3)])
   boxes = List.filled_by(count, _ => {
-    [width, height] = arrays.map(
-      [side, side],
-      most => rng.between(1, if rng.chance(share_long) { most } else { 3 }),
-    )
+    width = rng.between(1, if rng.chance(share_long) { side } else { 3 })
+    height = rng.between(1, if rng.chance(share_long) { side } else { 3 })
     Bounds { x: rng.between(0, side - width), y: rng.between(0, side - height), width, height }
   })
 
