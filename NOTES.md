@@ -7,14 +7,21 @@ None.
 1. A pixel that's marked recovered, laid over each background that I gave, matches that copy within
    the tolerance.
 2. A pixel whose backgrounds are too alike is marked unknown, and is never guessed.
-3. No blending style that was tried fits a piece better than the one that was chosen.
+3. No blending style or stack that was tried fits a piece better than the one that was chosen.
 4. No part of my graphic goes missing silently: it's in exactly one layer, or it's flagged on the map.
+   A stack counts as one layer.
 5. Pieces that don't touch come out as separate layers, and pixels that touch stay together.
 6. A clean piece of one style, over backgrounds that differ enough, is recovered in full at any tolerance.
-   Where some 8-bit paint of a style reproduces a pixel's copies exactly, that pixel has no error in it.
+   Where some 8-bit paint of a single style reproduces a pixel's copies exactly, that pixel has no error in it.
 7. None of my files is overwritten, and the output folder appears whole or not at all.
-8. A tie between styles is always reported, in the summary and in layers.json.
+8. A tie between styles or stacks is always reported, in the summary and in layers.json.
 9. Layers in one group keep their order and spacing when they're mirrored, and stay on the canvas.
+10. `--stack` never loses a pixel that's recovered without it.
+11. A stack's two layers, laid in order over each background, match every recovered pixel of that copy
+    within the tolerance.
+12. A badge and its effect stay lined up when they're mirrored.
+13. If some pair of paints reproduces a pixel's copies exactly, that stack recovers it at a tolerance of 2
+    or more, also where light clips.
 
 ## Other rules
 The owner has settled the first four.
@@ -26,11 +33,19 @@ The owner has settled the first four.
 - A piece is a region of pixels that touch at an edge or a corner, where some copy differs from its
   background by more than half the tolerance, and somewhere by more than the whole tolerance.
 - Unknown pixels belong to no piece, so a band of them cuts a shape in two.
-- Things that touch share one style. If a badge touches an added glow, whichever of the two loses is
-  mostly mismatched, and a run with its own `--blend` recovers it.
+- Without `--stack`, things that touch share one style. If a badge touches an added glow, whichever of the
+  two loses is mostly mismatched.
+- With it, a piece that has a mismatched pixel is also tried in each stack that includes its single style.
+  A stack that recovers no more pixels is dropped, and isn't listed as tried, whatever its error.
+- In a stack, a pixel takes the first of these that's within the tolerance: the effect alone, normal paint
+  alone, or paint in both layers. Where its copies are within the tolerance of each other, normal comes
+  first. If none fits, its error is the lower of its errors in the two styles.
+- Where a pixel has paint in both layers, the normal paint is as opaque as the copies allow, short of
+  solid, and the effect is as weak as they allow, with an opacity of at least 1.
 - A style's error is the sum of squared differences over all of a piece's pixels, channels and copies.
-  A tie goes to normal, and then to add. Only equal errors tie, so with noisy copies, a style that the
-  backgrounds can't settle may win by a little and have no tie.
+  A tie goes to the first of normal, add, multiply, normal-over-add and normal-over-multiply. Only equal
+  errors tie, so with noisy copies, a style that the backgrounds can't settle may win by a little and have
+  no tie.
 - A pixel's paint is the rounded least-squares fit, unless that isn't exact and other paint is. Normal
   paint then gets the exact opacity that's nearest to the fit's, and the exact color nearest to its effect.
 - Light and shade get the least opacity that has their effect. Where that fit isn't exact, shade gets
