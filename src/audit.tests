@@ -22,6 +22,7 @@ pub data Entry {
   y: Int,
   mirrored_x: Int,
   group: Int,
+  over: Int?,
   width: Int,
   height: Int,
   recovered: Int,

@@ -4,6 +4,7 @@ import ./drawing { Drawing, Marks, are_bounds_of, are_drawn, bounds_of, dabs_in,
 import ./fragments { Fragment }
 import ./piece { Piece }
 import ./pixel { Pixel }
+import ./style { single }
 import ./terms { LayerFile, Trial, is_best }
 
 // `first_x` is where the piece begins in its top row, and `style` is the index of the chosen trial.
@@ -17,7 +18,7 @@ pub type Layer {
 }
   // Each trial's error is the sum over that style's dabs, and the chosen one's is the lowest.
   claim every i, trial in @file.trials { is_trial_of(trial, @piece.fragments, i) }
-  claim @style < @file.trials.size and @file.trials[@style].blend == @file.blend
+  claim @style < @file.trials.size and @file.trials[@style].style == @file.style
   claim every trial in @file.trials { @file.trials[@style].squared_error <= trial.squared_error }
   // The picture and the marks are those of the chosen style, cropped to the piece.
   claim are_bounds_of(@file.bounds, @piece.fragments)
@@ -26,7 +27,8 @@ pub type Layer {
 pub spec fn is_trial_of(trial: Trial, fragments: [Fragment], style: Int) -> Bool {
   trial.squared_error == dabs_of(fragments, style).sum(dab => dab.error)
     and every fragment in fragments {
-      0 <= style < fragment.paintings.size and fragment.paintings[style].blend == trial.blend
+      0 <= style < fragment.paintings.size
+        and single(fragment.paintings[style].blend) == trial.style
     }
 }
 
@@ -41,7 +43,7 @@ pub fn Cutout.into_parts(take self) -> (Layer, Marks) { (take @layer, take @mark
 // Each fragment has to have a painting for each of `blends`. The earliest style wins a tie.
 pub fn cut_out(take piece: Piece, blends: [Blend]) -> Cutout {
   require blends.size > 0
-  claim is_best(result.layer.file.blend, result.layer.file.trials, blends)
+  claim is_best(result.layer.file.style, result.layer.file.trials, blends.map(single))
   claim result.layer.piece.runs == (old piece).runs
 
   piece.sort()
@@ -50,7 +52,7 @@ pub fn cut_out(take piece: Piece, blends: [Blend]) -> Cutout {
   for style, blend in blends {
     invariant trials.size == style
     invariant every i, trial in trials {
-      trial.blend == blends[i] and is_trial_of(trial, fragments, i)
+      trial.style == single(blends[i]) and is_trial_of(trial, fragments, i)
     }
 
     trials.push(add_up(fragments, style, blend))
@@ -60,7 +62,7 @@ pub fn cut_out(take piece: Piece, blends: [Blend]) -> Cutout {
   bounds = bounds_of(fragments)
   Drawing { png, marks, rows } = draw(fragments, style, bounds)
   file = LayerFile {
-    blend: blends[style],
+    style: single(blends[style]),
     trials,
     bounds,
     recovered: marks.recovered.sum(run => run.size()),
@@ -74,9 +76,9 @@ pub fn cut_out(take piece: Piece, blends: [Blend]) -> Cutout {
 }
 
 fn add_up(fragments: [Fragment], style: Size, blend: Blend) -> Trial {
-  claim result.blend == blend and is_trial_of(result, fragments, style)
+  claim result.style == single(blend) and is_trial_of(result, fragments, style)
 
-  var trial = Trial { blend, squared_error: 0 }
+  var trial = Trial { style: single(blend), squared_error: 0 }
   for fragment in fragments {
     painting = fragment.paintings[style]
     if painting.blend != blend { panic("a fragment was painted in other styles") }

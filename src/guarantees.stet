@@ -85,7 +85,12 @@ pub proof fn recovered_means_reproduced(
   require is_made_from(recovery, stack, limits), is_marked(recovery, x, y, :recovered)
   claim any layer in recovery.layers {
     is_in_piece(layer.piece.fragments, x, y)
-      and reproduces(looks(stack, x, y), layer.file.blend, paint_at(layer, x, y), limits.tolerance)
+      and reproduces(
+        looks(stack, x, y),
+        layer.file.style.top,
+        paint_at(layer, x, y),
+        limits.tolerance,
+      )
   }
 
   if recovery.layers.first_where(layer => has_pixel(layer.marks.recovered, x, y)) is some(layer) {
@@ -109,8 +114,13 @@ pub proof fn paint_means_recovered(
   require paint_at(layer, x, y) != transparent
 
   claim is_marked(recovery, x, y, :recovered)
-  claim reproduces(looks(stack, x, y), layer.file.blend, paint_at(layer, x, y), limits.tolerance)
-  claim is_paint_for(looks(stack, x, y), layer.file.blend, paint_at(layer, x, y))
+  claim reproduces(
+    looks(stack, x, y),
+    layer.file.style.top,
+    paint_at(layer, x, y),
+    limits.tolerance,
+  )
+  claim is_paint_for(looks(stack, x, y), layer.file.style.top, paint_at(layer, x, y))
 
   recovered_paint_reproduces(layer, stack, limits, x, y)
   prove is_band_of(recovery.bands[0], stack, limits)
@@ -129,11 +139,11 @@ pub proof fn mismatched_means_missed(
   require is_made_from(recovery, stack, limits), is_marked(recovery, x, y, :mismatched)
   claim any layer in recovery.layers {
     is_in_piece(layer.piece.fragments, x, y)
-      and not is_fit_within(looks(stack, x, y), layer.file.blend, limits.tolerance)
+      and not is_fit_within(looks(stack, x, y), layer.file.style.top, limits.tolerance)
   }
 
   if recovery.layers.first_where(layer => has_pixel(layer.marks.mismatched, x, y)) is some(layer) {
-    dabs_are_true(layer.piece.fragments, layer.style, layer.file.blend, stack, limits)
+    dabs_are_true(layer.piece.fragments, layer.style, layer.file.style.top, stack, limits)
     prove is_missed_at(dabs_of(layer.piece.fragments, layer.style), x, y) and layer.marks.has(x, y)
   }
 }
@@ -147,15 +157,15 @@ pub spec fn is_fit_within(own: [Look], blend: Blend, tolerance: Int) -> Bool {
 pub proof fn chosen_style_is_best(layer: Layer, stack: Stack, limits: Limits) {
   require are_made_from(layer.piece.fragments, stack, limits)
   claim every trial in layer.file.trials {
-    trial.squared_error == piece_error(layer, stack, trial.blend)
+    trial.squared_error == piece_error(layer, stack, trial.style.top)
   }
 
   claim every trial in layer.file.trials {
-    piece_error(layer, stack, layer.file.blend) <= piece_error(layer, stack, trial.blend)
+    piece_error(layer, stack, layer.file.style.top) <= piece_error(layer, stack, trial.style.top)
   }
 
   prove every style, trial in layer.file.trials {
-    trial.squared_error == piece_error(layer, stack, trial.blend)
+    trial.squared_error == piece_error(layer, stack, trial.style.top)
   } by {
     error_is_true_sum(layer, stack, limits, style)
   }
@@ -179,7 +189,10 @@ pub spec fn fit_error(own: [Look], blend: Blend) -> Int {
 // wins, and whatever the tolerance is, none of its pixels is mismatched.
 pub proof fn clean_piece_is_whole(layer: Layer, stack: Stack, limits: Limits, trial: Trial) {
   require are_made_from(layer.piece.fragments, stack, limits), layer.file.trials.has(trial)
-  require every point in points_in(layer) { is_clean(looks(stack, point.x, point.y), trial.blend) }
+  require every point in points_in(layer) {
+    is_clean(looks(stack, point.x, point.y), trial.style.top)
+  }
+
   claim trial.squared_error == 0
   claim every x: Int {
     every y: Int { not has_pixel(layer.marks.mismatched, x, y) }
@@ -187,6 +200,6 @@ pub proof fn clean_piece_is_whole(layer: Layer, stack: Stack, limits: Limits, tr
 
   chosen_style_is_best(layer, stack, limits)
 
-  prove piece_error(layer, stack, trial.blend) == 0
+  prove piece_error(layer, stack, trial.style.top) == 0
   no_error_no_mismatch(layer, stack, limits)
 }

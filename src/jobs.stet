@@ -12,6 +12,7 @@ import ./piece { Piece }
 import ./pixel { Pixel, level }
 import ./png/stream { Stream }
 import ./stitcher { Stitcher }
+import ./style { single }
 import ./terms { Limits, is_best }
 import ./zlib/steps { Irregular }
 
@@ -116,7 +117,9 @@ fn stitch(take stitcher: Stitcher, take solved: SolvedBand) -> Outcome {
 }
 
 spec fn are_best(cutouts: [Cutout], blends: [Blend]) -> Bool {
-  every own in cutouts { is_best(own.layer.file.blend, own.layer.file.trials, blends) }
+  every own in cutouts {
+    is_best(own.layer.file.style, own.layer.file.trials, blends.map(single))
+  }
 }
 
 fn cut(take bundle: Bundle, blends: [Blend]) -> Outcome {

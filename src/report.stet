@@ -1,7 +1,8 @@
 // What a recovery leaves for its user: the files of the output folder, and a summary to print.
 import json { Json }
 import ./blend { Blend }
-import ./mirror { Place, mirror }
+import ./mirror { mirror }
+import ./style { Style }
 import ./terms { Counts, LayerFile, Limits, Rendering }
 
 pub data File { name: Text, bytes: List<u8> }
@@ -24,22 +25,22 @@ data Entry {
   y: Int,
   mirrored_x: Int,
   group: Int,
+  over: Int? = none,
   width: Int,
   height: Int,
   recovered: Int,
   mismatched: Int,
   squared_errors: Map<Text, Int>,
-  ties: List<Blend>,
+  ties: List<Style>,
 }
 
 pub fn report(take rendering: Rendering, limits: Limits, together: u16?) -> Report {
-  places = mirror(rendering.layers.map(layer => layer.bounds), together, rendering.width)
-  digits = "{rendering.layers.size}".size
-  var entries = List<Entry>(), files = List<File>()
-  for i, layer in take rendering.layers {
-    name = "layer-{(i + 1).zero_pad(digits)}-{layer.blend.name}.png"
-    entries.push(describe(name, layer, places[i]))
-    files.push(File { name, bytes: take layer.png })
+  entries = lay_out(rendering.layers, together, rendering.width)
+  var files = List<File>()
+  for layer in take rendering.layers {
+    LayerFile { png, lower_png, .. } = take layer
+    if take lower_png is some(bytes) { files.push(File { name: entries[files.size].file, bytes }) }
+    files.push(File { name: entries[files.size].file, bytes: png })
   }
 
   manifest = Manifest {
@@ -60,44 +61,101 @@ pub fn report(take rendering: Rendering, limits: Limits, together: u16?) -> Repo
   Report { files, summary: manifest.summary() }
 }
 
-fn describe(file: Str, layer: LayerFile, place: Place) -> Entry {
-  claim result.file == file and result.blend == layer.blend
+// An entry for each picture. A stack is mirrored as one box, and its effect comes first.
+fn lay_out(layers: [LayerFile], together: u16?, canvas_width: Int) -> List<Entry> {
+  claim are_lined_up(result)
+
+  places = mirror(layers.map(layer => layer.bounds), together, canvas_width)
+  digits = "{layers.size + layers.count(layer => layer.style.effect is not none)}".size
+  var entries = List<Entry>(), first_numbers = List<Int>()
+  for i, layer in layers {
+    invariant are_lined_up(entries)
+
+    number = entries.size + 1
+    first_numbers.push(number)
+    (x, group) = (places[i].x, first_numbers[places[i].first])
+    if layer.style.effect is some(effect) {
+      entries.push(describe(layer, effect, number, digits, x, group))
+      entries.push(Entry {
+        ..describe(layer, layer.style.top, number + 1, digits, x, group),
+        over: number,
+      })
+    } else {
+      entries.push(describe(layer, layer.style.top, number, digits, x, group))
+    }
+  }
+
+  entries
+}
+
+// Whether each upper layer comes just after its effect, and has the same box, mirrored or not.
+spec fn are_lined_up(entries: [Entry]) -> Bool {
+  every i, upper in entries {
+    if upper.over is some(number) {
+      i > 0 and number == i and upper.is_lined_up_with(entries[i - 1])
+    }
+  }
+}
+
+spec fn Entry.is_lined_up_with(self, other: Entry) -> Bool {
+  (@x, @y, @width, @height) == (other.x, other.y, other.width, other.height)
+    and (@mirrored_x, @group) == (other.mirrored_x, other.group)
+}
+
+fn describe(
+  layer: LayerFile,
+  blend: Blend,
+  number: Int,
+  digits: Size,
+  mirrored_x: Int,
+  group: Int,
+) -> Entry {
+  claim result.blend == blend and result.over is none
   claim result.x == layer.bounds.x and result.y == layer.bounds.y
   claim result.width == layer.bounds.width and result.height == layer.bounds.height
-  claim result.mirrored_x == place.x and result.group == place.first + 1
-  claim every other: Blend { result.ties.has(other) == layer.is_tied_with(other) }
+  claim result.mirrored_x == mirrored_x and result.group == group
+  claim every other: Style { result.ties.has(other) == layer.is_tied_with(other) }
 
   Entry {
-    file,
-    blend: layer.blend,
+    file: "layer-{number.zero_pad(digits)}-{blend.name}.png",
+    blend,
     x: layer.bounds.x,
     y: layer.bounds.y,
-    mirrored_x: place.x,
-    group: place.first + 1,
+    mirrored_x,
+    group,
     width: layer.bounds.width,
     height: layer.bounds.height,
     recovered: layer.recovered,
     mismatched: layer.mismatched,
-    squared_errors: Map.of(layer.trials, trial => ("{trial.blend.name}", trial.squared_error)),
+    squared_errors: Map.of(layer.trials, trial => ("{trial.style.title}", trial.squared_error)),
     ties: layer.ties(),
   }
 }
 
 fn Manifest.summary(self) -> Text {
   var text = ""
-  for entry in @layers {
+  for i, entry in @layers {
     text.add("{entry.file}: {entry.width}x{entry.height} at {entry.x},{entry.y}")
     text.add(", mirrored at {entry.mirrored_x},{entry.y}")
-    if entry.mismatched > 0 { text.add(", {entry.mismatched} mismatched") }
-    if not entry.ties.is_empty() {
-      text.add(", ties with {entry.ties.map(other => other.name).join(" and ")}")
-    }
-
+    is_lower = @layers.get(i + 1)?.over is not none
+    if not is_lower { text.add(entry.remarks()) }
     text.add("\n")
   }
 
   text.add("pixels recovered within {@tolerance.with_noun("level", "levels")}: ")
   text.add("{@pixels.recovered} in layers, {@pixels.clear} clear\n")
   text.add("pixels not recovered: {@pixels.unknown} unknown, {@pixels.mismatched} mismatched")
+  text
+}
+
+// These are said once for each piece.
+fn Entry.remarks(self) -> Text {
+  var text = ""
+  if @over is some(number) { text.add(", over layer {number}") }
+  if @mismatched > 0 { text.add(", {@mismatched} mismatched") }
+  if not @ties.is_empty() {
+    text.add(", ties with {@ties.map(other => other.title).join(" and ")}")
+  }
+
   text
 }

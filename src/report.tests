@@ -4,6 +4,7 @@ import ./png/decoder { decode }
 import ./plain/recovery { recover }
 import ./plain/rendering { render }
 import ./scenes { flattened_over, night_and_sand }
+import ./style { single }
 import ./terms { Bounds, Trial }
 
 // One pixel with each mark: recovered, mismatched, clear and unknown.
@@ -43,12 +44,12 @@ test "the summary says the same" {
     """
 }
 
-fn report_of(width: Int, layers: [LayerFile]) -> Report {
+fn report_of(width: Int, layers: [LayerFile], together: u16? = none) -> Report {
   counts = Counts { clear: 0, recovered: 0, unknown: 0, mismatched: 0 }
   report(
     Rendering { width, height: 9, layers, map: [], counts },
     Limits { tolerance: 2, min_contrast: 32 },
-    none,
+    together,
   )
 }
 
@@ -61,16 +62,16 @@ test "every style that did as well as the chosen one is named, and no other" {
   errors = [each(0..4), each(0..4), each(0..4)]
   trials = Blend.all
     .filter(blend => errors[Int(blend)] < 3)
-    .map(blend => Trial { blend, squared_error: errors[Int(blend)] })
-  winners = trials.filter(trial => trial.squared_error == errors.min()).map(trial => trial.blend)
+    .map(blend => Trial { style: single(blend), squared_error: errors[Int(blend)] })
+  winners = trials.filter(trial => trial.squared_error == errors.min()).map(trial => trial.style)
   if winners.is_empty() { return }
 
   (mismatched, count) = each((0, ""), (7, ", 7 mismatched"))
   bounds = Bounds { x: 0, y: 0, width: 9, height: 1 }
   output = report_of(9, [
-    LayerFile { blend: winners[0], trials, bounds, recovered: 1, mismatched, png: [] },
+    LayerFile { style: winners[0], trials, bounds, recovered: 1, mismatched, png: [] },
   ])
-  others = winners[1..].map(blend => "{blend.name}")
+  others = winners[1..].map(style => "{style.name}")
   ending = match others {
     [one] => ", ties with {one}"
     [_, _] => ", ties with add and multiply"
@@ -79,4 +80,49 @@ test "every style that did as well as the chosen one is named, and no other" {
 
   expect output.summary.lines()[0].ends_with("mirrored at 0,0{count}{ending}")
   expect output.entries()[0].ties == others
+}
+
+// Its pictures are only labels.
+fn stack_at(x: Size, trials: [Trial]) -> LayerFile {
+  LayerFile {
+    style: :normal_over_add,
+    trials,
+    bounds: Bounds { x, y: 0, width: 2, height: 1 },
+    recovered: 1,
+    mismatched: 1,
+    png: concat(["upper {x}"]),
+    lower_png: concat(["lower {x}"]),
+  }
+}
+
+test "a stack is two layers, and the upper one's line speaks for the piece" {
+  output = report_of(9, [
+    stack_at(0, [
+      Trial { style: :normal, squared_error: 90 },
+      Trial { style: :normal_over_add, squared_error: 50 },
+      Trial { style: :normal_over_multiply, squared_error: 50 },
+    ]),
+  ])
+
+  expect output.files[..2].map(file => "{file.name}: {file.bytes.utf8_lossy()}")
+    == ["layer-1-add.png: lower 0", "layer-2-normal.png: upper 0"]
+  expect output.summary.lines()[..2] == [
+    "layer-1-add.png: 2x1 at 0,0, mirrored at 7,0",
+    "layer-2-normal.png: 2x1 at 0,0, mirrored at 7,0, over layer 1, 1 mismatched, ties with normal-over-multiply",
+  ]
+
+  [lower, upper] = output.entries() else panic("there are two")
+  expect (lower.blend, lower.over, upper.blend, upper.over) == ("add", none, "normal", 1)
+  expect lower == audit.Entry { ..upper, file: lower.file, blend: lower.blend, over: none }
+  expect upper.ties == ["normal-over-multiply"]
+  expect upper.squared_errors.keys() == ["normal", "normal-over-add", "normal-over-multiply"]
+}
+
+test "numbers and groups count both layers of a stack" {
+  output = report_of(30, [0, 3, 10, 20, 23].map(x => stack_at(x, [])), 1)
+  entries = output.entries()
+  expect (entries[0].file, entries[9].file) == ("layer-01-add.png", "layer-10-normal.png")
+  expect entries.filter_map(entry => entry.over) == [1, 3, 5, 7, 9]
+  expect entries.map(entry => entry.group) == [1, 1, 1, 1, 5, 5, 7, 7, 7, 7]
+  expect entries.map(entry => entry.mirrored_x) == [25, 25, 28, 28, 18, 18, 5, 5, 8, 8]
 }

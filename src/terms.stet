@@ -1,7 +1,7 @@
 // What a recovery is asked for, and the terms in which it answers.
-import ./blend { Blend }
 import ./picture { Side }
 import ./pixel { Level }
+import ./style { Style }
 
 pub data Limits {
   tolerance: Level,     // the most levels by which a recovered pixel may miss a copy
@@ -15,14 +15,14 @@ pub type Mark =
   | mismatched  // the best fit doesn't reproduce the copies
 
 // A style's error on a piece, summed over each channel of each pixel of each copy.
-pub data Trial { blend: Blend, squared_error: Int }
+pub data Trial { style: Style, squared_error: Int }
 
 // Whether each of these styles had a trial, and none did better than the chosen one.
-pub spec fn is_best(chosen: Blend, trials: [Trial], blends: [Blend]) -> Bool {
-  trials.size == blends.size
-    and (every i, trial in trials { trial.blend == blends[i] })
+pub spec fn is_best(chosen: Style, trials: [Trial], styles: [Style]) -> Bool {
+  trials.size == styles.size
+    and (every i, trial in trials { trial.style == styles[i] })
     and any own in trials {
-      own.blend == chosen and every other in trials { own.squared_error <= other.squared_error }
+      own.style == chosen and every other in trials { own.squared_error <= other.squared_error }
     }
 }
 
@@ -36,30 +36,32 @@ pub spec fn Bounds.is_mirrored_at(self, left: Int, canvas_width: Int) -> Bool {
 
 spec fn mirrored(column: Int, canvas_width: Int) -> Int { canvas_width - 1 - column }
 
-// A piece's layer, cropped to its bounds, and how many of its pixels have each mark.
+// A piece's layer, cropped to its bounds, and how many of its pixels have each mark. A stack also
+// has a picture of its effect, which goes under the other and has the same bounds.
 pub data LayerFile {
-  blend: Blend,
+  style: Style,
   trials: List<Trial>,
   bounds: Bounds,
   recovered: Int,
   mismatched: Int,
   png: List<u8>,
+  lower_png: List<u8>? = none,
 }
 
 // Whether another style was tried, and has exactly the chosen one's error.
-pub spec fn LayerFile.is_tied_with(self, other: Blend) -> Bool {
-  other != @blend and any own in @trials {
-    own.blend == @blend and @trials.has(Trial { blend: other, squared_error: own.squared_error })
+pub spec fn LayerFile.is_tied_with(self, other: Style) -> Bool {
+  other != @style and any own in @trials {
+    own.style == @style and @trials.has(Trial { style: other, squared_error: own.squared_error })
   }
 }
 
 // The styles that the copies can't tell from the chosen one, in the usual order.
-pub fn LayerFile.ties(self) -> List<Blend> {
-  claim every other: Blend { result.has(other) == @is_tied_with(other) }
+pub fn LayerFile.ties(self) -> List<Style> {
+  claim every other: Style { result.has(other) == @is_tied_with(other) }
 
-  chosen = @trials.filter(trial => trial.blend == @blend)
-  Blend.all.filter(
-    other => other != @blend and chosen.any(own => @trials.has(Trial { ..own, blend: other }))
+  chosen = @trials.filter(trial => trial.style == @style)
+  Style.all.filter(
+    other => other != @style and chosen.any(own => @trials.has(Trial { ..own, style: other }))
   )
 }
 

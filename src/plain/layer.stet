@@ -4,6 +4,7 @@ import /src/batch { Row, lanes, squared_error, worst_errors }
 import /src/blend { Blend }
 import /src/picture { Picture, Side, Spot }
 import /src/pixel { Level, Pixel, transparent }
+import /src/style { single }
 import /src/terms { Trial }
 import ./search { find_paints }
 import ./stack { Stack }
@@ -44,8 +45,8 @@ pub spec fn Layer.has_paint_at(self, spot: Int) -> Bool {
 
 // Whether each of these styles had a trial, and none did better than the layer's own.
 pub spec fn Layer.has_best_of(self, blends: [Blend]) -> Bool {
-  @trials.map(trial => trial.blend) == blends and any chosen in @trials {
-    chosen.blend == @blend
+  @trials.map(trial => trial.style) == blends.map(single) and any chosen in @trials {
+    chosen.style == single(@blend)
       and every other in @trials { chosen.squared_error <= other.squared_error }
   }
 }
@@ -57,8 +58,9 @@ pub fn solve(stack: Stack, spots: [Spot], blends: [Blend], tolerance: Level) -> 
   claim result.proposed == propose(stack, spots, result.blend)
     and result.is_complete(stack, tolerance)
 
-  trials = blends.map(blend => Trial { blend, squared_error: measure(stack, spots, blend) })
-  chosen = best(trials).blend
+  trials =
+    blends.map(blend => Trial { style: single(blend), squared_error: measure(stack, spots, blend) })
+  chosen = best(trials).style.top
   proposed = propose(stack, spots, chosen)
   paints = keep(stack, spots, chosen, proposed, tolerance)
   Layer { blend: chosen, trials, spots, proposed, paints }

@@ -17,7 +17,7 @@ test "each style is recognized, and recovered in full" {
 
 test "only the styles that are asked for are tried" {
   layer = solve_whole(orange_ramp(:add), [:normal, :multiply], 2)
-  expect layer.trials.map(trial => trial.blend) == [:normal, :multiply]
+  expect layer.trials.map(trial => trial.style) == [:normal, :multiply]
   expect layer.blend == :normal and layer.mismatch_count() > 100
 }
 

@@ -5,6 +5,7 @@ import /src/map { map_color }
 import /src/picture { Side }
 import /src/png/encoder { encode, encode_indexed }
 import ./recovery { Recovery }
+import /src/style { single }
 import /src/terms { Bounds, Counts, LayerFile, Mark, Rendering }
 
 pub fn render(width: Side, height: Side, recovery: Recovery) -> Rendering {
@@ -27,7 +28,7 @@ fn render_layer(layer: Layer, canvas_width: Side) -> LayerFile {
   cut = layer.cut_out(canvas_width)
   mismatched = layer.mismatch_count()
   LayerFile {
-    blend: layer.blend,
+    style: single(layer.blend),
     trials: layer.trials,
     bounds: Bounds { x: cut.x, y: cut.y, width: cut.picture.width, height: cut.picture.height },
     recovered: layer.spots.size - mismatched,

@@ -23,12 +23,17 @@ proof fn recovered_paint_reproduces(layer: Layer, stack: Stack, limits: Limits, 
   require are_made_from(layer.piece.fragments, stack, limits),
     has_pixel(layer.marks.recovered, x, y)
   claim is_in_piece(layer.piece.fragments, x, y) and 0 <= x < stack.width and 0 <= y < stack.height
-  claim is_paint_for(looks(stack, x, y), layer.file.blend, paint_at(layer, x, y))
+  claim is_paint_for(looks(stack, x, y), layer.file.style.top, paint_at(layer, x, y))
   claim not are_alike(looks(stack, x, y), limits.min_contrast)
-  claim reproduces(looks(stack, x, y), layer.file.blend, paint_at(layer, x, y), limits.tolerance)
+  claim reproduces(
+    looks(stack, x, y),
+    layer.file.style.top,
+    paint_at(layer, x, y),
+    limits.tolerance,
+  )
 
   pixel_is_drawn(layer, x, y)
-  dabs_are_true(layer.piece.fragments, layer.style, layer.file.blend, stack, limits)
+  dabs_are_true(layer.piece.fragments, layer.style, layer.file.style.top, stack, limits)
   if layer.piece.fragments.first_where(own => has_pixel(own.runs, x, y)) is some(fragment) {
     prove fragment.band.is_graphic(x, y)
       and fragment.band.has(x, y)
@@ -112,9 +117,9 @@ proof fn error_is_true_sum(layer: Layer, stack: Stack, limits: Limits, style: In
   require are_made_from(layer.piece.fragments, stack, limits), 0 <= style < layer.file.trials.size
 
   spec trial = layer.file.trials[style]
-  claim trial.squared_error == piece_error(layer, stack, trial.blend)
+  claim trial.squared_error == piece_error(layer, stack, trial.style.top)
 
-  dabs_are_true(layer.piece.fragments, style, trial.blend, stack, limits)
+  dabs_are_true(layer.piece.fragments, style, trial.style.top, stack, limits)
   dabs_follow_runs(layer.piece.fragments, style)
 }
 
@@ -126,9 +131,9 @@ proof fn no_error_no_mismatch(layer: Layer, stack: Stack, limits: Limits) {
   }
 
   spec dabs = dabs_of(layer.piece.fragments, layer.style)
-  dabs_are_true(layer.piece.fragments, layer.style, layer.file.blend, stack, limits)
+  dabs_are_true(layer.piece.fragments, layer.style, layer.file.style.top, stack, limits)
   prove every dab in dabs { dab.error >= 0 and (dab.error > 0 or dab.is_kept) } by {
     own = looks(stack, dab.point.x, dab.point.y)
-    exact_paint_has_no_error(own, layer.file.blend, fitted(layer.file.blend, own))
+    exact_paint_has_no_error(own, layer.file.style.top, fitted(layer.file.style.top, own))
   }
 }
