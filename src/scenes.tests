@@ -5,6 +5,7 @@ import ./blend { Blend }
 import ./picture { Picture, Side }
 import ./pixel { Level, Pixel, level, rgb, rgba, transparent }
 import ./plain/stack { Pair, Stack }
+import ./style { Coat, Effect }
 import ./terms { Limits }
 
 pub type SmallSide = Int where 1 <= it <= 30
@@ -46,6 +47,23 @@ pub fn flattened_over(backgrounds: [Picture], art_at: fn(Int, Int) -> (Blend, Pi
   })
 
   Stack { width, height, pairs }
+}
+
+// The same, for artwork whose pixels each have normal paint over an effect.
+pub fn stacked_over(backgrounds: [Picture], art_at: fn(Int, Int) -> (Effect, Coat)) -> Stack {
+  var stack = flattened_over(backgrounds, (x, y) => {
+    (effect, coat) = art_at(x, y)
+    (effect, coat.lower)
+  })
+
+  for edit pair in stack.pairs {
+    for spot in 0..stack.width * stack.height {
+      upper = art_at(spot % stack.width, spot / stack.width).1.upper
+      pair.flat.pixels[spot] = Blend.normal.flatten(upper, pair.flat.pixels[spot])
+    }
+  }
+
+  stack
 }
 
 // A dark blue background and a sandy one.
