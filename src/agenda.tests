@@ -5,8 +5,9 @@ import ./png/decoder { decode, head_size }
 import ./png/stream { Stream }
 import ./plain/recovery as plain_recovery { recover }
 import ./plain/rendering { render }
-import ./scenes { SceneHeight, SceneWidth, SmallSide, any_scene, noise_stack }
+import ./scenes { SceneHeight, SceneWidth, SmallSide, any_scene, noise_stack, single_styles }
 import ./plain/stack { Pair, Stack }
+import ./style { single }
 import ./terms { Limits, Rendering }
 
 // Keeps up to four jobs under way, and finishes them in a random order.
@@ -39,8 +40,11 @@ fn blends_in(chosen: BlendBits) -> List<Blend> {
 
 fn expect_plain_recovery(stack: Stack, plan: Plan, seed: u64) {
   sources = stack.pairs.flat_map(pair => [Source.picture(pair.flat), :picture(pair.background)])
-  expect run_shuffled(plan, sources, [], seed)
-    == render(stack.width, stack.height, recover(stack, plan.limits, plan.blends))
+  expect run_shuffled(plan, sources, [], seed) == render(
+    stack.width,
+    stack.height,
+    recover(stack, plan.limits, plan.styles.map(style => style.top)),
+  )
 }
 
 test "in any order, the jobs give the plain recovery" (
@@ -54,7 +58,7 @@ test "in any order, the jobs give the plain recovery" (
   plan = Plan {
     layout: Layout { ..Layout(width, 9), rows },
     limits: Limits { tolerance, min_contrast },
-    blends: blends_in(chosen),
+    styles: blends_in(chosen).map(single),
   }
 
   expect_plain_recovery(noise_stack(seed, width, 9, 12), plan, seed)
@@ -70,7 +74,7 @@ test "so they do at any levels and limits, in bands of 16 rows or fewer" (
   set_time_limit(120s)
   (stack, limits) = any_scene(seed, width, height)
   layout = Layout { ..Layout(width, height), rows: few_rows else 16 }
-  expect_plain_recovery(stack, Plan { layout, limits, blends: blends_in(chosen) }, seed)
+  expect_plain_recovery(stack, Plan { layout, limits, styles: blends_in(chosen).map(single) }, seed)
 }
 
 // These are the sides at which a row takes another vector, or a picture another band.
@@ -79,7 +83,7 @@ test "so they do in the bands that the command would use" {
   (width, height) = each((1, 241), (64, 81), (65, 16), (128, 17), (432, 33), (433, 33), (700, 15))
   seed = u64(width)
   (stack, limits) = any_scene(seed, width, height)
-  plan = Plan { layout: Layout(width, height), limits, blends: Blend.all }
+  plan = Plan { layout: Layout(width, height), limits, styles: single_styles }
   expect_plain_recovery(stack, plan, seed)
 }
 
@@ -94,12 +98,16 @@ test "the sample files, read in bands, give the plain recovery" {
   plan = Plan {
     layout: Layout(480, 160),
     limits: Limits { tolerance: 2, min_contrast: 32 },
-    blends: Blend.all,
+    styles: single_styles,
   }
 
   sources =
     files.map(file => Source.stream(Stream.open(file[..head_size]) else panic("it's a usual file")))
   pairs = files.chunks(2).map(pair => Pair { flat: decode(pair[0]), background: decode(pair[1]) })
-  plain = recover(Stack { width: 480, height: 160, pairs }, plan.limits, plan.blends)
+  plain = recover(
+    Stack { width: 480, height: 160, pairs },
+    plan.limits,
+    plan.styles.map(style => style.top),
+  )
   expect run_shuffled(plan, sources, files, 1) == render(480, 160, plain)
 }

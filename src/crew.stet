@@ -2,10 +2,10 @@
 import cores
 import tasks
 import ./agenda { Agenda }
-import ./blend { Blend }
 import ./inputs { BadInput, Input, sources }
 import ./jobs { Job, Outcome, Plan, Worker }
 import ./recovery { Recovery }
+import ./style { Style }
 import ./terms { Limits }
 import ./zlib/steps { Irregular }
 
@@ -16,19 +16,19 @@ const agenda_changed = tasks.Notify.new()
 
 locked port Jobs = Agenda { next, record, is_done, take_recovery }
 
-pub fn recover(edit inputs: [Input], limits: Limits, blends: [Blend]) -> Recovery fails BadInput {
-  require blends.size > 0
+pub fn recover(edit inputs: [Input], limits: Limits, styles: [Style]) -> Recovery fails BadInput {
+  require styles.size > 0
 
   // A stream may turn out to be irregular at any point. Then the files are decoded whole, which
   // either reads them after all or names the first one that's at fault.
-  attempt(edit inputs, true, limits, blends) catch Irregular(_) {
-    attempt(edit inputs, false, limits, blends) catch Irregular(_) { panic("nothing was streamed") }
+  attempt(edit inputs, true, limits, styles) catch Irregular(_) {
+    attempt(edit inputs, false, limits, styles) catch Irregular(_) { panic("nothing was streamed") }
   }
 }
 
-fn attempt(edit inputs: [Input], may_stream: Bool, limits: Limits, blends: [Blend]) -> Recovery {
+fn attempt(edit inputs: [Input], may_stream: Bool, limits: Limits, styles: [Style]) -> Recovery {
   (layout, all) = sources(edit inputs, may_stream)
-  plan = Plan { layout, limits, blends }
+  plan = Plan { layout, limits, styles }
   core_count = min(cores.count(), (layout.width * layout.height).ceil_div(pixels_per_core))
   with Jobs = Agenda(layout, all, 2 + min(core_count / 4, 4)) {
     cores.each(core_count, _ => work(plan, inputs))

@@ -1,10 +1,9 @@
 // Turns a complete piece into a layer: chooses its style, and has that style's paint drawn.
-import ./blend { Blend }
 import ./drawing { Drawing, Marks, are_bounds_of, are_drawn, bounds_of, dabs_in, dabs_of, draw }
 import ./fragments { Fragment }
 import ./piece { Piece }
 import ./pixel { Pixel }
-import ./style { single }
+import ./style { Style }
 import ./terms { LayerFile, Trial, is_best }
 
 // `first_x` is where the piece begins in its top row, and `style` is the index of the chosen trial.
@@ -27,8 +26,7 @@ pub type Layer {
 pub spec fn is_trial_of(trial: Trial, fragments: [Fragment], style: Int) -> Bool {
   trial.squared_error == dabs_of(fragments, style).sum(dab => dab.error)
     and every fragment in fragments {
-      0 <= style < fragment.paintings.size
-        and single(fragment.paintings[style].blend) == trial.style
+      0 <= style < fragment.paintings.size and fragment.paintings[style].style == trial.style
     }
 }
 
@@ -40,29 +38,29 @@ pub type Cutout { pub readonly layer: Layer, pub readonly marks: Marks }
 
 pub fn Cutout.into_parts(take self) -> (Layer, Marks) { (take @layer, take @marks) }
 
-// Each fragment has to have a painting for each of `blends`. The earliest style wins a tie.
-pub fn cut_out(take piece: Piece, blends: [Blend]) -> Cutout {
-  require blends.size > 0
-  claim is_best(result.layer.file.style, result.layer.file.trials, blends.map(single))
+// Each fragment has to have a painting for each of `styles`. The earliest style wins a tie.
+pub fn cut_out(take piece: Piece, styles: [Style]) -> Cutout {
+  require styles.size > 0
+  claim is_best(result.layer.file.style, result.layer.file.trials, styles)
   claim result.layer.piece.runs == (old piece).runs
 
   piece.sort()
   fragments = piece.fragments
   var trials = List<Trial>()
-  for style, blend in blends {
+  for style, own in styles {
     invariant trials.size == style
     invariant every i, trial in trials {
-      trial.style == single(blends[i]) and is_trial_of(trial, fragments, i)
+      trial.style == styles[i] and is_trial_of(trial, fragments, i)
     }
 
-    trials.push(add_up(fragments, style, blend))
+    trials.push(add_up(fragments, style, own))
   }
 
   style = trials.find_min_by(trial => trial.squared_error) else panic("there's a trial")
   bounds = bounds_of(fragments)
   Drawing { png, marks, rows } = draw(fragments, style, bounds)
   file = LayerFile {
-    style: single(blends[style]),
+    style: styles[style],
     trials,
     bounds,
     recovered: marks.recovered.sum(run => run.size()),
@@ -75,13 +73,13 @@ pub fn cut_out(take piece: Piece, blends: [Blend]) -> Cutout {
   Cutout { layer, marks }
 }
 
-fn add_up(fragments: [Fragment], style: Size, blend: Blend) -> Trial {
-  claim result.style == single(blend) and is_trial_of(result, fragments, style)
+fn add_up(fragments: [Fragment], style: Size, own: Style) -> Trial {
+  claim result.style == own and is_trial_of(result, fragments, style)
 
-  var trial = Trial { style: single(blend), squared_error: 0 }
+  var trial = Trial { style: own, squared_error: 0 }
   for fragment in fragments {
     painting = fragment.paintings[style]
-    if painting.blend != blend { panic("a fragment was painted in other styles") }
+    if painting.style != own { panic("a fragment was painted in other styles") }
     trial.squared_error += painting.squared_error
   }
 

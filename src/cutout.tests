@@ -1,10 +1,11 @@
 import ./band { Layout }
+import ./blend { Blend }
 import ./fragments { solve_band }
 import ./painter { Painter }
 import ./map { Mapper }
 import ./plain/recovery { recover }
 import ./plain/rendering { render }
-import ./scenes { SmallSide, band_of, noise_stack }
+import ./scenes { SmallSide, band_of, noise_stack, single_styles }
 import ./terms { Limits }
 
 type FewLevels = i32 where 0 <= it <= 12
@@ -19,9 +20,10 @@ test "a band's layers and map are the plain ones" (
   limits = Limits { tolerance, min_contrast }
   var painter = Painter(), mapper = Mapper(layout)
   (solved, outline) =
-    solve_band(band_of(stack, layout, 0), layout, 0, limits, Blend.all, edit painter)
-  cutouts =
-    solved.fragments.filter(own => own.has_covered).map(own => cut_out(Piece.of(own), Blend.all))
+    solve_band(band_of(stack, layout, 0), layout, 0, limits, single_styles, edit painter)
+  cutouts = solved.fragments
+    .filter(own => own.has_covered)
+    .map(own => cut_out(Piece.of(own), single_styles))
   mapper.add_outline(outline)
   for cutout in cutouts { mapper.add_cutout(cutout) }
 

@@ -33,7 +33,7 @@ pub spec fn dabs_of(fragments: [Fragment], style: Int) -> [Dab] {
 
 pub spec fn is_kept_at(dabs: [Dab], x: Int, y: Int, paint: Pixel) -> Bool {
   any dab in dabs {
-    dab.point.x == x and dab.point.y == y and dab.is_kept and dab.paint == paint
+    dab.point.x == x and dab.point.y == y and dab.is_kept and dab.coat.upper == paint
   }
 }
 

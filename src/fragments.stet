@@ -3,13 +3,13 @@
 // A piece's style can't be chosen until its last band, so a fragment has the paint of every style.
 // That takes less room than the copies would, since a wrong style reproduces few pixels.
 import ./band { Band, Layout }
-import ./blend { Blend }
 import ./outline { Outline }
 import ./painter { Painter }
 import ./painting { Painting }
 import ./regions { Edge, Separation, separate }
 import ./runs { Run, are_in_order, has_pixel, points_of }
 import ./shapes { are_pieces }
+import ./style { Style }
 import ./survey { survey }
 import ./terms { Limits }
 
@@ -73,7 +73,7 @@ pub fn solve_band(
   layout: Layout,
   index: Size,
   limits: Limits,
-  blends: [Blend],
+  styles: [Style],
   edit painter: Painter,
 ) -> (SolvedBand, Outline) {
   require index < layout.band_count()
@@ -107,7 +107,7 @@ pub fn solve_band(
       and every j, own in fragments { own.runs == shapes[j] and own.band == band }
 
     paintings =
-      painter.paint(planes, layout, index, limits.tolerance, runs, blends, proof_only(band))
+      painter.paint(planes, layout, index, limits.tolerance, runs, styles, proof_only(band))
     fragments.push(Fragment {
       runs,
       has_covered: has_covered[i],

@@ -1,13 +1,18 @@
+import ./blend { Blend }
 import ./plain/recovery { recover }
 import ./plain/stack { Stack }
-import ./scenes { SceneWidth, SmallSide, any_scene, band_of, noise_stack }
+import ./plain/stacking { render_with_stacks }
+import ./scenes {
+  stacked_scene, SceneWidth, SmallSide, any_scene, band_of, noise_stack, single_styles,
+}
 
 type FewLevels = i32 where 0 <= it <= 12
 
 fn expect_plain_layers(stack: Stack, limits: Limits) {
   layout = Layout(stack.width, stack.height)
   var painter = Painter()
-  (solved, _) = solve_band(band_of(stack, layout, 0), layout, 0, limits, Blend.all, edit painter)
+  (solved, _) =
+    solve_band(band_of(stack, layout, 0), layout, 0, limits, single_styles, edit painter)
   found = solved.fragments.filter(fragment => fragment.has_covered)
   layers = recover(stack, limits, Blend.all).layers
   expect found.size == layers.size
@@ -15,7 +20,8 @@ fn expect_plain_layers(stack: Stack, limits: Limits) {
     expect found[i].runs.sum(run => run.size()) == layer.spots.size
     expect found[i].paintings.map(own => own.squared_error)
       == layer.trials.map(own => own.squared_error)
-    expect found[i].paintings[Int(layer.blend)].paints == layer.paints.filter_map(paint => paint)
+    expect found[i].paintings[Int(layer.blend)].paints.upper
+      == layer.paints.filter_map(paint => paint)
   }
 }
 
@@ -31,4 +37,22 @@ test "in a single band, the fragments are the plain layers" (
 test "so they are in a band of 16 rows, at any levels and limits" (seed: u64, width: SceneWidth) {
   (stack, limits) = any_scene(seed, width, 16)
   expect_plain_layers(stack, limits)
+}
+
+test "a stack's painting has the plain one's error, and as many pixels" (
+  seed: u64,
+  width: SceneWidth,
+) {
+  (stack, limits) = stacked_scene(seed, width, 8)
+  var painter = Painter()
+  layout = Layout(width, 8)
+  (solved, _) = solve_band(band_of(stack, layout, 0), layout, 0, limits, Style.all, edit painter)
+  found = solved.fragments.filter(fragment => fragment.has_covered)
+  for i, layer in render_with_stacks(stack, limits, Blend.all).layers {
+    for trial in layer.trials {
+      expect found[i].paintings[Int(trial.style)].squared_error == trial.squared_error
+    }
+
+    expect found[i].paintings[Int(layer.style)].paints.upper.size == layer.recovered
+  }
 }

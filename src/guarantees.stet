@@ -14,6 +14,7 @@ import ./plain/stack { Stack }
 import ./recovery { Recovery, is_recovered, mark_for }
 import ./rules { Look, are_alike, error_of, is_bare, is_clean, reproduces }
 import ./runs { Point, Run, has_pixel, points_of }
+import ./style { single }
 import ./terms { Limits, Mark, Trial }
 
 // What the copies and their backgrounds have at one pixel.

@@ -1,10 +1,9 @@
 import server/scenarios { CommandResult, run_command, write_file }
-import ./blend { Blend }
 import ./crew { recover }
 import ./pixel { level }
 import ./picture { Picture }
 import ./png/handmade { file_of }
-import ./scenes { flattened_over, night_and_sand }
+import ./scenes { flattened_over, night_and_sand, single_styles }
 import ./terms { Limits }
 
 data Operands { files: List<cli.File> }
@@ -17,7 +16,7 @@ fn recover_and_name_loaded() -> u8 {
   operands = cli.read<Operands>("test") catch e { return cli.report(e) }
   var inputs = open(operands.files) catch _ { return 2 }
   limits = Limits { tolerance: 2, min_contrast: 32 }
-  recovery = recover(edit inputs, limits, Blend.all) catch _ { return 2 }
+  recovery = recover(edit inputs, limits, single_styles) catch _ { return 2 }
   Console.print("{recovery.rendering.counts.recovered} recovered")
   for input in inputs {
     if input.content is :loaded(_) { Console.print("{input.name} was loaded") }

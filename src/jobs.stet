@@ -1,7 +1,6 @@
 // The jobs that a recovery is made of. Each takes what it works on, and its outcome gives that
 // back, so any core can run any job without a lock.
 import ./band { Band, Layout }
-import ./blend { Blend }
 import ./cutout { Cutout, cut_out }
 import ./fragments { SolvedBand, solve_band }
 import ./map { Mapper }
@@ -12,11 +11,11 @@ import ./piece { Piece }
 import ./pixel { Pixel, level }
 import ./png/stream { Stream }
 import ./stitcher { Stitcher }
-import ./style { single }
+import ./style { Style }
 import ./terms { Limits, is_best }
 import ./zlib/steps { Irregular }
 
-pub data Plan { layout: Layout, limits: Limits, blends: List<Blend> } where blends.size > 0
+pub data Plan { layout: Layout, limits: Limits, styles: List<Style> } where styles.size > 0
 
 // Where the bands of a copy or a background come from.
 pub type Source = stream(Stream) | picture(Picture) | solid(Pixel)
@@ -58,17 +57,17 @@ pub fn Worker.run(
       and outline.band == solved.band
   }
 
-  claim if succeeds and result is :cut(_, cutouts) { are_best(cutouts, plan.blends) }
+  claim if succeeds and result is :cut(_, cutouts) { are_best(cutouts, plan.styles) }
 
   match take job {
     :read(reading) => :read(@read_band(plan.layout, reading, read))
     :solve(band, planes) => {
       (solved, outline) =
-        solve_band(planes, plan.layout, band, plan.limits, plan.blends, edit @painter)
+        solve_band(planes, plan.layout, band, plan.limits, plan.styles, edit @painter)
       :solved(band, planes, solved, outline)
     }
     :stitch(stitcher, solved) => stitch(stitcher, solved)
-    :cut(bundle) => cut(bundle, plan.blends)
+    :cut(bundle) => cut(bundle, plan.styles)
     :map(mapper, outlines, cutouts, end_band) => draw_map(mapper, outlines, cutouts, end_band)
   }
 }
@@ -116,17 +115,15 @@ fn stitch(take stitcher: Stitcher, take solved: SolvedBand) -> Outcome {
   :stitched(stitcher, bundles)
 }
 
-spec fn are_best(cutouts: [Cutout], blends: [Blend]) -> Bool {
-  every own in cutouts {
-    is_best(own.layer.file.style, own.layer.file.trials, blends.map(single))
-  }
+spec fn are_best(cutouts: [Cutout], styles: [Style]) -> Bool {
+  every own in cutouts { is_best(own.layer.file.style, own.layer.file.trials, styles) }
 }
 
-fn cut(take bundle: Bundle, blends: [Blend]) -> Outcome {
-  claim result is :cut(_, cutouts) and are_best(cutouts, blends)
+fn cut(take bundle: Bundle, styles: [Style]) -> Outcome {
+  claim result is :cut(_, cutouts) and are_best(cutouts, styles)
 
   var cutouts = List<Cutout>()
-  for piece in take bundle.pieces { cutouts.push(cut_out(piece, blends)) }
+  for piece in take bundle.pieces { cutouts.push(cut_out(piece, styles)) }
   :cut(bundle.top, cutouts)
 }
 

@@ -9,6 +9,7 @@ import ./blend { Blend }
 import ./crew { recover }
 import ./inputs
 import ./report { File, report }
+import ./style { styles_from }
 import ./terms { Limits }
 
 // The only thing that's written is the output folder.
@@ -68,7 +69,10 @@ fn main() -> u8 {
   limits = Limits { tolerance: options.tolerance, min_contrast: options.min_contrast }
   blends = Blend.all.filter(blend => options.blends.is_empty() or options.blends.has(blend))
 
-  recovery = recover(edit opened, limits, blends) catch e { return complain(2, e.message) }
+  recovery = recover(edit opened, limits, styles_from(blends, false)) catch e {
+    return complain(2, e.message)
+  }
+
   output = report(recovery.into_rendering(), limits, options.together)
   save(options.out.path(), output.files) catch e {
     return complain(3, "can't save {options.out.text()}: {e}")

@@ -1,12 +1,11 @@
 import sim
 import tasks
-import ./blend { Blend }
 import ./cutout { cut_out }
 import ./fragments { solve_band }
 import ./painter { Painter }
 import ./piece { Piece }
 import ./pixel { transparent }
-import ./scenes { band_of, flattened_over, night_and_sand }
+import ./scenes { band_of, flattened_over, night_and_sand, single_styles }
 import ./terms { Limits }
 
 type Step = outline | cutout | draw
@@ -20,8 +19,8 @@ fn can_finish(steps: [Step]) -> Bool {
   (layout, limits) = (Layout(2, 1), Limits { tolerance: 2, min_contrast: 32 })
   var painter = Painter()
   (solved, outline) =
-    solve_band(band_of(stack, layout, 0), layout, 0, limits, Blend.all, edit painter)
-  cutout = cut_out(Piece.of(solved.fragments[0]), Blend.all)
+    solve_band(band_of(stack, layout, 0), layout, 0, limits, single_styles, edit painter)
+  cutout = cut_out(Piece.of(solved.fragments[0]), single_styles)
   tasks.isolated(() => {
     var mapper = Mapper(layout)
     for step in steps {

@@ -127,6 +127,31 @@ inline fn measure_as(
   }
 }
 
+// Each lane's own squared error, for a stack, whose lanes don't all have one style.
+pub simd fn errors_by_lane(blend: Blend, paints: Row, copies: [Staged]) -> [Int; lanes] {
+  simd512.enable()
+  match blend {
+    :normal => errors_as(:normal, paints, copies)
+    :add => errors_as(:add, paints, copies)
+    :multiply => errors_as(:multiply, paints, copies)
+  }
+}
+
+inline fn errors_as(blend: Blend, paints: Row, copies: [Staged]) -> [Int; lanes] {
+  channels = split(paints)
+  var errors: [Int; lanes] = [0; lanes]
+  for staged in copies {
+    red = gaps(blend, channels, staged, 0, lanes)
+    green = gaps(blend, channels, staged, 1, lanes)
+    blue = gaps(blend, channels, staged, 2, lanes)
+    for k in 0..lanes {
+      errors[k] += i32(square(red[k])) + i32(square(green[k])) + i32(square(blue[k]))
+    }
+  }
+
+  errors
+}
+
 // The paints' red, green, blue and opacity.
 inline fn split(paints: Row) -> [Shorts; 4] {
   claim every k in 0..lanes {

@@ -7,13 +7,14 @@ import ./band { Band, Layout, byte_at, look_at, looks_at }
 import ./batch { Row, lanes }
 import ./blend { Blend }
 import ./fit { is_paint_for }
-import ./measure { Lane, LaneCount, Staged, look_in, looks_in, measure, paint_in }
+import ./measure { Lane, LaneCount, Score, Staged, look_in, looks_in, measure, paint_in }
 import ./painting { Dab, Painting, dab_at }
-import ./pixel { Level }
-import ./rules { error_of }
+import ./pixel { Level, transparent }
 import ./runs { Point, Run, points_between, points_of }
 import ./search { make_exact }
 import ./solver { Proposals, are_fitted }
+import ./stacking { Single, Stacked, stack_up }
+import ./style { Coat, Effect, Style }
 
 // Buffers that hold nothing between calls.
 pub type Painter {
@@ -27,12 +28,12 @@ pub fn Painter.new() -> Painter { Painter {} }
 // Whether there's a painting of these pixels in each of these styles.
 pub spec fn are_paintings(
   paintings: [Painting],
-  blends: [Blend],
+  styles: [Style],
   band: Band,
   points: [Point],
 ) -> Bool {
-  paintings.size == blends.size
-    and every i, own in paintings { own.blend == blends[i] and own.is_of(band, points) }
+  paintings.size == styles.size
+    and every i, own in paintings { own.style == styles[i] and own.is_of(band, points) }
 }
 
 pub simd fn Painter.paint(
@@ -42,21 +43,21 @@ pub simd fn Painter.paint(
   index: Size,
   tolerance: Level,
   all_runs: [Run],
-  blends: [Blend],
+  styles: [Style],
   band: ProofOnly<Band>,
 ) -> List<Painting> {
   proved require band.planes == planes and band.layout == layout and band.index == index
   proved require band.limits.tolerance == tolerance
-  claim are_paintings(result, blends, band, points_of(all_runs))
+  claim are_paintings(result, styles, band, points_of(all_runs))
 
   simd512.enable()
-  @resize(planes.size / 2, blends)
+  @resize(planes.size / 2, styles)
   var filled: Lane = 0
   spec var done = List<Point>()
   spec var waiting = List<Point>()
   for i, run in all_runs {
     // The pixels so far are either in the paintings, or waiting in the first lanes.
-    invariant are_paintings(@paintings, blends, band, done) and are_staged(@copies, band, waiting)
+    invariant are_paintings(@paintings, styles, band, done) and are_staged(@copies, band, waiting)
     invariant done + waiting == points_of(all_runs[..i])
 
     row_start = layout.start_of(run.y - index * layout.rows, 0)
@@ -77,7 +78,7 @@ pub simd fn Painter.paint(
         == points_between(run.y, run.start, x) + fresh
       spec waiting = waiting + fresh
       if filled + count == lanes {
-        @solve_batch(lanes, tolerance, blends, band, proof_only(done), proof_only(waiting))
+        @solve_batch(lanes, tolerance, styles, band, proof_only(done), proof_only(waiting))
         spec done = done + waiting
         spec waiting = []
       }
@@ -88,19 +89,19 @@ pub simd fn Painter.paint(
   }
 
   if filled > 0 {
-    @solve_batch(filled, tolerance, blends, band, proof_only(done), proof_only(waiting))
+    @solve_batch(filled, tolerance, styles, band, proof_only(done), proof_only(waiting))
   }
 
   @paintings
 }
 
-inline fn Painter.resize(edit self, copy_count: Size, blends: [Blend]) {
-  claim @copies.size == copy_count and @paintings.size == blends.size
-  claim every i, own in @paintings { own.blend == blends[i] and own.dabs.size == 0 }
+inline fn Painter.resize(edit self, copy_count: Size, styles: [Style]) {
+  claim @copies.size == copy_count and @paintings.size == styles.size
+  claim every i, own in @paintings { own.style == styles[i] and own.dabs.size == 0 }
 
   if @copies.size != copy_count { @copies = List.filled(copy_count, [[0; 2 * lanes]; 6]) }
-  if @paintings.size != blends.size { @paintings = blends.map(blend => Painting(blend)) }
-  for i, edit own in @paintings { own.restart(blends[i]) }
+  if @paintings.size != styles.size { @paintings = styles.map(style => Painting(style)) }
+  for i, edit own in @paintings { own.restart(styles[i]) }
 }
 
 // Fills the lanes from `lane` on with the pixels from `at` on.
@@ -142,7 +143,7 @@ inline fn Painter.solve_batch(
   edit self,
   count: LaneCount,
   tolerance: Level,
-  blends: [Blend],
+  styles: [Style],
   band: ProofOnly<Band>,
   done: ProofOnly<List<Point>>,
   points: ProofOnly<List<Point>>,
@@ -151,55 +152,72 @@ inline fn Painter.solve_batch(
   proved require band.limits.tolerance == tolerance
     and points.size == count
     and done.size % lanes == 0
-  proved require are_paintings(@paintings, blends, band, done) and are_staged(@copies, band, points)
-  claim are_paintings(@paintings, blends, band, done + points) and @copies == old @copies
+  proved require are_paintings(@paintings, styles, band, done) and are_staged(@copies, band, points)
+  claim are_paintings(@paintings, styles, band, done + points) and @copies == old @copies
 
   solver.solve(@copies, edit @proposals)
+  var scores = [Score { kept: 0, inexact: 0, squared_error: 0 }; 3]
+  for blend in Blend.all {
+    if styles.any(style => style.includes(blend)) {
+      scores[Int(blend)] = settle(blend, edit @proposals[Int(blend)], @copies, count, tolerance)
+    }
+  }
+
   for edit own in @paintings {
-    add_measured(
-      edit own,
-      @proposals[Int(own.blend)],
-      @copies,
-      count,
-      tolerance,
-      band,
-      done,
-      points,
-    )
+    top = Int(own.style.top)
+    if own.style.effect is some(effect) {
+      lower = Single { paints: @proposals[Int(effect)], kept: scores[Int(effect)].kept }
+      upper = Single { paints: @proposals[top], kept: scores[top].kept }
+      add_stacked(edit own, stack_up(effect, lower, upper, @copies, count, tolerance), points)
+    } else {
+      add_single(edit own, @proposals[top], scores[top], band, points)
+    }
   }
 }
 
-inline fn add_measured(
-  edit own: Painting,
-  fits: Row,
+// Makes the fits exact where it can, and scores them.
+inline fn settle(
+  blend: Blend,
+  edit paints: Row,
   copies: [Staged],
   count: LaneCount,
   tolerance: Level,
+) -> Score {
+  proved require are_fitted(paints, blend, copies)
+  claim result.is_true_of(blend, paints, copies, count, tolerance)
+  claim every k in 0..count { is_paint_for(looks_in(copies, k), blend, paints[k]) }
+
+  score = measure(blend, paints, copies, count, tolerance)
+  if make_exact(blend, edit paints, copies, score.inexact) {
+    measure(blend, paints, copies, count, tolerance)
+  } else {
+    score
+  }
+}
+
+const no_paints: Row = [transparent; lanes]
+
+inline fn add_single(
+  edit own: Painting,
+  paints: Row,
+  score: Score,
   band: ProofOnly<Band>,
-  done: ProofOnly<List<Point>>,
   points: ProofOnly<List<Point>>,
 ) {
-  proved require band.limits.tolerance == tolerance
-    and points.size == count
-    and done.size % lanes == 0
-  proved require are_fitted(fits, own.blend, copies)
-  proved require own.is_of(band, done) and are_staged(copies, band, points)
-  claim own.blend == old own.blend and own.is_of(band, done + points)
+  spec dabs = range_list(0, points.size).map(
+    k => dab_at(band, own.style.top, points.get(k) else Point { x: 0, y: 0 }, paint_in(paints, k))
+  )
 
-  blend = own.blend
-  var proposed = copy fits
-  var score = measure(blend, proposed, copies, count, tolerance)
-  if make_exact(blend, edit proposed, copies, score.inexact) {
-    score = measure(blend, proposed, copies, count, tolerance)
-  }
+  own.add(no_paints, paints, score.kept, score.squared_error, proof_only(dabs))
+}
 
-  prove every k in 0..count { is_paint_for(looks_in(copies, k), blend, proposed[k]) }
-  spec dabs = range_list(0, count)
-    .map(k => dab_at(band, blend, points.get(k) else Point { x: 0, y: 0 }, paint_in(proposed, k)))
+inline fn add_stacked(edit own: Painting, stacked: Stacked, points: ProofOnly<List<Point>>) {
+  spec dabs = range_list(0, points.size).map(k => Dab {
+    point: points.get(k) else Point { x: 0, y: 0 },
+    coat: Coat { lower: paint_in(stacked.lower, k), upper: paint_in(stacked.upper, k) },
+    is_kept: has_bit(stacked.kept, k),
+    error: stacked.errors.get(k) else 0,
+  })
 
-  prove every k, dab in dabs {
-    dab.error == error_of(looks_in(copies, k), blend, paint_in(proposed, k))
-  }
-
-  own.add(proposed, score, proof_only(dabs))
+  own.add(stacked.lower, stacked.upper, stacked.kept, stacked.errors.sum(), proof_only(dabs))
 }

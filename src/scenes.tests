@@ -5,8 +5,10 @@ import ./blend { Blend }
 import ./picture { Picture, Side }
 import ./pixel { Level, Pixel, level, rgb, rgba, transparent }
 import ./plain/stack { Pair, Stack }
-import ./style { Coat, Effect }
+import ./style { Coat, Effect, single }
 import ./terms { Limits }
+
+pub const single_styles = Blend.all.map(single)
 
 pub type SmallSide = Int where 1 <= it <= 30
 
@@ -79,15 +81,40 @@ pub type SceneHeight = Int where 1 <= it <= 40
 // the default limits. Many pixels are at a limit or a level from it, and a few are spoiled.
 pub fn any_scene(seed: u64, width: Side, height: Side) -> (Stack, Limits) {
   var rng = random.new(seed)
-  limits = if rng.chance(0.5) {
+  limits = any_limits(edit rng)
+  backgrounds = any_backgrounds(edit rng, width, height, limits.min_contrast)
+  art = any_art(edit rng, width, height)
+  stack = flattened_over(backgrounds, (x, y) => art[y * width + x])
+  (spoiled(edit rng, stack, limits), limits)
+}
+
+// Shapes in normal paint, laid over others in light or shade. The rest is as in `any_scene`.
+pub fn stacked_scene(seed: u64, width: Side, height: Side) -> (Stack, Limits) {
+  var rng = random.new(seed)
+  limits = any_limits(edit rng)
+  backgrounds = any_backgrounds(edit rng, width, height, limits.min_contrast)
+  (lower, upper) = (any_art(edit rng, width, height), any_art(edit rng, width, height))
+  stack = stacked_over(backgrounds, (x, y) => {
+    (blend, paint) = lower[y * width + x]
+    (
+      if blend is :add { :add } else { :multiply },
+      Coat { lower: paint, upper: upper[y * width + x].1 },
+    )
+  })
+
+  (spoiled(edit rng, stack, limits), limits)
+}
+
+fn any_limits(edit rng: random.Rng) -> Limits {
+  if rng.chance(0.5) {
     Limits { tolerance: 2, min_contrast: 32 }
   } else {
     Limits { tolerance: any_level(edit rng), min_contrast: max(any_level(edit rng), 1) }
   }
+}
 
-  backgrounds = any_backgrounds(edit rng, width, height, limits.min_contrast)
-  art = any_art(edit rng, width, height)
-  var stack = flattened_over(backgrounds, (x, y) => art[y * width + x])
+fn spoiled(edit rng: random.Rng, take stack: Stack, limits: Limits) -> Stack {
+  (width, height) = (stack.width, stack.height)
   steps = [limits.tolerance / 2, limits.tolerance / 2 + 1, limits.tolerance, limits.tolerance + 1]
   for _ in 0..rng.below(width * height / 4 + 2) {
     edit flat = stack.pairs[rng.below(stack.pairs.size)].flat.pixels[rng.below(width * height)]
@@ -95,7 +122,7 @@ pub fn any_scene(seed: u64, width: Side, height: Side) -> (Stack, Limits) {
     flat = moved(edit rng, flat, step)
   }
 
-  (stack, limits)
+  stack
 }
 
 // Any paint, all in one style, over backgrounds that may be only a level apart. Nothing is spoiled.

@@ -22,5 +22,24 @@ pub table single(blend: Blend) -> Style {
   :multiply => :multiply
 }
 
+pub fn Style.includes(self, blend: Blend) -> Bool { @top == blend or @effect == blend }
+
+// The styles that these blends can make, in the usual order.
+pub fn styles_from(blends: [Blend], may_stack: Bool) -> List<Style> {
+  Style.all.filter(style => {
+    (may_stack or style.effect is none)
+      and Blend.all.all(blend => blends.has(blend) or not style.includes(blend))
+  })
+}
+
 // One pixel's paint in each layer. A single style only has the upper one.
 pub data Coat { lower: Pixel = transparent, upper: Pixel = transparent }
+
+pub type Tier = lower | upper
+
+pub spec fn Coat.paint_in(self, tier: Tier) -> Pixel {
+  if tier is :lower { @lower } else { @upper }
+}
+
+// The paint of a series of pixels, with a list for each layer. A single style's lower one is empty.
+pub data Coats { lower: List<Pixel> = [], upper: List<Pixel> = [] }

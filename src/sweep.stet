@@ -11,7 +11,7 @@ spec fn Cursor.is_in(self, fragment: Fragment, style: Int) -> Bool {
   @runs <= fragment.runs.size
     and @pixels == points_of(fragment.runs[..@runs]).size
     and @pixels <= dabs_in(fragment, style).size
-    and @paints == kept_paints(dabs_in(fragment, style)[..@pixels]).size
+    and @paints == kept_paints(dabs_in(fragment, style)[..@pixels], :upper).size
 }
 
 // Whether it has drawn just the rows above y.
@@ -145,12 +145,12 @@ inline fn Cursor.draw_run(
   dabs: ProofOnly<List<Dab>>,
 ) {
   proved require is_next(run, painting, @pixels, dabs)
-    and @paints == kept_paints(painting.dabs[..@pixels]).size
+    and @paints == kept_paints(painting.dabs[..@pixels], :upper).size
   proved require marks.follow(marks, row, left, run.y, dabs)
   claim @fragment == old @fragment
     and @runs == old @runs
     and @pixels == old @pixels + run.end - run.start
-  claim @paints == kept_paints(painting.dabs[..@pixels]).size
+  claim @paints == kept_paints(painting.dabs[..@pixels], :upper).size
     and marks.follow(old marks, row, left, run.y, dabs)
   claim every x: Int {
     every y: Int { marks.has(x, y) == ((old marks).has(x, y) or run.has(x, y)) }
@@ -158,7 +158,7 @@ inline fn Cursor.draw_run(
 
   (first, end) = (@pixels, @pixels + run.size())
   while @pixels < end {
-    invariant @paints == kept_paints(painting.dabs[..@pixels]).size
+    invariant @paints == kept_paints(painting.dabs[..@pixels], :upper).size
       and marks.follow(old marks, row, left, run.y, dabs)
     invariant every x: Int {
       every y: Int {
@@ -175,9 +175,9 @@ inline fn Cursor.draw_run(
       end: u32(run.start + (next - first)),
     }
 
-    proof kept_paints_of_stretch(painting.dabs, @pixels, next, is_kept)
+    proof kept_paints_of_stretch(painting.dabs, :upper, @pixels, next, is_kept)
     if is_kept {
-      paints = painting.paints[@paints..@paints + stretch.size()]
+      paints = painting.paints.upper[@paints..@paints + stretch.size()]
       proof stretch_is_kept(stretch, painting, @pixels, dabs)
       marks.recover(stretch, paints, left, edit row, dabs)
       @paints += paints.size

@@ -32,12 +32,12 @@ proof fn stretch_is_kept(stretch: Run, painting: Painting, first: Int, dabs: [Da
   require is_next(stretch, painting, first, dabs),
     every n in first..end { painting.dabs[n].is_kept }
 
-  spec before = kept_paints(painting.dabs[..first]).size
-  claim before + end - first <= painting.paints.size
+  spec before = kept_paints(painting.dabs[..first], :upper).size
+  claim before + end - first <= painting.paints.upper.size
   claim every k in 0..end - first {
-    is_kept_at(dabs, stretch.start + k, stretch.y, painting.paints[before + k])
+    is_kept_at(dabs, stretch.start + k, stretch.y, painting.paints.upper[before + k])
   }
 
-  kept_paints_of_stretch(painting.dabs, first, end, true)
-  kept_paints_join(painting.dabs[..end], painting.dabs[end..])
+  kept_paints_of_stretch(painting.dabs, :upper, first, end, true)
+  kept_paints_join(painting.dabs[..end], painting.dabs[end..], :upper)
 }

@@ -43,7 +43,7 @@ proof fn recovered_paint_reproduces(layer: Layer, stack: Stack, limits: Limits, 
 
 spec fn is_true_of(dab: Dab, blend: Blend, stack: Stack, limits: Limits) -> Bool {
   own = looks(stack, dab.point.x, dab.point.y)
-  is_paint_for(own, blend, dab.paint)
+  is_paint_for(own, blend, dab.coat.upper)
     and dab.is_kept == is_fit_within(own, blend, limits.tolerance)
     and dab.error == fit_error(own, blend)
 }
@@ -81,7 +81,7 @@ proof fn dabs_are_true(
 ) {
   require are_made_from(fragments, stack, limits)
   require every own in fragments {
-    0 <= style < own.paintings.size and own.paintings[style].blend == blend
+    0 <= style < own.paintings.size and own.paintings[style].style == single(blend)
   }
 
   claim every dab in dabs_of(fragments, style) { is_true_of(dab, blend, stack, limits) }
@@ -90,10 +90,10 @@ proof fn dabs_are_true(
     every n, dab in dabs_in(own, style) { is_true_of(dab, blend, stack, limits) }
   } by {
     points_are_in_runs(own.runs)
-    prove dab.point == points_of(own.runs)[n] and dab.is_true(own.band, blend)
+    prove dab.point == points_of(own.runs)[n] and dab.is_true(own.band, single(blend))
     prove has_pixel(own.runs, dab.point.x, dab.point.y)
     prove own.band.is_graphic(dab.point.x, dab.point.y) and own.band.has(dab.point.x, dab.point.y)
-    paint_decides(looks(stack, dab.point.x, dab.point.y), blend, dab.paint, limits.tolerance)
+    paint_decides(looks(stack, dab.point.x, dab.point.y), blend, dab.coat.upper, limits.tolerance)
   }
 }
 
