@@ -5,9 +5,12 @@ import ./png/decoder { decode, head_size }
 import ./png/stream { Stream }
 import ./plain/recovery as plain_recovery { recover }
 import ./plain/rendering { render }
-import ./scenes { SceneHeight, SceneWidth, SmallSide, any_scene, noise_stack, single_styles }
+import ./plain/stacking { render_with_stacks }
+import ./scenes {
+  SceneHeight, SceneWidth, SmallSide, any_scene, noise_stack, single_styles, stacked_scene,
+}
 import ./plain/stack { Pair, Stack }
-import ./style { single }
+import ./style { single, styles_from }
 import ./terms { Limits, Rendering }
 
 // Keeps up to four jobs under way, and finishes them in a random order.
@@ -38,9 +41,12 @@ fn blends_in(chosen: BlendBits) -> List<Blend> {
   Blend.all.filter(blend => (chosen >> Int(blend)) & 1 == 1)
 }
 
+fn sources_of(stack: Stack) -> List<Source> {
+  stack.pairs.flat_map(pair => [Source.picture(pair.flat), :picture(pair.background)])
+}
+
 fn expect_plain_recovery(stack: Stack, plan: Plan, seed: u64) {
-  sources = stack.pairs.flat_map(pair => [Source.picture(pair.flat), :picture(pair.background)])
-  expect run_shuffled(plan, sources, [], seed) == render(
+  expect run_shuffled(plan, sources_of(stack), [], seed) == render(
     stack.width,
     stack.height,
     recover(stack, plan.limits, plan.styles.map(style => style.top)),
@@ -75,6 +81,22 @@ test "so they do at any levels and limits, in bands of 16 rows or fewer" (
   (stack, limits) = any_scene(seed, width, height)
   layout = Layout { ..Layout(width, height), rows: few_rows else 16 }
   expect_plain_recovery(stack, Plan { layout, limits, styles: blends_in(chosen).map(single) }, seed)
+}
+
+test "so they do with stacks" (
+  seed: u64,
+  width: SceneWidth,
+  height: SmallSide,
+  few_rows: FewRows?,
+  left_out: Blend?,
+) {
+  set_time_limit(120s)
+  (stack, limits) = stacked_scene(seed, width, height)
+  layout = Layout { ..Layout(width, height), rows: few_rows else 16 }
+  blends = Blend.all.filter(blend => blend != left_out)
+  plan = Plan { layout, limits, styles: styles_from(blends, true) }
+  expect run_shuffled(plan, sources_of(stack), [], seed)
+    == render_with_stacks(stack, limits, blends)
 }
 
 // These are the sides at which a row takes another vector, or a picture another band.

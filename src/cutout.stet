@@ -1,24 +1,31 @@
 // Turns a complete piece into a layer: chooses its style, and has that style's paint drawn.
-import ./drawing { Drawing, Marks, are_bounds_of, are_drawn, bounds_of, dabs_in, dabs_of, draw }
+import ./drawing {
+  Drawing, Marks, Rows, are_bounds_of, are_drawn, bounds_of, dabs_in, dabs_of, draw,
+}
 import ./fragments { Fragment }
 import ./piece { Piece }
-import ./pixel { Pixel }
 import ./style { Style }
 import ./terms { LayerFile, Trial, is_best }
 
-// `first_x` is where the piece begins in its top row, and `style` is the index of the chosen trial.
+// `first_x` is where the piece begins in its top row, and `style` is the index of the chosen
+// painting.
 pub type Layer {
   pub readonly file: LayerFile,
   pub readonly first_x: Size,
   pub readonly style: Size,
   pub readonly piece: ProofOnly<Piece>,
-  pub readonly rows: ProofOnly<List<List<Pixel>>>,
+  pub readonly rows: ProofOnly<Rows>,
   pub readonly marks: ProofOnly<Marks>,
 }
   // Each trial's error is the sum over that style's dabs, and the chosen one's is the lowest.
-  claim every i, trial in @file.trials { is_trial_of(trial, @piece.fragments, i) }
-  claim @style < @file.trials.size and @file.trials[@style].style == @file.style
-  claim every trial in @file.trials { @file.trials[@style].squared_error <= trial.squared_error }
+  claim every trial in @file.trials {
+    any i: Int { is_trial_of(trial, @piece.fragments, i) }
+  }
+  claim any own in @file.trials {
+    own.style == @file.style
+      and is_trial_of(own, @piece.fragments, @style)
+      and every trial in @file.trials { own.squared_error <= trial.squared_error }
+  }
   // The picture and the marks are those of the chosen style, cropped to the piece.
   claim are_bounds_of(@file.bounds, @piece.fragments)
   claim are_drawn(@rows, @file.bounds, @marks, @piece.fragments, @style)
@@ -46,26 +53,20 @@ pub fn cut_out(take piece: Piece, styles: [Style]) -> Cutout {
 
   piece.sort()
   fragments = piece.fragments
-  var trials = List<Trial>()
-  for style, own in styles {
-    invariant trials.size == style
-    invariant every i, trial in trials {
-      trial.style == styles[i] and is_trial_of(trial, fragments, i)
-    }
-
-    trials.push(add_up(fragments, style, own))
-  }
-
-  style = trials.find_min_by(trial => trial.squared_error) else panic("there's a trial")
+  tallies = List.filled_by(styles.size, i => add_up(fragments, i, styles[i]))
+  tried = contenders(tallies)
+  chosen = tried.min_by(own => own.trial.squared_error) else panic("there's a trial")
+  style = chosen.index
   bounds = bounds_of(fragments)
-  Drawing { png, marks, rows } = draw(fragments, style, bounds)
+  Drawing { png, lower_png, marks, rows } = draw(fragments, style, bounds)
   file = LayerFile {
     style: styles[style],
-    trials,
+    trials: tried.map(own => own.trial),
     bounds,
     recovered: marks.recovered.sum(run => run.size()),
     mismatched: marks.mismatched.sum(run => run.size()),
     png,
+    lower_png,
   }
 
   first_x = fragments[0].runs[0].start
@@ -73,15 +74,31 @@ pub fn cut_out(take piece: Piece, styles: [Style]) -> Cutout {
   Cutout { layer, marks }
 }
 
-fn add_up(fragments: [Fragment], style: Size, own: Style) -> Trial {
-  claim result.style == own and is_trial_of(result, fragments, style)
+// How the painting at this index did, over the whole piece.
+data Tally { index: Size, trial: Trial, recovered: Int }
 
-  var trial = Trial { style: own, squared_error: 0 }
+// The single styles, and each stack that includes the best of them and recovers more pixels. So
+// there's no stack if that style recovers them all.
+fn contenders(tallies: [Tally]) -> List<Tally> {
+  singles = tallies.filter(own => own.trial.style.effect is none)
+  best = singles.min_by(own => own.trial.squared_error) else panic("there's a single style")
+  tallies.filter(own => {
+    own.trial.style.effect is none
+      or (own.trial.style.includes(best.trial.style.top) and own.recovered > best.recovered)
+  })
+}
+
+fn add_up(fragments: [Fragment], index: Size, style: Style) -> Tally {
+  claim result.index == index and result.trial.style == style
+  claim is_trial_of(result.trial, fragments, index)
+
+  var squared_error = 0, recovered = 0
   for fragment in fragments {
-    painting = fragment.paintings[style]
-    if painting.style != own { panic("a fragment was painted in other styles") }
-    trial.squared_error += painting.squared_error
+    painting = fragment.paintings[index]
+    if painting.style != style { panic("a fragment was painted in other styles") }
+    squared_error += painting.squared_error
+    recovered += painting.paints.upper.size
   }
 
-  trial
+  Tally { index, trial: Trial { style, squared_error }, recovered }
 }

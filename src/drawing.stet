@@ -1,4 +1,4 @@
-// Draws one style's paint for a piece, cropped to its bounds, as a PNG.
+// Draws one style's paint for a piece, cropped to its bounds, as a PNG for each of its layers.
 part sweep, proofs/drawing
 
 import ./fragments { Fragment }
@@ -7,6 +7,7 @@ import ./piece { are_by_first_rows }
 import ./pixel { Pixel, transparent }
 import ./png/encoder { Encoder }
 import ./runs { Run, bit_at, has_pixel, points_between, points_of, push_run, stretch_end }
+import ./style { Coat, Coats, coat_in }
 import ./terms { Bounds }
 
 // What a piece's pixels get on the map.
@@ -16,8 +17,14 @@ pub spec fn Marks.has(self, x: Int, y: Int) -> Bool {
   has_pixel(@recovered, x, y) or has_pixel(@mismatched, x, y)
 }
 
-// `rows` is what the PNG encoder was given.
-pub data Drawing { png: List<u8>, marks: Marks, rows: ProofOnly<List<List<Pixel>>> }
+// What the PNG encoders were given. A single style has no lower rows.
+pub spec data Rows { lower: List<List<Pixel>>, upper: List<List<Pixel>> }
+
+pub spec fn Rows.lower_row(self, k: Int) -> [Pixel] {
+  if 0 <= k < @lower.size { @lower[k] } else { [] }
+}
+
+pub data Drawing { png: List<u8>, lower_png: List<u8>?, marks: Marks, rows: ProofOnly<Rows> }
 
 pub spec fn is_in_piece(fragments: [Fragment], x: Int, y: Int) -> Bool {
   any fragment in fragments { has_pixel(fragment.runs, x, y) }
@@ -31,9 +38,9 @@ pub spec fn dabs_of(fragments: [Fragment], style: Int) -> [Dab] {
   fragments.flat_map(fragment => dabs_in(fragment, style))
 }
 
-pub spec fn is_kept_at(dabs: [Dab], x: Int, y: Int, paint: Pixel) -> Bool {
+pub spec fn is_kept_at(dabs: [Dab], x: Int, y: Int, coat: Coat) -> Bool {
   any dab in dabs {
-    dab.point.x == x and dab.point.y == y and dab.is_kept and dab.coat.upper == paint
+    dab.point.x == x and dab.point.y == y and dab.is_kept and dab.coat == coat
   }
 }
 
@@ -42,12 +49,19 @@ pub spec fn is_missed_at(dabs: [Dab], x: Int, y: Int) -> Bool {
 }
 
 // Whether row y, which starts at `left`, has kept paint where it's marked recovered, and no other.
-pub spec fn is_drawn(row: [Pixel], left: Int, y: Int, recovered: [Run], dabs: [Dab]) -> Bool {
-  every k, pixel in row {
+pub spec fn is_drawn(
+  lower: [Pixel],
+  upper: [Pixel],
+  left: Int,
+  y: Int,
+  recovered: [Run],
+  dabs: [Dab],
+) -> Bool {
+  every k in 0..upper.size {
     if has_pixel(recovered, left + k, y) {
-      is_kept_at(dabs, left + k, y, pixel)
+      is_kept_at(dabs, left + k, y, coat_in(lower, upper, k))
     } else {
-      pixel == transparent
+      coat_in(lower, upper, k) == Coat {}
     }
   }
 }
@@ -62,16 +76,25 @@ pub spec fn are_missed(mismatched: [Run], dabs: [Dab]) -> Bool {
 
 // Whether these rows, placed at these bounds, and these marks show all of the piece in this style.
 pub spec fn are_drawn(
-  rows: [List<Pixel>],
+  rows: Rows,
   bounds: Bounds,
   marks: Marks,
   fragments: [Fragment],
   style: Int,
 ) -> Bool {
-  rows.size == bounds.height
-    and (every k, row in rows {
+  rows.upper.size == bounds.height
+    and (rows.lower.size == 0 or rows.lower.size == bounds.height)
+    and (every row in rows.lower { row.size == bounds.width })
+    and (every k, row in rows.upper {
       row.size == bounds.width
-        and is_drawn(row, bounds.x, bounds.y + k, marks.recovered, dabs_of(fragments, style))
+        and is_drawn(
+          rows.lower_row(k),
+          row,
+          bounds.x,
+          bounds.y + k,
+          marks.recovered,
+          dabs_of(fragments, style),
+        )
     })
     and are_missed(marks.mismatched, dabs_of(fragments, style))
     and every x: Int {
@@ -133,14 +156,16 @@ pub fn bounds_of(fragments: [Fragment]) -> Bounds {
   Bounds { x: left, y: top, width: right - left, height: Int(bottom) + 1 - top }
 }
 
-// Only two rows of the picture exist at a time.
+// Only two rows of each picture exist at a time.
 pub fn draw(fragments: [Fragment], style: Size, bounds: Bounds) -> Drawing {
   proved require are_by_first_rows(fragments) and are_bounds_of(bounds, fragments)
   proved require every fragment in fragments { style < fragment.paintings.size }
   claim are_drawn(result.rows, bounds, result.marks, fragments, style)
 
+  own = fragments[0].paintings[style].style
   var encoder = Encoder(bounds.width, bounds.height), marks = Marks {}
-  var row = List.filled(bounds.width, transparent), above = List.filled(bounds.width, transparent)
+  var lower_encoder = own.effect.map(_ => Encoder(bounds.width, bounds.height))
+  var row = Coats.blank(own, bounds.width), above = Coats.blank(own, bounds.width)
   var sweep = Sweep {}
   prove every x: Int {
     every y: Int {
@@ -155,13 +180,20 @@ pub fn draw(fragments: [Fragment], style: Size, bounds: Bounds) -> Drawing {
       every v: Int { marks.has(x, v) == (v < y and is_in_piece(fragments, x, v)) }
     }
 
-    row.fill(transparent)
+    row.lower.fill(transparent)
+    row.upper.fill(transparent)
     sweep.draw_row(fragments, style, y, bounds.x, edit row, edit marks)
 
-    encoder.add_pixels(row, above)
+    if edit lower_encoder is some(lower) { lower.add_pixels(row.lower, above.lower) }
+    encoder.add_pixels(row.upper, above.upper)
     swap(edit row, edit above)
   }
 
-  spec rows = encoder.rows
-  Drawing { png: encoder.finish(), marks, rows: proof_only(rows) }
+  spec rows = Rows { lower: rows_of(lower_encoder), upper: encoder.rows }
+  lower_png: List<u8>? = if take lower_encoder is some(lower) { lower.finish() } else { none }
+  Drawing { png: encoder.finish(), lower_png, marks, rows: proof_only(rows) }
+}
+
+spec fn rows_of(encoder: Encoder?) -> [List<Pixel>] {
+  if encoder is some(own) { own.rows } else { [] }
 }

@@ -14,7 +14,7 @@ import ./plain/stack { Stack }
 import ./recovery { Recovery, is_recovered, mark_for }
 import ./rules { Look, are_alike, error_of, is_bare, is_clean, reproduces }
 import ./runs { Point, Run, has_pixel, points_of }
-import ./style { single }
+import ./style { Coat, single }
 import ./terms { Limits, Mark, Trial }
 
 // What the copies and their backgrounds have at one pixel.
@@ -56,8 +56,8 @@ pub spec fn is_marked(recovery: Recovery, x: Int, y: Int, mark: Mark) -> Bool {
 // The layer's pixel at this place on the canvas, when it's put where its bounds say.
 pub spec fn paint_at(layer: Layer, x: Int, y: Int) -> Pixel {
   (column, row) = (x - layer.file.bounds.x, y - layer.file.bounds.y)
-  if 0 <= row < layer.rows.size and 0 <= column < layer.rows[row].size {
-    layer.rows[row][column]
+  if 0 <= row < layer.rows.upper.size and 0 <= column < layer.rows.upper[row].size {
+    layer.rows.upper[row][column]
   } else {
     transparent
   }

@@ -43,3 +43,29 @@ pub spec fn Coat.paint_in(self, tier: Tier) -> Pixel {
 
 // The paint of a series of pixels, with a list for each layer. A single style's lower one is empty.
 pub data Coats { lower: List<Pixel> = [], upper: List<Pixel> = [] }
+
+pub spec fn coat_in(lower: [Pixel], upper: [Pixel], k: Int) -> Coat {
+  Coat { lower: lower.get(k) else transparent, upper: upper.get(k) else transparent }
+}
+
+pub spec fn Coats.at(self, k: Int) -> Coat { coat_in(@lower, @upper, k) }
+
+pub fn Coats.blank(style: Style, size: Size) -> Coats {
+  Coats {
+    lower: List.filled(if style.effect is none { 0 } else { size }, transparent),
+    upper: List.filled(size, transparent),
+  }
+}
+
+// Copies `count` of the other's pixels, from `from` on. Both have to have the same layers.
+pub inline fn Coats.put(edit self, at: Size, other: Coats, from: Size, count: Size) {
+  claim @upper.size == old @upper.size and @lower.size == old @lower.size
+  claim every k: Int {
+    @at(k) == if at <= k < at + count { other.at(from + k - at) } else { (old self).at(k) }
+  }
+
+  @upper[at..at + count].copy_from(other.upper[from..from + count])
+  if @lower.size > 0 or other.lower.size > 0 {
+    @lower[at..at + count].copy_from(other.lower[from..from + count])
+  }
+}

@@ -35,12 +35,14 @@ spec fn Sweep.is_at(self, fragments: [Fragment], style: Int, y: Int) -> Bool {
 }
 
 // Whether row y is still drawn right, and the marks of the other rows are as they were.
-spec fn Marks.follow(self, before: Marks, row: [Pixel], left: Int, y: Int, dabs: [Dab]) -> Bool {
-  is_drawn(row, left, y, @recovered, dabs) and are_missed(@mismatched, dabs) and every x: Int {
-    every v: Int {
-      v == y or has_pixel(@recovered, x, v) == has_pixel(before.recovered, x, v)
+spec fn Marks.follow(self, before: Marks, row: Coats, left: Int, y: Int, dabs: [Dab]) -> Bool {
+  is_drawn(row.lower, row.upper, left, y, @recovered, dabs)
+    and are_missed(@mismatched, dabs)
+    and every x: Int {
+      every v: Int {
+        v == y or has_pixel(@recovered, x, v) == has_pixel(before.recovered, x, v)
+      }
     }
-  }
 }
 
 inline fn Sweep.draw_row(
@@ -49,7 +51,7 @@ inline fn Sweep.draw_row(
   style: Size,
   y: Size,
   left: Size,
-  edit row: [Pixel],
+  edit row: Coats,
   edit marks: Marks,
 ) {
   spec dabs = dabs_of(fragments, style)
@@ -99,7 +101,7 @@ inline fn Cursor.draw_row(
   style: Size,
   y: Size,
   left: Size,
-  edit row: [Pixel],
+  edit row: Coats,
   edit marks: Marks,
 ) {
   spec dabs = dabs_of(fragments, style)
@@ -140,7 +142,7 @@ inline fn Cursor.draw_run(
   run: Run,
   painting: Painting,
   left: Size,
-  edit row: [Pixel],
+  edit row: Coats,
   edit marks: Marks,
   dabs: ProofOnly<List<Dab>>,
 ) {
@@ -177,10 +179,9 @@ inline fn Cursor.draw_run(
 
     proof kept_paints_of_stretch(painting.dabs, :upper, @pixels, next, is_kept)
     if is_kept {
-      paints = painting.paints.upper[@paints..@paints + stretch.size()]
       proof stretch_is_kept(stretch, painting, @pixels, dabs)
-      marks.recover(stretch, paints, left, edit row, dabs)
-      @paints += paints.size
+      marks.recover(stretch, painting.paints, @paints, left, edit row, dabs)
+      @paints += stretch.size()
     } else {
       prove every x in stretch.start..stretch.end { is_missed_at(dabs, x, run.y) } by {
         prove dabs.has(painting.dabs[@pixels + x - stretch.start])
@@ -196,18 +197,22 @@ inline fn Cursor.draw_run(
 inline fn Marks.recover(
   edit self,
   run: Run,
-  paints: [Pixel],
+  paints: Coats,
+  first: Size,
   left: Size,
-  edit row: [Pixel],
+  edit row: Coats,
   dabs: ProofOnly<List<Dab>>,
 ) {
-  proved require paints.size == run.end - run.start and @follow(self, row, left, run.y, dabs)
-  proved require every k, paint in paints { is_kept_at(dabs, run.start + k, run.y, paint) }
+  proved require @follow(self, row, left, run.y, dabs)
+  proved require every k in 0..run.end - run.start {
+    is_kept_at(dabs, run.start + k, run.y, paints.at(first + k))
+  }
+
   claim @follow(old self, row, left, run.y, dabs)
   claim every x: Int {
     every y: Int { @has(x, y) == ((old self).has(x, y) or run.has(x, y)) }
   }
 
-  row[run.start - left..run.end - left].copy_from(paints)
+  row.put(run.start - left, paints, first, run.size())
   push_run(edit @recovered, run)
 }

@@ -17,10 +17,11 @@ pub type Mark =
 // A style's error on a piece, summed over each channel of each pixel of each copy.
 pub data Trial { style: Style, squared_error: Int }
 
-// Whether each of these styles had a trial, and none did better than the chosen one.
+// Whether each of these single styles had a trial, and no trial did better than the chosen one.
 pub spec fn is_best(chosen: Style, trials: [Trial], styles: [Style]) -> Bool {
-  trials.size == styles.size
-    and (every i, trial in trials { trial.style == styles[i] })
+  trials.map(trial => trial.style).filter(own => own.effect is none)
+      == styles.filter(own => own.effect is none)
+    and (every trial in trials { styles.has(trial.style) })
     and any own in trials {
       own.style == chosen and every other in trials { own.squared_error <= other.squared_error }
     }

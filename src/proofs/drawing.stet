@@ -35,9 +35,11 @@ proof fn stretch_is_kept(stretch: Run, painting: Painting, first: Int, dabs: [Da
   spec before = kept_paints(painting.dabs[..first], :upper).size
   claim before + end - first <= painting.paints.upper.size
   claim every k in 0..end - first {
-    is_kept_at(dabs, stretch.start + k, stretch.y, painting.paints.upper[before + k])
+    is_kept_at(dabs, stretch.start + k, stretch.y, painting.paints.at(before + k))
   }
 
   kept_paints_of_stretch(painting.dabs, :upper, first, end, true)
   kept_paints_join(painting.dabs[..end], painting.dabs[end..], :upper)
+  kept_paints_of_stretch(painting.dabs, :lower, first, end, true)
+  kept_paints_join(painting.dabs[..end], painting.dabs[end..], :lower)
 }

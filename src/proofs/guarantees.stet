@@ -13,7 +13,9 @@ proof fn mark_is_from_band(recovery: Recovery, stack: Stack, limits: Limits, x: 
 proof fn pixel_is_drawn(layer: Layer, x: Int, y: Int) {
   claim if has_pixel(layer.marks.recovered, x, y) {
     is_in_piece(layer.piece.fragments, x, y)
-      and is_kept_at(dabs_of(layer.piece.fragments, layer.style), x, y, paint_at(layer, x, y))
+      and is_kept_at(dabs_of(layer.piece.fragments, layer.style), x, y, Coat {
+        upper: paint_at(layer, x, y),
+      })
   } else {
     paint_at(layer, x, y) == transparent
   }
