@@ -27,6 +27,7 @@ data Options {
   tolerance: u8 = 2,            // the most levels by which a recovered pixel may miss a copy
   min_contrast: Contrast = 32,  // a pixel is unknown unless its backgrounds differ by this much
   blends: List<Blend>,          // try only this style, and not all three
+  stack: Bool,                  // let a piece come out as normal paint over a glow or a shadow
   together: u16?,               // mirror layers as a group if at most this much lies between them
 }
 
@@ -65,14 +66,15 @@ fn complain(exit_code: u8, message: Str) -> u8 {
 
 fn main() -> u8 {
   options = cli.read<Options>("unflatten") catch e { return cli.report(e) }
-  var opened = inputs.open(options.operands) catch e { return complain(2, e.message) }
-  limits = Limits { tolerance: options.tolerance, min_contrast: options.min_contrast }
   blends = Blend.all.filter(blend => options.blends.is_empty() or options.blends.has(blend))
-
-  recovery = recover(edit opened, limits, styles_from(blends, false)) catch e {
-    return complain(2, e.message)
+  styles = styles_from(blends, options.stack)
+  if options.stack and styles.all(style => style.effect is none) {
+    return complain(2, "--stack needs --blend to allow normal, and also add or multiply")
   }
 
+  var opened = inputs.open(options.operands) catch e { return complain(2, e.message) }
+  limits = Limits { tolerance: options.tolerance, min_contrast: options.min_contrast }
+  recovery = recover(edit opened, limits, styles) catch e { return complain(2, e.message) }
   output = report(recovery.into_rendering(), limits, options.together)
   save(options.out.path(), output.files) catch e {
     return complain(3, "can't save {options.out.text()}: {e}")

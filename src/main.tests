@@ -7,14 +7,16 @@ import server/scenarios {
 }
 import ./audit { Entry, Manifest, audit }
 import ./picture { Picture }
-import ./pixel { rgb, rgba, transparent }
+import ./pixel { opacity, rgb, rgba, transparent }
 import ./plain/stack { Stack }
 import ./png/decoder { decode }
 import ./png/encoder { encode }
 import ./png/handmade { file_of }
 import ./scenes {
   SceneHeight, SceneWidth, SmallSide, any_scene, clean_scene, drawn, flattened_over, night_and_sand,
+  stacked_over,
 }
+import ./style { Coat }
 
 const copies = "a.png night.png b.png sand.png"
 
@@ -129,10 +131,14 @@ test "every style is tried, and has the error that it gets when it's tried alone
 // A copy, and the color that it was flattened over.
 data Shot { flat: Picture, background: Text }
 
-// One pixel of this color, written as 0xrrggbb.
-fn dot(color: u32, background: Str) -> Shot {
+// The color is written as 0xrrggbb.
+fn solid(color: u32) -> u32 {
   [_, red, green, blue] = color.be_bytes()
-  Shot { flat: Picture.filled(1, 1, rgb(red, green, blue)), background }
+  rgb(red, green, blue)
+}
+
+fn dot(color: u32, background: Str) -> Shot {
+  Shot { flat: Picture.filled(1, 1, solid(color)), background }
 }
 
 // What a run printed, a line at a time, and its layers.json.
@@ -281,6 +287,154 @@ test "--together takes a whole number from 0 to 65535" with scenarios {
     }
 
     ended = run_command("-o out --together {value} a.png #000000 b.png #ffffff")
+    expect ended.exit_code == 2 and ended.stdout == ""
+    expect ended.stderr.lines()[0].contains(named)
+  })
+}
+
+// A pixel's color over #141e50, and over #dcc896.
+type Both = (u32, u32)
+
+const empty: Both = (0x141e50, 0xdcc896)
+const solid_red: Both = (0xc80000, 0xc80000)
+
+// An effect, a soft red edge on it, solid red, and lettering.
+const on_glow: List<Both> = [
+  (0x324664, 0xfaf0aa),
+  (0x5b3850, 0xfbc088),
+  solid_red,
+  (0xffffff, 0xffffff),
+]
+
+const on_shadow: List<Both> = [
+  (0x0a1346, 0x6e7d84),
+  (0x3b0f38, 0x8b646a),
+  solid_red,
+  (0x000000, 0x000000),
+]
+
+fn row_of(pixels: [Both]) -> List<Shot> {
+  [
+    Shot { flat: drawn(pixels.size, 1, (x, _) => solid(pixels[x].0)), background: "#141e50" },
+    Shot { flat: drawn(pixels.size, 1, (x, _) => solid(pixels[x].1)), background: "#dcc896" },
+  ]
+}
+
+fn painted_in(name: Str) -> List<Int> {
+  pixels = decode(saved("out", name)).pixels
+  List.filled_by(pixels.size, x => x).filter(x => pixels[x] != transparent)
+}
+
+test "with --stack, a badge keeps its glow or its shadow" with scenarios {
+  (badge, effect) = each((on_glow, "add"), (on_shadow, "multiply"))
+  with_shots(row_of(badge + [empty, empty]), "--stack", answer => {
+    expect answer.lines == [
+      "layer-1-{effect}.png: 4x1 at 0,0, mirrored at 2,0",
+      "layer-2-normal.png: 4x1 at 0,0, mirrored at 2,0, over layer 1",
+      "pixels recovered within 2 levels: 4 in layers, 2 clear",
+      "pixels not recovered: 0 unknown, 0 mismatched",
+    ]
+    expect painted_in("layer-1-{effect}.png") == [0, 1]
+    expect painted_in("layer-2-normal.png") == [1, 2, 3]
+    expect answer.manifest.layers.map(own => (own.recovered, own.group, own.over))
+      == [(4, 1, none), (4, 1, 1)]
+  })
+}
+
+test "a stack that recovers nothing more isn't listed" with scenarios {
+  with_shots(row_of(on_glow + [empty, empty]), "--stack", answer => {
+    for layer in answer.manifest.layers {
+      expect layer.squared_errors.keys() == ["normal", "add", "multiply", "normal-over-add"]
+      expect layer.squared_errors.values()[..3] == [2327, 73_615, 197_031]
+      expect layer.squared_errors["normal-over-add"] <= 24
+    }
+  })
+}
+
+test "the glow is lost without --stack, or without add" with scenarios {
+  options = each("", "--stack --blend normal --blend multiply")
+  with_shots(row_of(on_glow + [empty, empty]), options, answer => {
+    expect answer.lines[0] == "layer-1-normal.png: 4x1 at 0,0, mirrored at 2,0, 2 mismatched"
+    expect answer.manifest.layers[0].squared_errors.keys().all(name => not name.contains("over"))
+  })
+}
+
+test "a blemish on a stack is in neither layer, and is counted once" with scenarios {
+  with_shots(row_of(on_glow + [(0xc80000, 0x640000), empty]), "--stack", answer => {
+    expect answer.lines == [
+      "layer-1-add.png: 5x1 at 0,0, mirrored at 1,0",
+      "layer-2-normal.png: 5x1 at 0,0, mirrored at 1,0, over layer 1, 1 mismatched",
+      "pixels recovered within 2 levels: 4 in layers, 1 clear",
+      "pixels not recovered: 0 unknown, 1 mismatched",
+    ]
+    expect painted_in("layer-1-add.png") == [0, 1] and painted_in("layer-2-normal.png") == [1, 2, 3]
+    expect decode(saved("out", "map.png")).pixels[4] == rgb(255, 0, 0)
+    expect 5000 <= answer.manifest.layers[1].squared_errors["normal-over-add"] <= 5024
+  })
+}
+
+test "a stack is mirrored as one box" with scenarios {
+  (options, xs, groups) = each(("", [4, 4, 2], [1, 1, 3]), ("--together 1", [2, 2, 7], [1, 1, 1]))
+  with_shots(row_of(on_glow + [empty, solid_red, empty, empty]), "--stack {options}", answer => {
+    expect answer.manifest.layers[2].file == "layer-3-normal.png"
+    expect answer.manifest.layers.map(layer => layer.mirrored_x) == xs
+    expect answer.manifest.layers.map(layer => layer.group) == groups
+  })
+}
+
+test "no stack fits the samples' blemish, so --stack changes nothing" with scenarios {
+  set_time_limit(120s)
+  scenarios.run(main, autostart: false, () => {
+    for (name, bytes) in samples { write_file(name, bytes) }
+    command = "on-night.png night.png on-sand.png sand.png"
+    before = answer_to(command, "before")
+    expect answer_to("{command} --stack") == before
+    for name in before.manifest.layers.map(layer => layer.file) + ["map.png", "layers.json"] {
+      expect saved("out", name) == saved("before", name)
+    }
+  })
+}
+
+// Solid up to the first radius, and clear from the second.
+fn faded(x: Int, y: Int, inner: F64, outer: F64) -> i32 {
+  radius = F64((x - 150).pow(2) + (y - 60).pow(2)).sqrt()
+  i32((255.0 * (outer - radius) / (outer - inner)).to_int_clamped(0, 255))
+}
+
+test "a soft disc comes back whole, over a glow that clips or over a blue shadow" with scenarios {
+  set_time_limit(120s)
+  is_glow = each(true, false)
+  backgrounds = [empty.0, empty.1].map(color => Picture.filled(300, 120, solid(color)))
+  stack = stacked_over(backgrounds, (x, y) => {
+    (strong, upper) = (faded(x, y, 20.0, 58.0), rgba(200, 0, 0, faded(x, y, 26.0, 34.0)))
+    if is_glow {
+      (:add, Coat { lower: rgba(255, 200, 90, strong), upper })
+    } else {
+      (:multiply, Coat { lower: rgba(40, 90, 220, strong), upper })
+    }
+  })
+
+  with_stack(stack, Limits { tolerance: 2, min_contrast: 32 }, command => {
+    layers = answer_to("{command} --stack").manifest.layers
+    expect layers.map(layer => (layer.blend, layer.over, layer.mismatched))
+      == [(if is_glow { "add" } else { "multiply" }, none, 0), ("normal", 1, 0)]
+  })
+}
+
+test "--stack is refused before any file is read, unless --blend allows a stack" with scenarios {
+  (options, has_files, named) = each(
+    ("--stack --blend normal", false, "--stack"),
+    ("--stack --blend add --blend multiply", true, "--stack"),
+    ("--blend normal --blend normal --stack", false, "--stack"),
+    ("--stack", false, "a.png"),
+    ("--stack --blend multiply --blend normal --together 3", true, "a.png"),
+  )
+  scenarios.run(main, autostart: false, () => {
+    if has_files {
+      for name in ["a.png", "b.png"] { write_file(name, "not a picture\n") }
+    }
+
+    ended = run_command("-o out {options} a.png #000000 b.png #ffffff")
     expect ended.exit_code == 2 and ended.stdout == ""
     expect ended.stderr.lines()[0].contains(named)
   })
