@@ -45,23 +45,30 @@ fn gap(a: u32, b: u32) -> Int {
   List.filled_by(3, c => (byte(a, c) - byte(b, c)).abs()).max() else 0
 }
 
-// By how many levels this paint misses each channel of each copy, with CSS's formulas.
-fn misses(stack: Stack, spot: Int, blend: Str, paint: u32) -> List<Int> {
-  stack.pairs.flat_map(pair => List.filled_by(3, c => {
-    (color, alpha) = (F64(byte(paint, c)) / 255.0, F64(byte(paint, 3)) / 255.0)
-    under = F64(byte(pair.background.pixels[spot], c)) / 255.0
-    exact = match blend {
-      "normal" => alpha * color + (1.0 - alpha) * under
-      "add" => min(under + alpha * color, 1.0)
-      "multiply" => alpha * color * under + (1.0 - alpha) * under
-      else => panic("there's no such style")
-    }
+// CSS's formulas, for one channel.
+fn laid(blend: Str, paint: u32, c: Int, level: Int) -> Int {
+  (color, alpha) = (F64(byte(paint, c)) / 255.0, F64(byte(paint, 3)) / 255.0)
+  under = F64(level) / 255.0
+  exact = match blend {
+    "normal" => alpha * color + (1.0 - alpha) * under
+    "add" => min(under + alpha * color, 1.0)
+    "multiply" => alpha * color * under + (1.0 - alpha) * under
+    else => panic("there's no such style")
+  }
 
-    ((255.0 * exact).round().to_int_clamped(0, 255) - byte(pair.flat.pixels[spot], c)).abs()
+  (255.0 * exact).round().to_int_clamped(0, 255)
+}
+
+// By how many levels these paints, laid on in order, miss each channel of each copy.
+fn misses(stack: Stack, spot: Int, entries: [Entry], paints: [u32]) -> List<Int> {
+  stack.pairs.flat_map(pair => List.filled_by(3, c => {
+    var level = byte(pair.background.pixels[spot], c)
+    for i, entry in entries { level = laid(entry.blend, paints[i], c, level) }
+    (level - byte(pair.flat.pixels[spot], c)).abs()
   }))
 }
 
-fn change_at(stack: Stack, spot: Int) -> Int { misses(stack, spot, "normal", 0).max() else 0 }
+fn change_at(stack: Stack, spot: Int) -> Int { misses(stack, spot, [], []).max() else 0 }
 
 fn is_unknown(stack: Stack, limits: Limits, spot: Int) -> Bool {
   unders = stack.pairs.map(pair => pair.background.pixels[spot])
@@ -91,6 +98,24 @@ fn pieces_of(stack: Stack, limits: Limits) -> List<List<Int>> {
   pieces
 }
 
+// Each piece's entries, of which a stack has two.
+pub fn by_piece(layers: [Entry]) -> List<List<Entry>> {
+  var pieces = List<List<Entry>>()
+  for i, entry in layers {
+    if entry.over is none {
+      pieces.push([entry])
+      continue
+    }
+
+    lower = layers[i - 1]
+    expect entry.over == i and entry.blend == "normal" and lower.blend != "normal"
+    expect lower == Entry { ..entry, file: lower.file, blend: lower.blend, over: none }
+    pieces[pieces.size - 1].push(entry)
+  }
+
+  pieces
+}
+
 // `read` gives one file of the output folder.
 pub fn audit(stack: Stack, limits: Limits, together: Int?, read: fn(Str) -> List<u8>) {
   manifest = json.decode<Manifest>(read("layers.json").utf8_lossy())
@@ -102,22 +127,23 @@ pub fn audit(stack: Stack, limits: Limits, together: Int?, read: fn(Str) -> List
   for name, count in manifest.pixels { expect marks.count(mark => mark == name) == count }
 
   pieces = pieces_of(stack, limits)
-  expect manifest.layers.size == pieces.size
+  entries = by_piece(manifest.layers)
+  expect entries.size == pieces.size
   var is_in_piece = List.filled(marks.size, false)
-  for i, entry in manifest.layers {
+  for i, own in entries {
     for spot in pieces[i] { is_in_piece[spot] = true }
-    expect entry.file.ends_with("{i + 1}-{entry.blend}.png")
-    audit_layer(stack, limits, entry, decode(read(entry.file)), pieces[i], marks)
+    audit_piece(stack, limits, own, own.map(entry => decode(read(entry.file))), pieces[i], marks)
   }
 
-  boxes =
-    manifest.layers.map(own => Bounds { x: own.x, y: own.y, width: own.width, height: own.height })
-  audit_places(
-    boxes,
-    together,
-    stack.width,
-    manifest.layers.map(own => (own.group, own.mirrored_x)),
-  )
+  for i, entry in manifest.layers { expect entry.file.ends_with("{i + 1}-{entry.blend}.png") }
+
+  // A stack counts as one box, so its group is numbered here by pieces.
+  firsts = entries.map(own => own[0])
+  boxes = firsts.map(own => Bounds { x: own.x, y: own.y, width: own.width, height: own.height })
+  audit_places(boxes, together, stack.width, firsts.map(own => {
+    first = firsts.find(manifest.layers[own.group - 1]) else panic("a group begins in mid-stack")
+    (first + 1, own.mirrored_x)
+  }))
 
   // A listing of the folder shows the layers in their order.
   expect manifest.layers.map(entry => entry.file).is_sorted()
@@ -129,39 +155,50 @@ pub fn audit(stack: Stack, limits: Limits, together: Int?, read: fn(Str) -> List
   }
 }
 
-fn audit_layer(
+const style_names = ["normal", "add", "multiply", "normal-over-add", "normal-over-multiply"]
+
+fn audit_piece(
   stack: Stack,
   limits: Limits,
-  entry: Entry,
-  picture: Picture,
+  entries: [Entry],
+  pictures: [Picture],
   piece: [Int],
   marks: [Str],
 ) {
   (xs, ys) = (piece.map(spot => spot % stack.width), piece.map(spot => spot / stack.width))
-  expect (picture.width, picture.height) == (entry.width, entry.height)
+  entry = entries[0]
+  expect pictures.all(picture => (picture.width, picture.height) == (entry.width, entry.height))
   expect xs.min() == entry.x and xs.max() == entry.x + entry.width - 1
   expect ys.min() == entry.y and ys.max() == entry.y + entry.height - 1
   expect entry.recovered == piece.count(spot => marks[spot] == "recovered")
   expect entry.mismatched == piece.size - entry.recovered
 
   // Each recovered pixel's paint is taken out as it's checked, and there mustn't be any other.
-  var rest = copy picture.pixels, error = 0
+  var rest = pictures.map(picture => picture.pixels), error = 0
   for i, spot in piece {
     if marks[spot] != "recovered" { continue }
-    paint = replace(edit rest[(ys[i] - entry.y) * entry.width + xs[i] - entry.x], 0)
-    own = misses(stack, spot, entry.blend, paint)
+    var paints = List<u32>()
+    for edit pixels in rest {
+      paints.push(replace(edit pixels[(ys[i] - entry.y) * entry.width + xs[i] - entry.x], 0))
+    }
+
+    // Nothing is made up behind solid paint.
+    if paints is [lower, upper] and byte(upper, 3) == 255 { expect lower == 0 }
+    own = misses(stack, spot, entries, paints)
     expect own.all(miss => miss <= limits.tolerance)
     error += own.sum(miss => miss * miss)
   }
 
-  expect rest.all(paint => paint == 0)
+  expect rest.all(pixels => pixels.all(paint => paint == 0))
 
   // A mismatched pixel has no paint to measure, but it missed by more than the tolerance.
-  recorded = entry.squared_errors[entry.blend]
+  style = entries.reversed().map(own => own.blend).join("-over-")
+  recorded = entry.squared_errors[style]
   expect entry.squared_errors.values().min() == recorded
-  expect entry.ties == ["normal", "add", "multiply"].map(name => "{name}").filter(name => {
-    name != entry.blend and entry.squared_errors.get(name) == recorded
-  })
+  expect style_names.first_where(name => entry.squared_errors.get(name) == recorded) == style
+  expect entry.ties == style_names
+    .map(name => "{name}")
+    .filter(name => { name != style and entry.squared_errors.get(name) == recorded })
 
   expect recorded >= error + entry.mismatched * Int(limits.tolerance + 1).pow(2)
   if entry.mismatched == 0 { expect recorded == error }

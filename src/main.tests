@@ -5,7 +5,7 @@ import server/scenarios {
   CommandResult, check_all_or_nothing, check_concurrent, read_file, read_file_bytes, run_command,
   write_file,
 }
-import ./audit { Entry, Manifest, audit }
+import ./audit { Entry, Manifest, audit, by_piece }
 import ./picture { Picture }
 import ./pixel { opacity, rgb, rgba, transparent }
 import ./plain/stack { Stack }
@@ -14,7 +14,7 @@ import ./png/encoder { encode }
 import ./png/handmade { file_of }
 import ./scenes {
   SceneHeight, SceneWidth, SmallSide, any_scene, clean_scene, drawn, flattened_over, night_and_sand,
-  stacked_over,
+  stacked_over, stacked_scene,
 }
 import ./style { Coat }
 
@@ -104,6 +104,37 @@ test "so they do with --together, which changes nothing but groups and mirrored 
     for i, own in apart {
       expect own == Entry { ..grouped[i], group: own.group, mirrored_x: own.mirrored_x }
       expect saved("out", own.file) == saved("apart", own.file)
+    }
+  })
+}
+
+test "so they do with --stack, which loses no pixel, and only changes pieces that gain some" (
+  seed: u64,
+  width: SmallSide,
+  height: SmallSide,
+  together: FewPixels,
+) with scenarios {
+  set_time_limit(120s)
+  (stack, limits) = stacked_scene(seed, width, height)
+  with_stack(stack, limits, command => {
+    singles = answer_to(command, "singles").manifest.layers
+    stacks = by_piece(answer_to("{command} --stack --together {together}").manifest.layers)
+    audit(stack, limits, together, name => saved("out", name))
+
+    marks = decode(saved("out", "map.png")).pixels
+    for spot, before in decode(saved("singles", "map.png")).pixels {
+      expect marks[spot] == before or (before, marks[spot]) == (rgb(255, 0, 0), rgb(255, 255, 255))
+    }
+
+    for i, before in singles {
+      own = stacks[i][0]
+      expect own.squared_errors.values()[..3] == before.squared_errors.values()
+      if before.mismatched == 0 { expect own.squared_errors == before.squared_errors }
+      if stacks[i].size == 1 {
+        expect saved("out", own.file) == saved("singles", before.file)
+      } else {
+        expect own.recovered > before.recovered and stacks[i].any(one => one.blend == before.blend)
+      }
     }
   })
 }
