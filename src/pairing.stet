@@ -20,27 +20,26 @@ type Slack = Int where 1 <= it <= 512
 type Through = Int where 1 <= it <= 254
 
 pub fn find_pairing(looks: [Look], effect: Effect, tolerance: Level) -> Pairing? {
-  // Most pixels that get here are of the other stack, and miss however much slack they're given.
+  // Most pixels that get here are of the other stack, and fail however much slack they're given.
   widest = 2 * Int(tolerance) + 2
-  if not pairing_with(looks, effect, widest).is_as_good_as(widest) { return none }
+  if pairing_with(looks, effect, widest) is none { return none }
 
   // The paint uses up its slack, so a little is tried first, and a bit under the tolerance last.
   var slack = 1
   while slack < widest {
-    own = pairing_with(looks, effect, slack)
-    if own.worst <= tolerance and own.is_as_good_as(slack) { return own }
+    if pairing_with(looks, effect, slack) is some(own) and own.worst <= tolerance { return own }
     slack = max(min((3 * slack + 1) / 2, widest - 3), slack + 1)
   }
 
   none
 }
 
-// Whether it misses by no more than this slack and rounding can explain.
-fn Pairing.is_as_good_as(self, slack: Slack) -> Bool { @worst <= (slack + 3) / 2 }
-
-fn pairing_with(looks: [Look], effect: Effect, slack: Slack) -> Pairing {
+// The paint misses by no more than this slack and rounding can explain.
+fn pairing_with(looks: [Look], effect: Effect, slack: Slack) -> Pairing? {
   room = 255 * slack / 2
   through = least_through(looks, room)
+  if not is_in_reach(looks, effect, through, room) { return none }
+
   lower = effect_paint(
     effect,
     least_product(looks, effect, 0, through, room),
@@ -54,7 +53,22 @@ fn pairing_with(looks: [Look], effect: Effect, slack: Slack) -> Pairing {
     i32(255 - through),
   )
 
-  measure(looks, effect, Coat { lower, upper })
+  own = measure(looks, effect, Coat { lower, upper })
+  if own.worst <= (slack + 3) / 2 { own } else { none }
+}
+
+// Light can't help where a copy is too dark for black paint, nor shade where one is too light for
+// white. This only saves time.
+fn is_in_reach(looks: [Look], effect: Effect, through: Through, room: Int) -> Bool {
+  for look in looks {
+    for c in 0..3 {
+      ink = flat_in(look, c) - through * under_in(look, c)
+      is_beyond = if effect is :add { ink < -room } else { ink > 255 * (255 - through) + room }
+      if is_beyond { return false }
+    }
+  }
+
+  true
 }
 
 fn measure(looks: [Look], effect: Effect, coat: Coat) -> Pairing {
