@@ -5,7 +5,7 @@ import ./drawing {
 import ./fragments { Fragment }
 import ./piece { Piece }
 import ./style { Style }
-import ./terms { LayerFile, Trial, is_best }
+import ./terms { LayerFile, Trial, is_best, singles_in }
 
 // `first_x` is where the piece begins in its top row, and `style` is the index of the chosen
 // painting.
@@ -26,6 +26,11 @@ pub type Layer {
       and is_trial_of(own, @piece.fragments, @style)
       and every trial in @file.trials { own.squared_error <= trial.squared_error }
   }
+  // It's the best single style, or a stack that includes it.
+  claim any own in @file.trials {
+    own.is_best_single(@file.trials) and @file.style.includes(own.style.top)
+  }
+  claim (@file.lower_png is none) == (@file.style.effect is none)
   // The picture and the marks are those of the chosen style, cropped to the piece.
   claim are_bounds_of(@file.bounds, @piece.fragments)
   claim are_drawn(@rows, @file.bounds, @marks, @piece.fragments, @style)
@@ -53,15 +58,21 @@ pub fn cut_out(take piece: Piece, styles: [Style]) -> Cutout {
 
   piece.sort()
   fragments = piece.fragments
-  tallies = List.filled_by(styles.size, i => add_up(fragments, i, styles[i]))
-  tried = contenders(tallies)
-  chosen = tried.min_by(own => own.trial.squared_error) else panic("there's a trial")
+  var tallies = List<Tally>()
+  for i, own in styles {
+    invariant tallies.map(tally => tally.trial.style) == styles[..i]
+    invariant every tally in tallies { is_trial_of(tally.trial, fragments, tally.index) }
+
+    tallies.push(add_up(fragments, i, own))
+  }
+
+  (chosen, trials) = choose(tallies)
   style = chosen.index
   bounds = bounds_of(fragments)
   Drawing { png, lower_png, marks, rows } = draw(fragments, style, bounds)
   file = LayerFile {
-    style: styles[style],
-    trials: tried.map(own => own.trial),
+    style: chosen.trial.style,
+    trials,
     bounds,
     recovered: marks.recovered.sum(run => run.size()),
     mismatched: marks.mismatched.sum(run => run.size()),
@@ -77,15 +88,57 @@ pub fn cut_out(take piece: Piece, styles: [Style]) -> Cutout {
 // How the painting at this index did, over the whole piece.
 data Tally { index: Size, trial: Trial, recovered: Int }
 
-// The single styles, and each stack that includes the best of them and recovers more pixels. So
-// there's no stack if that style recovers them all.
-fn contenders(tallies: [Tally]) -> List<Tally> {
+// Returns the winner, and the trials of the single styles and of each stack that includes the best
+// of them and recovers more pixels. So no stack is tried if that style recovers them all.
+fn choose(tallies: [Tally]) -> (Tally, List<Trial>) {
+  claim tallies.has(result.0) and result.1.has(result.0.trial)
+  claim every trial in result.1 {
+    any own in tallies { own.trial == trial }
+  }
+
+  claim every trial in result.1 { result.0.trial.squared_error <= trial.squared_error }
+  claim singles_in(result.1.map(trial => trial.style))
+    == singles_in(tallies.map(own => own.trial.style))
+  claim any own in result.1 {
+    own.is_best_single(result.1) and result.0.trial.style.includes(own.style.top)
+  }
+
   singles = tallies.filter(own => own.trial.style.effect is none)
-  best = singles.min_by(own => own.trial.squared_error) else panic("there's a single style")
-  tallies.filter(own => {
-    own.trial.style.effect is none
-      or (own.trial.style.includes(best.trial.style.top) and own.recovered > best.recovered)
-  })
+  single = singles.min_by(own => own.trial.rank()) else panic("there's a single style")
+  prove every own in singles { single.trial.rank() <= own.trial.rank() }
+  var best = single, tried = List<Trial>()
+  for i, own in tallies {
+    invariant singles_in(tried.map(trial => trial.style))
+      == singles_in(tallies[..i].map(done => done.trial.style))
+    invariant every trial in tried {
+      any done in tallies { done.trial == trial }
+    }
+
+    invariant every done in tallies[..i] {
+      done.trial.style.effect is not none or tried.has(done.trial)
+    }
+
+    invariant every trial in tried { best.trial.squared_error <= trial.squared_error }
+    invariant best.trial.squared_error <= single.trial.squared_error
+    invariant tallies.has(best) and (best == single or tried.has(best.trial))
+    invariant best.trial.style.includes(single.trial.style.top)
+
+    if own.trial.style.effect is none {
+      tried.push(own.trial)
+    } else if own.trial.style.includes(single.trial.style.top)
+        and own.recovered > single.recovered {
+      tried.push(own.trial)
+      if own.trial.rank() < best.trial.rank() { best = own }
+    }
+  }
+
+  prove tried.has(single.trial)
+  prove every trial in tried {
+    trial.style.effect is not none or single.trial.rank() <= trial.rank()
+  }
+
+  prove single.trial.is_best_single(tried)
+  (best, tried)
 }
 
 fn add_up(fragments: [Fragment], index: Size, style: Style) -> Tally {

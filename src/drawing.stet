@@ -74,6 +74,16 @@ pub spec fn are_missed(mismatched: [Run], dabs: [Dab]) -> Bool {
   }
 }
 
+// Whether these are the first rows of the pictures.
+pub spec fn are_rows(rows: Rows, bounds: Bounds, marks: Marks, dabs: [Dab]) -> Bool {
+  (rows.lower.size == 0 or rows.lower.size == rows.upper.size)
+    and (every row in rows.lower { row.size == bounds.width })
+    and every k, row in rows.upper {
+      row.size == bounds.width
+        and is_drawn(rows.lower_row(k), row, bounds.x, bounds.y + k, marks.recovered, dabs)
+    }
+}
+
 // Whether these rows, placed at these bounds, and these marks show all of the piece in this style.
 pub spec fn are_drawn(
   rows: Rows,
@@ -83,19 +93,7 @@ pub spec fn are_drawn(
   style: Int,
 ) -> Bool {
   rows.upper.size == bounds.height
-    and (rows.lower.size == 0 or rows.lower.size == bounds.height)
-    and (every row in rows.lower { row.size == bounds.width })
-    and (every k, row in rows.upper {
-      row.size == bounds.width
-        and is_drawn(
-          rows.lower_row(k),
-          row,
-          bounds.x,
-          bounds.y + k,
-          marks.recovered,
-          dabs_of(fragments, style),
-        )
-    })
+    and are_rows(rows, bounds, marks, dabs_of(fragments, style))
     and are_missed(marks.mismatched, dabs_of(fragments, style))
     and every x: Int {
       every y: Int { marks.has(x, y) == is_in_piece(fragments, x, y) }
@@ -161,6 +159,7 @@ pub fn draw(fragments: [Fragment], style: Size, bounds: Bounds) -> Drawing {
   proved require are_by_first_rows(fragments) and are_bounds_of(bounds, fragments)
   proved require every fragment in fragments { style < fragment.paintings.size }
   claim are_drawn(result.rows, bounds, result.marks, fragments, style)
+  claim (result.lower_png is none) == (fragments[0].paintings[style].style.effect is none)
 
   own = fragments[0].paintings[style].style
   var encoder = Encoder(bounds.width, bounds.height), marks = Marks {}
@@ -176,6 +175,13 @@ pub fn draw(fragments: [Fragment], style: Size, bounds: Bounds) -> Drawing {
   for y in bounds.y..bounds.y + bounds.height {
     invariant encoder.rows.size == y - bounds.y and sweep.is_at(fragments, style, y)
 
+    invariant row.has_shape(own, bounds.width) and above.has_shape(own, bounds.width)
+    invariant encoder.is_last_row(above.upper) and (lower_encoder is none) == (own.effect is none)
+    invariant if lower_encoder is some(lower) {
+      lower.rows.size == y - bounds.y and lower.is_last_row(above.lower)
+    }
+
+    invariant are_rows(rows_of(lower_encoder, encoder), bounds, marks, dabs_of(fragments, style))
     invariant every x: Int {
       every v: Int { marks.has(x, v) == (v < y and is_in_piece(fragments, x, v)) }
     }
@@ -189,11 +195,11 @@ pub fn draw(fragments: [Fragment], style: Size, bounds: Bounds) -> Drawing {
     swap(edit row, edit above)
   }
 
-  spec rows = Rows { lower: rows_of(lower_encoder), upper: encoder.rows }
+  spec rows = rows_of(lower_encoder, encoder)
   lower_png: List<u8>? = if take lower_encoder is some(lower) { lower.finish() } else { none }
   Drawing { png: encoder.finish(), lower_png, marks, rows: proof_only(rows) }
 }
 
-spec fn rows_of(encoder: Encoder?) -> [List<Pixel>] {
-  if encoder is some(own) { own.rows } else { [] }
+spec fn rows_of(lower: Encoder?, upper: Encoder) -> Rows {
+  Rows { lower: if lower is some(own) { own.rows } else { [] }, upper: upper.rows }
 }

@@ -6,8 +6,8 @@ part proofs/fit
 
 import ./batch { Row, Sample, lanes }
 import ./blend { Blend }
-import ./pixel { Channel, Level, Pixel, level, rgba }
-import ./rules { Look, is_clean, reproduces }
+import ./pixel { Channel, Level, Pixel, distance, level, rgba, squared_distance }
+import ./rules { Look, error_of, is_clean, reproduces }
 
 // The paint that best explains each lane of the copies, if it was laid on in this style.
 pub fn fit(blend: Blend, samples: [Sample]) -> Row {

@@ -1,20 +1,27 @@
 // The spec's rules, proved of any Recovery, which is what main saves. They're about the pixels that
-// were handed to `solve_band`, and the rows that were handed to the PNG encoder.
+// were handed to `solve_band`, and the rows that were handed to the PNG encoder. A `Stack`
+// is the copies, and not a stack of two layers, which is a `Style` with an effect.
 part proofs/guarantees
 
 import ./band { Band }
 import ./blend { Blend }
 import ./cutout { Layer, is_trial_of }
 import ./drawing { dabs_in, dabs_of, is_drawn, is_in_piece, is_kept_at, is_missed_at }
-import ./fit { fitted, is_paint_for }
+import ./fit {
+  exact_paint_has_no_error, fit_error, fitted, is_fit_within, is_paint_for, paint_decides,
+}
 import ./fragments { Fragment }
 import ./painting { Dab }
 import ./pixel { Level, Pixel, distance, squared_distance, transparent }
 import ./plain/stack { Stack }
 import ./recovery { Recovery, is_recovered, mark_for }
-import ./rules { Look, are_alike, error_of, is_bare, is_clean, reproduces }
+import ./rules {
+  Look, are_alike, error_of, is_bare, is_clean, is_clean_stack, reproduces, stack_error,
+  stack_reproduces,
+}
 import ./runs { Point, Run, has_pixel, points_of }
-import ./style { Coat, single }
+import ./stacking { Choice }
+import ./style { Coat, Style, coat_in }
 import ./terms { Limits, Mark, Trial }
 
 // What the copies and their backgrounds have at one pixel.
@@ -53,13 +60,34 @@ pub spec fn is_marked(recovery: Recovery, x: Int, y: Int, mark: Mark) -> Bool {
   is_on_map(recovery, x, y) and recovery.map[y][x] == Int(mark)
 }
 
-// The layer's pixel at this place on the canvas, when it's put where its bounds say.
-pub spec fn paint_at(layer: Layer, x: Int, y: Int) -> Pixel {
+// The pixel of each of the layer's pictures at this place on the canvas, when they're put where its
+// bounds say.
+pub spec fn coat_at(layer: Layer, x: Int, y: Int) -> Coat {
   (column, row) = (x - layer.file.bounds.x, y - layer.file.bounds.y)
-  if 0 <= row < layer.rows.upper.size and 0 <= column < layer.rows.upper[row].size {
-    layer.rows.upper[row][column]
+  if 0 <= row < layer.rows.upper.size {
+    coat_in(layer.rows.lower_row(row), layer.rows.upper[row], column)
   } else {
-    transparent
+    Coat {}
+  }
+}
+
+// Whether the style's layers, laid on in order, come within the tolerance of each copy.
+pub spec fn coat_reproduces(own: [Look], style: Style, coat: Coat, tolerance: Int) -> Bool {
+  if style.effect is some(effect) {
+    stack_reproduces(own, effect, coat, tolerance)
+  } else {
+    coat.lower == transparent and reproduces(own, style.top, coat.upper, tolerance)
+  }
+}
+
+// Whether it's the paint that the style gives a recovered pixel.
+pub spec fn is_coat_for(own: [Look], style: Style, coat: Coat, tolerance: Level) -> Bool {
+  if style.effect is some(effect) {
+    Choice { coat, is_kept: true, error: stack_error(own, effect, coat) }.is_right(
+      own, effect, tolerance,
+    )
+  } else {
+    is_paint_for(own, style.top, coat.upper)
   }
 }
 
@@ -86,10 +114,10 @@ pub proof fn recovered_means_reproduced(
   require is_made_from(recovery, stack, limits), is_marked(recovery, x, y, :recovered)
   claim any layer in recovery.layers {
     is_in_piece(layer.piece.fragments, x, y)
-      and reproduces(
+      and coat_reproduces(
         looks(stack, x, y),
-        layer.file.style.top,
-        paint_at(layer, x, y),
+        layer.file.style,
+        coat_at(layer, x, y),
         limits.tolerance,
       )
   }
@@ -112,16 +140,16 @@ pub proof fn paint_means_recovered(
 
   spec layer = recovery.layers[i]
 
-  require paint_at(layer, x, y) != transparent
+  require coat_at(layer, x, y) != Coat {}
 
   claim is_marked(recovery, x, y, :recovered)
-  claim reproduces(
+  claim coat_reproduces(
     looks(stack, x, y),
-    layer.file.style.top,
-    paint_at(layer, x, y),
+    layer.file.style,
+    coat_at(layer, x, y),
     limits.tolerance,
   )
-  claim is_paint_for(looks(stack, x, y), layer.file.style.top, paint_at(layer, x, y))
+  claim is_coat_for(looks(stack, x, y), layer.file.style, coat_at(layer, x, y), limits.tolerance)
 
   recovered_paint_reproduces(layer, stack, limits, x, y)
   prove is_band_of(recovery.bands[0], stack, limits)
@@ -129,7 +157,7 @@ pub proof fn paint_means_recovered(
 }
 
 // A pixel is only marked mismatched if it's in a piece, no paint of that piece's style is exact
-// there, and the plain fit misses a copy.
+// there, and the plain fit misses a copy. In a stack, that goes for both of its styles.
 pub proof fn mismatched_means_missed(
   recovery: Recovery,
   stack: Stack,
@@ -140,35 +168,81 @@ pub proof fn mismatched_means_missed(
   require is_made_from(recovery, stack, limits), is_marked(recovery, x, y, :mismatched)
   claim any layer in recovery.layers {
     is_in_piece(layer.piece.fragments, x, y)
-      and not is_fit_within(looks(stack, x, y), layer.file.style.top, limits.tolerance)
+      and is_beyond(looks(stack, x, y), layer.file.style, limits.tolerance)
   }
 
   if recovery.layers.first_where(layer => has_pixel(layer.marks.mismatched, x, y)) is some(layer) {
-    dabs_are_true(layer.piece.fragments, layer.style, layer.file.style.top, stack, limits)
-    prove is_missed_at(dabs_of(layer.piece.fragments, layer.style), x, y) and layer.marks.has(x, y)
+    mismatched_is_beyond(layer, stack, limits, x, y)
   }
 }
 
-pub spec fn is_fit_within(own: [Look], blend: Blend, tolerance: Int) -> Bool {
-  is_clean(own, blend) or reproduces(own, blend, fitted(blend, own), tolerance)
+pub spec fn is_beyond(own: [Look], style: Style, tolerance: Level) -> Bool {
+  not is_fit_within(own, style.top, tolerance)
+    and if style.effect is some(effect) { not is_fit_within(own, effect, tolerance) } else { true }
+}
+
+// Of two layers for one piece, the first had trials of some single styles, and the second may have
+// had stacks too. The second has each pixel that the first has.
+pub proof fn stacks_lose_no_pixel(
+  before: Layer,
+  after: Layer,
+  stack: Stack,
+  limits: Limits,
+  x: Int,
+  y: Int,
+) {
+  require are_made_from(before.piece.fragments, stack, limits)
+  require are_made_from(after.piece.fragments, stack, limits)
+  require points_in(before) == points_in(after), is_in_piece(after.piece.fragments, x, y)
+  require every style: Style {
+    has_trial(before, style) == (style.effect is none and has_trial(after, style))
+  }
+
+  require has_pixel(before.marks.recovered, x, y)
+  claim has_pixel(after.marks.recovered, x, y)
+
+  includes_style_before(before, after, stack, limits)
+  recovered_paint_reproduces(before, stack, limits, x, y)
+  paint_decides(
+    looks(stack, x, y),
+    before.file.style.top,
+    coat_at(before, x, y).upper,
+    limits.tolerance,
+  )
+  prove after.marks.has(x, y)
+  if has_pixel(after.marks.mismatched, x, y) { mismatched_is_beyond(after, stack, limits, x, y) }
+}
+
+pub spec fn has_trial(layer: Layer, style: Style) -> Bool {
+  any trial in layer.file.trials { trial.style == style }
 }
 
 // Each recorded error is the true one, and no style that was tried fits the piece better than its
 // own.
 pub proof fn chosen_style_is_best(layer: Layer, stack: Stack, limits: Limits) {
   require are_made_from(layer.piece.fragments, stack, limits)
-  claim every trial in layer.file.trials {
-    trial.squared_error == piece_error(layer, stack, trial.style.top)
+  claim every trial in layer.file.trials { is_true_error(layer, stack, limits, trial) }
+  claim any own in layer.file.trials {
+    own.style == layer.file.style
+      and every trial in layer.file.trials { own.squared_error <= trial.squared_error }
   }
 
-  claim every trial in layer.file.trials {
-    piece_error(layer, stack, layer.file.style.top) <= piece_error(layer, stack, trial.style.top)
+  prove every trial in layer.file.trials { is_true_error(layer, stack, limits, trial) } by {
+    error_is_true(layer, stack, limits, trial)
+  }
+}
+
+// A stack's error is the sum over the piece's pixels too, each with its own choice of layers.
+pub spec fn is_true_error(layer: Layer, stack: Stack, limits: Limits, trial: Trial) -> Bool {
+  if trial.style.effect is none {
+    return trial.squared_error == piece_error(layer, stack, trial.style.top)
   }
 
-  prove every style, trial in layer.file.trials {
-    trial.squared_error == piece_error(layer, stack, trial.style.top)
-  } by {
-    error_is_true_sum(layer, stack, limits, style)
+  any index: Int {
+    dabs = dabs_of(layer.piece.fragments, index)
+    dabs.map(dab => dab.point) == points_in(layer)
+      and (every dab in dabs { is_true_of(dab, trial.style, stack, limits) })
+      and trial.squared_error == dabs.sum(dab => dab.error)
   }
 }
 
@@ -182,14 +256,11 @@ pub spec fn points_in(layer: Layer) -> [Point] {
   points_of(layer.piece.fragments.flat_map(fragment => fragment.runs))
 }
 
-pub spec fn fit_error(own: [Look], blend: Blend) -> Int {
-  if is_clean(own, blend) { 0 } else { error_of(own, blend, fitted(blend, own)) }
-}
-
-// If a piece is clean in a style that was tried, it has no error in that style. And whichever style
-// wins, and whatever the tolerance is, none of its pixels is mismatched.
+// If a piece is clean in a single style that was tried, it has no error in that style. And
+// whichever style wins, and whatever the tolerance is, none of its pixels is mismatched.
 pub proof fn clean_piece_is_whole(layer: Layer, stack: Stack, limits: Limits, trial: Trial) {
   require are_made_from(layer.piece.fragments, stack, limits), layer.file.trials.has(trial)
+  require trial.style.effect is none
   require every point in points_in(layer) {
     is_clean(looks(stack, point.x, point.y), trial.style.top)
   }
@@ -202,5 +273,6 @@ pub proof fn clean_piece_is_whole(layer: Layer, stack: Stack, limits: Limits, tr
   chosen_style_is_best(layer, stack, limits)
 
   prove piece_error(layer, stack, trial.style.top) == 0
+  prove is_true_error(layer, stack, limits, trial)
   no_error_no_mismatch(layer, stack, limits)
 }

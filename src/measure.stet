@@ -129,6 +129,8 @@ inline fn measure_as(
 
 // Each lane's own squared error, for a stack, whose lanes don't all have one style.
 pub simd fn errors_by_lane(blend: Blend, paints: Row, copies: [Staged]) -> [Int; lanes] {
+  claim every k in 0..lanes { result[k] == error_of(looks_in(copies, k), blend, paints[k]) }
+
   simd512.enable()
   match blend {
     :normal => errors_as(:normal, paints, copies)
@@ -138,12 +140,26 @@ pub simd fn errors_by_lane(blend: Blend, paints: Row, copies: [Staged]) -> [Int;
 }
 
 inline fn errors_as(blend: Blend, paints: Row, copies: [Staged]) -> [Int; lanes] {
+  claim every k in 0..lanes { result[k] == error_of(looks_in(copies, k), blend, paints[k]) }
+
   channels = split(paints)
   var errors: [Int; lanes] = [0; lanes]
-  for staged in copies {
+  for i, staged in copies {
+    invariant every k in 0..lanes {
+      errors[k] == error_of(looks_in(copies[..i], k), blend, paints[k])
+    }
+
     red = gaps(blend, channels, staged, 0, lanes)
     green = gaps(blend, channels, staged, 1, lanes)
     blue = gaps(blend, channels, staged, 2, lanes)
+    prove every k in 0..lanes {
+      error_of(looks_in(copies[..i + 1], k), blend, paints[k])
+        == error_of(looks_in(copies[..i], k), blend, paints[k]) + squares_at(red, green, blue, k)
+    } by {
+      gaps_decide(blend, paints[k], staged, k, red[k], green[k], blue[k])
+      prove looks_in(copies[..i + 1], k) == looks_in(copies[..i], k) + [look_in(staged, k)]
+    }
+
     for k in 0..lanes {
       errors[k] += i32(square(red[k])) + i32(square(green[k])) + i32(square(blue[k]))
     }

@@ -10,6 +10,7 @@ import ./fit { is_paint_for }
 import ./measure { Lane, LaneCount, Score, Staged, look_in, looks_in, measure, paint_in }
 import ./painting { Dab, Painting, dab_at }
 import ./pixel { Level, transparent }
+import ./rules { error_of }
 import ./runs { Point, Run, points_between, points_of }
 import ./search { make_exact }
 import ./solver { Proposals, are_fitted }
@@ -157,22 +158,39 @@ inline fn Painter.solve_batch(
 
   solver.solve(@copies, edit @proposals)
   var scores = [Score { kept: 0, inexact: 0, squared_error: 0 }; 3]
-  for blend in Blend.all {
+  for i, blend in Blend.all {
+    invariant every own: Blend {
+      if Int(own) >= i {
+        are_fitted(@proposals[Int(own)], own, @copies)
+      } else if styles.any(style => style.includes(own)) {
+        is_settled(own, @proposals[Int(own)], scores[Int(own)], @copies, count, tolerance)
+      } else {
+        true
+      }
+    }
+
     if styles.any(style => style.includes(blend)) {
       scores[Int(blend)] = settle(blend, edit @proposals[Int(blend)], @copies, count, tolerance)
     }
   }
 
   for edit own in @paintings {
-    top = Int(own.style.top)
-    if own.style.effect is some(effect) {
-      lower = Single { paints: @proposals[Int(effect)], kept: scores[Int(effect)].kept }
-      upper = Single { paints: @proposals[top], kept: scores[top].kept }
-      add_stacked(edit own, stack_up(effect, lower, upper, @copies, count, tolerance), points)
-    } else {
-      add_single(edit own, @proposals[top], scores[top], band, points)
-    }
+    add_batch(edit own, @proposals, scores, @copies, count, tolerance, band, done, points)
   }
+}
+
+spec fn is_settled(
+  blend: Blend,
+  paints: Row,
+  score: Score,
+  copies: [Staged],
+  count: LaneCount,
+  tolerance: Level,
+) -> Bool {
+  opaque
+
+  score.is_true_of(blend, paints, copies, count, tolerance)
+    and every k in 0..count { is_paint_for(looks_in(copies, k), blend, paints[k]) }
 }
 
 // Makes the fits exact where it can, and scores them.
@@ -184,8 +202,7 @@ inline fn settle(
   tolerance: Level,
 ) -> Score {
   proved require are_fitted(paints, blend, copies)
-  claim result.is_true_of(blend, paints, copies, count, tolerance)
-  claim every k in 0..count { is_paint_for(looks_in(copies, k), blend, paints[k]) }
+  claim is_settled(blend, paints, result, copies, count, tolerance)
 
   score = measure(blend, paints, copies, count, tolerance)
   if make_exact(blend, edit paints, copies, score.inexact) {
@@ -197,27 +214,54 @@ inline fn settle(
 
 const no_paints: Row = [transparent; lanes]
 
-inline fn add_single(
+inline fn add_batch(
   edit own: Painting,
-  paints: Row,
-  score: Score,
+  proposals: Proposals,
+  scores: [Score; 3],
+  copies: [Staged],
+  count: LaneCount,
+  tolerance: Level,
   band: ProofOnly<Band>,
+  done: ProofOnly<List<Point>>,
   points: ProofOnly<List<Point>>,
 ) {
-  spec dabs = range_list(0, points.size).map(
-    k => dab_at(band, own.style.top, points.get(k) else Point { x: 0, y: 0 }, paint_in(paints, k))
-  )
+  proved require band.limits.tolerance == tolerance
+    and points.size == count
+    and done.size % lanes == 0
+  proved require every blend: Blend {
+    if own.style.includes(blend) {
+      is_settled(blend, proposals[Int(blend)], scores[Int(blend)], copies, count, tolerance)
+    }
+  }
 
-  own.add(no_paints, paints, score.kept, score.squared_error, proof_only(dabs))
-}
+  proved require own.is_of(band, done) and are_staged(copies, band, points)
+  claim own.style == old own.style and own.is_of(band, done + points)
 
-inline fn add_stacked(edit own: Painting, stacked: Stacked, points: ProofOnly<List<Point>>) {
-  spec dabs = range_list(0, points.size).map(k => Dab {
-    point: points.get(k) else Point { x: 0, y: 0 },
-    coat: Coat { lower: paint_in(stacked.lower, k), upper: paint_in(stacked.upper, k) },
-    is_kept: has_bit(stacked.kept, k),
-    error: stacked.errors.get(k) else 0,
-  })
+  style = own.style
+  paints = proposals[Int(style.top)]
+  score = scores[Int(style.top)]
+  prove is_settled(style.top, paints, score, copies, count, tolerance)
+  if style.effect is some(effect) {
+    prove is_settled(effect, proposals[Int(effect)], scores[Int(effect)], copies, count, tolerance)
+    lower = Single { paints: proposals[Int(effect)], kept: scores[Int(effect)].kept }
+    stacked = stack_up(effect, lower, Single { paints, kept: score.kept }, copies, count, tolerance)
+    spec dabs = range_list(0, count).map(k => stacked_dab(stacked, points, k))
+    prove every k, dab in dabs { dab.choice() == stacked.at(k) and dab.is_true(band, style) }
+    prove dabs.map(dab => dab.error) == stacked.errors[..count]
+    own.add(
+      stacked.lower,
+      stacked.upper,
+      stacked.kept,
+      stacked.errors[..count].sum(),
+      proof_only(dabs),
+    )
+  } else {
+    spec dabs = range_list(0, count)
+      .map(k => dab_at(band, style.top, point_in(points, k), paint_in(paints, k)))
+    prove every k, dab in dabs {
+      dab.error == error_of(looks_in(copies, k), style.top, paint_in(paints, k))
+    }
 
-  own.add(stacked.lower, stacked.upper, stacked.kept, stacked.errors.sum(), proof_only(dabs))
+    own.add(no_paints, paints, score.kept, score.squared_error, proof_only(dabs))
+  }
 }

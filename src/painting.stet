@@ -7,6 +7,7 @@ import ./fit { is_paint_for }
 import ./pixel { Pixel, transparent }
 import ./rules { error_of, reproduces }
 import ./runs { Point, bit_at }
+import ./stacking { Choice }
 import ./style { Coat, Coats, Style, Tier }
 
 // The paint that was found for one pixel, and how it did. Only claims have these.
@@ -25,10 +26,16 @@ pub spec fn dab_at(band: Band, blend: Blend, point: Point, paint: Pixel) -> Dab 
 pub spec fn Dab.is_true(self, band: Band, style: Style) -> Bool {
   opaque
 
-  style.effect is not none
-    or (is_paint_for(band.looks(@point.x, @point.y), style.top, @coat.upper)
-      and self == dab_at(band, style.top, @point, @coat.upper))
+  looks = band.looks(@point.x, @point.y)
+  if style.effect is some(effect) {
+    @choice().is_right(looks, effect, band.limits.tolerance)
+  } else {
+    is_paint_for(looks, style.top, @coat.upper)
+      and self == dab_at(band, style.top, @point, @coat.upper)
+  }
 }
+
+pub spec fn Dab.choice(self) -> Choice { Choice { coat: @coat, is_kept: @is_kept, error: @error } }
 
 pub spec fn kept_paints(dabs: [Dab], tier: Tier) -> [Pixel] {
   dabs.filter(dab => dab.is_kept).map(dab => dab.coat.paint_in(tier))

@@ -7,11 +7,19 @@
 import ./blend { Blend }
 import ./pixel { Channel, Level, Pixel, distance, level, opacity, rgba, squared_distance }
 import ./products { max_product, strength }
-import ./rules { Look }
+import ./rules { Look, stack_error, stack_reproduces }
 import ./style { Coat, Effect }
 
 // Paint in both layers, the most levels by which it misses a copy, and its squared error.
 pub data Pairing { coat: Coat, worst: Level, error: Int }
+
+// Whether both layers show, and it was truly measured on these copies.
+pub spec fn Pairing.is_of(self, looks: [Look], effect: Effect) -> Bool {
+  opacity(@coat.lower) > 0
+    and 0 < opacity(@coat.upper) < 255
+    and stack_reproduces(looks, effect, @coat, @worst)
+    and @error == stack_error(looks, effect, @coat)
+}
 
 // How far a copy may be from what the layers give before rounding, in half levels.
 type Slack = Int where 1 <= it <= 512
@@ -20,6 +28,8 @@ type Slack = Int where 1 <= it <= 512
 type Through = Int where 1 <= it <= 254
 
 pub fn find_pairing(looks: [Look], effect: Effect, tolerance: Level) -> Pairing? {
+  claim if result is some(own) { own.is_of(looks, effect) and own.worst <= tolerance }
+
   // Most pixels that get here are of the other stack, and fail however much slack they're given.
   widest = 2 * Int(tolerance) + 2
   if pairing_with(looks, effect, widest) is none { return none }
@@ -36,6 +46,8 @@ pub fn find_pairing(looks: [Look], effect: Effect, tolerance: Level) -> Pairing?
 
 // The paint misses by no more than this slack and rounding can explain.
 fn pairing_with(looks: [Look], effect: Effect, slack: Slack) -> Pairing? {
+  claim if result is some(own) { own.is_of(looks, effect) and own.worst <= (slack + 3) / 2 }
+
   room = 255 * slack / 2
   through = least_through(looks, room)
   if not is_in_reach(looks, effect, through, room) { return none }
@@ -72,6 +84,11 @@ fn is_in_reach(looks: [Look], effect: Effect, through: Through, room: Int) -> Bo
 }
 
 fn measure(looks: [Look], effect: Effect, coat: Coat) -> Pairing {
+  claim result.coat == coat and result.error == stack_error(looks, effect, coat)
+  claim every levels: Level {
+    stack_reproduces(looks, effect, coat, levels) == (result.worst <= levels)
+  }
+
   var own = Pairing { coat, worst: 0, error: 0 }
   for look in looks {
     redone = Blend.normal.flatten(coat.upper, effect.flatten(coat.lower, look.background))

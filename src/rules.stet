@@ -2,6 +2,7 @@
 // its code calls them.
 import ./blend { Blend }
 import ./pixel { Pixel, distance, squared_distance }
+import ./style { Coat, Effect }
 
 // One pixel of a copy, and the same pixel of its background. A pixel has a look for each copy.
 pub data Look { flat: Pixel, background: Pixel }
@@ -33,4 +34,30 @@ pub spec fn is_clean(looks: [Look], blend: Blend) -> Bool {
 // This paint's squared error, summed over each channel of each copy.
 pub spec fn error_of(looks: [Look], blend: Blend, paint: Pixel) -> Int {
   looks.sum(look => Int(squared_distance(blend.flatten(paint, look.background), look.flat)))
+}
+
+// Whether the copies are all within so many levels of each other, as they are under solid paint.
+pub spec fn are_copies_alike(looks: [Look], levels: Int) -> Bool {
+  every a in looks {
+    every b in looks { distance(a.flat, b.flat) <= levels }
+  }
+}
+
+// A stack's effect is laid on first and rounded, and then its normal paint.
+pub spec fn stacked_on(background: Pixel, effect: Effect, coat: Coat) -> Pixel {
+  Blend.normal.flatten(coat.upper, effect.flatten(coat.lower, background))
+}
+
+pub spec fn stack_reproduces(looks: [Look], effect: Effect, coat: Coat, tolerance: Int) -> Bool {
+  every look in looks {
+    distance(stacked_on(look.background, effect, coat), look.flat) <= tolerance
+  }
+}
+
+pub spec fn is_clean_stack(looks: [Look], effect: Effect) -> Bool {
+  any coat: Coat { stack_reproduces(looks, effect, coat, 0) }
+}
+
+pub spec fn stack_error(looks: [Look], effect: Effect, coat: Coat) -> Int {
+  looks.sum(look => Int(squared_distance(stacked_on(look.background, effect, coat), look.flat)))
 }

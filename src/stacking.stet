@@ -1,14 +1,65 @@
 // Shares a batch's pixels between the two layers of a stack.
+part proofs/stacking
+
 import masks
 import ./batch { Row, lanes }
-import ./measure { Lane, LaneCount, Staged, errors_by_lane }
+import ./blend { Blend }
+import ./fit { fit_error, is_fit_within, is_paint_for, paint_decides }
+import ./measure { Lane, LaneCount, Staged, errors_by_lane, look_in, looks_in }
 import ./pairing { find_pairing }
-import ./pixel { Level, Pixel, rgb, transparent }
-import ./rules { Look }
-import ./style { Effect }
+import ./pixel {
+  Channel, Level, Pixel, distance, level, opacity, rgb, squared_distance, transparent,
+}
+import ./rules {
+  Look, are_copies_alike, error_of, reproduces, stack_error, stack_reproduces, stacked_on,
+}
+import ./style { Coat, Effect }
+
+// What a stack makes of one pixel.
+pub spec data Choice { coat: Coat, is_kept: Bool, error: Int }
+
+// Whether it's the first that fits of the effect alone, normal paint alone and paint in both, or of
+// the first two the other way round where the copies are alike.
+pub spec fn Choice.is_right(self, looks: [Look], effect: Effect, tolerance: Level) -> Bool {
+  opaque
+
+  effect_fits = is_fit_within(looks, effect, tolerance)
+  normal_fits = is_fit_within(looks, :normal, tolerance)
+  has_right_paint = if normal_fits and (are_copies_alike(looks, tolerance) or not effect_fits) {
+    @is_kept and @coat.lower == transparent and is_paint_for(looks, :normal, @coat.upper)
+  } else if effect_fits {
+    @is_kept and @coat.upper == transparent and is_paint_for(looks, effect, @coat.lower)
+  } else if @is_kept {
+    opacity(@coat.lower) > 0 and 0 < opacity(@coat.upper) < 255
+  } else {
+    true
+  }
+
+  has_right_paint
+    and if @is_kept {
+      stack_reproduces(looks, effect, @coat, tolerance)
+        and @error == stack_error(looks, effect, @coat)
+    } else {
+      @error == min(fit_error(looks, effect), fit_error(looks, :normal))
+    }
+}
 
 // One style's paint for a batch, and a bit for each lane where that reproduces the copies.
 pub data Single { paints: read Row, kept: u64 }
+
+pub spec fn Single.is_of(
+  self,
+  blend: Blend,
+  copies: [Staged],
+  count: LaneCount,
+  tolerance: Level,
+) -> Bool {
+  (every k in 0..count { is_paint_for(looks_in(copies, k), blend, @paints[k]) })
+    and every k in 0..lanes {
+      has_bit(@kept, k)
+        == (k < count and reproduces(looks_in(copies, k), blend, @paints[k], tolerance))
+    }
+}
 
 // The lanes that aren't kept have no paint.
 pub data Stacked {
@@ -16,6 +67,14 @@ pub data Stacked {
   upper: Row = [transparent; lanes],
   kept: u64 = 0,
   errors: [Int; lanes] = [0; lanes],
+}
+
+pub spec fn Stacked.at(self, k: Lane) -> Choice {
+  Choice {
+    coat: Coat { lower: @lower[k], upper: @upper[k] },
+    is_kept: has_bit(@kept, k),
+    error: @errors[k],
+  }
 }
 
 pub inline fn stack_up(
@@ -26,6 +85,14 @@ pub inline fn stack_up(
   count: LaneCount,
   tolerance: Level,
 ) -> Stacked {
+  proved require lower.is_of(effect, copies, count, tolerance)
+  proved require upper.is_of(:normal, copies, count, tolerance)
+  claim every k in 0..count {
+    result.at(k).is_right(looks_in(copies, k), effect, tolerance)
+  }
+
+  claim every k in count..lanes { not has_bit(result.kept, k) }
+
   // Light can give white lettering, and shade black, but they belong to the badge.
   upper_lanes = upper.kept & (alike_lanes(copies, tolerance) | ~lower.kept)
   lower_errors = errors_by_lane(effect, lower.paints, copies)
@@ -33,6 +100,21 @@ pub inline fn stack_up(
 
   var stacked = Stacked { kept: lower.kept | upper.kept }
   for k in 0..count {
+    invariant every j in 0..k {
+      stacked.at(j).is_right(looks_in(copies, j), effect, tolerance)
+    }
+
+    invariant every j in k..lanes {
+      stacked.at(j) == Choice {
+        coat: Coat {},
+        is_kept: has_bit(lower.kept, j) or has_bit(upper.kept, j),
+        error: 0,
+      }
+    }
+
+    spec before = stacked
+    spec looks = looks_in(copies, k)
+    proof alone_decides(looks, effect, lower.paints[k], upper.paints[k], tolerance)
     if is_set(upper_lanes, k) {
       (stacked.upper[k], stacked.errors[k]) = (upper.paints[k], upper_errors[k])
     } else if is_set(lower.kept, k) {
@@ -44,28 +126,61 @@ pub inline fn stack_up(
     } else {
       stacked.errors[k] = min(lower_errors[k], upper_errors[k])
     }
+
+    prove stacked.at(k).is_right(looks, effect, tolerance)
+    prove every j in 0..lanes { j == k or stacked.at(j) == before.at(j) }
   }
 
   stacked
 }
 
-inline fn is_set(mask: u64, k: Lane) -> Bool { (mask >> k) & 1 == 1 }
+inline fn is_set(mask: u64, k: Lane) -> Bool {
+  claim result == has_bit(mask, k)
+
+  (mask >> k) & 1 == 1
+}
 
 // The lanes whose copies are all within the tolerance of each other.
 inline fn alike_lanes(copies: [Staged], tolerance: Level) -> u64 {
+  claim every k in 0..lanes {
+    has_bit(result, k) == are_copies_alike(looks_in(copies, k), tolerance)
+  }
+
   var alike = u64.max_value()
-  for a in copies {
-    for b in copies {
-      for c in 0..3 {
-        alike &= masks.bitmask_x64(k => max(a[c][k], b[c][k]) - b[c][k] <= u8(tolerance))
+  for i, a in copies {
+    invariant every k in 0..lanes {
+      has_bit(alike, k) == every own in copies[..i] { is_like_all(own, copies, k, tolerance) }
+    }
+
+    for j, b in copies {
+      invariant every k in 0..lanes {
+        has_bit(alike, k)
+          == (is_like_all(a, copies[..j], k, tolerance)
+            and every own in copies[..i] { is_like_all(own, copies, k, tolerance) })
       }
+
+      alike &= near_lanes(a, b, tolerance)
     }
   }
 
   alike
 }
 
+inline fn near_lanes(a: Staged, b: Staged, tolerance: Level) -> u64 {
+  claim every k in 0..lanes { has_bit(result, k) == is_like(a, b, k, tolerance) }
+
+  masks.bitmask_x64(
+    k => max(gap(a, b, 0, k), max(gap(a, b, 1, k), gap(a, b, 2, k))) <= u8(tolerance)
+  )
+}
+
+inline fn gap(a: Staged, b: Staged, c: Channel, k: Lane) -> u8 {
+  max(a[c][k], b[c][k]) - min(a[c][k], b[c][k])
+}
+
 inline fn looks_of(copies: [Staged], k: Lane) -> List<Look> {
+  claim result == looks_in(copies, k)
+
   copies.map(own => Look {
     flat: rgb(own[0][k], own[1][k], own[2][k]),
     background: rgb(own[3][k], own[4][k], own[5][k]),

@@ -17,14 +17,27 @@ pub type Mark =
 // A style's error on a piece, summed over each channel of each pixel of each copy.
 pub data Trial { style: Style, squared_error: Int }
 
+pub spec fn singles_in(styles: [Style]) -> [Style] { styles.filter(own => own.effect is none) }
+
 // Whether each of these single styles had a trial, and no trial did better than the chosen one.
 pub spec fn is_best(chosen: Style, trials: [Trial], styles: [Style]) -> Bool {
-  trials.map(trial => trial.style).filter(own => own.effect is none)
-      == styles.filter(own => own.effect is none)
+  singles_in(trials.map(trial => trial.style)) == singles_in(styles)
     and (every trial in trials { styles.has(trial.style) })
     and any own in trials {
       own.style == chosen and every other in trials { own.squared_error <= other.squared_error }
     }
+}
+
+// The lower rank wins: the lower error, and then the earlier style.
+pub fn Trial.rank(self) -> (Int, Int) { (@squared_error, Int(@style)) }
+
+// Whether it's the trial that wins without `--stack`.
+pub spec fn Trial.is_best_single(self, trials: [Trial]) -> Bool {
+  @style.effect is none and every other in trials {
+    other.style.effect is not none
+      or @squared_error < other.squared_error
+      or (@squared_error == other.squared_error and Int(@style) <= Int(other.style))
+  }
 }
 
 pub data Bounds { x: Size, y: Size, width: Side, height: Side }

@@ -30,9 +30,9 @@ pub fn render_with_stacks(copies: Stack, limits: Limits, blends: [Blend]) -> Ren
     winner = attempts.first_where(attempt => attempt.trial == best) else continue
 
     coats = winner.choices.map(choice => choice.coat)
-    lower = Layer { ..layer, paints: coats.map(coat => coat?.lower) }
-    layer = Layer { ..layer, paints: coats.map(coat => coat?.upper) }
-    winners.push((i, winner.trial.style, encode(lower.cut_out(copies.width).picture)))
+    layer.paints = coats.map(coat => coat?.lower)
+    winners.push((i, winner.trial.style, encode(layer.cut_out(copies.width).picture)))
+    layer.paints = coats.map(coat => coat?.upper)
     for n, spot in layer.spots {
       recovery.marks[spot] = if coats[n] is none { :mismatched } else { :recovered }
     }

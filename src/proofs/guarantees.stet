@@ -13,11 +13,9 @@ proof fn mark_is_from_band(recovery: Recovery, stack: Stack, limits: Limits, x: 
 proof fn pixel_is_drawn(layer: Layer, x: Int, y: Int) {
   claim if has_pixel(layer.marks.recovered, x, y) {
     is_in_piece(layer.piece.fragments, x, y)
-      and is_kept_at(dabs_of(layer.piece.fragments, layer.style), x, y, Coat {
-        upper: paint_at(layer, x, y),
-      })
+      and is_kept_at(dabs_of(layer.piece.fragments, layer.style), x, y, coat_at(layer, x, y))
   } else {
-    paint_at(layer, x, y) == transparent
+    coat_at(layer, x, y) == Coat {}
   }
 }
 
@@ -25,17 +23,17 @@ proof fn recovered_paint_reproduces(layer: Layer, stack: Stack, limits: Limits, 
   require are_made_from(layer.piece.fragments, stack, limits),
     has_pixel(layer.marks.recovered, x, y)
   claim is_in_piece(layer.piece.fragments, x, y) and 0 <= x < stack.width and 0 <= y < stack.height
-  claim is_paint_for(looks(stack, x, y), layer.file.style.top, paint_at(layer, x, y))
+  claim is_coat_for(looks(stack, x, y), layer.file.style, coat_at(layer, x, y), limits.tolerance)
   claim not are_alike(looks(stack, x, y), limits.min_contrast)
-  claim reproduces(
+  claim coat_reproduces(
     looks(stack, x, y),
-    layer.file.style.top,
-    paint_at(layer, x, y),
+    layer.file.style,
+    coat_at(layer, x, y),
     limits.tolerance,
   )
 
   pixel_is_drawn(layer, x, y)
-  dabs_are_true(layer.piece.fragments, layer.style, layer.file.style.top, stack, limits)
+  dabs_are_true(layer.piece.fragments, layer.style, layer.file.style, stack, limits)
   if layer.piece.fragments.first_where(own => has_pixel(own.runs, x, y)) is some(fragment) {
     prove fragment.band.is_graphic(x, y)
       and fragment.band.has(x, y)
@@ -43,59 +41,83 @@ proof fn recovered_paint_reproduces(layer: Layer, stack: Stack, limits: Limits, 
   }
 }
 
-spec fn is_true_of(dab: Dab, blend: Blend, stack: Stack, limits: Limits) -> Bool {
+proof fn mismatched_is_beyond(layer: Layer, stack: Stack, limits: Limits, x: Int, y: Int) {
+  require are_made_from(layer.piece.fragments, stack, limits),
+    has_pixel(layer.marks.mismatched, x, y)
+  claim is_in_piece(layer.piece.fragments, x, y)
+  claim is_beyond(looks(stack, x, y), layer.file.style, limits.tolerance)
+
+  dabs_are_true(layer.piece.fragments, layer.style, layer.file.style, stack, limits)
+  prove is_missed_at(dabs_of(layer.piece.fragments, layer.style), x, y) and layer.marks.has(x, y)
+}
+
+pub spec fn is_true_of(dab: Dab, style: Style, stack: Stack, limits: Limits) -> Bool {
   own = looks(stack, dab.point.x, dab.point.y)
-  is_paint_for(own, blend, dab.coat.upper)
-    and dab.is_kept == is_fit_within(own, blend, limits.tolerance)
-    and dab.error == fit_error(own, blend)
+  if style.effect is some(effect) { return dab.choice().is_right(own, effect, limits.tolerance) }
+  dab.coat.lower == transparent
+    and is_paint_for(own, style.top, dab.coat.upper)
+    and dab.is_kept == is_fit_within(own, style.top, limits.tolerance)
+    and dab.error == fit_error(own, style.top)
 }
 
-proof fn exact_paint_has_no_error(own: [Look], blend: Blend, paint: Pixel) {
-  claim error_of(own, blend, paint) >= 0
-  claim (error_of(own, blend, paint) == 0) == reproduces(own, blend, paint, 0)
+// What follows from that, in any style.
+spec fn is_sound(dab: Dab, style: Style, stack: Stack, limits: Limits) -> Bool {
+  own = looks(stack, dab.point.x, dab.point.y)
+  dab.error >= 0
+    and if dab.is_kept {
+      is_coat_for(own, style, dab.coat, limits.tolerance)
+        and coat_reproduces(own, style, dab.coat, limits.tolerance)
+    } else {
+      dab.error > 0 and is_beyond(own, style, limits.tolerance)
+    }
+}
 
-  prove every look in own {
-    (squared_distance(blend.flatten(paint, look.background), look.flat) == 0)
-      == (distance(blend.flatten(paint, look.background), look.flat) <= 0)
-  } by {
-    zero_distances_agree(blend.flatten(paint, look.background), look.flat)
+proof fn true_dab_is_sound(dab: Dab, style: Style, stack: Stack, limits: Limits) {
+  require is_true_of(dab, style, stack, limits)
+  claim is_sound(dab, style, stack, limits)
+
+  own = looks(stack, dab.point.x, dab.point.y)
+  exact_paint_has_no_error(own, style.top, fitted(style.top, own))
+  if style.effect is some(effect) {
+    exact_paint_has_no_error(own, effect, fitted(effect, own))
+    prove stack_error(own, effect, dab.coat) >= 0
+  } else {
+    paint_decides(own, style.top, dab.coat.upper, limits.tolerance)
   }
-}
-
-proof fn zero_distances_agree(a: Pixel, b: Pixel) {
-  claim squared_distance(a, b) >= 0 and (squared_distance(a, b) == 0) == (distance(a, b) == 0)
-}
-
-proof fn paint_decides(own: [Look], blend: Blend, paint: Pixel, tolerance: Level) {
-  require is_paint_for(own, blend, paint)
-  claim reproduces(own, blend, paint, tolerance) == is_fit_within(own, blend, tolerance)
-  claim error_of(own, blend, paint) == fit_error(own, blend)
-
-  exact_paint_has_no_error(own, blend, paint)
 }
 
 proof fn dabs_are_true(
   fragments: [Fragment],
   style: Int,
-  blend: Blend,
+  painted: Style,
   stack: Stack,
   limits: Limits,
 ) {
   require are_made_from(fragments, stack, limits)
   require every own in fragments {
-    0 <= style < own.paintings.size and own.paintings[style].style == single(blend)
+    0 <= style < own.paintings.size and own.paintings[style].style == painted
   }
 
-  claim every dab in dabs_of(fragments, style) { is_true_of(dab, blend, stack, limits) }
+  claim every dab in dabs_of(fragments, style) { is_true_of(dab, painted, stack, limits) }
+  claim every dab in dabs_of(fragments, style) { is_sound(dab, painted, stack, limits) } by {
+    true_dab_is_sound(dab, painted, stack, limits)
+  }
 
   prove every own in fragments {
-    every n, dab in dabs_in(own, style) { is_true_of(dab, blend, stack, limits) }
+    every n, dab in dabs_in(own, style) { is_true_of(dab, painted, stack, limits) }
   } by {
     points_are_in_runs(own.runs)
-    prove dab.point == points_of(own.runs)[n] and dab.is_true(own.band, single(blend))
+    prove dab.point == points_of(own.runs)[n] and dab.is_true(own.band, painted)
     prove has_pixel(own.runs, dab.point.x, dab.point.y)
     prove own.band.is_graphic(dab.point.x, dab.point.y) and own.band.has(dab.point.x, dab.point.y)
-    paint_decides(looks(stack, dab.point.x, dab.point.y), blend, dab.coat.upper, limits.tolerance)
+    if painted.effect is none {
+      paint_decides(
+        looks(stack, dab.point.x, dab.point.y),
+        painted.top,
+        dab.coat.upper,
+        limits.tolerance,
+      )
+    }
   }
 }
 
@@ -115,27 +137,63 @@ proof fn dabs_follow_runs(fragments: [Fragment], style: Int) {
   }
 }
 
-proof fn error_is_true_sum(layer: Layer, stack: Stack, limits: Limits, style: Int) {
-  require are_made_from(layer.piece.fragments, stack, limits), 0 <= style < layer.file.trials.size
+proof fn error_is_true(layer: Layer, stack: Stack, limits: Limits, trial: Trial) {
+  require are_made_from(layer.piece.fragments, stack, limits), layer.file.trials.has(trial)
+  claim is_true_error(layer, stack, limits, trial)
 
-  spec trial = layer.file.trials[style]
-  claim trial.squared_error == piece_error(layer, stack, trial.style.top)
+  prove every style: Int {
+    if is_trial_of(trial, layer.piece.fragments, style) {
+      is_true_error(layer, stack, limits, trial)
+    }
+  } by {
+    error_is_true_sum(layer, stack, limits, trial, style)
+  }
+}
 
-  dabs_are_true(layer.piece.fragments, style, trial.style.top, stack, limits)
+proof fn error_is_true_sum(layer: Layer, stack: Stack, limits: Limits, trial: Trial, style: Int) {
+  require are_made_from(layer.piece.fragments, stack, limits)
+  require is_trial_of(trial, layer.piece.fragments, style)
+  claim is_true_error(layer, stack, limits, trial)
+
+  dabs_are_true(layer.piece.fragments, style, trial.style, stack, limits)
   dabs_follow_runs(layer.piece.fragments, style)
+}
+
+proof fn includes_style_before(before: Layer, after: Layer, stack: Stack, limits: Limits) {
+  require are_made_from(before.piece.fragments, stack, limits)
+  require are_made_from(after.piece.fragments, stack, limits)
+  require points_in(before) == points_in(after)
+  require every style: Style {
+    has_trial(before, style) == (style.effect is none and has_trial(after, style))
+  }
+
+  claim before.file.style.effect is none and after.file.style.includes(before.file.style.top)
+
+  chosen_style_is_best(before, stack, limits)
+  chosen_style_is_best(after, stack, limits)
+  prove has_trial(before, before.file.style)
+  prove every own in before.file.trials { after.file.trials.has(own) } by {
+    prove has_trial(before, own.style) and has_trial(after, own.style)
+    prove piece_error(before, stack, own.style.top) == piece_error(after, stack, own.style.top)
+  }
+
+  prove every own in after.file.trials {
+    if own.style.effect is none { before.file.trials.has(own) }
+  } by {
+    prove has_trial(after, own.style) and has_trial(before, own.style)
+    prove piece_error(before, stack, own.style.top) == piece_error(after, stack, own.style.top)
+  }
 }
 
 proof fn no_error_no_mismatch(layer: Layer, stack: Stack, limits: Limits) {
   require are_made_from(layer.piece.fragments, stack, limits)
-  require layer.file.trials[layer.style].squared_error <= 0
+  require any trial in layer.file.trials { trial.squared_error <= 0 }
   claim every x: Int {
     every y: Int { not has_pixel(layer.marks.mismatched, x, y) }
   }
 
   spec dabs = dabs_of(layer.piece.fragments, layer.style)
-  dabs_are_true(layer.piece.fragments, layer.style, layer.file.style.top, stack, limits)
-  prove every dab in dabs { dab.error >= 0 and (dab.error > 0 or dab.is_kept) } by {
-    own = looks(stack, dab.point.x, dab.point.y)
-    exact_paint_has_no_error(own, layer.file.style.top, fitted(layer.file.style.top, own))
-  }
+  dabs_are_true(layer.piece.fragments, layer.style, layer.file.style, stack, limits)
+  prove dabs.sum(dab => dab.error) <= 0
+  prove every dab in dabs { dab.error >= 0 and (dab.error > 0 or dab.is_kept) }
 }

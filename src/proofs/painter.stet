@@ -44,3 +44,10 @@ proof fn stages_more(
 
   claim are_staged(after, band, waiting + points_between(y, x, x + count))
 }
+
+spec fn point_in(points: [Point], k: Int) -> Point { points.get(k) else Point { x: 0, y: 0 } }
+
+spec fn stacked_dab(stacked: Stacked, points: [Point], k: Int) -> Dab {
+  own = stacked.at(if 0 <= k < lanes { k } else { 0 })
+  Dab { point: point_in(points, k), coat: own.coat, is_kept: own.is_kept, error: own.error }
+}
