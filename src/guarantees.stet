@@ -157,7 +157,8 @@ pub proof fn paint_means_recovered(
 }
 
 // A pixel is only marked mismatched if it's in a piece, no paint of that piece's style is exact
-// there, and the plain fit misses a copy. In a stack, that goes for both of its styles.
+// there, and the plain fit misses a copy. In a stack, that goes for both of its styles, and
+// at a tolerance of 2 or more, no pair of paints is exact either.
 pub proof fn mismatched_means_missed(
   recovery: Recovery,
   stack: Stack,
@@ -177,8 +178,10 @@ pub proof fn mismatched_means_missed(
 }
 
 pub spec fn is_beyond(own: [Look], style: Style, tolerance: Level) -> Bool {
-  not is_fit_within(own, style.top, tolerance)
-    and if style.effect is some(effect) { not is_fit_within(own, effect, tolerance) } else { true }
+  effect = style.effect else return not is_fit_within(own, style.top, tolerance)
+  not is_fit_within(own, :normal, tolerance)
+    and not is_fit_within(own, effect, tolerance)
+    and (tolerance < 2 or not is_clean_stack(own, effect))
 }
 
 // Of two layers for one piece, the first had trials of some single styles, and the second may have

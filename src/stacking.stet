@@ -6,12 +6,13 @@ import ./batch { Row, lanes }
 import ./blend { Blend }
 import ./fit { fit_error, is_fit_within, is_paint_for, paint_decides }
 import ./measure { Lane, LaneCount, Staged, errors_by_lane, look_in, looks_in }
-import ./pairing { find_pairing }
+import ./pairing { find_pairing, has_exact_pair, is_exact_pair }
 import ./pixel {
   Channel, Level, Pixel, distance, level, opacity, rgb, squared_distance, transparent,
 }
 import ./rules {
-  Look, are_copies_alike, error_of, reproduces, stack_error, stack_reproduces, stacked_on,
+  Look, are_copies_alike, error_of, is_clean, is_clean_stack, reproduces, stack_error,
+  stack_reproduces, stacked_on,
 }
 import ./style { Coat, Effect }
 
@@ -19,7 +20,8 @@ import ./style { Coat, Effect }
 pub spec data Choice { coat: Coat, is_kept: Bool, error: Int }
 
 // Whether it's the first that fits of the effect alone, normal paint alone and paint in both, or of
-// the first two the other way round where the copies are alike.
+// the first two the other way round where the copies are alike. An exact pair is never missed at
+// a tolerance of 2 or more.
 pub spec fn Choice.is_right(self, looks: [Look], effect: Effect, tolerance: Level) -> Bool {
   opaque
 
@@ -32,7 +34,7 @@ pub spec fn Choice.is_right(self, looks: [Look], effect: Effect, tolerance: Leve
   } else if @is_kept {
     opacity(@coat.lower) > 0 and 0 < opacity(@coat.upper) < 255
   } else {
-    true
+    tolerance < 2 or not is_clean_stack(looks, effect)
   }
 
   has_right_paint
@@ -115,6 +117,7 @@ pub inline fn stack_up(
     spec before = stacked
     spec looks = looks_in(copies, k)
     proof alone_decides(looks, effect, lower.paints[k], upper.paints[k], tolerance)
+    proof clean_stack_is_found(looks, effect)
     if is_set(upper_lanes, k) {
       (stacked.upper[k], stacked.errors[k]) = (upper.paints[k], upper_errors[k])
     } else if is_set(lower.kept, k) {

@@ -44,17 +44,40 @@ proof fn alone_decides(
       and stacked_on(look.background, effect, Coat { upper })
         == Blend.normal.flatten(upper, look.background)
   } by {
-    clear_layer_does_nothing(look.background, effect, Coat { lower })
-    clear_layer_does_nothing(look.background, effect, Coat { upper })
+    one_layer_shows(look.background, effect, Coat { lower })
+    one_layer_shows(look.background, effect, Coat { upper })
   }
 }
 
-proof fn clear_layer_does_nothing(background: Pixel, effect: Effect, coat: Coat) {
+proof fn one_layer_shows(background: Pixel, effect: Effect, coat: Coat) {
   claim if opacity(coat.upper) == 0 {
     stacked_on(background, effect, coat) == effect.flatten(coat.lower, background)
   }
 
-  claim if opacity(coat.lower) == 0 {
+  claim if opacity(coat.lower) == 0 or opacity(coat.upper) == 255 {
     stacked_on(background, effect, coat) == Blend.normal.flatten(coat.upper, background)
+  }
+}
+
+proof fn clean_stack_is_found(looks: [Look], effect: Effect) {
+  claim if is_clean_stack(looks, effect) {
+    is_clean(looks, effect) or is_clean(looks, :normal) or has_exact_pair(looks, effect)
+  }
+
+  prove every coat: Coat {
+    if stack_reproduces(looks, effect, coat, 0) {
+      reproduces(looks, effect, coat.lower, 0)
+        or reproduces(looks, :normal, coat.upper, 0)
+        or is_exact_pair(coat, looks, effect)
+    }
+  } by {
+    prove every look in looks {
+      redone = stacked_on(look.background, effect, coat)
+      (opacity(coat.upper) != 0 or redone == effect.flatten(coat.lower, look.background))
+        and (opacity(coat.upper) != 255
+          or redone == Blend.normal.flatten(coat.upper, look.background))
+    } by {
+      one_layer_shows(look.background, effect, coat)
+    }
   }
 }
