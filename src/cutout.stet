@@ -105,20 +105,12 @@ fn choose(tallies: [Tally]) -> (Tally, List<Trial>) {
 
   singles = tallies.filter(own => own.trial.style.effect is none)
   single = singles.min_by(own => own.trial.rank()) else panic("there's a single style")
-  prove every own in singles { single.trial.rank() <= own.trial.rank() }
   var best = single, tried = List<Trial>()
   for i, own in tallies {
-    invariant singles_in(tried.map(trial => trial.style))
-      == singles_in(tallies[..i].map(done => done.trial.style))
-    invariant every trial in tried {
-      any done in tallies { done.trial == trial }
-    }
-
     invariant every done in tallies[..i] {
       done.trial.style.effect is not none or tried.has(done.trial)
     }
 
-    invariant every trial in tried { best.trial.squared_error <= trial.squared_error }
     invariant best.trial.squared_error <= single.trial.squared_error
     invariant tallies.has(best) and (best == single or tried.has(best.trial))
     invariant best.trial.style.includes(single.trial.style.top)
@@ -133,10 +125,6 @@ fn choose(tallies: [Tally]) -> (Tally, List<Trial>) {
   }
 
   prove tried.has(single.trial)
-  prove every trial in tried {
-    trial.style.effect is not none or single.trial.rank() <= trial.rank()
-  }
-
   prove single.trial.is_best_single(tried)
   (best, tried)
 }

@@ -175,7 +175,6 @@ pub fn draw(fragments: [Fragment], style: Size, bounds: Bounds) -> Drawing {
   for y in bounds.y..bounds.y + bounds.height {
     invariant encoder.rows.size == y - bounds.y and sweep.is_at(fragments, style, y)
 
-    invariant row.has_shape(own, bounds.width) and above.has_shape(own, bounds.width)
     invariant encoder.is_last_row(above.upper) and (lower_encoder is none) == (own.effect is none)
     invariant if lower_encoder is some(lower) {
       lower.rows.size == y - bounds.y and lower.is_last_row(above.lower)

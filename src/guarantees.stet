@@ -206,13 +206,6 @@ pub proof fn stacks_lose_no_pixel(
 
   includes_style_before(before, after, stack, limits)
   recovered_paint_reproduces(before, stack, limits, x, y)
-  paint_decides(
-    looks(stack, x, y),
-    before.file.style.top,
-    coat_at(before, x, y).upper,
-    limits.tolerance,
-  )
-  prove after.marks.has(x, y)
   if has_pixel(after.marks.mismatched, x, y) { mismatched_is_beyond(after, stack, limits, x, y) }
 }
 

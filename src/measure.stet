@@ -145,10 +145,6 @@ inline fn errors_as(blend: Blend, paints: Row, copies: [Staged]) -> [Int; lanes]
   channels = split(paints)
   var errors: [Int; lanes] = [0; lanes]
   for i, staged in copies {
-    invariant every k in 0..lanes {
-      errors[k] == error_of(looks_in(copies[..i], k), blend, paints[k])
-    }
-
     red = gaps(blend, channels, staged, 0, lanes)
     green = gaps(blend, channels, staged, 1, lanes)
     blue = gaps(blend, channels, staged, 2, lanes)
@@ -157,7 +153,6 @@ inline fn errors_as(blend: Blend, paints: Row, copies: [Staged]) -> [Int; lanes]
         == error_of(looks_in(copies[..i], k), blend, paints[k]) + squares_at(red, green, blue, k)
     } by {
       gaps_decide(blend, paints[k], staged, k, red[k], green[k], blue[k])
-      prove looks_in(copies[..i + 1], k) == looks_in(copies[..i], k) + [look_in(staged, k)]
     }
 
     for k in 0..lanes {

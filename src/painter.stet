@@ -242,7 +242,6 @@ inline fn add_batch(
   score = scores[Int(style.top)]
   prove is_settled(style.top, paints, score, copies, count, tolerance)
   if style.effect is some(effect) {
-    prove is_settled(effect, proposals[Int(effect)], scores[Int(effect)], copies, count, tolerance)
     lower = Single { paints: proposals[Int(effect)], kept: scores[Int(effect)].kept }
     stacked = stack_up(effect, lower, Single { paints, kept: score.kept }, copies, count, tolerance)
     spec dabs = range_list(0, count).map(k => stacked_dab(stacked, points, k))

@@ -169,7 +169,6 @@ fn least_through(looks: [Look], room: Int) -> Through {
     }
   }
 
-  prove through >= 1 and explains_rises(looks, through, room)
   min(through, 254)
 }
 
@@ -230,8 +229,6 @@ fn least_light(looks: [Look], c: Channel, through: Through, room: Int) -> Int {
     }
   }
 
-  prove has_light(looks, looks, c, through, room, light)
-  prove light == 0 or not has_light(looks, looks, c, through, room, min(light, 255) - 1)
   min(light, 255)
 }
 
@@ -282,8 +279,6 @@ fn most_unshaded(looks: [Look], c: Channel, through: Through, room: Int) -> Int 
     }
   }
 
-  prove has_shade(looks, looks, c, through, room, share)
-  prove share == max_product or not has_shade(looks, looks, c, through, room, share + 1)
   share
 }
 

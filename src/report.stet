@@ -69,8 +69,6 @@ fn lay_out(layers: [LayerFile], together: u16?, canvas_width: Int) -> List<Entry
   digits = "{layers.size + layers.count(layer => layer.style.effect is not none)}".size
   var entries = List<Entry>(), first_numbers = List<Int>()
   for i, layer in layers {
-    invariant are_lined_up(entries)
-
     number = entries.size + 1
     first_numbers.push(number)
     (x, group) = (places[i].x, first_numbers[places[i].first])

@@ -102,10 +102,6 @@ pub inline fn stack_up(
 
   var stacked = Stacked { kept: lower.kept | upper.kept }
   for k in 0..count {
-    invariant every j in 0..k {
-      stacked.at(j).is_right(looks_in(copies, j), effect, tolerance)
-    }
-
     invariant every j in k..lanes {
       stacked.at(j) == Choice {
         coat: Coat {},
@@ -114,7 +110,6 @@ pub inline fn stack_up(
       }
     }
 
-    spec before = stacked
     spec looks = looks_in(copies, k)
     proof alone_decides(looks, effect, lower.paints[k], upper.paints[k], tolerance)
     proof clean_stack_is_found(looks, effect)
@@ -131,7 +126,6 @@ pub inline fn stack_up(
     }
 
     prove stacked.at(k).is_right(looks, effect, tolerance)
-    prove every j in 0..lanes { j == k or stacked.at(j) == before.at(j) }
   }
 
   stacked

@@ -50,10 +50,6 @@ pub spec fn coat_in(lower: [Pixel], upper: [Pixel], k: Int) -> Coat {
 
 pub spec fn Coats.at(self, k: Int) -> Coat { coat_in(@lower, @upper, k) }
 
-pub spec fn Coats.has_shape(self, style: Style, size: Int) -> Bool {
-  @upper.size == size and @lower.size == if style.effect is none { 0 } else { size }
-}
-
 pub fn Coats.blank(style: Style, size: Size) -> Coats {
   Coats {
     lower: List.filled(if style.effect is none { 0 } else { size }, transparent),

@@ -81,8 +81,6 @@ proof fn true_dab_is_sound(dab: Dab, style: Style, stack: Stack, limits: Limits)
   if style.effect is some(effect) {
     exact_paint_has_no_error(own, effect, fitted(effect, own))
     prove stack_error(own, effect, dab.coat) >= 0
-  } else {
-    paint_decides(own, style.top, dab.coat.upper, limits.tolerance)
   }
 }
 
@@ -174,14 +172,12 @@ proof fn includes_style_before(before: Layer, after: Layer, stack: Stack, limits
   prove has_trial(before, before.file.style)
   prove every own in before.file.trials { after.file.trials.has(own) } by {
     prove has_trial(before, own.style) and has_trial(after, own.style)
-    prove piece_error(before, stack, own.style.top) == piece_error(after, stack, own.style.top)
   }
 
   prove every own in after.file.trials {
     if own.style.effect is none { before.file.trials.has(own) }
   } by {
     prove has_trial(after, own.style) and has_trial(before, own.style)
-    prove piece_error(before, stack, own.style.top) == piece_error(after, stack, own.style.top)
   }
 }
 
@@ -194,6 +190,5 @@ proof fn no_error_no_mismatch(layer: Layer, stack: Stack, limits: Limits) {
 
   spec dabs = dabs_of(layer.piece.fragments, layer.style)
   dabs_are_true(layer.piece.fragments, layer.style, layer.file.style, stack, limits)
-  prove dabs.sum(dab => dab.error) <= 0
   prove every dab in dabs { dab.error >= 0 and (dab.error > 0 or dab.is_kept) }
 }

@@ -63,16 +63,14 @@ proof fn truth_gives(coat: Coat, look: Look, effect: Effect, c: Channel) {
   under = effect.mix(level(coat.lower, c), opacity(coat.lower), level(look.background, c))
   prove level(look.flat, c) == Blend.normal.mix(level(coat.upper, c), opacity(coat.upper), under)
   prove (truth.ink + truth.through * under - flat_in(look, c)).abs() <= 127
-  if effect is :add {
-    prove under == lit(look, c, truth.amount)
-  } else {
+  if effect is :multiply {
     miss = max_product * under - truth.amount * under_in(look, c)
     prove miss.abs() <= 32_512
     prove (truth.through * miss).abs() <= 254 * 32_512
   }
 }
 
-// The truth is as steep as any two copies are, and any smaller share is in reach.
+// The truth is as steep as any two copies are.
 proof fn truth_is_steep(
   truth: Truth,
   low: Look,
@@ -83,13 +81,6 @@ proof fn truth_is_steep(
 ) {
   require truth.gives(low, effect, c), truth.gives(high, effect, c)
   claim is_steep_enough(low, high, c, truth.through, room)
-
-  run = run_of(low, high, c)
-  if run > 0 and effect is :add {
-    mul_monotonic(lit(high, c, truth.amount) - lit(low, c, truth.amount), run, truth.through)
-  } else if run > 0 {
-    mul_monotonic(truth.amount, max_product, truth.through * run)
-  }
 }
 
 spec fn is_reached(look: Look, effect: Effect, c: Channel, through: Int, room: Int) -> Bool {
@@ -113,13 +104,6 @@ proof fn truth_is_in_reach(
 ) {
   require truth.gives(look, effect, c), through <= truth.through
   claim is_reached(look, effect, c, through, room)
-
-  if effect is :add {
-    product_grows(through, under_in(look, c), truth.through, lit(look, c, truth.amount))
-  } else {
-    mul_monotonic(truth.amount, max_product, truth.through * under_in(look, c))
-    mul_monotonic(through, truth.through, 255 - under_in(look, c))
-  }
 }
 
 // Whether one color can come near the inks that two copies ask for.
@@ -217,8 +201,6 @@ proof fn lack_is_need(
 ) {
   require truth.gives(low, :add, c), truth.gives(high, :add, c), through <= truth.through
   claim has_light_for(low, high, c, through, room, light - 1) or truth.needs(low, c, through, light)
-
-  if run_of(low, high, c) > 0 { mul_monotonic(through, truth.through, run_of(low, high, c)) }
 }
 
 proof fn light_is_not_too_much(
@@ -240,18 +222,17 @@ proof fn light_is_not_too_much(
   claim run_of(low, high, c) < 0
     or rise_of(low, high, c) - 2 * room <= through * (lit(high, c, light) - lit(low, c, light) + 1)
 
-  mul_monotonic(through, truth.through, 255 - lit(needy, c, truth.amount))
   prove light <= truth.amount
+
   product_grows(through, lit(low, c, light), truth.through, lit(low, c, truth.amount))
-  if run_of(low, high, c) >= 0 {
-    if lit(low, c, truth.amount) == 255 {
-      prove rise_of(low, high, c) <= 2 * room
-    } else if under_in(high, c) + light > 255 {
-      if run_of(low, needy, c) <= 0 { mul_monotonic(through, truth.through, run_of(needy, low, c)) }
-      prove rise_of(low, needy, c) - 2 * room <= through * run_of(low, needy, c)
-      mul_monotonic(lit(high, c, truth.amount), 255, truth.through)
-      prove through * (256 - under_in(low, c) - light) >= rise_of(low, high, c) - 2 * room
-    }
+
+  // Where this light clips only the higher copy, the needy one shows that there's room for the
+  // rise.
+  if run_of(low, high, c) >= 0
+      and lit(low, c, truth.amount) < 255
+      and under_in(high, c) + light > 255 {
+    if run_of(low, needy, c) <= 0 { mul_monotonic(through, truth.through, run_of(needy, low, c)) }
+    prove rise_of(low, needy, c) - 2 * room <= through * run_of(low, needy, c)
   }
 }
 
@@ -269,18 +250,6 @@ proof fn light_is_enough(
   claim flat_in(low, c) - through * lit(low, c, light) <= 255 * (255 - through) + room
   claim run_of(low, high, c) < 0
     or through * (lit(high, c, light) - lit(low, c, light)) <= rise_of(low, high, c) + 2 * room
-
-  if run_of(low, high, c) >= 0 {
-    mul_monotonic(lit(low, c, truth.amount), lit(high, c, truth.amount), truth.through)
-    mul_monotonic(lit(high, c, light) - lit(low, c, light), run_of(low, high, c), through)
-    if lit(low, c, light) < 255 {
-      mul_monotonic(
-        lit(high, c, light) - lit(low, c, light),
-        255 - under_in(low, c) - light,
-        through,
-      )
-    }
-  }
 }
 
 // Whether the paint's product in this channel is as near to the wanted one as its opacity allows.
@@ -301,13 +270,6 @@ proof fn light_leaves_color(
   require through <= truth.through, explains_rises(looks, through, room)
   require is_least_light(looks, c, through, room, light), has_product(lower, :add, c, 255 * light)
   claim leaves_color(looks, :add, lower, c, through, room)
-
-  prove every look in looks {
-    ink_over(look, :add, lower, c, through) == flat_in(look, c) - through * lit(look, c, light)
-  } by {
-    prove Blend.add.mix(level(lower, c), opacity(lower), level(look.background, c))
-      == lit(look, c, light)
-  }
 
   prove every low in looks {
     every high in looks {
@@ -429,7 +391,6 @@ proof fn shade_is_right(
     or (fine_ink(high, c, through, share) - ink).abs() <= max_product * (2 * room + 1)
 
   (own, slope, run) = (through * share, truth.through * truth.amount, run_of(low, high, c))
-  truth_is_in_reach(truth, low, :multiply, c, through, room)
   if run >= 0 { mul_nonnegative(slope, run) }
   if share != max_product {
     mul_monotonic(slope, own + 254, under_in(low, c))
@@ -445,10 +406,8 @@ proof fn shade_is_rounded(look: Look, lower: Pixel, c: Channel, through: Through
 
   left = max_product - product(:multiply, level(lower, c), opacity(lower))
   shaded = Blend.multiply.mix(level(lower, c), opacity(lower), level(look.background, c))
-  prove (max_product * shaded - left * under_in(look, c)).abs() <= 32_512
   prove ((left - share) * under_in(look, c)).abs() <= 127 * 255
   miss = max_product * shaded - share * under_in(look, c)
-  prove miss.abs() <= max_product
   prove (through * miss).abs() <= 254 * max_product
 }
 
@@ -530,8 +489,6 @@ proof fn truth_allows_share(
   claim through <= 255 - opacity(coat.upper) and explains_rises(looks, through, room)
   claim every look in looks {
     every c in 0..3 { truth_in(coat, effect, c).gives(look, effect, c) }
-  } by {
-    truth_gives(coat, look, effect, c)
   }
 
   claim are_reached(looks, effect, through, room)
@@ -543,7 +500,6 @@ proof fn truth_allows_share(
       }
     }
   } by {
-    truth_gives(coat, low, effect, c)
     truth_gives(coat, high, effect, c)
     truth_is_steep(truth_in(coat, effect, c), low, high, effect, c, room)
   }
@@ -552,7 +508,6 @@ proof fn truth_allows_share(
   prove every look in looks {
     every c in 0..3 { is_reached(look, effect, c, through, room) }
   } by {
-    truth_gives(coat, look, effect, c)
     truth_is_in_reach(truth_in(coat, effect, c), look, effect, c, through, room)
   }
 }

@@ -43,9 +43,6 @@ proof fn alone_decides(
     stacked_on(look.background, effect, Coat { lower }) == effect.flatten(lower, look.background)
       and stacked_on(look.background, effect, Coat { upper })
         == Blend.normal.flatten(upper, look.background)
-  } by {
-    one_layer_shows(look.background, effect, Coat { lower })
-    one_layer_shows(look.background, effect, Coat { upper })
   }
 }
 
