@@ -41,7 +41,8 @@ The owner has settled the first four.
   alone, or paint in both layers. Where its copies are within the tolerance of each other, normal comes
   first. If none fits, its error is the lower of its errors in the two styles.
 - Where a pixel has paint in both layers, the normal paint is as opaque as the copies allow, short of
-  solid, and the effect is as weak as they allow, with an opacity of at least 1.
+  solid, and the effect is as weak as they allow, with an opacity of at least 1. That paint may miss by a
+  level or two where other paint is exact, and a pixel whose noise is near the tolerance may get none.
 - A style's error is the sum of squared differences over all of a piece's pixels, channels and copies.
   A tie goes to the first of normal, add, multiply, normal-over-add and normal-over-multiply. Only equal
   errors tie, so with noisy copies, a style that the backgrounds can't settle may win by a little and have

@@ -24,6 +24,7 @@ Inputs are opaque PNG files of one size. A background can also be a color, such 
 | `-t`, `--tolerance LEVELS` | 2 | How far a recovered pixel may be from a copy, in any channel, out of 255 |
 | `--min-contrast LEVELS` | 32 | A pixel is unknown unless two of its backgrounds differ by this much in a channel |
 | `--blend NAME` | all | Try only `normal`, `add` or `multiply`. It can be repeated |
+| `--stack` | | Let a piece come out as normal paint over a glow or a shadow. `--blend` has to allow normal, and add or multiply |
 | `--together PIXELS` | | Mirror layers as a group if they're this near, from 0 to 65535 |
 
 If the copies are noisy or dithered, set the tolerance to twice the noise, or the noise will join all
@@ -39,25 +40,54 @@ copy over a mid-tone background, or if you know the style, run again with `--ble
 
 A black shadow's tie between normal and multiply is harmless, since black does the same in both.
 
+## Stacks
+A badge touches its own glow or tinted shadow, so they're one piece, and no single style fits both. With
+`--stack`, a piece that has mismatched pixels is also tried as `normal-over-add` and `normal-over-multiply`,
+if the stack includes its single style. A stack has to recover more pixels than that style, and then the
+lowest error wins. It's saved as two layers with the same box, the effect first:
+
+    layer-1-add.png: 4x1 at 0,0, mirrored at 2,0
+    layer-2-normal.png: 4x1 at 0,0, mirrored at 2,0, over layer 1
+
+Lay the effect on the background in its own style, and then the normal layer over it, at the same place:
+
+    <div style="position: relative; background: #141e50; width: 6px; height: 1px">
+      <img src="layer-1-add.png" style="position: absolute; left: 2px; top: 0; mix-blend-mode: plus-lighter">
+      <img src="layer-2-normal.png" style="position: absolute; left: 2px; top: 0">
+    </div>
+
+Don't merge the two, or put them in an isolated group, since the effect has to blend with the background.
+A pixel is in the effect alone if that's within the tolerance, or else in the normal layer alone, or else in
+both. Where the copies agree, as on white or black lettering, the normal layer comes first. So the effect
+has a hole behind a solid badge. Stacks have limits:
+
+- The copies don't settle how a soft edge is shared between the two layers. The normal one gets as much
+  as it can, so the edge, or a translucent badge, may look wrong if you move or recolor only one of them.
+- With only two copies, a blemish can pass for paint. A third makes that less likely.
+- A piece gets one effect at most, so a badge with both a glow and a tinted shadow loses one of them.
+- With a tolerance of 0 or 1, a pixel that needs both layers may be mismatched even in clean copies.
+
 ## Groups
 By default each layer is mirrored by itself, so a "50" whose digits don't touch reads "05". With `--together`,
 two layers are near if at most PIXELS columns and at most PIXELS rows lie between their boxes. Ranges that
 overlap or abut have none between them. But a box isn't near one that it wholly contains, so a frame
 doesn't capture what's inside it. Near layers form a group, also through a chain. The smallest box around
 a group is mirrored, and each layer keeps its place within that box. The pictures stay the same.
+A stack counts as one box, and its two layers are always in one group.
 
 This goes by boxes alone, and doesn't know text from decoration. An ornament that's as near to a word as
 its letters are to each other will stay on the same side of it.
 
 ## What comes out
-- **layer-N-STYLE.png** is one piece, cropped, with transparency. Lay it on with CSS's `normal`,
+- **layer-N-STYLE.png** is one piece or half of a stack, cropped, with transparency. Lay it on with CSS's `normal`,
   `plus-lighter` or `multiply`, or your editor's equivalent. Unrecovered pixels are left transparent.
 - **map.png** is white where a layer has the pixel, and black where the pixel was recovered as clear.
   It's blue where the pixel is *unknown*, because the backgrounds are too alike, and red where it's
   *mismatched*, because no paint is exact, and the fit misses a copy by more than the tolerance.
 - **layers.json** has the limits that were used, and each layer's style, `x`, `y`, `mirrored_x` and
   the squared error of each style that was tried. `ties` lists the other styles that have the chosen one's
-  error, and `group` is the number of the first layer in its group.
+  error, and `group` is the number of the first layer in its group. A stack's upper layer has `over`, the
+  number of its effect, and both have the whole piece's counts, errors and ties. The totals count a pixel once.
 
 ## Speed
 The pictures pass through in bands of 16 rows, on all cores. Undoing PNG's filters, the survey of the
@@ -67,6 +97,9 @@ memory on four cores with AVX-512. Half of that is the finished files, which are
 
 - The search for exact paint takes about a fifth of the time on a sheet of banners, and up to half on one
   that's all graphic. It takes more with a `--min-contrast` that lets in backgrounds a few levels apart.
+- `--stack` tries both stacks at every pixel of every piece, and the search for paint in both layers isn't
+  a SIMD loop. Three 11520x6480 copies with 600 glowing badges take about 4 seconds and 130 MB, or 7 if half of
+  each badge is translucent. A sheet on which every pixel needs both layers takes half a minute and 1 GB.
 - A piece is held until its last row, so one that fills such a sheet takes 0.5 to 1.5 GB.
 - Only 8-bit RGB and RGBA files that aren't interlaced are read in bands. Others are decoded whole.
   If one of the former turns out to be damaged, or to have transparency, all the files are.
@@ -75,9 +108,9 @@ memory on four cores with AVX-512. Half of that is the finished files, which are
 ## What's proved
 These are proved of the code that the command runs, on any input for which it finishes. They start at
 the bands of pixels that were read, and stop at the rows that go to the PNG encoder. src/rules.stet
-defines their terms, and src/guarantees.stet states the first seven, which hold in any order of the jobs.
+defines their terms, and src/guarantees.stet states the first eight, which hold in any order of the jobs.
 - A pixel that's marked recovered is in a layer, whose paint there reproduces every copy within the
-  tolerance. That's measured at every pixel on every run, and the proof is that the measuring is exact
+  tolerance. For a stack, that's its two layers laid on in order. That's measured at every pixel on every run, and the proof is that the measuring is exact
   and that no paint gets past it.
 - A layer is transparent wherever the map doesn't say recovered.
 - A pixel is marked unknown exactly when its backgrounds are too alike.
@@ -85,19 +118,24 @@ defines their terms, and src/guarantees.stet states the first seven, which hold 
   on a check in every run, which stops the command if a pixel that needs paint has reached no layer.
 - A pixel is only marked mismatched if it's in a piece, no paint of that piece's style is exact there, and
   the fit misses a copy. The vector solver gives exactly the paint of the plain fit in src/fit.stet, and
-  that's only ever replaced by exact paint.
-- Where any 8-bit paint of a style reproduces a pixel's copies exactly, the pixel adds nothing to that
-  style's error. So a piece that's clean in a style that was tried has no mismatched pixel, at any tolerance.
+  that's only ever replaced by exact paint. In a stack, that goes for both of its styles, and at a
+  tolerance of 2 or more, no pair of paints is exact there either.
+- `--stack` loses no pixel of a piece that's recovered without it. Each pixel of a stack is in the effect,
+  the normal layer or both, in the order above, and a layer that it doesn't use is transparent.
+- Where any 8-bit paint of a single style reproduces a pixel's copies exactly, the pixel adds nothing to that
+  style's error. So a piece that's clean in one that was tried has no mismatched pixel, at any tolerance.
 - Each style's error is the true sum over the piece's pixels, and the chosen style's is the lowest.
   Where no paint is exact, that's the fit's error, which isn't always the least that a style allows.
-  Each piece is tried in every style that the jobs are given.
+  A stack's is that of its saved paint, and at a mismatched pixel, the lower of its two styles' errors.
+  Each piece is tried in every single style that the jobs are given.
 - The pieces that leave the stitcher are disjoint and connected, also across bands. Each has all the
   graphic that touches it, none is only noise, and together they have every pixel that needs paint.
 - A layer is cropped to the smallest box that holds its piece, and each pixel is at its own place in
   that box.
 - Layers in one group keep their order and spacing when they're mirrored, and if all were on the canvas,
   they stay on it. The group goes where a mirror would take the smallest box around it. Without
-  `--together`, each layer is its own group.
+  `--together`, each piece is its own group. An upper layer has the box, the mirrored position and the
+  group of the effect that it's over.
 - A layer's ties are just the other styles that were tried and have exactly the chosen one's error.
 - Each of the three blending formulas gives the level that's nearest to the textbook's.
 
@@ -105,10 +143,13 @@ The compiler also checks that files are only written by saving the output folder
 
 src/plain has a plain recovery of whole pictures, which the tests use as a model. It has its own proofs
 of the rules for recovered, clear, unknown and mismatched pixels, and of the lowest recorded error.
+Its model of `--stack` has none, and uses the command's search for paint in both layers.
 
 ## What's only tested
 - That the fits are good ones: they find the right style, and of several exact paints, they take the one
   that NOTES.md describes. Nothing is proved of a layer over any other background.
+- Which stacks are tried and dropped, and that a tie between stacks goes to the first. Also that noisy
+  copies get paint in both layers, if the tolerance is 2 levels above the noise.
 - Which layers are near, and so in one group. That's compared with trying every pair, and timed on
   100,000 layers.
 - Reading the options and the PNG files, whole or in bands, and giving each band to the right job.
@@ -121,5 +162,5 @@ of the rules for recovered, clear, unknown and mismatched pixels, and of the low
 - The command's jobs give the plain recovery's files byte for byte, in whatever order they finish.
 - The saved files keep the rules. src/audit.tests checks that on generated scenes, with formulas and a
   flood fill of its own. test/reflatten.py flattens the sample's layers again, over the given backgrounds
-  and over a new one.
+  and over a new one, and test/stacks.py does that for a stack, over the given ones.
 - Nothing is overwritten, and the folder appears whole or not at all, even after a power cut.
