@@ -1,7 +1,10 @@
 # Notes
 
 ## Open questions
-None.
+- What should `--pin` do to a layer that's in a group, or is half of a stack? The ticket doesn't say, and
+  keeping only that layer in place would break rule 9 or 12. So a pin holds the layer's whole group, which
+  includes both layers of a stack, and each of them is reported as pinned. The catch is that a logo that's
+  grouped with a headline holds the headline too, until `--together` is small enough to part them.
 
 ## Rules that must always hold
 1. A pixel that's marked recovered, laid over each background that I gave, matches that copy within
@@ -22,6 +25,8 @@ None.
 12. A badge and its effect stay lined up when they're mirrored.
 13. If some pair of paints reproduces a pixel's copies exactly, that stack recovers it at a tolerance of 2
     or more, also where light clips.
+14. A pinned layer never moves.
+15. Pinning changes no picture, no file's name and no count of pixels.
 
 ## Other rules
 The owner has settled the first four.
@@ -59,6 +64,8 @@ The owner has settled the first four.
   still gets its layer, which is empty.
 - A layer with no recovered pixel is grouped by its box like any other. A box and one inside it can still
   end up in one group, through a chain of other layers.
+- A number for `--pin` can be of any size. If several have no layer, the first that was given is named.
+  That's refused ahead of an output folder that can't be saved.
 - Blending works on the levels that the files store, and not in linear light. Color profiles and gamma
   are neither applied nor copied, and 16-bit samples are rounded to 8 bits.
 - The folder that holds the output has to exist. An empty output folder is replaced and not filled, so it
