@@ -21,6 +21,7 @@ pub data Entry {
   x: Int,
   y: Int,
   mirrored_x: Int,
+  pinned: Bool?,
   group: Int,
   over: Int?,
   width: Int,

@@ -8,6 +8,7 @@ import system
 import ./blend { Blend }
 import ./crew { recover }
 import ./inputs
+import ./pins { Pin }
 import ./report { File, report }
 import ./style { styles_from }
 import ./terms { Limits }
@@ -29,6 +30,7 @@ data Options {
   blends: List<Blend>,          // try only this style, and not all three
   stack: Bool,                  // let a piece come out as normal paint over a glow or a shadow
   together: u16?,               // mirror layers as a group if at most this much lies between them
+  pins: List<Pin>,              // keep layer N where it is, along with its group or stack
 }
 
 Options is cli.Cli {
@@ -38,6 +40,7 @@ Options is cli.Cli {
   min_contrast as "--min-contrast LEVELS"
   blends as "--blend"
   together as "--together PIXELS"
+  pins as "--pin N"
 }
 
 type Operands = List<cli.File>
@@ -75,7 +78,10 @@ fn main() -> u8 {
   var opened = inputs.open(options.operands) catch e { return complain(2, e.message) }
   limits = Limits { tolerance: options.tolerance, min_contrast: options.min_contrast }
   recovery = recover(edit opened, limits, styles) catch e { return complain(2, e.message) }
-  output = report(recovery.into_rendering(), limits, options.together)
+  output = report(recovery.into_rendering(), limits, options.together, options.pins) catch e {
+    return complain(2, e.message())
+  }
+
   save(options.out.path(), output.files) catch e {
     return complain(3, "can't save {options.out.text()}: {e}")
   }

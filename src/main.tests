@@ -471,6 +471,135 @@ test "--stack is refused before any file is read, unless --blend allows a stack"
   })
 }
 
+const sample_copies = "on-night.png night.png on-sand.png sand.png"
+
+fn with_samples(scene: fn()) {
+  scenarios.run(main, autostart: false, () => {
+    for (name, bytes) in samples { write_file(name, bytes) }
+    scene()
+  })
+}
+
+// Each layer's mirrored x, and what it has for `pinned`.
+fn Answer.places(self) -> List<(Int, Bool?)> {
+  @manifest.layers.map(layer => (layer.mirrored_x, layer.pinned))
+}
+
+test "a pinned layer stays where it is, and no picture changes" with scenarios {
+  set_time_limit(120s)
+  with_samples(() => {
+    answer = answer_to("{sample_copies} --pin 2")
+    expect answer.lines == [
+      "layer-1-add.png: 127x127 at 172,9, mirrored at 181,9",
+      "layer-2-normal.png: 119x119 at 26,19, mirrored at 26,19, pinned, 24 mismatched",
+      "layer-3-multiply.png: 133x85 at 329,30, mirrored at 18,30",
+      "pixels recovered within 2 levels: 33635 in layers, 37381 clear",
+      "pixels not recovered: 5760 unknown, 24 mismatched",
+    ]
+    expect answer.places() == [(181, none), (26, true), (18, none)]
+    expect saved("out", "layers.json").utf8_lossy().count("pinned") == 1
+
+    before = answer_to(sample_copies, "before")
+    for name in before.manifest.layers.map(layer => layer.file) + ["map.png"] {
+      expect saved("out", name) == saved("before", name)
+    }
+  })
+}
+
+test "pins can come in any order, twice, and with leading zeros" with scenarios {
+  set_time_limit(120s)
+  with_samples(() => {
+    expect answer_to("{sample_copies} --pin 3 --pin 01 --pin 3").places()
+      == [(172, true), (335, none), (329, true)]
+  })
+}
+
+test "a pin comes ahead of a tie, however its number is written" with scenarios {
+  shots = [
+    Shot {
+      flat: drawn(4, 1, (x, _) => solid(if x == 0 { 0xffffff } else { 0 })),
+      background: "#000000",
+    },
+    Shot { flat: Picture.filled(4, 1, solid(0xffffff)), background: "#ffffff" },
+  ]
+  with_shots(shots, "--pin {each("1", "+1", "0000000000000000000000000000001")}", answer => {
+    expect answer.lines[0]
+      == "layer-1-normal.png: 1x1 at 0,0, mirrored at 0,0, pinned, ties with add"
+  })
+}
+
+test "a pin with no layer is refused, and nothing is saved" with scenarios {
+  set_time_limit(120s)
+  with_samples(() => {
+    expect_refusal("{sample_copies} --pin 1 --pin 4", "--pin 4 names no layer: there are 3 layers")
+  })
+}
+
+test "so is any pin on bare backgrounds, and one that's too large for an Int" with scenarios {
+  huge = "18446744073709551617"
+  with_tool(() => {
+    bare = "night.png night.png sand.png sand.png"
+    expect_refusal("{bare} --pin 1", "--pin 1 names no layer: there are 0 layers")
+    expect_refusal("{copies} --pin {huge} --pin 2", "--pin {huge} names no layer: there is 1 layer")
+  })
+}
+
+test "--pin takes a whole number of 1 or more, which is checked before any file is read"
+    with scenarios {
+  (options, has_files, named) = each(
+    ("--pin 0", false, "--pin"),
+    ("--pin logo", true, "--pin"),
+    ("--pin 1 --pin 2.5", true, "--pin"),
+    ("--pin 00", false, "--pin"),
+    ("--pin -1", false, "--pin"),
+    ("--pin ++1", false, "--pin"),
+    ("--pin=", false, "--pin"),
+    ("--pin 3 --pin 1", false, "a.png"),
+    ("--pin 02 --pin 2", true, "a.png"),
+  )
+  scenarios.run(main, autostart: false, () => {
+    if has_files {
+      for name in ["a.png", "b.png"] { write_file(name, "not a picture\n") }
+    }
+
+    ended = run_command("-o out {options} a.png #000000 b.png #ffffff")
+    expect ended.exit_code == 2 and ended.stdout == ""
+    expect ended.stderr.lines()[0].contains(named)
+  })
+}
+
+test "a pin holds its layer's whole group, and no other" with scenarios {
+  (pin, places) = each(
+    (1, [(2, some(true)), (6, true), (6, none)]),
+    (2, [(2, some(true)), (6, true), (6, none)]),
+    (3, [(12, none), (16, none), (12, some(true))]),
+  )
+  with_shots(loose_boxes(false), "--together 1 --pin {pin}", answer => {
+    expect answer.places() == places
+    expect answer.manifest.layers.map(layer => layer.group) == [1, 1, 3]
+  })
+}
+
+test "a pin on either layer of a stack holds both" with scenarios {
+  shots = row_of(on_glow + [empty, solid_red, empty, empty])
+  with_shots(shots, "--stack --pin {each(1, 2)}", answer => {
+    expect answer.lines[..3] == [
+      "layer-1-add.png: 4x1 at 0,0, mirrored at 0,0, pinned",
+      "layer-2-normal.png: 4x1 at 0,0, mirrored at 0,0, pinned, over layer 1",
+      "layer-3-normal.png: 1x1 at 5,0, mirrored at 2,0",
+    ]
+    expect answer.places() == [(0, true), (0, true), (2, none)]
+  })
+}
+
+test "pins count both layers of a stack" with scenarios {
+  with_shots(row_of(on_glow + [empty, solid_red, empty, empty]), "--stack --pin 3", answer => {
+    expect answer.places() == [(4, none), (4, none), (5, true)]
+    expect run_command("0.png #141e50 1.png #dcc896 --stack --pin 4 -o out").stderr
+      == "unflatten: --pin 4 names no layer: there are 3 layers\n"
+  })
+}
+
 test "each option takes effect" with scenarios {
   with_tool(() => {
     expect run_command("{copies} -o o1 --blend multiply --blend normal").stdout

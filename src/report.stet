@@ -2,6 +2,7 @@
 import json { Json }
 import ./blend { Blend }
 import ./mirror { mirror }
+import ./pins { Pin, index_of }
 import ./style { Style }
 import ./terms { Counts, LayerFile, Limits, Rendering }
 
@@ -24,6 +25,7 @@ data Entry {
   x: Int,
   y: Int,
   mirrored_x: Int,
+  pinned: Bool? = none,  // it's true, or else left out
   group: Int,
   over: Int? = none,
   width: Int,
@@ -34,8 +36,8 @@ data Entry {
   ties: List<Style>,
 }
 
-pub fn report(take rendering: Rendering, limits: Limits, together: u16?) -> Report {
-  entries = lay_out(rendering.layers, together, rendering.width)
+pub fn report(take rendering: Rendering, limits: Limits, together: u16?, pins: [Pin]) -> Report {
+  entries = hold_pinned(lay_out(rendering.layers, together, rendering.width), pins)
   var files = List<File>()
   for layer in take rendering.layers {
     LayerFile { png, lower_png, .. } = take layer
@@ -84,6 +86,15 @@ fn lay_out(layers: [LayerFile], together: u16?, canvas_width: Int) -> List<Entry
   }
 
   entries
+}
+
+// A pin holds its layer's whole group in place, so that neither a group nor a stack is torn apart.
+fn hold_pinned(entries: [Entry], pins: [Pin]) -> List<Entry> {
+  var held = Set<Int>()
+  for pin in pins { held.add(entries[index_of(pin, entries.size)].group) }
+  entries.map(entry => {
+    if held.has(entry.group) { Entry { ..entry, mirrored_x: entry.x, pinned: true } } else { entry }
+  })
 }
 
 // Whether each upper layer comes just after its effect, and has the same box, mirrored or not.
@@ -135,6 +146,7 @@ fn Manifest.summary(self) -> Text {
   for i, entry in @layers {
     text.add("{entry.file}: {entry.width}x{entry.height} at {entry.x},{entry.y}")
     text.add(", mirrored at {entry.mirrored_x},{entry.y}")
+    if entry.pinned == true { text.add(", pinned") }
     is_lower = @layers.get(i + 1)?.over is not none
     if not is_lower { text.add(entry.remarks()) }
     text.add("\n")

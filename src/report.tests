@@ -16,7 +16,7 @@ fn small_report() -> Report {
   stack.pairs[0].flat.pixels[1] = rgb(200, 20, 10)
   stack.pairs[1].background.pixels[3] = stack.pairs[0].background.pixels[3]
   limits = Limits { tolerance: 1, min_contrast: 32 }
-  report(render(4, 1, recover(stack, limits, [:normal])), limits, none)
+  report(render(4, 1, recover(stack, limits, [:normal])), limits, none, [])
 }
 
 test "the pictures show what was recovered, and what wasn't" {
@@ -50,6 +50,7 @@ fn report_of(width: Int, layers: [LayerFile], together: u16? = none) -> Report {
     Rendering { width, height: 9, layers, map: [], counts },
     Limits { tolerance: 2, min_contrast: 32 },
     together,
+    [],
   )
 }
 

@@ -1,0 +1,23 @@
+// The layers that `--pin` names.
+
+// A layer's number as it was typed. One that's too large for an Int is still a number, which no
+// layer has.
+pub type Pin = Text where is_counting_number(it), "has to be a whole number of 1 or more"
+
+fn is_counting_number(text: Str) -> Bool {
+  digits = text.trim_prefix("+").bytes
+  digits.all(digit => digit.is_digit()) and digits.any(digit => digit != '0')
+}
+
+pub data NoSuchLayer { pin: Pin, layer_count: Size }
+
+pub fn NoSuchLayer.message(self) -> Text {
+  verb = if @layer_count == 1 { "is" } else { "are" }
+  "--pin {@pin} names no layer: there {verb} {@layer_count.with_noun("layer", "layers")}"
+}
+
+// Where the pin's layer is, in a list of all the layers.
+pub fn index_of(pin: Pin, layer_count: Size) -> Size fails NoSuchLayer {
+  if pin.to_int() is some(number) and 1 <= number <= layer_count { return number - 1 }
+  fail NoSuchLayer { pin, layer_count }
+}
