@@ -146,6 +146,9 @@ pub fn audit(stack: Stack, limits: Limits, together: Int?, read: fn(Str) -> List
     (first + 1, own.mirrored_x)
   }))
 
+  // These runs have no `--pin`.
+  expect manifest.layers.all(entry => entry.pinned is none)
+
   // A listing of the folder shows the layers in their order.
   expect manifest.layers.map(entry => entry.file).is_sorted()
 

@@ -139,6 +139,42 @@ test "so they do with --stack, which loses no pixel, and only changes pieces tha
   })
 }
 
+test "pins hold their groups in place, and change nothing else" (
+  seed: u64,
+  width: SmallSide,
+  height: SmallSide,
+  together: FewPixels?,
+) with scenarios {
+  set_time_limit(120s)
+  (stack, limits) = stacked_scene(seed, width, height)
+  options = if together is some(pixels) { "--stack --together {pixels}" } else { "--stack" }
+  with_stack(stack, limits, command => {
+    free = answer_to("{command} {options}", "free")
+    layers = free.manifest.layers
+    if layers.is_empty() { return }
+
+    var rng = random.new(seed)
+    numbers = List.filled_by(rng.between(1, 3), _ => rng.between(1, layers.size))
+    pins = numbers.map(number => "--pin {number}").join(" ")
+    pinned = answer_to("{command} {options} {pins}")
+
+    var expected = copy free
+    for i, edit own in expected.manifest.layers {
+      if numbers.all(number => layers[number - 1].group != own.group) { continue }
+      expected.lines[i] = free.lines[i].replace(
+        "mirrored at {own.mirrored_x},{own.y}",
+        "mirrored at {own.x},{own.y}, pinned",
+      )
+      (own.mirrored_x, own.pinned) = (own.x, true)
+    }
+
+    expect pinned == expected
+    for name in layers.map(layer => layer.file) + ["map.png"] {
+      expect saved("out", name) == saved("free", name)
+    }
+  })
+}
+
 fn errors_from(command: Str, folder: Str) -> List<Map<Text, Int>> {
   answer_to(command, folder).manifest.layers.map(layer => layer.squared_errors)
 }

@@ -1,5 +1,5 @@
 #!/usr/bin/env python3
-"""Grouping 100,000 specks inside 100 frames mustn't take much longer than recovering them."""
+"""Grouping or pinning 100,000 specks in 100 frames mustn't take much longer than recovering them."""
 import json
 import os
 import resource
@@ -17,23 +17,31 @@ def is_painted(x, y):
 
 
 def recover(folder, *options):
-    """The processor time, and each layer's group."""
+    """The processor time, and each layer's entry."""
     before = resource.getrusage(resource.RUSAGE_CHILDREN).ru_utime
     command = [os.environ["PROGRAM"], "-o", folder, "0.png", "#000", "255.png", "#fff", *options]
     subprocess.run(command, check=True, stdout=subprocess.DEVNULL)
     seconds = resource.getrusage(resource.RUSAGE_CHILDREN).ru_utime - before
     with open(folder + "/layers.json") as file:
-        return seconds, [layer["group"] for layer in json.load(file)["layers"]]
+        return seconds, json.load(file)["layers"]
 
 
 for bare in (0, 255):
     png_files.write(f"{bare}.png", [[(200, 0, 0) if is_painted(x, y) else (bare,) * 3
                                      for x in range(SIDE)] for y in range(SIDE)])
 
-alone, groups = recover("alone")
-assert groups == list(range(1, COUNT + 1))
+alone, layers = recover("alone")
+assert [layer["group"] for layer in layers] == list(range(1, COUNT + 1))
 
 # Every speck is near every other, and inside every frame.
-together, groups = recover("together", "--together", "65535")
+together, grouped = recover("together", "--together", "65535")
+groups = [layer["group"] for layer in grouped]
 assert groups == [min(number, FRAMES + 1) for number in range(1, COUNT + 1)]
 assert together < 1 + 2 * alone, f"{together:.2f} s together, {alone:.2f} s alone"
+
+numbers = range(1, COUNT + 1, 10)
+pinning, pinned = recover("pinned", *(f"--pin={number}" for number in numbers))
+for number in numbers:
+    layers[number - 1].update(mirrored_x=layers[number - 1]["x"], pinned=True)
+assert pinned == layers
+assert pinning < 1 + 2 * alone, f"{pinning:.2f} s with pins, {alone:.2f} s without"

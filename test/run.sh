@@ -29,5 +29,14 @@ expect_text out 'layer-1-normal.png: 480x160 at 0,0'
 expect_exit 3 "$PROGRAM" "$banner" '#000' "$banner" '#fff' -o layers
 expect_text err 'already exists'
 
+# A pin that has no layer leaves nothing behind, not even a partial folder.
+mkdir empty
+expect_exit 2 "$PROGRAM" "$banner" '#000' "$banner" '#fff' -o empty/layers --pin 2
+expect_text err '--pin 2 names no layer: there is 1 layer'
+[ ! -s out ] && [ -z "$(ls -A empty)" ] || { echo "a refused pin left some output"; exit 1; }
+
+# It's refused ahead of a folder that can't be saved.
+expect_exit 2 "$PROGRAM" "$banner" '#000' "$banner" '#fff' -o layers --pin 2
+
 expect_exit 0 "$PROGRAM" --help
 expect_text out usage
