@@ -16,8 +16,17 @@ pub fn NoSuchLayer.message(self) -> Text {
   "--pin {@pin} names no layer: there {verb} {@layer_count.with_noun("layer", "layers")}"
 }
 
+pub spec fn is_for(pin: Pin, index: Int) -> Bool { pin.to_int() == index + 1 }
+
+pub spec fn has_layer(pin: Pin, layer_count: Int) -> Bool {
+  pin.to_int() is some(number) and 1 <= number <= layer_count
+}
+
 // Where the pin's layer is, in a list of all the layers.
 pub fn index_of(pin: Pin, layer_count: Size) -> Size fails NoSuchLayer {
+  claim succeeds == has_layer(pin, layer_count)
+  claim if succeeds { result < layer_count and is_for(pin, result) }
+
   if pin.to_int() is some(number) and 1 <= number <= layer_count { return number - 1 }
   fail NoSuchLayer { pin, layer_count }
 }

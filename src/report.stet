@@ -2,7 +2,7 @@
 import json { Json }
 import ./blend { Blend }
 import ./mirror { mirror }
-import ./pins { Pin, index_of }
+import ./pins { Pin, has_layer, index_of, is_for }
 import ./style { Style }
 import ./terms { Counts, LayerFile, Limits, Rendering }
 
@@ -65,12 +65,26 @@ pub fn report(take rendering: Rendering, limits: Limits, together: u16?, pins: [
 
 // An entry for each picture. A stack is mirrored as one box, and its effect comes first.
 fn lay_out(layers: [LayerFile], together: u16?, canvas_width: Int) -> List<Entry> {
-  claim are_lined_up(result)
+  claim are_lined_up(result) and are_spaced(result)
+  claim every entry in result { entry.pinned is none }
 
   places = mirror(layers.map(layer => layer.bounds), together, canvas_width)
   digits = "{layers.size + layers.count(layer => layer.style.effect is not none)}".size
   var entries = List<Entry>(), first_numbers = List<Int>()
   for i, layer in layers {
+    invariant first_numbers.size == i
+    invariant every j, own in first_numbers {
+      own <= entries.size and every earlier in first_numbers[..j] { earlier < own }
+    }
+
+    invariant every entry in entries {
+      any j in 0..i {
+        places[j].first < i
+          and entry.group == first_numbers[places[j].first]
+          and (entry.x, entry.mirrored_x) == (layers[j].bounds.x, places[j].x)
+      }
+    }
+
     number = entries.size + 1
     first_numbers.push(number)
     (x, group) = (places[i].x, first_numbers[places[i].first])
@@ -90,11 +104,53 @@ fn lay_out(layers: [LayerFile], together: u16?, canvas_width: Int) -> List<Entry
 
 // A pin holds its layer's whole group in place, so that neither a group nor a stack is torn apart.
 fn hold_pinned(entries: [Entry], pins: [Pin]) -> List<Entry> {
+  proved require are_lined_up(entries) and are_spaced(entries)
+  claim succeeds == every pin in pins { has_layer(pin, entries.size) }
+  claim if succeeds { result.size == entries.size }
+
+  // Those groups stay where they are, and nothing else about any layer changes.
+  claim if succeeds {
+    every i, entry in entries {
+      if is_held(entry.group, entries, pins) {
+        result[i] == Entry { ..entry, mirrored_x: entry.x, pinned: true }
+      } else {
+        result[i] == entry
+      }
+    }
+  }
+
+  // A layer that was named never moves.
+  claim if succeeds {
+    every pin in pins {
+      every i, entry in result {
+        if is_for(pin, i) { entry.mirrored_x == entry.x and entry.pinned == true }
+      }
+    }
+  }
+
+  // No pin pulls a stack or a group apart.
+  claim if succeeds { are_lined_up(result) and are_spaced(result) }
+
   var held = Set<Int>()
   for pin in pins { held.add(entries[index_of(pin, entries.size)].group) }
   entries.map(entry => {
     if held.has(entry.group) { Entry { ..entry, mirrored_x: entry.x, pinned: true } } else { entry }
   })
+}
+
+spec fn is_held(group: Int, entries: [Entry], pins: [Pin]) -> Bool {
+  any pin in pins {
+    any i, entry in entries { is_for(pin, i) and entry.group == group }
+  }
+}
+
+// Whether the layers of each group keep their order and spacing.
+spec fn are_spaced(entries: [Entry]) -> Bool {
+  every a in entries {
+    every b in entries {
+      if a.group == b.group { a.mirrored_x - b.mirrored_x == a.x - b.x }
+    }
+  }
 }
 
 // Whether each upper layer comes just after its effect, and has the same box, mirrored or not.
@@ -108,7 +164,7 @@ spec fn are_lined_up(entries: [Entry]) -> Bool {
 
 spec fn Entry.is_lined_up_with(self, other: Entry) -> Bool {
   (@x, @y, @width, @height) == (other.x, other.y, other.width, other.height)
-    and (@mirrored_x, @group) == (other.mirrored_x, other.group)
+    and (@mirrored_x, @pinned, @group) == (other.mirrored_x, other.pinned, other.group)
 }
 
 fn describe(
@@ -119,7 +175,7 @@ fn describe(
   mirrored_x: Int,
   group: Int,
 ) -> Entry {
-  claim result.blend == blend and result.over is none
+  claim result.blend == blend and result.over is none and result.pinned is none
   claim result.x == layer.bounds.x and result.y == layer.bounds.y
   claim result.width == layer.bounds.width and result.height == layer.bounds.height
   claim result.mirrored_x == mirrored_x and result.group == group
