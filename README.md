@@ -26,6 +26,7 @@ Inputs are opaque PNG files of one size. A background can also be a color, such 
 | `--blend NAME` | all | Try only `normal`, `add` or `multiply`. It can be repeated |
 | `--stack` | | Let a piece come out as normal paint over a glow or a shadow. `--blend` has to allow normal, and add or multiply |
 | `--together PIXELS` | | Mirror layers as a group if they're this near, from 0 to 65535 |
+| `--pin N` | | Keep layer N where it is, along with its group or stack. It can be repeated |
 
 If the copies are noisy or dithered, set the tolerance to twice the noise, or the noise will join all
 the pieces into one. The exit code is 0 once the folder is saved, even if some pixels weren't
@@ -78,6 +79,18 @@ A stack counts as one box, and its two layers are always in one group.
 This goes by boxes alone, and doesn't know text from decoration. An ornament that's as near to a word as
 its letters are to each other will stay on the same side of it.
 
+## Pins
+A logo or a legal mark often has to stay in its corner. Look at the layers, and then run again with the same
+pictures and options, a new folder, and `--pin N` for each layer that stays. With `--pin 2`, the samples give:
+
+    layer-2-normal.png: 119x119 at 26,19, mirrored at 26,19, pinned, 24 mismatched
+
+Nothing is moved out of a pinned layer's way, so a mirrored layer may land on it.
+
+A pin on any layer of a group holds the whole group, and a pin on either layer of a stack holds both. All of
+them are then reported as pinned. If that holds too much, lower `--together`. Leading zeros are allowed, as in
+the files' names. If there's no layer N, the command says how many there are, saves nothing and exits with 2.
+
 ## What comes out
 - **layer-N-STYLE.png** is one piece or half of a stack, cropped, with transparency. Lay it on with CSS's `normal`,
   `plus-lighter` or `multiply`, or your editor's equivalent. Unrecovered pixels are left transparent.
@@ -88,6 +101,7 @@ its letters are to each other will stay on the same side of it.
   the squared error of each style that was tried. `ties` lists the other styles that have the chosen one's
   error, and `group` is the number of the first layer in its group. A stack's upper layer has `over`, the
   number of its effect, and both have the whole piece's counts, errors and ties. The totals count a pixel once.
+  A pinned layer has `"pinned": true`, and the others have no such key.
 
 ## Speed
 The pictures pass through in bands of 16 rows, on all cores. Undoing PNG's filters, the survey of the
@@ -133,9 +147,12 @@ defines their terms, and src/guarantees.stet states the first eight, which hold 
 - A layer is cropped to the smallest box that holds its piece, and each pixel is at its own place in
   that box.
 - Layers in one group keep their order and spacing when they're mirrored, and if all were on the canvas,
-  they stay on it. The group goes where a mirror would take the smallest box around it. Without
-  `--together`, each piece is its own group. An upper layer has the box, the mirrored position and the
-  group of the effect that it's over.
+  they stay on it. Unless it's pinned, the group goes where a mirror would take the smallest box around it.
+  Without `--together`, each piece is its own group. An upper layer has the box, the mirrored position and
+  the group of the effect that it's over.
+- A layer that `--pin` names is marked as pinned, and its mirrored position is its own. That goes for the rest of
+  its group or stack too. Pins change nothing else that's listed of any layer, such as its file's name or its
+  counts. The layers can be listed exactly when every pin has a layer.
 - A layer's ties are just the other styles that were tried and have exactly the chosen one's error.
 - Each of the three blending formulas gives the level that's nearest to the textbook's.
 
@@ -158,7 +175,8 @@ Its model of `--stack` has none, and uses the command's search for paint in both
 - That each piece is handed from the stitcher to the map just once. Losing one, or drawing a band of the
   map too soon, is also checked on every run.
 - Encoding the PNG files, the map's colors, the layers' order and names, the pixel counts, the summary
-  and writing layers.json, including how they give the ties, the groups and the mirrored positions.
+  and writing layers.json, including how they give the ties, the groups, the pins and the mirrored positions.
+- With pins, the pictures and the totals are the same as without, and a pin that has no layer saves nothing.
 - The command's jobs give the plain recovery's files byte for byte, in whatever order they finish.
 - The saved files keep the rules. src/audit.tests checks that on generated scenes, with formulas and a
   flood fill of its own. test/reflatten.py flattens the sample's layers again, over the given backgrounds
