@@ -152,7 +152,7 @@ defines their terms, and src/guarantees.stet states the first eight, which hold 
   the group of the effect that it's over.
 - A layer that `--pin` names is marked as pinned, and its mirrored position is its own. That goes for the rest of
   its group or stack too. Pins change nothing else that's listed of any layer, such as its file's name or its
-  counts. The layers can be listed exactly when every pin has a layer.
+  counts. Once the options are read, a pin is refused exactly when there's no such layer.
 - A layer's ties are just the other styles that were tried and have exactly the chosen one's error.
 - Each of the three blending formulas gives the level that's nearest to the textbook's.
 
