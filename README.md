@@ -120,41 +120,58 @@ memory on four cores with AVX-512. Half of that is the finished files, which are
 - Layers are compressed for speed. An optimizer can make them smaller, and a clean glow half the size.
 
 ## What's proved
-These are proved of the code that the command runs, on any input for which it finishes. They start at
-the bands of pixels that were read, and stop at the rows that go to the PNG encoder. src/rules.stet
-defines their terms, and src/guarantees.stet states the first eight, which hold in any order of the jobs.
-- A pixel that's marked recovered is in a layer, whose paint there reproduces every copy within the
-  tolerance. For a stack, that's its two layers laid on in order. That's measured at every pixel on every run, and the proof is that the measuring is exact
-  and that no paint gets past it.
+These are proved of the code that the command runs, on any input for which it finishes. src/rules.stet defines
+their terms, and src/guarantees.stet states those about pixels and errors. They all have the same limits:
+
+- They start at the pixels that were read, and stop before anything is written. That each layer is then listed
+  and saved once, with its own picture, number and style, is only tested.
+- They're about the backgrounds that you gave. Over any other, a recovered layer may have the wrong color.
+
+Below, paint is *exact* if it reproduces a pixel in every copy with no error. The *fit* is the least-squares paint
+of src/fit.stet. A single style always gives a pixel its fit, unless that isn't exact and other paint is.
+
+Pixels:
+- A pixel that's marked recovered is in a layer, whose paint there reproduces every copy within the tolerance.
+  For a stack, that's its two layers laid on in order. Every run measures this at every pixel, and the proof is
+  that the measuring is right and can't be skipped.
 - A layer is transparent wherever the map doesn't say recovered.
 - A pixel is marked unknown exactly when its backgrounds are too alike.
-- At a pixel that's marked clear, each copy is within the tolerance of its bare background. This rests
-  on a check in every run, which stops the command if a pixel that needs paint has reached no layer.
-- A pixel is only marked mismatched if it's in a piece, no paint of that piece's style is exact there, and
-  the fit misses a copy. The vector solver gives exactly the paint of the plain fit in src/fit.stet, and
-  that's only ever replaced by exact paint. In a stack, that goes for both of its styles, and at a
-  tolerance of 2 or more, no pair of paints is exact there either.
-- `--stack` loses no pixel of a piece that's recovered without it. Each pixel of a stack is in the effect,
-  the normal layer or both, in the order above, and a layer that it doesn't use is transparent.
-- Where any 8-bit paint of a single style reproduces a pixel's copies exactly, the pixel adds nothing to that
-  style's error. So a piece that's clean in one that was tried has no mismatched pixel, at any tolerance.
-- Each style's error is the true sum over the piece's pixels, and the chosen style's is the lowest.
-  Where no paint is exact, that's the fit's error, which isn't always the least that a style allows.
-  A stack's is that of its saved paint, and at a mismatched pixel, the lower of its two styles' errors.
-  Each piece is tried in every single style that the jobs are given.
-- The pieces that leave the stitcher are disjoint and connected, also across bands. Each has all the
-  graphic that touches it, none is only noise, and together they have every pixel that needs paint.
-- A layer is cropped to the smallest box that holds its piece, and each pixel is at its own place in
-  that box.
-- Layers in one group keep their order and spacing when they're mirrored, and if all were on the canvas,
-  they stay on it. Unless it's pinned, the group goes where a mirror would take the smallest box around it.
-  Without `--together`, each piece is its own group. An upper layer has the box, the mirrored position and
-  the group of the effect that it's over.
+- At a pixel that's marked clear, each copy is within the tolerance of its bare background. That's checked on
+  every run, and the command stops if it fails.
+- A pixel is only marked mismatched if its piece's style has no exact paint there, and the fit misses a copy by
+  more than the tolerance. Some other paint may still be within the tolerance.
+- If one single style that was tried has exact paint for all of a piece, none of it is mismatched, at any tolerance.
+
+Styles:
+- Each piece is tried in every single style that's allowed. Of the styles and stacks that were tried, the chosen
+  one has the lowest error, and its ties are just the others with the same error. A stack that wasn't tried may
+  fit as well or better, and shows no tie.
+- Each error is the true sum over the piece's pixels. In a single style, a pixel adds nothing if it has exact
+  paint, and otherwise the fit's error, which isn't always the least possible. In a stack, a recovered pixel adds
+  the error of the paint that it gets.
+- Each of the three blending formulas gives the level that's nearest to the textbook's.
+
+Stacks:
+- `--stack` loses no pixel that's recovered without it.
+- A recovered pixel is in the effect, the normal layer or both, in the order under "Stacks" above. A layer that
+  it doesn't use is transparent there.
+- In a piece that's saved as a stack, a pixel is only mismatched if it would be in each of the two styles alone,
+  and it then has the lower of their errors. At a tolerance of 2 or more, no pair of paints is exact there either.
+  But a single style can beat a stack that has exact paint everywhere, and then pixels stay mismatched.
+
+Pieces:
+- Every pixel that needs paint is in exactly one piece, unless it's unknown. A piece is connected, has all the
+  graphic that touches it, and isn't only noise. Unknown pixels are in no piece, so they can cut a shape in two.
+- A layer is cropped to the smallest box that holds its piece, and each pixel is at its own place in that box.
+
+Positions:
+- A group goes where a mirror would take the smallest box around it, and stays on the canvas. Without `--together`,
+  each piece is its own group. That calculation is proved, but that its answers are the ones listed is only tested.
+- Layers in one group keep their order and spacing, with or without pins. A layer that's listed as over an effect
+  has that effect's box, mirrored position and group.
 - A layer that `--pin` names is marked as pinned, and its mirrored position is its own. That goes for the rest of
   its group or stack too. Pins change nothing else that's listed of any layer, such as its file's name or its
   counts. Once the options are read, a pin is refused exactly when there's no such layer.
-- A layer's ties are just the other styles that were tried and have exactly the chosen one's error.
-- Each of the three blending formulas gives the level that's nearest to the textbook's.
 
 The compiler also checks that files are only written by saving the output folder.
 
@@ -164,16 +181,16 @@ Its model of `--stack` has none, and uses the command's search for paint in both
 
 ## What's only tested
 - That the fits are good ones: they find the right style, and of several exact paints, they take the one
-  that NOTES.md describes. Nothing is proved of a layer over any other background.
+  that NOTES.md describes.
 - Which stacks are tried and dropped, and that a tie between stacks goes to the first. Also that noisy
   copies get paint in both layers, if the tolerance is 2 levels above the noise.
 - Which layers are near, and so in one group. That's compared with trying every pair, and timed on
   100,000 layers.
-- Reading the options and the PNG files, whole or in bands, and giving each band to the right job.
-  That includes refusing a wrong size before anything is decoded, reading small blocks quickly, and
-  decoding no ordinary RGB or RGBA file whole.
-- That each piece is handed from the stitcher to the map just once. Losing one, or drawing a band of the
-  map too soon, is also checked on every run.
+- Reading the options, such as which styles `--blend` allows. Reading the PNG files, whole or in bands, and giving
+  each band to the right job. That includes refusing a wrong size before anything is decoded, reading small
+  blocks quickly, and decoding no ordinary RGB or RGBA file whole.
+- That each piece becomes just one layer, or one stack. Losing a piece, or drawing part of the map too soon,
+  is also checked on every run.
 - Encoding the PNG files, the map's colors, the layers' order and names, the pixel counts, the summary
   and writing layers.json, including how they give the ties, the groups, the pins and the mirrored positions.
 - With pins, the pictures and the totals are the same as without, and a pin that has no layer saves nothing.
