@@ -50,3 +50,54 @@ Each picture is one row, unless its size is given. The backgrounds are #141e50 a
 9. **A pixel can be mismatched though some paint is within the tolerance.** A 120x120 translucent badge in three
    copies, with noise of up to 2 levels, had 2002 at the default tolerance. With the tolerance at twice the noise,
    as README.md advises, no scene that I tried had any.
+
+## 2027-01-08, at 3019079
+**I found no bug.** This review looked where the one above didn't, and its gaps are numbered on from there.
+
+### What I tried
+- 24,000 PNG files with every zlib level, window, strategy and kind of flush, and odd chunk sizes. 21,000 had their
+  compressed data damaged in chunks with valid checksums. Each was read correctly or refused, as zlib would have it.
+- 1,000 runs on 2 to 32 cores, with one flipped bit in one of six files. Each named that file, and none hung.
+- A build without AVX-512, and 1 to 256 cores, on sheets of up to 11520x6480. The files were the same, byte for byte.
+- Pictures of 1x20,000,000 and 20,000,000x1, either side of the widest that's read in bands, a checkerboard, 1,500
+  nested frames, and random specks. The slowest had 1,102,500 layers, and took 33 s.
+- 60 runs that were sent a signal, some of them while saving. The folder was whole or absent. Also a run that was
+  suspended for two minutes, a pipe that stalled as long, a closed or full standard output, and limits on files.
+- Arabic and non-UTF-8 names, the ways to spell `-o`, umasks, and an empty folder that's private or someone else's.
+- Copies that had been through JPEG at quality 90. On flat backgrounds, `-t 8` gave the right three layers.
+- Glows in other blending styles, and the mirrored layout put together from layers.json. That found gaps 10 to 14.
+
+### Gaps for the owner to decide, worst first
+Drawings are #c80000 at each `#`, over #141e50 and #dcc896, with a `/` between rows.
+
+10. **`--together` and `--pin` part a frame from what's inside it.** Two outlined buttons, with a label in the first,
+    are `#####.##### / #...#.#...# / #.#.#.#...# / #...#.#...# / #####.#####`. By default the label stays in its
+    button. With `--together 1`, the buttons keep their order and the label moves into the other one.
+    Likewise, pinning the ring of `#####..... / #...#..... / #.#.#..... / #...#..... / #####.....` sends its center
+    to x 7, with or without grouping. That's the shape of a © or an ®, the legal marks that `--pin` is for.
+    It's the rule behind gap 5, but here it's the option that breaks the picture.
+    Should a layer follow its frame, where the frame is grouped or pinned?
+11. **A glow that was laid on with Screen passes for added light.** #ffffbe screened at 50% gives `#80805f` over
+    #000000 and `#ffffff` over #ffffff. It's saved as `add`, with no tie, and is 64 levels too light over #808080.
+    Over #141e50 and #dcc896, a ramp of that glow has 122 of its 190 pixels mismatched, which is a fair warning. But
+    `--stack` then marks them all recovered, and they're up to 41 levels off over other backgrounds.
+    Should Screen be tried, or README.md say that it isn't?
+12. **An editor's Add may not reproduce an added layer.** README.md offers "your editor's equivalent" of
+    `plus-lighter`. Light is saved at full strength and low opacity: a gain of 64 is white at opacity 64. A mode that
+    clips the sum first, and then applies the opacity, gives 160 over #808080 and not 192. By that formula, the
+    sample's glow misses on-sand.png by up to 42 levels, and by more than 2 at 11,417 of its 12,645 pixels.
+    I believe that Photoshop's Linear Dodge does so by default, but I had no editor to try.
+    Should README.md say which modes will do?
+13. **Mirrored layers can cover each other with no pin, and no warning.** In `#.#..... / #....... / ###.....`, the L
+    and the dot in its crook are both mirrored at 5,0, so the dot is on the L's stem. README.md only warns of landing
+    on a pinned layer. Should the summary name layers that collide?
+14. **Artwork that runs off an edge ends up with its cut side facing in.** The corner ribbon
+    `###..... / ##...... / #.......` is mirrored at 5,0 and isn't flipped, so it no longer fits its corner.
+    Should a layer that touches the left or right edge be flagged?
+15. **A faint graphic is marked clear where the backgrounds hide it.** Black at 7% gives `#000000` over #000000 and
+    `#1e1e1e` over #202020. There's no layer and nothing on the map, though it's 19 levels deep over white.
+    White at 7% over #dfdfdf and #ffffff is lost too. README.md could advise one light and one dark background.
+16. **Only the first frame of an animated PNG is read, with no warning.** Two 1x1 copies that are bare in frame 1 and
+    #c80000 in frame 2 give no layer, `1 clear` and exit 0. Should an animation be refused?
+17. **An empty output folder that belongs to someone else is refused,** with exit 3 and `it already exists`, even
+    where the user may write to it. README.md only asks for a new or empty folder, and NOTES.md doesn't list this.
