@@ -592,6 +592,8 @@ test "--pin takes a whole number of 1 or more, which is checked before any file 
     ("--pin=", false, "--pin"),
     ("--pin 3 --pin 1", false, "a.png"),
     ("--pin 02 --pin 2", true, "a.png"),
+    ("--together 3 --pin 00", true, "--pin"),
+    ("--together 1 --pin 1 --stack", true, "a.png"),
   )
   scenarios.run(main, autostart: false, () => {
     if has_files {
@@ -633,6 +635,52 @@ test "pins count both layers of a stack" with scenarios {
     expect answer.places() == [(4, none), (4, none), (5, true)]
     expect run_command("0.png #141e50 1.png #dcc896 --stack --pin 4 -o out").stderr
       == "unflatten: --pin 4 names no layer: there are 3 layers\n"
+  })
+}
+
+// A drawing is solid red at each `#`, with a `/` between its rows.
+fn shots_of(drawing: Str) -> List<Shot> {
+  rows = drawing.split('/').map(row => row.trim())
+  [("#141e50", empty.0), ("#dcc896", empty.1)].map(((background, bare)) => {
+    flat = drawn(
+      rows[0].size,
+      rows.size,
+      (x, y) => solid(if rows[y][x] == '#' { 0xc80000 } else { bare }),
+    )
+    Shot { flat, background }
+  })
+}
+
+const two_buttons = "#####.##### / #...#.#...# / #.#.#.#...# / #...#.#...# / #####.#####"
+const word_and_period = "#.#####..... / #...#....... / #...#.#....."
+const ring_and_center = "#####..... / #...#..... / #.#.#..... / #...#..... / #####....."
+
+test "a grouped piece brings along what's inside its box, and a lone one doesn't" with scenarios {
+  (drawing, options, xs, groups) = each(
+    (two_buttons, "--together 1", [0, 6, 2][..], [1, 1, 1][..]),
+    (two_buttons, "", [6, 0, 8][..], [1, 2, 3][..]),
+    (word_and_period, "--together 1", [5, 7, 11][..], [1, 1, 1][..]),
+    (ring_and_center, "--together 3", [5, 7][..], [1, 2][..]),
+  )
+  with_shots(shots_of(drawing), options, answer => {
+    expect answer.manifest.layers.map(layer => layer.mirrored_x) == xs
+    expect answer.manifest.layers.map(layer => layer.group) == groups
+  })
+}
+
+test "a pin on a ring holds its center, which keeps its own group" with scenarios {
+  with_shots(shots_of(ring_and_center), "--pin 1 {each("", "--together 3")}", answer => {
+    expect answer.lines[..2] == [
+      "layer-1-normal.png: 5x5 at 0,0, mirrored at 0,0, pinned",
+      "layer-2-normal.png: 1x1 at 2,2, mirrored at 2,2, pinned",
+    ]
+    expect answer.manifest.layers.map(layer => layer.group) == [1, 2]
+  })
+}
+
+test "a pin on the center doesn't hold the ring" with scenarios {
+  with_shots(shots_of(ring_and_center), "--pin 2", answer => {
+    expect answer.places() == [(5, none), (2, true)]
   })
 }
 
