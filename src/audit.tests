@@ -140,11 +140,12 @@ pub fn audit(stack: Stack, limits: Limits, together: Int?, read: fn(Str) -> List
 
   // A stack counts as one box, so its group is numbered here by pieces.
   firsts = entries.map(own => own[0])
-  boxes = firsts.map(own => Bounds { x: own.x, y: own.y, width: own.width, height: own.height })
-  audit_places(boxes, together, stack.width, firsts.map(own => {
+  audit_places(firsts.map(box_of), together, stack.width, firsts.map(own => {
     first = firsts.find(manifest.layers[own.group - 1]) else panic("a group begins in mid-stack")
     (first + 1, own.mirrored_x)
   }))
+
+  audit_contents(manifest.layers)
 
   // These runs have no `--pin`.
   expect manifest.layers.all(entry => entry.pinned is none)
@@ -217,6 +218,33 @@ fn is_inside(a: Bounds, b: Bounds) -> Bool {
   b.x <= a.x and a.x + a.width <= b.x + b.width and b.y <= a.y and a.y + a.height <= b.y + b.height
 }
 
+fn box_of(entry: Entry) -> Bounds {
+  Bounds { x: entry.x, y: entry.y, width: entry.width, height: entry.height }
+}
+
+// What's inside the box of a pinned layer, or of a piece that's grouped with another, keeps its
+// place in that box.
+pub fn audit_contents(layers: [Entry]) {
+  for frame in layers {
+    is_grouped = layers.count(own => own.group == frame.group and own.over is none) > 1
+    if frame.pinned != true and not is_grouped { continue }
+    for own in layers {
+      if is_inside(box_of(own), box_of(frame)) {
+        expect own.mirrored_x - frame.mirrored_x == own.x - frame.x
+      }
+    }
+  }
+}
+
+// Whether pins with these numbers hold this layer: it's in one of their groups, or inside a layer
+// that is.
+pub fn is_held(entry: Entry, layers: [Entry], numbers: [Int]) -> Bool {
+  layers.any(own => {
+    numbers.any(number => layers[number - 1].group == own.group)
+      and is_inside(box_of(entry), box_of(own))
+  })
+}
+
 fn are_near(a: Bounds, b: Bounds, together: Int?) -> Bool {
   together is some(pixels)
     and between(a.x, a.width, b.x, b.width) <= pixels
@@ -226,9 +254,10 @@ fn are_near(a: Bounds, b: Bounds, together: Int?) -> Bool {
 }
 
 // `places` has each layer's group and mirrored x. Each group is grown from its first layer, by
-// trying every pair.
+// trying every pair. A box that's near any other also takes in those inside it.
 pub fn audit_places(boxes: [Bounds], together: Int?, width: Int, places: [(Int, Int)]) {
   expect places.size == boxes.size
+  is_grouped = boxes.map(a => boxes.any(b => are_near(a, b, together)))
   var is_free = List.filled(boxes.size, true)
   for first in 0..boxes.size {
     if not replace(edit is_free[first], false) { continue }
@@ -236,7 +265,10 @@ pub fn audit_places(boxes: [Bounds], together: Int?, width: Int, places: [(Int, 
     while members.get(done) is some(member) {
       done += 1
       for i, box in boxes {
-        if is_free[i] and are_near(boxes[member], box, together) {
+        if not is_free[i] { continue }
+        if are_near(boxes[member], box, together)
+            or (is_grouped[member] and is_inside(box, boxes[member]))
+            or (is_grouped[i] and is_inside(boxes[member], box)) {
           is_free[i] = false
           members.push(i)
         }

@@ -5,7 +5,7 @@ import server/scenarios {
   CommandResult, check_all_or_nothing, check_concurrent, read_file, read_file_bytes, run_command,
   write_file,
 }
-import ./audit { Entry, Manifest, audit, by_piece }
+import ./audit { Entry, Manifest, audit, by_piece, is_held }
 import ./picture { Picture }
 import ./pixel { opacity, rgb, rgba, transparent }
 import ./plain/stack { Stack }
@@ -139,7 +139,7 @@ test "so they do with --stack, which loses no pixel, and only changes pieces tha
   })
 }
 
-test "pins hold their groups in place, and change nothing else" (
+test "pins hold their groups and what's inside them, and change nothing else" (
   seed: u64,
   width: SmallSide,
   height: SmallSide,
@@ -160,7 +160,7 @@ test "pins hold their groups in place, and change nothing else" (
 
     var expected = copy free
     for i, edit own in expected.manifest.layers {
-      if numbers.all(number => layers[number - 1].group != own.group) { continue }
+      if not is_held(own, layers, numbers) { continue }
       expected.lines[i] = free.lines[i].replace(
         "mirrored at {own.mirrored_x},{own.y}",
         "mirrored at {own.x},{own.y}, pinned",

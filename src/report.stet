@@ -111,7 +111,7 @@ fn hold_pinned(entries: [Entry], pins: [Pin]) -> List<Entry> {
   // Those groups stay where they are, and nothing else about any layer changes.
   claim if succeeds {
     every i, entry in entries {
-      if is_held(entry.group, entries, pins) {
+      if is_named(entry.group, entries, pins) {
         result[i] == Entry { ..entry, mirrored_x: entry.x, pinned: true }
       } else {
         result[i] == entry
@@ -128,6 +128,17 @@ fn hold_pinned(entries: [Entry], pins: [Pin]) -> List<Entry> {
     }
   }
 
+  // Neither does one that's inside the box of a layer that was named, or of another in its group.
+  claim if succeeds {
+    every frame in entries {
+      every entry in result {
+        if is_named(frame.group, entries, pins) and entry.is_inside(frame) {
+          entry.mirrored_x == entry.x and entry.pinned == true
+        }
+      }
+    }
+  }
+
   // No pin pulls a stack or a group apart.
   claim if succeeds { are_lined_up(result) and are_spaced(result) }
 
@@ -138,10 +149,17 @@ fn hold_pinned(entries: [Entry], pins: [Pin]) -> List<Entry> {
   })
 }
 
-spec fn is_held(group: Int, entries: [Entry], pins: [Pin]) -> Bool {
+spec fn is_named(group: Int, entries: [Entry], pins: [Pin]) -> Bool {
   any pin in pins {
     any i, entry in entries { is_for(pin, i) and entry.group == group }
   }
+}
+
+spec fn Entry.is_inside(self, frame: Entry) -> Bool {
+  frame.x <= @x
+    and @x + @width <= frame.x + frame.width
+    and frame.y <= @y
+    and @y + @height <= frame.y + frame.height
 }
 
 // Whether the layers of each group keep their order and spacing.

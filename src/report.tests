@@ -1,9 +1,10 @@
-import ./audit
+import random
+import ./audit { audit_contents }
 import ./pixel { rgb, rgba, transparent }
 import ./png/decoder { decode }
 import ./plain/recovery { recover }
 import ./plain/rendering { render }
-import ./scenes { flattened_over, night_and_sand }
+import ./scenes { BoxCount, any_boxes, flattened_over, night_and_sand }
 import ./style { single }
 import ./terms { Bounds, Trial }
 
@@ -44,13 +45,13 @@ test "the summary says the same" {
     """
 }
 
-fn report_of(width: Int, layers: [LayerFile], together: u16? = none) -> Report {
+fn report_of(width: Int, layers: [LayerFile], together: u16? = none, pins: [Pin] = []) -> Report {
   counts = Counts { clear: 0, recovered: 0, unknown: 0, mismatched: 0 }
   report(
     Rendering { width, height: 9, layers, map: [], counts },
     Limits { tolerance: 2, min_contrast: 32 },
     together,
-    [],
+    pins,
   )
 }
 
@@ -126,4 +127,33 @@ test "numbers and groups count both layers of a stack" {
   expect entries.filter_map(entry => entry.over) == [1, 3, 5, 7, 9]
   expect entries.map(entry => entry.group) == [1, 1, 1, 1, 5, 5, 7, 7, 7, 7]
   expect entries.map(entry => entry.mirrored_x) == [25, 25, 28, 28, 18, 18, 5, 5, 8, 8]
+}
+
+test "what's inside a pinned or grouped box keeps its place there" (seed: u64, count: BoxCount) {
+  set_time_limit(120s)
+  var rng = random.new(seed)
+  (boxes, side) = any_boxes(edit rng, count)
+  layers = boxes.map(bounds => {
+    stack = LayerFile { ..stack_at(0, []), bounds }
+    if rng.chance(0.2) { stack } else { LayerFile { ..stack, style: :normal, lower_png: none } }
+  })
+
+  for together in [none, some(u16(rng.below(side / 4)))] {
+    free = report_of(side, layers, together).entries()
+    audit_contents(free)
+    if free.is_empty() { return }
+
+    // The widest layer is the likeliest to have others inside it.
+    widest = free.find_max_by(own => own.width) else panic("there's a layer")
+    numbers = [widest + 1, rng.between(1, free.size)]
+    pinned = report_of(side, layers, together, numbers.map(number => Pin("{number}"))).entries()
+    audit_contents(pinned)
+    expect pinned == free.map(own => {
+      if audit.is_held(own, free, numbers) {
+        audit.Entry { ..own, mirrored_x: own.x, pinned: true }
+      } else {
+        own
+      }
+    })
+  }
 }

@@ -6,7 +6,7 @@ import ./picture { Picture, Side }
 import ./pixel { Level, Pixel, level, rgb, rgba, transparent }
 import ./plain/stack { Pair, Stack }
 import ./style { Coat, Effect, single }
-import ./terms { Limits }
+import ./terms { Bounds, Limits }
 
 pub const single_styles = Blend.all.map(single)
 
@@ -200,6 +200,21 @@ fn any_art(edit rng: random.Rng, width: Side, height: Side) -> List<(Blend, Pixe
   }
 
   art
+}
+
+pub type BoxCount = Int where 0 <= it <= 200
+
+// Specks, rules and frames, from sparse to crowded, and the side of their canvas. Many are inside
+// others, or share an edge.
+pub fn any_boxes(edit rng: random.Rng, count: BoxCount) -> (List<Bounds>, Int) {
+  (side, share_long) = ([8, 40, 200][rng.below(3)], [0.0, 0.03, 0.5][rng.below(3)])
+  boxes = List.filled_by(count, _ => {
+    width = rng.between(1, if rng.chance(share_long) { side } else { 3 })
+    height = rng.between(1, if rng.chance(share_long) { side } else { 3 })
+    Bounds { x: rng.between(0, side - width), y: rng.between(0, side - height), width, height }
+  })
+
+  (boxes, side)
 }
 
 // One band of each copy and each background, in the order of the command line.
