@@ -1,11 +1,5 @@
 # Notes
 
-## Open questions
-- What should `--pin` do to a layer that's in a group, or is half of a stack? The ticket doesn't say, and
-  keeping only that layer in place would break rule 9 or 12. So a pin holds the layer's whole group, which
-  includes both layers of a stack, and each of them is reported as pinned. The catch is that a logo that's
-  grouped with a headline holds the headline too, until `--together` is small enough to part them.
-
 ## Rules that must always hold
 1. A pixel that's marked recovered, laid over each background that I gave, matches that copy within
    the tolerance.
@@ -27,6 +21,8 @@
     or more, also where light clips.
 14. A pinned layer never moves.
 15. Pinning changes no picture, no file's name and no count of pixels.
+16. What's inside the box of a pinned layer, or of a piece that's grouped with another, keeps its place in
+    that box.
 
 ## Other rules
 The owner has settled the first four.
@@ -62,8 +58,7 @@ The owner has settled the first four.
   shadow's normal paint may be exact and yet a few levels too light over black.
 - Layers are numbered in the reading order of their first pixels. A piece with no recovered pixel
   still gets its layer, which is empty.
-- A layer with no recovered pixel is grouped by its box like any other. A box and one inside it can still
-  end up in one group, through a chain of other layers.
+- A layer with no recovered pixel is grouped by its box like any other.
 - A number for `--pin` can be of any size. If several have no layer, the first that was given is named.
   That's refused ahead of an output folder that can't be saved.
 - Blending works on the levels that the files store, and not in linear light. Color profiles and gamma

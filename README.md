@@ -26,7 +26,7 @@ Inputs are opaque PNG files of one size. A background can also be a color, such 
 | `--blend NAME` | all | Try only `normal`, `add` or `multiply`. It can be repeated |
 | `--stack` | | Let a piece come out as normal paint over a glow or a shadow. `--blend` has to allow normal, and add or multiply |
 | `--together PIXELS` | | Mirror layers as a group if they're this near, from 0 to 65535 |
-| `--pin N` | | Keep layer N where it is, along with its group or stack. It can be repeated |
+| `--pin N` | | Keep layer N where it is, along with its group or stack and what's inside them. It can be repeated |
 
 If the copies are noisy or dithered, set the tolerance to twice the noise, or the noise will join all
 the pieces into one. The exit code is 0 once the folder is saved, even if some pixels weren't
@@ -71,13 +71,18 @@ has a hole behind a solid badge. Stacks have limits:
 ## Groups
 By default each layer is mirrored by itself, so a "50" whose digits don't touch reads "05". With `--together`,
 two layers are near if at most PIXELS columns and at most PIXELS rows lie between their boxes. Ranges that
-overlap or abut have none between them. But a box isn't near one that it wholly contains, so a frame
-doesn't capture what's inside it. Near layers form a group, also through a chain. The smallest box around
-a group is mirrored, and each layer keeps its place within that box. The pictures stay the same.
-A stack counts as one box, and its two layers are always in one group.
+overlap or abut have none between them. But a box isn't near one that it wholly contains. Near layers form
+a group, also through a chain. Then each piece that's grouped with another brings in every layer whose box is
+wholly inside its own, so a label stays in its button. A piece that's alone brings in nothing, so a border around
+the banner still lets its contents be mirrored. A stack counts as one piece, and its two layers are always in
+one group.
+
+The smallest box around a group is mirrored, and each layer keeps its place within that box. The pictures
+stay the same.
 
 This goes by boxes alone, and doesn't know text from decoration. An ornament that's as near to a word as
-its letters are to each other will stay on the same side of it.
+its letters are to each other will stay on the same side of it. And a lone letter is like a border, so a dot
+that's inside its box is still mirrored by itself.
 
 ## Pins
 A logo or a legal mark often has to stay in its corner. Look at the layers, and then run again with the same
@@ -87,9 +92,10 @@ pictures and options, a new folder, and `--pin N` for each layer that stays. Wit
 
 Nothing is moved out of a pinned layer's way, so a mirrored layer may land on it.
 
-A pin on any layer of a group holds the whole group, and a pin on either layer of a stack holds both. All of
-them are then reported as pinned. If that holds too much, lower `--together`. Leading zeros are allowed, as in
-the files' names. If there's no layer N, the command says how many there are, saves nothing and exits with 2.
+A pin on any layer of a group holds the whole group, and a pin on either layer of a stack holds both. It also
+holds every layer whose box is wholly inside one of theirs, such as the C of a ©, though that keeps its `group`.
+All of them are then reported as pinned. If a group holds too much, lower `--together`. Leading zeros are allowed,
+as in the files' names. If there's no layer N, the command says how many there are, saves nothing and exits with 2.
 
 ## What comes out
 - **layer-N-STYLE.png** is one piece or half of a stack, cropped, with transparency. Lay it on with CSS's `normal`,
@@ -170,8 +176,9 @@ Positions:
 - Layers in one group keep their order and spacing, with or without pins. A layer that's listed as over an effect
   has that effect's box, mirrored position and group.
 - A layer that `--pin` names is marked as pinned, and its mirrored position is its own. That goes for the rest of
-  its group or stack too. Pins change nothing else that's listed of any layer, such as its file's name or its
-  counts. Once the options are read, a pin is refused exactly when there's no such layer.
+  its group or stack too, and for each layer that's inside one of their boxes, with its own group. Pins change
+  nothing else that's listed of any layer, such as its file's name or its counts. Once the options are read, a pin
+  is refused exactly when there's no such layer.
 
 The compiler also checks that files are only written by saving the output folder.
 
@@ -184,8 +191,9 @@ Its model of `--stack` has none, and uses the command's search for paint in both
   that NOTES.md describes.
 - Which stacks are tried and dropped, and that a tie between stacks goes to the first. Also that noisy
   copies get paint in both layers, if the tolerance is 2 levels above the noise.
-- Which layers are near, and so in one group. That's compared with trying every pair, and timed on
-  100,000 layers.
+- Which layers are in one group, because they're near or one brings in another. So it's also only tested that a
+  grouped piece's contents keep their places, and that a group is never partly inside a pinned box that isn't in
+  it. That's compared with trying every pair, and timed on 100,000 nested layers.
 - Reading the options, such as which styles `--blend` allows. Reading the PNG files, whole or in bands, and giving
   each band to the right job. That includes refusing a wrong size before anything is decoded, reading small
   blocks quickly, and decoding no ordinary RGB or RGBA file whole.

@@ -30,7 +30,7 @@ data Options {
   blends: List<Blend>,          // try only this style, and not all three
   stack: Bool,                  // let a piece come out as normal paint over a glow or a shadow
   together: u16?,               // mirror layers as a group if at most this much lies between them
-  pins: List<Pin>,              // keep layer N where it is, along with its group or stack
+  pins: List<Pin>,              // keep layer N where it is, with its group and what's inside it
 }
 
 Options is cli.Cli {

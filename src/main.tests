@@ -331,7 +331,7 @@ test "boxes that are near enough are mirrored together" with scenarios {
   })
 }
 
-test "a frame doesn't capture what's inside it" with scenarios {
+test "a lone frame doesn't capture what's inside it" with scenarios {
   with_shots(loose_boxes(true), "--together 1", answer => {
     expect answer.lines[0] == "layer-1-normal.png: 20x7 at 0,0, mirrored at 0,0"
     expect answer.manifest.layers.map(layer => layer.mirrored_x) == [0, 12, 16, 6]

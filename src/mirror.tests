@@ -15,12 +15,12 @@ test "the groups are those that trying every pair gives" (seed: u64, count: BoxC
   }
 }
 
-test "a box inside a frame still joins it through a box that's near both" {
+test "a box inside a frame joins it once the frame is near another, which the box needn't be" {
   boxes = [
     Bounds { x: 0, y: 0, width: 9, height: 9 },
     Bounds { x: 6, y: 4, width: 1, height: 1 },
     Bounds { x: 10, y: 4, width: 1, height: 1 },
   ]
-  expect mirror(boxes, 2, 20).map(place => place.first) == [0, 1, 0]
-  expect mirror(boxes, 3, 20).map(place => place.first) == [0, 0, 0]
+  expect mirror(boxes, 0, 20).map(place => place.first) == [0, 1, 2]
+  expect mirror(boxes, each(1, 2, 3), 20).map(place => place.first) == [0, 0, 0]
 }

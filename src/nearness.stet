@@ -1,48 +1,19 @@
-// Finds the groups that layers form, when each is joined to those that are near it.
+// Finds the groups that layers form, when each is joined to those that are near it, and then those
+// that are in a group bring in what's inside them.
 //
 // Any number of boxes may be near each other, or inside each other, so pairs aren't tried one by
 // one. The boxes go in a tree. Each box skips the branches that have nothing near it, and those
 // that are all in its group already.
 import graph
+import ./edges { Edges }
+import ./frames { first_frames }
 import ./terms { Bounds }
 
-// The right and bottom edges are just past the last column and row.
-data Edges { left: Int, top: Int, right: Int, bottom: Int }
-
-fn Edges.of(box: Bounds) -> Edges {
-  Edges { left: box.x, top: box.y, right: box.x + box.width, bottom: box.y + box.height }
-}
-
 // Whether at most so many columns, and so many rows, lie between them.
-fn Edges.reaches(self, other: Edges, pixels: u16) -> Bool {
-  max(other.left - @right, @left - other.right) <= pixels
-    and max(other.top - @bottom, @top - other.bottom) <= pixels
+fn reaches(a: Edges, b: Edges, pixels: u16) -> Bool {
+  max(b.left - a.right, a.left - b.right) <= pixels
+    and max(b.top - a.bottom, a.top - b.bottom) <= pixels
 }
-
-fn Edges.contains(self, other: Edges) -> Bool {
-  @left <= other.left and @top <= other.top and other.right <= @right and other.bottom <= @bottom
-}
-
-// The innermost of each edge, which may cross.
-fn Edges.inner(self, other: Edges) -> Edges {
-  Edges {
-    left: max(@left, other.left),
-    top: max(@top, other.top),
-    right: min(@right, other.right),
-    bottom: min(@bottom, other.bottom),
-  }
-}
-
-fn Edges.outer(self, other: Edges) -> Edges {
-  Edges {
-    left: min(@left, other.left),
-    top: min(@top, other.top),
-    right: max(@right, other.right),
-    bottom: max(@bottom, other.bottom),
-  }
-}
-
-fn Edges.list(self) -> [Int; 4] { [@left, @top, @right, @bottom] }
 
 data Item { index: Size, edges: Edges }
 
@@ -57,7 +28,7 @@ data Branch {
 
 // For a branch of one box, this is just whether they're near.
 fn Branch.may_be_near(self, box: Edges, pixels: u16) -> Bool {
-  box.reaches(@outer, pixels) and not box.contains(@outer) and not @inner.contains(box)
+  reaches(box, @outer, pixels) and not box.contains(@outer) and not @inner.contains(box)
 }
 
 type Tree { branches: List<Branch> = [], sets: graph.UnionFind = graph.UnionFind.new() }
@@ -74,8 +45,7 @@ fn Tree.add(edit self, edit items: [Item]) -> Size {
 
   if items.size > 1 {
     // Splitting by the edge that varies most also parts frames from what's inside them.
-    (inner, outer) = (branch.inner.list(), branch.outer.list())
-    edge = [0, 1, 2, 3].max_by(own => (outer[own] - inner[own]).abs()) else panic("there are four")
+    edge = branch.inner.most_unlike(branch.outer)
     items.sort_by_int(item => item.edges.list()[edge])
     half = items.size / 2
     branch.halves = (@add(edit items[..half]), @add(edit items[half..]))
@@ -106,6 +76,21 @@ fn Tree.is_all_with(edit self, at: Size, index: Size) -> Bool {
   @branches[at].is_one_group and @sets.find(@branches[at].member) == @sets.find(index)
 }
 
+// Joins each box that's grouped with another to all those inside it. It's enough to join a box to
+// the largest that it's in. Any other is either inside that one or near it, since they overlap.
+fn bring_in_contents(edit sets: graph.UnionFind, items: [Item]) {
+  var sizes = List.filled(items.size, 0)
+  for item in items { sizes[sets.find(item.index)] += 1 }
+
+  var frames = items.filter(item => sizes[sets.find(item.index)] > 1)
+  frames.sort_by_int(
+    item => item.edges.left - item.edges.right + item.edges.top - item.edges.bottom
+  )
+  for i, found in first_frames(items.map(item => item.edges), frames.map(item => item.edges)) {
+    if found is some(first) { _ = sets.union(frames[first].index, items[i].index) }
+  }
+}
+
 // The index of the first box in each box's group.
 pub fn first_in_groups(boxes: [Bounds], pixels: u16) -> List<Size> {
   claim result.size == boxes.size
@@ -115,5 +100,6 @@ pub fn first_in_groups(boxes: [Bounds], pixels: u16) -> List<Size> {
   var items = List.filled_by(boxes.size, index => Item { index, edges: Edges.of(boxes[index]) })
   root = tree.add(edit items)
   for item in items { tree.join(root, item, pixels) }
+  bring_in_contents(edit tree.sets, items)
   tree.sets.labels(boxes.size)
 }

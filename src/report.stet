@@ -1,6 +1,8 @@
 // What a recovery leaves for its user: the files of the output folder, and a summary to print.
 import json { Json }
 import ./blend { Blend }
+import ./edges { Edges }
+import ./frames { first_frames }
 import ./mirror { mirror }
 import ./pins { Pin, has_layer, index_of, is_for }
 import ./style { Style }
@@ -102,7 +104,9 @@ fn lay_out(layers: [LayerFile], together: u16?, canvas_width: Int) -> List<Entry
   entries
 }
 
-// A pin holds its layer's whole group in place, so that neither a group nor a stack is torn apart.
+// A pin holds its layer's whole group in place, so that neither a group nor a stack is torn apart,
+// and all that's inside their boxes. That's always whole groups too, since a layer that's near one
+// inside a box is either inside that box or near it.
 fn hold_pinned(entries: [Entry], pins: [Pin]) -> List<Entry> {
   proved require are_lined_up(entries) and are_spaced(entries)
   claim succeeds == every pin in pins { has_layer(pin, entries.size) }
@@ -111,7 +115,7 @@ fn hold_pinned(entries: [Entry], pins: [Pin]) -> List<Entry> {
   // Those groups stay where they are, and nothing else about any layer changes.
   claim if succeeds {
     every i, entry in entries {
-      if is_named(entry.group, entries, pins) {
+      if is_held(entry.group, entries, pins) {
         result[i] == Entry { ..entry, mirrored_x: entry.x, pinned: true }
       } else {
         result[i] == entry
@@ -142,11 +146,61 @@ fn hold_pinned(entries: [Entry], pins: [Pin]) -> List<Entry> {
   // No pin pulls a stack or a group apart.
   claim if succeeds { are_lined_up(result) and are_spaced(result) }
 
-  var held = Set<Int>()
-  for pin in pins { held.add(entries[index_of(pin, entries.size)].group) }
+  var named = Set<Int>()
+  for pin in pins { named.add(entries[index_of(pin, entries.size)].group) }
+  prove every entry in entries {
+    named.has(entry.group) == is_named(entry.group, entries, pins)
+  }
+
+  frames = entries.filter(entry => named.has(entry.group))
+  prove every entry in entries {
+    is_framed(entry, frames) == any frame in entries {
+      is_named(frame.group, entries, pins) and entry.is_inside(frame)
+    }
+  }
+
+  held = groups_inside(entries, frames)
+  prove every entry in entries { held.has(entry.group) == is_held(entry.group, entries, pins) }
   entries.map(entry => {
     if held.has(entry.group) { Entry { ..entry, mirrored_x: entry.x, pinned: true } } else { entry }
   })
+}
+
+// The groups that have a layer inside the box of any of these frames.
+fn groups_inside(entries: [Entry], frames: [Entry]) -> Set<Int> {
+  claim every group: Int {
+    result.has(group) == any entry in entries { entry.group == group and is_framed(entry, frames) }
+  }
+
+  var groups = Set<Int>()
+  found = first_frames(entries.map(entry => entry.edges()), frames.map(frame => frame.edges()))
+  for i, entry in entries {
+    invariant every group: Int {
+      groups.has(group) == any own in entries[..i] { own.group == group and is_framed(own, frames) }
+    }
+
+    prove (found[i] is not none) == is_framed(entry, frames)
+    if found[i] is not none { groups.add(entry.group) }
+  }
+
+  groups
+}
+
+spec fn is_framed(entry: Entry, frames: [Entry]) -> Bool {
+  any frame in frames { entry.is_inside(frame) }
+}
+
+fn Entry.edges(self) -> Edges {
+  Edges { left: @x, top: @y, right: @x + @width, bottom: @y + @height }
+}
+
+// A layer is inside its own box, so this includes the groups that are named.
+spec fn is_held(group: Int, entries: [Entry], pins: [Pin]) -> Bool {
+  any entry in entries {
+    entry.group == group and any frame in entries {
+      is_named(frame.group, entries, pins) and entry.is_inside(frame)
+    }
+  }
 }
 
 spec fn is_named(group: Int, entries: [Entry], pins: [Pin]) -> Bool {
