@@ -1,4 +1,5 @@
 // These tests run the real main on a simulated machine.
+import crc
 import json
 import random
 import server/scenarios {
@@ -7,7 +8,7 @@ import server/scenarios {
 }
 import ./audit { Entry, Manifest, audit, by_piece, is_held }
 import ./picture { Picture }
-import ./pixel { opacity, rgb, rgba, transparent }
+import ./pixel { distance, level, opacity, rgb, rgba, transparent }
 import ./plain/stack { Stack }
 import ./png/decoder { decode }
 import ./png/encoder { encode }
@@ -279,6 +280,54 @@ test "with no tolerance, the samples only lose the pixels that have no exact pai
   })
 }
 
+const white = rgb(255, 255, 255)
+
+// What a layer of shade gives over white.
+fn over_white(name: Str) -> List<u32> {
+  decode(saved("out", name)).pixels.map(paint => Blend.multiply.flatten(paint, white))
+}
+
+fn Answer.expect_exact_shade(self) {
+  expect @manifest.layers.map(own => (own.blend, own.squared_errors["multiply"]))
+    == [("multiply", 0)]
+}
+
+test "a gray shadow over a brand red and a navy is gray over white" with scenarios {
+  shots = [("#e30613", [u32(0xd10611), 0xd00511]), ("#000080", [u32(0x000076), 0x000075])].map(
+    ((background, colors)) => Shot { flat: drawn(2, 1, (x, _) => solid(colors[x])), background }
+  )
+
+  with_shots(shots, "", answer => {
+    answer.expect_exact_shade()
+    [first, second] = over_white("layer-1-multiply.png") else panic("there are two")
+    expect first == solid(0xeaeaea) or first == solid(0xebebeb)
+    expect second == solid(0xe9e9e9) or second == solid(0xeaeaea)
+  })
+}
+
+test "so is a ramp of it, within 2 levels of the truth" with scenarios {
+  ramp = List.filled_by(200, x => rgba(90, 90, 90, i32(20 + x)))
+  shots = [("#e60212", u32(0xe60212)), ("#00038c", 0x00038c)].map(((background, color)) => Shot {
+    flat: drawn(200, 1, (x, _) => Blend.multiply.flatten(ramp[x], solid(color))),
+    background,
+  })
+
+  with_shots(shots, "", answer => {
+    answer.expect_exact_shade()
+    paints = decode(saved("out", "layer-1-multiply.png")).pixels
+    expect paints.all(paint => level(paint, 0) == level(paint, 1) == level(paint, 2))
+    for x, color in over_white("layer-1-multiply.png") {
+      expect distance(color, Blend.multiply.flatten(ramp[x], white)) <= 2
+    }
+  })
+}
+
+test "shade keeps its tint where no gray is exact" with scenarios {
+  with_shots([dot(0x0d0f31, "#141e50"), dot(0x93635d, "#dcc896")], "", _ => {
+    expect decode(saved("out", "layer-1-multiply.png")).pixels == [rgba(0x58, 0x01, 0x3e, 129)]
+  })
+}
+
 fn white_glow() -> List<Shot> { [dot(0x808080, "#000000"), dot(0xffffff, "#ffffff")] }
 
 test "a white glow over black and white is normal, and ties with add" with scenarios {
@@ -519,6 +568,21 @@ fn with_samples(scene: fn()) {
 // Each layer's mirrored x, and what it has for `pinned`.
 fn Answer.places(self) -> List<(Int, Bool?)> {
   @manifest.layers.map(layer => (layer.mirrored_x, layer.pinned))
+}
+
+test "the samples' summary, map and layers.json stay as they are" with scenarios {
+  set_time_limit(120s)
+  with_samples(() => {
+    expect answer_to(sample_copies).lines == [
+      "layer-1-add.png: 127x127 at 172,9, mirrored at 181,9",
+      "layer-2-normal.png: 119x119 at 26,19, mirrored at 335,19, 24 mismatched",
+      "layer-3-multiply.png: 133x85 at 329,30, mirrored at 18,30",
+      "pixels recovered within 2 levels: 33635 in layers, 37381 clear",
+      "pixels not recovered: 5760 unknown, 24 mismatched",
+    ]
+    expect ["map.png", "layers.json"].map(name => crc.crc32(0, saved("out", name)))
+      == [0x5c18_e62b, 0xdaf0_b8d6]
+  })
 }
 
 test "a pinned layer stays where it is, and no picture changes" with scenarios {
