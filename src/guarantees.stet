@@ -16,8 +16,8 @@ import ./pixel { Level, Pixel, distance, squared_distance, transparent }
 import ./plain/stack { Stack }
 import ./recovery { Recovery, is_recovered, mark_for }
 import ./rules {
-  Look, are_alike, error_of, is_bare, is_clean, is_clean_stack, reproduces, stack_error,
-  stack_reproduces,
+  Look, are_alike, error_of, has_exact_gray, is_bare, is_clean, is_clean_stack, is_exact_gray,
+  reproduces, stack_error, stack_reproduces,
 }
 import ./runs { Point, Run, has_pixel, points_of }
 import ./stacking { Choice }
@@ -154,6 +154,22 @@ pub proof fn paint_means_recovered(
   recovered_paint_reproduces(layer, stack, limits, x, y)
   prove is_band_of(recovery.bands[0], stack, limits)
   mark_is_from_band(recovery, stack, limits, x, y)
+}
+
+// Shade that's saved alone is gray wherever some gray reproduces the copies exactly.
+pub proof fn shade_alone_is_gray(layer: Layer, stack: Stack, limits: Limits, x: Int, y: Int) {
+  require are_made_from(layer.piece.fragments, stack, limits), has_exact_gray(looks(stack, x, y))
+  require has_pixel(layer.marks.recovered, x, y)
+
+  spec coat = coat_at(layer, x, y)
+  claim if layer.file.style is :multiply { is_exact_gray(looks(stack, x, y), coat.upper) }
+  claim if layer.file.style is :normal_over_multiply
+      and coat.lower != transparent
+      and coat.upper == transparent {
+    is_exact_gray(looks(stack, x, y), coat.lower)
+  }
+
+  recovered_paint_reproduces(layer, stack, limits, x, y)
 }
 
 // A pixel is only marked mismatched if it's in a piece, no paint of that piece's style is exact

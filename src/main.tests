@@ -14,8 +14,8 @@ import ./png/decoder { decode }
 import ./png/encoder { encode }
 import ./png/handmade { file_of }
 import ./scenes {
-  SceneHeight, SceneWidth, SmallSide, any_scene, clean_scene, drawn, flattened_over, night_and_sand,
-  stacked_over, stacked_scene,
+  SceneHeight, SceneWidth, SmallSide, any_color, any_level, any_scene, clean_scene, drawn,
+  flattened_over, night_and_sand, stacked_over, stacked_scene,
 }
 import ./style { Coat }
 
@@ -318,6 +318,36 @@ test "so is a ramp of it, within 2 levels of the truth" with scenarios {
     expect paints.all(paint => level(paint, 0) == level(paint, 1) == level(paint, 2))
     for x, color in over_white("layer-1-multiply.png") {
       expect distance(color, Blend.multiply.flatten(ramp[x], white)) <= 2
+    }
+  })
+}
+
+// Each pixel has its own gray and its own backgrounds, which are often nearly black in a channel.
+// With a badge in the first column, a piece may be a stack.
+test "any gray shadow is saved as gray, by itself or under a badge" (seed: u64, has_badge: Bool)
+    with scenarios {
+  set_time_limit(120s)
+  var rng = random.new(seed)
+  count = rng.between(2, 4)
+  backgrounds = List.filled_by(count, _ => drawn(30, 5, (_, _) => any_color(edit rng)))
+  shadow = drawn(30, 5, (_, _) => {
+    gray = any_level(edit rng)
+    rgba(gray, gray, gray, any_level(edit rng))
+  })
+
+  stack = stacked_over(backgrounds, (x, y) => {
+    upper = if has_badge and x == 0 { rgb(200, 0, 0) } else { transparent }
+    (:multiply, Coat { lower: shadow.pixels[30 * y + x], upper })
+  })
+
+  with_stack(stack, Limits { tolerance: 0, min_contrast: 1 }, command => {
+    options = if has_badge { "--stack" } else { "--blend multiply" }
+    for layer in answer_to("{command} {options}").manifest.layers {
+      if layer.blend != "multiply" { continue }
+      for i, paint in decode(saved("out", layer.file)).pixels {
+        is_badge = has_badge and layer.x + i % layer.width == 0
+        expect is_badge or level(paint, 0) == level(paint, 1) == level(paint, 2)
+      }
     }
   })
 }

@@ -1,7 +1,7 @@
 // What the spec's rules mean at one pixel. The command's claims are all in these terms, and none of
 // its code calls them.
 import ./blend { Blend }
-import ./pixel { Pixel, distance, squared_distance }
+import ./pixel { Pixel, distance, level, squared_distance }
 import ./style { Coat, Effect }
 
 // One pixel of a copy, and the same pixel of its background. A pixel has a look for each copy.
@@ -29,6 +29,16 @@ pub spec fn reproduces(looks: [Look], blend: Blend, paint: Pixel, tolerance: Int
 // Whether the copies are clean in this style: some paint reproduces them all exactly.
 pub spec fn is_clean(looks: [Look], blend: Blend) -> Bool {
   any paint: Pixel { reproduces(looks, blend, paint, 0) }
+}
+
+// Whether it has equal red, green and blue, at any opacity, and reproduces the copies exactly as
+// shade.
+pub spec fn is_exact_gray(looks: [Look], paint: Pixel) -> Bool {
+  level(paint, 0) == level(paint, 1) == level(paint, 2) and reproduces(looks, :multiply, paint, 0)
+}
+
+pub spec fn has_exact_gray(looks: [Look]) -> Bool {
+  any paint: Pixel { is_exact_gray(looks, paint) }
 }
 
 // This paint's squared error, summed over each channel of each copy.
