@@ -23,6 +23,7 @@
 15. Pinning changes no picture, no file's name and no count of pixels.
 16. What's inside the box of a pinned layer, or of a piece that's grouped with another, keeps its place in
     that box.
+17. Shade that's saved alone is gray wherever gray reproduces the copies exactly.
 
 ## Other rules
 The owner has settled the first four.
@@ -52,10 +53,13 @@ The owner has settled the first four.
   paint then gets the exact opacity that's nearest to the fit's, and the exact color nearest to its effect.
 - Light and shade get the least opacity that has their effect. Where that fit isn't exact, shade gets
   the least opacity at which it can be, which may be far more, with a paler color.
+- An exact gray comes ahead of any other shade. It's the fit if that's one, or else the middle one of the
+  blacks that are exact, or else the darkest gray at the least opacity that has one.
 - Some things reproduce the copies without being settled by them, and are still marked recovered.
   Light that clips in every copy comes out as the least that would clip. Shade in a channel that's
-  black in every background is taken from the other channels. Over backgrounds that are all light, a black
-  shadow's normal paint may be exact and yet a few levels too light over black.
+  black in every background is taken from the other channels, and a tint that the copies can't show comes
+  out gray. Over backgrounds that are all light, a black shadow's normal paint may be exact and yet a few
+  levels too light over black.
 - Layers are numbered in the reading order of their first pixels. A piece with no recovered pixel
   still gets its layer, which is empty.
 - A layer with no recovered pixel is grouped by its box like any other.

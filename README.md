@@ -41,6 +41,14 @@ copy over a mid-tone background, or if you know the style, run again with `--ble
 
 A black shadow's tie between normal and multiply is harmless, since black does the same in both.
 
+## Shadows
+Where a pixel is saved as shade alone, it's gray if any gray reproduces its copies exactly. Gray means equal
+red, green and blue, at any opacity. So a clean gray shadow stays gray over a new background.
+
+But a channel that's nearly black in every background, as green is in a red and a navy, can't settle the color
+of tinted or noisy shade, just as clipping in every copy can't settle light's. Such pixels are still marked
+recovered, and may have the wrong color elsewhere. A copy over a mid-tone gray helps with both.
+
 ## Stacks
 A badge touches its own glow or tinted shadow, so they're one piece, and no single style fits both. With
 `--stack`, a piece that has mismatched pixels is also tried as `normal-over-add` and `normal-over-multiply`,
@@ -117,6 +125,7 @@ memory on four cores with AVX-512. Half of that is the finished files, which are
 
 - The search for exact paint takes about a fifth of the time on a sheet of banners, and up to half on one
   that's all graphic. It takes more with a `--min-contrast` that lets in backgrounds a few levels apart.
+- The search for gray shade adds a twentieth on a sheet of banners, and up to a fifth on one that's all shadow.
 - `--stack` tries both stacks at every pixel of every piece, and the search for paint in both layers isn't
   a SIMD loop. Three 11520x6480 copies with 600 glowing badges take about 4 seconds and 130 MB, or 7 if half of
   each badge is translucent. A sheet on which every pixel needs both layers takes half a minute and 1 GB.
@@ -134,12 +143,14 @@ their terms, and src/guarantees.stet states those about pixels and errors. They 
 - They're about the backgrounds that you gave. Over any other, a recovered layer may have the wrong color.
 
 Below, paint is *exact* if it reproduces a pixel in every copy with no error. The *fit* is the least-squares paint
-of src/fit.stet. A single style always gives a pixel its fit, unless that isn't exact and other paint is.
+of src/fit.stet. A single style always gives a pixel its fit, unless that isn't exact and other paint is, or it's
+shade and some gray is exact.
 
 Pixels:
 - A pixel that's marked recovered is in a layer, whose paint there reproduces every copy within the tolerance.
   For a stack, that's its two layers laid on in order. Every run measures this at every pixel, and the proof is
   that the measuring is right and can't be skipped.
+- Shade that's saved alone, in a multiply layer or in a stack, is an exact gray wherever there is one.
 - A layer is transparent wherever the map doesn't say recovered.
 - A pixel is marked unknown exactly when its backgrounds are too alike.
 - At a pixel that's marked clear, each copy is within the tolerance of its bare background. That's checked on

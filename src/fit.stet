@@ -7,7 +7,7 @@ part proofs/fit
 import ./batch { Row, Sample, lanes }
 import ./blend { Blend }
 import ./pixel { Channel, Level, Pixel, distance, level, rgba, squared_distance }
-import ./rules { Look, error_of, is_clean, reproduces }
+import ./rules { Look, error_of, has_exact_gray, is_clean, is_exact_gray, reproduces }
 
 // The paint that best explains each lane of the copies, if it was laid on in this style.
 pub fn fit(blend: Blend, samples: [Sample]) -> Row {

@@ -12,7 +12,7 @@ import ./painting { Dab, Painting, dab_at }
 import ./pixel { Level, transparent }
 import ./rules { error_of }
 import ./runs { Point, Run, points_between, points_of }
-import ./search { make_exact }
+import ./search { make_exact, make_gray }
 import ./solver { Proposals, are_fitted }
 import ./stacking { Single, Stacked, stack_up }
 import ./style { Coat, Effect, Style }
@@ -193,7 +193,7 @@ spec fn is_settled(
     and every k in 0..count { is_paint_for(looks_in(copies, k), blend, paints[k]) }
 }
 
-// Makes the fits exact where it can, and scores them.
+// Makes the fits exact where it can, with gray ahead of any other shade, and scores them.
 inline fn settle(
   blend: Blend,
   edit paints: Row,
@@ -204,6 +204,7 @@ inline fn settle(
   proved require are_fitted(paints, blend, copies)
   claim is_settled(blend, paints, result, copies, count, tolerance)
 
+  if blend is :multiply { make_gray(edit paints, copies) }
   score = measure(blend, paints, copies, count, tolerance)
   if make_exact(blend, edit paints, copies, score.inexact) {
     measure(blend, paints, copies, count, tolerance)

@@ -73,7 +73,7 @@ pub inline fn Span.nearest_strength(self, alpha: Level, wanted: i32) -> Level {
 }
 
 // The greatest strength whose product is at most `limit`, or else 0.
-inline fn most_strength(limit: i32, alpha: Level) -> Level {
+pub inline fn most_strength(limit: i32, alpha: Level) -> Level {
   require limit <= 1 << 18
   claim alpha * result <= max(limit, 0)
   claim alpha == 0 or result == 255 or alpha * (result + 1) > limit

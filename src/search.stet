@@ -3,7 +3,7 @@
 //
 // Each lane tries one opacity after another, until each channel has a color whose product all the
 // copies allow (products.stet), or until no opacity is left. The plain version is in plain/.
-part inks, proofs/search
+part grays, inks, proofs/search
 
 import masks
 import cpu/simd512
@@ -12,9 +12,10 @@ import ./blend { Blend }
 import ./measure { Lane, Staged, look_in, looks_in }
 import ./pixel { Channel, Level, Pixel, level, opacity, rgba }
 import ./products {
-  Amount, Span, light_products, max_product, product, quotient, shade_products, strength,
+  Amount, Span, light_products, max_product, most_strength, product, quotient, shade_products,
+  strength,
 }
-import ./rules { is_clean, reproduces }
+import ./rules { has_exact_gray, is_clean, is_exact_gray, reproduces }
 
 // A batch is searched in groups, each as wide as the widest vector.
 const width = 16
@@ -270,10 +271,27 @@ inline fn search_from_least(blend: Blend, copies: [Staged], g: Group, wanted: u1
   proved require blend is not :normal
   claim result.is_of(blend, copies, g, wanted)
 
-  allowed = Allowed {
-    red: allowed_in(blend, copies, g, 0),
-    green: allowed_in(blend, copies, g, 1),
-    blue: allowed_in(blend, copies, g, 2),
+  allowed = all_allowed(blend, copies, g)
+  found = least_opacities(blend, allowed, wanted)
+  prove every k in 0..width {
+    has_bit(found.exact, k)
+      == (has_bit(wanted, k) and is_clean(looks_in(copies, g * width + k), blend))
+  } by {
+    colors_decide(allowed.at(k), blend, copies, g * width + k, found.alphas[k])
+    no_products_no_paint(allowed.at(k), blend, copies, g * width + k)
+  }
+
+  found
+}
+
+inline fn least_opacities(blend: Blend, allowed: Allowed, wanted: u16) -> Found {
+  claim result.allowed == allowed
+  claim every k in 0..width {
+    if has_bit(result.exact, k) {
+      has_bit(wanted, k) and allowed.at(k).have_colors_at(result.alphas[k])
+    } else {
+      not has_bit(wanted, k) or allowed.at(k).need(blend, 256)
+    }
   }
 
   var alphas: Levels = [0; width], chosen: Levels = [0; width]
@@ -304,14 +322,20 @@ inline fn search_from_least(blend: Blend, copies: [Staged], g: Group, wanted: u1
     for k in 0..width { alphas[k] = min(alphas[k] + 1, 255) }
   }
 
-  prove every k in 0..width {
-    has_bit(exact, k) == (has_bit(wanted, k) and is_clean(looks_in(copies, g * width + k), blend))
-  } by {
-    colors_decide(allowed.at(k), blend, copies, g * width + k, chosen[k])
-    no_products_no_paint(allowed.at(k), blend, copies, g * width + k)
+  Found { exact, alphas: chosen, allowed }
+}
+
+inline fn all_allowed(blend: Blend, copies: [Staged], g: Group) -> Allowed {
+  proved require blend is not :normal
+  claim every k in 0..width {
+    every alpha: Level { result.at(k).are_of(blend, copies, g * width + k, alpha) }
   }
 
-  Found { exact, alphas: chosen, allowed }
+  Allowed {
+    red: allowed_in(blend, copies, g, 0),
+    green: allowed_in(blend, copies, g, 1),
+    blue: allowed_in(blend, copies, g, 2),
+  }
 }
 
 inline fn allowed_in(blend: Blend, copies: [Staged], g: Group, c: Channel) -> Spans {

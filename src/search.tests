@@ -19,6 +19,7 @@ fn staged_from(sample: Sample) -> Staged {
 
 fn searched(blend: Blend, samples: [Sample]) -> Row {
   var paints = fit(blend, samples)
+  if blend is :multiply { make_gray(edit paints, samples.map(staged_from)) }
   worst = worst_errors(blend, paints, samples)
   _ = make_exact(blend, edit paints, samples.map(staged_from), masks.bitmask_x64(k => worst[k] > 0))
   paints
@@ -26,12 +27,14 @@ fn searched(blend: Blend, samples: [Sample]) -> Row {
 
 type Copies = Int where 2 <= it <= 9
 
-// Each lane has its own paint. Its backgrounds are far apart, or only a few levels.
+// Each lane has its own paint, which may be gray. Its backgrounds are far apart, or only a few
+// levels.
 fn clean_samples(edit rng: random.Rng, blend: Blend, copies: Copies) -> List<Sample> {
   var samples = List.filled(copies, Sample {})
   for k in 0..lanes {
     (alpha, base, are_near) = (any_level(edit rng), any_color(edit rng), rng.chance(0.5))
-    paint = any_color(edit rng, alpha)
+    gray = any_level(edit rng)
+    paint = if rng.chance(0.3) { rgba(gray, gray, gray, alpha) } else { any_color(edit rng, alpha) }
     for edit sample in samples {
       step = i32(rng.below(40))
       sample.background[k] = if are_near {
@@ -105,5 +108,19 @@ test "a gray shadow stays gray in a channel that's black in every background" {
 
     on_white = Blend.multiply.flatten(searched(:multiply, samples)[0], rgb(255, 255, 255))
     expect Int(level(on_white, 1) - level(on_white, 0)).abs() <= 1
+  }
+}
+
+test "gray shade over dark backgrounds is in the middle of what they allow" {
+  for alpha in 20..=235 {
+    shadow = rgba(0, 0, 0, i32(alpha))
+    samples = [rgb(32, 1, 0), rgb(0, 2, 31)].map(under => Sample {
+      flat: [Blend.multiply.flatten(shadow, under); lanes],
+      background: [under; lanes],
+    })
+
+    // A level of these copies is 8 of opacity.
+    found = searched(:multiply, samples)[0]
+    expect found == rgba(0, 0, 0, opacity(found)) and (Int(opacity(found)) - alpha).abs() <= 4
   }
 }

@@ -4,18 +4,38 @@ import /src/blend { Blend }
 import /src/fit { fit }
 import /src/pixel { Channel, Level, Pixel, level, opacity, rgba }
 
-// Each lane's fit, or exact paint where the fit misses some.
+// Each lane's fit, or exact paint where the fit misses some. Gray comes ahead of any other shade.
 pub fn find_paints(blend: Blend, samples: [Sample]) -> Row {
   require samples.size > 0
 
   var paints = fit(blend, samples)
   for k, error in worst_errors(blend, paints, samples) {
-    if error > 0 {
+    is_gray = level(paints[k], 0) == level(paints[k], 1) == level(paints[k], 2)
+    if error == 0 and is_gray { continue }
+    if blend is :multiply and exact_gray(samples, k) is some(gray) {
+      paints[k] = gray
+    } else if error > 0 {
       paints[k] = exact_paint(blend, samples, k, paints[k]) else paints[k]
     }
   }
 
   paints
+}
+
+// The middle one of the blacks that are exact, or else the darkest gray at the least opacity.
+fn exact_gray(samples: [Sample], k: Int) -> Pixel? {
+  grays = levels.filter_map(alpha => {
+    var colors = levels[..]
+    for c in 0..3 {
+      colors = exact_colors(colors, :multiply, samples, k, alpha, c)
+    }
+
+    color = try colors.first()
+    rgba(color, color, color, alpha)
+  })
+
+  blacks = grays.filter(gray => level(gray, 0) == 0)
+  if blacks.is_empty() { grays.first() } else { blacks[(blacks.size - 1) / 2] }
 }
 
 // Normal paint gets the opacity that's nearest to the fit's, and light and shade the least.
@@ -49,16 +69,29 @@ fn exact_color(
   alpha: Level,
   c: Channel,
 ) -> Level? {
+  colors = exact_colors(levels, blend, samples, k, alpha, c)
+  wanted = opacity(fitted) * strength(blend, level(fitted, c))
+  colors.min_by(own => (Int(alpha * strength(blend, own) - wanted).abs(), -strength(blend, own)))
+}
+
+// Those of these colors, from dark to light, that are exact in one channel.
+fn exact_colors(
+  all: [Level],
+  blend: Blend,
+  samples: [Sample],
+  k: Int,
+  alpha: Level,
+  c: Channel,
+) -> [Level] {
   // A lighter color never gives a darker result, so each copy leaves one stretch of them.
-  var colors = levels[..]
+  var colors = all
   for sample in samples {
     (flat, under) = (level(sample.flat[k], c), level(sample.background[k], c))
     colors = colors[colors.partition_point(own => blend.mix(own, alpha, under) < flat)..]
     colors = colors[..colors.partition_point(own => blend.mix(own, alpha, under) == flat)]
   }
 
-  wanted = opacity(fitted) * strength(blend, level(fitted, c))
-  colors.min_by(own => (Int(alpha * strength(blend, own) - wanted).abs(), -strength(blend, own)))
+  colors
 }
 
 fn strength(blend: Blend, color: Level) -> i32 {

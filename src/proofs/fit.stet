@@ -13,11 +13,14 @@ pub spec fn fitted(blend: Blend, looks: [Look]) -> Pixel {
 }
 
 // A pixel's paint is its fit, unless that isn't exact and other paint is. Then it's exact.
+// But shade is an exact gray wherever there is one.
 pub spec fn is_paint_for(looks: [Look], blend: Blend, paint: Pixel) -> Bool {
   opaque
 
   fit = fitted(blend, looks)
-  if is_clean(looks, blend) and not reproduces(looks, blend, fit, 0) {
+  if blend is :multiply and has_exact_gray(looks) {
+    is_exact_gray(looks, paint)
+  } else if is_clean(looks, blend) and not reproduces(looks, blend, fit, 0) {
     reproduces(looks, blend, paint, 0)
   } else {
     paint == fit

@@ -128,6 +128,39 @@ spec fn Found.is_of(self, blend: Blend, copies: [Staged], g: Group, wanted: u16)
   }
 }
 
+// Whether the span has just the products of the grays that are exact.
+spec fn has_just_grays(span: Span, copies: [Staged], k: Lane) -> Bool {
+  opaque
+
+  every paint: Pixel {
+    is_exact_gray(looks_in(copies, k), paint) == is_gray_in(span, paint)
+  }
+}
+
+spec fn Spans.are_grays_of(self, copies: [Staged], g: Group) -> Bool {
+  every k in 0..width { has_just_grays(@at(k), copies, g * width + k) }
+}
+
+proof fn common_products_decide(own: Products, common: Span, copies: [Staged], k: Lane) {
+  require every alpha: Level { own.are_of(:multiply, copies, k, alpha) }
+  require common.low == max(max(own.red.low, own.green.low), own.blue.low)
+  require common.high == min(min(own.red.high, own.green.high), own.blue.high)
+  claim has_just_grays(common, copies, k)
+
+  prove every paint: Pixel {
+    is_exact_gray(looks_in(copies, k), paint) == is_gray_in(common, paint)
+  } by {
+    products_decide(own, :multiply, copies, k, paint)
+  }
+}
+
+proof fn no_products_no_gray(span: Span, copies: [Staged], k: Lane) {
+  require has_just_grays(span, copies, k)
+  claim if Products { red: span, green: span, blue: span }.need(:multiply, 256) {
+    not has_exact_gray(looks_in(copies, k))
+  }
+}
+
 // An opacity's place in the order in which they're tried.
 spec fn rank(alpha: Int, best: Int) -> Int {
   if alpha > best { 2 * (alpha - best) - 1 } else { 2 * (best - alpha) }
