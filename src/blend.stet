@@ -34,6 +34,13 @@ pub inline fn Blend.mix(self, color: Level, alpha: Level, under: Level) -> Level
   }
 }
 
+// Added paint can be flattened over black first. It's then opaque, so it doesn't matter whether an
+// editor's Add applies the opacity before it clips or after.
+pub proof fn light_survives_flattening(color: Level, alpha: Level, under: Level) {
+  claim Blend.add.mix(Blend.normal.mix(color, alpha, 0), 255, under)
+    == Blend.add.mix(color, alpha, under)
+}
+
 // The exact result, in 65,025ths of a level. The paint's color is blended with what's under it, and
 // then weighted by its opacity, except that light is simply added, up to white.
 spec fn Blend.textbook(self, color: Int, alpha: Int, under: Int) -> Int {
