@@ -41,6 +41,17 @@ copy over a mid-tone background, or if you know the style, run again with `--ble
 
 A black shadow's tie between normal and multiply is harmless, since black does the same in both.
 
+## Glows
+An added layer needs this formula in each channel, with all levels out of 255. It's CSS's `plus-lighter`:
+
+    result = min(255, background + color * opacity / 255)
+
+Not every editor's Add does that. One that clips first and applies the opacity afterward leaves the samples' glow
+up to 42 levels too dark over sand. To test an editor, add a white layer whose pixels have an opacity of 64 (25%)
+over #808080. It has to give #c0c0c0. A mode that gives #a0a0a0 is the wrong kind.
+
+This works with either kind of Add: flatten the layer over black, and add that at full opacity.
+
 ## Shadows
 Where a pixel is saved as shade alone, it's gray if any gray reproduces its copies exactly. Gray means equal
 red, green and blue, at any opacity. So a clean gray shadow stays gray over a new background.
@@ -107,7 +118,7 @@ as in the files' names. If there's no layer N, the command says how many there a
 
 ## What comes out
 - **layer-N-STYLE.png** is one piece or half of a stack, cropped, with transparency. Lay it on with CSS's `normal`,
-  `plus-lighter` or `multiply`, or your editor's equivalent. Unrecovered pixels are left transparent.
+  `plus-lighter` or `multiply`. For an editor's Add, see "Glows" above. Unrecovered pixels are left transparent.
 - **map.png** is white where a layer has the pixel, and black where the pixel was recovered as clear.
   It's blue where the pixel is *unknown*, because the backgrounds are too alike, and red where it's
   *mismatched*, because no paint is exact, and the fit misses a copy by more than the tolerance.
@@ -167,6 +178,8 @@ Styles:
   paint, and otherwise the fit's error, which isn't always the least possible. In a stack, a recovered pixel adds
   the error of the paint that it gets.
 - Each of the three blending formulas gives the level that's nearest to the textbook's.
+- By those formulas, added paint does just the same when it's flattened over black and added at full opacity.
+  No editor has been tried.
 
 Stacks:
 - `--stack` loses no pixel that's recovered without it.
