@@ -519,6 +519,23 @@ test "a blemish on a stack is in neither layer, and is counted once" with scenar
   })
 }
 
+test "a glow beside a large, faint panel is kept, with the panel in the normal layer"
+    with scenarios {
+  panel = List<Both>.filled(98, (0x192253, 0xddc998))
+  with_shots(row_of([solid_red, (0x32365b, 0xfae0a1)] + panel), "--stack", answer => {
+    expect answer.lines == [
+      "layer-1-add.png: 100x1 at 0,0, mirrored at 0,0",
+      "layer-2-normal.png: 100x1 at 0,0, mirrored at 0,0, over layer 1",
+      "pixels recovered within 2 levels: 100 in layers, 0 clear",
+      "pixels not recovered: 0 unknown, 0 mismatched",
+    ]
+    expect painted_in("layer-1-add.png") == [1]
+    expect painted_in("layer-2-normal.png") == List.filled_by(100, x => x).filter(x => x != 1)
+    errors = answer.manifest.layers[1].squared_errors
+    expect (errors["normal"], errors["normal-over-add"]) == (1001, 0)
+  })
+}
+
 test "a stack is mirrored as one box" with scenarios {
   (options, xs, groups) = each(("", [4, 4, 2], [1, 1, 3]), ("--together 1", [2, 2, 7], [1, 1, 1]))
   with_shots(row_of(on_glow + [empty, solid_red, empty, empty]), "--stack {options}", answer => {
