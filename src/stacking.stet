@@ -46,6 +46,11 @@ pub spec fn Choice.is_right(self, looks: [Look], effect: Effect, tolerance: Leve
     }
 }
 
+// Whether one of the layers has exact paint by itself. Lettering doesn't count as an effect.
+spec fn is_clean_alone(looks: [Look], effect: Effect, tolerance: Level) -> Bool {
+  is_clean(looks, :normal) or (is_clean(looks, effect) and not are_copies_alike(looks, tolerance))
+}
+
 // One style's paint for a batch, and a bit for each lane where that reproduces the copies.
 pub data Single { paints: read Row, kept: u64 }
 
@@ -91,6 +96,13 @@ pub inline fn stack_up(
   proved require upper.is_of(:normal, copies, count, tolerance)
   claim every k in 0..count {
     result.at(k).is_right(looks_in(copies, k), effect, tolerance)
+  }
+
+  // Clean pixels don't count against a stack, or enough of them would cost a piece its effect.
+  claim every k in 0..count {
+    if is_clean_alone(looks_in(copies, k), effect, tolerance) {
+      has_bit(result.kept, k) and result.errors[k] == 0
+    }
   }
 
   claim every k in count..lanes { not has_bit(result.kept, k) }

@@ -78,7 +78,10 @@ fn attempts_at(copies: Stack, layer: Layer, blends: [Blend], tolerance: Level) -
 
 fn choose(looks: [Look], effect: Effect, lower: Pixel, upper: Pixel, tolerance: Level) -> Choice {
   var coats: List<Coat> = [Coat { lower }, Coat { upper }]
-  if looks.all(a => looks.all(b => distance(a.flat, b.flat) <= tolerance)) { coats.reverse() }
+  are_exact =
+    coats.map(coat => looks.all(look => distance(laid(effect, coat, look), look.flat) == 0))
+  are_alike = looks.all(a => looks.all(b => distance(a.flat, b.flat) <= tolerance))
+  if are_alike or are_exact == [false, true] { coats.reverse() }
   if find_pairing(looks, effect, tolerance) is some(both) { coats.push(both.coat) }
 
   errors =
