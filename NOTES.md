@@ -40,8 +40,9 @@ The owner has settled the first four.
 - With it, a piece that has a mismatched pixel is also tried in each stack that includes its single style.
   A stack that recovers no more pixels is dropped, and isn't listed as tried, whatever its error.
 - In a stack, a pixel takes the first of these that's within the tolerance: the effect alone, normal paint
-  alone, or paint in both layers. Where its copies are within the tolerance of each other, normal comes
-  first. If none fits, its error is the lower of its errors in the two styles.
+  alone, or paint in both layers. Normal comes first where its copies are within the tolerance of each
+  other, or where normal paint alone is exact and the effect alone isn't. If none fits, its error is the
+  lower of its errors in the two styles.
 - Where a pixel has paint in both layers, the normal paint is as opaque as the copies allow, short of
   solid, and the effect is as weak as they allow, with an opacity of at least 1. That paint may miss by a
   level or two where other paint is exact, and a pixel whose noise is near the tolerance may get none.

@@ -78,12 +78,14 @@ Lay the effect on the background in its own style, and then the normal layer ove
 
 Don't merge the two, or put them in an isolated group, since the effect has to blend with the background.
 A pixel is in the effect alone if that's within the tolerance, or else in the normal layer alone, or else in
-both. Where the copies agree, as on white or black lettering, the normal layer comes first. So the effect
-has a hole behind a solid badge. Stacks have limits:
+both. The normal layer comes first where the copies agree, as on white or black lettering, so the effect has a
+hole behind a solid badge. It also comes first where it reproduces the copies exactly and the effect doesn't,
+as on a faint panel. Stacks have limits:
 
 - The copies don't settle how a soft edge is shared between the two layers. The normal one gets as much
   as it can, so the edge, or a translucent badge, may look wrong if you move or recolor only one of them.
 - With only two copies, a blemish can pass for paint. A third makes that less likely.
+- A faint panel that's noisy can still pass for the effect. If it's large, the stack may then lose to one style.
 - A piece gets one effect at most, so a badge with both a glow and a tinted shadow loses one of them.
 - With a tolerance of 0 or 1, a pixel that needs both layers may be mismatched even in clean copies.
 
@@ -185,6 +187,8 @@ Stacks:
 - `--stack` loses no pixel that's recovered without it.
 - A recovered pixel is in the effect, the normal layer or both, in the order under "Stacks" above. A layer that
   it doesn't use is transparent there.
+- A pixel adds nothing to a stack's error if normal paint alone is exact there, or if the effect alone is and the
+  copies don't agree.
 - In a piece that's saved as a stack, a pixel is only mismatched if it would be in each of the two styles alone,
   and it then has the lower of their errors. At a tolerance of 2 or more, no pair of paints is exact there either.
   But a single style can beat a stack that has exact paint everywhere, and then pixels stay mismatched.

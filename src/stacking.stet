@@ -4,7 +4,7 @@ part proofs/stacking
 import masks
 import ./batch { Row, lanes }
 import ./blend { Blend }
-import ./fit { fit_error, is_fit_within, is_paint_for, paint_decides }
+import ./fit { exact_paint_has_no_error, fit_error, is_fit_within, is_paint_for, paint_decides }
 import ./measure { Lane, LaneCount, Staged, errors_by_lane, look_in, looks_in }
 import ./pairing { find_pairing, has_exact_pair, is_exact_pair }
 import ./pixel {
@@ -20,14 +20,16 @@ import ./style { Coat, Effect }
 pub spec data Choice { coat: Coat, is_kept: Bool, error: Int }
 
 // Whether it's the first that fits of the effect alone, normal paint alone and paint in both, or of
-// the first two the other way round where the copies are alike. An exact pair is never missed at
-// a tolerance of 2 or more.
+// the first two the other way round where the copies are alike, or only normal paint is exact.
+// An exact pair is never missed at a tolerance of 2 or more.
 pub spec fn Choice.is_right(self, looks: [Look], effect: Effect, tolerance: Level) -> Bool {
   opaque
 
   effect_fits = is_fit_within(looks, effect, tolerance)
   normal_fits = is_fit_within(looks, :normal, tolerance)
-  has_right_paint = if normal_fits and (are_copies_alike(looks, tolerance) or not effect_fits) {
+  is_normal_first =
+    are_copies_alike(looks, tolerance) or (is_clean(looks, :normal) and not is_clean(looks, effect))
+  has_right_paint = if normal_fits and (is_normal_first or not effect_fits) {
     @is_kept and @coat.lower == transparent and is_paint_for(looks, :normal, @coat.upper)
   } else if effect_fits {
     @is_kept and @coat.upper == transparent and is_paint_for(looks, effect, @coat.lower)
@@ -125,7 +127,10 @@ pub inline fn stack_up(
     spec looks = looks_in(copies, k)
     proof alone_decides(looks, effect, lower.paints[k], upper.paints[k], tolerance)
     proof clean_stack_is_found(looks, effect)
-    if is_set(upper_lanes, k) {
+
+    // A faint panel can pass for an effect, but would then add a little error at every pixel.
+    is_only_normal_exact = upper_errors[k] == 0 and lower_errors[k] > 0
+    if is_set(upper_lanes, k) or is_only_normal_exact {
       (stacked.upper[k], stacked.errors[k]) = (upper.paints[k], upper_errors[k])
     } else if is_set(lower.kept, k) {
       (stacked.lower[k], stacked.errors[k]) = (lower.paints[k], lower_errors[k])

@@ -24,6 +24,8 @@ spec fn acts_as(
     and stack_reproduces(looks, effect, coat, tolerance) == is_fit_within(looks, blend, tolerance)
     and error_of(looks, blend, paint) == fit_error(looks, blend)
     and stack_error(looks, effect, coat) == fit_error(looks, blend)
+    and fit_error(looks, blend) >= 0
+    and (fit_error(looks, blend) == 0) == is_clean(looks, blend)
 }
 
 proof fn alone_decides(
@@ -39,6 +41,8 @@ proof fn alone_decides(
 
   paint_decides(looks, effect, lower, tolerance)
   paint_decides(looks, :normal, upper, tolerance)
+  exact_paint_has_no_error(looks, effect, lower)
+  exact_paint_has_no_error(looks, :normal, upper)
   prove every look in looks {
     stacked_on(look.background, effect, Coat { lower }) == effect.flatten(lower, look.background)
       and stacked_on(look.background, effect, Coat { upper })
