@@ -12,7 +12,7 @@ import ./pixel { distance, level, opacity, rgb, rgba, transparent }
 import ./plain/stack { Stack }
 import ./png/decoder { decode }
 import ./png/encoder { encode }
-import ./png/handmade { file_of }
+import ./png/handmade { file_of, with_chunks, with_second_frame }
 import ./scenes {
   SceneHeight, SceneWidth, SmallSide, any_color, any_level, any_scene, clean_scene, drawn,
   flattened_over, night_and_sand, stacked_over, stacked_scene,
@@ -921,6 +921,43 @@ test "whatever the names and headers show is refused before any file is decoded"
   scenarios.run(main, autostart: false, () => {
     for i, file in files { write_file("{i}.png", file) }
     expect_refusal(operands.join(" "), "{operands[at]} {reason}")
+  })
+}
+
+const is_animated = "is animated, but copies and backgrounds have to be still"
+
+test "an animated copy or background is refused, whatever its format" with scenarios {
+  (format, first, second) = each(
+    ([u8(8), 2, 0], [u8(0), 20, 30, 80][..], [u8(0), 200, 0, 0][..]),
+    ([u8(8), 2, 1], [u8(0), 20, 30, 80][..], [u8(0), 200, 0, 0][..]),
+    ([u8(8), 3, 0], [u8(0), 0][..], [u8(0), 1][..]),
+  )
+  still = file_of(1, 1, format, first, palette: [20, 30, 80, 200, 0, 0])
+  sand = file_of(1, 1, [8, 2, 0], [0, 220, 200, 150])
+  scenarios.run(main, autostart: false, () => {
+    write_file("a.png", with_second_frame(still, second))
+    write_file("b.png", with_second_frame(sand, [0, 200, 0, 0]))
+    write_file("night.png", still)
+    write_file("sand.png", sand)
+    expect_refusal("a.png #141e50 b.png #dcc896", "a.png {is_animated}")
+    expect_refusal("night.png night.png sand.png b.png", "b.png {is_animated}")
+  })
+}
+
+test "a still file that has the letters acTL in its text is read" with scenarios {
+  with_tool(() => {
+    before = answer_to(copies, "before")
+    note = concat(["Comment", [0, 0, 0, 0, 8], "acTL"])
+    write_file("a.png", with_chunks(saved(".", "a.png"), "IDAT", [("tEXt", note)]))
+    expect answer_to(copies) == before
+  })
+}
+
+test "neither those letters nor a GIF is taken for a PNG file" with scenarios {
+  (ending, contents) = each(("png", "acTL\n"), ("gif", "GIF89a\n"))
+  scenarios.run(main, autostart: false, () => {
+    for name in ["a", "b"] { write_file("{name}.{ending}", contents) }
+    expect_refusal("a.{ending} #000000 b.{ending} #ffffff", "a.{ending} isn't a PNG file")
   })
 }
 

@@ -3,6 +3,7 @@
 import os
 import pathlib
 import random
+import struct
 import subprocess
 import tempfile
 import zlib
@@ -54,6 +55,15 @@ assert recover() == expected
 strategies = (zlib.Z_FILTERED, zlib.Z_HUFFMAN_ONLY, zlib.Z_RLE, zlib.Z_FIXED)
 save([compressor(strategy=strategy) for strategy in strategies], 7)
 assert recover() == expected
+
+# An animation is refused, though a pipe can only be read once.
+still = pathlib.Path("on-night.png").read_bytes()
+control = b"acTL" + struct.pack(">II", 1, 0)
+animated = still[:33] + struct.pack(">I12sI", 8, control, zlib.crc32(control)) + still[33:]
+refusal = subprocess.run([os.environ["PROGRAM"], "-o", "never", "/dev/stdin", *banner.OPERANDS[1:]],
+                         input=animated, capture_output=True)
+assert (refusal.returncode, refusal.stdout) == (2, b"") and not os.path.exists("never"), refusal
+assert refusal.stderr.startswith(b"unflatten: /dev/stdin is animated"), refusal
 
 # Damage that one core finds halfway has to stop them all.
 damaged = bytearray(pathlib.Path("sand.png").read_bytes())

@@ -22,3 +22,25 @@ pub fn file_of(
   chunks.put(edit file, "IEND", "")
   file
 }
+
+// The same file with more chunks, just before the first of this kind.
+pub fn with_chunks(file: [u8], before: Str, added: [(Text, List<u8>)]) -> List<u8> {
+  at = (file.find_bytes(before) else panic("there's no such chunk")) - 4
+  var longer = copy file[..at]
+  for (kind, body) in added { chunks.put(edit longer, kind, body) }
+  concat([longer, file[at..]])
+}
+
+// Makes an animation of a 1x1 file, whose second frame has these rows.
+pub fn with_second_frame(file: [u8], rows: [u8]) -> List<u8> {
+  first = with_chunks(file, "IDAT", [("acTL", be_words([2, 0])), ("fcTL", frame_control(0))])
+  second = concat([be_words([2]), gzip.compress(rows, :zlib)])
+  with_chunks(first, "IEND", [("fcTL", frame_control(1)), ("fdAT", second)])
+}
+
+// The frame is 1x1, at 0,0, and lasts a second.
+fn frame_control(sequence: u32) -> List<u8> {
+  concat([be_words([sequence, 1, 1, 0, 0]), [0, 1, 0, 1, 0, 0]])
+}
+
+pub fn be_words(words: [u32]) -> List<u8> { words.flat_map(word => word.be_bytes()) }
