@@ -12,7 +12,7 @@ import ./pixel { distance, level, opacity, rgb, rgba, transparent }
 import ./plain/stack { Stack }
 import ./png/decoder { decode }
 import ./png/encoder { encode }
-import ./png/handmade { file_of, with_chunks, with_second_frame }
+import ./png/handmade { be_words, file_of, with_chunks, with_second_frame }
 import ./scenes {
   SceneHeight, SceneWidth, SmallSide, any_color, any_level, any_scene, clean_scene, drawn,
   flattened_over, night_and_sand, stacked_over, stacked_scene,
@@ -941,6 +941,63 @@ test "an animated copy or background is refused, whatever its format" with scena
     write_file("sand.png", sand)
     expect_refusal("a.png #141e50 b.png #dcc896", "a.png {is_animated}")
     expect_refusal("night.png night.png sand.png b.png", "b.png {is_animated}")
+  })
+}
+
+// A white column in any format. With 16 rows, the first two formats are read in bands.
+fn white_column(edit rng: random.Rng, height: Int) -> List<u8> {
+  choice = rng.below(formats.size + 1)
+  (format, pixel_size) = (formats.get(choice) else [8, 3, 0], [3, 4, 3, 6, 1, 1][choice])
+  rows = concat([[0], List.filled(pixel_size, u8(255))]).repeat(height)
+  file_of(
+    1,
+    height,
+    format,
+    rows,
+    palette: List.filled(if format[1] == 3 { 768 } else { 0 }, u8(255)),
+  )
+}
+
+// Chunks of up to 70 KB, full of what looks like the start of other chunks.
+fn any_notes(edit rng: random.Rng) -> List<(Text, List<u8>)> {
+  List.filled_by(rng.below(6), _ => {
+    lookalike = concat([be_words([8]), ["acTL", "IDAT", "IEND"][rng.below(3)]])
+    size = [0, rng.below(20), rng.between(4040, 4100), rng.below(70_000)][rng.below(4)]
+    ("teXt", copy lookalike.repeat(size / 8 + 1)[..size])
+  })
+}
+
+type Marking = unmarked | before_pixels | after_pixels
+
+// The first copy has no pixels when there's an animation, so decoding would give another message.
+test "just the files with an acTL chunk before their pixels are refused, and none is decoded" (
+  marking: Marking,
+  frames: u32,
+  is_tall: Bool,
+  seed: u64,
+) with scenarios {
+  set_time_limit(120s)
+  var rng = random.new(seed)
+  height = if is_tall { 16 } else { 1 }
+  var files = List.filled_by(4, _ => white_column(edit rng, height))
+  if marking is :before_pixels { files[0] = file_of(1, height, formats[rng.below(5)], []) }
+
+  at = rng.below(4)
+  control: List<(Text, List<u8>)> = [("acTL", be_words([frames, 0]))]
+  if marking is :after_pixels { files[at] = with_chunks(files[at], "IEND", control) }
+  added = any_notes(edit rng)
+    + (if marking is :before_pixels { control } else { [] })
+    + any_notes(edit rng)
+  files[at] = with_chunks(files[at], "IDAT", added)
+
+  scenarios.run(main, autostart: false, () => {
+    for i, file in files { write_file("{i}.png", file) }
+    command = "0.png 1.png 2.png 3.png"
+    if marking is :before_pixels {
+      expect_refusal(command, "{at}.png {is_animated}")
+    } else {
+      expect answer_to(command).manifest.pixels["unknown"] == height
+    }
   })
 }
 
