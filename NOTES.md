@@ -72,6 +72,7 @@ The owner has settled the first four.
   can't be given as `.` or through a link, and it loses a setgid bit.
 - A run that's interrupted while it saves leaves `.partial-tree-of-NAME` beside the output folder, until
   the next run with that folder.
-- Only one wrong input is named. What a name or a header shows, such as a wrong size, is refused before
-  any file is decoded, and so ahead of damaged pixels or transparency.
+- Only one wrong input is named. What a name or a header shows, such as a wrong size or an animation, is
+  refused before any file is decoded, and so ahead of damaged pixels or transparency.
+- A file is animated if it has an `acTL` chunk before its image data. One that comes later is ignored.
 - A picture has fewer than 2^32 pixels. A file whose name starts with `#` has to be given as `./#…`.

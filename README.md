@@ -17,6 +17,7 @@ Name each copy, and then its background:
 
 In these samples, both backgrounds have the same footer, and one copy has a blemish on its badge.
 Inputs are opaque PNG files of one size. A background can also be a color, such as `'#ffffff'`.
+A file that's marked as animated is refused, even if it has just one frame.
 
 | Option | Default | Meaning |
 |-|-|-|
@@ -223,8 +224,8 @@ Its model of `--stack` has none, and uses the command's search for paint in both
   grouped piece's contents keep their places, and that a group is never partly inside a pinned box that isn't in
   it. That's compared with trying every pair, and timed on 100,000 nested layers.
 - Reading the options, such as which styles `--blend` allows. Reading the PNG files, whole or in bands, and giving
-  each band to the right job. That includes refusing a wrong size before anything is decoded, reading small
-  blocks quickly, and decoding no ordinary RGB or RGBA file whole.
+  each band to the right job. That includes refusing a wrong size or an animation before anything is decoded,
+  reading small blocks quickly, and decoding no ordinary RGB or RGBA file whole.
 - That each piece becomes just one layer, or one stack. Losing a piece, or drawing part of the map too soon,
   is also checked on every run.
 - Encoding the PNG files, the map's colors, the layers' order and names, the pixel counts, the summary

@@ -7,6 +7,7 @@ import ./band { Layout }
 import ./jobs { Source }
 import ./picture { Side }
 import ./pixel { Pixel, opacity, rgba }
+import ./png/chunks
 import ./png/decoder { head_size }
 import ./png/stream { Stream }
 
@@ -55,6 +56,7 @@ pub fn Input.read_at(self, at: Size, edit buffer: [u8]) -> Int fails io.Error {
   match @content {
     :open(file, _) => file.read_at(at, edit buffer)
     :loaded(bytes) => {
+      if at > bytes.size { return 0 }
       part = bytes[at..].first_items(buffer.size)
       buffer[..part.size].copy_from(part)
       part.size
@@ -98,8 +100,8 @@ pub fn sources(edit inputs: [Input], may_stream: Bool) -> (Layout, List<Source>)
   (layout, all)
 }
 
-// Checks that each file declares the first copy's size, and that each color is an opaque
-// background.
+// Checks that each file is a still and declares the first copy's size, and that each color is an
+// opaque background.
 fn check_headers(inputs: [Input]) -> Layout fails BadInput {
   (width, height) = inputs[0].read_sides()
   for i, input in inputs {
@@ -109,6 +111,7 @@ fn check_headers(inputs: [Input]) -> Layout fails BadInput {
     }
 
     own = input.read_sides()
+    if input.is_animated() { fail refusal(input.name, not_still) }
     if own != (width, height) {
       fail refusal(input.name, "is {own.0}x{own.1}, but the first copy is {width}x{height}")
     }
@@ -120,6 +123,10 @@ fn check_headers(inputs: [Input]) -> Layout fails BadInput {
 fn Input.read_sides(self) -> (Side, Side) fails BadInput {
   head = @head() else fail refusal(@name, "is a color, where a copy should be")
   decoder.read_sides(head) catch problem { fail refusal(@name, problem.message) }
+}
+
+fn Input.is_animated(self) -> Bool fails BadInput {
+  chunks.is_animated((at, edit buffer) => @read_at(at, edit buffer)) catch e { fail unreadable(e) }
 }
 
 // The file's first bytes, or none for a color.
@@ -136,5 +143,6 @@ fn Input.bytes(self) -> [u8]? {
 }
 
 const not_opaque = "has transparency, but copies and backgrounds have to be opaque"
+const not_still = "is animated, but copies and backgrounds have to be still"
 
 fn refusal(name: Str, reason: Str) -> BadInput { BadInput { message: "{name} {reason}" } }

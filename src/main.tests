@@ -1001,6 +1001,16 @@ test "just the files with an acTL chunk before their pixels are refused, and non
   })
 }
 
+test "a file that ends anywhere before its pixels is named as cut short" with scenarios {
+  file = with_chunks(file_of(1, each(1, 16), [8, 2, 0], []), "IDAT", [("tEXt", concat(["a note"]))])
+  scenarios.run(main, autostart: false, () => {
+    for size in 33..60 {
+      write_file("a.png", file[..size])
+      expect_refusal("a.png #000 a.png #fff", "a.png is cut short or fails a checksum")
+    }
+  })
+}
+
 test "a still file that has the letters acTL in its text is read" with scenarios {
   with_tool(() => {
     before = answer_to(copies, "before")

@@ -34,6 +34,25 @@ pub fn read(file: [u8], at: Size) -> Chunk? {
   Chunk { kind, body }
 }
 
+// Whether an acTL chunk comes before the pixels. `read_at` fills a buffer from a place in the file,
+// and returns how many bytes there were. Any damage is left for the decoder to name.
+pub fn is_animated<E>(read_at: fn(Size, edit [u8]) -> Int fails E) -> Bool {
+  var buffer = [u8(0); 4096], start: Size = signature.size
+  loop {
+    count = read_at(start, edit buffer)
+    bytes = buffer[..count]
+    var at: Size = 0
+    while bytes.slice(at + 4, at + 8) is some(kind) {
+      if kind == "acTL".bytes { return true }
+      if kind == "IDAT".bytes or kind == "IEND".bytes { return false }
+      at += 12 + Int(bytes.load_be32(at))
+    }
+
+    if at == 0 { return false }
+    start += at
+  }
+}
+
 fn checksum(kind: [u8], body: [u8]) -> u32 { crc.crc32(crc.crc32(0, kind), body) }
 
 test "a chunk reads back, unless it's cut short or a bit is flipped" {
