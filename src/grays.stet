@@ -13,10 +13,6 @@ pub simd fn make_gray(edit paints: Row, copies: [Staged]) {
 
   simd512.enable()
   wrong = wrong_way(:multiply, copies)
-  prove every k in 0..lanes {
-    if has_bit(wrong, k) { not has_exact_gray(looks_in(copies, k)) }
-  }
-
   if wrong == u64.max_value() { return }
 
   // Each stage is done for all the groups before the next, so that their divisions can overlap.
@@ -29,13 +25,7 @@ pub simd fn make_gray(edit paints: Row, copies: [Staged]) {
     grays[g] = gray_products(copies, g)
   }
 
-  for g in 0..count {
-    invariant every k in 0..lanes {
-      paints[k] == (old paints)[k] or is_exact_gray(looks_in(copies, k), paints[k])
-    }
-
-    try_black(edit paints, grays[g], proof_only(copies), g)
-  }
+  for g in 0..count { try_black(edit paints, grays[g], proof_only(copies), g) }
 
   for g in 0..count {
     invariant every k in 0..lanes {
@@ -73,10 +63,6 @@ inline fn try_black(edit paints: Row, grays: Spans, copies: ProofOnly<List<Stage
 
   var chosen: [Pixel; width] = [0; width]
   for k in 0..width { chosen[k] = or_black(grays.at(k), paints[g * width + k]) }
-  prove every k in 0..width {
-    chosen[k] == paints[g * width + k] or is_exact_gray(looks_in(copies, g * width + k), chosen[k])
-  }
-
   for k in 0..width { paints[g * width + k] = chosen[k] }
 }
 

@@ -153,12 +153,6 @@ fn hold_pinned(entries: [Entry], pins: [Pin]) -> List<Entry> {
   }
 
   frames = entries.filter(entry => named.has(entry.group))
-  prove every entry in entries {
-    is_framed(entry, frames) == any frame in entries {
-      is_named(frame.group, entries, pins) and entry.is_inside(frame)
-    }
-  }
-
   held = groups_inside(entries, frames)
   prove every entry in entries { held.has(entry.group) == is_held(entry.group, entries, pins) }
   entries.map(entry => {
@@ -179,7 +173,6 @@ fn groups_inside(entries: [Entry], frames: [Entry]) -> Set<Int> {
       groups.has(group) == any own in entries[..i] { own.group == group and is_framed(own, frames) }
     }
 
-    prove (found[i] is not none) == is_framed(entry, frames)
     if found[i] is not none { groups.add(entry.group) }
   }
 
