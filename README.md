@@ -139,7 +139,7 @@ memory on four cores with AVX-512. Half of that is the finished files, which are
 
 - The search for exact paint takes about a fifth of the time on a sheet of banners, and up to half on one
   that's all graphic. It takes more with a `--min-contrast` that lets in backgrounds a few levels apart.
-- The search for gray shade adds a twentieth on a sheet of banners, and up to a fifth on one that's all shadow.
+- The search for gray shade adds a twentieth on a sheet of banners, and up to a quarter on one that's all shadow.
 - `--stack` tries both stacks at every pixel of every piece, and the search for paint in both layers isn't
   a SIMD loop. Three 11520x6480 copies with 600 glowing badges take about 4 seconds and 130 MB, or 7 if half of
   each badge is translucent. A sheet on which every pixel needs both layers takes half a minute and 1 GB.
@@ -205,9 +205,9 @@ Positions:
 - Layers in one group keep their order and spacing, with or without pins. A layer that's listed as over an effect
   has that effect's box, mirrored position and group.
 - A layer that `--pin` names is marked as pinned, and its mirrored position is its own. That goes for the rest of
-  its group or stack too, and for each layer that's inside one of their boxes, with its own group. Pins change
-  nothing else that's listed of any layer, such as its file's name or its counts. Once the options are read, a pin
-  is refused exactly when there's no such layer.
+  its group or stack too, and for each layer that's inside one of their boxes, and the rest of that one's
+  group. Pins change nothing else that's listed of any layer, such as its file's name or its counts. Once the
+  options are read, a pin is refused exactly when there's no such layer.
 
 The compiler also checks that files are only written by saving the output folder.
 
@@ -221,8 +221,8 @@ Its model of `--stack` has none, and uses the command's search for paint in both
 - Which stacks are tried and dropped, and that a tie between stacks goes to the first. Also that noisy
   copies get paint in both layers, if the tolerance is 2 levels above the noise.
 - Which layers are in one group, because they're near or one brings in another. So it's also only tested that a
-  grouped piece's contents keep their places, and that a group is never partly inside a pinned box that isn't in
-  it. That's compared with trying every pair, and timed on 100,000 nested layers.
+  grouped piece's contents keep their places, and that a pin holds nothing outside the boxes of its own group.
+  That's compared with trying every pair, and timed on 100,000 nested layers.
 - Reading the options, such as which styles `--blend` allows. Reading the PNG files, whole or in bands, and giving
   each band to the right job. That includes refusing a wrong size or an animation before anything is decoded,
   reading small blocks quickly, and decoding no ordinary RGB or RGBA file whole.

@@ -82,6 +82,7 @@ fn bring_in_contents(edit sets: graph.UnionFind, items: [Item]) {
   var sizes = List.filled(items.size, 0)
   for item in items { sizes[sets.find(item.index)] += 1 }
 
+  // The largest come first, by width plus height.
   var frames = items.filter(item => sizes[sets.find(item.index)] > 1)
   frames.sort_by_int(
     item => item.edges.left - item.edges.right + item.edges.top - item.edges.bottom
