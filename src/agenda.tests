@@ -7,9 +7,9 @@ import ./plain/recovery as plain_recovery { recover }
 import ./plain/rendering { render }
 import ./plain/stacking { render_with_stacks }
 import ./scenes {
-  SceneHeight, SceneWidth, SmallSide, any_scene, noise_stack, single_styles, stacked_scene,
+  SceneHeight, SceneWidth, SmallSide, any_scene, noise_copies, single_styles, stacked_scene,
 }
-import ./plain/stack { Pair, Stack }
+import ./plain/copies { Pair, Copies }
 import ./style { single, styles_from }
 import ./terms { Limits, Rendering }
 
@@ -41,15 +41,15 @@ fn blends_in(chosen: BlendBits) -> List<Blend> {
   Blend.all.filter(blend => (chosen >> Int(blend)) & 1 == 1)
 }
 
-fn sources_of(stack: Stack) -> List<Source> {
-  stack.pairs.flat_map(pair => [Source.picture(pair.flat), :picture(pair.background)])
+fn sources_of(copies: Copies) -> List<Source> {
+  copies.pairs.flat_map(pair => [Source.picture(pair.flat), :picture(pair.background)])
 }
 
-fn expect_plain_recovery(stack: Stack, plan: Plan, seed: u64) {
-  expect run_shuffled(plan, sources_of(stack), [], seed) == render(
-    stack.width,
-    stack.height,
-    recover(stack, plan.limits, plan.styles.map(style => style.top)),
+fn expect_plain_recovery(copies: Copies, plan: Plan, seed: u64) {
+  expect run_shuffled(plan, sources_of(copies), [], seed) == render(
+    copies.width,
+    copies.height,
+    recover(copies, plan.limits, plan.styles.map(style => style.top)),
   )
 }
 
@@ -67,7 +67,7 @@ test "in any order, the jobs give the plain recovery" (
     styles: blends_in(chosen).map(single),
   }
 
-  expect_plain_recovery(noise_stack(seed, width, 9, 12), plan, seed)
+  expect_plain_recovery(noise_copies(seed, width, 9, 12), plan, seed)
 }
 
 test "so they do at any levels and limits, in bands of 16 rows or fewer" (
@@ -78,9 +78,13 @@ test "so they do at any levels and limits, in bands of 16 rows or fewer" (
   chosen: BlendBits,
 ) {
   set_time_limit(120s)
-  (stack, limits) = any_scene(seed, width, height)
+  (copies, limits) = any_scene(seed, width, height)
   layout = Layout { ..Layout(width, height), rows: few_rows else 16 }
-  expect_plain_recovery(stack, Plan { layout, limits, styles: blends_in(chosen).map(single) }, seed)
+  expect_plain_recovery(
+    copies,
+    Plan { layout, limits, styles: blends_in(chosen).map(single) },
+    seed,
+  )
 }
 
 test "so they do with stacks" (
@@ -91,12 +95,12 @@ test "so they do with stacks" (
   left_out: Blend?,
 ) {
   set_time_limit(120s)
-  (stack, limits) = stacked_scene(seed, width, height)
+  (copies, limits) = stacked_scene(seed, width, height)
   layout = Layout { ..Layout(width, height), rows: few_rows else 16 }
   blends = Blend.all.filter(blend => blend != left_out)
   plan = Plan { layout, limits, styles: styles_from(blends, true) }
-  expect run_shuffled(plan, sources_of(stack), [], seed)
-    == render_with_stacks(stack, limits, blends)
+  expect run_shuffled(plan, sources_of(copies), [], seed)
+    == render_with_stacks(copies, limits, blends)
 }
 
 // These are the sides at which a row takes another vector, or a picture another band.
@@ -104,9 +108,9 @@ test "so they do in the bands that the command would use" {
   set_time_limit(120s)
   (width, height) = each((1, 241), (64, 81), (65, 16), (128, 17), (432, 33), (433, 33), (700, 15))
   seed = u64(width)
-  (stack, limits) = any_scene(seed, width, height)
+  (copies, limits) = any_scene(seed, width, height)
   plan = Plan { layout: Layout(width, height), limits, styles: single_styles }
-  expect_plain_recovery(stack, plan, seed)
+  expect_plain_recovery(copies, plan, seed)
 }
 
 const samples = embed "../samples/"
@@ -127,7 +131,7 @@ test "the sample files, read in bands, give the plain recovery" {
     files.map(file => Source.stream(Stream.open(file[..head_size]) else panic("it's a usual file")))
   pairs = files.chunks(2).map(pair => Pair { flat: decode(pair[0]), background: decode(pair[1]) })
   plain = recover(
-    Stack { width: 480, height: 160, pairs },
+    Copies { width: 480, height: 160, pairs },
     plan.limits,
     plan.styles.map(style => style.top),
   )

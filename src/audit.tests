@@ -2,7 +2,7 @@
 // program's, so it also covers what the proofs leave out: the files, and the handing on of jobs.
 import json { Json }
 import ./picture { Picture }
-import ./plain/stack { Stack }
+import ./plain/copies { Copies }
 import ./png/decoder { decode }
 import ./terms { Bounds, Limits }
 
@@ -61,39 +61,39 @@ fn laid(blend: Str, paint: u32, c: Int, level: Int) -> Int {
 }
 
 // By how many levels these paints, laid on in order, miss each channel of each copy.
-fn misses(stack: Stack, spot: Int, entries: [Entry], paints: [u32]) -> List<Int> {
-  stack.pairs.flat_map(pair => List.filled_by(3, c => {
+fn misses(copies: Copies, spot: Int, entries: [Entry], paints: [u32]) -> List<Int> {
+  copies.pairs.flat_map(pair => List.filled_by(3, c => {
     var level = byte(pair.background.pixels[spot], c)
     for i, entry in entries { level = laid(entry.blend, paints[i], c, level) }
     (level - byte(pair.flat.pixels[spot], c)).abs()
   }))
 }
 
-fn change_at(stack: Stack, spot: Int) -> Int { misses(stack, spot, [], []).max() else 0 }
+fn change_at(copies: Copies, spot: Int) -> Int { misses(copies, spot, [], []).max() else 0 }
 
-fn is_unknown(stack: Stack, limits: Limits, spot: Int) -> Bool {
-  unders = stack.pairs.map(pair => pair.background.pixels[spot])
+fn is_unknown(copies: Copies, limits: Limits, spot: Int) -> Bool {
+  unders = copies.pairs.map(pair => pair.background.pixels[spot])
   unders.all(a => unders.all(b => gap(a, b) < limits.min_contrast))
 }
 
 // Grows each piece from its first pixel, a neighbor at a time.
-fn pieces_of(stack: Stack, limits: Limits) -> List<List<Int>> {
-  var is_free = List.filled_by(stack.pixel_count(), spot => {
-    not is_unknown(stack, limits, spot) and 2 * change_at(stack, spot) > limits.tolerance
+fn pieces_of(copies: Copies, limits: Limits) -> List<List<Int>> {
+  var is_free = List.filled_by(copies.pixel_count(), spot => {
+    not is_unknown(copies, limits, spot) and 2 * change_at(copies, spot) > limits.tolerance
   })
 
   var pieces = List<List<Int>>()
-  for first in 0..stack.pixel_count() {
+  for first in 0..copies.pixel_count() {
     var piece = List<Int>()
-    var waiting: List<(Int, Int)> = [(first % stack.width, first / stack.width)]
+    var waiting: List<(Int, Int)> = [(first % copies.width, first / copies.width)]
     while waiting.pop() is some((x, y)) {
-      if not (0 <= x < stack.width) or is_free.get(y * stack.width + x) != true { continue }
-      is_free[y * stack.width + x] = false
-      piece.push(y * stack.width + x)
+      if not (0 <= x < copies.width) or is_free.get(y * copies.width + x) != true { continue }
+      is_free[y * copies.width + x] = false
+      piece.push(y * copies.width + x)
       for step in 0..9 { waiting.push((x + step % 3 - 1, y + step / 3 - 1)) }
     }
 
-    if piece.any(spot => change_at(stack, spot) > limits.tolerance) { pieces.push(piece) }
+    if piece.any(spot => change_at(copies, spot) > limits.tolerance) { pieces.push(piece) }
   }
 
   pieces
@@ -118,29 +118,29 @@ pub fn by_piece(layers: [Entry]) -> List<List<Entry>> {
 }
 
 // `read` gives one file of the output folder.
-pub fn audit(stack: Stack, limits: Limits, together: Int?, read: fn(Str) -> List<u8>) {
+pub fn audit(copies: Copies, limits: Limits, together: Int?, read: fn(Str) -> List<u8>) {
   manifest = json.decode<Manifest>(read("layers.json").utf8_lossy())
-  expect (manifest.width, manifest.height) == (stack.width, stack.height)
+  expect (manifest.width, manifest.height) == (copies.width, copies.height)
   expect manifest.tolerance == limits.tolerance and manifest.min_contrast == limits.min_contrast
 
   marks = decode(read("map.png")).pixels.map(color => name_of(color))
-  expect marks.size == stack.pixel_count() and manifest.pixels.values().sum() == marks.size
+  expect marks.size == copies.pixel_count() and manifest.pixels.values().sum() == marks.size
   for name, count in manifest.pixels { expect marks.count(mark => mark == name) == count }
 
-  pieces = pieces_of(stack, limits)
+  pieces = pieces_of(copies, limits)
   entries = by_piece(manifest.layers)
   expect entries.size == pieces.size
   var is_in_piece = List.filled(marks.size, false)
   for i, own in entries {
     for spot in pieces[i] { is_in_piece[spot] = true }
-    audit_piece(stack, limits, own, own.map(entry => decode(read(entry.file))), pieces[i], marks)
+    audit_piece(copies, limits, own, own.map(entry => decode(read(entry.file))), pieces[i], marks)
   }
 
   for i, entry in manifest.layers { expect entry.file.ends_with("{i + 1}-{entry.blend}.png") }
 
   // A stack counts as one box, so its group is numbered here by pieces.
   firsts = entries.map(own => own[0])
-  audit_places(firsts.map(box_of), together, stack.width, firsts.map(own => {
+  audit_places(firsts.map(box_of), together, copies.width, firsts.map(own => {
     first = firsts.find(manifest.layers[own.group - 1]) else panic("a group begins in mid-stack")
     (first + 1, own.mirrored_x)
   }))
@@ -154,23 +154,23 @@ pub fn audit(stack: Stack, limits: Limits, together: Int?, read: fn(Str) -> List
   expect manifest.layers.map(entry => entry.file).is_sorted()
 
   for spot, mark in marks {
-    expect (mark == "unknown") == is_unknown(stack, limits, spot)
+    expect (mark == "unknown") == is_unknown(copies, limits, spot)
     expect (mark == "recovered" or mark == "mismatched") == is_in_piece[spot]
-    if mark == "clear" { expect change_at(stack, spot) <= limits.tolerance }
+    if mark == "clear" { expect change_at(copies, spot) <= limits.tolerance }
   }
 }
 
 const style_names = ["normal", "add", "multiply", "normal-over-add", "normal-over-multiply"]
 
 fn audit_piece(
-  stack: Stack,
+  copies: Copies,
   limits: Limits,
   entries: [Entry],
   pictures: [Picture],
   piece: [Int],
   marks: [Str],
 ) {
-  (xs, ys) = (piece.map(spot => spot % stack.width), piece.map(spot => spot / stack.width))
+  (xs, ys) = (piece.map(spot => spot % copies.width), piece.map(spot => spot / copies.width))
   entry = entries[0]
   expect pictures.all(picture => (picture.width, picture.height) == (entry.width, entry.height))
   expect xs.min() == entry.x and xs.max() == entry.x + entry.width - 1
@@ -189,7 +189,7 @@ fn audit_piece(
 
     // Nothing is made up behind solid paint.
     if paints is [lower, upper] and byte(upper, 3) == 255 { expect lower == 0 }
-    own = misses(stack, spot, entries, paints)
+    own = misses(copies, spot, entries, paints)
     expect own.all(miss => miss <= limits.tolerance)
     error += own.sum(miss => miss * miss)
   }

@@ -5,7 +5,7 @@ import ./painter { Painter }
 import ./map { Mapper }
 import ./plain/recovery { recover }
 import ./plain/rendering { render }
-import ./scenes { SmallSide, band_of, noise_stack, single_styles }
+import ./scenes { SmallSide, band_of, noise_copies, single_styles }
 import ./terms { Limits }
 
 type FewLevels = i32 where 0 <= it <= 12
@@ -16,18 +16,18 @@ test "a band's layers and map are the plain ones" (
   tolerance: FewLevels,
   min_contrast: FewLevels,
 ) {
-  (stack, layout) = (noise_stack(seed, width, 5, 12), Layout(width, 5))
+  (copies, layout) = (noise_copies(seed, width, 5, 12), Layout(width, 5))
   limits = Limits { tolerance, min_contrast }
   var painter = Painter(), mapper = Mapper(layout)
   (solved, outline) =
-    solve_band(band_of(stack, layout, 0), layout, 0, limits, single_styles, edit painter)
+    solve_band(band_of(copies, layout, 0), layout, 0, limits, single_styles, edit painter)
   cutouts = solved.fragments
     .filter(own => own.has_covered)
     .map(own => cut_out(Piece.of(own), single_styles))
   mapper.add_outline(outline)
   for cutout in cutouts { mapper.add_cutout(cutout) }
 
-  plain = render(width, 5, recover(stack, limits, Blend.all))
+  plain = render(width, 5, recover(copies, limits, Blend.all))
   expect cutouts.map(cutout => cutout.layer.file) == plain.layers
   expect mapper.finish().rendering == plain
 }

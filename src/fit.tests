@@ -2,7 +2,7 @@ import random
 import ./batch { squared_error, worst_errors }
 import ./pixel { Pixel, opacity, rgb, squared_distance }
 
-type Copies = Int where 2 <= it <= 5
+type CopyCount = Int where 2 <= it <= 5
 
 const black = rgb(0, 0, 0)
 const white = rgb(255, 255, 255)
@@ -35,7 +35,7 @@ fn refit(blend: Blend, paint: Pixel, backgrounds: [Pixel]) -> Pixel {
   fit(blend, backgrounds.map(under => flattened(blend, [paint; lanes], [under; lanes])))[0]
 }
 
-test "clean copies are reproduced within two levels" (blend: Blend, copies: Copies, seed: u64) {
+test "clean copies are reproduced within two levels" (blend: Blend, copies: CopyCount, seed: u64) {
   var rng = random.new(seed)
   paints = any_row(edit rng)
   samples = List.filled_by(copies, _ => flattened(blend, paints, any_row(edit rng)))
@@ -72,7 +72,7 @@ fn normal_error(samples: [Sample], k: Int, alpha: Int) -> F64 {
   error
 }
 
-test "no other opacity explains arbitrary copies better" (copies: Copies, seed: u64) {
+test "no other opacity explains arbitrary copies better" (copies: CopyCount, seed: u64) {
   var rng = random.new(seed)
   samples =
     List.filled_by(copies, _ => Sample { flat: any_row(edit rng), background: any_row(edit rng) })

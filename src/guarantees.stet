@@ -1,6 +1,5 @@
 // The spec's rules, proved of any Recovery, which is what main saves. They're about the pixels that
-// were handed to `solve_band`, and the rows that were handed to the PNG encoder. A `Stack`
-// is the copies, and not a stack of two layers, which is a `Style` with an effect.
+// were handed to `solve_band`, and the rows that were handed to the PNG encoder.
 part proofs/guarantees
 
 import ./band { Band }
@@ -13,7 +12,7 @@ import ./fit {
 import ./fragments { Fragment }
 import ./painting { Dab }
 import ./pixel { Level, Pixel, distance, squared_distance, transparent }
-import ./plain/stack { Stack }
+import ./plain/copies { Copies }
 import ./recovery { Recovery, is_recovered, mark_for }
 import ./rules {
   Look, are_alike, error_of, has_exact_gray, is_bare, is_clean, is_clean_stack, is_exact_gray,
@@ -25,31 +24,31 @@ import ./style { Coat, Style, coat_in }
 import ./terms { Limits, Mark, Trial }
 
 // What the copies and their backgrounds have at one pixel.
-pub spec fn looks(stack: Stack, x: Int, y: Int) -> [Look] {
-  spot = y * stack.width + x
-  stack.pairs.map(pair => Look { flat: pair.flat.at(spot), background: pair.background.at(spot) })
+pub spec fn looks(copies: Copies, x: Int, y: Int) -> [Look] {
+  spot = y * copies.width + x
+  copies.pairs.map(pair => Look { flat: pair.flat.at(spot), background: pair.background.at(spot) })
 }
 
 // Whether the band has rows of these pictures, and was solved with these limits.
-pub spec fn is_band_of(band: Band, stack: Stack, limits: Limits) -> Bool {
+pub spec fn is_band_of(band: Band, copies: Copies, limits: Limits) -> Bool {
   band.limits == limits
-    and band.layout.width == stack.width
-    and band.layout.height == stack.height
+    and band.layout.width == copies.width
+    and band.layout.height == copies.height
     and every x: Int {
       every y: Int {
-        if band.has(x, y) { band.looks(x, y) == looks(stack, x, y) }
+        if band.has(x, y) { band.looks(x, y) == looks(copies, x, y) }
       }
     }
 }
 
 // Whether each band that went into it has. That's up to reading the files, which is only tested.
-pub spec fn is_made_from(recovery: Recovery, stack: Stack, limits: Limits) -> Bool {
-  (every band in recovery.bands { is_band_of(band, stack, limits) })
-    and every layer in recovery.layers { are_made_from(layer.piece.fragments, stack, limits) }
+pub spec fn is_made_from(recovery: Recovery, copies: Copies, limits: Limits) -> Bool {
+  (every band in recovery.bands { is_band_of(band, copies, limits) })
+    and every layer in recovery.layers { are_made_from(layer.piece.fragments, copies, limits) }
 }
 
-pub spec fn are_made_from(fragments: [Fragment], stack: Stack, limits: Limits) -> Bool {
-  every fragment in fragments { is_band_of(fragment.band, stack, limits) }
+pub spec fn are_made_from(fragments: [Fragment], copies: Copies, limits: Limits) -> Bool {
+  every fragment in fragments { is_band_of(fragment.band, copies, limits) }
 }
 
 pub spec fn is_on_map(recovery: Recovery, x: Int, y: Int) -> Bool {
@@ -92,30 +91,36 @@ pub spec fn is_coat_for(own: [Look], style: Style, coat: Coat, tolerance: Level)
 }
 
 // A pixel is marked unknown exactly when its backgrounds are too alike.
-pub proof fn unknown_means_alike(recovery: Recovery, stack: Stack, limits: Limits, x: Int, y: Int) {
-  require is_made_from(recovery, stack, limits), is_on_map(recovery, x, y)
-  claim is_marked(recovery, x, y, :unknown) == are_alike(looks(stack, x, y), limits.min_contrast)
+pub proof fn unknown_means_alike(
+  recovery: Recovery,
+  copies: Copies,
+  limits: Limits,
+  x: Int,
+  y: Int,
+) {
+  require is_made_from(recovery, copies, limits), is_on_map(recovery, x, y)
+  claim is_marked(recovery, x, y, :unknown) == are_alike(looks(copies, x, y), limits.min_contrast)
 }
 
 // At a pixel that's marked clear, each copy is within the tolerance of its bare background.
-pub proof fn clear_means_bare(recovery: Recovery, stack: Stack, limits: Limits, x: Int, y: Int) {
-  require is_made_from(recovery, stack, limits), is_marked(recovery, x, y, :clear)
-  claim is_bare(looks(stack, x, y), limits.tolerance)
+pub proof fn clear_means_bare(recovery: Recovery, copies: Copies, limits: Limits, x: Int, y: Int) {
+  require is_made_from(recovery, copies, limits), is_marked(recovery, x, y, :clear)
+  claim is_bare(looks(copies, x, y), limits.tolerance)
 }
 
 // A pixel that's marked recovered is in a layer, whose paint there reproduces every copy.
 pub proof fn recovered_means_reproduced(
   recovery: Recovery,
-  stack: Stack,
+  copies: Copies,
   limits: Limits,
   x: Int,
   y: Int,
 ) {
-  require is_made_from(recovery, stack, limits), is_marked(recovery, x, y, :recovered)
+  require is_made_from(recovery, copies, limits), is_marked(recovery, x, y, :recovered)
   claim any layer in recovery.layers {
     is_in_piece(layer.piece.fragments, x, y)
       and coat_reproduces(
-        looks(stack, x, y),
+        looks(copies, x, y),
         layer.file.style,
         coat_at(layer, x, y),
         limits.tolerance,
@@ -123,20 +128,20 @@ pub proof fn recovered_means_reproduced(
   }
 
   if recovery.layers.first_where(layer => has_pixel(layer.marks.recovered, x, y)) is some(layer) {
-    recovered_paint_reproduces(layer, stack, limits, x, y)
+    recovered_paint_reproduces(layer, copies, limits, x, y)
   }
 }
 
 // No layer has any other paint. So nothing is guessed where the map says unknown or mismatched.
 pub proof fn paint_means_recovered(
   recovery: Recovery,
-  stack: Stack,
+  copies: Copies,
   limits: Limits,
   i: Int,
   x: Int,
   y: Int,
 ) {
-  require is_made_from(recovery, stack, limits), 0 <= i < recovery.layers.size
+  require is_made_from(recovery, copies, limits), 0 <= i < recovery.layers.size
 
   spec layer = recovery.layers[i]
 
@@ -144,32 +149,32 @@ pub proof fn paint_means_recovered(
 
   claim is_marked(recovery, x, y, :recovered)
   claim coat_reproduces(
-    looks(stack, x, y),
+    looks(copies, x, y),
     layer.file.style,
     coat_at(layer, x, y),
     limits.tolerance,
   )
-  claim is_coat_for(looks(stack, x, y), layer.file.style, coat_at(layer, x, y), limits.tolerance)
+  claim is_coat_for(looks(copies, x, y), layer.file.style, coat_at(layer, x, y), limits.tolerance)
 
-  recovered_paint_reproduces(layer, stack, limits, x, y)
-  prove is_band_of(recovery.bands[0], stack, limits)
-  mark_is_from_band(recovery, stack, limits, x, y)
+  recovered_paint_reproduces(layer, copies, limits, x, y)
+  prove is_band_of(recovery.bands[0], copies, limits)
+  mark_is_from_band(recovery, copies, limits, x, y)
 }
 
 // Shade that's saved alone is gray wherever some gray reproduces the copies exactly.
-pub proof fn shade_alone_is_gray(layer: Layer, stack: Stack, limits: Limits, x: Int, y: Int) {
-  require are_made_from(layer.piece.fragments, stack, limits), has_exact_gray(looks(stack, x, y))
+pub proof fn shade_alone_is_gray(layer: Layer, copies: Copies, limits: Limits, x: Int, y: Int) {
+  require are_made_from(layer.piece.fragments, copies, limits), has_exact_gray(looks(copies, x, y))
   require has_pixel(layer.marks.recovered, x, y)
 
   spec coat = coat_at(layer, x, y)
-  claim if layer.file.style is :multiply { is_exact_gray(looks(stack, x, y), coat.upper) }
+  claim if layer.file.style is :multiply { is_exact_gray(looks(copies, x, y), coat.upper) }
   claim if layer.file.style is :normal_over_multiply
       and coat.lower != transparent
       and coat.upper == transparent {
-    is_exact_gray(looks(stack, x, y), coat.lower)
+    is_exact_gray(looks(copies, x, y), coat.lower)
   }
 
-  recovered_paint_reproduces(layer, stack, limits, x, y)
+  recovered_paint_reproduces(layer, copies, limits, x, y)
 }
 
 // A pixel is only marked mismatched if it's in a piece, no paint of that piece's style is exact
@@ -177,19 +182,19 @@ pub proof fn shade_alone_is_gray(layer: Layer, stack: Stack, limits: Limits, x: 
 // at a tolerance of 2 or more, no pair of paints is exact either.
 pub proof fn mismatched_means_missed(
   recovery: Recovery,
-  stack: Stack,
+  copies: Copies,
   limits: Limits,
   x: Int,
   y: Int,
 ) {
-  require is_made_from(recovery, stack, limits), is_marked(recovery, x, y, :mismatched)
+  require is_made_from(recovery, copies, limits), is_marked(recovery, x, y, :mismatched)
   claim any layer in recovery.layers {
     is_in_piece(layer.piece.fragments, x, y)
-      and is_beyond(looks(stack, x, y), layer.file.style, limits.tolerance)
+      and is_beyond(looks(copies, x, y), layer.file.style, limits.tolerance)
   }
 
   if recovery.layers.first_where(layer => has_pixel(layer.marks.mismatched, x, y)) is some(layer) {
-    mismatched_is_beyond(layer, stack, limits, x, y)
+    mismatched_is_beyond(layer, copies, limits, x, y)
   }
 }
 
@@ -205,13 +210,13 @@ pub spec fn is_beyond(own: [Look], style: Style, tolerance: Level) -> Bool {
 pub proof fn stacks_lose_no_pixel(
   before: Layer,
   after: Layer,
-  stack: Stack,
+  copies: Copies,
   limits: Limits,
   x: Int,
   y: Int,
 ) {
-  require are_made_from(before.piece.fragments, stack, limits)
-  require are_made_from(after.piece.fragments, stack, limits)
+  require are_made_from(before.piece.fragments, copies, limits)
+  require are_made_from(after.piece.fragments, copies, limits)
   require points_in(before) == points_in(after), is_in_piece(after.piece.fragments, x, y)
   require every style: Style {
     has_trial(before, style) == (style.effect is none and has_trial(after, style))
@@ -220,9 +225,9 @@ pub proof fn stacks_lose_no_pixel(
   require has_pixel(before.marks.recovered, x, y)
   claim has_pixel(after.marks.recovered, x, y)
 
-  includes_style_before(before, after, stack, limits)
-  recovered_paint_reproduces(before, stack, limits, x, y)
-  if has_pixel(after.marks.mismatched, x, y) { mismatched_is_beyond(after, stack, limits, x, y) }
+  includes_style_before(before, after, copies, limits)
+  recovered_paint_reproduces(before, copies, limits, x, y)
+  if has_pixel(after.marks.mismatched, x, y) { mismatched_is_beyond(after, copies, limits, x, y) }
 }
 
 pub spec fn has_trial(layer: Layer, style: Style) -> Bool {
@@ -231,37 +236,37 @@ pub spec fn has_trial(layer: Layer, style: Style) -> Bool {
 
 // Each recorded error is the true one, and no style that was tried fits the piece better than its
 // own.
-pub proof fn chosen_style_is_best(layer: Layer, stack: Stack, limits: Limits) {
-  require are_made_from(layer.piece.fragments, stack, limits)
-  claim every trial in layer.file.trials { is_true_error(layer, stack, limits, trial) }
+pub proof fn chosen_style_is_best(layer: Layer, copies: Copies, limits: Limits) {
+  require are_made_from(layer.piece.fragments, copies, limits)
+  claim every trial in layer.file.trials { is_true_error(layer, copies, limits, trial) }
   claim any own in layer.file.trials {
     own.style == layer.file.style
       and every trial in layer.file.trials { own.squared_error <= trial.squared_error }
   }
 
-  prove every trial in layer.file.trials { is_true_error(layer, stack, limits, trial) } by {
-    error_is_true(layer, stack, limits, trial)
+  prove every trial in layer.file.trials { is_true_error(layer, copies, limits, trial) } by {
+    error_is_true(layer, copies, limits, trial)
   }
 }
 
 // A stack's error is the sum over the piece's pixels too, each with its own choice of layers.
-pub spec fn is_true_error(layer: Layer, stack: Stack, limits: Limits, trial: Trial) -> Bool {
+pub spec fn is_true_error(layer: Layer, copies: Copies, limits: Limits, trial: Trial) -> Bool {
   if trial.style.effect is none {
-    return trial.squared_error == piece_error(layer, stack, trial.style.top)
+    return trial.squared_error == piece_error(layer, copies, trial.style.top)
   }
 
   any index: Int {
     dabs = dabs_of(layer.piece.fragments, index)
     dabs.map(dab => dab.point) == points_in(layer)
-      and (every dab in dabs { is_true_of(dab, trial.style, stack, limits) })
+      and (every dab in dabs { is_true_of(dab, trial.style, copies, limits) })
       and trial.squared_error == dabs.sum(dab => dab.error)
   }
 }
 
 // The squared error of a style's plain fit, summed over each pixel of the layer's piece that has no
 // exact paint in that style.
-pub spec fn piece_error(layer: Layer, stack: Stack, blend: Blend) -> Int {
-  points_in(layer).sum(point => fit_error(looks(stack, point.x, point.y), blend))
+pub spec fn piece_error(layer: Layer, copies: Copies, blend: Blend) -> Int {
+  points_in(layer).sum(point => fit_error(looks(copies, point.x, point.y), blend))
 }
 
 pub spec fn points_in(layer: Layer) -> [Point] {
@@ -270,11 +275,11 @@ pub spec fn points_in(layer: Layer) -> [Point] {
 
 // If a piece is clean in a single style that was tried, it has no error in that style. And
 // whichever style wins, and whatever the tolerance is, none of its pixels is mismatched.
-pub proof fn clean_piece_is_whole(layer: Layer, stack: Stack, limits: Limits, trial: Trial) {
-  require are_made_from(layer.piece.fragments, stack, limits), layer.file.trials.has(trial)
+pub proof fn clean_piece_is_whole(layer: Layer, copies: Copies, limits: Limits, trial: Trial) {
+  require are_made_from(layer.piece.fragments, copies, limits), layer.file.trials.has(trial)
   require trial.style.effect is none
   require every point in points_in(layer) {
-    is_clean(looks(stack, point.x, point.y), trial.style.top)
+    is_clean(looks(copies, point.x, point.y), trial.style.top)
   }
 
   claim trial.squared_error == 0
@@ -282,9 +287,9 @@ pub proof fn clean_piece_is_whole(layer: Layer, stack: Stack, limits: Limits, tr
     every y: Int { not has_pixel(layer.marks.mismatched, x, y) }
   }
 
-  chosen_style_is_best(layer, stack, limits)
+  chosen_style_is_best(layer, copies, limits)
 
-  prove piece_error(layer, stack, trial.style.top) == 0
-  prove is_true_error(layer, stack, limits, trial)
-  no_error_no_mismatch(layer, stack, limits)
+  prove piece_error(layer, copies, trial.style.top) == 0
+  prove is_true_error(layer, copies, limits, trial)
+  no_error_no_mismatch(layer, copies, limits)
 }

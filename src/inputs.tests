@@ -49,9 +49,9 @@ fn expect_output(files: [List<u8>], stdout: Str) {
 }
 
 fn ordinary_files(format: Format) -> List<List<u8>> {
-  stack =
+  copies =
     flattened_over(night_and_sand(64, 100), (x, y) => (:normal, rgba(200, i32(x), i32(y), 128)))
-  stack.pairs.flat_map(pair => [pair.flat, pair.background]).map(own => file_in(format, own))
+  copies.pairs.flat_map(pair => [pair.flat, pair.background]).map(own => file_in(format, own))
 }
 
 test "ordinary 8-bit RGB and RGBA files are read in bands, and none is decoded whole"

@@ -9,7 +9,7 @@ import server/scenarios {
 import ./audit { Entry, Manifest, audit, by_piece, is_held }
 import ./picture { Picture }
 import ./pixel { distance, level, opacity, rgb, rgba, transparent }
-import ./plain/stack { Stack }
+import ./plain/copies { Copies }
 import ./png/decoder { decode }
 import ./png/encoder { encode }
 import ./png/handmade { be_words, file_of, with_chunks, with_second_frame }
@@ -19,16 +19,16 @@ import ./scenes {
 }
 import ./style { Coat }
 
-const copies = "a.png night.png b.png sand.png"
+const glow_operands = "a.png night.png b.png sand.png"
 
 // The copies show a glow that's two pixels wide, on a canvas of five by two.
 fn with_tool(scene: fn()) {
-  stack = flattened_over(night_and_sand(5, 2), (x, y) => {
+  copies = flattened_over(night_and_sand(5, 2), (x, y) => {
     (:add, if x < 2 and y == 1 { rgba(255, 102, 0, 100) } else { transparent })
   })
 
-  (a, night) = (encode(stack.pairs[0].flat), encode(stack.pairs[0].background))
-  (b, sand) = (encode(stack.pairs[1].flat), encode(stack.pairs[1].background))
+  (a, night) = (encode(copies.pairs[0].flat), encode(copies.pairs[0].background))
+  (b, sand) = (encode(copies.pairs[1].flat), encode(copies.pairs[1].background))
   scenarios.run(
     main,
     autostart: false,
@@ -38,7 +38,7 @@ fn with_tool(scene: fn()) {
 }
 
 test "a glow is recovered, whether its backgrounds are files or colors" with scenarios {
-  operands = each(copies, "a.png #141e46 b.png #DCBE8C", "{copies} a.png night.png")
+  operands = each(glow_operands, "a.png #141e46 b.png #DCBE8C", "{glow_operands} a.png night.png")
   with_tool(() => {
     stdout = """
       layer-1-add.png: 2x1 at 0,1, mirrored at 3,1
@@ -52,9 +52,9 @@ test "a glow is recovered, whether its backgrounds are files or colors" with sce
   })
 }
 
-// Writes the stack's files, and gives `scene` a command line that lacks only its output folder.
-fn with_stack(stack: Stack, limits: Limits, scene: fn(Str)) {
-  pictures = stack.pairs.flat_map(pair => [pair.flat, pair.background])
+// Writes the copies' files, and gives `scene` a command line that lacks only its output folder.
+fn with_copies(copies: Copies, limits: Limits, scene: fn(Str)) {
+  pictures = copies.pairs.flat_map(pair => [pair.flat, pair.background])
   operands = List.filled_by(pictures.size, i => "{i}.png")
   options = "-t {limits.tolerance} --min-contrast {limits.min_contrast}"
   scenarios.run(main, autostart: false, () => {
@@ -68,10 +68,10 @@ fn saved(folder: Str, name: Str) -> List<u8> {
 }
 
 fn expect_rules_kept(seed: u64, width: Int, height: Int) {
-  (stack, limits) = any_scene(seed, width, height)
-  with_stack(stack, limits, command => {
+  (copies, limits) = any_scene(seed, width, height)
+  with_copies(copies, limits, command => {
     expect run_command("{command} -o out").exit_code == 0
-    audit(stack, limits, none, name => saved("out", name))
+    audit(copies, limits, none, name => saved("out", name))
   })
 }
 
@@ -95,11 +95,11 @@ test "so they do with --together, which changes nothing but groups and mirrored 
   together: FewPixels,
 ) with scenarios {
   set_time_limit(120s)
-  (stack, limits) = any_scene(seed, width, height)
-  with_stack(stack, limits, command => {
+  (copies, limits) = any_scene(seed, width, height)
+  with_copies(copies, limits, command => {
     apart = answer_to(command, "apart").manifest.layers
     grouped = answer_to("{command} --together {together}").manifest.layers
-    audit(stack, limits, together, name => saved("out", name))
+    audit(copies, limits, together, name => saved("out", name))
 
     expect saved("out", "map.png") == saved("apart", "map.png")
     for i, own in apart {
@@ -116,11 +116,11 @@ test "so they do with --stack, which loses no pixel, and only changes pieces tha
   together: FewPixels,
 ) with scenarios {
   set_time_limit(120s)
-  (stack, limits) = stacked_scene(seed, width, height)
-  with_stack(stack, limits, command => {
+  (copies, limits) = stacked_scene(seed, width, height)
+  with_copies(copies, limits, command => {
     singles = answer_to(command, "singles").manifest.layers
     stacks = by_piece(answer_to("{command} --stack --together {together}").manifest.layers)
-    audit(stack, limits, together, name => saved("out", name))
+    audit(copies, limits, together, name => saved("out", name))
 
     marks = decode(saved("out", "map.png")).pixels
     for spot, before in decode(saved("singles", "map.png")).pixels {
@@ -147,9 +147,9 @@ test "pins hold their groups and what's inside them, and change nothing else" (
   together: FewPixels?,
 ) with scenarios {
   set_time_limit(120s)
-  (stack, limits) = stacked_scene(seed, width, height)
+  (copies, limits) = stacked_scene(seed, width, height)
   options = if together is some(pixels) { "--stack --together {pixels}" } else { "--stack" }
-  with_stack(stack, limits, command => {
+  with_copies(copies, limits, command => {
     free = answer_to("{command} {options}", "free")
     layers = free.manifest.layers
     if layers.is_empty() { return }
@@ -186,8 +186,8 @@ test "every style is tried, and has the error that it gets when it's tried alone
   height: SmallSide,
 ) with scenarios {
   set_time_limit(120s)
-  (stack, limits) = any_scene(seed, width, height)
-  with_stack(stack, limits, command => {
+  (copies, limits) = any_scene(seed, width, height)
+  with_copies(copies, limits, command => {
     together = errors_from(command, "out")
     for style in ["normal", "add", "multiply"] {
       expect errors_from("{command} --blend {style}", style)
@@ -259,8 +259,8 @@ test "clean pieces have no error in their own style, and are recovered in full" 
   height: SmallSide,
 ) with scenarios {
   set_time_limit(120s)
-  (stack, limits) = clean_scene(seed, blend, width, height)
-  with_stack(stack, limits, command => {
+  (copies, limits) = clean_scene(seed, blend, width, height)
+  with_copies(copies, limits, command => {
     for layer in answer_to(command).manifest.layers {
       expect layer.squared_errors[blend.name] == 0 and layer.mismatched == 0
     }
@@ -335,12 +335,12 @@ test "any gray shadow is saved as gray, by itself or under a badge" (seed: u64, 
     rgba(gray, gray, gray, any_level(edit rng))
   })
 
-  stack = stacked_over(backgrounds, (x, y) => {
+  copies = stacked_over(backgrounds, (x, y) => {
     upper = if has_badge and x == 0 { rgb(200, 0, 0) } else { transparent }
     (:multiply, Coat { lower: shadow.pixels[30 * y + x], upper })
   })
 
-  with_stack(stack, Limits { tolerance: 0, min_contrast: 1 }, command => {
+  with_copies(copies, Limits { tolerance: 0, min_contrast: 1 }, command => {
     options = if has_badge { "--stack" } else { "--blend multiply" }
     for layer in answer_to("{command} {options}").manifest.layers {
       if layer.blend != "multiply" { continue }
@@ -568,7 +568,7 @@ test "a soft disc comes back whole, over a glow that clips or over a blue shadow
   set_time_limit(120s)
   is_glow = each(true, false)
   backgrounds = [empty.0, empty.1].map(color => Picture.filled(300, 120, solid(color)))
-  stack = stacked_over(backgrounds, (x, y) => {
+  copies = stacked_over(backgrounds, (x, y) => {
     (strong, upper) = (faded(x, y, 20.0, 58.0), rgba(200, 0, 0, faded(x, y, 26.0, 34.0)))
     if is_glow {
       (:add, Coat { lower: rgba(255, 200, 90, strong), upper })
@@ -577,7 +577,7 @@ test "a soft disc comes back whole, over a glow that clips or over a blue shadow
     }
   })
 
-  with_stack(stack, Limits { tolerance: 2, min_contrast: 32 }, command => {
+  with_copies(copies, Limits { tolerance: 2, min_contrast: 32 }, command => {
     layers = answer_to("{command} --stack").manifest.layers
     expect layers.map(layer => (layer.blend, layer.over, layer.mismatched))
       == [(if is_glow { "add" } else { "multiply" }, none, 0), ("normal", 1, 0)]
@@ -724,7 +724,10 @@ test "so is any pin on bare backgrounds, and one that's too large for an Int" wi
   with_tool(() => {
     bare = "night.png night.png sand.png sand.png"
     expect_refusal("{bare} --pin 1", "--pin 1 names no layer: there are 0 layers")
-    expect_refusal("{copies} --pin {huge} --pin 2", "--pin {huge} names no layer: there is 1 layer")
+    expect_refusal(
+      "{glow_operands} --pin {huge} --pin 2",
+      "--pin {huge} names no layer: there is 1 layer",
+    )
   })
 }
 
@@ -834,11 +837,12 @@ test "a pin on the center doesn't hold the ring" with scenarios {
 
 test "each option takes effect" with scenarios {
   with_tool(() => {
-    expect run_command("{copies} -o o1 --blend multiply --blend normal").stdout
+    expect run_command("{glow_operands} -o o1 --blend multiply --blend normal").stdout
       .starts_with("layer-1-normal.png: 2x1 at 0,1, mirrored at 3,1, 2 mismatched")
-    expect run_command("{copies} -o o2 -t 100").stdout.contains("100 levels: 0 in layers, 10 clear")
-    expect run_command("{copies} -o o3 --min-contrast 200").stdout.contains(" 0 unknown")
-    expect run_command("{copies} -o o4 --min-contrast 201").stdout.contains(" 10 unknown")
+    expect run_command("{glow_operands} -o o2 -t 100").stdout
+      .contains("100 levels: 0 in layers, 10 clear")
+    expect run_command("{glow_operands} -o o3 --min-contrast 200").stdout.contains(" 0 unknown")
+    expect run_command("{glow_operands} -o o4 --min-contrast 201").stdout.contains(" 10 unknown")
   })
 }
 
@@ -853,13 +857,13 @@ test "inputs that can't be used are named" with scenarios {
     write_file("notes", "not a picture")
     write_file("tall.png", encode(Picture.filled(2, 5, rgb(0, 0, 0))))
     write_file("glass.png", encode(Picture.filled(5, 2, rgba(0, 0, 0, 254))))
-    expect_refusal("{copies} gone.png #000", "gone.png: no such file or folder")
-    expect_refusal("{copies} notes #000", "notes isn't a PNG file")
-    expect_refusal("{copies} a.png tall.png", "tall.png is 2x5, but the first copy is 5x2")
-    expect_refusal("{copies} a.png #12", "#12 isn't a color such as #1a2b3c")
-    expect_refusal("#000 a.png {copies}", "#000 is a color, where a copy should be")
+    expect_refusal("{glow_operands} gone.png #000", "gone.png: no such file or folder")
+    expect_refusal("{glow_operands} notes #000", "notes isn't a PNG file")
+    expect_refusal("{glow_operands} a.png tall.png", "tall.png is 2x5, but the first copy is 5x2")
+    expect_refusal("{glow_operands} a.png #12", "#12 isn't a color such as #1a2b3c")
+    expect_refusal("#000 a.png {glow_operands}", "#000 is a color, where a copy should be")
     expect_refusal(
-      "{copies} glass.png #000",
+      "{glow_operands} glass.png #000",
       "glass.png has transparency, but copies and backgrounds have to be opaque",
     )
   })
@@ -869,7 +873,10 @@ test "inputs that can't be used are named" with scenarios {
 test "a huge picture of the wrong size is refused without being decoded" with scenarios {
   with_tool(() => {
     write_file("huge.png", file_of(24_000, 24_000, [1, 0, 0], []))
-    expect_refusal("{copies} a.png huge.png", "huge.png is 24000x24000, but the first copy is 5x2")
+    expect_refusal(
+      "{glow_operands} a.png huge.png",
+      "huge.png is 24000x24000, but the first copy is 5x2",
+    )
   })
 }
 
@@ -1013,10 +1020,10 @@ test "a file that ends anywhere before its pixels is named as cut short" with sc
 
 test "a still file that has the letters acTL in its text is read" with scenarios {
   with_tool(() => {
-    before = answer_to(copies, "before")
+    before = answer_to(glow_operands, "before")
     note = concat(["Comment", [0, 0, 0, 0, 8], "acTL"])
     write_file("a.png", with_chunks(saved(".", "a.png"), "IDAT", [("tEXt", note)]))
-    expect answer_to(copies) == before
+    expect answer_to(glow_operands) == before
   })
 }
 
@@ -1060,11 +1067,11 @@ test "a file that only the whole decoder accepts is still read" with scenarios {
 test "a wrong command line exits with 2" with scenarios {
   with_tool(() => {
     for extra in ["a.png", "-t 256", "--min-contrast 0", "--blend screen"] {
-      expect run_command("{copies} {extra} -o out").exit_code == 2
+      expect run_command("{glow_operands} {extra} -o out").exit_code == 2
     }
 
     expect run_command("a.png night.png -o out").exit_code == 2
-    expect run_command(copies).exit_code == 2
+    expect run_command(glow_operands).exit_code == 2
   })
 }
 
@@ -1072,18 +1079,20 @@ test "nothing is overwritten" with scenarios {
   with_tool(() => {
     write_file("out/map.png", "mine")
     before = read_file_bytes("a.png")
-    expect run_command("{copies} -o out").exit_code == 3
-    expect run_command("{copies} -o a.png").exit_code == 3
+    expect run_command("{glow_operands} -o out").exit_code == 3
+    expect run_command("{glow_operands} -o a.png").exit_code == 3
     expect read_file("out/map.png") == "mine" and read_file_bytes("a.png") == before
   })
 }
 
 test "whatever fails, the folder appears whole or not at all" with scenarios {
-  with_tool(() => check_all_or_nothing("{copies} -o out"))
+  with_tool(() => check_all_or_nothing("{glow_operands} -o out"))
 }
 
 test "two runs with one output folder don't mix their files" with scenarios {
   with_tool(() => {
-    check_concurrent("{copies} -o out", "{copies} -o out --blend normal", busy: ["busy"])
+    check_concurrent("{glow_operands} -o out", "{glow_operands} -o out --blend normal", busy: [
+      "busy",
+    ])
   })
 }

@@ -12,14 +12,14 @@ type Step = outline | cutout | draw
 
 // Takes these steps on a picture of one red pixel, and returns whether the map could be finished.
 fn can_finish(steps: [Step]) -> Bool {
-  stack = flattened_over(
+  copies = flattened_over(
     night_and_sand(2, 1),
     (x, _) => (:normal, if x == 0 { rgb(255, 0, 0) } else { transparent }),
   )
   (layout, limits) = (Layout(2, 1), Limits { tolerance: 2, min_contrast: 32 })
   var painter = Painter()
   (solved, outline) =
-    solve_band(band_of(stack, layout, 0), layout, 0, limits, single_styles, edit painter)
+    solve_band(band_of(copies, layout, 0), layout, 0, limits, single_styles, edit painter)
   cutout = cut_out(Piece.of(solved.fragments[0]), single_styles)
   tasks.isolated(() => {
     var mapper = Mapper(layout)

@@ -2,14 +2,14 @@ import random
 import ./pixel { rgb }
 import ./scenes { any_color, any_level, moved }
 
-type Copies = Int where 2 <= it <= 9
+type CopyCount = Int where 2 <= it <= 9
 
 fn laid(effect: Effect, coat: Coat, background: Pixel) -> Pixel {
   Blend.normal.flatten(coat.upper, effect.flatten(coat.lower, background))
 }
 
 // The backgrounds are far apart, or only a few levels. The normal paint is neither solid nor clear.
-fn clean_looks(edit rng: random.Rng, effect: Effect, copies: Copies) -> List<Look> {
+fn clean_looks(edit rng: random.Rng, effect: Effect, copies: CopyCount) -> List<Look> {
   (strong, alpha) = (any_level(edit rng), any_level(edit rng).clamp(1, 254))
   coat = Coat { lower: any_color(edit rng, strong), upper: any_color(edit rng, alpha) }
   (base, are_near) = (any_color(edit rng), rng.chance(0.5))
@@ -30,7 +30,7 @@ fn expect_paired(looks: [Look], effect: Effect, tolerance: Level, within: Level)
 
 test "clean copies get paint within 2 levels, however high the tolerance is" (
   effect: Effect,
-  copies: Copies,
+  copies: CopyCount,
   seed: u64,
 ) {
   var rng = random.new(seed)
@@ -44,7 +44,7 @@ type Noise = i32 where 1 <= it <= 30
 
 test "noisy copies get paint, if the tolerance is 2 levels above the noise" (
   effect: Effect,
-  copies: Copies,
+  copies: CopyCount,
   noise: Noise,
   seed: u64,
 ) {

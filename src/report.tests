@@ -10,14 +10,14 @@ import ./terms { Bounds, Trial }
 
 // One pixel with each mark: recovered, mismatched, clear and unknown.
 fn small_report() -> Report {
-  var stack = flattened_over(night_and_sand(4, 1), (x, _) => {
+  var copies = flattened_over(night_and_sand(4, 1), (x, _) => {
     (:normal, if x < 2 { rgb(200, 10, 10) } else { transparent })
   })
 
-  stack.pairs[0].flat.pixels[1] = rgb(200, 20, 10)
-  stack.pairs[1].background.pixels[3] = stack.pairs[0].background.pixels[3]
+  copies.pairs[0].flat.pixels[1] = rgb(200, 20, 10)
+  copies.pairs[1].background.pixels[3] = copies.pairs[0].background.pixels[3]
   limits = Limits { tolerance: 1, min_contrast: 32 }
-  report(render(4, 1, recover(stack, limits, [:normal])), limits, none, [])
+  report(render(4, 1, recover(copies, limits, [:normal])), limits, none, [])
 }
 
 test "the pictures show what was recovered, and what wasn't" {

@@ -1,10 +1,10 @@
-// Helpers that make pictures and stacks for the tests.
+// Helpers that make pictures and copies for the tests.
 import random
 import ./band { Layout }
 import ./blend { Blend }
 import ./picture { Picture, Side }
 import ./pixel { Level, Pixel, level, rgb, rgba, transparent }
-import ./plain/stack { Pair, Stack }
+import ./plain/copies { Pair, Copies }
 import ./style { Coat, Effect, single }
 import ./terms { Bounds, Limits }
 
@@ -25,7 +25,7 @@ pub fn noise(edit rng: random.Rng, width: Side, height: Side, levels: Int) -> Pi
 }
 
 // Two to four copies that have nothing to do with their backgrounds.
-pub fn noise_stack(seed: u64, width: Side, height: Side, levels: Int) -> Stack {
+pub fn noise_copies(seed: u64, width: Side, height: Side, levels: Int) -> Copies {
   var rng = random.new(seed)
   count = rng.between(2, 4)
   pairs = List.filled_by(count, _ => {
@@ -33,11 +33,11 @@ pub fn noise_stack(seed: u64, width: Side, height: Side, levels: Int) -> Stack {
     Pair { flat, background: noise(edit rng, width, height, levels) }
   })
 
-  Stack { width, height, pairs }
+  Copies { width, height, pairs }
 }
 
 // Flattens artwork, whose pixels each have a style and a paint, over each of the backgrounds.
-pub fn flattened_over(backgrounds: [Picture], art_at: fn(Int, Int) -> (Blend, Pixel)) -> Stack {
+pub fn flattened_over(backgrounds: [Picture], art_at: fn(Int, Int) -> (Blend, Pixel)) -> Copies {
   (width, height) = (backgrounds[0].width, backgrounds[0].height)
   pairs = backgrounds.map(background => {
     flat = drawn(width, height, (x, y) => {
@@ -48,24 +48,24 @@ pub fn flattened_over(backgrounds: [Picture], art_at: fn(Int, Int) -> (Blend, Pi
     Pair { flat, background }
   })
 
-  Stack { width, height, pairs }
+  Copies { width, height, pairs }
 }
 
 // The same, for artwork whose pixels each have normal paint over an effect.
-pub fn stacked_over(backgrounds: [Picture], art_at: fn(Int, Int) -> (Effect, Coat)) -> Stack {
-  var stack = flattened_over(backgrounds, (x, y) => {
+pub fn stacked_over(backgrounds: [Picture], art_at: fn(Int, Int) -> (Effect, Coat)) -> Copies {
+  var copies = flattened_over(backgrounds, (x, y) => {
     (effect, coat) = art_at(x, y)
     (effect, coat.lower)
   })
 
-  for edit pair in stack.pairs {
-    for spot in 0..stack.width * stack.height {
-      upper = art_at(spot % stack.width, spot / stack.width).1.upper
+  for edit pair in copies.pairs {
+    for spot in 0..copies.width * copies.height {
+      upper = art_at(spot % copies.width, spot / copies.width).1.upper
       pair.flat.pixels[spot] = Blend.normal.flatten(upper, pair.flat.pixels[spot])
     }
   }
 
-  stack
+  copies
 }
 
 // A dark blue background and a sandy one.
@@ -79,22 +79,22 @@ pub type SceneHeight = Int where 1 <= it <= 40
 
 // Shapes in all three styles, over two to four backgrounds of any brightness. Half the scenes have
 // the default limits. Many pixels are at a limit or a level from it, and a few are spoiled.
-pub fn any_scene(seed: u64, width: Side, height: Side) -> (Stack, Limits) {
+pub fn any_scene(seed: u64, width: Side, height: Side) -> (Copies, Limits) {
   var rng = random.new(seed)
   limits = any_limits(edit rng)
   backgrounds = any_backgrounds(edit rng, width, height, limits.min_contrast)
   art = any_art(edit rng, width, height)
-  stack = flattened_over(backgrounds, (x, y) => art[y * width + x])
-  (spoiled(edit rng, stack, limits), limits)
+  copies = flattened_over(backgrounds, (x, y) => art[y * width + x])
+  (spoiled(edit rng, copies, limits), limits)
 }
 
 // Shapes in normal paint, laid over others in light or shade. The rest is as in `any_scene`.
-pub fn stacked_scene(seed: u64, width: Side, height: Side) -> (Stack, Limits) {
+pub fn stacked_scene(seed: u64, width: Side, height: Side) -> (Copies, Limits) {
   var rng = random.new(seed)
   limits = any_limits(edit rng)
   backgrounds = any_backgrounds(edit rng, width, height, limits.min_contrast)
   (lower, upper) = (any_art(edit rng, width, height), any_art(edit rng, width, height))
-  stack = stacked_over(backgrounds, (x, y) => {
+  copies = stacked_over(backgrounds, (x, y) => {
     (blend, paint) = lower[y * width + x]
     (
       if blend is :add { :add } else { :multiply },
@@ -102,7 +102,7 @@ pub fn stacked_scene(seed: u64, width: Side, height: Side) -> (Stack, Limits) {
     )
   })
 
-  (spoiled(edit rng, stack, limits), limits)
+  (spoiled(edit rng, copies, limits), limits)
 }
 
 fn any_limits(edit rng: random.Rng) -> Limits {
@@ -113,20 +113,20 @@ fn any_limits(edit rng: random.Rng) -> Limits {
   }
 }
 
-fn spoiled(edit rng: random.Rng, take stack: Stack, limits: Limits) -> Stack {
-  (width, height) = (stack.width, stack.height)
+fn spoiled(edit rng: random.Rng, take copies: Copies, limits: Limits) -> Copies {
+  (width, height) = (copies.width, copies.height)
   steps = [limits.tolerance / 2, limits.tolerance / 2 + 1, limits.tolerance, limits.tolerance + 1]
   for _ in 0..rng.below(width * height / 4 + 2) {
-    edit flat = stack.pairs[rng.below(stack.pairs.size)].flat.pixels[rng.below(width * height)]
+    edit flat = copies.pairs[rng.below(copies.pairs.size)].flat.pixels[rng.below(width * height)]
     step = if rng.chance(0.1) { any_level(edit rng) } else { steps[rng.below(4)] }
     flat = moved(edit rng, flat, step)
   }
 
-  stack
+  copies
 }
 
 // Any paint, all in one style, over backgrounds that may be only a level apart. Nothing is spoiled.
-pub fn clean_scene(seed: u64, blend: Blend, width: Side, height: Side) -> (Stack, Limits) {
+pub fn clean_scene(seed: u64, blend: Blend, width: Side, height: Side) -> (Copies, Limits) {
   var rng = random.new(seed)
   limits = Limits { tolerance: i32(rng.below(4)), min_contrast: max(any_level(edit rng), 1) }
   backgrounds = any_backgrounds(edit rng, width, height, limits.min_contrast)
@@ -218,11 +218,11 @@ pub fn any_boxes(edit rng: random.Rng, count: BoxCount) -> (List<Bounds>, Int) {
 }
 
 // One band of each copy and each background, in the order of the command line.
-pub fn band_of(stack: Stack, layout: Layout, band: Size) -> List<List<u8>> {
-  stack.pairs.flat_map(pair => [pair.flat, pair.background]).map(picture => {
+pub fn band_of(copies: Copies, layout: Layout, band: Size) -> List<List<u8>> {
+  copies.pairs.flat_map(pair => [pair.flat, pair.background]).map(picture => {
     var planes = List.filled(3 * layout.plane_size(), u8(0))
     for row in 0..layout.rows_in(band) {
-      layout.put_row(edit planes, row, picture.pixels.chunk(band * layout.rows + row, stack.width))
+      layout.put_row(edit planes, row, picture.pixels.chunk(band * layout.rows + row, copies.width))
     }
 
     planes

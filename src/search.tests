@@ -25,11 +25,11 @@ fn searched(blend: Blend, samples: [Sample]) -> Row {
   paints
 }
 
-type Copies = Int where 2 <= it <= 9
+type CopyCount = Int where 2 <= it <= 9
 
 // Each lane has its own paint, which may be gray. Its backgrounds are far apart, or only a few
 // levels.
-fn clean_samples(edit rng: random.Rng, blend: Blend, copies: Copies) -> List<Sample> {
+fn clean_samples(edit rng: random.Rng, blend: Blend, copies: CopyCount) -> List<Sample> {
   var samples = List.filled(copies, Sample {})
   for k in 0..lanes {
     (alpha, base, are_near) = (any_level(edit rng), any_color(edit rng), rng.chance(0.5))
@@ -50,7 +50,7 @@ fn clean_samples(edit rng: random.Rng, blend: Blend, copies: Copies) -> List<Sam
   samples
 }
 
-test "clean copies get exact paint" (blend: Blend, copies: Copies, seed: u64) {
+test "clean copies get exact paint" (blend: Blend, copies: CopyCount, seed: u64) {
   var rng = random.new(seed)
   samples = clean_samples(edit rng, blend, copies)
   expect worst_errors(blend, searched(blend, samples), samples).all(error => error == 0)
@@ -59,7 +59,7 @@ test "clean copies get exact paint" (blend: Blend, copies: Copies, seed: u64) {
 test "the paints are the plain search's, in any style and with a little noise" (
   laid: Blend,
   tried: Blend,
-  copies: Copies,
+  copies: CopyCount,
   seed: u64,
 ) {
   var rng = random.new(seed)
@@ -74,7 +74,7 @@ test "the paints are the plain search's, in any style and with a little noise" (
 test "so they are when the lanes are all alike, or all but one" (
   laid: Blend,
   tried: Blend,
-  copies: Copies,
+  copies: CopyCount,
   seed: u64,
   odd: Lane?,
 ) {
@@ -92,7 +92,7 @@ test "so they are when the lanes are all alike, or all but one" (
 }
 
 // The fit always finds exact light, so this starts from no paint at all.
-test "light is found without the fit's help" (copies: Copies, seed: u64) {
+test "light is found without the fit's help" (copies: CopyCount, seed: u64) {
   var rng = random.new(seed), paints: Row = [0; lanes]
   samples = clean_samples(edit rng, :add, copies)
   _ = make_exact(:add, edit paints, samples.map(staged_from), u64.max_value())

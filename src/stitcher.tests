@@ -2,8 +2,8 @@ import ./band { Layout }
 import ./fragments { solve_band }
 import ./painter { Painter }
 import ./plain/pieces { separate }
-import ./plain/stack { Stack }
-import ./scenes { SceneHeight, SceneWidth, SmallSide, any_scene, band_of, noise_stack }
+import ./plain/copies { Copies }
+import ./scenes { SceneHeight, SceneWidth, SmallSide, any_scene, band_of, noise_copies }
 import ./plain/survey { survey }
 import ./terms { Limits }
 
@@ -17,16 +17,16 @@ fn Piece.spots(self, width: Int) -> List<u32> {
     .sorted()
 }
 
-fn expect_plain_pieces(stack: Stack, rows: Int, limits: Limits) {
-  (width, layout) = (stack.width, Layout { ..Layout(stack.width, stack.height), rows })
+fn expect_plain_pieces(copies: Copies, rows: Int, limits: Limits) {
+  (width, layout) = (copies.width, Layout { ..Layout(copies.width, copies.height), rows })
   var stitcher = Stitcher(), painter = Painter(), found = List<Piece>()
   for band in 0..layout.band_count() {
     (solved, _) =
-      solve_band(band_of(stack, layout, band), layout, band, limits, [:add], edit painter)
+      solve_band(band_of(copies, layout, band), layout, band, limits, [:add], edit painter)
     found.append(stitcher.add(solved))
   }
 
-  expect found.map(piece => piece.spots(width)).sorted() == separate(survey(stack, limits), width)
+  expect found.map(piece => piece.spots(width)).sorted() == separate(survey(copies, limits), width)
   expect found.all(piece => piece.top == Int(piece.spots(width)[0]) / width)
 }
 
@@ -37,10 +37,10 @@ test "the pieces are those of the whole picture" (
   tolerance: FewLevels,
   min_contrast: FewLevels,
 ) {
-  expect_plain_pieces(noise_stack(seed, width, 9, 12), rows, Limits { tolerance, min_contrast })
+  expect_plain_pieces(noise_copies(seed, width, 9, 12), rows, Limits { tolerance, min_contrast })
 }
 
 test "so they are across bands of 16 rows" (seed: u64, width: SceneWidth, height: SceneHeight) {
-  (stack, limits) = any_scene(seed, width, height)
-  expect_plain_pieces(stack, 16, limits)
+  (copies, limits) = any_scene(seed, width, height)
+  expect_plain_pieces(copies, 16, limits)
 }

@@ -1,5 +1,5 @@
-import ./scenes { SceneHeight, SceneWidth, any_scene, band_of, noise_stack }
-import ./plain/stack { Stack }
+import ./scenes { SceneHeight, SceneWidth, any_scene, band_of, noise_copies }
+import ./plain/copies { Copies }
 import ./plain/survey as plain
 
 type FewLevels = i32 where 0 <= it <= 12
@@ -21,13 +21,13 @@ fn plain_runs(
   found
 }
 
-fn expect_plain_runs(stack: Stack, layout: Layout, limits: Limits) {
-  (findings, width) = (plain.survey(stack, limits), stack.width)
+fn expect_plain_runs(copies: Copies, layout: Layout, limits: Limits) {
+  (findings, width) = (plain.survey(copies, limits), copies.width)
   unknown = plain_runs(findings, width, finding => finding is :unknown)
   graphic = plain_runs(findings, width, finding => finding is :faint | :covered)
   for band in 0..layout.band_count() {
     own = graphic.filter(run => Int(run.y) / layout.rows == band)
-    expect survey(band_of(stack, layout, band), layout, band, limits) == Survey {
+    expect survey(band_of(copies, layout, band), layout, band, limits) == Survey {
       unknown: unknown.filter(run => Int(run.y) / layout.rows == band),
       graphic: own,
       has_covered: own.map(run => findings.chunk(run.y, width)[run.start..run.end].has(:covered)),
@@ -42,10 +42,10 @@ test "the runs are those of the plain survey" (
   min_contrast: FewLevels,
 ) {
   limits = Limits { tolerance, min_contrast }
-  expect_plain_runs(noise_stack(seed, width, 3, 10), Layout(width, 3), limits)
+  expect_plain_runs(noise_copies(seed, width, 3, 10), Layout(width, 3), limits)
 }
 
 test "so they are at any levels and limits" (seed: u64, width: SceneWidth, height: SceneHeight) {
-  (stack, limits) = any_scene(seed, width, height)
-  expect_plain_runs(stack, Layout { ..Layout(width, height), rows: 16 }, limits)
+  (copies, limits) = any_scene(seed, width, height)
+  expect_plain_runs(copies, Layout { ..Layout(width, height), rows: 16 }, limits)
 }

@@ -7,7 +7,7 @@ import /src/pixel { Level, Pixel, transparent }
 import /src/style { single }
 import /src/terms { Trial }
 import ./search { find_paints }
-import ./stack { Stack }
+import ./copies { Copies }
 
 pub data Layer {
   blend: Blend,
@@ -18,16 +18,16 @@ pub data Layer {
 } where paints.size == spots.size, proposed.size == spots.size
 
 // Whether all of the layer's paint reproduces every copy.
-pub spec fn Layer.is_faithful(self, stack: Stack, tolerance: Int) -> Bool {
+pub spec fn Layer.is_faithful(self, copies: Copies, tolerance: Int) -> Bool {
   every i, spot in @spots {
-    if @paints[i] is some(found) { stack.is_reproduced(spot, @blend, found, tolerance) }
+    if @paints[i] is some(found) { copies.is_reproduced(spot, @blend, found, tolerance) }
   }
 }
 
 // Whether the layer has all of the proposed paint that reproduces the copies.
-pub spec fn Layer.is_complete(self, stack: Stack, tolerance: Int) -> Bool {
+pub spec fn Layer.is_complete(self, copies: Copies, tolerance: Int) -> Bool {
   every i, spot in @spots {
-    if stack.is_reproduced(spot, @blend, @proposed[i], tolerance) { @paints[i] == @proposed[i] }
+    if copies.is_reproduced(spot, @blend, @proposed[i], tolerance) { @paints[i] == @proposed[i] }
   }
 }
 
@@ -51,18 +51,21 @@ pub spec fn Layer.has_best_of(self, blends: [Blend]) -> Bool {
   }
 }
 
-pub fn solve(stack: Stack, spots: [Spot], blends: [Blend], tolerance: Level) -> Layer {
+pub fn solve(copies: Copies, spots: [Spot], blends: [Blend], tolerance: Level) -> Layer {
   require blends.size > 0
-  claim result.spots == spots and result.is_faithful(stack, tolerance)
+  claim result.spots == spots and result.is_faithful(copies, tolerance)
   claim result.has_best_of(blends)
-  claim result.proposed == propose(stack, spots, result.blend)
-    and result.is_complete(stack, tolerance)
+  claim result.proposed == propose(copies, spots, result.blend)
+    and result.is_complete(copies, tolerance)
 
-  trials =
-    blends.map(blend => Trial { style: single(blend), squared_error: measure(stack, spots, blend) })
+  trials = blends.map(blend => Trial {
+    style: single(blend),
+    squared_error: measure(copies, spots, blend),
+  })
+
   chosen = best(trials).style.top
-  proposed = propose(stack, spots, chosen)
-  paints = keep(stack, spots, chosen, proposed, tolerance)
+  proposed = propose(copies, spots, chosen)
+  paints = keep(copies, spots, chosen, proposed, tolerance)
   Layer { blend: chosen, trials, spots, proposed, paints }
 }
 
@@ -99,10 +102,10 @@ fn best(trials: [Trial]) -> Trial {
   trials.min_by(trial => trial.squared_error) else panic("there's a trial")
 }
 
-fn measure(stack: Stack, spots: [Spot], blend: Blend) -> Int {
+fn measure(copies: Copies, spots: [Spot], blend: Blend) -> Int {
   errors = parallel.filled_by(spots.size.ceil_div(lanes), index => {
     part = spots.chunk_up_to(index, lanes)
-    samples = stack.gather(part)
+    samples = copies.gather(part)
     squared_error(blend, find_paints(blend, samples), samples, part.size)
   })
 
@@ -110,14 +113,14 @@ fn measure(stack: Stack, spots: [Spot], blend: Blend) -> Int {
 }
 
 // Fits the piece again, which saves keeping every style's paint until one has won.
-pub fn propose(stack: Stack, spots: [Spot], blend: Blend) -> List<Pixel> {
+pub fn propose(copies: Copies, spots: [Spot], blend: Blend) -> List<Pixel> {
   claim result.size == spots.size
 
   var proposed = List.filled(spots.size, transparent)
   for start in 0..spots.size by lanes {
     end = min(start + lanes, spots.size)
     proposed[start..end].copy_from(
-      find_paints(blend, stack.gather(spots[start..end]))[..end - start]
+      find_paints(blend, copies.gather(spots[start..end]))[..end - start]
     )
   }
 
@@ -125,7 +128,7 @@ pub fn propose(stack: Stack, spots: [Spot], blend: Blend) -> List<Pixel> {
 }
 
 fn keep(
-  stack: Stack,
+  copies: Copies,
   spots: [Spot],
   blend: Blend,
   proposed: [Pixel],
@@ -134,7 +137,7 @@ fn keep(
   require proposed.size == spots.size
   claim result.size == spots.size
   claim every i, spot in spots {
-    if stack.is_reproduced(spot, blend, proposed[i], tolerance) {
+    if copies.is_reproduced(spot, blend, proposed[i], tolerance) {
       result[i] == proposed[i]
     } else {
       result[i] is none
@@ -143,13 +146,13 @@ fn keep(
 
   var paints = List<Pixel?>.filled(spots.size, none)
   paints.parallel_chunks(lanes, (start, edit part) => {
-    samples = stack.gather(spots[start..start + part.size])
+    samples = copies.gather(spots[start..start + part.size])
     var row: Row = [0; lanes]
     for k in 0..part.size { row[k] = proposed[start + k] }
     worst = worst_errors(blend, row, samples)
     prove every k in 0..part.size {
       (worst[k] <= tolerance)
-        == stack.is_reproduced(spots[start + k], blend, proposed[start + k], tolerance)
+        == copies.is_reproduced(spots[start + k], blend, proposed[start + k], tolerance)
     }
 
     for k in 0..part.size {

@@ -1,27 +1,27 @@
-// The plain recovery, from a stack of whole copies to layers and a map. The command no longer runs
-// it. It stays as the model that the tests compare the banded one with (agenda.tests).
+// The plain recovery, from whole copies to layers and a map. The command doesn't run it. It's the
+// model that the tests compare the banded one with (agenda.tests).
 import parallel
 import /src/blend { Blend }
 import ./layer { Layer, propose, solve }
 import ./pieces { separate }
-import ./stack { Stack }
+import ./copies { Copies }
 import /src/terms { Limits, Mark }
 import ./survey { Finding, are_alike, is_bare, survey }
 
 pub data Recovery { layers: List<Layer>, marks: List<Mark> }
 
-pub fn recover(stack: Stack, limits: Limits, blends: [Blend]) -> Recovery {
+pub fn recover(copies: Copies, limits: Limits, blends: [Blend]) -> Recovery {
   require blends.size > 0
-  claim result.marks.size == stack.width * stack.height
+  claim result.marks.size == copies.width * copies.height
 
   // The unknown pixels are exactly those whose backgrounds are too alike.
   claim every spot, mark in result.marks {
-    (mark is :unknown) == are_alike(stack.pairs, spot, limits)
+    (mark is :unknown) == are_alike(copies.pairs, spot, limits)
   }
 
   // A clear pixel needs no paint, a recovered one has some, and all paint reproduces the copies.
   claim every spot, mark in result.marks {
-    if mark is :clear { is_bare(stack.pairs, spot, limits) }
+    if mark is :clear { is_bare(copies.pairs, spot, limits) }
   }
 
   claim every spot, mark in result.marks {
@@ -30,7 +30,7 @@ pub fn recover(stack: Stack, limits: Limits, blends: [Blend]) -> Recovery {
     }
   }
 
-  claim every layer in result.layers { layer.is_faithful(stack, limits.tolerance) }
+  claim every layer in result.layers { layer.is_faithful(copies, limits.tolerance) }
 
   // A pixel is only mismatched where a layer has a gap, which is only where its fit misses a copy.
   claim every spot, mark in result.marks {
@@ -40,15 +40,15 @@ pub fn recover(stack: Stack, limits: Limits, blends: [Blend]) -> Recovery {
   }
 
   claim every layer in result.layers {
-    layer.proposed == propose(stack, layer.spots, layer.blend)
-      and layer.is_complete(stack, limits.tolerance)
+    layer.proposed == propose(copies, layer.spots, layer.blend)
+      and layer.is_complete(copies, limits.tolerance)
   }
 
   claim every layer in result.layers { layer.has_best_of(blends) }
 
-  findings = survey(stack, limits)
-  pieces = separate(findings, stack.width)
-  layers = parallel.map(pieces, piece => solve(stack, piece, blends, limits.tolerance))
+  findings = survey(copies, limits)
+  pieces = separate(findings, copies.width)
+  layers = parallel.map(pieces, piece => solve(copies, piece, blends, limits.tolerance))
 
   var marks = findings.map(mark_without_paint)
   for done, layer in layers {

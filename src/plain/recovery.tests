@@ -3,7 +3,7 @@ import /src/mirror { mirror }
 import /src/picture { Picture }
 import /src/pixel { Pixel, distance, opacity, rgb, rgba, transparent }
 import ./rendering { render }
-import /src/scenes { SmallSide, drawn, flattened_over, night_and_sand, noise, noise_stack }
+import /src/scenes { SmallSide, drawn, flattened_over, night_and_sand, noise, noise_copies }
 
 const usual = Limits { tolerance: 2, min_contrast: 32 }
 
@@ -31,11 +31,11 @@ test "a badge, a glow and a shadow come out as three layers" {
 test "where two gradients cross, the pixels are unknown" {
   rising = drawn(9, 1, (x, _) => rgb(i32(10 * x), 0, 0))
   falling = drawn(9, 1, (x, _) => rgb(i32(80 - 10 * x), 0, 0))
-  stack = flattened_over([rising, falling], (x, _) => {
+  copies = flattened_over([rising, falling], (x, _) => {
     (:normal, if x < 5 { rgb(9, 99, 199) } else { transparent })
   })
 
-  expect recover(stack, usual, Blend.all).marks
+  expect recover(copies, usual, Blend.all).marks
     == List.filled_by(9, x => [Mark.recovered, :unknown, :clear][x / 3])
 }
 
@@ -44,20 +44,21 @@ test "clean copies are recovered wherever the backgrounds differ" (blend: Blend,
   count = rng.between(2, 4)
   backgrounds = List.filled_by(count, _ => noise(edit rng, 12, 12, 256))
   art = drawn(12, 12, (_, _) => if rng.chance(0.4) { u32.wrap(rng.next()) } else { transparent })
-  stack = flattened_over(backgrounds, (x, y) => (blend, art.pixels[12 * y + x]))
-  expect not recover(stack, usual, Blend.all).marks.has(:mismatched)
+  copies = flattened_over(backgrounds, (x, y) => (blend, art.pixels[12 * y + x]))
+  expect not recover(copies, usual, Blend.all).marks.has(:mismatched)
 }
 
 test "a style that only reproduces most of a clean piece doesn't win" {
   backgrounds = [rgb(215, 215, 215), rgb(247, 247, 247), rgb(230, 220, 200)].map(
     color => Picture.filled(200, 20, color)
   )
-  stack = flattened_over(backgrounds, (x, y) => {
+  copies = flattened_over(backgrounds, (x, y) => {
     (:normal, if x == 0 and y == 0 { rgb(40, 40, 40) } else { rgba(0, 0, 0, i32(20 + x)) })
   })
 
-  expect not recover(stack, usual, [:normal]).marks.has(:mismatched)
-  expect recover(stack, usual, Blend.all).layers.map(layer => (layer.blend, layer.mismatch_count()))
+  expect not recover(copies, usual, [:normal]).marks.has(:mismatched)
+  expect recover(copies, usual, Blend.all).layers
+      .map(layer => (layer.blend, layer.mismatch_count()))
     == [(:normal, 0)]
 }
 
@@ -65,8 +66,8 @@ test "a white glow over black and white is taken for normal, until a gray copy s
   backgrounds =
     [0, 255, 128].map(gray => Picture.filled(1, 1, rgb(i32(gray), i32(gray), i32(gray))))
   for (count, blend) in [(2, Blend.normal), (3, :add)] {
-    stack = flattened_over(backgrounds[..count], (_, _) => (:add, rgba(255, 255, 255, 127)))
-    expect recover(stack, usual, Blend.all).layers.map(layer => (layer.blend, layer.paints))
+    copies = flattened_over(backgrounds[..count], (_, _) => (:add, rgba(255, 255, 255, 127)))
+    expect recover(copies, usual, Blend.all).layers.map(layer => (layer.blend, layer.paints))
       == [(blend, [rgba(255, 255, 255, 127)])]
   }
 }
@@ -79,10 +80,10 @@ test "the map tells the truth about the cut-out layers" (
   tolerance: FewLevels,
   min_contrast: FewLevels,
 ) {
-  stack = noise_stack(seed, width, 6, 12)
-  recovery = recover(stack, Limits { tolerance, min_contrast }, Blend.all)
+  copies = noise_copies(seed, width, 6, 12)
+  recovery = recover(copies, Limits { tolerance, min_contrast }, Blend.all)
 
-  var redone = stack.pairs.map(pair => pair.background), coats = List.filled(width * 6, 0)
+  var redone = copies.pairs.map(pair => pair.background), coats = List.filled(width * 6, 0)
   for layer in recovery.layers {
     cut = layer.cut_out(width)
     for i, paint in cut.picture.pixels {
@@ -97,7 +98,7 @@ test "the map tells the truth about the cut-out layers" (
   for spot, mark in recovery.marks {
     expect coats[spot] <= if mark is :recovered { 1 } else { 0 }
     if mark is :unknown | :mismatched { continue }
-    for i, pair in stack.pairs {
+    for i, pair in copies.pairs {
       expect distance(redone[i].pixels[spot], pair.flat.pixels[spot]) <= tolerance
     }
   }

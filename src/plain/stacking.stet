@@ -10,7 +10,7 @@ import /src/terms { Limits, Rendering, Trial }
 import ./layer { Layer, propose }
 import ./recovery { recover }
 import ./rendering { render }
-import ./stack { Stack }
+import ./copies { Copies }
 
 // A pixel's paint, or none if it's mismatched, and its error.
 data Choice { coat: Coat?, error: Int }
@@ -18,7 +18,7 @@ data Choice { coat: Coat?, error: Int }
 // One stack's choice for each pixel of a piece.
 data Attempt { trial: Trial, choices: List<Choice> }
 
-pub fn render_with_stacks(copies: Stack, limits: Limits, blends: [Blend]) -> Rendering {
+pub fn render_with_stacks(copies: Copies, limits: Limits, blends: [Blend]) -> Rendering {
   require blends.size > 0
 
   var recovery = recover(copies, limits, blends)
@@ -48,7 +48,7 @@ pub fn render_with_stacks(copies: Stack, limits: Limits, blends: [Blend]) -> Ren
 }
 
 // The stacks that are tried on this piece, and aren't dropped.
-fn attempts_at(copies: Stack, layer: Layer, blends: [Blend], tolerance: Level) -> List<Attempt> {
+fn attempts_at(copies: Copies, layer: Layer, blends: [Blend], tolerance: Level) -> List<Attempt> {
   var attempts = List<Attempt>()
   if layer.mismatch_count() == 0 { return attempts }
   for style in Style.all {

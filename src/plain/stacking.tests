@@ -5,7 +5,7 @@ import /src/scenes { night_and_sand, stacked_over }
 const usual = Limits { tolerance: 2, min_contrast: 32 }
 
 // An effect, a soft red edge on it, solid red, and lettering that the effect could also give.
-fn badge(effect: Effect) -> Stack {
+fn badge(effect: Effect) -> Copies {
   lettering = if effect is :add { rgb(255, 255, 255) } else { rgb(0, 0, 0) }
   uppers = [transparent, rgba(200, 0, 0, 40), rgb(200, 0, 0), lettering]
   stacked_over(night_and_sand(4, 1), (x, _) => {

@@ -1,7 +1,7 @@
 // The first pass over the copies. It finds where the graphic is, and where nothing can be told.
 import /src/pixel { Channel, Level, Pixel, distance, level }
 import /src/terms { Limits }
-import ./stack { Pair, Stack }
+import ./copies { Pair, Copies }
 
 pub type Finding =
   | unknown  // the backgrounds are too alike
@@ -33,13 +33,13 @@ pub spec fn Finding.holds(self, pairs: [Pair], spot: Int, limits: Limits) -> Boo
     and (self is :unknown or (self is :clear | :faint) == is_bare(pairs, spot, limits))
 }
 
-pub fn survey(stack: Stack, limits: Limits) -> List<Finding> {
-  claim result.size == stack.width * stack.height
-  claim every spot, finding in result { finding.holds(stack.pairs, spot, limits) }
+pub fn survey(copies: Copies, limits: Limits) -> List<Finding> {
+  claim result.size == copies.width * copies.height
+  claim every spot, finding in result { finding.holds(copies.pairs, spot, limits) }
 
-  var findings = List.filled(stack.pixel_count(), Finding.unknown)
+  var findings = List.filled(copies.pixel_count(), Finding.unknown)
   findings.parallel_chunks(span, (start, edit part) => {
-    survey_span(stack.pairs, limits, start, edit part)
+    survey_span(copies.pairs, limits, start, edit part)
   })
 
   findings

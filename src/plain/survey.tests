@@ -1,14 +1,14 @@
 import /src/picture { Picture }
 import /src/pixel { Pixel, rgb }
-import /src/scenes { SmallSide, noise_stack }
+import /src/scenes { SmallSide, noise_copies }
 
 type FewLevels = i32 where 0 <= it <= 10
 
-fn plain_finding(stack: Stack, limits: Limits, spot: Int) -> Finding {
-  unders = stack.pairs.map(pair => pair.background.pixels[spot])
+fn plain_finding(copies: Copies, limits: Limits, spot: Int) -> Finding {
+  unders = copies.pairs.map(pair => pair.background.pixels[spot])
   if unders.all(a => unders.all(b => distance(a, b) < limits.min_contrast)) { return :unknown }
 
-  changes = stack.pairs.map(pair => distance(pair.flat.pixels[spot], pair.background.pixels[spot]))
+  changes = copies.pairs.map(pair => distance(pair.flat.pixels[spot], pair.background.pixels[spot]))
   if changes.all(change => change <= limits.tolerance / 2) { return :clear }
   if changes.all(change => change <= limits.tolerance) { :faint } else { :covered }
 }
@@ -19,10 +19,10 @@ test "the survey matches a plain version" (
   tolerance: FewLevels,
   min_contrast: FewLevels,
 ) {
-  stack = noise_stack(seed, 41, height, 10)
+  copies = noise_copies(seed, 41, height, 10)
   limits = Limits { tolerance, min_contrast }
-  expect survey(stack, limits)
-    == List.filled_by(41 * height, spot => plain_finding(stack, limits, spot))
+  expect survey(copies, limits)
+    == List.filled_by(41 * height, spot => plain_finding(copies, limits, spot))
 }
 
 // One copy is black on black, and the other is as given.
@@ -32,7 +32,7 @@ fn finding_beside_black(flat: Pixel, under: Pixel) -> Finding {
     background: Picture.filled(1, 1, b),
   })
 
-  survey(Stack { width: 1, height: 1, pairs }, Limits { tolerance: 2, min_contrast: 32 })[0]
+  survey(Copies { width: 1, height: 1, pairs }, Limits { tolerance: 2, min_contrast: 32 })[0]
 }
 
 test finding_beside_black {

@@ -1,13 +1,13 @@
 // From what each band and each fragment knows of itself, to the whole pictures.
 part of guarantees
 
-proof fn mark_is_from_band(recovery: Recovery, stack: Stack, limits: Limits, x: Int, y: Int) {
-  require is_made_from(recovery, stack, limits), is_on_map(recovery, x, y)
+proof fn mark_is_from_band(recovery: Recovery, copies: Copies, limits: Limits, x: Int, y: Int) {
+  require is_made_from(recovery, copies, limits), is_on_map(recovery, x, y)
 
   spec band = recovery.bands[y]
   claim recovery.map[y][x] == Int(mark_for(band, recovery.layers, x, y))
-  claim band.is_unknown(x, y) == are_alike(looks(stack, x, y), limits.min_contrast)
-  claim if is_marked(recovery, x, y, :clear) { is_bare(looks(stack, x, y), limits.tolerance) }
+  claim band.is_unknown(x, y) == are_alike(looks(copies, x, y), limits.min_contrast)
+  claim if is_marked(recovery, x, y, :clear) { is_bare(looks(copies, x, y), limits.tolerance) }
 }
 
 proof fn pixel_is_drawn(layer: Layer, x: Int, y: Int) {
@@ -19,21 +19,23 @@ proof fn pixel_is_drawn(layer: Layer, x: Int, y: Int) {
   }
 }
 
-proof fn recovered_paint_reproduces(layer: Layer, stack: Stack, limits: Limits, x: Int, y: Int) {
-  require are_made_from(layer.piece.fragments, stack, limits),
+proof fn recovered_paint_reproduces(layer: Layer, copies: Copies, limits: Limits, x: Int, y: Int) {
+  require are_made_from(layer.piece.fragments, copies, limits),
     has_pixel(layer.marks.recovered, x, y)
-  claim is_in_piece(layer.piece.fragments, x, y) and 0 <= x < stack.width and 0 <= y < stack.height
-  claim is_coat_for(looks(stack, x, y), layer.file.style, coat_at(layer, x, y), limits.tolerance)
-  claim not are_alike(looks(stack, x, y), limits.min_contrast)
+  claim is_in_piece(layer.piece.fragments, x, y)
+    and 0 <= x < copies.width
+    and 0 <= y < copies.height
+  claim is_coat_for(looks(copies, x, y), layer.file.style, coat_at(layer, x, y), limits.tolerance)
+  claim not are_alike(looks(copies, x, y), limits.min_contrast)
   claim coat_reproduces(
-    looks(stack, x, y),
+    looks(copies, x, y),
     layer.file.style,
     coat_at(layer, x, y),
     limits.tolerance,
   )
 
   pixel_is_drawn(layer, x, y)
-  dabs_are_true(layer.piece.fragments, layer.style, layer.file.style, stack, limits)
+  dabs_are_true(layer.piece.fragments, layer.style, layer.file.style, copies, limits)
   if layer.piece.fragments.first_where(own => has_pixel(own.runs, x, y)) is some(fragment) {
     prove fragment.band.is_graphic(x, y)
       and fragment.band.has(x, y)
@@ -41,18 +43,18 @@ proof fn recovered_paint_reproduces(layer: Layer, stack: Stack, limits: Limits, 
   }
 }
 
-proof fn mismatched_is_beyond(layer: Layer, stack: Stack, limits: Limits, x: Int, y: Int) {
-  require are_made_from(layer.piece.fragments, stack, limits),
+proof fn mismatched_is_beyond(layer: Layer, copies: Copies, limits: Limits, x: Int, y: Int) {
+  require are_made_from(layer.piece.fragments, copies, limits),
     has_pixel(layer.marks.mismatched, x, y)
   claim is_in_piece(layer.piece.fragments, x, y)
-  claim is_beyond(looks(stack, x, y), layer.file.style, limits.tolerance)
+  claim is_beyond(looks(copies, x, y), layer.file.style, limits.tolerance)
 
-  dabs_are_true(layer.piece.fragments, layer.style, layer.file.style, stack, limits)
+  dabs_are_true(layer.piece.fragments, layer.style, layer.file.style, copies, limits)
   prove is_missed_at(dabs_of(layer.piece.fragments, layer.style), x, y) and layer.marks.has(x, y)
 }
 
-pub spec fn is_true_of(dab: Dab, style: Style, stack: Stack, limits: Limits) -> Bool {
-  own = looks(stack, dab.point.x, dab.point.y)
+pub spec fn is_true_of(dab: Dab, style: Style, copies: Copies, limits: Limits) -> Bool {
+  own = looks(copies, dab.point.x, dab.point.y)
   if style.effect is some(effect) { return dab.choice().is_right(own, effect, limits.tolerance) }
   dab.coat.lower == transparent
     and is_paint_for(own, style.top, dab.coat.upper)
@@ -61,8 +63,8 @@ pub spec fn is_true_of(dab: Dab, style: Style, stack: Stack, limits: Limits) -> 
 }
 
 // What follows from that, in any style.
-spec fn is_sound(dab: Dab, style: Style, stack: Stack, limits: Limits) -> Bool {
-  own = looks(stack, dab.point.x, dab.point.y)
+spec fn is_sound(dab: Dab, style: Style, copies: Copies, limits: Limits) -> Bool {
+  own = looks(copies, dab.point.x, dab.point.y)
   dab.error >= 0
     and if dab.is_kept {
       is_coat_for(own, style, dab.coat, limits.tolerance)
@@ -72,11 +74,11 @@ spec fn is_sound(dab: Dab, style: Style, stack: Stack, limits: Limits) -> Bool {
     }
 }
 
-proof fn true_dab_is_sound(dab: Dab, style: Style, stack: Stack, limits: Limits) {
-  require is_true_of(dab, style, stack, limits)
-  claim is_sound(dab, style, stack, limits)
+proof fn true_dab_is_sound(dab: Dab, style: Style, copies: Copies, limits: Limits) {
+  require is_true_of(dab, style, copies, limits)
+  claim is_sound(dab, style, copies, limits)
 
-  own = looks(stack, dab.point.x, dab.point.y)
+  own = looks(copies, dab.point.x, dab.point.y)
   exact_paint_has_no_error(own, style.top, fitted(style.top, own))
   if style.effect is some(effect) {
     exact_paint_has_no_error(own, effect, fitted(effect, own))
@@ -88,21 +90,21 @@ proof fn dabs_are_true(
   fragments: [Fragment],
   style: Int,
   painted: Style,
-  stack: Stack,
+  copies: Copies,
   limits: Limits,
 ) {
-  require are_made_from(fragments, stack, limits)
+  require are_made_from(fragments, copies, limits)
   require every own in fragments {
     0 <= style < own.paintings.size and own.paintings[style].style == painted
   }
 
-  claim every dab in dabs_of(fragments, style) { is_true_of(dab, painted, stack, limits) }
-  claim every dab in dabs_of(fragments, style) { is_sound(dab, painted, stack, limits) } by {
-    true_dab_is_sound(dab, painted, stack, limits)
+  claim every dab in dabs_of(fragments, style) { is_true_of(dab, painted, copies, limits) }
+  claim every dab in dabs_of(fragments, style) { is_sound(dab, painted, copies, limits) } by {
+    true_dab_is_sound(dab, painted, copies, limits)
   }
 
   prove every own in fragments {
-    every n, dab in dabs_in(own, style) { is_true_of(dab, painted, stack, limits) }
+    every n, dab in dabs_in(own, style) { is_true_of(dab, painted, copies, limits) }
   } by {
     points_are_in_runs(own.runs)
     prove dab.point == points_of(own.runs)[n] and dab.is_true(own.band, painted)
@@ -110,7 +112,7 @@ proof fn dabs_are_true(
     prove own.band.is_graphic(dab.point.x, dab.point.y) and own.band.has(dab.point.x, dab.point.y)
     if painted.effect is none {
       paint_decides(
-        looks(stack, dab.point.x, dab.point.y),
+        looks(copies, dab.point.x, dab.point.y),
         painted.top,
         dab.coat.upper,
         limits.tolerance,
@@ -135,31 +137,31 @@ proof fn dabs_follow_runs(fragments: [Fragment], style: Int) {
   }
 }
 
-proof fn error_is_true(layer: Layer, stack: Stack, limits: Limits, trial: Trial) {
-  require are_made_from(layer.piece.fragments, stack, limits), layer.file.trials.has(trial)
-  claim is_true_error(layer, stack, limits, trial)
+proof fn error_is_true(layer: Layer, copies: Copies, limits: Limits, trial: Trial) {
+  require are_made_from(layer.piece.fragments, copies, limits), layer.file.trials.has(trial)
+  claim is_true_error(layer, copies, limits, trial)
 
   prove every style: Int {
     if is_trial_of(trial, layer.piece.fragments, style) {
-      is_true_error(layer, stack, limits, trial)
+      is_true_error(layer, copies, limits, trial)
     }
   } by {
-    error_is_true_sum(layer, stack, limits, trial, style)
+    error_is_true_sum(layer, copies, limits, trial, style)
   }
 }
 
-proof fn error_is_true_sum(layer: Layer, stack: Stack, limits: Limits, trial: Trial, style: Int) {
-  require are_made_from(layer.piece.fragments, stack, limits)
+proof fn error_is_true_sum(layer: Layer, copies: Copies, limits: Limits, trial: Trial, style: Int) {
+  require are_made_from(layer.piece.fragments, copies, limits)
   require is_trial_of(trial, layer.piece.fragments, style)
-  claim is_true_error(layer, stack, limits, trial)
+  claim is_true_error(layer, copies, limits, trial)
 
-  dabs_are_true(layer.piece.fragments, style, trial.style, stack, limits)
+  dabs_are_true(layer.piece.fragments, style, trial.style, copies, limits)
   dabs_follow_runs(layer.piece.fragments, style)
 }
 
-proof fn includes_style_before(before: Layer, after: Layer, stack: Stack, limits: Limits) {
-  require are_made_from(before.piece.fragments, stack, limits)
-  require are_made_from(after.piece.fragments, stack, limits)
+proof fn includes_style_before(before: Layer, after: Layer, copies: Copies, limits: Limits) {
+  require are_made_from(before.piece.fragments, copies, limits)
+  require are_made_from(after.piece.fragments, copies, limits)
   require points_in(before) == points_in(after)
   require every style: Style {
     has_trial(before, style) == (style.effect is none and has_trial(after, style))
@@ -167,8 +169,8 @@ proof fn includes_style_before(before: Layer, after: Layer, stack: Stack, limits
 
   claim before.file.style.effect is none and after.file.style.includes(before.file.style.top)
 
-  chosen_style_is_best(before, stack, limits)
-  chosen_style_is_best(after, stack, limits)
+  chosen_style_is_best(before, copies, limits)
+  chosen_style_is_best(after, copies, limits)
   prove has_trial(before, before.file.style)
   prove every own in before.file.trials { after.file.trials.has(own) } by {
     prove has_trial(before, own.style) and has_trial(after, own.style)
@@ -181,14 +183,14 @@ proof fn includes_style_before(before: Layer, after: Layer, stack: Stack, limits
   }
 }
 
-proof fn no_error_no_mismatch(layer: Layer, stack: Stack, limits: Limits) {
-  require are_made_from(layer.piece.fragments, stack, limits)
+proof fn no_error_no_mismatch(layer: Layer, copies: Copies, limits: Limits) {
+  require are_made_from(layer.piece.fragments, copies, limits)
   require any trial in layer.file.trials { trial.squared_error <= 0 }
   claim every x: Int {
     every y: Int { not has_pixel(layer.marks.mismatched, x, y) }
   }
 
   spec dabs = dabs_of(layer.piece.fragments, layer.style)
-  dabs_are_true(layer.piece.fragments, layer.style, layer.file.style, stack, limits)
+  dabs_are_true(layer.piece.fragments, layer.style, layer.file.style, copies, limits)
   prove every dab in dabs { dab.error >= 0 and (dab.error > 0 or dab.is_kept) }
 }

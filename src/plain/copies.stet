@@ -6,7 +6,7 @@ import /src/pixel { Pixel, distance }
 
 pub data Pair { flat: Picture, background: Picture }
 
-pub data Stack { width: Side, height: Side, pairs: List<Pair> }
+pub data Copies { width: Side, height: Side, pairs: List<Pair> }
   where pairs.size >= 2,
     every pair in pairs {
       pair.flat.width == width
@@ -15,10 +15,10 @@ pub data Stack { width: Side, height: Side, pairs: List<Pair> }
         and pair.background.height == height
     }
 
-pub fn Stack.pixel_count(self) -> Size { @width * @height }
+pub fn Copies.pixel_count(self) -> Size { @width * @height }
 
 // Whether this paint, laid on each background, comes within the tolerance of that copy.
-pub spec fn Stack.is_reproduced(
+pub spec fn Copies.is_reproduced(
   self,
   spot: Int,
   blend: Blend,
@@ -32,7 +32,7 @@ pub spec fn Stack.is_reproduced(
 }
 
 // Packs these pixels into a batch, so that thin and ragged shapes still fill whole vectors.
-pub fn Stack.gather(self, spots: [Spot]) -> List<Sample> {
+pub fn Copies.gather(self, spots: [Spot]) -> List<Sample> {
   require spots.size <= lanes
   claim result.size == @pairs.size
   claim every spot in spots { spot < @width * @height }
