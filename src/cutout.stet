@@ -7,12 +7,12 @@ import ./piece { Piece }
 import ./style { Style }
 import ./terms { LayerFile, Trial, is_best, singles_in }
 
-// `first_x` is where the piece begins in its top row, and `style` is the index of the chosen
-// painting.
+// `first_x` is where the piece begins in its top row, and `painting_index` is where the chosen
+// style's painting is in each fragment's list.
 pub type Layer {
   pub readonly file: LayerFile,
   pub readonly first_x: Size,
-  pub readonly style: Size,
+  pub readonly painting_index: Size,
   pub readonly piece: ProofOnly<Piece>,
   pub readonly rows: ProofOnly<Rows>,
   pub readonly marks: ProofOnly<Marks>,
@@ -23,7 +23,7 @@ pub type Layer {
   }
   claim any own in @file.trials {
     own.style == @file.style
-      and is_trial_of(own, @piece.fragments, @style)
+      and is_trial_of(own, @piece.fragments, @painting_index)
       and every trial in @file.trials { own.squared_error <= trial.squared_error }
   }
   // It's the best single style, or a stack that includes it.
@@ -33,12 +33,13 @@ pub type Layer {
   claim (@file.lower_png is none) == (@file.style.effect is none)
   // The picture and the marks are those of the chosen style, cropped to the piece.
   claim are_bounds_of(@file.bounds, @piece.fragments)
-  claim are_drawn(@rows, @file.bounds, @marks, @piece.fragments, @style)
+  claim are_drawn(@rows, @file.bounds, @marks, @piece.fragments, @painting_index)
 
-pub spec fn is_trial_of(trial: Trial, fragments: [Fragment], style: Int) -> Bool {
-  trial.squared_error == dabs_of(fragments, style).sum(dab => dab.error)
+pub spec fn is_trial_of(trial: Trial, fragments: [Fragment], painting_index: Int) -> Bool {
+  trial.squared_error == dabs_of(fragments, painting_index).sum(dab => dab.error)
     and every fragment in fragments {
-      0 <= style < fragment.paintings.size and fragment.paintings[style].style == trial.style
+      0 <= painting_index < fragment.paintings.size
+        and fragment.paintings[painting_index].style == trial.style
     }
 }
 
@@ -59,17 +60,17 @@ pub fn cut_out(take piece: Piece, styles: [Style]) -> Cutout {
   piece.sort()
   fragments = piece.fragments
   var tallies = List<Tally>()
-  for i, own in styles {
+  for i, style in styles {
     invariant tallies.map(tally => tally.trial.style) == styles[..i]
     invariant every tally in tallies { is_trial_of(tally.trial, fragments, tally.index) }
 
-    tallies.push(add_up(fragments, i, own))
+    tallies.push(add_up(fragments, i, style))
   }
 
   (chosen, trials) = choose(tallies)
-  style = chosen.index
+  painting_index = chosen.index
   bounds = bounds_of(fragments)
-  Drawing { png, lower_png, marks, rows } = draw(fragments, style, bounds)
+  Drawing { png, lower_png, marks, rows } = draw(fragments, painting_index, bounds)
   file = LayerFile {
     style: chosen.trial.style,
     trials,
@@ -81,7 +82,15 @@ pub fn cut_out(take piece: Piece, styles: [Style]) -> Cutout {
   }
 
   first_x = fragments[0].runs[0].start
-  layer = Layer { file, first_x, style, piece: proof_only(piece), rows, marks: proof_only(marks) }
+  layer = Layer {
+    file,
+    first_x,
+    painting_index,
+    piece: proof_only(piece),
+    rows,
+    marks: proof_only(marks),
+  }
+
   Cutout { layer, marks }
 }
 

@@ -1,4 +1,5 @@
 // Draws one style's paint for a piece, cropped to its bounds, as a PNG for each of its layers.
+// `painting_index` says where that style's painting is in each fragment's list.
 part sweep, proofs/drawing
 
 import ./fragments { Fragment }
@@ -30,12 +31,16 @@ pub spec fn is_in_piece(fragments: [Fragment], x: Int, y: Int) -> Bool {
   any fragment in fragments { has_pixel(fragment.runs, x, y) }
 }
 
-pub spec fn dabs_in(fragment: Fragment, style: Int) -> [Dab] {
-  if 0 <= style < fragment.paintings.size { fragment.paintings[style].dabs } else { [] }
+pub spec fn dabs_in(fragment: Fragment, painting_index: Int) -> [Dab] {
+  if 0 <= painting_index < fragment.paintings.size {
+    fragment.paintings[painting_index].dabs
+  } else {
+    []
+  }
 }
 
-pub spec fn dabs_of(fragments: [Fragment], style: Int) -> [Dab] {
-  fragments.flat_map(fragment => dabs_in(fragment, style))
+pub spec fn dabs_of(fragments: [Fragment], painting_index: Int) -> [Dab] {
+  fragments.flat_map(fragment => dabs_in(fragment, painting_index))
 }
 
 pub spec fn is_kept_at(dabs: [Dab], x: Int, y: Int, coat: Coat) -> Bool {
@@ -84,17 +89,18 @@ pub spec fn are_rows(rows: Rows, bounds: Bounds, marks: Marks, dabs: [Dab]) -> B
     }
 }
 
-// Whether these rows, placed at these bounds, and these marks show all of the piece in this style.
+// Whether these rows, placed at these bounds, and these marks show all of this painting of the
+// piece.
 pub spec fn are_drawn(
   rows: Rows,
   bounds: Bounds,
   marks: Marks,
   fragments: [Fragment],
-  style: Int,
+  painting_index: Int,
 ) -> Bool {
   rows.upper.size == bounds.height
-    and are_rows(rows, bounds, marks, dabs_of(fragments, style))
-    and are_missed(marks.mismatched, dabs_of(fragments, style))
+    and are_rows(rows, bounds, marks, dabs_of(fragments, painting_index))
+    and are_missed(marks.mismatched, dabs_of(fragments, painting_index))
     and every x: Int {
       every y: Int { marks.has(x, y) == is_in_piece(fragments, x, y) }
     }
@@ -155,16 +161,16 @@ pub fn bounds_of(fragments: [Fragment]) -> Bounds {
 }
 
 // Only two rows of each picture exist at a time.
-pub fn draw(fragments: [Fragment], style: Size, bounds: Bounds) -> Drawing {
+pub fn draw(fragments: [Fragment], painting_index: Size, bounds: Bounds) -> Drawing {
   proved require are_by_first_rows(fragments) and are_bounds_of(bounds, fragments)
-  proved require every fragment in fragments { style < fragment.paintings.size }
-  claim are_drawn(result.rows, bounds, result.marks, fragments, style)
-  claim (result.lower_png is none) == (fragments[0].paintings[style].style.effect is none)
+  proved require every fragment in fragments { painting_index < fragment.paintings.size }
+  claim are_drawn(result.rows, bounds, result.marks, fragments, painting_index)
+  claim (result.lower_png is none) == (fragments[0].paintings[painting_index].style.effect is none)
 
-  own = fragments[0].paintings[style].style
+  style = fragments[0].paintings[painting_index].style
   var encoder = Encoder(bounds.width, bounds.height), marks = Marks {}
-  var lower_encoder = own.effect.map(_ => Encoder(bounds.width, bounds.height))
-  var row = Coats.blank(own, bounds.width), above = Coats.blank(own, bounds.width)
+  var lower_encoder = style.effect.map(_ => Encoder(bounds.width, bounds.height))
+  var row = Coats.blank(style, bounds.width), above = Coats.blank(style, bounds.width)
   var sweep = Sweep {}
   prove every x: Int {
     every y: Int {
@@ -173,21 +179,26 @@ pub fn draw(fragments: [Fragment], style: Size, bounds: Bounds) -> Drawing {
   }
 
   for y in bounds.y..bounds.y + bounds.height {
-    invariant encoder.rows.size == y - bounds.y and sweep.is_at(fragments, style, y)
+    invariant encoder.rows.size == y - bounds.y and sweep.is_at(fragments, painting_index, y)
 
-    invariant encoder.is_last_row(above.upper) and (lower_encoder is none) == (own.effect is none)
+    invariant encoder.is_last_row(above.upper) and (lower_encoder is none) == (style.effect is none)
     invariant if lower_encoder is some(lower) {
       lower.rows.size == y - bounds.y and lower.is_last_row(above.lower)
     }
 
-    invariant are_rows(rows_of(lower_encoder, encoder), bounds, marks, dabs_of(fragments, style))
+    invariant are_rows(
+      rows_of(lower_encoder, encoder),
+      bounds,
+      marks,
+      dabs_of(fragments, painting_index),
+    )
     invariant every x: Int {
       every v: Int { marks.has(x, v) == (v < y and is_in_piece(fragments, x, v)) }
     }
 
     row.lower.fill(transparent)
     row.upper.fill(transparent)
-    sweep.draw_row(fragments, style, y, bounds.x, edit row, edit marks)
+    sweep.draw_row(fragments, painting_index, y, bounds.x, edit row, edit marks)
 
     if edit lower_encoder is some(lower) { lower.add_pixels(row.lower, above.lower) }
     encoder.add_pixels(row.upper, above.upper)

@@ -7,17 +7,17 @@ data Sweep { begun: Size = 0, cursors: List<Cursor> = [] }
 // How many of a fragment's runs, pixels and paints have been drawn.
 data Cursor { fragment: Size, runs: Size = 0, pixels: Size = 0, paints: Size = 0 }
 
-spec fn Cursor.is_in(self, fragment: Fragment, style: Int) -> Bool {
+spec fn Cursor.is_in(self, fragment: Fragment, painting_index: Int) -> Bool {
   @runs <= fragment.runs.size
     and @pixels == points_of(fragment.runs[..@runs]).size
-    and @pixels <= dabs_in(fragment, style).size
-    and @paints == kept_paints(dabs_in(fragment, style)[..@pixels], :upper).size
+    and @pixels <= dabs_in(fragment, painting_index).size
+    and @paints == kept_paints(dabs_in(fragment, painting_index)[..@pixels], :upper).size
 }
 
 // Whether it has drawn just the rows above y.
-spec fn Cursor.is_at(self, fragments: [Fragment], style: Int, y: Int) -> Bool {
+spec fn Cursor.is_at(self, fragments: [Fragment], painting_index: Int, y: Int) -> Bool {
   @fragment < fragments.size
-    and @is_in(fragments[@fragment], style)
+    and @is_in(fragments[@fragment], painting_index)
     and every j, run in fragments[@fragment].runs { (j < @runs) == (run.y < y) }
 }
 
@@ -25,9 +25,9 @@ spec fn ends_above(fragment: Fragment, y: Int) -> Bool {
   every run in fragment.runs { run.y < y }
 }
 
-spec fn Sweep.is_at(self, fragments: [Fragment], style: Int, y: Int) -> Bool {
+spec fn Sweep.is_at(self, fragments: [Fragment], painting_index: Int, y: Int) -> Bool {
   @begun <= fragments.size
-    and (every cursor in @cursors { cursor.is_at(fragments, style, y) })
+    and (every cursor in @cursors { cursor.is_at(fragments, painting_index, y) })
     and (every i in 0..@begun {
       ends_above(fragments[i], y) or any cursor in @cursors { cursor.fragment == i }
     })
@@ -48,24 +48,24 @@ spec fn Marks.follow(self, before: Marks, row: Coats, left: Int, y: Int, dabs: [
 inline fn Sweep.draw_row(
   edit self,
   fragments: [Fragment],
-  style: Size,
+  painting_index: Size,
   y: Size,
   left: Size,
   edit row: Coats,
   edit marks: Marks,
 ) {
-  spec dabs = dabs_of(fragments, style)
-  proved require are_by_first_rows(fragments) and @is_at(fragments, style, y)
-  proved require every fragment in fragments { style < fragment.paintings.size }
+  spec dabs = dabs_of(fragments, painting_index)
+  proved require are_by_first_rows(fragments) and @is_at(fragments, painting_index, y)
+  proved require every fragment in fragments { painting_index < fragment.paintings.size }
   proved require marks.follow(marks, row, left, y, dabs)
-  claim @is_at(fragments, style, y + 1) and marks.follow(old marks, row, left, y, dabs)
+  claim @is_at(fragments, painting_index, y + 1) and marks.follow(old marks, row, left, y, dabs)
   claim every x: Int {
     every v: Int {
       marks.has(x, v) == ((old marks).has(x, v) or (v == y and is_in_piece(fragments, x, v)))
     }
   }
 
-  @begin(fragments, style, y)
+  @begin(fragments, painting_index, y)
   spec ready = @cursors
   for i, edit cursor in @cursors {
     invariant every x: Int {
@@ -76,16 +76,16 @@ inline fn Sweep.draw_row(
       }
     }
 
-    cursor.draw_row(fragments, style, y, left, edit row, edit marks)
+    cursor.draw_row(fragments, painting_index, y, left, edit row, edit marks)
   }
 
   @cursors.retain(cursor => cursor.runs < fragments[cursor.fragment].runs.size)
 }
 
 // Adds a cursor for each fragment whose first row this is.
-inline fn Sweep.begin(edit self, fragments: [Fragment], style: Size, y: Size) {
-  proved require are_by_first_rows(fragments) and @is_at(fragments, style, y)
-  claim @is_at(fragments, style, y)
+inline fn Sweep.begin(edit self, fragments: [Fragment], painting_index: Size, y: Size) {
+  proved require are_by_first_rows(fragments) and @is_at(fragments, painting_index, y)
+  claim @is_at(fragments, painting_index, y)
     and every i in @begun..fragments.size { fragments[i].runs[0].y > y }
 
   while @begun < fragments.size and fragments[@begun].runs[0].y == y {
@@ -98,17 +98,18 @@ inline fn Sweep.begin(edit self, fragments: [Fragment], style: Size, y: Size) {
 inline fn Cursor.draw_row(
   edit self,
   fragments: [Fragment],
-  style: Size,
+  painting_index: Size,
   y: Size,
   left: Size,
   edit row: Coats,
   edit marks: Marks,
 ) {
-  spec dabs = dabs_of(fragments, style)
-  proved require @is_at(fragments, style, y) and style < fragments[@fragment].paintings.size
+  spec dabs = dabs_of(fragments, painting_index)
+  proved require @is_at(fragments, painting_index, y)
+    and painting_index < fragments[@fragment].paintings.size
   proved require marks.follow(marks, row, left, y, dabs)
   claim @fragment == old @fragment
-    and @is_at(fragments, style, y + 1)
+    and @is_at(fragments, painting_index, y + 1)
     and marks.follow(old marks, row, left, y, dabs)
   claim every x: Int {
     every v: Int {
@@ -118,10 +119,13 @@ inline fn Cursor.draw_row(
   }
 
   fragment = fragments[@fragment]
-  painting = fragment.paintings[style]
-  prove every dab in painting.dabs { dabs.has(dab) } by { prove dabs_in(fragment, style).has(dab) }
+  painting = fragment.paintings[painting_index]
+  prove every dab in painting.dabs { dabs.has(dab) } by {
+    prove dabs_in(fragment, painting_index).has(dab)
+  }
+
   while @runs < fragment.runs.size and fragment.runs[@runs].y == y {
-    invariant @fragment == old @fragment and old @runs <= @runs and @is_in(fragment, style)
+    invariant @fragment == old @fragment and old @runs <= @runs and @is_in(fragment, painting_index)
     invariant marks.follow(old marks, row, left, y, dabs)
     invariant every x: Int {
       every v: Int {

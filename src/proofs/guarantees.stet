@@ -13,7 +13,12 @@ proof fn mark_is_from_band(recovery: Recovery, copies: Copies, limits: Limits, x
 proof fn pixel_is_drawn(layer: Layer, x: Int, y: Int) {
   claim if has_pixel(layer.marks.recovered, x, y) {
     is_in_piece(layer.piece.fragments, x, y)
-      and is_kept_at(dabs_of(layer.piece.fragments, layer.style), x, y, coat_at(layer, x, y))
+      and is_kept_at(
+        dabs_of(layer.piece.fragments, layer.painting_index),
+        x,
+        y,
+        coat_at(layer, x, y),
+      )
   } else {
     coat_at(layer, x, y) == Coat {}
   }
@@ -35,7 +40,7 @@ proof fn recovered_paint_reproduces(layer: Layer, copies: Copies, limits: Limits
   )
 
   pixel_is_drawn(layer, x, y)
-  dabs_are_true(layer.piece.fragments, layer.style, layer.file.style, copies, limits)
+  dabs_are_true(layer.piece.fragments, layer.painting_index, layer.file.style, copies, limits)
   if layer.piece.fragments.first_where(own => has_pixel(own.runs, x, y)) is some(fragment) {
     prove fragment.band.is_graphic(x, y)
       and fragment.band.has(x, y)
@@ -49,8 +54,9 @@ proof fn mismatched_is_beyond(layer: Layer, copies: Copies, limits: Limits, x: I
   claim is_in_piece(layer.piece.fragments, x, y)
   claim is_beyond(looks(copies, x, y), layer.file.style, limits.tolerance)
 
-  dabs_are_true(layer.piece.fragments, layer.style, layer.file.style, copies, limits)
-  prove is_missed_at(dabs_of(layer.piece.fragments, layer.style), x, y) and layer.marks.has(x, y)
+  dabs_are_true(layer.piece.fragments, layer.painting_index, layer.file.style, copies, limits)
+  prove is_missed_at(dabs_of(layer.piece.fragments, layer.painting_index), x, y)
+    and layer.marks.has(x, y)
 }
 
 pub spec fn is_true_of(dab: Dab, style: Style, copies: Copies, limits: Limits) -> Bool {
@@ -88,32 +94,34 @@ proof fn true_dab_is_sound(dab: Dab, style: Style, copies: Copies, limits: Limit
 
 proof fn dabs_are_true(
   fragments: [Fragment],
-  style: Int,
-  painted: Style,
+  painting_index: Int,
+  style: Style,
   copies: Copies,
   limits: Limits,
 ) {
   require are_made_from(fragments, copies, limits)
   require every own in fragments {
-    0 <= style < own.paintings.size and own.paintings[style].style == painted
+    0 <= painting_index < own.paintings.size and own.paintings[painting_index].style == style
   }
 
-  claim every dab in dabs_of(fragments, style) { is_true_of(dab, painted, copies, limits) }
-  claim every dab in dabs_of(fragments, style) { is_sound(dab, painted, copies, limits) } by {
-    true_dab_is_sound(dab, painted, copies, limits)
+  claim every dab in dabs_of(fragments, painting_index) { is_true_of(dab, style, copies, limits) }
+  claim every dab in dabs_of(fragments, painting_index) {
+    is_sound(dab, style, copies, limits)
+  } by {
+    true_dab_is_sound(dab, style, copies, limits)
   }
 
   prove every own in fragments {
-    every n, dab in dabs_in(own, style) { is_true_of(dab, painted, copies, limits) }
+    every n, dab in dabs_in(own, painting_index) { is_true_of(dab, style, copies, limits) }
   } by {
     points_are_in_runs(own.runs)
-    prove dab.point == points_of(own.runs)[n] and dab.is_true(own.band, painted)
+    prove dab.point == points_of(own.runs)[n] and dab.is_true(own.band, style)
     prove has_pixel(own.runs, dab.point.x, dab.point.y)
     prove own.band.is_graphic(dab.point.x, dab.point.y) and own.band.has(dab.point.x, dab.point.y)
-    if painted.effect is none {
+    if style.effect is none {
       paint_decides(
         looks(copies, dab.point.x, dab.point.y),
-        painted.top,
+        style.top,
         dab.coat.upper,
         limits.tolerance,
       )
@@ -125,15 +133,15 @@ proof fn points_are_in_runs(runs: [Run]) {
   claim every point in points_of(runs) { has_pixel(runs, point.x, point.y) }
 }
 
-proof fn dabs_follow_runs(fragments: [Fragment], style: Int) {
-  require every own in fragments { 0 <= style < own.paintings.size }
-  claim dabs_of(fragments, style).map(dab => dab.point)
+proof fn dabs_follow_runs(fragments: [Fragment], painting_index: Int) {
+  require every own in fragments { 0 <= painting_index < own.paintings.size }
+  claim dabs_of(fragments, painting_index).map(dab => dab.point)
     == points_of(fragments.flat_map(own => own.runs))
 
   if fragments.last() is some(last) {
     rest = fragments[..fragments.size - 1]
-    dabs_follow_runs(rest, style)
-    prove dabs_in(last, style).map(dab => dab.point) == points_of(last.runs)
+    dabs_follow_runs(rest, painting_index)
+    prove dabs_in(last, painting_index).map(dab => dab.point) == points_of(last.runs)
   }
 }
 
@@ -141,22 +149,28 @@ proof fn error_is_true(layer: Layer, copies: Copies, limits: Limits, trial: Tria
   require are_made_from(layer.piece.fragments, copies, limits), layer.file.trials.has(trial)
   claim is_true_error(layer, copies, limits, trial)
 
-  prove every style: Int {
-    if is_trial_of(trial, layer.piece.fragments, style) {
+  prove every painting_index: Int {
+    if is_trial_of(trial, layer.piece.fragments, painting_index) {
       is_true_error(layer, copies, limits, trial)
     }
   } by {
-    error_is_true_sum(layer, copies, limits, trial, style)
+    error_is_true_sum(layer, copies, limits, trial, painting_index)
   }
 }
 
-proof fn error_is_true_sum(layer: Layer, copies: Copies, limits: Limits, trial: Trial, style: Int) {
+proof fn error_is_true_sum(
+  layer: Layer,
+  copies: Copies,
+  limits: Limits,
+  trial: Trial,
+  painting_index: Int,
+) {
   require are_made_from(layer.piece.fragments, copies, limits)
-  require is_trial_of(trial, layer.piece.fragments, style)
+  require is_trial_of(trial, layer.piece.fragments, painting_index)
   claim is_true_error(layer, copies, limits, trial)
 
-  dabs_are_true(layer.piece.fragments, style, trial.style, copies, limits)
-  dabs_follow_runs(layer.piece.fragments, style)
+  dabs_are_true(layer.piece.fragments, painting_index, trial.style, copies, limits)
+  dabs_follow_runs(layer.piece.fragments, painting_index)
 }
 
 proof fn includes_style_before(before: Layer, after: Layer, copies: Copies, limits: Limits) {
@@ -190,7 +204,7 @@ proof fn no_error_no_mismatch(layer: Layer, copies: Copies, limits: Limits) {
     every y: Int { not has_pixel(layer.marks.mismatched, x, y) }
   }
 
-  spec dabs = dabs_of(layer.piece.fragments, layer.style)
-  dabs_are_true(layer.piece.fragments, layer.style, layer.file.style, copies, limits)
+  spec dabs = dabs_of(layer.piece.fragments, layer.painting_index)
+  dabs_are_true(layer.piece.fragments, layer.painting_index, layer.file.style, copies, limits)
   prove every dab in dabs { dab.error >= 0 and (dab.error > 0 or dab.is_kept) }
 }
