@@ -102,14 +102,14 @@ fn fit_normal(looks: [Look], totals: [Totals; 3]) -> Pixel {
     line = line.plus(look, means, share)
   }
 
-  // That slope may need a color below black or above white. Pinning those channels and solving
+  // That slope may need a color below black or above white. Constraining those channels and solving
   // again can only lower the slope, and so free some of them. Three rounds reach the best fit.
   var through = line.slope()
   prove identical(means, means_of(looks)) and identical(line, whole_line_of(looks))
   for round in 0..3 {
     invariant identical(through, slope_of(looks, round))
 
-    through = line.pinned_slope(means, through)
+    through = line.constrained_slope(means, through)
   }
 
   normal_paint(means, through)
@@ -135,18 +135,21 @@ pub fn Line.plus_channel(self, tone: Tone, mean: Tone, share: F32) -> Line {
   }
 }
 
-pub fn Line.pinned_slope(self, means: Means, through: F32) -> F32 {
-  @pinned(means.red, through).pinned(means.green, through).pinned(means.blue, through).slope()
+pub fn Line.constrained_slope(self, means: Means, through: F32) -> F32 {
+  @constrained(means.red, through)
+    .constrained(means.green, through)
+    .constrained(means.blue, through)
+    .slope()
 }
 
-pub fn Line.pinned(self, mean: Tone, through: F32) -> Line {
-  @pinned_at_end(mean.flat, mean.under, through)
-    .pinned_at_end(255.0 - mean.flat, 255.0 - mean.under, through)
+pub fn Line.constrained(self, mean: Tone, through: F32) -> Line {
+  @constrained_at_end(mean.flat, mean.under, through)
+    .constrained_at_end(255.0 - mean.flat, 255.0 - mean.under, through)
 }
 
 // `flat` and `under` are a channel's mean distances from black, or from white. If the line would
 // need ink beyond that end, this adds the terms that hold it there.
-pub fn Line.pinned_at_end(self, flat: F32, under: F32, through: F32) -> Line {
+pub fn Line.constrained_at_end(self, flat: F32, under: F32, through: F32) -> Line {
   if through * under > flat {
     Line { rise: @rise + under * flat, run: @run + under * under }
   } else {

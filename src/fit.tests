@@ -7,7 +7,7 @@ type CopyCount = Int where 2 <= it <= 5
 const black = rgb(0, 0, 0)
 const white = rgb(255, 255, 255)
 
-// Favors the ends of the range, where clipping and pinning happen.
+// Favors the ends of the range, where clipping and constraining happen.
 fn any_level(edit rng: random.Rng) -> Level {
   match rng.below(6) {
     0 => i32(rng.below(3))
@@ -84,7 +84,7 @@ test "no other opacity explains arbitrary copies better" (copies: CopyCount, see
   }
 }
 
-test "a black shadow over two light grays needs its color pinned" {
+test "a black shadow over two light grays needs its color constrained" {
   for alpha in 0..=255 {
     shadow = [rgba(0, 0, 0, i32(alpha)); lanes]
     samples = [rgb(215, 215, 215), rgb(247, 247, 247)].map(

@@ -138,7 +138,7 @@ pub fn clean_scene(seed: u64, blend: Blend, width: Side, height: Side) -> (Copie
   (flattened_over(backgrounds, (x, y) => (blend, art.pixels[y * width + x])), limits)
 }
 
-// Favors the ends of the range, where clipping and pinning happen.
+// Favors the ends of the range, where clipping and constraining happen.
 pub fn any_level(edit rng: random.Rng) -> Level {
   match rng.below(6) {
     0 => i32(rng.below(3))

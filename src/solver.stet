@@ -11,7 +11,7 @@ import ./batch { Row, lanes }
 import ./blend { Blend }
 import ./fit {
   Gains, Line, Means, Tone, Totals, add_paint, fit_pixel, fitted, gains_of, light_of, line_of,
-  means_of, multiply_paint, normal_paint, repinned, share_of, slope_of, tone_of, totals_of,
+  means_of, multiply_paint, normal_paint, next_slope, share_of, slope_of, tone_of, totals_of,
   whole_line_of,
 }
 import ./measure { Staged, look_in, looks_in }
@@ -90,7 +90,7 @@ pub simd fn solve(copies: [Staged], edit proposals: Proposals) {
     slopes[g] = first_slopes(lines[g], proof_only(copies), g)
   }
 
-  pin_rounds(edit slopes, lines, sums, proof_only(copies))
+  constrain_rounds(edit slopes, lines, sums, proof_only(copies))
   for g in 0..groups {
     paint_group(edit proposals, sums[g], lines[g], slopes[g], proof_only(copies), g)
   }
@@ -176,7 +176,7 @@ inline fn ChannelSums.averaged(
   means
 }
 
-// The line of a normal fit, before any pinning, and the light of an added one.
+// The line of a normal fit, before any constraining, and the light of an added one.
 data Lines {
   rise: Floats = zero,
   run: Floats = [1e-6; width],
@@ -300,7 +300,7 @@ inline fn first_slopes(lines: Lines, copies: ProofOnly<List<Staged>>, g: Group) 
   slopes
 }
 
-inline fn pin_rounds(
+inline fn constrain_rounds(
   edit slopes: [Floats; groups],
   lines: [Lines; groups],
   sums: [Sums; groups],
@@ -322,7 +322,7 @@ inline fn pin_rounds(
           and (has_changed or are_slopes(slopes[done], copies, done, 3))
       }
 
-      has_changed |= pin_channels(edit slopes[g], lines[g], sums[g], copies, g, round)
+      has_changed |= constrain_channels(edit slopes[g], lines[g], sums[g], copies, g, round)
     }
 
     // Once a round changes nothing, neither would the rest.
@@ -331,7 +331,7 @@ inline fn pin_rounds(
 }
 
 // Returns whether that changed any lane's slope.
-inline fn pin_channels(
+inline fn constrain_channels(
   edit slopes: Floats,
   lines: Lines,
   sums: Sums,
@@ -345,7 +345,7 @@ inline fn pin_channels(
     and are_slopes(slopes, copies, g, round)
   claim are_slopes(slopes, copies, g, round + 1) and (result or are_slopes(slopes, copies, g, 3))
 
-  before = replace(edit slopes, pinned_slopes(lines, sums, copy slopes))
+  before = replace(edit slopes, constrained_slopes(lines, sums, copy slopes))
 
   changed = masks.bitmask_x16(k => slopes[k] != before[k])
   prove every k in 0..width {
@@ -357,41 +357,41 @@ inline fn pin_channels(
   changed != 0
 }
 
-inline fn pinned_slopes(lines: Lines, sums: Sums, slopes: Floats) -> Floats {
+inline fn constrained_slopes(lines: Lines, sums: Sums, slopes: Floats) -> Floats {
   claim every k in 0..width {
-    identical(result[k], repinned(lines.line_at(k), sums.means_at(k), slopes[k]))
+    identical(result[k], next_slope(lines.line_at(k), sums.means_at(k), slopes[k]))
   }
 
-  var pinned = zero
+  var constrained = zero
   for k in 0..width {
     invariant every j in 0..k {
-      identical(pinned[j], repinned(lines.line_at(j), sums.means_at(j), slopes[j]))
+      identical(constrained[j], next_slope(lines.line_at(j), sums.means_at(j), slopes[j]))
     }
 
     var rise = lines.rise[k], run = lines.run[k]
-    pin(edit rise, edit run, slopes[k], sums.red.flat[k], sums.red.under[k])
-    pin(edit rise, edit run, slopes[k], sums.green.flat[k], sums.green.under[k])
-    pin(edit rise, edit run, slopes[k], sums.blue.flat[k], sums.blue.under[k])
-    pinned[k] = (rise / run).clamp(0.0, 1.0)
+    constrain(edit rise, edit run, slopes[k], sums.red.flat[k], sums.red.under[k])
+    constrain(edit rise, edit run, slopes[k], sums.green.flat[k], sums.green.under[k])
+    constrain(edit rise, edit run, slopes[k], sums.blue.flat[k], sums.blue.under[k])
+    constrained[k] = (rise / run).clamp(0.0, 1.0)
   }
 
-  pinned
+  constrained
 }
 
-inline fn pin(edit rise: F32, edit run: F32, through: F32, flat: F32, under: F32) {
+inline fn constrain(edit rise: F32, edit run: F32, through: F32, flat: F32, under: F32) {
   claim identical(
     Line { rise, run },
-    Line { rise: old rise, run: old run }.pinned(Tone { flat, under }, through),
+    Line { rise: old rise, run: old run }.constrained(Tone { flat, under }, through),
   )
 
-  pin_at_end(edit rise, edit run, through, flat, under)
-  pin_at_end(edit rise, edit run, through, 255.0 - flat, 255.0 - under)
+  constrain_at_end(edit rise, edit run, through, flat, under)
+  constrain_at_end(edit rise, edit run, through, 255.0 - flat, 255.0 - under)
 }
 
-inline fn pin_at_end(edit rise: F32, edit run: F32, through: F32, flat: F32, under: F32) {
-  is_pinned = through * under > flat
-  rise = if is_pinned { rise + under * flat } else { rise }
-  run = if is_pinned { run + under * under } else { run }
+inline fn constrain_at_end(edit rise: F32, edit run: F32, through: F32, flat: F32, under: F32) {
+  is_constrained = through * under > flat
+  rise = if is_constrained { rise + under * flat } else { rise }
+  run = if is_constrained { run + under * under } else { run }
 }
 
 inline fn paint_group(

@@ -4,7 +4,7 @@ import ./fit { fit }
 import ./measure { LaneCount, Score, measure }
 import ./pixel { level }
 
-// Favors the ends of the range, where clipping and pinning happen.
+// Favors the ends of the range, where clipping and constraining happen.
 fn any_pixel(edit rng: random.Rng) -> Pixel {
   levels = List.filled_by(4, _ => match rng.below(6) {
     0 => u8(rng.below(3))

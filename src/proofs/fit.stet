@@ -84,16 +84,16 @@ pub spec fn whole_line_of(looks: [Look]) -> Line {
   line_of(looks, means_of(looks), share_of(looks))
 }
 
-pub spec fn repinned(line: Line, means: Means, through: F32) -> F32 {
+pub spec fn next_slope(line: Line, means: Means, through: F32) -> F32 {
   opaque
 
-  line.pinned_slope(means, through)
+  line.constrained_slope(means, through)
 }
 
-// The slope after so many rounds of pinning.
+// The slope after so many rounds of constraining.
 pub spec fn slope_of(looks: [Look], rounds: Int) -> F32 {
   if rounds <= 0 { return whole_line_of(looks).slope() }
-  repinned(whole_line_of(looks), means_of(looks), slope_of(looks, rounds - 1))
+  next_slope(whole_line_of(looks), means_of(looks), slope_of(looks, rounds - 1))
 }
 
 pub spec fn gains_of(looks: [Look], c: Channel, roomy: F32) -> Gains {

@@ -88,12 +88,12 @@ proof fn one_more_look(done: [Staged], staged: Staged, g: Group, k: Slot, c: Cha
   claim identical(tone_of(look_in(staged, g * width + k), c), tone_in(staged, g, c, k))
 }
 
-// Two slopes that are equal pin the same channels, even if one is 0 and the other -0.
+// Two slopes that are equal constrain the same channels, even if one is 0 and the other -0.
 proof fn settled_slope_stays(looks: [Look], round: Int) {
   require 0 <= round < 3, slope_of(looks, round + 1) == slope_of(looks, round)
   claim identical(slope_of(looks, round + 1), slope_of(looks, 3))
 
-  equal_slopes_pin_alike(
+  equal_slopes_constrain_alike(
     whole_line_of(looks),
     means_of(looks),
     slope_of(looks, round + 1),
@@ -101,9 +101,9 @@ proof fn settled_slope_stays(looks: [Look], round: Int) {
   )
 }
 
-proof fn equal_slopes_pin_alike(line: Line, means: Means, a: F32, b: F32) {
+proof fn equal_slopes_constrain_alike(line: Line, means: Means, a: F32, b: F32) {
   require a == b
-  claim identical(repinned(line, means, a), repinned(line, means, b))
+  claim identical(next_slope(line, means, a), next_slope(line, means, b))
 
   prove every under: F32 {
     every flat: F32 { (a * under > flat) == (b * under > flat) }
