@@ -5,13 +5,13 @@ import ./pixel { Pixel, level, rgb }
 import ./rules { Look, are_alike, is_bare }
 import ./terms { Limits }
 
-// How many rows are unfiltered side by side (png/wavefront.stet).
-pub const group_rows = 16
+// A strip is the rows that are unfiltered side by side (png/wavefront.stet).
+pub const strip_rows = 16
 
 // A vector loop may read this many bytes from any pixel, even the last.
 pub const span = 64
 
-// A band of a narrow picture has several groups, so that it's worth a job of its own.
+// A band of a narrow picture has several strips, so that it's worth a job of its own.
 const least_band_width = 1024
 
 // The shape that all the bands of a picture share. The last may use only some of its rows.
@@ -20,9 +20,9 @@ pub data Layout { width: Side, height: Side, rows: Side, stride: u32 }
 pub fn Layout.new(width: Side, height: Side) -> Layout {
   // An odd number of cache lines keeps a column's bytes from competing for one set of the cache.
   // The extra byte lines up the wavefront's stores, as it's a pixel further behind in each row.
-  stride = ((width + group_rows).ceil_div(span) | 1) * span + 1
-  groups = min(height.ceil_div(group_rows), max(1, least_band_width / stride))
-  rows = if height < group_rows { height } else { groups * group_rows }
+  stride = ((width + strip_rows).ceil_div(span) | 1) * span + 1
+  strips = min(height.ceil_div(strip_rows), max(1, least_band_width / stride))
+  rows = if height < strip_rows { height } else { strips * strip_rows }
   Layout { width, height, rows, stride: u32(stride) }
 }
 

@@ -1,5 +1,5 @@
 // Separates one band's runs into the regions that are connected within it.
-import ./grouping { Grouping, Link, group }
+import ./clustering { Clustering, Link, cluster }
 import ./runs { Run, are_in_order }
 import ./shapes {
   are_all_links, are_disjoint, are_pieces, are_touches, are_true_links, are_unions, find_touches,
@@ -54,20 +54,20 @@ pub fn separate(all: [Run], has_covered: [Bool], first_row: Size, last_row: Size
   links = find_touches(all, all)
   is_wanted =
     List.filled_by(all.size, i => has_covered[i] or all[i].y == first_row or all[i].y == last_row)
-  grouping = group(is_wanted, links)
-  regions = gather(all, grouping)
-  proof regions_are_pieces(regions, all, links, grouping)
+  clustering = cluster(is_wanted, links)
+  regions = gather(all, clustering)
+  proof regions_are_pieces(regions, all, links, clustering)
   var is_covered = List.filled(regions.size, false)
-  for i, place in grouping.places {
+  for i, place in clustering.places {
     invariant every own in 0..regions.size {
-      is_covered[own] == any j in 0..i { has_covered[j] and grouping.places[j] == own }
+      is_covered[own] == any j in 0..i { has_covered[j] and clustering.places[j] == own }
     }
 
     if has_covered[i] and place is some(own) { is_covered[own] = true }
   }
 
-  top = edge_at(first_row, all, grouping.places, proof_only(regions))
-  bottom = edge_at(last_row, all, grouping.places, proof_only(regions))
+  top = edge_at(first_row, all, clustering.places, proof_only(regions))
+  bottom = edge_at(last_row, all, clustering.places, proof_only(regions))
   Separation { regions, has_covered: is_covered, top, bottom }
 }
 
@@ -85,18 +85,18 @@ spec fn are_gathered(regions: [List<Run>], all: [Run], places: [Size?], count: I
     }
 }
 
-fn gather(all: [Run], grouping: Grouping) -> List<List<Run>> {
-  proved require are_in_order(all) and grouping.places.size == all.size
-  proved require every place in grouping.places {
-    if place is some(own) { own < grouping.count }
+fn gather(all: [Run], clustering: Clustering) -> List<List<Run>> {
+  proved require are_in_order(all) and clustering.places.size == all.size
+  proved require every place in clustering.places {
+    if place is some(own) { own < clustering.count }
   }
 
-  claim result.size == grouping.count and are_gathered(result, all, grouping.places, all.size)
+  claim result.size == clustering.count and are_gathered(result, all, clustering.places, all.size)
   claim every region in result { are_in_order(region) }
 
-  var regions = List<List<Run>>.filled(grouping.count, [])
+  var regions = List<List<Run>>.filled(clustering.count, [])
   for i, run in all {
-    if grouping.places[i] is some(own) { regions[own].push(run) }
+    if clustering.places[i] is some(own) { regions[own].push(run) }
   }
 
   regions
@@ -120,16 +120,21 @@ fn edge_at(y: Size, all: [Run], places: [Size?], regions: ProofOnly<List<List<Ru
 }
 
 // Each run is a part by itself.
-proof fn regions_are_pieces(regions: [List<Run>], all: [Run], links: [Link], grouping: Grouping) {
+proof fn regions_are_pieces(
+  regions: [List<Run>],
+  all: [Run],
+  links: [Link],
+  clustering: Clustering,
+) {
   require are_in_order(all), are_touches(links, all, all, all.size)
-  require grouping.places.size == all.size,
-    grouping.follows(links),
-    are_gathered(regions, all, grouping.places, all.size)
+  require clustering.places.size == all.size,
+    clustering.follows(links),
+    are_gathered(regions, all, clustering.places, all.size)
   claim are_pieces(regions, all)
 
   parts = all.map(run => alone(run))
 
-  unions_are_pieces(regions, parts, links, grouping, all)
+  unions_are_pieces(regions, parts, links, clustering, all)
 }
 
 spec fn alone(run: Run) -> List<Run> { [run] }

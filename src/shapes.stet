@@ -1,7 +1,7 @@
 // What makes some runs a piece, and how to find the runs that touch.
 part proofs/shapes
 
-import ./grouping { Grouping, Link, Split }
+import ./clustering { Clustering, Link, Split }
 import ./runs { Run, are_in_order }
 
 // Whether it's in the row above the other, and they touch at an edge or a corner.
@@ -182,12 +182,12 @@ pub proof fn unions_are_pieces(
   shapes: [List<Run>],
   parts: [List<Run>],
   links: [Link],
-  grouping: Grouping,
+  clustering: Clustering,
   all: [Run],
 ) {
-  require grouping.places.size == parts.size,
-    grouping.follows(links),
-    are_unions(shapes, parts, grouping.places)
+  require clustering.places.size == parts.size,
+    clustering.follows(links),
+    are_unions(shapes, parts, clustering.places)
   require are_disjoint(parts), every part in parts { is_connected(part) }
   require are_true_links(links, parts), are_all_links(links, parts, all)
   claim are_pieces(shapes, all)
@@ -199,7 +199,7 @@ pub proof fn unions_are_pieces(
       }
     } by {
       if range_list(0, parts.size)
-            .first_where(i => is_in(parts, i, a) and grouping.places[i] == own)
+            .first_where(i => is_in(parts, i, a) and clustering.places[i] == own)
           is some(i) {
         prove parts[i].has(a)
         prove every b in all {
@@ -213,7 +213,7 @@ pub proof fn unions_are_pieces(
     prove every cut: Cut {
       if cut.misses(shape) { cut.leaves_whole(shape) }
     } by {
-      cut_leaves_union_whole(cut, own, shapes, parts, links, grouping)
+      cut_leaves_union_whole(cut, own, shapes, parts, links, clustering)
     }
   }
 }

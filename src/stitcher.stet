@@ -2,7 +2,7 @@
 part proofs/stitcher
 
 import ./fragments { Fragment, SolvedBand }
-import ./grouping { Grouping, Link, group }
+import ./clustering { Clustering, Link, cluster }
 import ./piece { Piece }
 import ./regions { Edge }
 import ./runs { Run, are_in_order }
@@ -207,50 +207,51 @@ fn join_linked(
     if is_on_edge[i] { reaches(shape, y) }
   }
 
-  grouping = group(is_wanted, links)
-  pieces = merge(parts, grouping, covered)
-  proof unions_are_pieces(shapes_of(pieces), shapes, links, grouping, graphic)
+  clustering = cluster(is_wanted, links)
+  pieces = merge(parts, clustering, covered)
+  proof unions_are_pieces(shapes_of(pieces), shapes, links, clustering, graphic)
   prove every own, shape in shapes_of(pieces) { has_any(shape, covered) or reaches(shape, y) } by {
     if range_list(0, shapes.size)
-          .first_where(i => 0 <= i < shapes.size and grouping.places[i] == own and is_wanted[i])
+          .first_where(i => 0 <= i < shapes.size and clustering.places[i] == own and is_wanted[i])
         is some(i) {
       prove every run in shapes[i] { shape.has(run) }
     }
   }
 
-  owners = edge.owners.map(owner => grouping.places[owner] else panic("what's on the edge is kept"))
+  owners =
+    edge.owners.map(owner => clustering.places[owner] else panic("what's on the edge is kept"))
 
   (pieces, Edge { runs: edge.runs, owners })
 }
 
 fn merge(
   take parts: List<Piece>,
-  grouping: Grouping,
+  clustering: Clustering,
   covered: ProofOnly<List<Run>>,
 ) -> List<Piece> {
   spec shapes = shapes_of(old parts)
   proved require are_disjoint(shapes_of(parts))
     and know_their_cover(parts, covered)
-    and grouping.places.size == parts.size
-  proved require every place in grouping.places {
-    if place is some(own) { own < grouping.count }
+    and clustering.places.size == parts.size
+  proved require every place in clustering.places {
+    if place is some(own) { own < clustering.count }
   }
 
-  claim result.size == grouping.count and know_their_cover(result, covered)
-  claim are_unions(shapes_of(result), shapes, grouping.places)
+  claim result.size == clustering.count and know_their_cover(result, covered)
+  claim are_unions(shapes_of(result), shapes, clustering.places)
 
-  var pieces = List.filled(grouping.count, Piece.empty())
+  var pieces = List.filled(clustering.count, Piece.empty())
   for i, part in take parts {
-    invariant pieces.size == grouping.count and know_their_cover(pieces, covered)
-    invariant are_unions(shapes_of(pieces), shapes[..i], grouping.places)
+    invariant pieces.size == clustering.count and know_their_cover(pieces, covered)
+    invariant are_unions(shapes_of(pieces), shapes[..i], clustering.places)
 
-    if grouping.places[i] is some(own) {
+    if clustering.places[i] is some(own) {
       spec before = shapes_of(pieces)
       prove part.runs == shapes[i] and pieces[own].runs == before[own]
       prove every run in before[own] { not shapes[i].has(run) }
       pieces[own].join(part)
       prove shapes_of(pieces) == before.with_item_at(own, before[own] + shapes[i])
-      proof one_more_part(before, shapes, grouping.places, i, own)
+      proof one_more_part(before, shapes, clustering.places, i, own)
     }
   }
 

@@ -7,7 +7,7 @@ import ./chunks
 import ./decoder
 import ./filters { Filter }
 import ./wavefront
-import /src/band { Layout, group_rows }
+import /src/band { Layout, strip_rows }
 import /src/zlib/alphabets { window_size }
 import /src/zlib/inflater { Inflater }
 import /src/zlib/steps { Irregular }
@@ -43,7 +43,7 @@ pub type Stream {
 // Returns none unless the file's first bytes show that it's of the usual kind.
 pub fn Stream.open(head: [u8]) -> Stream? {
   (width, height, channels) = try decoder.usual_shape(head)
-  if height < group_rows or width > most_columns { return none }
+  if height < strip_rows or width > most_columns { return none }
   Stream { layout: Layout(width, height), channels, inflater: Inflater() }
 }
 
@@ -64,10 +64,10 @@ pub fn Stream.read_band(
 
   band_rows = min(@layout.rows, @layout.height - @rows_done)
   start = @inflate(band_rows * row_size, read, edit scratch) else fail Irregular {}
-  for first_row in 0..band_rows by group_rows {
-    rows = min(group_rows, band_rows - first_row)
+  for first_row in 0..band_rows by strip_rows {
+    rows = min(strip_rows, band_rows - first_row)
     filtered = scratch.filtered[start + first_row * row_size..]
-    var chosen = [Filter.unfiltered; group_rows]
+    var chosen = [Filter.unfiltered; strip_rows]
     for y in 0..rows {
       chosen[y] = Filter.all.get(filtered[y * row_size]) else fail Irregular {}
     }

@@ -4,9 +4,9 @@
 // each row is a pixel behind the one above, a whole diagonal depends only on the two before it.
 import cpu/simd512
 import ./filters { Filter }
-import /src/band { Layout, group_rows }
+import /src/band { Layout, strip_rows }
 
-const side = group_rows
+const side = strip_rows
 const lanes = 4 * side
 
 // 16 pixels, either of one row or of one diagonal: their reds, and then their greens, and so on.

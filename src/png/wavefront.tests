@@ -4,13 +4,13 @@ type Width = Int where 1 <= it <= 70
 
 fn expect_plain_rows<n>(seed: u64, width: Width, filter_count: Int) {
   var rng = random.new(seed)
-  layout = Layout(width, 2 * group_rows)
+  layout = Layout(width, 2 * strip_rows)
   var planes = rng.bytes(n * layout.plane_size()), above = List<Vector>()
   var last_row = List.filled(n * width, u8(0))
-  for first_row in [0, group_rows] {
-    var chosen = [Filter.sub; group_rows]
+  for first_row in [0, strip_rows] {
+    var chosen = [Filter.sub; strip_rows]
     for edit filter in chosen { filter = Filter.all[rng.below(filter_count)] }
-    filtered = rng.bytes(group_rows * (1 + n * width) + overread)
+    filtered = rng.bytes(strip_rows * (1 + n * width) + overread)
     undo<n>(chosen, filtered, layout, first_row, edit above, edit planes)
 
     for y, filter in chosen {

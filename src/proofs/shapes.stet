@@ -15,16 +15,16 @@ proof fn cut_leaves_union_whole(
   shapes: [List<Run>],
   parts: [List<Run>],
   links: [Link],
-  grouping: Grouping,
+  clustering: Clustering,
 ) {
   require 0 <= own < shapes.size, cut.misses(shapes[own])
-  require grouping.places.size == parts.size,
-    grouping.follows(links),
-    are_unions(shapes, parts, grouping.places)
+  require clustering.places.size == parts.size,
+    clustering.follows(links),
+    are_unions(shapes, parts, clustering.places)
   require are_true_links(links, parts), every part in parts { is_connected(part) }
   claim cut.leaves_whole(shapes[own])
 
-  places = grouping.places
+  places = clustering.places
   split = Split {
     sides: range_list(0, parts.size).map(i => is_on_side(cut, own, parts, places, i)),
   }
@@ -39,6 +39,6 @@ proof fn cut_leaves_union_whole(
 
   prove every link in links { split.side_of(link.0) == split.side_of(link.1) }
 
-  // So the grouping has all of the shape's parts on one side.
+  // So the clustering has all of the shape's parts on one side.
   prove split.breaks_none_of(links)
 }

@@ -1,11 +1,12 @@
-// Sorts numbered things into groups, given the pairs of them that belong together.
+// Sorts numbered things into clusters, given the pairs of them that belong together. That's how
+// runs and fragments that touch become pieces.
 import graph
 
 pub type Link = (Size, Size)
 
-// The groups are numbered in order of their first members. A thing whose group was dropped has no
-// place.
-pub data Grouping { count: Size, places: List<Size?> }
+// The clusters are numbered in order of their first members. A thing whose cluster was dropped
+// has no place.
+pub data Clustering { count: Size, places: List<Size?> }
 
 // A way to put each thing on one of two sides.
 pub spec data Split { sides: List<Bool> }
@@ -16,8 +17,8 @@ pub spec fn Split.breaks_none_of(self, links: [Link]) -> Bool {
   every link in links { @side_of(link.0) == @side_of(link.1) }
 }
 
-// Whether linked things are in one group, and a group can't be split without breaking a link.
-pub spec fn Grouping.follows(self, links: [Link]) -> Bool {
+// Whether linked things are in one cluster, and a cluster can't be split without breaking a link.
+pub spec fn Clustering.follows(self, links: [Link]) -> Bool {
   (every place in @places {
     if place is some(own) { own < @count }
   })
@@ -35,8 +36,8 @@ pub spec fn Grouping.follows(self, links: [Link]) -> Bool {
     }
 }
 
-// Whether the groups that are kept are exactly those that have a wanted member.
-pub spec fn Grouping.keeps(self, is_wanted: [Bool]) -> Bool {
+// Whether the clusters that are kept are exactly those that have a wanted member.
+pub spec fn Clustering.keeps(self, is_wanted: [Bool]) -> Bool {
   @places.size == is_wanted.size
     and (every i, place in @places {
       if is_wanted[i] { place is not none }
@@ -46,7 +47,7 @@ pub spec fn Grouping.keeps(self, is_wanted: [Bool]) -> Bool {
     }
 }
 
-pub fn group(is_wanted: [Bool], links: [Link]) -> Grouping {
+pub fn cluster(is_wanted: [Bool], links: [Link]) -> Clustering {
   proved require every link in links { link.0 < is_wanted.size and link.1 < is_wanted.size }
   claim result.follows(links) and result.keeps(is_wanted)
 
@@ -85,10 +86,10 @@ pub fn group(is_wanted: [Bool], links: [Link]) -> Grouping {
     }
   }
 
-  Grouping { count, places }
+  Clustering { count, places }
 }
 
-// The first member of each thing's group.
+// The first member of each thing's cluster.
 fn find_leaders(size: Size, links: [Link]) -> List<Size> {
   proved require every link in links { link.0 < size and link.1 < size }
   claim result.size == size
@@ -118,7 +119,7 @@ fn find_leaders(size: Size, links: [Link]) -> List<Size> {
   sets.labels(size)
 }
 
-test "groups are numbered by their first members, and unwanted ones are dropped" {
-  expect group([false, false, true, false, true], [(4, 0), (1, 3)])
-    == Grouping { count: 2, places: [0, none, 1, none, 0] }
+test "clusters are numbered by their first members, and unwanted ones are dropped" {
+  expect cluster([false, false, true, false, true], [(4, 0), (1, 3)])
+    == Clustering { count: 2, places: [0, none, 1, none, 0] }
 }
