@@ -1,73 +1,25 @@
-// The vector loops work on batches of pixels, which may come from anywhere in the picture.
-import ./blend { Blend }
-import ./pixel { Level, Pixel, distance, squared_distance }
+// The vector loops work on batches of pixels, which may come from anywhere in the picture. Each
+// pixel of a batch has a lane.
+import ./pixel { Pixel, rgb }
+import ./rules { Look }
 
 pub const lanes = 64
 
+pub type Lane = Int where 0 <= it < lanes
+pub type LaneCount = Int where 1 <= it <= lanes
 pub type Row = [Pixel; lanes]
 
-// The same pixels in one flattened copy and in its background. A batch has one for each copy.
-pub data Sample { flat: Row = [0; lanes], background: Row = [0; lanes] }
+// One copy's part of a batch: its red, green and blue, and then its background's. The second half
+// of each is spare, so that a whole vector can be stored at any lane.
+pub type Staged = [[u8; 2 * lanes]; 6]
 
-// How far each lane's paint is from reproducing the copies, in its worst channel of any copy.
-pub simd fn worst_errors(blend: Blend, paints: Row, samples: [Sample]) -> [Level; lanes] {
-  claim every sample in samples {
-    every k in 0..lanes {
-      distance(blend.flatten(paints[k], sample.background[k]), sample.flat[k]) <= result[k]
-    }
+pub spec fn look_in(staged: Staged, k: Lane) -> Look {
+  Look {
+    flat: rgb(staged[0][k], staged[1][k], staged[2][k]),
+    background: rgb(staged[3][k], staged[4][k], staged[5][k]),
   }
-
-  claim every k in 0..lanes { is_some_error(result[k], blend, paints, samples, k) }
-
-  var worst: [Level; lanes] = [0; lanes]
-  for sample in samples {
-    redone = flatten_row(blend, paints, sample.background)
-    for k in 0..lanes {
-      worst[k] = max(worst[k], distance(redone[k], sample.flat[k]))
-    }
-  }
-
-  worst
 }
 
-spec fn is_some_error(error: Level, blend: Blend, paints: Row, samples: [Sample], k: Int) -> Bool {
-  0 <= k < lanes
-    and (error == 0 or any sample in samples {
-      distance(blend.flatten(paints[k], sample.background[k]), sample.flat[k]) == error
-    })
-}
-
-// The squared error of the first `count` lanes, summed over every channel of every copy.
-pub simd fn squared_error(blend: Blend, paints: Row, samples: [Sample], count: Size) -> Int {
-  require count <= lanes
-
-  var total = 0
-  for sample in samples {
-    redone = flatten_row(blend, paints, sample.background)
-    var subtotal = i32(0)
-    for k in 0..count {
-      // So the sum fits in 32-bit lanes, and needs no test for overflow.
-      invariant 0 <= subtotal <= 3 * 255 * 255 * k
-
-      subtotal += squared_distance(redone[k], sample.flat[k])
-    }
-
-    total += subtotal
-  }
-
-  total
-}
-
-// The match is outside the loops, so that each loop holds one formula and not all three.
-inline fn flatten_row(blend: Blend, paints: Row, under: Row) -> Row {
-  claim every k in 0..lanes { result[k] == blend.flatten(paints[k], under[k]) }
-
-  var flat: Row = [0; lanes]
-  match blend {
-    :normal => for k in 0..lanes { flat[k] = Blend.normal.flatten(paints[k], under[k]) }
-    :add => for k in 0..lanes { flat[k] = Blend.add.flatten(paints[k], under[k]) }
-    :multiply => for k in 0..lanes { flat[k] = Blend.multiply.flatten(paints[k], under[k]) }
-  }
-
-  flat
+pub spec fn looks_in(copies: [Staged], k: Int) -> [Look] {
+  if 0 <= k < lanes { copies.map(staged => look_in(staged, k)) } else { [] }
 }

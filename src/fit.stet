@@ -4,26 +4,11 @@
 // exact integers (measure.stet), so rounding here can't make a pixel count as recovered wrongly.
 part proofs/fit
 
-import ./batch { Row, Sample, lanes }
 import ./blend { Blend }
 import ./pixel { Channel, Level, Pixel, distance, level, rgba, squared_distance }
 import ./rules { Look, error_of, has_exact_gray, is_clean, is_exact_gray, reproduces }
 
-// The paint that best explains each lane of the copies, if it was laid on in this style.
-pub fn fit(blend: Blend, samples: [Sample]) -> Row {
-  require samples.size > 0
-
-  var paints: Row = [0; lanes]
-  for k, edit paint in paints {
-    paint = fit_pixel(blend, samples.map(own => Look {
-      flat: own.flat[k],
-      background: own.background[k],
-    }))
-  }
-
-  paints
-}
-
+// The paint that best explains the copies, if it was laid on in this style.
 pub fn fit_pixel(blend: Blend, looks: [Look]) -> Pixel {
   require looks.size > 0
   claim result == fitted(blend, looks)

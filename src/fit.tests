@@ -1,6 +1,7 @@
 import random
-import ./batch { squared_error, worst_errors }
+import ./batch { Row, lanes }
 import ./pixel { Pixel, opacity, rgb, squared_distance }
+import ./plain/batch as plain_batch { Sample, fit_row, squared_error, worst_errors }
 
 type CopyCount = Int where 2 <= it <= 5
 
@@ -32,20 +33,20 @@ fn flattened(blend: Blend, paints: Row, background: Row) -> Sample {
 }
 
 fn refit(blend: Blend, paint: Pixel, backgrounds: [Pixel]) -> Pixel {
-  fit(blend, backgrounds.map(under => flattened(blend, [paint; lanes], [under; lanes])))[0]
+  fit_row(blend, backgrounds.map(under => flattened(blend, [paint; lanes], [under; lanes])))[0]
 }
 
 test "clean copies are reproduced within two levels" (blend: Blend, copies: CopyCount, seed: u64) {
   var rng = random.new(seed)
   paints = any_row(edit rng)
   samples = List.filled_by(copies, _ => flattened(blend, paints, any_row(edit rng)))
-  expect worst_errors(blend, fit(blend, samples), samples).all(error => error <= 2)
+  expect worst_errors(blend, fit_row(blend, samples), samples).all(error => error <= 2)
 }
 
 test "black and white give back the very opacity" (seed: u64) {
   var rng = random.new(seed)
   paints = any_row(edit rng)
-  found = fit(:normal, [black, white].map(under => flattened(:normal, paints, [under; lanes])))
+  found = fit_row(:normal, [black, white].map(under => flattened(:normal, paints, [under; lanes])))
   for k in 0..lanes {
     expect opacity(found[k]) == opacity(paints[k])
     expect Blend.normal.flatten(found[k], black) == Blend.normal.flatten(paints[k], black)
@@ -76,7 +77,7 @@ test "no other opacity explains arbitrary copies better" (copies: CopyCount, see
   var rng = random.new(seed)
   samples =
     List.filled_by(copies, _ => Sample { flat: any_row(edit rng), background: any_row(edit rng) })
-  found = fit(:normal, samples)
+  found = fit_row(:normal, samples)
   for k in 0..lanes by 9 {
     // Rounding the opacity moves each of the 3 * copies values by up to half a level.
     allowance = 0.25 * F64(3 * copies)
@@ -90,14 +91,14 @@ test "a black shadow over two light grays needs its color constrained" {
     samples = [rgb(215, 215, 215), rgb(247, 247, 247)].map(
       under => flattened(:normal, shadow, [under; lanes])
     )
-    expect worst_errors(:normal, fit(:normal, samples), samples)[0] <= 1
+    expect worst_errors(:normal, fit_row(:normal, samples), samples)[0] <= 1
   }
 }
 
 test "light is read from the copy that didn't clip, even if the other is a level off" {
   on_black = Sample { flat: [rgb(200, 100, 0); lanes], background: [black; lanes] }
   on_white = Sample { flat: [rgb(254, 255, 255); lanes], background: [white; lanes] }
-  found = fit(:add, [on_black, on_white])
+  found = fit_row(:add, [on_black, on_white])
   expect found[0] == rgba(255, 128, 0, 200)
   expect squared_error(:add, found, [on_black, on_white], 1) == 1
 }

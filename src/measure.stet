@@ -5,28 +5,10 @@ part proofs/measure
 
 import masks
 import cpu/simd512
-import ./batch { Row, lanes }
+import ./batch { Lane, LaneCount, Row, Staged, lanes, look_in, looks_in }
 import ./blend { Blend }
-import ./pixel { Channel, Level, Pixel, distance, level, opacity, rgb, squared_distance }
+import ./pixel { Channel, Level, Pixel, distance, level, opacity, squared_distance }
 import ./rules { Look, error_of, reproduces }
-
-// One copy's part of a batch: its red, green and blue, and then its background's. The second half
-// of each is spare, so that a whole vector can be stored at any lane.
-pub type Staged = [[u8; 2 * lanes]; 6]
-
-pub type Lane = Int where 0 <= it < lanes
-pub type LaneCount = Int where 1 <= it <= lanes
-
-pub spec fn look_in(staged: Staged, k: Lane) -> Look {
-  Look {
-    flat: rgb(staged[0][k], staged[1][k], staged[2][k]),
-    background: rgb(staged[3][k], staged[4][k], staged[5][k]),
-  }
-}
-
-pub spec fn looks_in(copies: [Staged], k: Int) -> [Look] {
-  if 0 <= k < lanes { copies.map(staged => look_in(staged, k)) } else { [] }
-}
 
 // Bit k of `kept` says whether lane k's paint reproduces every copy, and that of `inexact` whether
 // it misses any by as much as a level.

@@ -4,10 +4,10 @@ part proofs/painter
 
 import cpu/simd512
 import ./band { Band, Layout, byte_at, look_at, looks_at }
-import ./batch { Row, lanes }
+import ./batch { Lane, LaneCount, Row, Staged, lanes, look_in, looks_in }
 import ./blend { Blend }
 import ./fit { is_paint_for }
-import ./measure { Lane, LaneCount, Score, Staged, look_in, looks_in, measure, paint_in }
+import ./measure { Score, measure, paint_in }
 import ./painting { Dab, Painting, dab_at }
 import ./pixel { Level, transparent }
 import ./rules { error_of }

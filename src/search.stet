@@ -7,9 +7,8 @@ part grays, inks, proofs/search
 
 import masks
 import cpu/simd512
-import ./batch { Row, lanes }
+import ./batch { Lane, Row, Staged, lanes, look_in, looks_in }
 import ./blend { Blend }
-import ./measure { Lane, Staged, look_in, looks_in }
 import ./pixel { Channel, Level, Pixel, level, opacity, rgba }
 import ./products {
   Amount, Span, light_products, max_product, most_strength, product, quotient, shade_products,

@@ -1,7 +1,6 @@
 import random
-import ./batch { Sample, worst_errors }
-import ./fit { fit }
 import ./pixel { rgb }
+import ./plain/batch as plain_batch { Sample, fit_row, worst_errors }
 import ./plain/search as plain_search { find_paints }
 import ./scenes { any_color, any_level, moved }
 
@@ -18,7 +17,7 @@ fn staged_from(sample: Sample) -> Staged {
 }
 
 fn searched(blend: Blend, samples: [Sample]) -> Row {
-  var paints = fit(blend, samples)
+  var paints = fit_row(blend, samples)
   if blend is :multiply { make_gray(edit paints, samples.map(staged_from)) }
   worst = worst_errors(blend, paints, samples)
   _ = make_exact(blend, edit paints, samples.map(staged_from), masks.bitmask_x64(k => worst[k] > 0))

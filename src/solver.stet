@@ -7,14 +7,13 @@ part proofs/solver
 
 import masks
 import cpu/simd512
-import ./batch { Row, lanes }
+import ./batch { Row, Staged, lanes, look_in, looks_in }
 import ./blend { Blend }
 import ./fit {
   Gains, Line, Means, Tone, Totals, add_paint, fit_pixel, fitted, gains_of, light_of, line_of,
   means_of, multiply_paint, normal_paint, next_slope, share_of, slope_of, tone_of, totals_of,
   whole_line_of,
 }
-import ./measure { Staged, look_in, looks_in }
 import ./pixel { Channel, Level, Pixel, rgb, rgba }
 import ./rules { Look }
 

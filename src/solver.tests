@@ -1,8 +1,8 @@
 import random
-import ./batch { Sample, squared_error, worst_errors }
-import ./fit { fit }
-import ./measure { LaneCount, Score, measure }
+import ./batch { LaneCount }
+import ./measure { Score, measure }
 import ./pixel { level }
+import ./plain/batch as plain_batch { Sample, fit_row, squared_error, worst_errors }
 
 // Favors the ends of the range, where clipping and constraining happen.
 fn any_pixel(edit rng: random.Rng) -> Pixel {
@@ -22,7 +22,7 @@ fn any_copies(edit rng: random.Rng, count: Int) -> List<Staged> {
     (blend, paint) = (Blend.all.get(rng.below(4)), any_pixel(edit rng))
     for edit staged in copies {
       under = any_pixel(edit rng)
-      flat = if blend is some(style) { style.flatten(paint, under) } else { any_pixel(edit rng) }
+      flat = if blend is some(own) { own.flatten(paint, under) } else { any_pixel(edit rng) }
       for c in 0..3 {
         (staged[c][k], staged[3 + c][k]) = (u8(level(flat, c)), u8(level(under, c)))
       }
@@ -65,7 +65,7 @@ fn unstage(staged: Staged) -> Sample {
 fn expect_plain_scores(copies: [Staged], count: LaneCount, tolerance: Level) {
   samples = copies.map(unstage)
   for blend in Blend.all {
-    paints = fit(blend, samples)
+    paints = fit_row(blend, samples)
     worst = worst_errors(blend, paints, samples)
     expect measure(blend, paints, copies, count, tolerance) == Score {
       kept: masks.bitmask_x64(k => k < count and worst[k] <= tolerance),

@@ -2,10 +2,10 @@
 part proofs/stacking
 
 import masks
-import ./batch { Row, lanes }
+import ./batch { Lane, LaneCount, Row, Staged, lanes, look_in, looks_in }
 import ./blend { Blend }
 import ./fit { exact_paint_has_no_error, fit_error, is_fit_within, is_paint_for, paint_decides }
-import ./measure { Lane, LaneCount, Staged, errors_by_lane, look_in, looks_in }
+import ./measure { errors_by_lane }
 import ./pairing { find_pairing, has_exact_pair, is_exact_pair }
 import ./pixel {
   Channel, Level, Pixel, distance, level, opacity, rgb, squared_distance, transparent,

@@ -1,8 +1,9 @@
 // The evidence: copies of one graphic, each with the background that it was flattened over.
-import /src/batch { Sample, lanes }
+import /src/batch { lanes }
 import /src/blend { Blend }
 import /src/picture { Picture, Side, Spot }
 import /src/pixel { Pixel, distance }
+import ./batch as plain_batch { Sample }
 
 pub data Pair { flat: Picture, background: Picture }
 

@@ -1,11 +1,12 @@
 // Turns one piece into a layer: tries each blending style on it, and keeps the best one's paint.
 import parallel
-import /src/batch { Row, lanes, squared_error, worst_errors }
+import /src/batch { Row, lanes }
 import /src/blend { Blend }
 import /src/picture { Picture, Side, Spot }
 import /src/pixel { Level, Pixel, transparent }
 import /src/style { single }
 import /src/terms { Trial }
+import ./batch as plain_batch { squared_error, worst_errors }
 import ./search { find_paints }
 import ./copies { Copies }
 

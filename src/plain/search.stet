@@ -1,14 +1,14 @@
 // The plain search for exact paint, which tries each opacity with the blending formulas themselves.
-import /src/batch { Row, Sample, worst_errors }
+import /src/batch { Row }
 import /src/blend { Blend }
-import /src/fit { fit }
 import /src/pixel { Channel, Level, Pixel, level, opacity, rgba }
+import ./batch as plain_batch { Sample, fit_row, worst_errors }
 
 // Each lane's fit, or exact paint where the fit misses some. Gray comes ahead of any other shade.
 pub fn find_paints(blend: Blend, samples: [Sample]) -> Row {
   require samples.size > 0
 
-  var paints = fit(blend, samples)
+  var paints = fit_row(blend, samples)
   for k, error in worst_errors(blend, paints, samples) {
     is_gray = level(paints[k], 0) == level(paints[k], 1) == level(paints[k], 2)
     if error == 0 and is_gray { continue }

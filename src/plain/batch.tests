@@ -1,6 +1,5 @@
-import ./pixel { level, rgb }
-
-type Lane = Int where 0 <= it < lanes
+import /src/batch { Lane }
+import /src/pixel { level, rgb }
 
 test "the errors match a plain count" (
   blend: Blend,
