@@ -9,6 +9,14 @@ pub type Lane = Int where 0 <= it < lanes
 pub type LaneCount = Int where 1 <= it <= lanes
 pub type Row = [Pixel; lanes]
 
+// Loops on 32-bit numbers take a batch one vector at a time, and the widest vector has 16 slots.
+// Slot k of vector v is lane `v * slots + k`.
+pub const slots = 16
+pub const vectors = lanes / slots
+
+pub type VectorIndex = Int where 0 <= it < vectors
+pub type Slot = Int where 0 <= it < slots
+
 // One copy's part of a batch: its red, green and blue, and then its background's. The second half
 // of each is spare, so that a whole vector can be stored at any lane.
 pub type Staged = [[u8; 2 * lanes]; 6]

@@ -15,55 +15,60 @@ pub simd fn make_gray(edit paints: Row, copies: [Staged]) {
   wrong = wrong_way(:multiply, copies)
   if wrong == u64.max_value() { return }
 
-  // Each stage is done for all the groups before the next, so that their divisions can overlap.
+  // Each stage is done for all the vectors before the next, so that their divisions can overlap.
   is_flat = wrong == 0 and are_all_alike(paints, copies)
-  count = if is_flat { 1 } else { groups }
-  var grays = [Spans.up_to(0); groups]
-  for g in 0..count {
-    invariant every done in 0..g { grays[done].are_grays_of(copies, done) }
+  count = if is_flat { 1 } else { vectors }
+  var grays = [Spans.up_to(0); vectors]
+  for v in 0..count {
+    invariant every done in 0..v { grays[done].are_grays_of(copies, done) }
 
-    grays[g] = gray_products(copies, g)
+    grays[v] = gray_products(copies, v)
   }
 
-  for g in 0..count { try_black(edit paints, grays[g], proof_only(copies), g) }
+  for v in 0..count { try_black(edit paints, grays[v], proof_only(copies), v) }
 
-  for g in 0..count {
+  for v in 0..count {
     invariant every k in 0..lanes {
       paints[k] == (old paints)[k] or is_exact_gray(looks_in(copies, k), paints[k])
     }
 
-    invariant every k in 0..g * width { is_grayed((old paints)[k], paints[k], copies, k) }
+    invariant every k in 0..v * slots { is_grayed((old paints)[k], paints[k], copies, k) }
 
-    try_grays(edit paints, grays[g], proof_only(copies), g)
+    try_grays(edit paints, grays[v], proof_only(copies), v)
   }
 
   if is_flat { paints = [paints[0]; lanes] }
 }
 
 // A gray has the same product in each channel, so they all have to allow it.
-inline fn gray_products(copies: [Staged], g: Group) -> Spans {
-  claim result.are_grays_of(copies, g)
+inline fn gray_products(copies: [Staged], v: VectorIndex) -> Spans {
+  claim result.are_grays_of(copies, v)
 
-  allowed = all_allowed(:multiply, copies, g)
+  allowed = all_allowed(:multiply, copies, v)
   var grays = copy allowed.red
   grays.narrow(allowed.green)
   grays.narrow(allowed.blue)
-  prove every k in 0..width { has_just_grays(grays.at(k), copies, g * width + k) } by {
-    common_products_decide(allowed.at(k), grays.at(k), copies, g * width + k)
+  prove every k in 0..slots { has_just_grays(grays.at(k), copies, v * slots + k) } by {
+    common_products_decide(allowed.at(k), grays.at(k), copies, v * slots + k)
   }
 
   grays
 }
 
-inline fn try_black(edit paints: Row, grays: Spans, copies: ProofOnly<List<Staged>>, g: Group) {
-  proved require grays.are_grays_of(copies, g)
+inline fn try_black(
+  edit paints: Row,
+  grays: Spans,
+  copies: ProofOnly<List<Staged>>,
+  v: VectorIndex,
+) {
+  proved require grays.are_grays_of(copies, v)
   claim every k in 0..lanes {
     paints[k] == (old paints)[k] or is_exact_gray(looks_in(copies, k), paints[k])
   }
 
-  var chosen: [Pixel; width] = [0; width]
-  for k in 0..width { chosen[k] = or_black(grays.at(k), paints[g * width + k]) }
-  for k in 0..width { paints[g * width + k] = chosen[k] }
+  var chosen: [Pixel; slots] = [0; slots]
+  for k in 0..slots { chosen[k] = or_black(grays.at(k), paints[v * slots + k]) }
+  for k in 0..slots { paints[v * slots + k] = chosen[k] }
 }
 
 // Dark backgrounds allow many blacks, and the least of them would be too faint.
@@ -76,41 +81,46 @@ inline fn or_black(span: Span, paint: Pixel) -> Pixel {
 }
 
 // Any other gray gets the least opacity that's exact.
-inline fn try_grays(edit paints: Row, grays: Spans, copies: ProofOnly<List<Staged>>, g: Group) {
-  proved require grays.are_grays_of(copies, g)
+inline fn try_grays(
+  edit paints: Row,
+  grays: Spans,
+  copies: ProofOnly<List<Staged>>,
+  v: VectorIndex,
+) {
+  proved require grays.are_grays_of(copies, v)
   claim every k in 0..lanes {
-    if g * width <= k < (g + 1) * width {
+    if v * slots <= k < (v + 1) * slots {
       is_grayed((old paints)[k], paints[k], copies, k)
     } else {
       paints[k] == (old paints)[k]
     }
   }
 
-  wanted = masks.bitmask_x16(k => may_need_gray(grays.at(k), paints[g * width + k]))
-  prove every k in 0..width {
+  wanted = masks.bitmask_x16(k => may_need_gray(grays.at(k), paints[v * slots + k]))
+  prove every k in 0..slots {
     if not has_bit(wanted, k) {
-      is_grayed(paints[g * width + k], paints[g * width + k], copies, g * width + k)
+      is_grayed(paints[v * slots + k], paints[v * slots + k], copies, v * slots + k)
     }
   }
 
   if wanted == 0 { return }
   found = least_opacities(:multiply, Allowed { red: grays, green: grays, blue: grays }, wanted)
-  var exact: [Pixel; width] = [0; width]
-  for k in 0..width { exact[k] = darkest_gray(grays.at(k), found.alphas[k]) }
-  prove every k in 0..width {
+  var exact: [Pixel; slots] = [0; slots]
+  for k in 0..slots { exact[k] = darkest_gray(grays.at(k), found.alphas[k]) }
+  prove every k in 0..slots {
     if has_bit(found.exact, k) {
-      is_exact_gray(looks_in(copies, g * width + k), exact[k])
+      is_exact_gray(looks_in(copies, v * slots + k), exact[k])
     } else if has_bit(wanted, k) {
-      not has_exact_gray(looks_in(copies, g * width + k))
+      not has_exact_gray(looks_in(copies, v * slots + k))
     } else {
       true
     }
   } by {
-    no_products_no_gray(grays.at(k), copies, g * width + k)
+    no_products_no_gray(grays.at(k), copies, v * slots + k)
   }
 
-  for k in 0..width {
-    paints[g * width + k] = if is_set(found.exact, k) { exact[k] } else { paints[g * width + k] }
+  for k in 0..slots {
+    paints[v * slots + k] = if is_set(found.exact, k) { exact[k] } else { paints[v * slots + k] }
   }
 }
 

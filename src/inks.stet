@@ -4,30 +4,30 @@ part of search
 
 // Normal paint gets the exact opacity that's nearest to the fit's. Each try that fails also shows
 // how far off it is, which narrows the window of opacities that are left.
-inline fn search_near_fit(fits: Row, copies: [Staged], g: Group, wanted: u16) -> Found {
-  claim result.is_of(:normal, copies, g, wanted)
+inline fn search_near_fit(fits: Row, copies: [Staged], v: VectorIndex, wanted: u16) -> Found {
+  claim result.is_of(:normal, copies, v, wanted)
 
-  var best: Levels = [0; width]
-  for k in 0..width { best[k] = opacity(fits[g * width + k]) }
+  var best: Levels = [0; slots]
+  for k in 0..slots { best[k] = opacity(fits[v * slots + k]) }
   var alphas = best, window = Spans.up_to(255)
   loop {
-    invariant every k in 0..width {
-      is_left(window.at(k), alphas[k], best[k], copies, g * width + k)
+    invariant every k in 0..slots {
+      is_left(window.at(k), alphas[k], best[k], copies, v * slots + k)
     }
 
-    red = inks_in(copies, g, 0, alphas)
-    green = inks_in(copies, g, 1, alphas)
-    blue = inks_in(copies, g, 2, alphas)
+    red = inks_in(copies, v, 0, alphas)
+    green = inks_in(copies, v, 1, alphas)
+    blue = inks_in(copies, v, 2, alphas)
     allowed = Allowed { red: red.spans(), green: green.spans(), blue: blue.spans() }
     exact = wanted & masks.bitmask_x16(k => allowed.at(k).have_colors_at(alphas[k]))
-    prove every k in 0..width {
-      allowed.at(k).are_of(:normal, copies, g * width + k, alphas[k])
+    prove every k in 0..slots {
+      allowed.at(k).are_of(:normal, copies, v * slots + k, alphas[k])
     }
 
-    prove every k in 0..width {
-      if has_bit(exact, k) { is_clean(looks_in(copies, g * width + k), :normal) }
+    prove every k in 0..slots {
+      if has_bit(exact, k) { is_clean(looks_in(copies, v * slots + k), :normal) }
     } by {
-      colors_decide(allowed.at(k), :normal, copies, g * width + k, alphas[k])
+      colors_decide(allowed.at(k), :normal, copies, v * slots + k, alphas[k])
     }
 
     if exact == wanted { return Found { exact, alphas, allowed } }
@@ -36,33 +36,33 @@ inline fn search_near_fit(fits: Row, copies: [Staged], g: Group, wanted: u16) ->
     window.narrow(red.opacities(alphas))
     window.narrow(green.opacities(alphas))
     window.narrow(blue.opacities(alphas))
-    prove every k in 0..width {
-      is_left(window.at(k), alphas[k], best[k], copies, g * width + k)
+    prove every k in 0..slots {
+      is_left(window.at(k), alphas[k], best[k], copies, v * slots + k)
     } by {
-      prove is_left(wider.at(k), alphas[k], best[k], copies, g * width + k)
+      prove is_left(wider.at(k), alphas[k], best[k], copies, v * slots + k)
       prove every paint: Pixel {
-        if reproduces(looks_in(copies, g * width + k), :normal, paint, 0) {
+        if reproduces(looks_in(copies, v * slots + k), :normal, paint, 0) {
           window.at(k).has(opacity(paint))
         }
       } by {
-        narrowing_loses_none(red.at(k), copies, g * width + k, 0, alphas[k], paint)
-        narrowing_loses_none(green.at(k), copies, g * width + k, 1, alphas[k], paint)
-        narrowing_loses_none(blue.at(k), copies, g * width + k, 2, alphas[k], paint)
+        narrowing_loses_none(red.at(k), copies, v * slots + k, 0, alphas[k], paint)
+        narrowing_loses_none(green.at(k), copies, v * slots + k, 1, alphas[k], paint)
+        narrowing_loses_none(blue.at(k), copies, v * slots + k, 2, alphas[k], paint)
       }
     }
 
-    var next: Levels = [0; width]
-    for k in 0..width { next[k] = next_opacity(alphas[k], best[k], window.at(k)) }
+    var next: Levels = [0; slots]
+    for k in 0..slots { next[k] = next_opacity(alphas[k], best[k], window.at(k)) }
     open = wanted & ~exact & masks.bitmask_x16(k => next[k] != alphas[k])
-    prove every k in 0..width {
+    prove every k in 0..slots {
       if has_bit(open, k) {
-        is_left(window.at(k), next[k], best[k], copies, g * width + k)
+        is_left(window.at(k), next[k], best[k], copies, v * slots + k)
       } else {
         has_bit(exact, k)
-          == (has_bit(wanted, k) and is_clean(looks_in(copies, g * width + k), :normal))
+          == (has_bit(wanted, k) and is_clean(looks_in(copies, v * slots + k), :normal))
       }
     } by {
-      next_skips_none(allowed.at(k), window.at(k), alphas[k], best[k], copies, g * width + k)
+      next_skips_none(allowed.at(k), window.at(k), alphas[k], best[k], copies, v * slots + k)
     }
 
     if open == 0 { return Found { exact, alphas, allowed } }
@@ -115,15 +115,15 @@ inline fn Extremes.opacities(self, alpha: Level) -> Span {
 }
 
 // The extremes of each lane.
-data Inks { most: [Ink; width], least: [Ink; width] }
+data Inks { most: [Ink; slots], least: [Ink; slots] }
 
 inline fn Inks.at(self, k: Slot) -> Extremes { Extremes { most: @most[k], least: @least[k] } }
 
 inline fn Inks.spans(self) -> Spans {
-  claim every k in 0..width { result.at(k) == @at(k).span() }
+  claim every k in 0..slots { result.at(k) == @at(k).span() }
 
   var spans = Spans.up_to(0)
-  for k in 0..width {
+  for k in 0..slots {
     (spans.low[k], spans.high[k]) = (@at(k).span().low, @at(k).span().high)
   }
 
@@ -131,10 +131,10 @@ inline fn Inks.spans(self) -> Spans {
 }
 
 inline fn Inks.opacities(self, alphas: Levels) -> Spans {
-  claim every k in 0..width { result.at(k) == @at(k).opacities(alphas[k]) }
+  claim every k in 0..slots { result.at(k) == @at(k).opacities(alphas[k]) }
 
   var spans = Spans.up_to(0)
-  for k in 0..width {
+  for k in 0..slots {
     own = @at(k).opacities(alphas[k])
     (spans.low[k], spans.high[k]) = (own.low, own.high)
   }
@@ -142,25 +142,25 @@ inline fn Inks.opacities(self, alphas: Levels) -> Spans {
   spans
 }
 
-inline fn inks_in(copies: [Staged], g: Group, c: Channel, alphas: Levels) -> Inks {
-  claim every k in 0..width { result.at(k).are_of(copies, g * width + k, c, alphas[k]) }
+inline fn inks_in(copies: [Staged], v: VectorIndex, c: Channel, alphas: Levels) -> Inks {
+  claim every k in 0..slots { result.at(k).are_of(copies, v * slots + k, c, alphas[k]) }
 
   // No product is below black's or above white's, which move as inks on those backgrounds do.
-  var inks = Inks { most: [ink(0, 0, 0) + 256 * 127; width], least: [0; width] }
-  for k in 0..width { inks.least[k] = ink(255, 255, alphas[k]) - 256 * 127 }
+  var inks = Inks { most: [ink(0, 0, 0) + 256 * 127; slots], least: [0; slots] }
+  for k in 0..slots { inks.least[k] = ink(255, 255, alphas[k]) - 256 * 127 }
   for i, staged in copies {
-    invariant every k in 0..width { inks.at(k).are_of(copies[..i], g * width + k, c, alphas[k]) }
+    invariant every k in 0..slots { inks.at(k).are_of(copies[..i], v * slots + k, c, alphas[k]) }
 
     spec before = inks
-    for k in 0..width {
-      own = ink(staged[3 + c][g * width + k], staged[c][g * width + k], alphas[k])
+    for k in 0..slots {
+      own = ink(staged[3 + c][v * slots + k], staged[c][v * slots + k], alphas[k])
       (inks.most[k], inks.least[k]) = (max(inks.most[k], own), min(inks.least[k], own))
     }
 
-    prove every k in 0..width {
-      inks.at(k).are_of(copies[..i + 1], g * width + k, c, alphas[k])
+    prove every k in 0..slots {
+      inks.at(k).are_of(copies[..i + 1], v * slots + k, c, alphas[k])
     } by {
-      one_more_ink(before.at(k), inks.at(k), copies, i, g * width + k, c, alphas[k])
+      one_more_ink(before.at(k), inks.at(k), copies, i, v * slots + k, c, alphas[k])
     }
   }
 

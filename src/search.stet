@@ -7,7 +7,7 @@ part grays, inks, proofs/search
 
 import masks
 import cpu/simd512
-import ./batch { Lane, Row, Staged, lanes, look_in, looks_in }
+import ./batch { Lane, Row, Slot, Staged, VectorIndex, lanes, look_in, looks_in, slots, vectors }
 import ./blend { Blend }
 import ./pixel { Channel, Level, Pixel, level, opacity, rgba }
 import ./products {
@@ -16,13 +16,7 @@ import ./products {
 }
 import ./rules { has_exact_gray, is_clean, is_exact_gray, reproduces }
 
-// A batch is searched in groups, each as wide as the widest vector.
-const width = 16
-const groups = lanes / width
-
-type Group = Int where 0 <= it < groups
-type Slot = Int where 0 <= it < width
-type Levels = [Level; width]
+type Levels = [Level; slots]
 
 // Whether a lane that was missed now has exact paint if there is any, and is otherwise as it was.
 pub spec fn is_searched(
@@ -72,15 +66,15 @@ inline fn make_exact_as(blend: Blend, edit paints: Row, copies: [Staged], missed
   // A few tints take a hundred tries, which would add up over a large area of one of them.
   is_flat = open == u64.max_value() and are_all_alike(paints, copies)
   var has_changed = false
-  for g in 0..if is_flat { 1 } else { groups } {
-    invariant every k in 0..g * width {
+  for v in 0..if is_flat { 1 } else { vectors } {
+    invariant every k in 0..v * slots {
       is_searched((old paints)[k], paints[k], blend, copies, k, has_bit(missed, k))
     }
 
-    invariant every k in g * width..lanes { paints[k] == (old paints)[k] }
+    invariant every k in v * slots..lanes { paints[k] == (old paints)[k] }
     invariant has_changed or paints == old paints
 
-    has_changed |= search_group(blend, edit paints, copies, g, open)
+    has_changed |= search_vector(blend, edit paints, copies, v, open)
   }
 
   if is_flat and has_changed { paints = [paints[0]; lanes] }
@@ -139,15 +133,15 @@ inline fn is_wrong_way(blend: Blend, under: u8, flat: u8) -> Bool {
   }
 }
 
-inline fn search_group(
+inline fn search_vector(
   blend: Blend,
   edit paints: Row,
   copies: [Staged],
-  g: Group,
+  v: VectorIndex,
   open: u64,
 ) -> Bool {
   claim every k in 0..lanes {
-    if g * width <= k < (g + 1) * width {
+    if v * slots <= k < (v + 1) * slots {
       is_searched((old paints)[k], paints[k], blend, copies, k, has_bit(open, k))
     } else {
       paints[k] == (old paints)[k]
@@ -156,30 +150,30 @@ inline fn search_group(
 
   claim result or paints == old paints
 
-  wanted = u16.wrap(open >> (g * width))
+  wanted = u16.wrap(open >> (v * slots))
   if wanted == 0 { return false }
   found = if blend is :normal {
-    search_near_fit(paints, copies, g, wanted)
+    search_near_fit(paints, copies, v, wanted)
   } else {
-    search_from_least(blend, copies, g, wanted)
+    search_from_least(blend, copies, v, wanted)
   }
 
   if found.exact == 0 { return false }
-  var exact: [Pixel; width] = [0; width]
-  for k in 0..width {
-    exact[k] = found.allowed.at(k).nearest_paint(blend, found.alphas[k], paints[g * width + k])
+  var exact: [Pixel; slots] = [0; slots]
+  for k in 0..slots {
+    exact[k] = found.allowed.at(k).nearest_paint(blend, found.alphas[k], paints[v * slots + k])
   }
 
-  prove every k in 0..width {
+  prove every k in 0..slots {
     if has_bit(found.exact, k) {
-      reproduces(looks_in(copies, g * width + k), blend, exact[k], 0)
+      reproduces(looks_in(copies, v * slots + k), blend, exact[k], 0)
     }
   } by {
-    products_decide(found.allowed.at(k), blend, copies, g * width + k, exact[k])
+    products_decide(found.allowed.at(k), blend, copies, v * slots + k, exact[k])
   }
 
-  for k in 0..width {
-    paints[g * width + k] = if is_set(found.exact, k) { exact[k] } else { paints[g * width + k] }
+  for k in 0..slots {
+    paints[v * slots + k] = if is_set(found.exact, k) { exact[k] } else { paints[v * slots + k] }
   }
 
   true
@@ -193,12 +187,12 @@ inline fn is_set(mask: u16, k: Slot) -> Bool {
 
 // Takes the mask's lanes from `fresh`, and the others from `rest`.
 inline fn merged(mask: u16, fresh: Levels, rest: Levels) -> Levels {
-  claim every k in 0..width {
+  claim every k in 0..slots {
     result[k] == if has_bit(mask, k) { fresh[k] } else { rest[k] }
   }
 
-  var all: Levels = [0; width]
-  for k in 0..width {
+  var all: Levels = [0; slots]
+  for k in 0..slots {
     all[k] = if is_set(mask, k) { fresh[k] } else { rest[k] }
   }
 
@@ -237,20 +231,20 @@ inline fn nearest_color(
   strength(blend, allowed.nearest_strength(alpha, opacity(fit) * strength(blend, level(fit, c))))
 }
 
-// A span for each lane of a group.
-data Spans { low: [Amount; width], high: [Amount; width] }
+// A span for each lane of a vector.
+data Spans { low: [Amount; slots], high: [Amount; slots] }
 
-inline fn Spans.up_to(high: Amount) -> Spans { Spans { low: [0; width], high: [high; width] } }
+inline fn Spans.up_to(high: Amount) -> Spans { Spans { low: [0; slots], high: [high; slots] } }
 
 inline fn Spans.at(self, k: Slot) -> Span { Span { low: @low[k], high: @high[k] } }
 
 inline fn Spans.narrow(edit self, other: Spans) {
-  claim every k in 0..width {
+  claim every k in 0..slots {
     @low[k] == max((old self).low[k], other.low[k])
       and @high[k] == min((old self).high[k], other.high[k])
   }
 
-  for k in 0..width {
+  for k in 0..slots {
     (@low[k], @high[k]) = (max(@low[k], other.low[k]), min(@high[k], other.high[k]))
   }
 }
@@ -266,18 +260,18 @@ inline fn Allowed.at(self, k: Slot) -> Products {
 data Found { exact: u16, alphas: Levels, allowed: Allowed }
 
 // Light and shade allow the same products at any opacity, and get the least that's exact.
-inline fn search_from_least(blend: Blend, copies: [Staged], g: Group, wanted: u16) -> Found {
+inline fn search_from_least(blend: Blend, copies: [Staged], v: VectorIndex, wanted: u16) -> Found {
   proved require blend is not :normal
-  claim result.is_of(blend, copies, g, wanted)
+  claim result.is_of(blend, copies, v, wanted)
 
-  allowed = all_allowed(blend, copies, g)
+  allowed = all_allowed(blend, copies, v)
   found = least_opacities(blend, allowed, wanted)
-  prove every k in 0..width {
+  prove every k in 0..slots {
     has_bit(found.exact, k)
-      == (has_bit(wanted, k) and is_clean(looks_in(copies, g * width + k), blend))
+      == (has_bit(wanted, k) and is_clean(looks_in(copies, v * slots + k), blend))
   } by {
-    colors_decide(allowed.at(k), blend, copies, g * width + k, found.alphas[k])
-    no_products_no_paint(allowed.at(k), blend, copies, g * width + k)
+    colors_decide(allowed.at(k), blend, copies, v * slots + k, found.alphas[k])
+    no_products_no_paint(allowed.at(k), blend, copies, v * slots + k)
   }
 
   found
@@ -285,7 +279,7 @@ inline fn search_from_least(blend: Blend, copies: [Staged], g: Group, wanted: u1
 
 inline fn least_opacities(blend: Blend, allowed: Allowed, wanted: u16) -> Found {
   claim result.allowed == allowed
-  claim every k in 0..width {
+  claim every k in 0..slots {
     if has_bit(result.exact, k) {
       has_bit(wanted, k) and allowed.at(k).have_colors_at(result.alphas[k])
     } else {
@@ -293,11 +287,11 @@ inline fn least_opacities(blend: Blend, allowed: Allowed, wanted: u16) -> Found 
     }
   }
 
-  var alphas: Levels = [0; width], chosen: Levels = [0; width]
-  for k in 0..width { alphas[k] = allowed.at(k).least_opacity() }
+  var alphas: Levels = [0; slots], chosen: Levels = [0; slots]
+  for k in 0..slots { alphas[k] = allowed.at(k).least_opacity() }
   var open = wanted & masks.bitmask_x16(k => not allowed.at(k).has_empty_span()), exact = u16(0)
   while open != 0 {
-    invariant every k in 0..width {
+    invariant every k in 0..slots {
       if has_bit(exact, k) {
         has_bit(wanted, k) and allowed.at(k).have_colors_at(chosen[k])
       } else if has_bit(open, k) {
@@ -309,7 +303,7 @@ inline fn least_opacities(blend: Blend, allowed: Allowed, wanted: u16) -> Found 
 
     // An opacity doesn't wait for the verdict on the last, so that their divisions can overlap.
     hits = open & masks.bitmask_x16(k => allowed.at(k).have_colors_at(alphas[k]))
-    prove every k in 0..width {
+    prove every k in 0..slots {
       if has_bit(open, k) and not has_bit(hits, k) { allowed.at(k).need(blend, alphas[k] + 1) }
     } by {
       no_colors_need_more(allowed.at(k), blend, alphas[k])
@@ -318,57 +312,57 @@ inline fn least_opacities(blend: Blend, allowed: Allowed, wanted: u16) -> Found 
     exact |= hits
     open &= ~hits & masks.bitmask_x16(k => alphas[k] < 255)
     chosen = merged(hits, alphas, chosen)
-    for k in 0..width { alphas[k] = min(alphas[k] + 1, 255) }
+    for k in 0..slots { alphas[k] = min(alphas[k] + 1, 255) }
   }
 
   Found { exact, alphas: chosen, allowed }
 }
 
-inline fn all_allowed(blend: Blend, copies: [Staged], g: Group) -> Allowed {
+inline fn all_allowed(blend: Blend, copies: [Staged], v: VectorIndex) -> Allowed {
   proved require blend is not :normal
-  claim every k in 0..width {
-    every alpha: Level { result.at(k).are_of(blend, copies, g * width + k, alpha) }
+  claim every k in 0..slots {
+    every alpha: Level { result.at(k).are_of(blend, copies, v * slots + k, alpha) }
   }
 
   Allowed {
-    red: allowed_in(blend, copies, g, 0),
-    green: allowed_in(blend, copies, g, 1),
-    blue: allowed_in(blend, copies, g, 2),
+    red: allowed_in(blend, copies, v, 0),
+    green: allowed_in(blend, copies, v, 1),
+    blue: allowed_in(blend, copies, v, 2),
   }
 }
 
-inline fn allowed_in(blend: Blend, copies: [Staged], g: Group, c: Channel) -> Spans {
+inline fn allowed_in(blend: Blend, copies: [Staged], v: VectorIndex, c: Channel) -> Spans {
   proved require blend is not :normal
-  claim every k in 0..width {
+  claim every k in 0..slots {
     every alpha: Level {
-      is_allowed(result.at(k), blend, copies, g * width + k, c, alpha)
+      is_allowed(result.at(k), blend, copies, v * slots + k, c, alpha)
     }
   }
 
   var allowed = Spans.up_to(max_product)
   for i, staged in copies {
     // Each span has just the products that all the copies so far allow.
-    invariant every k in 0..width {
+    invariant every k in 0..slots {
       every alpha: Level {
-        is_allowed(allowed.at(k), blend, copies[..i], g * width + k, c, alpha)
+        is_allowed(allowed.at(k), blend, copies[..i], v * slots + k, c, alpha)
       }
     }
 
     spec before = allowed
     var own = Spans.up_to(0)
-    for k in 0..width {
-      (flat, under) = (staged[c][g * width + k], staged[3 + c][g * width + k])
+    for k in 0..slots {
+      (flat, under) = (staged[c][v * slots + k], staged[3 + c][v * slots + k])
       span = if blend is :add { light_products(under, flat) } else { shade_products(under, flat) }
       (own.low[k], own.high[k]) = (span.low, span.high)
     }
 
     allowed.narrow(own)
-    prove every k in 0..width {
+    prove every k in 0..slots {
       every alpha: Level {
-        is_allowed(allowed.at(k), blend, copies[..i + 1], g * width + k, c, alpha)
+        is_allowed(allowed.at(k), blend, copies[..i + 1], v * slots + k, c, alpha)
       }
     } by {
-      one_more_span(before.at(k), own.at(k), allowed.at(k), blend, copies, i, g * width + k, c)
+      one_more_span(before.at(k), own.at(k), allowed.at(k), blend, copies, i, v * slots + k, c)
     }
   }
 

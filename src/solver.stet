@@ -7,7 +7,7 @@ part proofs/solver
 
 import masks
 import cpu/simd512
-import ./batch { Row, Staged, lanes, look_in, looks_in }
+import ./batch { Row, Slot, Staged, VectorIndex, lanes, look_in, looks_in, slots, vectors }
 import ./blend { Blend }
 import ./fit {
   Gains, Line, Means, Tone, Totals, add_paint, fit_pixel, fitted, gains_of, light_of, line_of,
@@ -55,16 +55,11 @@ fn plain_row(blend: Blend, copies: [Staged]) -> Row {
   paints
 }
 
-// A batch is solved in groups, each as wide as the widest vector.
-const width = 16
-const groups = lanes / width
+type Floats = [F32; slots]
 
-type Group = Int where 0 <= it < groups
-type Floats = [F32; width]
+const zero: Floats = [0.0; slots]
 
-const zero: Floats = [0.0; width]
-
-// Each stage is done for all the groups before the next, so that one group's divisions can finish
+// Each stage is done for all the vectors before the next, so that one vector's divisions can finish
 // while the others are worked on.
 pub simd fn solve(copies: [Staged], edit proposals: Proposals) {
   require copies.size > 0
@@ -73,31 +68,31 @@ pub simd fn solve(copies: [Staged], edit proposals: Proposals) {
 
   simd512.enable()
   share = 1.0 / F32(copies.size)
-  var sums = [Sums {}; groups], lines = [Lines {}; groups], slopes = [zero; groups]
-  for g in 0..groups {
-    invariant every done in 0..g { sums[done].are_of(copies, done) }
+  var sums = [Sums {}; vectors], lines = [Lines {}; vectors], slopes = [zero; vectors]
+  for v in 0..vectors {
+    invariant every done in 0..v { sums[done].are_of(copies, done) }
 
-    sums[g] = add_levels(copies, g, share)
+    sums[v] = add_levels(copies, v, share)
   }
 
-  for g in 0..groups {
-    invariant every done in 0..g {
+  for v in 0..vectors {
+    invariant every done in 0..v {
       lines[done].are_of(copies, done) and are_slopes(slopes[done], copies, done, 0)
     }
 
-    lines[g] = add_offsets(sums[g], copies, g, share)
-    slopes[g] = first_slopes(lines[g], proof_only(copies), g)
+    lines[v] = add_offsets(sums[v], copies, v, share)
+    slopes[v] = first_slopes(lines[v], proof_only(copies), v)
   }
 
   constrain_rounds(edit slopes, lines, sums, proof_only(copies))
-  for g in 0..groups {
-    paint_group(edit proposals, sums[g], lines[g], slopes[g], proof_only(copies), g)
+  for v in 0..vectors {
+    paint_vector(edit proposals, sums[v], lines[v], slopes[v], proof_only(copies), v)
   }
 
-  proof groups_make_rows(proposals, copies)
+  proof vectors_make_rows(proposals, copies)
 }
 
-// One channel of a group: its means, and the totals that the fits need. See fit.Totals.
+// One channel of a vector: its means, and the totals that the fits need. See fit.Totals.
 data ChannelSums {
   flat: Floats = zero,
   under: Floats = zero,
@@ -112,36 +107,36 @@ data Sums {
   blue: ChannelSums = ChannelSums {},
 }
 
-inline fn add_levels(copies: [Staged], g: Group, share: F32) -> Sums {
+inline fn add_levels(copies: [Staged], v: VectorIndex, share: F32) -> Sums {
   proved require identical(share, 1.0 / F32(copies.size))
-  claim result.are_of(copies, g)
+  claim result.are_of(copies, v)
 
   var red = ChannelSums {}, green = ChannelSums {}, blue = ChannelSums {}
   for i, staged in copies {
-    red.add(staged, g, 0, proof_only(copies[..i]))
-    green.add(staged, g, 1, proof_only(copies[..i]))
-    blue.add(staged, g, 2, proof_only(copies[..i]))
+    red.add(staged, v, 0, proof_only(copies[..i]))
+    green.add(staged, v, 1, proof_only(copies[..i]))
+    blue.add(staged, v, 2, proof_only(copies[..i]))
   }
 
   Sums {
-    red: red.averaged(share, proof_only(copies), g, 0),
-    green: green.averaged(share, proof_only(copies), g, 1),
-    blue: blue.averaged(share, proof_only(copies), g, 2),
+    red: red.averaged(share, proof_only(copies), v, 0),
+    green: green.averaged(share, proof_only(copies), v, 1),
+    blue: blue.averaged(share, proof_only(copies), v, 2),
   }
 }
 
 inline fn ChannelSums.add(
   edit self,
   staged: Staged,
-  g: Group,
+  v: VectorIndex,
   c: Channel,
   done: ProofOnly<List<Staged>>,
 ) {
-  proved require @are_totals(done, g, c)
-  claim @are_totals(done + [staged], g, c)
+  proved require @are_totals(done, v, c)
+  claim @are_totals(done + [staged], v, c)
 
-  for k in 0..width {
-    (flat, under) = (F32(i32(staged[c][g * width + k])), F32(i32(staged[3 + c][g * width + k])))
+  for k in 0..slots {
+    (flat, under) = (F32(i32(staged[c][v * slots + k])), F32(i32(staged[3 + c][v * slots + k])))
     @flat[k] += flat
     @under[k] += under
     @least[k] = lesser(@least[k], under - flat)
@@ -149,10 +144,10 @@ inline fn ChannelSums.add(
     @run[k] = under.mul_add(under, @run[k])
   }
 
-  prove every k in 0..width {
-    identical(@totals_at(k), totals_of(looks_at(done + [staged], g, k), c))
+  prove every k in 0..slots {
+    identical(@totals_at(k), totals_of(looks_at(done + [staged], v, k), c))
   } by {
-    one_more_look(done, staged, g, k, c)
+    one_more_look(done, staged, v, k, c)
   }
 }
 
@@ -160,15 +155,15 @@ inline fn ChannelSums.averaged(
   self,
   share: F32,
   copies: ProofOnly<List<Staged>>,
-  g: Group,
+  v: VectorIndex,
   c: Channel,
 ) -> ChannelSums {
-  proved require @are_totals(copies, g, c)
+  proved require @are_totals(copies, v, c)
     and identical(share, 1.0 / F32(Size.of(copies.size) else 0))
-  claim result.are_of(copies, g, c)
+  claim result.are_of(copies, v, c)
 
   var means = copy self
-  for k in 0..width {
+  for k in 0..slots {
     (means.flat[k], means.under[k]) = (@flat[k] * share, @under[k] * share)
   }
 
@@ -178,7 +173,7 @@ inline fn ChannelSums.averaged(
 // The line of a normal fit, before any constraining, and the light of an added one.
 data Lines {
   rise: Floats = zero,
-  run: Floats = [1e-6; width],
+  run: Floats = [1e-6; slots],
   red: Floats = zero,
   green: Floats = zero,
   blue: Floats = zero,
@@ -186,44 +181,44 @@ data Lines {
 
 data ChannelGains { total: Floats = zero, count: Floats = zero }
 
-inline fn add_offsets(sums: Sums, copies: [Staged], g: Group, share: F32) -> Lines {
-  proved require sums.are_of(copies, g) and identical(share, 1.0 / F32(copies.size))
-  claim result.are_of(copies, g)
+inline fn add_offsets(sums: Sums, copies: [Staged], v: VectorIndex, share: F32) -> Lines {
+  proved require sums.are_of(copies, v) and identical(share, 1.0 / F32(copies.size))
+  claim result.are_of(copies, v)
 
   var lines = Lines {}, red = ChannelGains {}, green = ChannelGains {}, blue = ChannelGains {}
   for i, staged in copies {
     spec before = lines
-    lines.add(sums.red, staged, g, 0, share)
-    lines.add(sums.green, staged, g, 1, share)
-    lines.add(sums.blue, staged, g, 2, share)
-    prove every k in 0..width {
-      identical(lines.line_at(k), line_of(looks_at(copies[..i + 1], g, k), sums.means_at(k), share))
+    lines.add(sums.red, staged, v, 0, share)
+    lines.add(sums.green, staged, v, 1, share)
+    lines.add(sums.blue, staged, v, 2, share)
+    prove every k in 0..slots {
+      identical(lines.line_at(k), line_of(looks_at(copies[..i + 1], v, k), sums.means_at(k), share))
     } by {
-      one_more_look(copies[..i], staged, g, k, 0)
-      one_more_look(copies[..i], staged, g, k, 1)
-      one_more_look(copies[..i], staged, g, k, 2)
+      one_more_look(copies[..i], staged, v, k, 0)
+      one_more_look(copies[..i], staged, v, k, 1)
+      one_more_look(copies[..i], staged, v, k, 2)
       prove identical(
         lines.line_at(k),
-        before.line_at(k).plus(look_in(staged, g * width + k), sums.means_at(k), share),
+        before.line_at(k).plus(look_in(staged, v * slots + k), sums.means_at(k), share),
       )
     }
 
-    red.add(sums.red, staged, g, 0, proof_only(copies[..i]))
-    green.add(sums.green, staged, g, 1, proof_only(copies[..i]))
-    blue.add(sums.blue, staged, g, 2, proof_only(copies[..i]))
+    red.add(sums.red, staged, v, 0, proof_only(copies[..i]))
+    green.add(sums.green, staged, v, 1, proof_only(copies[..i]))
+    blue.add(sums.blue, staged, v, 2, proof_only(copies[..i]))
   }
 
-  prove every k in 0..width {
-    identical(sums.means_at(k), means_of(looks_at(copies, g, k)))
-      and identical(share, share_of(looks_at(copies, g, k)))
+  prove every k in 0..slots {
+    identical(sums.means_at(k), means_of(looks_at(copies, v, k)))
+      and identical(share, share_of(looks_at(copies, v, k)))
   }
 
   Lines {
     rise: lines.rise,
     run: lines.run,
-    red: red.light(sums.red, proof_only(copies), g, 0),
-    green: green.light(sums.green, proof_only(copies), g, 1),
-    blue: blue.light(sums.blue, proof_only(copies), g, 2),
+    red: red.light(sums.red, proof_only(copies), v, 0),
+    green: green.light(sums.green, proof_only(copies), v, 1),
+    blue: blue.light(sums.blue, proof_only(copies), v, 2),
   }
 }
 
@@ -231,19 +226,19 @@ inline fn Lines.add(
   edit self,
   sums: ChannelSums,
   staged: Staged,
-  g: Group,
+  v: VectorIndex,
   c: Channel,
   share: F32,
 ) {
-  claim every k in 0..width {
+  claim every k in 0..slots {
     identical(
       @line_at(k),
-      (old self).line_at(k).plus_channel(tone_in(staged, g, c, k), sums.mean_at(k), share),
+      (old self).line_at(k).plus_channel(tone_in(staged, v, c, k), sums.mean_at(k), share),
     )
   }
 
-  for k in 0..width {
-    (flat, under) = (F32(i32(staged[c][g * width + k])), F32(i32(staged[3 + c][g * width + k])))
+  for k in 0..slots {
+    (flat, under) = (F32(i32(staged[c][v * slots + k])), F32(i32(staged[3 + c][v * slots + k])))
     offset = under - sums.under[k]
     @run[k] += share * offset * offset
     @rise[k] += share * offset * (flat - sums.flat[k])
@@ -254,24 +249,24 @@ inline fn ChannelGains.add(
   edit self,
   sums: ChannelSums,
   staged: Staged,
-  g: Group,
+  v: VectorIndex,
   c: Channel,
   done: ProofOnly<List<Staged>>,
 ) {
-  proved require @are_of(sums, done, g, c)
-  claim @are_of(sums, done + [staged], g, c)
+  proved require @are_of(sums, done, v, c)
+  claim @are_of(sums, done + [staged], v, c)
 
-  for k in 0..width {
-    (flat, under) = (F32(i32(staged[c][g * width + k])), F32(i32(staged[3 + c][g * width + k])))
+  for k in 0..slots {
+    (flat, under) = (F32(i32(staged[c][v * slots + k])), F32(i32(staged[3 + c][v * slots + k])))
     has_room = under <= 255.0 + sums.least[k]
     @total[k] = if has_room { @total[k] + (flat - under) } else { @total[k] }
     @count[k] = if has_room { @count[k] + 1.0 } else { @count[k] }
   }
 
-  prove every k in 0..width {
-    identical(@gains_at(k), gains_of(looks_at(done + [staged], g, k), c, 255.0 + sums.least[k]))
+  prove every k in 0..slots {
+    identical(@gains_at(k), gains_of(looks_at(done + [staged], v, k), c, 255.0 + sums.least[k]))
   } by {
-    one_more_look(done, staged, g, k, c)
+    one_more_look(done, staged, v, k, c)
   }
 }
 
@@ -279,49 +274,49 @@ inline fn ChannelGains.light(
   self,
   sums: ChannelSums,
   copies: ProofOnly<List<Staged>>,
-  g: Group,
+  v: VectorIndex,
   c: Channel,
 ) -> Floats {
-  proved require @are_of(sums, copies, g, c) and sums.are_of(copies, g, c)
-  claim every k in 0..width { identical(result[k], light_of(looks_at(copies, g, k), c)) }
+  proved require @are_of(sums, copies, v, c) and sums.are_of(copies, v, c)
+  claim every k in 0..slots { identical(result[k], light_of(looks_at(copies, v, k), c)) }
 
   var light = zero
-  for k in 0..width { light[k] = @total[k] / @count[k] }
+  for k in 0..slots { light[k] = @total[k] / @count[k] }
   light
 }
 
-inline fn first_slopes(lines: Lines, copies: ProofOnly<List<Staged>>, g: Group) -> Floats {
-  proved require lines.are_of(copies, g)
-  claim are_slopes(result, copies, g, 0)
+inline fn first_slopes(lines: Lines, copies: ProofOnly<List<Staged>>, v: VectorIndex) -> Floats {
+  proved require lines.are_of(copies, v)
+  claim are_slopes(result, copies, v, 0)
 
   var slopes = zero
-  for k in 0..width { slopes[k] = (lines.rise[k] / lines.run[k]).clamp(0.0, 1.0) }
+  for k in 0..slots { slopes[k] = (lines.rise[k] / lines.run[k]).clamp(0.0, 1.0) }
   slopes
 }
 
 inline fn constrain_rounds(
-  edit slopes: [Floats; groups],
-  lines: [Lines; groups],
-  sums: [Sums; groups],
+  edit slopes: [Floats; vectors],
+  lines: [Lines; vectors],
+  sums: [Sums; vectors],
   copies: ProofOnly<List<Staged>>,
 ) {
-  proved require every g in 0..groups {
-    sums[g].are_of(copies, g) and lines[g].are_of(copies, g) and are_slopes(slopes[g], copies, g, 0)
+  proved require every v in 0..vectors {
+    sums[v].are_of(copies, v) and lines[v].are_of(copies, v) and are_slopes(slopes[v], copies, v, 0)
   }
 
-  claim every g in 0..groups { are_slopes(slopes[g], copies, g, 3) }
+  claim every v in 0..vectors { are_slopes(slopes[v], copies, v, 3) }
 
   for round in 0..3 {
-    invariant every g in 0..groups { are_slopes(slopes[g], copies, g, round) }
+    invariant every v in 0..vectors { are_slopes(slopes[v], copies, v, round) }
 
     var has_changed = false
-    for g in 0..groups {
-      invariant every done in 0..g {
+    for v in 0..vectors {
+      invariant every done in 0..v {
         are_slopes(slopes[done], copies, done, round + 1)
           and (has_changed or are_slopes(slopes[done], copies, done, 3))
       }
 
-      has_changed |= constrain_channels(edit slopes[g], lines[g], sums[g], copies, g, round)
+      has_changed |= constrain_channels(edit slopes[v], lines[v], sums[v], copies, v, round)
     }
 
     // Once a round changes nothing, neither would the rest.
@@ -335,34 +330,34 @@ inline fn constrain_channels(
   lines: Lines,
   sums: Sums,
   copies: ProofOnly<List<Staged>>,
-  g: Group,
+  v: VectorIndex,
   round: Int,
 ) -> Bool {
   proved require 0 <= round < 3
-    and sums.are_of(copies, g)
-    and lines.are_of(copies, g)
-    and are_slopes(slopes, copies, g, round)
-  claim are_slopes(slopes, copies, g, round + 1) and (result or are_slopes(slopes, copies, g, 3))
+    and sums.are_of(copies, v)
+    and lines.are_of(copies, v)
+    and are_slopes(slopes, copies, v, round)
+  claim are_slopes(slopes, copies, v, round + 1) and (result or are_slopes(slopes, copies, v, 3))
 
   before = replace(edit slopes, constrained_slopes(lines, sums, copy slopes))
 
   changed = masks.bitmask_x16(k => slopes[k] != before[k])
-  prove every k in 0..width {
-    if changed == 0 { identical(slopes[k], slope_of(looks_at(copies, g, k), 3)) }
+  prove every k in 0..slots {
+    if changed == 0 { identical(slopes[k], slope_of(looks_at(copies, v, k), 3)) }
   } by {
-    settled_slope_stays(looks_at(copies, g, k), round)
+    settled_slope_stays(looks_at(copies, v, k), round)
   }
 
   changed != 0
 }
 
 inline fn constrained_slopes(lines: Lines, sums: Sums, slopes: Floats) -> Floats {
-  claim every k in 0..width {
+  claim every k in 0..slots {
     identical(result[k], next_slope(lines.line_at(k), sums.means_at(k), slopes[k]))
   }
 
   var constrained = zero
-  for k in 0..width {
+  for k in 0..slots {
     invariant every j in 0..k {
       identical(constrained[j], next_slope(lines.line_at(j), sums.means_at(j), slopes[j]))
     }
@@ -393,52 +388,50 @@ inline fn constrain_at_end(edit rise: F32, edit run: F32, through: F32, flat: F3
   run = if is_constrained { run + under * under } else { run }
 }
 
-inline fn paint_group(
+inline fn paint_vector(
   edit proposals: Proposals,
   sums: Sums,
   lines: Lines,
   slopes: Floats,
   copies: ProofOnly<List<Staged>>,
-  g: Group,
+  v: VectorIndex,
 ) {
-  proved require sums.are_of(copies, g)
-    and lines.are_of(copies, g)
-    and are_slopes(slopes, copies, g, 3)
-  proved require every done in 0..g { are_painted(proposals, copies, done) }
-  claim every done in 0..g + 1 { are_painted(proposals, copies, done) }
+  proved require sums.are_of(copies, v)
+    and lines.are_of(copies, v)
+    and are_slopes(slopes, copies, v, 3)
+  proved require every done in 0..v { are_painted(proposals, copies, done) }
+  claim every done in 0..v + 1 { are_painted(proposals, copies, done) }
 
-  var normal: [Pixel; width] = [0; width]
-  var added: [Pixel; width] = [0; width]
-  var multiplied: [Pixel; width] = [0; width]
-  for k in 0..width {
+  var normal: [Pixel; slots] = [0; slots]
+  var added: [Pixel; slots] = [0; slots]
+  var multiplied: [Pixel; slots] = [0; slots]
+  for k in 0..slots {
     added[k] = fit_add(lines.red[k], lines.green[k], lines.blue[k])
   }
 
-  for k in 0..width {
-    invariant every j in 0..k { multiplied[j] == fitted(:multiply, looks_at(copies, g, j)) }
+  for k in 0..slots {
+    invariant every j in 0..k { multiplied[j] == fitted(:multiply, looks_at(copies, v, j)) }
 
     multiplied[k] = fit_multiply(sums, k)
-    proof multiply_is_fitted(sums, copies, g, k)
+    proof multiply_is_fitted(sums, copies, v, k)
   }
 
-  for k in 0..width {
+  for k in 0..slots {
     normal[k] = fit_normal(sums, slopes[k], k)
-    prove identical(sums.means_at(k), means_of(looks_at(copies, g, k)))
+    prove identical(sums.means_at(k), means_of(looks_at(copies, v, k)))
   }
 
-  put_group(edit proposals[Int(Blend.normal)], g, normal)
-  put_group(edit proposals[Int(Blend.add)], g, added)
-  put_group(edit proposals[Int(Blend.multiply)], g, multiplied)
+  put_vector(edit proposals[Int(Blend.normal)], v, normal)
+  put_vector(edit proposals[Int(Blend.add)], v, added)
+  put_vector(edit proposals[Int(Blend.multiply)], v, multiplied)
 }
 
-inline fn put_group(edit row: Row, g: Group, paints: [Pixel; width]) {
-  claim every k in 0..g * width { row[k] == (old row)[k] }
-  claim every k in 0..width { row[g * width + k] == paints[k] }
+inline fn put_vector(edit row: Row, v: VectorIndex, paints: [Pixel; slots]) {
+  claim every k in 0..v * slots { row[k] == (old row)[k] }
+  claim every k in 0..slots { row[v * slots + k] == paints[k] }
 
-  for k in 0..width { row[g * width + k] = paints[k] }
+  for k in 0..slots { row[v * slots + k] = paints[k] }
 }
-
-type Slot = Int where 0 <= it < width
 
 inline fn fit_normal(sums: Sums, through: F32, k: Slot) -> Pixel {
   claim result == normal_paint(sums.means_at(k), through)

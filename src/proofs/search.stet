@@ -118,11 +118,11 @@ proof fn no_products_no_paint(own: Products, blend: Blend, copies: [Staged], k: 
 }
 
 // Whether it has an opacity for each wanted lane that's clean, and for no other.
-spec fn Found.is_of(self, blend: Blend, copies: [Staged], g: Group, wanted: u16) -> Bool {
-  every k in 0..width {
-    has_bit(@exact, k) == (has_bit(wanted, k) and is_clean(looks_in(copies, g * width + k), blend))
+spec fn Found.is_of(self, blend: Blend, copies: [Staged], v: VectorIndex, wanted: u16) -> Bool {
+  every k in 0..slots {
+    has_bit(@exact, k) == (has_bit(wanted, k) and is_clean(looks_in(copies, v * slots + k), blend))
       and if has_bit(@exact, k) {
-        @allowed.at(k).are_of(blend, copies, g * width + k, @alphas[k])
+        @allowed.at(k).are_of(blend, copies, v * slots + k, @alphas[k])
           and @allowed.at(k).have_colors_at(@alphas[k])
       }
   }
@@ -137,8 +137,8 @@ spec fn has_just_grays(span: Span, copies: [Staged], k: Lane) -> Bool {
   }
 }
 
-spec fn Spans.are_grays_of(self, copies: [Staged], g: Group) -> Bool {
-  every k in 0..width { has_just_grays(@at(k), copies, g * width + k) }
+spec fn Spans.are_grays_of(self, copies: [Staged], v: VectorIndex) -> Bool {
+  every k in 0..slots { has_just_grays(@at(k), copies, v * slots + k) }
 }
 
 proof fn common_products_decide(own: Products, common: Span, copies: [Staged], k: Lane) {

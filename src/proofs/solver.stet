@@ -1,10 +1,12 @@
 // What each lane of the solver's vectors holds, in terms of the plain fit's stages.
 part of solver
 
-spec fn looks_at(copies: [Staged], g: Group, k: Slot) -> [Look] { looks_in(copies, g * width + k) }
+spec fn looks_at(copies: [Staged], v: VectorIndex, k: Slot) -> [Look] {
+  looks_in(copies, v * slots + k)
+}
 
-spec fn tone_in(staged: Staged, g: Group, c: Channel, k: Slot) -> Tone {
-  Tone { flat: F32(i32(staged[c][g * width + k])), under: F32(i32(staged[3 + c][g * width + k])) }
+spec fn tone_in(staged: Staged, v: VectorIndex, c: Channel, k: Slot) -> Tone {
+  Tone { flat: F32(i32(staged[c][v * slots + k])), under: F32(i32(staged[3 + c][v * slots + k])) }
 }
 
 spec fn ChannelSums.totals_at(self, k: Slot) -> Totals {
@@ -13,16 +15,16 @@ spec fn ChannelSums.totals_at(self, k: Slot) -> Totals {
 
 spec fn ChannelSums.mean_at(self, k: Slot) -> Tone { Tone { flat: @flat[k], under: @under[k] } }
 
-spec fn ChannelSums.are_totals(self, copies: [Staged], g: Group, c: Channel) -> Bool {
-  every k in 0..width {
-    identical(@totals_at(k), totals_of(looks_at(copies, g, k), c))
+spec fn ChannelSums.are_totals(self, copies: [Staged], v: VectorIndex, c: Channel) -> Bool {
+  every k in 0..slots {
+    identical(@totals_at(k), totals_of(looks_at(copies, v, k), c))
   }
 }
 
 // The same, once `flat` and `under` have been turned into means.
-spec fn ChannelSums.are_of(self, copies: [Staged], g: Group, c: Channel) -> Bool {
-  every k in 0..width {
-    identical(@totals_at(k), with_means(looks_at(copies, g, k), c))
+spec fn ChannelSums.are_of(self, copies: [Staged], v: VectorIndex, c: Channel) -> Bool {
+  every k in 0..slots {
+    identical(@totals_at(k), with_means(looks_at(copies, v, k), c))
   }
 }
 
@@ -32,8 +34,8 @@ spec fn with_means(looks: [Look], c: Channel) -> Totals {
   Totals { ..totals, flat: mean.flat, under: mean.under }
 }
 
-spec fn Sums.are_of(self, copies: [Staged], g: Group) -> Bool {
-  @red.are_of(copies, g, 0) and @green.are_of(copies, g, 1) and @blue.are_of(copies, g, 2)
+spec fn Sums.are_of(self, copies: [Staged], v: VectorIndex) -> Bool {
+  @red.are_of(copies, v, 0) and @green.are_of(copies, v, 1) and @blue.are_of(copies, v, 2)
 }
 
 spec fn Sums.means_at(self, k: Slot) -> Means {
@@ -42,12 +44,12 @@ spec fn Sums.means_at(self, k: Slot) -> Means {
 
 spec fn Lines.line_at(self, k: Slot) -> Line { Line { rise: @rise[k], run: @run[k] } }
 
-spec fn Lines.are_of(self, copies: [Staged], g: Group) -> Bool {
-  every k in 0..width {
-    identical(@line_at(k), whole_line_of(looks_at(copies, g, k)))
-      and identical(@red[k], light_of(looks_at(copies, g, k), 0))
-      and identical(@green[k], light_of(looks_at(copies, g, k), 1))
-      and identical(@blue[k], light_of(looks_at(copies, g, k), 2))
+spec fn Lines.are_of(self, copies: [Staged], v: VectorIndex) -> Bool {
+  every k in 0..slots {
+    identical(@line_at(k), whole_line_of(looks_at(copies, v, k)))
+      and identical(@red[k], light_of(looks_at(copies, v, k), 0))
+      and identical(@green[k], light_of(looks_at(copies, v, k), 1))
+      and identical(@blue[k], light_of(looks_at(copies, v, k), 2))
   }
 }
 
@@ -59,33 +61,33 @@ spec fn ChannelGains.are_of(
   self,
   sums: ChannelSums,
   copies: [Staged],
-  g: Group,
+  v: VectorIndex,
   c: Channel,
 ) -> Bool {
-  every k in 0..width {
-    identical(@gains_at(k), gains_of(looks_at(copies, g, k), c, 255.0 + sums.least[k]))
+  every k in 0..slots {
+    identical(@gains_at(k), gains_of(looks_at(copies, v, k), c, 255.0 + sums.least[k]))
   }
 }
 
-spec fn are_slopes(slopes: Floats, copies: [Staged], g: Group, rounds: Int) -> Bool {
-  every k in 0..width {
-    identical(slopes[k], slope_of(looks_at(copies, g, k), rounds))
+spec fn are_slopes(slopes: Floats, copies: [Staged], v: VectorIndex, rounds: Int) -> Bool {
+  every k in 0..slots {
+    identical(slopes[k], slope_of(looks_at(copies, v, k), rounds))
   }
 }
 
-spec fn are_painted(proposals: Proposals, copies: [Staged], g: Group) -> Bool {
-  every k in 0..width {
-    proposals[Int(Blend.normal)][g * width + k] == fitted(:normal, looks_at(copies, g, k))
-      and proposals[Int(Blend.add)][g * width + k] == fitted(:add, looks_at(copies, g, k))
-      and proposals[Int(Blend.multiply)][g * width + k] == fitted(:multiply, looks_at(copies, g, k))
+spec fn are_painted(proposals: Proposals, copies: [Staged], v: VectorIndex) -> Bool {
+  every k in 0..slots {
+    proposals[Int(Blend.normal)][v * slots + k] == fitted(:normal, looks_at(copies, v, k))
+      and proposals[Int(Blend.add)][v * slots + k] == fitted(:add, looks_at(copies, v, k))
+      and proposals[Int(Blend.multiply)][v * slots + k] == fitted(:multiply, looks_at(copies, v, k))
   }
 }
 
-proof fn one_more_look(done: [Staged], staged: Staged, g: Group, k: Slot, c: Channel) {
-  spec looks = looks_at(done + [staged], g, k)
-  claim looks.last() == look_in(staged, g * width + k)
-    and looks[..looks.size - 1] == looks_at(done, g, k)
-  claim identical(tone_of(look_in(staged, g * width + k), c), tone_in(staged, g, c, k))
+proof fn one_more_look(done: [Staged], staged: Staged, v: VectorIndex, k: Slot, c: Channel) {
+  spec looks = looks_at(done + [staged], v, k)
+  claim looks.last() == look_in(staged, v * slots + k)
+    and looks[..looks.size - 1] == looks_at(done, v, k)
+  claim identical(tone_of(look_in(staged, v * slots + k), c), tone_in(staged, v, c, k))
 }
 
 // Two slopes that are equal constrain the same channels, even if one is 0 and the other -0.
@@ -110,14 +112,14 @@ proof fn equal_slopes_constrain_alike(line: Line, means: Means, a: F32, b: F32) 
   }
 }
 
-proof fn multiply_is_fitted(sums: Sums, copies: [Staged], g: Group, k: Slot) {
-  require sums.are_of(copies, g)
+proof fn multiply_is_fitted(sums: Sums, copies: [Staged], v: VectorIndex, k: Slot) {
+  require sums.are_of(copies, v)
   claim multiply_paint(sums.red.totals_at(k), sums.green.totals_at(k), sums.blue.totals_at(k))
-    == fitted(:multiply, looks_at(copies, g, k))
+    == fitted(:multiply, looks_at(copies, v, k))
 }
 
-proof fn groups_make_rows(proposals: Proposals, copies: [Staged]) {
-  require every g in 0..groups { are_painted(proposals, copies, g) }
+proof fn vectors_make_rows(proposals: Proposals, copies: [Staged]) {
+  require every v in 0..vectors { are_painted(proposals, copies, v) }
   claim are_all_fitted(proposals, copies)
 
   prove every k in 0..lanes {
