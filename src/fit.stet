@@ -5,8 +5,8 @@
 part proofs/fit
 
 import ./blend { Blend }
-import ./pixel { Channel, Level, Pixel, distance, level, rgba, squared_distance }
-import ./rules { Look, error_of, has_exact_gray, is_clean, is_exact_gray, reproduces }
+import ./pixel { Channel, Level, Pixel, level, rgba }
+import ./rules { Look }
 
 // The paint that best explains the copies, if it was laid on in this style.
 pub fn fit_pixel(blend: Blend, looks: [Look]) -> Pixel {

@@ -1,6 +1,6 @@
 import random
 import ./batch { Row, lanes }
-import ./pixel { Pixel, opacity, rgb, squared_distance }
+import ./pixel { opacity, rgb }
 import ./plain/batch as plain_batch { Sample, fit_row, squared_error, worst_errors }
 
 type CopyCount = Int where 2 <= it <= 5

@@ -6,20 +6,18 @@ import ./band { Band }
 import ./blend { Blend }
 import ./cutout { Layer, is_trial_of }
 import ./drawing { dabs_in, dabs_of, is_drawn, is_in_piece, is_kept_at, is_missed_at }
-import ./fit {
-  exact_paint_has_no_error, fit_error, fitted, is_fit_within, is_paint_for, paint_decides,
-}
+import ./fit { fitted }
 import ./fragments { Fragment }
 import ./painting { Dab }
 import ./pixel { Level, Pixel, distance, squared_distance, transparent }
 import ./plain/copies { Copies }
 import ./recovery { Recovery, is_recovered, mark_for }
 import ./rules {
-  Look, are_alike, error_of, has_exact_gray, is_bare, is_clean, is_clean_stack, is_exact_gray,
-  reproduces, stack_error, stack_reproduces,
+  Choice, Look, are_alike, error_of, exact_paint_has_no_error, fit_error, has_exact_gray, is_bare,
+  is_clean, is_clean_stack, is_exact_gray, is_fit_within, is_paint_for, paint_decides, reproduces,
+  stack_error, stack_reproduces,
 }
 import ./runs { Point, Run, has_pixel, points_of }
-import ./stacking { Choice }
 import ./style { Coat, Style, coat_in }
 import ./terms { Limits, Mark, Trial }
 
@@ -261,6 +259,16 @@ pub spec fn is_true_error(layer: Layer, copies: Copies, limits: Limits, trial: T
       and (every dab in dabs { is_true_of(dab, trial.style, copies, limits) })
       and trial.squared_error == dabs.sum(dab => dab.error)
   }
+}
+
+// Whether a dab has the paint, the verdict and the error that the style gives its pixel.
+pub spec fn is_true_of(dab: Dab, style: Style, copies: Copies, limits: Limits) -> Bool {
+  own = looks(copies, dab.point.x, dab.point.y)
+  if style.effect is some(effect) { return dab.choice().is_right(own, effect, limits.tolerance) }
+  dab.coat.lower == transparent
+    and is_paint_for(own, style.top, dab.coat.upper)
+    and dab.is_kept == is_fit_within(own, style.top, limits.tolerance)
+    and dab.error == fit_error(own, style.top)
 }
 
 // The squared error of a style's plain fit, summed over each pixel of the layer's piece that has no

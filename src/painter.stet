@@ -6,11 +6,10 @@ import cpu/simd512
 import ./band { Band, Layout, byte_at, look_at, looks_at }
 import ./batch { Lane, LaneCount, Row, Staged, lanes, look_in, looks_in }
 import ./blend { Blend }
-import ./fit { is_paint_for }
 import ./measure { Score, measure, paint_in }
 import ./painting { Dab, Painting, dab_at }
 import ./pixel { Level, transparent }
-import ./rules { error_of }
+import ./rules { error_of, is_paint_for }
 import ./runs { Point, Run, points_between, points_of }
 import ./search { make_exact, make_gray }
 import ./solver { Proposals, are_fitted }

@@ -3,11 +3,9 @@ import masks
 import ./band { Band }
 import ./batch { Row, lanes }
 import ./blend { Blend }
-import ./fit { is_paint_for }
 import ./pixel { Pixel, transparent }
-import ./rules { error_of, reproduces }
+import ./rules { Choice, error_of, is_paint_for, reproduces }
 import ./runs { Point, bit_at }
-import ./stacking { Choice }
 import ./style { Coat, Coats, Style, Tier }
 
 // The paint that was found for one pixel, and how it did. Only claims have these.

@@ -1,7 +1,10 @@
 // What the spec's rules mean at one pixel. The command's claims are all in these terms, and none of
-// its code calls them.
+// its code calls them. `fitted` is the least-squares paint, which fit.stet explains.
+part proofs/rules
+
 import ./blend { Blend }
-import ./pixel { Pixel, distance, level, squared_distance }
+import ./fit { fitted }
+import ./pixel { Level, Pixel, distance, level, opacity, squared_distance, transparent }
 import ./style { Coat, Effect }
 
 // One pixel of a copy, and the same pixel of its background. A pixel has a look for each copy.
@@ -46,6 +49,31 @@ pub spec fn error_of(looks: [Look], blend: Blend, paint: Pixel) -> Int {
   looks.sum(look => Int(squared_distance(blend.flatten(paint, look.background), look.flat)))
 }
 
+// A pixel's paint is its fit, unless that isn't exact and other paint is. Then it's exact.
+// But shade is an exact gray wherever there is one.
+pub spec fn is_paint_for(looks: [Look], blend: Blend, paint: Pixel) -> Bool {
+  opaque
+
+  fit = fitted(blend, looks)
+  if blend is :multiply and has_exact_gray(looks) {
+    is_exact_gray(looks, paint)
+  } else if is_clean(looks, blend) and not reproduces(looks, blend, fit, 0) {
+    reproduces(looks, blend, paint, 0)
+  } else {
+    paint == fit
+  }
+}
+
+// Whether that paint comes within the tolerance of each copy.
+pub spec fn is_fit_within(own: [Look], blend: Blend, tolerance: Int) -> Bool {
+  is_clean(own, blend) or reproduces(own, blend, fitted(blend, own), tolerance)
+}
+
+// That paint's squared error.
+pub spec fn fit_error(own: [Look], blend: Blend) -> Int {
+  if is_clean(own, blend) { 0 } else { error_of(own, blend, fitted(blend, own)) }
+}
+
 // Whether the copies are all within so many levels of each other, as they are under solid paint.
 pub spec fn are_copies_alike(looks: [Look], levels: Int) -> Bool {
   every a in looks {
@@ -70,4 +98,36 @@ pub spec fn is_clean_stack(looks: [Look], effect: Effect) -> Bool {
 
 pub spec fn stack_error(looks: [Look], effect: Effect, coat: Coat) -> Int {
   looks.sum(look => Int(squared_distance(stacked_on(look.background, effect, coat), look.flat)))
+}
+
+// What a stack makes of one pixel.
+pub spec data Choice { coat: Coat, is_kept: Bool, error: Int }
+
+// Whether it's the first that fits of the effect alone, normal paint alone and paint in both, or of
+// the first two the other way round where the copies are alike, or only normal paint is exact.
+// An exact pair is never missed at a tolerance of 2 or more.
+pub spec fn Choice.is_right(self, looks: [Look], effect: Effect, tolerance: Level) -> Bool {
+  opaque
+
+  effect_fits = is_fit_within(looks, effect, tolerance)
+  normal_fits = is_fit_within(looks, :normal, tolerance)
+  is_normal_first =
+    are_copies_alike(looks, tolerance) or (is_clean(looks, :normal) and not is_clean(looks, effect))
+  has_right_paint = if normal_fits and (is_normal_first or not effect_fits) {
+    @is_kept and @coat.lower == transparent and is_paint_for(looks, :normal, @coat.upper)
+  } else if effect_fits {
+    @is_kept and @coat.upper == transparent and is_paint_for(looks, effect, @coat.lower)
+  } else if @is_kept {
+    opacity(@coat.lower) > 0 and 0 < opacity(@coat.upper) < 255
+  } else {
+    tolerance < 2 or not is_clean_stack(looks, effect)
+  }
+
+  has_right_paint
+    and if @is_kept {
+      stack_reproduces(looks, effect, @coat, tolerance)
+        and @error == stack_error(looks, effect, @coat)
+    } else {
+      @error == min(fit_error(looks, effect), fit_error(looks, :normal))
+    }
 }

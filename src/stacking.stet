@@ -4,49 +4,17 @@ part proofs/stacking
 import masks
 import ./batch { Lane, LaneCount, Row, Staged, lanes, look_in, looks_in }
 import ./blend { Blend }
-import ./fit { exact_paint_has_no_error, fit_error, is_fit_within, is_paint_for, paint_decides }
 import ./measure { errors_by_lane }
 import ./pairing { find_pairing, has_exact_pair, is_exact_pair }
 import ./pixel {
   Channel, Level, Pixel, distance, level, opacity, rgb, squared_distance, transparent,
 }
 import ./rules {
-  Look, are_copies_alike, error_of, is_clean, is_clean_stack, reproduces, stack_error,
+  Choice, Look, are_copies_alike, error_of, exact_paint_has_no_error, fit_error, is_clean,
+  is_clean_stack, is_fit_within, is_paint_for, paint_decides, reproduces, stack_error,
   stack_reproduces, stacked_on,
 }
 import ./style { Coat, Effect }
-
-// What a stack makes of one pixel.
-pub spec data Choice { coat: Coat, is_kept: Bool, error: Int }
-
-// Whether it's the first that fits of the effect alone, normal paint alone and paint in both, or of
-// the first two the other way round where the copies are alike, or only normal paint is exact.
-// An exact pair is never missed at a tolerance of 2 or more.
-pub spec fn Choice.is_right(self, looks: [Look], effect: Effect, tolerance: Level) -> Bool {
-  opaque
-
-  effect_fits = is_fit_within(looks, effect, tolerance)
-  normal_fits = is_fit_within(looks, :normal, tolerance)
-  is_normal_first =
-    are_copies_alike(looks, tolerance) or (is_clean(looks, :normal) and not is_clean(looks, effect))
-  has_right_paint = if normal_fits and (is_normal_first or not effect_fits) {
-    @is_kept and @coat.lower == transparent and is_paint_for(looks, :normal, @coat.upper)
-  } else if effect_fits {
-    @is_kept and @coat.upper == transparent and is_paint_for(looks, effect, @coat.lower)
-  } else if @is_kept {
-    opacity(@coat.lower) > 0 and 0 < opacity(@coat.upper) < 255
-  } else {
-    tolerance < 2 or not is_clean_stack(looks, effect)
-  }
-
-  has_right_paint
-    and if @is_kept {
-      stack_reproduces(looks, effect, @coat, tolerance)
-        and @error == stack_error(looks, effect, @coat)
-    } else {
-      @error == min(fit_error(looks, effect), fit_error(looks, :normal))
-    }
-}
 
 // Whether one of the layers has exact paint by itself. Lettering doesn't count as an effect.
 spec fn is_clean_alone(looks: [Look], effect: Effect, tolerance: Level) -> Bool {

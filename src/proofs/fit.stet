@@ -12,53 +12,6 @@ pub spec fn fitted(blend: Blend, looks: [Look]) -> Pixel {
   }
 }
 
-// A pixel's paint is its fit, unless that isn't exact and other paint is. Then it's exact.
-// But shade is an exact gray wherever there is one.
-pub spec fn is_paint_for(looks: [Look], blend: Blend, paint: Pixel) -> Bool {
-  opaque
-
-  fit = fitted(blend, looks)
-  if blend is :multiply and has_exact_gray(looks) {
-    is_exact_gray(looks, paint)
-  } else if is_clean(looks, blend) and not reproduces(looks, blend, fit, 0) {
-    reproduces(looks, blend, paint, 0)
-  } else {
-    paint == fit
-  }
-}
-
-pub spec fn is_fit_within(own: [Look], blend: Blend, tolerance: Int) -> Bool {
-  is_clean(own, blend) or reproduces(own, blend, fitted(blend, own), tolerance)
-}
-
-pub spec fn fit_error(own: [Look], blend: Blend) -> Int {
-  if is_clean(own, blend) { 0 } else { error_of(own, blend, fitted(blend, own)) }
-}
-
-pub proof fn exact_paint_has_no_error(own: [Look], blend: Blend, paint: Pixel) {
-  claim error_of(own, blend, paint) >= 0
-  claim (error_of(own, blend, paint) == 0) == reproduces(own, blend, paint, 0)
-
-  prove every look in own {
-    (squared_distance(blend.flatten(paint, look.background), look.flat) == 0)
-      == (distance(blend.flatten(paint, look.background), look.flat) <= 0)
-  } by {
-    zero_distances_agree(blend.flatten(paint, look.background), look.flat)
-  }
-}
-
-proof fn zero_distances_agree(a: Pixel, b: Pixel) {
-  claim squared_distance(a, b) >= 0 and (squared_distance(a, b) == 0) == (distance(a, b) == 0)
-}
-
-pub proof fn paint_decides(own: [Look], blend: Blend, paint: Pixel, tolerance: Level) {
-  require is_paint_for(own, blend, paint)
-  claim reproduces(own, blend, paint, tolerance) == is_fit_within(own, blend, tolerance)
-  claim error_of(own, blend, paint) == fit_error(own, blend)
-
-  exact_paint_has_no_error(own, blend, paint)
-}
-
 pub spec fn totals_of(looks: [Look], c: Channel) -> Totals {
   last = looks.last() else return Totals {}
   totals_of(looks[..looks.size - 1], c).plus(tone_of(last, c))

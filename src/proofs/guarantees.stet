@@ -59,16 +59,7 @@ proof fn mismatched_is_beyond(layer: Layer, copies: Copies, limits: Limits, x: I
     and layer.marks.has(x, y)
 }
 
-pub spec fn is_true_of(dab: Dab, style: Style, copies: Copies, limits: Limits) -> Bool {
-  own = looks(copies, dab.point.x, dab.point.y)
-  if style.effect is some(effect) { return dab.choice().is_right(own, effect, limits.tolerance) }
-  dab.coat.lower == transparent
-    and is_paint_for(own, style.top, dab.coat.upper)
-    and dab.is_kept == is_fit_within(own, style.top, limits.tolerance)
-    and dab.error == fit_error(own, style.top)
-}
-
-// What follows from that, in any style.
+// What follows from `is_true_of`, in any style.
 spec fn is_sound(dab: Dab, style: Style, copies: Copies, limits: Limits) -> Bool {
   own = looks(copies, dab.point.x, dab.point.y)
   dab.error >= 0
