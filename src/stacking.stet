@@ -77,10 +77,10 @@ pub inline fn stack_up(
 
   claim every k in count..lanes { not has_bit(result.kept, k) }
 
-  // Light can give white lettering, and shade black, but they belong to the badge.
-  upper_lanes = upper.kept & (alike_lanes(copies, tolerance) | ~lower.kept)
   lower_errors = errors_by_lane(effect, lower.paints, copies)
   upper_errors = errors_by_lane(:normal, upper.paints, copies)
+  normal_first = normal_first_lanes(copies, tolerance, lower_errors, upper_errors)
+  upper_alone = upper.kept & (normal_first | ~lower.kept)
 
   var stacked = Stacked { kept: lower.kept | upper.kept }
   for k in 0..count {
@@ -96,9 +96,7 @@ pub inline fn stack_up(
     proof alone_decides(looks, effect, lower.paints[k], upper.paints[k], tolerance)
     proof clean_stack_is_found(looks, effect)
 
-    // A faint panel can pass for an effect, but would then add a little error at every pixel.
-    is_only_normal_exact = upper_errors[k] == 0 and lower_errors[k] > 0
-    if is_set(upper_lanes, k) or is_only_normal_exact {
+    if is_set(upper_alone, k) {
       (stacked.upper[k], stacked.errors[k]) = (upper.paints[k], upper_errors[k])
     } else if is_set(lower.kept, k) {
       (stacked.lower[k], stacked.errors[k]) = (lower.paints[k], lower_errors[k])
@@ -114,6 +112,25 @@ pub inline fn stack_up(
   }
 
   stacked
+}
+
+// The lanes where normal paint is tried ahead of the effect. Light can give white lettering, and
+// shade black, but they belong to the badge. And a faint panel can pass for an effect, but would
+// then add a little error at every pixel.
+inline fn normal_first_lanes(
+  copies: [Staged],
+  tolerance: Level,
+  lower_errors: [Int; lanes],
+  upper_errors: [Int; lanes],
+) -> u64 {
+  claim every k in 0..lanes {
+    has_bit(result, k)
+      == (are_copies_alike(looks_in(copies, k), tolerance)
+        or (upper_errors[k] == 0 and lower_errors[k] > 0))
+  }
+
+  only_normal_exact = masks.bitmask_x64(k => (upper_errors[k] == 0) & (lower_errors[k] > 0))
+  alike_lanes(copies, tolerance) | only_normal_exact
 }
 
 inline fn is_set(mask: u64, k: Lane) -> Bool {
