@@ -42,6 +42,13 @@ pub spec fn Trial.is_best_single(self, trials: [Trial]) -> Bool {
 
 pub data Bounds { x: Size, y: Size, width: Side, height: Side }
 
+pub spec fn Bounds.is_inside(self, frame: Bounds) -> Bool {
+  frame.x <= @x
+    and @x + @width <= frame.x + frame.width
+    and frame.y <= @y
+    and @y + @height <= frame.y + frame.height
+}
+
 // Whether the columns from `left` on are just those that a mirror takes the layer's to.
 pub spec fn Bounds.is_mirrored_at(self, left: Int, canvas_width: Int) -> Bool {
   (every x in @x..@x + @width { left <= mirrored(x, canvas_width) < left + @width })
