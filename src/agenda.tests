@@ -7,7 +7,8 @@ import ./plain/recovery as plain_recovery { recover }
 import ./plain/rendering { render }
 import ./plain/stacking { render_with_stacks }
 import ./scenes {
-  SceneHeight, SceneWidth, SmallSide, any_scene, noise_copies, single_styles, stacked_scene,
+  FewLevels, FewRows, SceneHeight, SceneWidth, SmallSide, any_scene, default_limits, noise_copies,
+  single_styles, stacked_scene,
 }
 import ./plain/copies { Pair, Copies }
 import ./style { single, styles_from }
@@ -33,8 +34,6 @@ fn run_shuffled(plan: Plan, take sources: List<Source>, files: [[u8]], seed: u64
   agenda.take_recovery().into_rendering()
 }
 
-type FewLevels = i32 where 0 <= it <= 12
-type FewRows = Int where 1 <= it <= 4
 type BlendBits = Int where 1 <= it <= 7
 
 fn blends_in(chosen: BlendBits) -> List<Blend> {
@@ -121,11 +120,7 @@ test "the sample files, read in bands, give the plain recovery" {
     (samples.first_where(((name, _)) => name == wanted) else panic("a sample is missing")).1[..]
   })
 
-  plan = Plan {
-    layout: Layout(480, 160),
-    limits: Limits { tolerance: 2, min_contrast: 32 },
-    styles: single_styles,
-  }
+  plan = Plan { layout: Layout(480, 160), limits: default_limits, styles: single_styles }
 
   sources =
     files.map(file => Source.stream(Stream.open(file[..head_size]) else panic("it's a usual file")))

@@ -5,10 +5,8 @@ import ./painter { Painter }
 import ./map { Mapper }
 import ./plain/recovery { recover }
 import ./plain/rendering { render }
-import ./scenes { SmallSide, band_of, noise_copies, single_styles }
+import ./scenes { FewLevels, SmallSide, band_of, noise_copies, single_styles }
 import ./terms { Limits }
-
-type FewLevels = i32 where 0 <= it <= 12
 
 test "a band's layers and map are the plain ones" (
   seed: u64,

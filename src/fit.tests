@@ -2,26 +2,16 @@ import random
 import ./batch { Row, lanes }
 import ./pixel { opacity, rgb }
 import ./plain/batch as plain_batch { Sample, fit_row, squared_error, worst_errors }
+import ./scenes { any_pixel }
 
-type CopyCount = Int where 2 <= it <= 5
+type FewCopies = Int where 2 <= it <= 5
 
 const black = rgb(0, 0, 0)
 const white = rgb(255, 255, 255)
 
-// Favors the ends of the range, where clipping and constraining happen.
-fn any_level(edit rng: random.Rng) -> Level {
-  match rng.below(6) {
-    0 => i32(rng.below(3))
-    1 => i32(255 - rng.below(3))
-    else => i32(rng.below(256))
-  }
-}
-
 fn any_row(edit rng: random.Rng) -> Row {
   var row: Row = [0; lanes]
-  for edit item in row {
-    item = rgba(any_level(edit rng), any_level(edit rng), any_level(edit rng), any_level(edit rng))
-  }
+  for edit item in row { item = any_pixel(edit rng) }
 
   row
 }
@@ -36,7 +26,7 @@ fn refit(blend: Blend, paint: Pixel, backgrounds: [Pixel]) -> Pixel {
   fit_row(blend, backgrounds.map(under => flattened(blend, [paint; lanes], [under; lanes])))[0]
 }
 
-test "clean copies are reproduced within two levels" (blend: Blend, copies: CopyCount, seed: u64) {
+test "clean copies are reproduced within two levels" (blend: Blend, copies: FewCopies, seed: u64) {
   var rng = random.new(seed)
   paints = any_row(edit rng)
   samples = List.filled_by(copies, _ => flattened(blend, paints, any_row(edit rng)))
@@ -73,7 +63,7 @@ fn normal_error(samples: [Sample], k: Int, alpha: Int) -> F64 {
   error
 }
 
-test "no other opacity explains arbitrary copies better" (copies: CopyCount, seed: u64) {
+test "no other opacity explains arbitrary copies better" (copies: FewCopies, seed: u64) {
   var rng = random.new(seed)
   samples =
     List.filled_by(copies, _ => Sample { flat: any_row(edit rng), background: any_row(edit rng) })

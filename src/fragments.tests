@@ -3,10 +3,8 @@ import ./plain/recovery { recover }
 import ./plain/copies { Copies }
 import ./plain/stacking { render_with_stacks }
 import ./scenes {
-  stacked_scene, SceneWidth, SmallSide, any_scene, band_of, noise_copies, single_styles,
+  FewLevels, SceneWidth, SmallSide, any_scene, band_of, noise_copies, single_styles, stacked_scene,
 }
-
-type FewLevels = i32 where 0 <= it <= 12
 
 fn expect_plain_layers(copies: Copies, limits: Limits) {
   layout = Layout(copies.width, copies.height)

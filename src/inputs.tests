@@ -3,8 +3,9 @@ import ./crew { recover }
 import ./pixel { level }
 import ./picture { Picture }
 import ./png/handmade { file_of }
-import ./scenes { flattened_over, night_and_sand, single_styles }
-import ./terms { Limits }
+import ./scenes {
+  default_limits, flattened_over, night, night_and_sand, pictures_of, single_styles,
+}
 
 data Operands { files: List<cli.File> }
 
@@ -15,7 +16,7 @@ Operands is cli.Cli { files as "IMAGE" }
 fn recover_and_name_loaded() -> u8 {
   operands = cli.read<Operands>("test") catch e { return cli.report(e) }
   var inputs = open(operands.files) catch _ { return 2 }
-  limits = Limits { tolerance: 2, min_contrast: 32 }
+  limits = default_limits
   recovery = recover(edit inputs, limits, single_styles) catch _ { return 2 }
   Console.print("{recovery.rendering.counts.recovered} recovered")
   for input in inputs {
@@ -51,7 +52,7 @@ fn expect_output(files: [List<u8>], stdout: Str) {
 fn ordinary_files(format: Format) -> List<List<u8>> {
   copies =
     flattened_over(night_and_sand(64, 100), (x, y) => (:normal, rgba(200, i32(x), i32(y), 128)))
-  copies.pairs.flat_map(pair => [pair.flat, pair.background]).map(own => file_in(format, own))
+  pictures_of(copies).map(own => file_in(format, own))
 }
 
 test "ordinary 8-bit RGB and RGBA files are read in bands, and none is decoded whole"
@@ -62,6 +63,7 @@ test "ordinary 8-bit RGB and RGBA files are read in bands, and none is decoded w
 test "a file of another kind is decoded whole, and the rest are still read in bands"
     with scenarios {
   var files = ordinary_files(:rgb)
-  files[1] = file_of(64, 100, [8, 3, 0], List.filled(65 * 100, u8(0)), palette: [20, 30, 70])
+  files[1] =
+    file_of(64, 100, [8, 3, 0], List.filled(65 * 100, u8(0)), palette: night.le_bytes()[..3])
   expect_output(files, "6400 recovered\n1.png was loaded\n")
 }

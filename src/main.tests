@@ -14,8 +14,8 @@ import ./png/decoder { decode }
 import ./png/encoder { encode }
 import ./png/handmade { be_words, file_of, with_chunks, with_second_frame }
 import ./scenes {
-  SceneHeight, SceneWidth, SmallSide, any_color, any_level, any_scene, clean_scene, drawn,
-  flattened_over, night_and_sand, stacked_over, stacked_scene,
+  SceneHeight, SceneWidth, SmallSide, any_color, any_level, any_scene, clean_scene, default_limits,
+  drawn, flattened_over, night_and_sand, pictures_of, stacked_over, stacked_scene,
 }
 import ./style { Coat }
 
@@ -38,7 +38,7 @@ fn with_tool(scene: fn()) {
 }
 
 test "a glow is recovered, whether its backgrounds are files or colors" with scenarios {
-  operands = each(glow_operands, "a.png #141e46 b.png #DCBE8C", "{glow_operands} a.png night.png")
+  operands = each(glow_operands, "a.png #141e50 b.png #DCC896", "{glow_operands} a.png night.png")
   with_tool(() => {
     stdout = """
       layer-1-add.png: 2x1 at 0,1, mirrored at 3,1
@@ -54,7 +54,7 @@ test "a glow is recovered, whether its backgrounds are files or colors" with sce
 
 // Writes the copies' files, and gives `scene` a command line that lacks only its output folder.
 fn with_copies(copies: Copies, limits: Limits, scene: fn(Str)) {
-  pictures = copies.pairs.flat_map(pair => [pair.flat, pair.background])
+  pictures = pictures_of(copies)
   operands = List.filled_by(pictures.size, i => "{i}.png")
   options = "-t {limits.tolerance} --min-contrast {limits.min_contrast}"
   scenarios.run(main, autostart: false, () => {
@@ -577,7 +577,7 @@ test "a soft disc comes back whole, over a glow that clips or over a blue shadow
     }
   })
 
-  with_copies(copies, Limits { tolerance: 2, min_contrast: 32 }, command => {
+  with_copies(copies, default_limits, command => {
     layers = answer_to("{command} --stack").manifest.layers
     expect layers.map(layer => (layer.blend, layer.over, layer.mismatched))
       == [(if is_glow { "add" } else { "multiply" }, none, 0), ("normal", 1, 0)]

@@ -5,8 +5,7 @@ import ./fragments { solve_band }
 import ./painter { Painter }
 import ./piece { Piece }
 import ./pixel { transparent }
-import ./scenes { band_of, flattened_over, night_and_sand, single_styles }
-import ./terms { Limits }
+import ./scenes { band_of, default_limits, flattened_over, night_and_sand, single_styles }
 
 type Step = outline | cutout | draw
 
@@ -16,7 +15,7 @@ fn can_finish(steps: [Step]) -> Bool {
     night_and_sand(2, 1),
     (x, _) => (:normal, if x == 0 { rgb(255, 0, 0) } else { transparent }),
   )
-  (layout, limits) = (Layout(2, 1), Limits { tolerance: 2, min_contrast: 32 })
+  (layout, limits) = (Layout(2, 1), default_limits)
   var painter = Painter()
   (solved, outline) =
     solve_band(band_of(copies, layout, 0), layout, 0, limits, single_styles, edit painter)

@@ -1,8 +1,6 @@
 import random
 import ./pixel { rgb }
-import ./scenes { any_color, any_level, moved }
-
-type CopyCount = Int where 2 <= it <= 9
+import ./scenes { CopyCount, any_color, any_level, moved, night, sand }
 
 fn laid(effect: Effect, coat: Coat, background: Pixel) -> Pixel {
   Blend.normal.flatten(coat.upper, effect.flatten(coat.lower, background))
@@ -57,10 +55,7 @@ test "noisy copies get paint, if the tolerance is 2 levels above the noise" (
 }
 
 fn over_night_and_sand(first: Pixel, second: Pixel) -> List<Look> {
-  [
-    Look { flat: first, background: rgb(20, 30, 80) },
-    Look { flat: second, background: rgb(220, 200, 150) },
-  ]
+  [Look { flat: first, background: night }, Look { flat: second, background: sand }]
 }
 
 test "a soft edge on a glow needs light, and shade won't do" {
@@ -76,8 +71,7 @@ test "no stack is darker over a lighter background" {
 
 test "light that didn't clip holds over a background that wasn't given" {
   coat = Coat { lower: rgba(255, 128, 0, 30), upper: rgba(200, 0, 0, i32(each(1..255))) }
-  looks =
-    over_night_and_sand(laid(:add, coat, rgb(20, 30, 80)), laid(:add, coat, rgb(220, 200, 150)))
+  looks = over_night_and_sand(laid(:add, coat, night), laid(:add, coat, sand))
   found = find_pairing(looks, :add, 2) else panic("no paint was found")
   mint = rgb(120, 230, 210)
   expect distance(laid(:add, found.coat, mint), laid(:add, coat, mint)) <= 3

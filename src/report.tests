@@ -4,7 +4,7 @@ import ./pixel { rgb, rgba, transparent }
 import ./png/decoder { decode }
 import ./plain/recovery { recover }
 import ./plain/rendering { render }
-import ./scenes { BoxCount, any_boxes, flattened_over, night_and_sand }
+import ./scenes { BoxCount, any_boxes, default_limits, flattened_over, night_and_sand }
 import ./style { single }
 import ./terms { Bounds, Trial }
 
@@ -16,7 +16,7 @@ fn small_report() -> Report {
 
   copies.pairs[0].flat.pixels[1] = rgb(200, 20, 10)
   copies.pairs[1].background.pixels[3] = copies.pairs[0].background.pixels[3]
-  limits = Limits { tolerance: 1, min_contrast: 32 }
+  limits = Limits { ..default_limits, tolerance: 1 }
   report(render(4, 1, recover(copies, limits, [:normal])), limits, none, [])
 }
 
@@ -47,12 +47,7 @@ test "the summary says the same" {
 
 fn report_of(width: Int, layers: [LayerFile], together: u16? = none, pins: [Pin] = []) -> Report {
   counts = Counts { clear: 0, recovered: 0, unknown: 0, mismatched: 0 }
-  report(
-    Rendering { width, height: 9, layers, map: [], counts },
-    Limits { tolerance: 2, min_contrast: 32 },
-    together,
-    pins,
-  )
+  report(Rendering { width, height: 9, layers, map: [], counts }, default_limits, together, pins)
 }
 
 fn Report.entries(self) -> List<audit.Entry> {

@@ -1,4 +1,4 @@
-// Helpers that make pictures and copies for the tests.
+// The limits, colors, pictures and copies that the tests share.
 import random
 import ./band { Layout }
 import ./blend { Blend }
@@ -10,7 +10,17 @@ import ./terms { Bounds, Limits }
 
 pub const single_styles = Blend.all.map(single)
 
+// What the command uses unless it's told otherwise.
+pub const default_limits = Limits { tolerance: 2, min_contrast: 32 }
+
+// Two backgrounds: a dark blue, #141e50, and a sandy color, #dcc896.
+pub const night = rgb(20, 30, 80)
+pub const sand = rgb(220, 200, 150)
+
 pub type SmallSide = Int where 1 <= it <= 30
+pub type FewRows = Int where 1 <= it <= 4
+pub type FewLevels = i32 where 0 <= it <= 12
+pub type CopyCount = Int where 2 <= it <= 9
 
 pub fn drawn(width: Side, height: Side, color_at: fn(Int, Int) -> Pixel) -> Picture {
   pixels = List.filled_by(width * height, spot => color_at(spot % width, spot / width))
@@ -68,9 +78,8 @@ pub fn stacked_over(backgrounds: [Picture], art_at: fn(Int, Int) -> (Effect, Coa
   copies
 }
 
-// A dark blue background and a sandy one.
 pub fn night_and_sand(width: Side, height: Side) -> List<Picture> {
-  [rgb(20, 30, 70), rgb(220, 190, 140)].map(color => Picture.filled(width, height, color))
+  [night, sand].map(color => Picture.filled(width, height, color))
 }
 
 // Wide enough for a row to take three vectors, and tall enough for three bands of 16 rows.
@@ -107,7 +116,7 @@ pub fn stacked_scene(seed: u64, width: Side, height: Side) -> (Copies, Limits) {
 
 fn any_limits(edit rng: random.Rng) -> Limits {
   if rng.chance(0.5) {
-    Limits { tolerance: 2, min_contrast: 32 }
+    default_limits
   } else {
     Limits { tolerance: any_level(edit rng), min_contrast: max(any_level(edit rng), 1) }
   }
@@ -138,7 +147,7 @@ pub fn clean_scene(seed: u64, blend: Blend, width: Side, height: Side) -> (Copie
   (flattened_over(backgrounds, (x, y) => (blend, art.pixels[y * width + x])), limits)
 }
 
-// Favors the ends of the range, where clipping and constraining happen.
+// Favors the ends of the range, where light clips and a fit has to be constrained.
 pub fn any_level(edit rng: random.Rng) -> Level {
   match rng.below(6) {
     0 => i32(rng.below(3))
@@ -149,6 +158,10 @@ pub fn any_level(edit rng: random.Rng) -> Level {
 
 pub fn any_color(edit rng: random.Rng, alpha: Level = 255) -> Pixel {
   rgba(any_level(edit rng), any_level(edit rng), any_level(edit rng), alpha)
+}
+
+pub fn any_pixel(edit rng: random.Rng) -> Pixel {
+  rgba(any_level(edit rng), any_level(edit rng), any_level(edit rng), any_level(edit rng))
 }
 
 // Moves one channel up or down by this many levels, as far as there's room.
@@ -217,9 +230,14 @@ pub fn any_boxes(edit rng: random.Rng, count: BoxCount) -> (List<Bounds>, Int) {
   (boxes, side)
 }
 
-// One band of each copy and each background, in the order of the command line.
+// Each copy and then its background, as on the command line.
+pub fn pictures_of(copies: Copies) -> List<Picture> {
+  copies.pairs.flat_map(pair => [pair.flat, pair.background])
+}
+
+// One band of each of those.
 pub fn band_of(copies: Copies, layout: Layout, band: Size) -> List<List<u8>> {
-  copies.pairs.flat_map(pair => [pair.flat, pair.background]).map(picture => {
+  pictures_of(copies).map(picture => {
     var planes = List.filled(3 * layout.plane_size(), u8(0))
     for row in 0..layout.rows_in(band) {
       layout.put_row(edit planes, row, picture.pixels.chunk(band * layout.rows + row, copies.width))

@@ -2,7 +2,7 @@ import random
 import ./pixel { rgb }
 import ./plain/batch as plain_batch { Sample, fit_row, worst_errors }
 import ./plain/search as plain_search { find_paints }
-import ./scenes { any_color, any_level, moved }
+import ./scenes { CopyCount, any_color, any_level, moved }
 
 fn staged_from(sample: Sample) -> Staged {
   var staged: Staged = [[0; 2 * lanes]; 6]
@@ -23,8 +23,6 @@ fn searched(blend: Blend, samples: [Sample]) -> Row {
   _ = make_exact(blend, edit paints, samples.map(staged_from), masks.bitmask_x64(k => worst[k] > 0))
   paints
 }
-
-type CopyCount = Int where 2 <= it <= 9
 
 // Each lane has its own paint, which may be gray. Its backgrounds are far apart, or only a few
 // levels.

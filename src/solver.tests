@@ -3,17 +3,7 @@ import ./batch { LaneCount }
 import ./measure { Score, measure }
 import ./pixel { level }
 import ./plain/batch as plain_batch { Sample, fit_row, squared_error, worst_errors }
-
-// Favors the ends of the range, where clipping and constraining happen.
-fn any_pixel(edit rng: random.Rng) -> Pixel {
-  levels = List.filled_by(4, _ => match rng.below(6) {
-    0 => u8(rng.below(3))
-    1 => u8(255 - rng.below(3))
-    else => u8(rng.below(256))
-  })
-
-  levels.load_le32(0)
-}
+import ./scenes { any_pixel }
 
 // Each lane is clean paint in one of the styles, or else noise.
 fn any_copies(edit rng: random.Rng, count: Int) -> List<Staged> {

@@ -3,12 +3,11 @@ import ./fragments { solve_band }
 import ./painter { Painter }
 import ./plain/pieces { separate }
 import ./plain/copies { Copies }
-import ./scenes { SceneHeight, SceneWidth, SmallSide, any_scene, band_of, noise_copies }
+import ./scenes {
+  FewLevels, FewRows, SceneHeight, SceneWidth, SmallSide, any_scene, band_of, noise_copies,
+}
 import ./plain/survey { survey }
 import ./terms { Limits }
-
-type FewLevels = i32 where 0 <= it <= 12
-type FewRows = Int where 1 <= it <= 4
 
 fn Piece.spots(self, width: Int) -> List<u32> {
   all_runs = @fragments.flat_map(fragment => fragment.runs)

@@ -1,8 +1,7 @@
-import ./scenes { SceneHeight, SceneWidth, any_scene, band_of, noise_copies }
+import ./scenes { FewLevels, SceneHeight, SceneWidth, any_scene, band_of, noise_copies }
 import ./plain/copies { Copies }
 import ./plain/survey as plain
 
-type FewLevels = i32 where 0 <= it <= 12
 type Width = Int where 1 <= it <= 200
 
 fn plain_runs(

@@ -3,9 +3,9 @@ import /src/mirror { mirror }
 import /src/picture { Picture }
 import /src/pixel { Pixel, distance, opacity, rgb, rgba, transparent }
 import ./rendering { render }
-import /src/scenes { SmallSide, drawn, flattened_over, night_and_sand, noise, noise_copies }
-
-const usual = Limits { tolerance: 2, min_contrast: 32 }
+import /src/scenes {
+  FewLevels, SmallSide, default_limits, drawn, flattened_over, night_and_sand, noise, noise_copies,
+}
 
 fn banner(x: Int, y: Int) -> (Blend, Pixel) {
   match (x, y) {
@@ -17,7 +17,7 @@ fn banner(x: Int, y: Int) -> (Blend, Pixel) {
 }
 
 test "a badge, a glow and a shadow come out as three layers" {
-  recovery = recover(flattened_over(night_and_sand(12, 6), banner), usual, Blend.all)
+  recovery = recover(flattened_over(night_and_sand(12, 6), banner), default_limits, Blend.all)
   layers = recovery.layers
   expect layers.map(layer => layer.blend) == [:normal, :add, :multiply]
 
@@ -35,7 +35,7 @@ test "where two gradients cross, the pixels are unknown" {
     (:normal, if x < 5 { rgb(9, 99, 199) } else { transparent })
   })
 
-  expect recover(copies, usual, Blend.all).marks
+  expect recover(copies, default_limits, Blend.all).marks
     == List.filled_by(9, x => [Mark.recovered, :unknown, :clear][x / 3])
 }
 
@@ -45,7 +45,7 @@ test "clean copies are recovered wherever the backgrounds differ" (blend: Blend,
   backgrounds = List.filled_by(count, _ => noise(edit rng, 12, 12, 256))
   art = drawn(12, 12, (_, _) => if rng.chance(0.4) { u32.wrap(rng.next()) } else { transparent })
   copies = flattened_over(backgrounds, (x, y) => (blend, art.pixels[12 * y + x]))
-  expect not recover(copies, usual, Blend.all).marks.has(:mismatched)
+  expect not recover(copies, default_limits, Blend.all).marks.has(:mismatched)
 }
 
 test "a style that only reproduces most of a clean piece doesn't win" {
@@ -56,8 +56,8 @@ test "a style that only reproduces most of a clean piece doesn't win" {
     (:normal, if x == 0 and y == 0 { rgb(40, 40, 40) } else { rgba(0, 0, 0, i32(20 + x)) })
   })
 
-  expect not recover(copies, usual, [:normal]).marks.has(:mismatched)
-  expect recover(copies, usual, Blend.all).layers
+  expect not recover(copies, default_limits, [:normal]).marks.has(:mismatched)
+  expect recover(copies, default_limits, Blend.all).layers
       .map(layer => (layer.blend, layer.mismatch_count()))
     == [(:normal, 0)]
 }
@@ -67,12 +67,11 @@ test "a white glow over black and white is taken for normal, until a gray copy s
     [0, 255, 128].map(gray => Picture.filled(1, 1, rgb(i32(gray), i32(gray), i32(gray))))
   for (count, blend) in [(2, Blend.normal), (3, :add)] {
     copies = flattened_over(backgrounds[..count], (_, _) => (:add, rgba(255, 255, 255, 127)))
-    expect recover(copies, usual, Blend.all).layers.map(layer => (layer.blend, layer.paints))
+    expect recover(copies, default_limits, Blend.all).layers
+        .map(layer => (layer.blend, layer.paints))
       == [(blend, [rgba(255, 255, 255, 127)])]
   }
 }
-
-type FewLevels = i32 where 0 <= it <= 12
 
 test "the map tells the truth about the cut-out layers" (
   seed: u64,

@@ -1,8 +1,6 @@
 import /src/picture { Picture }
 import /src/pixel { Pixel, rgb }
-import /src/scenes { SmallSide, noise_copies }
-
-type FewLevels = i32 where 0 <= it <= 10
+import /src/scenes { FewLevels, SmallSide, default_limits, noise_copies }
 
 fn plain_finding(copies: Copies, limits: Limits, spot: Int) -> Finding {
   unders = copies.pairs.map(pair => pair.background.pixels[spot])
@@ -32,7 +30,7 @@ fn finding_beside_black(flat: Pixel, under: Pixel) -> Finding {
     background: Picture.filled(1, 1, b),
   })
 
-  survey(Copies { width: 1, height: 1, pairs }, Limits { tolerance: 2, min_contrast: 32 })[0]
+  survey(Copies { width: 1, height: 1, pairs }, default_limits)[0]
 }
 
 test finding_beside_black {
