@@ -1,13 +1,10 @@
 #!/usr/bin/env python3
 """Reading in bands mustn't be far slower than decoding whole, however small a file's blocks are."""
 import itertools
-import os
-import resource
-import subprocess
-import tempfile
 import zlib
 
 import png_files
+import program
 
 HEADER_ORDER = [16, 17, 18, 0, 8, 7, 9, 6, 10, 5, 11, 4, 12, 3, 13, 2, 14, 1]
 
@@ -45,12 +42,9 @@ def seconds(blocks, height):
         return stream[:2] + blocks * (500_000 // len(blocks)) + stream[2:]
 
     png_files.write("a.png", [[(9, 9, 9)]] * height, compress=compress)
-    before = resource.getrusage(resource.RUSAGE_CHILDREN).ru_utime
-    folder = tempfile.mkdtemp(dir=".")
-    command = [os.environ["PROGRAM"], "-o", folder, "a.png", "#000", "a.png", "#fff"]
-    summary = subprocess.run(command, check=True, capture_output=True, text=True).stdout
-    assert f" {height} in layers" in summary, summary
-    return resource.getrusage(resource.RUSAGE_CHILDREN).ru_utime - before
+    output = program.recover("a.png", "#000", "a.png", "#fff")
+    assert f" {height} in layers" in output.summary, output.summary
+    return output.processor_seconds
 
 
 def expect_quick(name, blocks):

@@ -1,11 +1,7 @@
 #!/usr/bin/env python3
 """Grouping or pinning 100,000 specks in 100 frames mustn't take much longer than recovering them."""
-import json
-import os
-import resource
-import subprocess
-
 import png_files
+import program
 
 FRAMES, SPECKS_ACROSS = 100, 317
 SIDE, COUNT = 4 * FRAMES + 2 * SPECKS_ACROSS - 1, FRAMES + SPECKS_ACROSS ** 2
@@ -20,12 +16,8 @@ def is_painted(x, y):
 
 def recover(folder, *options):
     """The processor time, and each layer's entry."""
-    before = resource.getrusage(resource.RUSAGE_CHILDREN).ru_utime
-    command = [os.environ["PROGRAM"], "-o", folder, "0.png", "#000", "255.png", "#fff", *options]
-    subprocess.run(command, check=True, stdout=subprocess.DEVNULL)
-    seconds = resource.getrusage(resource.RUSAGE_CHILDREN).ru_utime - before
-    with open(folder + "/layers.json") as file:
-        return seconds, json.load(file)["layers"]
+    output = program.recover("0.png", "#000", "255.png", "#fff", *options, folder=folder)
+    return output.processor_seconds, output.manifest()["layers"]
 
 
 def draw(margin=0):

@@ -1,23 +1,14 @@
 #!/usr/bin/env python3
 """Recovers an 11520x6560 sheet of banners, each of which has to come out as one does by itself."""
-import json
-import os
-import subprocess
-
 import banner
+import program
 
 
 def recover(folder, across, down):
     banner.save(across, down)
-    command = [os.environ["PROGRAM"], "-o", folder, *banner.OPERANDS]
-    subprocess.run(command, check=True, stdout=subprocess.DEVNULL)
-    with open(folder + "/layers.json") as file:
-        manifest = json.load(file)
-    pictures = []
-    for layer in manifest["layers"]:
-        with open(folder + "/" + layer["file"], "rb") as file:
-            pictures.append(file.read())
-    return manifest["pixels"], pictures
+    output = program.recover(*banner.OPERANDS, folder=folder)
+    manifest, files = output.manifest(), output.files()
+    return manifest["pixels"], [files[layer["file"]] for layer in manifest["layers"]]
 
 
 counts, pictures = recover("one", 1, 1)

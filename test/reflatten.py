@@ -1,11 +1,8 @@
 #!/usr/bin/env python3
 """Recovers a banner with the built program, and checks the saved files by flattening them again."""
-import json
-import os
-import subprocess
-
 import banner
 import png_files
+import program
 
 CLEAR, RECOVERED, UNKNOWN, MISMATCHED = (0, 0, 0), (255, 255, 255), (0, 128, 255), (255, 0, 0)
 
@@ -15,9 +12,7 @@ def distance(a, b):
 
 
 on_night, night, on_sand, sand = banner.save()
-subprocess.run([os.environ["PROGRAM"], "-o", "layers", *banner.OPERANDS], check=True)
-with open("layers/layers.json") as file:
-    layers = json.load(file)["layers"]
+layers = program.recover(*banner.OPERANDS, folder="layers").manifest()["layers"]
 assert [layer["blend"] for layer in layers] == ["add", "normal", "multiply"], layers
 
 found = {}

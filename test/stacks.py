@@ -1,14 +1,12 @@
 #!/usr/bin/env python3
 """Recovers three 11520x6480 copies of 600 glowing badges with --stack, and lays one on again."""
-import json
 import math
-import os
-import subprocess
 import time
 import zlib
 
 import banner
 import png_files
+import program
 
 WIDTH, HEIGHT, ACROSS, DOWN = 384, 324, 30, 20
 BACKGROUNDS = [(20, 30, 80), (220, 200, 150), (120, 130, 110)]
@@ -29,12 +27,10 @@ for i, under in enumerate(BACKGROUNDS):
     operands += [f"{i}.png", "#%02x%02x%02x" % under]
 
 start = time.monotonic()
-command = [os.environ["PROGRAM"], "-o", "out", "--stack", *operands]
-subprocess.run(command, check=True, stdout=subprocess.DEVNULL)
+output = program.recover("--stack", *operands, folder="out")
 assert time.monotonic() - start < 60, "it has to take seconds, and not minutes"
 
-with open("out/layers.json") as file:
-    manifest = json.load(file)
+manifest = output.manifest()
 layers = manifest["layers"]
 assert manifest["pixels"]["mismatched"] == 0
 assert [(layer["blend"], layer.get("over")) for layer in layers] == [

@@ -1,24 +1,19 @@
 #!/usr/bin/env python3
 """A grainy banner has to come out the same however it's compressed, and on any number of cores."""
-import os
 import pathlib
 import random
 import struct
-import subprocess
-import tempfile
 import zlib
 
 import banner
 import png_files
+import program
 
 
 def recover(cores=4, piped=False):
-    folder = tempfile.mkdtemp(dir=".")
     first, *rest = banner.OPERANDS
-    subprocess.run([os.environ["PROGRAM"], "-o", folder, "/dev/stdin" if piped else first, *rest],
-                   input=pathlib.Path(first).read_bytes() if piped else None, check=True,
-                   stdout=subprocess.DEVNULL, env={**os.environ, "STET_CORES": str(cores)})
-    return {path.name: path.read_bytes() for path in pathlib.Path(folder).iterdir()}
+    name, stdin = ("/dev/stdin", pathlib.Path(first).read_bytes()) if piped else (first, None)
+    return program.recover(name, *rest, stdin=stdin, cores=cores).files()
 
 
 def compressor(level=6, strategy=zlib.Z_DEFAULT_STRATEGY, flush=zlib.Z_NO_FLUSH):
@@ -60,16 +55,12 @@ assert recover() == expected
 still = pathlib.Path("on-night.png").read_bytes()
 control = b"acTL" + struct.pack(">II", 1, 0)
 animated = still[:33] + struct.pack(">I12sI", 8, control, zlib.crc32(control)) + still[33:]
-refusal = subprocess.run([os.environ["PROGRAM"], "-o", "never", "/dev/stdin", *banner.OPERANDS[1:]],
-                         input=animated, capture_output=True)
-assert (refusal.returncode, refusal.stdout) == (2, b"") and not os.path.exists("never"), refusal
-assert refusal.stderr.startswith(b"unflatten: /dev/stdin is animated"), refusal
+message = program.refusal("/dev/stdin", *banner.OPERANDS[1:], stdin=animated)
+assert message.startswith("unflatten: /dev/stdin is animated"), message
 
 # Damage that one core finds halfway has to stop them all.
 damaged = bytearray(pathlib.Path("sand.png").read_bytes())
 damaged[len(damaged) // 2] ^= 1
 pathlib.Path("sand.png").write_bytes(damaged)
-refusal = subprocess.run([os.environ["PROGRAM"], "-o", "never", *banner.OPERANDS],
-                         capture_output=True, env={**os.environ, "STET_CORES": "4"})
-assert refusal.returncode == 2 and not os.path.exists("never"), refusal
-assert refusal.stderr == b"unflatten: sand.png is cut short or fails a checksum\n", refusal
+message = program.refusal(*banner.OPERANDS, cores=4)
+assert message == "unflatten: sand.png is cut short or fails a checksum\n", message
