@@ -21,25 +21,35 @@ import ./style { Coat }
 
 const glow_operands = "a.png night.png b.png sand.png"
 
-// The copies show a glow that's two pixels wide, on a canvas of five by two.
-fn with_tool(scene: fn()) {
-  copies = flattened_over(night_and_sand(5, 2), (x, y) => {
-    (:add, if x < 2 and y == 1 { rgba(255, 102, 0, 100) } else { transparent })
-  })
-
-  (a, night) = (encode(copies.pairs[0].flat), encode(copies.pairs[0].background))
-  (b, sand) = (encode(copies.pairs[1].flat), encode(copies.pairs[1].background))
+// Gives `scene` a simulated machine that has these files, on which `run_command` runs the real
+// main.
+fn with_files(files: [(Text, List<u8>)], scene: fn()) {
   scenarios.run(
     main,
     autostart: false,
-    files: [("a.png", a), ("night.png", night), ("b.png", b), ("sand.png", sand)],
+    files: files.map(((name, bytes)) => (name[..], bytes[..])),
     scene,
   )
 }
 
+// Names them 0.png, 1.png and so on.
+fn numbered(files: [List<u8>]) -> List<(Text, List<u8>)> {
+  List.filled_by(files.size, i => ("{i}.png", files[i]))
+}
+
+// The files of `glow_operands` show a glow that's two pixels wide, on a canvas of five by two.
+fn with_glow(scene: fn()) {
+  pictures = pictures_of(flattened_over(night_and_sand(5, 2), (x, y) => {
+    (:add, if x < 2 and y == 1 { rgba(255, 102, 0, 100) } else { transparent })
+  }))
+
+  names = glow_operands.words().list()
+  with_files(List.filled_by(names.size, i => ("{names[i]}", encode(pictures[i]))), scene)
+}
+
 test "a glow is recovered, whether its backgrounds are files or colors" with scenarios {
   operands = each(glow_operands, "a.png #141e50 b.png #DCC896", "{glow_operands} a.png night.png")
-  with_tool(() => {
+  with_glow(() => {
     stdout = """
       layer-1-add.png: 2x1 at 0,1, mirrored at 3,1
       pixels recovered within 2 levels: 2 in layers, 8 clear
@@ -54,13 +64,10 @@ test "a glow is recovered, whether its backgrounds are files or colors" with sce
 
 // Writes the copies' files, and gives `scene` a command line that lacks only its output folder.
 fn with_copies(copies: Copies, limits: Limits, scene: fn(Str)) {
-  pictures = pictures_of(copies)
-  operands = List.filled_by(pictures.size, i => "{i}.png")
+  files = numbered(pictures_of(copies).map(picture => encode(picture)))
+  operands = files.map(((name, _)) => name).join(" ")
   options = "-t {limits.tolerance} --min-contrast {limits.min_contrast}"
-  scenarios.run(main, autostart: false, () => {
-    for i, picture in pictures { write_file(operands[i], encode(picture)) }
-    scene("{operands.join(" ")} {options}")
-  })
+  with_files(files, () => scene("{operands} {options}"))
 }
 
 fn saved(folder: Str, name: Str) -> List<u8> {
@@ -223,8 +230,7 @@ fn answer_to(command: Str, folder: Str = "out") -> Answer {
 
 fn with_shots(shots: [Shot], options: Str, check: fn(Answer)) {
   operands = List.filled_by(shots.size, i => "{i}.png {shots[i].background}")
-  scenarios.run(main, autostart: false, () => {
-    for i, shot in shots { write_file("{i}.png", encode(shot.flat)) }
+  with_files(numbered(shots.map(shot => encode(shot.flat))), () => {
     check(answer_to("{operands.join(" ")} {options}"))
   })
 }
@@ -271,9 +277,8 @@ const samples = embed "../samples/"
 
 test "with no tolerance, the samples only lose the pixels that have no exact paint" with scenarios {
   set_time_limit(120s)
-  scenarios.run(main, autostart: false, () => {
-    for (name, bytes) in samples { write_file(name, bytes) }
-    layers = answer_to("on-night.png night.png on-sand.png sand.png -t 0").manifest.layers
+  with_samples(() => {
+    layers = answer_to("{sample_operands} -t 0").manifest.layers
     expect layers.map(layer => (layer.blend, layer.mismatched))
       == [("add", 0), ("normal", 643), ("multiply", 0)]
     expect layers[2].squared_errors["multiply"] == 0
@@ -418,24 +423,34 @@ test "a lone frame doesn't capture what's inside it" with scenarios {
   })
 }
 
-test "--together takes a whole number from 0 to 65535" with scenarios {
-  (value, named) = each(
-    ("wide", "--together"),
-    ("65536", "--together"),
-    ("2.5", "--together"),
-    ("-1", "--together"),
-    ("0", "a.png"),
-    ("65535", "a.png"),
-  )
-  scenarios.run(main, autostart: false, () => {
-    if value == "65535" {
+// Expects exit code 2, and a message whose first line has `named`. It has to be so whether a.png
+// and b.png are missing or aren't pictures, so a.png is named only if the command line is right.
+fn expect_command_blames(command: Str, named: Str) {
+  with_files([], () => {
+    if each(false, true) {
       for name in ["a.png", "b.png"] { write_file(name, "not a picture\n") }
     }
 
-    ended = run_command("-o out --together {value} a.png #000000 b.png #ffffff")
+    ended = run_command(command)
     expect ended.exit_code == 2 and ended.stdout == ""
     expect ended.stderr.lines()[0].contains(named)
   })
+}
+
+fn expect_options_blame(options: Str, named: Str) {
+  expect_command_blames("-o out {options} a.png #000000 b.png #ffffff", named)
+}
+
+test "--together takes a whole number from 0 to 65535" with scenarios {
+  (options, named) = each(
+    ("--together wide", "--together"),
+    ("--together 65536", "--together"),
+    ("--together 2.5", "--together"),
+    ("--together -1", "--together"),
+    ("--together 0", "a.png"),
+    ("--together 65535", "a.png"),
+  )
+  expect_options_blame(options, named)
 }
 
 // A pixel's color over #141e50, and over #dcc896.
@@ -547,11 +562,9 @@ test "a stack is mirrored as one box" with scenarios {
 
 test "no stack fits the samples' blemish, so --stack changes nothing" with scenarios {
   set_time_limit(120s)
-  scenarios.run(main, autostart: false, () => {
-    for (name, bytes) in samples { write_file(name, bytes) }
-    command = "on-night.png night.png on-sand.png sand.png"
-    before = answer_to(command, "before")
-    expect answer_to("{command} --stack") == before
+  with_samples(() => {
+    before = answer_to(sample_operands, "before")
+    expect answer_to("{sample_operands} --stack") == before
     for name in before.manifest.layers.map(layer => layer.file) + ["map.png", "layers.json"] {
       expect saved("out", name) == saved("before", name)
     }
@@ -585,31 +598,20 @@ test "a soft disc comes back whole, over a glow that clips or over a blue shadow
 }
 
 test "--stack is refused before any file is read, unless --blend allows a stack" with scenarios {
-  (options, has_files, named) = each(
-    ("--stack --blend normal", false, "--stack"),
-    ("--stack --blend add --blend multiply", true, "--stack"),
-    ("--blend normal --blend normal --stack", false, "--stack"),
-    ("--stack", false, "a.png"),
-    ("--stack --blend multiply --blend normal --together 3", true, "a.png"),
+  (options, named) = each(
+    ("--stack --blend normal", "--stack"),
+    ("--stack --blend add --blend multiply", "--stack"),
+    ("--blend normal --blend normal --stack", "--stack"),
+    ("--stack", "a.png"),
+    ("--stack --blend multiply --blend normal --together 3", "a.png"),
   )
-  scenarios.run(main, autostart: false, () => {
-    if has_files {
-      for name in ["a.png", "b.png"] { write_file(name, "not a picture\n") }
-    }
-
-    ended = run_command("-o out {options} a.png #000000 b.png #ffffff")
-    expect ended.exit_code == 2 and ended.stdout == ""
-    expect ended.stderr.lines()[0].contains(named)
-  })
+  expect_options_blame(options, named)
 }
 
-const sample_copies = "on-night.png night.png on-sand.png sand.png"
+const sample_operands = "on-night.png night.png on-sand.png sand.png"
 
 fn with_samples(scene: fn()) {
-  scenarios.run(main, autostart: false, () => {
-    for (name, bytes) in samples { write_file(name, bytes) }
-    scene()
-  })
+  with_files(samples.map(((name, bytes)) => ("{name}", copy bytes[..])), scene)
 }
 
 // Each layer's mirrored x, and what it has for `pinned`.
@@ -620,7 +622,7 @@ fn Answer.places(self) -> List<(Int, Bool?)> {
 test "the samples' summary, map and layers.json stay as they are" with scenarios {
   set_time_limit(120s)
   with_samples(() => {
-    expect answer_to(sample_copies).lines == [
+    expect answer_to(sample_operands).lines == [
       "layer-1-add.png: 127x127 at 172,9, mirrored at 181,9",
       "layer-2-normal.png: 119x119 at 26,19, mirrored at 335,19, 24 mismatched",
       "layer-3-multiply.png: 133x85 at 329,30, mirrored at 18,30",
@@ -651,7 +653,7 @@ test "the samples' glow works with either kind, once it's flattened over black" 
   set_time_limit(120s)
   name = each("night", "sand")
   with_samples(() => {
-    layer = answer_to(sample_copies).manifest.layers[0]
+    layer = answer_to(sample_operands).manifest.layers[0]
     (flat, under) = (decode(saved(".", "on-{name}.png")), decode(saved(".", "{name}.png")))
     var worst = i32(0)
     for i, paint in decode(saved("out", layer.file)).pixels {
@@ -672,7 +674,7 @@ test "the samples' glow works with either kind, once it's flattened over black" 
 test "a pinned layer stays where it is, and no picture changes" with scenarios {
   set_time_limit(120s)
   with_samples(() => {
-    answer = answer_to("{sample_copies} --pin 2")
+    answer = answer_to("{sample_operands} --pin 2")
     expect answer.lines == [
       "layer-1-add.png: 127x127 at 172,9, mirrored at 181,9",
       "layer-2-normal.png: 119x119 at 26,19, mirrored at 26,19, pinned, 24 mismatched",
@@ -683,7 +685,7 @@ test "a pinned layer stays where it is, and no picture changes" with scenarios {
     expect answer.places() == [(181, none), (26, true), (18, none)]
     expect saved("out", "layers.json").utf8_lossy().count("pinned") == 1
 
-    before = answer_to(sample_copies, "before")
+    before = answer_to(sample_operands, "before")
     for name in before.manifest.layers.map(layer => layer.file) + ["map.png"] {
       expect saved("out", name) == saved("before", name)
     }
@@ -693,7 +695,7 @@ test "a pinned layer stays where it is, and no picture changes" with scenarios {
 test "pins can come in any order, twice, and with leading zeros" with scenarios {
   set_time_limit(120s)
   with_samples(() => {
-    expect answer_to("{sample_copies} --pin 3 --pin 01 --pin 3").places()
+    expect answer_to("{sample_operands} --pin 3 --pin 01 --pin 3").places()
       == [(172, true), (335, none), (329, true)]
   })
 }
@@ -715,13 +717,16 @@ test "a pin comes ahead of a tie, however its number is written" with scenarios 
 test "a pin with no layer is refused, and nothing is saved" with scenarios {
   set_time_limit(120s)
   with_samples(() => {
-    expect_refusal("{sample_copies} --pin 1 --pin 4", "--pin 4 names no layer: there are 3 layers")
+    expect_refusal(
+      "{sample_operands} --pin 1 --pin 4",
+      "--pin 4 names no layer: there are 3 layers",
+    )
   })
 }
 
 test "so is any pin on bare backgrounds, and one that's too large for an Int" with scenarios {
   huge = "18446744073709551617"
-  with_tool(() => {
+  with_glow(() => {
     bare = "night.png night.png sand.png sand.png"
     expect_refusal("{bare} --pin 1", "--pin 1 names no layer: there are 0 layers")
     expect_refusal(
@@ -733,28 +738,20 @@ test "so is any pin on bare backgrounds, and one that's too large for an Int" wi
 
 test "--pin takes a whole number of 1 or more, which is checked before any file is read"
     with scenarios {
-  (options, has_files, named) = each(
-    ("--pin 0", false, "--pin"),
-    ("--pin logo", true, "--pin"),
-    ("--pin 1 --pin 2.5", true, "--pin"),
-    ("--pin 00", false, "--pin"),
-    ("--pin -1", false, "--pin"),
-    ("--pin ++1", false, "--pin"),
-    ("--pin=", false, "--pin"),
-    ("--pin 3 --pin 1", false, "a.png"),
-    ("--pin 02 --pin 2", true, "a.png"),
-    ("--together 3 --pin 00", true, "--pin"),
-    ("--together 1 --pin 1 --stack", true, "a.png"),
+  (options, named) = each(
+    ("--pin 0", "--pin"),
+    ("--pin logo", "--pin"),
+    ("--pin 1 --pin 2.5", "--pin"),
+    ("--pin 00", "--pin"),
+    ("--pin -1", "--pin"),
+    ("--pin ++1", "--pin"),
+    ("--pin=", "--pin"),
+    ("--pin 3 --pin 1", "a.png"),
+    ("--pin 02 --pin 2", "a.png"),
+    ("--together 3 --pin 00", "--pin"),
+    ("--together 1 --pin 1 --stack", "a.png"),
   )
-  scenarios.run(main, autostart: false, () => {
-    if has_files {
-      for name in ["a.png", "b.png"] { write_file(name, "not a picture\n") }
-    }
-
-    ended = run_command("-o out {options} a.png #000000 b.png #ffffff")
-    expect ended.exit_code == 2 and ended.stdout == ""
-    expect ended.stderr.lines()[0].contains(named)
-  })
+  expect_options_blame(options, named)
 }
 
 test "a pin holds its layer's whole group, and no other" with scenarios {
@@ -836,7 +833,7 @@ test "a pin on the center doesn't hold the ring" with scenarios {
 }
 
 test "each option takes effect" with scenarios {
-  with_tool(() => {
+  with_glow(() => {
     expect run_command("{glow_operands} -o o1 --blend multiply --blend normal").stdout
       .starts_with("layer-1-normal.png: 2x1 at 0,1, mirrored at 3,1, 2 mismatched")
     expect run_command("{glow_operands} -o o2 -t 100").stdout
@@ -853,7 +850,7 @@ fn expect_refusal(operands: Str, message: Str) {
 }
 
 test "inputs that can't be used are named" with scenarios {
-  with_tool(() => {
+  with_glow(() => {
     write_file("notes", "not a picture")
     write_file("tall.png", encode(Picture.filled(2, 5, rgb(0, 0, 0))))
     write_file("glass.png", encode(Picture.filled(5, 2, rgba(0, 0, 0, 254))))
@@ -871,7 +868,7 @@ test "inputs that can't be used are named" with scenarios {
 
 // The file has no pixels, so if they were decoded first, they're what would be blamed.
 test "a huge picture of the wrong size is refused without being decoded" with scenarios {
-  with_tool(() => {
+  with_glow(() => {
     write_file("huge.png", file_of(24_000, 24_000, [1, 0, 0], []))
     expect_refusal(
       "{glow_operands} a.png huge.png",
@@ -925,8 +922,7 @@ test "whatever the names and headers show is refused before any file is decoded"
     }
   }
 
-  scenarios.run(main, autostart: false, () => {
-    for i, file in files { write_file("{i}.png", file) }
+  with_files(numbered(files), () => {
     expect_refusal(operands.join(" "), "{operands[at]} {reason}")
   })
 }
@@ -941,7 +937,7 @@ test "an animated copy or background is refused, whatever its format" with scena
   )
   still = file_of(1, 1, format, first, palette: [20, 30, 80, 200, 0, 0])
   sand = file_of(1, 1, [8, 2, 0], [0, 220, 200, 150])
-  scenarios.run(main, autostart: false, () => {
+  with_files([], () => {
     write_file("a.png", with_second_frame(still, second))
     write_file("b.png", with_second_frame(sand, [0, 200, 0, 0]))
     write_file("night.png", still)
@@ -997,8 +993,7 @@ test "just the files with an acTL chunk before their pixels are refused, and non
     + any_notes(edit rng)
   files[at] = with_chunks(files[at], "IDAT", added)
 
-  scenarios.run(main, autostart: false, () => {
-    for i, file in files { write_file("{i}.png", file) }
+  with_files(numbered(files), () => {
     command = "0.png 1.png 2.png 3.png"
     if marking is :before_pixels {
       expect_refusal(command, "{at}.png {is_animated}")
@@ -1010,7 +1005,7 @@ test "just the files with an acTL chunk before their pixels are refused, and non
 
 test "a file that ends anywhere before its pixels is named as cut short" with scenarios {
   file = with_chunks(file_of(1, each(1, 16), [8, 2, 0], []), "IDAT", [("tEXt", concat(["a note"]))])
-  scenarios.run(main, autostart: false, () => {
+  with_files([], () => {
     for size in 33..60 {
       write_file("a.png", file[..size])
       expect_refusal("a.png #000 a.png #fff", "a.png is cut short or fails a checksum")
@@ -1019,7 +1014,7 @@ test "a file that ends anywhere before its pixels is named as cut short" with sc
 }
 
 test "a still file that has the letters acTL in its text is read" with scenarios {
-  with_tool(() => {
+  with_glow(() => {
     before = answer_to(glow_operands, "before")
     note = concat(["Comment", [0, 0, 0, 0, 8], "acTL"])
     write_file("a.png", with_chunks(saved(".", "a.png"), "IDAT", [("tEXt", note)]))
@@ -1029,14 +1024,14 @@ test "a still file that has the letters acTL in its text is read" with scenarios
 
 test "neither those letters nor a GIF is taken for a PNG file" with scenarios {
   (ending, contents) = each(("png", "acTL\n"), ("gif", "GIF89a\n"))
-  scenarios.run(main, autostart: false, () => {
+  with_files([], () => {
     for name in ["a", "b"] { write_file("{name}.{ending}", contents) }
     expect_refusal("a.{ending} #000000 b.{ending} #ffffff", "a.{ending} isn't a PNG file")
   })
 }
 
 test "a fault near the end of a streamed file is named, unless a header has one" with scenarios {
-  with_tool(() => {
+  with_glow(() => {
     var picture = Picture.filled(3, 40, rgb(9, 9, 9))
     whole = encode(picture)
     write_file("whole.png", whole)
@@ -1055,7 +1050,7 @@ test "a fault near the end of a streamed file is named, unless a header has one"
 }
 
 test "a file that only the whole decoder accepts is still read" with scenarios {
-  with_tool(() => {
+  with_glow(() => {
     write_file("keyed.png", file_of(1, 16, [8, 2, 0], [u8(0); 64], transparency: [
       0, 1, 0, 1, 0, 1,
     ]))
@@ -1065,7 +1060,7 @@ test "a file that only the whole decoder accepts is still read" with scenarios {
 }
 
 test "a wrong command line exits with 2" with scenarios {
-  with_tool(() => {
+  with_glow(() => {
     for extra in ["a.png", "-t 256", "--min-contrast 0", "--blend screen"] {
       expect run_command("{glow_operands} {extra} -o out").exit_code == 2
     }
@@ -1076,7 +1071,7 @@ test "a wrong command line exits with 2" with scenarios {
 }
 
 test "nothing is overwritten" with scenarios {
-  with_tool(() => {
+  with_glow(() => {
     write_file("out/map.png", "mine")
     before = read_file_bytes("a.png")
     expect run_command("{glow_operands} -o out").exit_code == 3
@@ -1086,11 +1081,11 @@ test "nothing is overwritten" with scenarios {
 }
 
 test "whatever fails, the folder appears whole or not at all" with scenarios {
-  with_tool(() => check_all_or_nothing("{glow_operands} -o out"))
+  with_glow(() => check_all_or_nothing("{glow_operands} -o out"))
 }
 
 test "two runs with one output folder don't mix their files" with scenarios {
-  with_tool(() => {
+  with_glow(() => {
     check_concurrent("{glow_operands} -o out", "{glow_operands} -o out --blend normal", busy: [
       "busy",
     ])
