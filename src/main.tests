@@ -1,50 +1,30 @@
 // These tests run the real main on a simulated machine.
 import crc
-import json
 import random
 import server/scenarios {
   CommandResult, check_all_or_nothing, check_concurrent, read_file, read_file_bytes, run_command,
   write_file,
 }
-import ./audit { Entry, Manifest, audit, by_piece, is_held }
+import ./audit { Entry, audit, by_piece, is_held }
+import ./blend { Blend }
 import ./picture { Picture }
 import ./pixel { distance, level, opacity, rgb, rgba, transparent }
-import ./plain/copies { Copies }
 import ./png/decoder { decode }
 import ./png/encoder { encode }
 import ./png/handmade { be_words, file_of, with_chunks, with_second_frame }
 import ./scenes {
-  SceneHeight, SceneWidth, SmallSide, any_color, any_level, any_scene, clean_scene, default_limits,
-  drawn, flattened_over, night_and_sand, pictures_of, stacked_over, stacked_scene,
+  FewPixels, SceneHeight, SceneWidth, SmallSide, any_color, any_level, any_scene, clean_scene,
+  default_limits, drawn, night_and_sand, stacked_over, stacked_scene,
 }
 import ./style { Coat }
-
-const glow_operands = "a.png night.png b.png sand.png"
-
-// Gives `scene` a simulated machine that has these files, on which `run_command` runs the real
-// main.
-fn with_files(files: [(Text, List<u8>)], scene: fn()) {
-  scenarios.run(
-    main,
-    autostart: false,
-    files: files.map(((name, bytes)) => (name[..], bytes[..])),
-    scene,
-  )
+import ./terms { Limits }
+import ./command/harness {
+  Answer, answer_to, expect_options_blame, expect_refusal, glow_operands, numbered, sample_operands,
+  saved, with_copies, with_files, with_glow, with_samples, with_shots,
 }
-
-// Names them 0.png, 1.png and so on.
-fn numbered(files: [List<u8>]) -> List<(Text, List<u8>)> {
-  List.filled_by(files.size, i => ("{i}.png", files[i]))
-}
-
-// The files of `glow_operands` show a glow that's two pixels wide, on a canvas of five by two.
-fn with_glow(scene: fn()) {
-  pictures = pictures_of(flattened_over(night_and_sand(5, 2), (x, y) => {
-    (:add, if x < 2 and y == 1 { rgba(255, 102, 0, 100) } else { transparent })
-  }))
-
-  names = glow_operands.words().list()
-  with_files(List.filled_by(names.size, i => ("{names[i]}", encode(pictures[i]))), scene)
+import ./command/shots {
+  Both, Shot, dot, empty, loose_boxes, on_glow, on_shadow, ring_and_center, row_of, shots_of, solid,
+  solid_red, two_buttons, word_and_period,
 }
 
 test "a glow is recovered, whether its backgrounds are files or colors" with scenarios {
@@ -60,18 +40,6 @@ test "a glow is recovered, whether its backgrounds are files or colors" with sce
     file = read_file_bytes("out/layer-1-add.png") else panic("the layer is missing")
     expect decode(file) == Picture.filled(2, 1, rgba(255, 102, 0, 100))
   })
-}
-
-// Writes the copies' files, and gives `scene` a command line that lacks only its output folder.
-fn with_copies(copies: Copies, limits: Limits, scene: fn(Str)) {
-  files = numbered(pictures_of(copies).map(picture => encode(picture)))
-  operands = files.map(((name, _)) => name).join(" ")
-  options = "-t {limits.tolerance} --min-contrast {limits.min_contrast}"
-  with_files(files, () => scene("{operands} {options}"))
-}
-
-fn saved(folder: Str, name: Str) -> List<u8> {
-  read_file_bytes("{folder}/{name}") else panic("a file is missing")
 }
 
 fn expect_rules_kept(seed: u64, width: Int, height: Int) {
@@ -92,8 +60,6 @@ test "so they do when the files are read in several bands of 16 rows" with scena
   set_time_limit(120s)
   expect_rules_kept(u64(each(0..4)), 450, 50)
 }
-
-type FewPixels = Int where 0 <= it <= 8
 
 test "so they do with --together, which changes nothing but groups and mirrored positions" (
   seed: u64,
@@ -203,38 +169,6 @@ test "every style is tried, and has the error that it gets when it's tried alone
   })
 }
 
-// A copy, and the color that it was flattened over.
-data Shot { flat: Picture, background: Text }
-
-// The color is written as 0xrrggbb.
-fn solid(color: u32) -> u32 {
-  [_, red, green, blue] = color.be_bytes()
-  rgb(red, green, blue)
-}
-
-fn dot(color: u32, background: Str) -> Shot {
-  Shot { flat: Picture.filled(1, 1, solid(color)), background }
-}
-
-// What a run printed, a line at a time, and its layers.json.
-data Answer { lines: List<Text>, manifest: Manifest }
-
-fn answer_to(command: Str, folder: Str = "out") -> Answer {
-  ended = run_command("{command} -o {folder}")
-  expect ended.exit_code == 0
-  Answer {
-    lines: ended.stdout.lines().map(line => "{line}"),
-    manifest: json.decode<Manifest>(read_file("{folder}/layers.json") else panic("it's missing")),
-  }
-}
-
-fn with_shots(shots: [Shot], options: Str, check: fn(Answer)) {
-  operands = List.filled_by(shots.size, i => "{i}.png {shots[i].background}")
-  with_files(numbered(shots.map(shot => encode(shot.flat))), () => {
-    check(answer_to("{operands.join(" ")} {options}"))
-  })
-}
-
 test "a black shadow with a gray speck, over three light backgrounds, is normal" with scenarios {
   var shots = [dot(0x666666, "#ffffff"), dot(0x605a4d, "#f0e0c0"), dot(0x4d535a, "#c0d0e0")]
   for edit shot in shots {
@@ -272,8 +206,6 @@ test "clean pieces have no error in their own style, and are recovered in full" 
     }
   })
 }
-
-const samples = embed "../samples/"
 
 test "with no tolerance, the samples only lose the pixels that have no exact paint" with scenarios {
   set_time_limit(120s)
@@ -387,19 +319,6 @@ test "a black shadow is normal, and ties with multiply" with scenarios {
   })
 }
 
-// Three red boxes, with one column between the first two and four before the last.
-fn loose_boxes(has_frame: Bool) -> List<Shot> {
-  [("#000000", rgb(0, 0, 0)), ("#ffffff", rgb(255, 255, 255))].map(((background, bare)) => {
-    flat = drawn(20, 7, (x, y) => match (x, y) {
-      (2..=4 | 6..=7 | 12..=13, 2..=4) => rgb(200, 0, 0)
-      (0 | 19, _) | (_, 0 | 6) if has_frame => rgb(200, 0, 0)
-      else => bare
-    })
-
-    Shot { flat, background }
-  })
-}
-
 test "boxes that are near enough are mirrored together" with scenarios {
   (options, xs, groups) = each(
     ("", [15, 12, 6], [1, 2, 3]),
@@ -423,24 +342,6 @@ test "a lone frame doesn't capture what's inside it" with scenarios {
   })
 }
 
-// Expects exit code 2, and a message whose first line has `named`. It has to be so whether a.png
-// and b.png are missing or aren't pictures, so a.png is named only if the command line is right.
-fn expect_command_blames(command: Str, named: Str) {
-  with_files([], () => {
-    if each(false, true) {
-      for name in ["a.png", "b.png"] { write_file(name, "not a picture\n") }
-    }
-
-    ended = run_command(command)
-    expect ended.exit_code == 2 and ended.stdout == ""
-    expect ended.stderr.lines()[0].contains(named)
-  })
-}
-
-fn expect_options_blame(options: Str, named: Str) {
-  expect_command_blames("-o out {options} a.png #000000 b.png #ffffff", named)
-}
-
 test "--together takes a whole number from 0 to 65535" with scenarios {
   (options, named) = each(
     ("--together wide", "--together"),
@@ -451,34 +352,6 @@ test "--together takes a whole number from 0 to 65535" with scenarios {
     ("--together 65535", "a.png"),
   )
   expect_options_blame(options, named)
-}
-
-// A pixel's color over #141e50, and over #dcc896.
-type Both = (u32, u32)
-
-const empty: Both = (0x141e50, 0xdcc896)
-const solid_red: Both = (0xc80000, 0xc80000)
-
-// An effect, a soft red edge on it, solid red, and lettering.
-const on_glow: List<Both> = [
-  (0x324664, 0xfaf0aa),
-  (0x5b3850, 0xfbc088),
-  solid_red,
-  (0xffffff, 0xffffff),
-]
-
-const on_shadow: List<Both> = [
-  (0x0a1346, 0x6e7d84),
-  (0x3b0f38, 0x8b646a),
-  solid_red,
-  (0x000000, 0x000000),
-]
-
-fn row_of(pixels: [Both]) -> List<Shot> {
-  [
-    Shot { flat: drawn(pixels.size, 1, (x, _) => solid(pixels[x].0)), background: "#141e50" },
-    Shot { flat: drawn(pixels.size, 1, (x, _) => solid(pixels[x].1)), background: "#dcc896" },
-  ]
 }
 
 fn painted_in(name: Str) -> List<Int> {
@@ -580,8 +453,7 @@ fn faded(x: Int, y: Int, inner: F64, outer: F64) -> i32 {
 test "a soft disc comes back whole, over a glow that clips or over a blue shadow" with scenarios {
   set_time_limit(120s)
   is_glow = each(true, false)
-  backgrounds = [empty.0, empty.1].map(color => Picture.filled(300, 120, solid(color)))
-  copies = stacked_over(backgrounds, (x, y) => {
+  copies = stacked_over(night_and_sand(300, 120), (x, y) => {
     (strong, upper) = (faded(x, y, 20.0, 58.0), rgba(200, 0, 0, faded(x, y, 26.0, 34.0)))
     if is_glow {
       (:add, Coat { lower: rgba(255, 200, 90, strong), upper })
@@ -606,12 +478,6 @@ test "--stack is refused before any file is read, unless --blend allows a stack"
     ("--stack --blend multiply --blend normal --together 3", "a.png"),
   )
   expect_options_blame(options, named)
-}
-
-const sample_operands = "on-night.png night.png on-sand.png sand.png"
-
-fn with_samples(scene: fn()) {
-  with_files(samples.map(((name, bytes)) => ("{name}", copy bytes[..])), scene)
 }
 
 // Each layer's mirrored x, and what it has for `pinned`.
@@ -786,23 +652,6 @@ test "pins count both layers of a stack" with scenarios {
   })
 }
 
-// A drawing is solid red at each `#`, with a `/` between its rows.
-fn shots_of(drawing: Str) -> List<Shot> {
-  rows = drawing.split('/').map(row => row.trim())
-  [("#141e50", empty.0), ("#dcc896", empty.1)].map(((background, bare)) => {
-    flat = drawn(
-      rows[0].size,
-      rows.size,
-      (x, y) => solid(if rows[y][x] == '#' { 0xc80000 } else { bare }),
-    )
-    Shot { flat, background }
-  })
-}
-
-const two_buttons = "#####.##### / #...#.#...# / #.#.#.#...# / #...#.#...# / #####.#####"
-const word_and_period = "#.#####..... / #...#....... / #...#.#....."
-const ring_and_center = "#####..... / #...#..... / #.#.#..... / #...#..... / #####....."
-
 test "a grouped piece brings along what's inside its box, and a lone one doesn't" with scenarios {
   (drawing, options, xs, groups) = each(
     (two_buttons, "--together 1", [0, 6, 2][..], [1, 1, 1][..]),
@@ -841,12 +690,6 @@ test "each option takes effect" with scenarios {
     expect run_command("{glow_operands} -o o3 --min-contrast 200").stdout.contains(" 0 unknown")
     expect run_command("{glow_operands} -o o4 --min-contrast 201").stdout.contains(" 10 unknown")
   })
-}
-
-fn expect_refusal(operands: Str, message: Str) {
-  expect run_command("{operands} -o out")
-    == CommandResult { exit_code: 2, stderr: "unflatten: {message}\n" }
-  expect read_file("out/layers.json") is none
 }
 
 test "inputs that can't be used are named" with scenarios {

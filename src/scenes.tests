@@ -19,6 +19,7 @@ pub const sand = rgb(220, 200, 150)
 
 pub type SmallSide = Int where 1 <= it <= 30
 pub type FewRows = Int where 1 <= it <= 4
+pub type FewPixels = Int where 0 <= it <= 8
 pub type FewLevels = i32 where 0 <= it <= 12
 pub type CopyCount = Int where 2 <= it <= 9
 
