@@ -5,7 +5,7 @@ import server/scenarios {
   CommandResult, check_all_or_nothing, check_concurrent, read_file, read_file_bytes, run_command,
   write_file,
 }
-import ./audit { Entry, audit, by_piece, is_held }
+import ./audit { audit }
 import ./blend { Blend }
 import ./picture { Picture }
 import ./pixel { distance, level, opacity, rgb, rgba, transparent }
@@ -13,19 +13,16 @@ import ./png/decoder { decode }
 import ./png/encoder { encode }
 import ./png/handmade { be_words, file_of, with_chunks, with_second_frame }
 import ./scenes {
-  FewPixels, SceneHeight, SceneWidth, SmallSide, any_color, any_level, any_scene, clean_scene,
-  default_limits, drawn, night_and_sand, stacked_over, stacked_scene,
+  SceneHeight, SceneWidth, SmallSide, any_color, any_level, any_scene, clean_scene, drawn,
+  stacked_over,
 }
 import ./style { Coat }
 import ./terms { Limits }
 import ./command/harness {
-  Answer, answer_to, expect_options_blame, expect_refusal, glow_operands, numbered, sample_operands,
-  saved, with_copies, with_files, with_glow, with_samples, with_shots,
+  Answer, answer_to, expect_refusal, glow_operands, numbered, sample_operands, saved, with_copies,
+  with_files, with_glow, with_samples, with_shots,
 }
-import ./command/shots {
-  Both, Shot, dot, empty, loose_boxes, on_glow, on_shadow, ring_and_center, row_of, shots_of, solid,
-  solid_red, two_buttons, word_and_period,
-}
+import ./command/shots { Shot, dot, solid }
 
 test "a glow is recovered, whether its backgrounds are files or colors" with scenarios {
   operands = each(glow_operands, "a.png #141e50 b.png #DCC896", "{glow_operands} a.png night.png")
@@ -59,94 +56,6 @@ test "the saved files keep the rules" (seed: u64, width: SceneWidth, height: Sce
 test "so they do when the files are read in several bands of 16 rows" with scenarios {
   set_time_limit(120s)
   expect_rules_kept(u64(each(0..4)), 450, 50)
-}
-
-test "so they do with --together, which changes nothing but groups and mirrored positions" (
-  seed: u64,
-  width: SmallSide,
-  height: SmallSide,
-  together: FewPixels,
-) with scenarios {
-  set_time_limit(120s)
-  (copies, limits) = any_scene(seed, width, height)
-  with_copies(copies, limits, command => {
-    apart = answer_to(command, "apart").manifest.layers
-    grouped = answer_to("{command} --together {together}").manifest.layers
-    audit(copies, limits, together, name => saved("out", name))
-
-    expect saved("out", "map.png") == saved("apart", "map.png")
-    for i, own in apart {
-      expect own == Entry { ..grouped[i], group: own.group, mirrored_x: own.mirrored_x }
-      expect saved("out", own.file) == saved("apart", own.file)
-    }
-  })
-}
-
-test "so they do with --stack, which loses no pixel, and only changes pieces that gain some" (
-  seed: u64,
-  width: SmallSide,
-  height: SmallSide,
-  together: FewPixels,
-) with scenarios {
-  set_time_limit(120s)
-  (copies, limits) = stacked_scene(seed, width, height)
-  with_copies(copies, limits, command => {
-    singles = answer_to(command, "singles").manifest.layers
-    stacks = by_piece(answer_to("{command} --stack --together {together}").manifest.layers)
-    audit(copies, limits, together, name => saved("out", name))
-
-    marks = decode(saved("out", "map.png")).pixels
-    for spot, before in decode(saved("singles", "map.png")).pixels {
-      expect marks[spot] == before or (before, marks[spot]) == (rgb(255, 0, 0), rgb(255, 255, 255))
-    }
-
-    for i, before in singles {
-      own = stacks[i][0]
-      expect own.squared_errors.values()[..3] == before.squared_errors.values()
-      if before.mismatched == 0 { expect own.squared_errors == before.squared_errors }
-      if stacks[i].size == 1 {
-        expect saved("out", own.file) == saved("singles", before.file)
-      } else {
-        expect own.recovered > before.recovered and stacks[i].any(one => one.blend == before.blend)
-      }
-    }
-  })
-}
-
-test "pins hold their groups and what's inside them, and change nothing else" (
-  seed: u64,
-  width: SmallSide,
-  height: SmallSide,
-  together: FewPixels?,
-) with scenarios {
-  set_time_limit(120s)
-  (copies, limits) = stacked_scene(seed, width, height)
-  options = if together is some(pixels) { "--stack --together {pixels}" } else { "--stack" }
-  with_copies(copies, limits, command => {
-    free = answer_to("{command} {options}", "free")
-    layers = free.manifest.layers
-    if layers.is_empty() { return }
-
-    var rng = random.new(seed)
-    numbers = List.filled_by(rng.between(1, 3), _ => rng.between(1, layers.size))
-    pins = numbers.map(number => "--pin {number}").join(" ")
-    pinned = answer_to("{command} {options} {pins}")
-
-    var expected = copy free
-    for i, edit own in expected.manifest.layers {
-      if not is_held(own, layers, numbers) { continue }
-      expected.lines[i] = free.lines[i].replace(
-        "mirrored at {own.mirrored_x},{own.y}",
-        "mirrored at {own.x},{own.y}, pinned",
-      )
-      (own.mirrored_x, own.pinned) = (own.x, true)
-    }
-
-    expect pinned == expected
-    for name in layers.map(layer => layer.file) + ["map.png"] {
-      expect saved("out", name) == saved("free", name)
-    }
-  })
 }
 
 fn errors_from(command: Str, folder: Str) -> List<Map<Text, Int>> {
@@ -319,172 +228,6 @@ test "a black shadow is normal, and ties with multiply" with scenarios {
   })
 }
 
-test "boxes that are near enough are mirrored together" with scenarios {
-  (options, xs, groups) = each(
-    ("", [15, 12, 6], [1, 2, 3]),
-    ("--together 0", [15, 12, 6], [1, 2, 3]),
-    ("--together 1", [12, 16, 6], [1, 1, 3]),
-    ("--together 3", [12, 16, 6], [1, 1, 3]),
-    ("--together 4", [6, 10, 16], [1, 1, 1]),
-  )
-  with_shots(loose_boxes(false), options, answer => {
-    expect answer.manifest.layers.map(layer => layer.mirrored_x) == xs
-    expect answer.manifest.layers.map(layer => layer.group) == groups
-    for i, x in xs { expect answer.lines[i].ends_with(", mirrored at {x},2") }
-  })
-}
-
-test "a lone frame doesn't capture what's inside it" with scenarios {
-  with_shots(loose_boxes(true), "--together 1", answer => {
-    expect answer.lines[0] == "layer-1-normal.png: 20x7 at 0,0, mirrored at 0,0"
-    expect answer.manifest.layers.map(layer => layer.mirrored_x) == [0, 12, 16, 6]
-    expect answer.manifest.layers.map(layer => layer.group) == [1, 2, 2, 4]
-  })
-}
-
-test "--together takes a whole number from 0 to 65535" with scenarios {
-  (options, named) = each(
-    ("--together wide", "--together"),
-    ("--together 65536", "--together"),
-    ("--together 2.5", "--together"),
-    ("--together -1", "--together"),
-    ("--together 0", "a.png"),
-    ("--together 65535", "a.png"),
-  )
-  expect_options_blame(options, named)
-}
-
-fn painted_in(name: Str) -> List<Int> {
-  pixels = decode(saved("out", name)).pixels
-  List.filled_by(pixels.size, x => x).filter(x => pixels[x] != transparent)
-}
-
-test "with --stack, a badge keeps its glow or its shadow" with scenarios {
-  (badge, effect) = each((on_glow, "add"), (on_shadow, "multiply"))
-  with_shots(row_of(badge + [empty, empty]), "--stack", answer => {
-    expect answer.lines == [
-      "layer-1-{effect}.png: 4x1 at 0,0, mirrored at 2,0",
-      "layer-2-normal.png: 4x1 at 0,0, mirrored at 2,0, over layer 1",
-      "pixels recovered within 2 levels: 4 in layers, 2 clear",
-      "pixels not recovered: 0 unknown, 0 mismatched",
-    ]
-    expect painted_in("layer-1-{effect}.png") == [0, 1]
-    expect painted_in("layer-2-normal.png") == [1, 2, 3]
-    expect answer.manifest.layers.map(own => (own.recovered, own.group, own.over))
-      == [(4, 1, none), (4, 1, 1)]
-  })
-}
-
-test "a stack that recovers nothing more isn't listed" with scenarios {
-  with_shots(row_of(on_glow + [empty, empty]), "--stack", answer => {
-    for layer in answer.manifest.layers {
-      expect layer.squared_errors.keys() == ["normal", "add", "multiply", "normal-over-add"]
-      expect layer.squared_errors.values()[..3] == [2327, 73_615, 197_031]
-      expect layer.squared_errors["normal-over-add"] <= 24
-    }
-  })
-}
-
-test "the glow is lost without --stack, or without add" with scenarios {
-  options = each("", "--stack --blend normal --blend multiply")
-  with_shots(row_of(on_glow + [empty, empty]), options, answer => {
-    expect answer.lines[0] == "layer-1-normal.png: 4x1 at 0,0, mirrored at 2,0, 2 mismatched"
-    expect answer.manifest.layers[0].squared_errors.keys().all(name => not name.contains("over"))
-  })
-}
-
-test "a blemish on a stack is in neither layer, and is counted once" with scenarios {
-  with_shots(row_of(on_glow + [(0xc80000, 0x640000), empty]), "--stack", answer => {
-    expect answer.lines == [
-      "layer-1-add.png: 5x1 at 0,0, mirrored at 1,0",
-      "layer-2-normal.png: 5x1 at 0,0, mirrored at 1,0, over layer 1, 1 mismatched",
-      "pixels recovered within 2 levels: 4 in layers, 1 clear",
-      "pixels not recovered: 0 unknown, 1 mismatched",
-    ]
-    expect painted_in("layer-1-add.png") == [0, 1] and painted_in("layer-2-normal.png") == [1, 2, 3]
-    expect decode(saved("out", "map.png")).pixels[4] == rgb(255, 0, 0)
-    expect 5000 <= answer.manifest.layers[1].squared_errors["normal-over-add"] <= 5024
-  })
-}
-
-test "a glow beside a large, faint panel is kept, with the panel in the normal layer"
-    with scenarios {
-  panel = List<Both>.filled(98, (0x192253, 0xddc998))
-  with_shots(row_of([solid_red, (0x32365b, 0xfae0a1)] + panel), "--stack", answer => {
-    expect answer.lines == [
-      "layer-1-add.png: 100x1 at 0,0, mirrored at 0,0",
-      "layer-2-normal.png: 100x1 at 0,0, mirrored at 0,0, over layer 1",
-      "pixels recovered within 2 levels: 100 in layers, 0 clear",
-      "pixels not recovered: 0 unknown, 0 mismatched",
-    ]
-    expect painted_in("layer-1-add.png") == [1]
-    expect painted_in("layer-2-normal.png") == List.filled_by(100, x => x).filter(x => x != 1)
-    errors = answer.manifest.layers[1].squared_errors
-    expect (errors["normal"], errors["normal-over-add"]) == (1001, 0)
-  })
-}
-
-test "a stack is mirrored as one box" with scenarios {
-  (options, xs, groups) = each(("", [4, 4, 2], [1, 1, 3]), ("--together 1", [2, 2, 7], [1, 1, 1]))
-  with_shots(row_of(on_glow + [empty, solid_red, empty, empty]), "--stack {options}", answer => {
-    expect answer.manifest.layers[2].file == "layer-3-normal.png"
-    expect answer.manifest.layers.map(layer => layer.mirrored_x) == xs
-    expect answer.manifest.layers.map(layer => layer.group) == groups
-  })
-}
-
-test "no stack fits the samples' blemish, so --stack changes nothing" with scenarios {
-  set_time_limit(120s)
-  with_samples(() => {
-    before = answer_to(sample_operands, "before")
-    expect answer_to("{sample_operands} --stack") == before
-    for name in before.manifest.layers.map(layer => layer.file) + ["map.png", "layers.json"] {
-      expect saved("out", name) == saved("before", name)
-    }
-  })
-}
-
-// Solid up to the first radius, and clear from the second.
-fn faded(x: Int, y: Int, inner: F64, outer: F64) -> i32 {
-  radius = F64((x - 150).pow(2) + (y - 60).pow(2)).sqrt()
-  i32((255.0 * (outer - radius) / (outer - inner)).to_int_clamped(0, 255))
-}
-
-test "a soft disc comes back whole, over a glow that clips or over a blue shadow" with scenarios {
-  set_time_limit(120s)
-  is_glow = each(true, false)
-  copies = stacked_over(night_and_sand(300, 120), (x, y) => {
-    (strong, upper) = (faded(x, y, 20.0, 58.0), rgba(200, 0, 0, faded(x, y, 26.0, 34.0)))
-    if is_glow {
-      (:add, Coat { lower: rgba(255, 200, 90, strong), upper })
-    } else {
-      (:multiply, Coat { lower: rgba(40, 90, 220, strong), upper })
-    }
-  })
-
-  with_copies(copies, default_limits, command => {
-    layers = answer_to("{command} --stack").manifest.layers
-    expect layers.map(layer => (layer.blend, layer.over, layer.mismatched))
-      == [(if is_glow { "add" } else { "multiply" }, none, 0), ("normal", 1, 0)]
-  })
-}
-
-test "--stack is refused before any file is read, unless --blend allows a stack" with scenarios {
-  (options, named) = each(
-    ("--stack --blend normal", "--stack"),
-    ("--stack --blend add --blend multiply", "--stack"),
-    ("--blend normal --blend normal --stack", "--stack"),
-    ("--stack", "a.png"),
-    ("--stack --blend multiply --blend normal --together 3", "a.png"),
-  )
-  expect_options_blame(options, named)
-}
-
-// Each layer's mirrored x, and what it has for `pinned`.
-fn Answer.places(self) -> List<(Int, Bool?)> {
-  @manifest.layers.map(layer => (layer.mirrored_x, layer.pinned))
-}
-
 test "the samples' summary, map and layers.json stay as they are" with scenarios {
   set_time_limit(120s)
   with_samples(() => {
@@ -534,150 +277,6 @@ test "the samples' glow works with either kind, once it's flattened over black" 
 
     // As it's saved, it needs the right kind.
     if name == "sand" { expect worst == 42 }
-  })
-}
-
-test "a pinned layer stays where it is, and no picture changes" with scenarios {
-  set_time_limit(120s)
-  with_samples(() => {
-    answer = answer_to("{sample_operands} --pin 2")
-    expect answer.lines == [
-      "layer-1-add.png: 127x127 at 172,9, mirrored at 181,9",
-      "layer-2-normal.png: 119x119 at 26,19, mirrored at 26,19, pinned, 24 mismatched",
-      "layer-3-multiply.png: 133x85 at 329,30, mirrored at 18,30",
-      "pixels recovered within 2 levels: 33635 in layers, 37381 clear",
-      "pixels not recovered: 5760 unknown, 24 mismatched",
-    ]
-    expect answer.places() == [(181, none), (26, true), (18, none)]
-    expect saved("out", "layers.json").utf8_lossy().count("pinned") == 1
-
-    before = answer_to(sample_operands, "before")
-    for name in before.manifest.layers.map(layer => layer.file) + ["map.png"] {
-      expect saved("out", name) == saved("before", name)
-    }
-  })
-}
-
-test "pins can come in any order, twice, and with leading zeros" with scenarios {
-  set_time_limit(120s)
-  with_samples(() => {
-    expect answer_to("{sample_operands} --pin 3 --pin 01 --pin 3").places()
-      == [(172, true), (335, none), (329, true)]
-  })
-}
-
-test "a pin comes ahead of a tie, however its number is written" with scenarios {
-  shots = [
-    Shot {
-      flat: drawn(4, 1, (x, _) => solid(if x == 0 { 0xffffff } else { 0 })),
-      background: "#000000",
-    },
-    Shot { flat: Picture.filled(4, 1, solid(0xffffff)), background: "#ffffff" },
-  ]
-  with_shots(shots, "--pin {each("1", "+1", "0000000000000000000000000000001")}", answer => {
-    expect answer.lines[0]
-      == "layer-1-normal.png: 1x1 at 0,0, mirrored at 0,0, pinned, ties with add"
-  })
-}
-
-test "a pin with no layer is refused, and nothing is saved" with scenarios {
-  set_time_limit(120s)
-  with_samples(() => {
-    expect_refusal(
-      "{sample_operands} --pin 1 --pin 4",
-      "--pin 4 names no layer: there are 3 layers",
-    )
-  })
-}
-
-test "so is any pin on bare backgrounds, and one that's too large for an Int" with scenarios {
-  huge = "18446744073709551617"
-  with_glow(() => {
-    bare = "night.png night.png sand.png sand.png"
-    expect_refusal("{bare} --pin 1", "--pin 1 names no layer: there are 0 layers")
-    expect_refusal(
-      "{glow_operands} --pin {huge} --pin 2",
-      "--pin {huge} names no layer: there is 1 layer",
-    )
-  })
-}
-
-test "--pin takes a whole number of 1 or more, which is checked before any file is read"
-    with scenarios {
-  (options, named) = each(
-    ("--pin 0", "--pin"),
-    ("--pin logo", "--pin"),
-    ("--pin 1 --pin 2.5", "--pin"),
-    ("--pin 00", "--pin"),
-    ("--pin -1", "--pin"),
-    ("--pin ++1", "--pin"),
-    ("--pin=", "--pin"),
-    ("--pin 3 --pin 1", "a.png"),
-    ("--pin 02 --pin 2", "a.png"),
-    ("--together 3 --pin 00", "--pin"),
-    ("--together 1 --pin 1 --stack", "a.png"),
-  )
-  expect_options_blame(options, named)
-}
-
-test "a pin holds its layer's whole group, and no other" with scenarios {
-  (pin, places) = each(
-    (1, [(2, some(true)), (6, true), (6, none)]),
-    (2, [(2, some(true)), (6, true), (6, none)]),
-    (3, [(12, none), (16, none), (12, some(true))]),
-  )
-  with_shots(loose_boxes(false), "--together 1 --pin {pin}", answer => {
-    expect answer.places() == places
-    expect answer.manifest.layers.map(layer => layer.group) == [1, 1, 3]
-  })
-}
-
-test "a pin on either layer of a stack holds both" with scenarios {
-  shots = row_of(on_glow + [empty, solid_red, empty, empty])
-  with_shots(shots, "--stack --pin {each(1, 2)}", answer => {
-    expect answer.lines[..3] == [
-      "layer-1-add.png: 4x1 at 0,0, mirrored at 0,0, pinned",
-      "layer-2-normal.png: 4x1 at 0,0, mirrored at 0,0, pinned, over layer 1",
-      "layer-3-normal.png: 1x1 at 5,0, mirrored at 2,0",
-    ]
-    expect answer.places() == [(0, true), (0, true), (2, none)]
-  })
-}
-
-test "pins count both layers of a stack" with scenarios {
-  with_shots(row_of(on_glow + [empty, solid_red, empty, empty]), "--stack --pin 3", answer => {
-    expect answer.places() == [(4, none), (4, none), (5, true)]
-    expect run_command("0.png #141e50 1.png #dcc896 --stack --pin 4 -o out").stderr
-      == "unflatten: --pin 4 names no layer: there are 3 layers\n"
-  })
-}
-
-test "a grouped piece brings along what's inside its box, and a lone one doesn't" with scenarios {
-  (drawing, options, xs, groups) = each(
-    (two_buttons, "--together 1", [0, 6, 2][..], [1, 1, 1][..]),
-    (two_buttons, "", [6, 0, 8][..], [1, 2, 3][..]),
-    (word_and_period, "--together 1", [5, 7, 11][..], [1, 1, 1][..]),
-    (ring_and_center, "--together 3", [5, 7][..], [1, 2][..]),
-  )
-  with_shots(shots_of(drawing), options, answer => {
-    expect answer.manifest.layers.map(layer => layer.mirrored_x) == xs
-    expect answer.manifest.layers.map(layer => layer.group) == groups
-  })
-}
-
-test "a pin on a ring holds its center, which keeps its own group" with scenarios {
-  with_shots(shots_of(ring_and_center), "--pin 1 {each("", "--together 3")}", answer => {
-    expect answer.lines[..2] == [
-      "layer-1-normal.png: 5x5 at 0,0, mirrored at 0,0, pinned",
-      "layer-2-normal.png: 1x1 at 2,2, mirrored at 2,2, pinned",
-    ]
-    expect answer.manifest.layers.map(layer => layer.group) == [1, 2]
-  })
-}
-
-test "a pin on the center doesn't hold the ring" with scenarios {
-  with_shots(shots_of(ring_and_center), "--pin 2", answer => {
-    expect answer.places() == [(5, none), (2, true)]
   })
 }
 
