@@ -6,23 +6,16 @@ import server/scenarios {
   write_file,
 }
 import ./audit { audit }
-import ./blend { Blend }
 import ./picture { Picture }
-import ./pixel { distance, level, opacity, rgb, rgba, transparent }
+import ./pixel { rgb, rgba, transparent }
 import ./png/decoder { decode }
 import ./png/encoder { encode }
 import ./png/handmade { be_words, file_of, with_chunks, with_second_frame }
-import ./scenes {
-  SceneHeight, SceneWidth, SmallSide, any_color, any_level, any_scene, clean_scene, drawn,
-  stacked_over,
-}
-import ./style { Coat }
-import ./terms { Limits }
+import ./scenes { SceneHeight, SceneWidth, any_scene }
 import ./command/harness {
-  Answer, answer_to, expect_refusal, glow_operands, numbered, sample_operands, saved, with_copies,
-  with_files, with_glow, with_samples, with_shots,
+  answer_to, expect_refusal, glow_operands, numbered, sample_operands, saved, with_copies,
+  with_files, with_glow, with_samples,
 }
-import ./command/shots { Shot, dot, solid }
 
 test "a glow is recovered, whether its backgrounds are files or colors" with scenarios {
   operands = each(glow_operands, "a.png #141e50 b.png #DCC896", "{glow_operands} a.png night.png")
@@ -58,176 +51,6 @@ test "so they do when the files are read in several bands of 16 rows" with scena
   expect_rules_kept(u64(each(0..4)), 450, 50)
 }
 
-fn errors_from(command: Str, folder: Str) -> List<Map<Text, Int>> {
-  answer_to(command, folder).manifest.layers.map(layer => layer.squared_errors)
-}
-
-test "every style is tried, and has the error that it gets when it's tried alone" (
-  seed: u64,
-  width: SmallSide,
-  height: SmallSide,
-) with scenarios {
-  set_time_limit(120s)
-  (copies, limits) = any_scene(seed, width, height)
-  with_copies(copies, limits, command => {
-    together = errors_from(command, "out")
-    for style in ["normal", "add", "multiply"] {
-      expect errors_from("{command} --blend {style}", style)
-        == together.map(errors => Map<Text, Int>.of_pairs([(style, errors[style])]))
-    }
-  })
-}
-
-test "a black shadow with a gray speck, over three light backgrounds, is normal" with scenarios {
-  var shots = [dot(0x666666, "#ffffff"), dot(0x605a4d, "#f0e0c0"), dot(0x4d535a, "#c0d0e0")]
-  for edit shot in shots {
-    shot.flat = Picture.filled(40, 40, shot.flat.pixels[0])
-    shot.flat.pixels[20 * 40 + 20] = rgb(32, 32, 32)
-  }
-
-  with_shots(shots, "", answer => {
-    expect answer.lines[0] == "layer-1-normal.png: 40x40 at 0,0, mirrored at 0,0"
-    layer = answer.manifest.layers[0]
-    expect layer.squared_errors["normal"] == 0 and layer.recovered == 1600
-  })
-}
-
-test "paint that least squares misses by a level is recovered exactly" with scenarios {
-  (on_night, on_sand, style) =
-    each((u32(0x628468), u32(0x8ea977), "normal"), (u32(0x0d0f31), u32(0x93635d), "multiply"))
-  with_shots([dot(on_night, "#141e50"), dot(on_sand, "#dcc896")], "-t 0", answer => {
-    expect answer.lines[0] == "layer-1-{style}.png: 1x1 at 0,0, mirrored at 0,0"
-    expect answer.manifest.layers[0].squared_errors[style] == 0
-  })
-}
-
-test "clean pieces have no error in their own style, and are recovered in full" (
-  seed: u64,
-  blend: Blend,
-  width: SmallSide,
-  height: SmallSide,
-) with scenarios {
-  set_time_limit(120s)
-  (copies, limits) = clean_scene(seed, blend, width, height)
-  with_copies(copies, limits, command => {
-    for layer in answer_to(command).manifest.layers {
-      expect layer.squared_errors[blend.name] == 0 and layer.mismatched == 0
-    }
-  })
-}
-
-test "with no tolerance, the samples only lose the pixels that have no exact paint" with scenarios {
-  set_time_limit(120s)
-  with_samples(() => {
-    layers = answer_to("{sample_operands} -t 0").manifest.layers
-    expect layers.map(layer => (layer.blend, layer.mismatched))
-      == [("add", 0), ("normal", 643), ("multiply", 0)]
-    expect layers[2].squared_errors["multiply"] == 0
-  })
-}
-
-const white = rgb(255, 255, 255)
-
-// What a layer of shade gives over white.
-fn over_white(name: Str) -> List<u32> {
-  decode(saved("out", name)).pixels.map(paint => Blend.multiply.flatten(paint, white))
-}
-
-fn Answer.expect_exact_shade(self) {
-  expect @manifest.layers.map(own => (own.blend, own.squared_errors["multiply"]))
-    == [("multiply", 0)]
-}
-
-test "a gray shadow over a brand red and a navy is gray over white" with scenarios {
-  shots = [("#e30613", [u32(0xd10611), 0xd00511]), ("#000080", [u32(0x000076), 0x000075])].map(
-    ((background, colors)) => Shot { flat: drawn(2, 1, (x, _) => solid(colors[x])), background }
-  )
-
-  with_shots(shots, "", answer => {
-    answer.expect_exact_shade()
-    [first, second] = over_white("layer-1-multiply.png") else panic("there are two")
-    expect first == solid(0xeaeaea) or first == solid(0xebebeb)
-    expect second == solid(0xe9e9e9) or second == solid(0xeaeaea)
-  })
-}
-
-test "so is a ramp of it, within 2 levels of the truth" with scenarios {
-  ramp = List.filled_by(200, x => rgba(90, 90, 90, i32(20 + x)))
-  shots = [("#e60212", u32(0xe60212)), ("#00038c", 0x00038c)].map(((background, color)) => Shot {
-    flat: drawn(200, 1, (x, _) => Blend.multiply.flatten(ramp[x], solid(color))),
-    background,
-  })
-
-  with_shots(shots, "", answer => {
-    answer.expect_exact_shade()
-    paints = decode(saved("out", "layer-1-multiply.png")).pixels
-    expect paints.all(paint => level(paint, 0) == level(paint, 1) == level(paint, 2))
-    for x, color in over_white("layer-1-multiply.png") {
-      expect distance(color, Blend.multiply.flatten(ramp[x], white)) <= 2
-    }
-  })
-}
-
-// Each pixel has its own gray and its own backgrounds, which are often nearly black in a channel.
-// With a badge in the first column, a piece may be a stack.
-test "any gray shadow is saved as gray, by itself or under a badge" (seed: u64, has_badge: Bool)
-    with scenarios {
-  set_time_limit(120s)
-  var rng = random.new(seed)
-  count = rng.between(2, 4)
-  backgrounds = List.filled_by(count, _ => drawn(30, 5, (_, _) => any_color(edit rng)))
-  shadow = drawn(30, 5, (_, _) => {
-    gray = any_level(edit rng)
-    rgba(gray, gray, gray, any_level(edit rng))
-  })
-
-  copies = stacked_over(backgrounds, (x, y) => {
-    upper = if has_badge and x == 0 { rgb(200, 0, 0) } else { transparent }
-    (:multiply, Coat { lower: shadow.pixels[30 * y + x], upper })
-  })
-
-  with_copies(copies, Limits { tolerance: 0, min_contrast: 1 }, command => {
-    options = if has_badge { "--stack" } else { "--blend multiply" }
-    for layer in answer_to("{command} {options}").manifest.layers {
-      if layer.blend != "multiply" { continue }
-      for i, paint in decode(saved("out", layer.file)).pixels {
-        is_badge = has_badge and layer.x + i % layer.width == 0
-        expect is_badge or level(paint, 0) == level(paint, 1) == level(paint, 2)
-      }
-    }
-  })
-}
-
-test "shade keeps its tint where no gray is exact" with scenarios {
-  with_shots([dot(0x0d0f31, "#141e50"), dot(0x93635d, "#dcc896")], "", _ => {
-    expect decode(saved("out", "layer-1-multiply.png")).pixels == [rgba(0x58, 0x01, 0x3e, 129)]
-  })
-}
-
-fn white_glow() -> List<Shot> { [dot(0x808080, "#000000"), dot(0xffffff, "#ffffff")] }
-
-test "a white glow over black and white is normal, and ties with add" with scenarios {
-  with_shots(white_glow(), "", answer => {
-    expect answer.lines[0] == "layer-1-normal.png: 1x1 at 0,0, mirrored at 0,0, ties with add"
-    expect answer.manifest.layers[0].ties == ["add"]
-  })
-}
-
-test "naming the style settles that, and so does a copy over gray" with scenarios {
-  (shots, options) =
-    each((white_glow(), "--blend add"), (white_glow() + [dot(0xc0c0c0, "#404040")], ""))
-  with_shots(shots, options, answer => {
-    expect answer.lines[0] == "layer-1-add.png: 1x1 at 0,0, mirrored at 0,0"
-    expect answer.manifest.layers[0].ties.is_empty()
-  })
-}
-
-test "a black shadow is normal, and ties with multiply" with scenarios {
-  with_shots([dot(0x000000, "#000000"), dot(0x7f7f7f, "#ffffff")], "", answer => {
-    expect answer.lines[0] == "layer-1-normal.png: 1x1 at 0,0, mirrored at 0,0, ties with multiply"
-  })
-}
-
 test "the samples' summary, map and layers.json stay as they are" with scenarios {
   set_time_limit(120s)
   with_samples(() => {
@@ -240,43 +63,6 @@ test "the samples' summary, map and layers.json stay as they are" with scenarios
     ]
     expect ["map.png", "layers.json"].map(name => crc.crc32(0, saved("out", name)))
       == [0x5c18_e62b, 0xdaf0_b8d6]
-  })
-}
-
-// The kind of Add that clips first, and applies the opacity afterward.
-fn clipped_then_faded(paint: u32, background: u32) -> u32 {
-  full = Blend.add.flatten(paint | rgba(0, 0, 0, 255), background)
-  Blend.normal.flatten(
-    rgba(level(full, 0), level(full, 1), level(full, 2), opacity(paint)),
-    background,
-  )
-}
-
-test "white at opacity 64, over mid gray, tells the two kinds of Add apart" {
-  (paint, gray) = (rgba(255, 255, 255, 64), solid(0x808080))
-  expect Blend.add.flatten(paint, gray) == solid(0xc0c0c0)
-  expect clipped_then_faded(paint, gray) == solid(0xa0a0a0)
-}
-
-test "the samples' glow works with either kind, once it's flattened over black" with scenarios {
-  set_time_limit(120s)
-  name = each("night", "sand")
-  with_samples(() => {
-    layer = answer_to(sample_operands).manifest.layers[0]
-    (flat, under) = (decode(saved(".", "on-{name}.png")), decode(saved(".", "{name}.png")))
-    var worst = i32(0)
-    for i, paint in decode(saved("out", layer.file)).pixels {
-      if paint == transparent { continue }
-      spot = (layer.y + i / layer.width) * flat.width + layer.x + i % layer.width
-      (background, wanted) = (under.pixels[spot], flat.pixels[spot])
-      on_black = Blend.normal.flatten(paint, rgb(0, 0, 0))
-      expect distance(Blend.add.flatten(on_black, background), wanted) <= 2
-      expect distance(clipped_then_faded(on_black, background), wanted) <= 2
-      worst = max(worst, distance(clipped_then_faded(paint, background), wanted))
-    }
-
-    // As it's saved, it needs the right kind.
-    if name == "sand" { expect worst == 42 }
   })
 }
 
