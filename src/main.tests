@@ -9,7 +9,9 @@ import ./png/decoder { decode }
 import ./scenes { SceneHeight, SceneWidth, any_scene }
 import ./command/harness {
   answer_to, glow_operands, sample_operands, saved, with_copies, with_glow, with_samples,
+  with_shots,
 }
+import ./command/shots { shots_of }
 
 test "a glow is recovered, whether its backgrounds are files or colors" with scenarios {
   operands = each(glow_operands, "a.png #141e50 b.png #DCC896", "{glow_operands} a.png night.png")
@@ -57,5 +59,13 @@ test "the samples' summary, map and layers.json stay as they are" with scenarios
     ]
     expect ["map.png", "layers.json"].map(name => crc.crc32(0, saved("out", name)))
       == [0x5c18_e62b, 0xdaf0_b8d6]
+  })
+}
+
+test "layer numbers are padded with zeros" with scenarios {
+  with_shots(shots_of("#.#.#.#.#.#.#.#.#.#"), "", answer => {
+    expect answer.manifest.layers.size == 10
+    expect answer.lines[0] == "layer-01-normal.png: 1x1 at 0,0, mirrored at 18,0"
+    expect answer.lines[9] == "layer-10-normal.png: 1x1 at 18,0, mirrored at 0,0"
   })
 }

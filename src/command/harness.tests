@@ -86,11 +86,11 @@ pub fn expect_refusal(operands: Str, message: Str) {
   expect read_file("out/layers.json") is none
 }
 
-// Expects exit code 2, and a message whose first line has `named`. It has to be so whether a.png
-// and b.png are missing or aren't pictures, so a.png is named only if the command line is right.
-pub fn expect_command_blames(command: Str, named: Str) {
+// Expects exit code 2, and a message whose first line has `named`. The files a.png and b.png either
+// aren't pictures or are missing, so a.png is blamed if nothing else is wrong.
+pub fn expect_command_blames(command: Str, named: Str, has_files: Bool = true) {
   with_files([], () => {
-    if each(false, true) {
+    if has_files {
       for name in ["a.png", "b.png"] { write_file(name, "not a picture\n") }
     }
 
@@ -100,6 +100,7 @@ pub fn expect_command_blames(command: Str, named: Str) {
   })
 }
 
+// Options are checked before any file is read, so it mustn't matter whether the files are there.
 pub fn expect_options_blame(options: Str, named: Str) {
-  expect_command_blames("-o out {options} a.png #000000 b.png #ffffff", named)
+  expect_command_blames("-o out {options} a.png #000000 b.png #ffffff", named, each(false, true))
 }

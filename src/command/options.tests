@@ -1,6 +1,6 @@
 // The limits, `--blend`, and wrong command lines. The other options are with their subjects.
 import server/scenarios { run_command }
-import ./harness { glow_operands, with_glow }
+import ./harness { expect_command_blames, glow_operands, with_glow }
 
 test "each option takes effect" with scenarios {
   with_glow(() => {
@@ -22,4 +22,18 @@ test "a wrong command line exits with 2" with scenarios {
     expect run_command("a.png night.png -o out").exit_code == 2
     expect run_command(glow_operands).exit_code == 2
   })
+}
+
+test "its message names what's wrong" with scenarios {
+  (command, named) = each(
+    ("-o out -t 256 a.png #000000 b.png #ffffff", "--tolerance"),
+    ("-o out --min-contrast 0 a.png #000000 b.png #ffffff", "--min-contrast"),
+    ("-o out -t 255 --min-contrast 255 a.png #000000 b.png #ffffff", "a.png"),
+    ("-o out --blend screen a.png #000000 b.png #ffffff", "--blend"),
+    ("-o out a.png #000000", "copies"),
+    ("-o out #000000 a.png b.png #ffffff", "color"),
+    ("-o out a.png #12 b.png #ffffff", "#12"),
+    ("a.png #000000 b.png #ffffff", "--out"),
+  )
+  expect_command_blames(command, named)
 }
